@@ -1,0 +1,69 @@
+// Works out the cash at the end of each day, and how far that falls below the floor.
+import ./job { Cents, Day }
+
+// Money that comes in, or goes out if `cents` is negative.
+pub data Payment { day: Day, cents: Cents }
+
+pub data CashDay { balance: Cents, shortfall: Cents }
+
+// `opening` is the cash as day 0 begins, so it already has any payment from before then.
+pub spec fn balance_on(day: Day, opening: Cents, payments: [Payment]) -> Int {
+  opening + payments.sum(payment => if 0 <= payment.day <= day { payment.cents } else { 0 })
+}
+
+pub fn forecast(opening: Cents, floor: Cents, payments: [Payment], length: Size) -> List<CashDay> {
+  claim result.size == length
+
+  // Money counts from the day that it arrives, and not before.
+  claim every day in 0..length { result[day].balance == balance_on(day, opening, payments) }
+
+  // Just the days below the floor are short, each by exactly what would bring it back up.
+  claim every day in result {
+    if day.balance < floor { day.balance + day.shortfall == floor } else { day.shortfall == 0 }
+  }
+
+  List.filled_by(length, day => {
+    balance = opening + payments.filter(it => 0 <= it.day <= day).sum(it => it.cents)
+    CashDay { balance, shortfall: max(0, floor - balance) }
+  })
+}
+
+// However large a fee is, it can't pay a bill that falls due before it comes.
+pub proof fn late_money_is_no_help(opening: Cents, payments: [Payment], late: Payment, day: Day) {
+  claim if day < late.day {
+    balance_on(day, opening, payments + [late]) == balance_on(day, opening, payments)
+  }
+}
+
+// Days in a row, from `first` to `last`, that are all short by the same amount.
+pub data Dip { first: Size, last: Size, shortfall: Cents }
+
+pub fn dips(days: [CashDay]) -> List<Dip> {
+  claim every day in 0..days.size { days[day].shortfall <= 0 or is_flagged(day, result) }
+  claim every dip in result { is_true_of(days, dip) }
+
+  var found = List<Dip>()
+  for day, cash in days {
+    invariant every seen in 0..day { days[seen].shortfall <= 0 or is_flagged(seen, found) }
+    invariant every dip in found { is_true_of(days, dip) }
+
+    if cash.shortfall <= 0 { continue }
+    if found.last() is some(dip) and dip.last + 1 == day and dip.shortfall == cash.shortfall {
+      found[found.size - 1].last = day
+    } else {
+      found.push(Dip { first: day, last: day, shortfall: cash.shortfall })
+    }
+  }
+
+  found
+}
+
+spec fn is_flagged(day: Int, found: [Dip]) -> Bool {
+  any dip in found { dip.first <= day <= dip.last }
+}
+
+spec fn is_true_of(days: [CashDay], dip: Dip) -> Bool {
+  dip.first <= dip.last < days.size
+    and dip.shortfall > 0
+    and every day in dip.first..=dip.last { days[day].shortfall == dip.shortfall }
+}
