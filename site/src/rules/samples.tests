@@ -1,0 +1,43 @@
+// Small problems for generated tests. The numbers are few, so that jobs often clash and tie.
+import random
+import ./cash { Payment }
+import ./job { Job, Time }
+import ./problem { Problem }
+
+pub fn job(id: Int, time: Time, days: (Int, Int), fee: Int, paid: Int) -> Job {
+  Job { id, time, start: days.0, deadline: days.1, fee, payday: paid }
+}
+
+pub fn bill(day: Int, cents: Int) -> Payment { Payment { day, cents: -cents } }
+
+// There are five days of 6 each, and a floor of 0.
+pub fn week_of(jobs: [Job], opening: Int = 0, bills: [Payment] = []) -> Problem {
+  Problem { jobs, free: [6, 6, 6, 6, 6], opening, floor: 0, payments: bills }
+}
+
+pub fn random_problem(seed: u64) -> Problem {
+  var rng = random.new(seed)
+  var problem = week_of([], opening: rng.below(12) * 100 - 100)
+  problem.floor = rng.below(3) * 100
+  problem.free = List.filled_by(12, _ => rng.below(4))
+  for id in 0..rng.below(7) { problem.jobs.push(random_job(edit rng, id)) }
+  for _ in 0..rng.below(4) {
+    problem.payments.push(bill(rng.below(20) - 1, rng.below(16) * 50 - 100))
+  }
+
+  problem
+}
+
+fn random_job(edit rng: random.Rng, id: Int) -> Job {
+  start = rng.below(6) - 2
+  deadline = start + rng.below(7)
+  Job {
+    id,
+    time: 1 + rng.below(5),
+    start,
+    deadline,
+    fee: rng.below(12) * 50,
+    payday: deadline + [0, 1, 3, 8, 60][rng.below(5)],
+    is_pinned: rng.below(6) == 0,
+  }
+}
