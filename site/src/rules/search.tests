@@ -1,0 +1,47 @@
+import ./samples { bill, job, random_problem, week_of }
+import ./slow_model
+
+fn chosen(problem: Problem) -> List<Int> {
+  problem.jobs_in(best(problem).selection).map(it => it.id)
+}
+
+// There's time for only one of these.
+const rich_and_slow = job(1, 30, (0, 4), 9000, 20)
+const poor_and_quick = job(2, 30, (0, 4), 1000, 10)
+
+test "the search agrees with trying every set" (seed: u64) {
+  problem = random_problem(seed)
+  expect chosen(problem) == slow_model.choose(problem)
+}
+
+test "with no offers, nothing is taken" { expect chosen(week_of([])).is_empty() }
+
+test "two small jobs beat the large one that has the best rate" {
+  jobs = [job(1, 20, (0, 4), 900, 4), job(2, 15, (0, 4), 500, 4), job(3, 15, (0, 4), 500, 4)]
+  expect chosen(week_of(jobs)) == [2, 3]
+}
+
+test "the better fee wins only if it comes in time for the rent" {
+  expect chosen(week_of([rich_and_slow, poor_and_quick], bills: [bill(20, 1000)])) == [1]
+  expect chosen(week_of([rich_and_slow, poor_and_quick], bills: [bill(19, 1000)])) == [2]
+}
+
+test "the next rent isn't missed for the sake of distant bills that nothing covers" {
+  bills = [bill(19, 1000), bill(100, 20_000), bill(300, 20_000)]
+  expect chosen(week_of([rich_and_slow, poor_and_quick], bills: bills)) == [2]
+}
+
+test "someone who's already short doesn't give up a large fee for a small one a day sooner" {
+  expect chosen(week_of([rich_and_slow, job(2, 30, (0, 4), 50, 19)], opening: -3000)) == [1]
+}
+
+test "a pinned job is taken even if the rent is missed" {
+  var problem = week_of([rich_and_slow, poor_and_quick], bills: [bill(19, 1000)])
+  problem.jobs[0].is_pinned = true
+  expect chosen(problem) == [1]
+}
+
+test "a tie goes to less work, and then to the offer that was entered first" {
+  expect chosen(week_of([job(1, 30, (0, 4), 500, 4), job(2, 29, (0, 4), 500, 4)])) == [2]
+  expect chosen(week_of([job(1, 30, (0, 4), 500, 4), job(2, 30, (0, 4), 500, 4)])) == [1]
+}
