@@ -1,0 +1,55 @@
+// Puts the choice, its schedule and its cash together.
+import ./cash { CashDay, Payment }
+import ./job { Job }
+import ./problem { Problem }
+import ./schedule { Schedule }
+import ./search
+
+const min_days = 28
+const days_after_last_payment = 4
+
+pub type Plan { pub readonly schedule: Schedule, pub readonly days: List<CashDay> }
+
+pub fn Plan.new(problem: Problem) -> Plan {
+  // It's her own offers that are scheduled, in her own free time.
+  claim result.schedule.free == problem.free
+  claim every job in result.schedule.jobs() { problem.jobs.has(job) }
+
+  // The only fees that count are those of the jobs that were given their hours.
+  claim is_forecast(result.days, problem, result.schedule.jobs())
+
+  // No bill is too far off to be in the forecast.
+  claim every payment in problem.payments { payment.day < result.days.size }
+
+  chosen = problem.jobs_in(search.best(problem).selection)
+  booked = schedule.spread(chosen, problem.free) else panic("the chosen jobs don't fit")
+  Plan { schedule: booked, days: forecast_with(problem, booked.jobs()) }
+}
+
+pub fn Plan.takes(self, id: Int) -> Bool { @schedule.bookings.any(it => it.job.id == id) }
+
+// The cash on each day if just these jobs are done.
+pub fn forecast_with(problem: Problem, jobs: [Job]) -> List<CashDay> {
+  claim is_forecast(result, problem, jobs)
+  claim every payment in problem.payments { payment.day < result.size }
+
+  fees = jobs.map(job => Payment { day: job.payday, cents: job.fee })
+  cash.forecast(problem.opening, problem.floor, problem.payments + fees, days_to_show(problem))
+}
+
+spec fn is_forecast(days: [CashDay], problem: Problem, jobs: [Job]) -> Bool {
+  every day in 0..days.size {
+    fees = jobs.sum(job => if 0 <= job.payday <= day { job.fee } else { 0 })
+    balance = cash.balance_on(day, problem.opening, problem.payments) + fees
+    days[day].balance == balance and days[day].shortfall == max(0, problem.floor - balance)
+  }
+}
+
+// This covers the declined offers too, so that a pin doesn't change the span of the chart.
+fn days_to_show(problem: Problem) -> Size {
+  claim every payment in problem.payments { payment.day < result }
+
+  last_payment = problem.payments.map(it => it.day).max() else 0
+  last_payday = problem.jobs.map(it => it.payday).max() else 0
+  max(min_days, max(last_payment, last_payday) + 1 + days_after_last_payment)
+}

@@ -1,0 +1,29 @@
+import ./problem { Selection }
+import ./samples { bill, job, random_problem, week_of }
+
+test "only an accepted job's fee reaches the cash" {
+  jobs = [job(1, 30, (0, 4), 9000, 20), job(2, 30, (0, 4), 1000, 10)]
+  plan = Plan(week_of(jobs, bills: [bill(19, 700), bill(400, 450)]))
+  expect [9, 10, 19, 20, 399, 400].map(day => plan.days[day].balance)
+    == [0, 1000, 300, 300, 300, -150]
+}
+
+test "no promise is broken if all of them can be kept" (seed: u64) {
+  problem = random_problem(seed)
+  pinned = problem.jobs.filter(it => it.is_pinned)
+  plan = Plan(problem)
+  if schedule.spread(pinned, problem.free) is not none {
+    expect pinned.all(it => plan.takes(it.id))
+  }
+}
+
+test "she's never short if some set keeps her promises and stays above the floor" (seed: u64) {
+  problem = random_problem(seed)
+  if Plan(problem).days.all(day => day.shortfall == 0) { return }
+  for bits in 0..=Selection.all(problem.jobs.size).bits {
+    jobs = problem.jobs_in(Selection { bits })
+    if problem.jobs.any(it => it.is_pinned and not jobs.has(it)) { continue }
+    if schedule.spread(jobs, problem.free) is none { continue }
+    expect forecast_with(problem, jobs).any(day => day.shortfall > 0)
+  }
+}
