@@ -5,6 +5,9 @@ pub type Day = Int
 
 pub type Cents = Int
 
+// The largest amount that can be entered, which keeps every total far from overflowing.
+pub const max_cents = 100_000_000_00
+
 // Working time in hundredths of an hour, so seven and a half hours is 750.
 pub type Time = Int where it >= 0
 

@@ -1,0 +1,63 @@
+import ./samples { bill, job, random_problem, week_of }
+import ./slow_model
+
+fn terms_for(problem: Problem, position: Size) -> List<Term> {
+  ways_in(problem, position, search.best(problem))
+}
+
+fn is_taken_with(take problem: Problem, position: Size, term: Term) -> Bool {
+  offer = problem.jobs[position]
+  problem.jobs[position] = match term {
+    :fee(fee) => Job { ..offer, fee }
+    :deadline(day) => Job { ..offer, deadline: day, payday: offer.payday + day - offer.deadline }
+    :delay(days) => Job { ..offer, payday: offer.deadline + days }
+  }
+
+  slow_model.choose(problem).has(offer.id)
+}
+
+test "each term gets its job taken, and nothing less would" (seed: u64) {
+  set_time_limit(120s)
+  problem = random_problem(seed)
+  chosen = slow_model.choose(problem)
+  position = problem.jobs.find_where(it => not chosen.has(it.id)) else return
+  offer = problem.jobs[position]
+  var terms = terms_for(problem, position)
+
+  if terms.first() is some(:fee(fee)) {
+    expect fee > offer.fee and is_taken_with(problem, position, :fee(fee))
+    expect not is_taken_with(problem, position, :fee(fee - 100))
+    _ = terms.remove(0)
+  } else {
+    expect not is_taken_with(problem, position, :fee(max_cents))
+  }
+
+  delay = offer.payday - offer.deadline
+  deadlines = List.filled_by(11 - offer.deadline, n => Term.deadline(offer.deadline + 1 + n))
+  delays = List.filled_by(delay, n => Term.delay(delay - 1 - n))
+  var expected = List<Term>()
+  for candidates in [deadlines, delays] {
+    if candidates.first_where(it => is_taken_with(problem, position, it)) is some(term) {
+      expected.push(term)
+    }
+  }
+
+  expect terms == expected
+}
+
+test "a job that's outbid needs to match its rival for less work, beat it, or follow it" {
+  jobs = [job(1, 12, (0, 1), 90_000, 9), job(2, 7, (0, 1), 20_000, 9)]
+  expect terms_for(week_of(jobs), 1) == [:fee(90_000), :deadline(3)]
+  expect terms_for(week_of([jobs[0], Job { ..jobs[1], time: 12 }]), 1)
+    == [:fee(90_100), :deadline(3)]
+}
+
+test "no fee helps a job that pays after the rent, but quicker payment does" {
+  jobs = [job(1, 30, (0, 4), 9000, 40), job(2, 30, (0, 4), 1000, 10)]
+  expect terms_for(week_of(jobs, bills: [bill(19, 1000)]), 0) == [:delay(15)]
+}
+
+test "a pinned job can't be outbid" {
+  jobs = [Job { ..job(1, 30, (0, 4), 100, 9), is_pinned: true }, job(2, 1, (0, 4), 9000, 9)]
+  expect terms_for(week_of(jobs), 1).is_empty()
+}
