@@ -1,0 +1,53 @@
+fn date(text: Str) -> Date { Date.parse(text) else panic("not a date") }
+
+// January 8, 2027 is a Friday.
+fn with_one_offer() -> Books {
+  cover = Offer {
+    id: 1,
+    name: "Cover",
+    hours: 7.25,
+    start: date("2027-01-11"),
+    deadline: date("2027-01-15"),
+    fee: 400.5,
+    delay: 30,
+  }
+
+  Books { first_day: date("2027-01-08"), offers: [cover] }
+}
+
+test "an offer is paid its delay after its deadline" {
+  job = with_one_offer().problem().jobs[0]
+  expect (job.time, job.start, job.deadline, job.fee, job.payday) == (725, 3, 7, 40_050, 37)
+}
+
+test "free time follows the week, apart from the days that are set by themselves" {
+  var books = with_one_offer()
+  books.set_free_hours(date("2027-01-10"), 1.5)
+  books.set_free_hours(date("2027-01-11"), 2)
+  books.set_free_hours(date("2027-01-11"), 6)
+  books.week[0] = 8
+  expect books.problem().free[..5] == [600, 0, 150, 800, 600]
+}
+
+test "a monthly bill keeps its day of the month, and leaves out the months that have passed" {
+  var books = with_one_offer()
+  books.save_bill(Bill { id: 2, name: "Rent", amount: 9, due: date("2026-12-31"), months: 4 })
+  books.save_bill(Bill { id: 3, name: "Owed", amount: 2, due: books.first_day, is_income: true })
+  expect books.problem().payments.map(it => (it.day, it.cents))
+    == [(23, -900), (51, -900), (82, -900), (0, 200)]
+}
+
+test "full books take an edit, but not another offer" {
+  var books = with_one_offer()
+  cover = books.offers[0]
+  for id in 2..=20 { expect books.save_offer(Offer { ..cover, id }) }
+  expect not books.save_offer(Offer { ..cover, id: 21 })
+  expect books.save_offer(Offer { ..cover, name: "Jacket" })
+  expect books.offers.size == 20 and books.offers[0].name == "Jacket"
+}
+
+test "the books read back as they were saved" {
+  var books = with_one_offer()
+  books.set_free_hours(date("2027-01-10"), 1.5)
+  expect json.try_decode<Books>(json.encode(books)) == books
+}
