@@ -1,0 +1,17 @@
+main {
+  display: grid;
+  grid-template-columns: minmax(0, 1fr);
+  gap: 1.25rem;
+  max-width: 88rem;
+  margin-inline: auto;
+  padding: 0.9rem clamp(0.75rem, 3vw, 2.5rem) 3rem;
+}
+
+header { display: flex; flex-wrap: wrap; gap: 0.25rem; align-items: center }
+h1 { display: flex; gap: 0.5rem; align-items: center; margin-inline-end: auto; color: var(--primary-text); font-size: 1.2rem }
+
+.desk { display: grid; grid-template-columns: minmax(0, 1fr); gap: 1.5rem; align-items: start }
+
+@media (min-width: 62rem) {
+  .desk { grid-template-columns: minmax(24rem, 4fr) minmax(0, 7fr) }
+}

@@ -1,0 +1,46 @@
+// What a first visit shows: an illustrator whose best offer pays too late for the rent.
+import time { Date }
+import ./books { Books }
+import ./entries { Bill, Delay, JobHours, Money, Months, Offer }
+
+// Days count from today. Each job spans whole weeks, so the story is the same on any weekday.
+table ExampleOffer | title: Str | hours: JobHours | start: Int | deadline: Int | fee: Money
+    | delay: Delay {
+  cover    | "Magazine cover"   | 24 | 0  | 13 | 1100 | 14
+  campaign | "Drinks campaign"  | 90 | 0  | 27 | 7200 | 60
+  portrait | "Wedding portrait" | 16 | 14 | 27 | 480  | 0
+  book     | "Picture book"     | 70 | 7  | 41 | 3500 | 21
+  mural    | "Café mural"       | 40 | 7  | 27 | 1600 | 7
+  game     | "Board game box"   | 36 | 21 | 41 | 2340 | 45
+}
+
+table ExampleBill | title: Str      | amount: Money | due: Int | months: Months | is_income: Bool {
+  living          | "Living costs"  | 600           | 3        | 3              | false
+  invoice         | "Zine invoice"  | 650           | 7        | 1              | true
+  rent            | "Rent"          | 1350          | 10       | 3              | false
+  tax             | "Quarterly tax" | 900           | 50       | 1              | false
+}
+
+pub fn example_books(today: Date) -> Books {
+  var example = Books { first_day: today, cash: 2100, floor: 500, is_example: true }
+  example.offers = ExampleOffer.all.map(it => Offer {
+    id: Int(it),
+    name: it.title,
+    hours: it.hours,
+    start: example.date_of(it.start),
+    deadline: example.date_of(it.deadline),
+    fee: it.fee,
+    delay: it.delay,
+  })
+
+  example.bills = ExampleBill.all.map(it => Bill {
+    id: Int(it),
+    name: it.title,
+    amount: it.amount,
+    due: example.date_of(it.due),
+    months: it.months,
+    is_income: it.is_income,
+  })
+
+  example
+}

@@ -1,0 +1,21 @@
+// The books, which are saved in the browser, and the plan that follows from them.
+import locale
+import storage
+import time { Date }
+import ./rules/books { Books }
+import ./rules/cash
+import ./rules/example { example_books }
+import ./rules/plan { Plan }
+
+pub var today = local_today()
+
+live store = storage.slot("books", example_books(@today))
+
+pub live books = @store.value
+pub live problem = @books.problem()
+pub live plan = Plan(@problem)
+pub live dips = cash.dips(@plan.days)
+
+pub fn change(make_change: pure fn(edit Books)) { @store.change(it => make_change(edit it)) }
+
+fn local_today() -> Date { locale.local_date(Clock.now()) else time.date(Clock.now()) }

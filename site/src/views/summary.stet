@@ -1,0 +1,61 @@
+// The answer in a sentence, and the figures behind it.
+import ../state
+import ../words
+
+pub view Summary() {
+  live taken = state.plan.schedule.jobs()
+  live fees = @taken.sum(job => job.fee)
+  live time = @taken.sum(job => job.time)
+  live balances = state.plan.days.map(day => day.balance)
+
+  <section class="summary" aria-label="Summary">
+    <div class="verdict" role="status">
+      <h2>{headline(@taken.size, state.books.offers.size)}</h2>
+      <CashVerdict/>
+    </div>
+    <dl>
+      <Figure label="Fees" value={words.money(@fees)}>
+        if @taken.map(job => job.payday).max() is some(day) { "all in by {words.date(day)}" }
+      </Figure>
+      <Figure label="Work" value={words.hours(@time)}>
+        if @time > 0 { "at {words.rate(@fees, @time)}" }
+      </Figure>
+      if @balances.min() is some(lowest) and @balances.find(lowest) is some(day) {
+        <Figure label="Lowest cash" value={words.money(lowest)}>"on {words.date(day)}"</Figure>
+      }
+    </dl>
+  </section>
+}
+
+fn headline(taken: Size, offered: Size) -> Text {
+  match (taken, offered) {
+    (_, 0) => "No offers to weigh yet."
+    (0, 1) => "Decline this offer."
+    (1, 1) => "Take this offer."
+    (0, _) => "Take none of these offers."
+    _ if taken == offered => "Take every offer."
+    else => "Take {taken} of your {offered} offers."
+  }
+}
+
+view CashVerdict() {
+  floor = words.money(state.problem.floor)
+
+  if state.dips.first() is some(first) and state.dips.max_by(dip => dip.shortfall) is some(worst) {
+    days = state.plan.days.count(day => day.shortfall > 0).with_noun("day", "days")
+    <p class="short">
+      "You're below your {floor} floor on {days}, first on {words.date(first.first)}, "
+      "and by as much as {words.money(worst.shortfall)}."
+    </p>
+  } else {
+    <p>"Your cash never drops below your {floor} floor."</p>
+  }
+}
+
+view Figure(label: Str, value: Str, children: view()) {
+  <div>
+    <dt>{label}</dt>
+    <dd class="figure">{value}</dd>
+    <dd class="detail">children()</dd>
+  </div>
+}

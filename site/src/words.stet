@@ -1,0 +1,34 @@
+// How amounts, days and jobs are written on the page.
+import locale
+import ./rules/entries { Number }
+import ./rules/job { Cents, Day }
+import ./state
+
+// Cents are shown whenever there are any, so an amount is always exact.
+pub fn money(cents: Cents) -> Text {
+  decimals = if cents % 100 == 0 { 0 } else { 2 }
+  locale.money(Number.units(cents), state.books.currency.code, decimals: decimals)
+}
+
+// An hourly rate, to the nearest cent.
+pub fn rate(fee: Cents, time: Int) -> Text { "{money((fee * 100 + time / 2) / time)}/h" }
+
+pub fn hours(time: Int) -> Text { "{locale.number(Number.units(time))} h" }
+
+// The year is left out unless the day is so far off that it could be mistaken.
+pub fn date(day: Day) -> Text {
+  locale.date(state.books.date_of(day), if -60 < day < 300 { :month_and_day } else { :medium })
+}
+
+pub fn dates(first: Day, last: Day) -> Text {
+  if first == last { date(first) } else { "{date(first)} – {date(last)}" }
+}
+
+pub fn delay(days: Int) -> Text {
+  if days == 0 { "on the deadline" } else { "{days.with_noun("day", "days")} after the deadline" }
+}
+
+// Which of the style sheet's inks a job is drawn in.
+pub fn ink(id: Int) -> Int {
+  (state.books.offers.find_where(it => it.id == id) else 0) % 10
+}
