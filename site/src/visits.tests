@@ -1,7 +1,13 @@
 // Ways for page tests to open the page, and to read it. A test's clock starts on Monday,
 // March 1, 2027.
-import test_tabs { BrowserTab, css, open_tab }
+import test_tabs { BrowserTab, css, open_tab, wait }
 
-pub fn open_example() -> BrowserTab { open_tab("/") }
+pub fn open_example() -> BrowserTab {
+  tab = open_tab("/")
+  wait_for_advice()
+  tab
+}
+
+pub fn wait_for_advice() { wait(1s) }
 
 pub fn answers(tab: BrowserTab) -> List<Text> { tab.texts(css(".answer")) }

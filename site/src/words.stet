@@ -24,8 +24,10 @@ pub fn dates(first: Day, last: Day) -> Text {
   if first == last { date(first) } else { "{date(first)} – {date(last)}" }
 }
 
-pub fn delay(days: Int) -> Text {
-  if days == 0 { "on the deadline" } else { "{days.with_noun("day", "days")} after the deadline" }
+pub fn days(count: Int) -> Text { count.with_noun("day", "days") }
+
+pub fn delay(count: Int) -> Text {
+  if count == 0 { "on the deadline" } else { "{days(count)} after the deadline" }
 }
 
 // Which of the style sheet's inks a job is drawn in.

@@ -3,12 +3,17 @@ import ./cash { CashDay, Payment }
 import ./job { Job }
 import ./problem { Problem }
 import ./schedule { Schedule }
+import ./score { Score }
 import ./search
 
 const min_days = 28
 const days_after_last_payment = 4
 
-pub type Plan { pub readonly schedule: Schedule, pub readonly days: List<CashDay> }
+pub type Plan {
+  pub readonly score: Score,
+  pub readonly schedule: Schedule,
+  pub readonly days: List<CashDay>,
+}
 
 pub fn Plan.new(problem: Problem) -> Plan {
   // It's her own offers that are scheduled, in her own free time.
@@ -21,9 +26,10 @@ pub fn Plan.new(problem: Problem) -> Plan {
   // No bill is too far off to be in the forecast.
   claim every payment in problem.payments { payment.day < result.days.size }
 
-  chosen = problem.jobs_in(search.best(problem).selection)
+  best = search.best(problem)
+  chosen = problem.jobs_in(best.selection)
   booked = schedule.spread(chosen, problem.free) else panic("the chosen jobs don't fit")
-  Plan { schedule: booked, days: forecast_with(problem, booked.jobs()) }
+  Plan { score: best, schedule: booked, days: forecast_with(problem, booked.jobs()) }
 }
 
 pub fn Plan.takes(self, id: Int) -> Bool { @schedule.bookings.any(it => it.job.id == id) }

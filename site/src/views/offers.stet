@@ -4,6 +4,7 @@ import icons { Icon }
 import ../rules/entries { Offer }
 import ../state
 import ../words
+import ./counteroffer { Counteroffer }
 
 pub view Offers() {
   <section class="offers" aria-label="Offers" tabindex="-1">
@@ -40,6 +41,7 @@ view OfferCard(offer: Offer) {
       </div>
       <PinButton offer={offer}/>
     </div>
+    if not @is_taken { <Counteroffer job={@job} name={offer.name}/> }
   </article>
 }
 

@@ -1,4 +1,5 @@
 // The answer in a sentence, and the figures behind it.
+import locale
 import ../state
 import ../words
 
@@ -11,6 +12,7 @@ pub view Summary() {
   <section class="summary" aria-label="Summary">
     <div class="verdict" role="status">
       <h2>{headline(@taken.size, state.books.offers.size)}</h2>
+      <BrokenPromises/>
       <CashVerdict/>
     </div>
     <dl>
@@ -38,11 +40,20 @@ fn headline(taken: Size, offered: Size) -> Text {
   }
 }
 
+view BrokenPromises() {
+  broken = state.books.offers.filter(it => it.is_pinned and not state.plan.takes(it.id))
+
+  if not broken.is_empty() {
+    names = locale.list(broken.map(it => it.name))
+    <p class="short">"You've promised more than fits, so this plan leaves out {names}."</p>
+  }
+}
+
 view CashVerdict() {
   floor = words.money(state.problem.floor)
 
   if state.dips.first() is some(first) and state.dips.max_by(dip => dip.shortfall) is some(worst) {
-    days = state.plan.days.count(day => day.shortfall > 0).with_noun("day", "days")
+    days = words.days(state.plan.days.count(day => day.shortfall > 0))
     <p class="short">
       "You're below your {floor} floor on {days}, first on {words.date(first.first)}, "
       "and by as much as {words.money(worst.shortfall)}."

@@ -1,0 +1,81 @@
+// Why an offer was declined, and what she could ask its client for.
+import locale
+import ../adviser
+import ../rules/advice { Advice }
+import ../rules/job { Job }
+import ../rules/terms { Term }
+import ../state
+import ../words
+
+pub view Counteroffer(job: Job, name: Str) {
+  live is_current = adviser.is_current(job.id)
+
+  <div class="advice" aria-busy={not @is_current}>
+    if adviser.latest(job.id) is some(advice) {
+      <p class="reason">{explain(advice, job)}</p>
+      <p class="lead">{lead_in(advice.terms)}</p>
+      for i, term in advice.terms key i {
+        (ask, effect) = describe(term, job)
+        <div class="term">
+          <p><strong>{ask}</strong> " " <span>{effect}</span></p>
+          <button
+            class="small"
+            aria-label="Apply to {name}: {ask}"
+            disabled={not @is_current}
+            on.click={state.change(books => books.agree(job.id, term))}
+          >
+            "Apply"
+          </button>
+        </div>
+      }
+    } else {
+      <p class="lead">"Working out what would get it in…"</p>
+    }
+  </div>
+}
+
+fn explain(advice: Advice, job: Job) -> Text {
+  names = advice.displaced.filter_map(id => state.books.offer(id)?.name)
+  swap = if names.is_empty() {
+    "It would take up time"
+  } else {
+    "It would push out {locale.list(names)}"
+  }
+
+  match advice.reason {
+    :too_little_time(_) if job.deadline < 0 => "Its deadline has passed."
+    :too_little_time(free) =>
+      "It needs {words.hours(job.time)}, and its days have only {words.hours(free)} free."
+    :breaks_a_promise => "Your pinned jobs leave too few hours for it."
+    :short_sooner(day, cents) =>
+      "{swap}, and you'd be {words.money(cents)} below your floor on {words.date(day)}."
+    :short_by_more => "{swap}, and you'd be further below your floor, or for longer."
+    :earns_less(cents) => "{swap}, and you'd earn {words.money(cents)} less."
+    :earns_the_same => "{swap}, and you'd earn no more."
+  }
+}
+
+fn lead_in(terms: [Term]) -> Text {
+  if terms.is_empty() {
+    return "No change of fee, deadline or payment date alone would get it in."
+  }
+
+  these = if terms.size == 1 { "This" } else { "Any one of these" }
+  if terms.any(term => term is :fee(_)) {
+    "{these} would get it in:"
+  } else {
+    "No fee would get it in. {these} would:"
+  }
+}
+
+// Returns what to ask for, and how that compares with the offer.
+fn describe(term: Term, job: Job) -> (Text, Text) {
+  match term {
+    :fee(cents) => (
+      "A fee of {words.money(cents)}",
+      "{words.rate(cents, job.time)}, {words.money(cents - job.fee)} more in all",
+    )
+    :deadline(day) => ("A deadline of {words.date(day)}", "{words.days(day - job.deadline)} later")
+    :delay(days) => ("Payment by {words.date(job.deadline + days)}", words.delay(days))
+  }
+}

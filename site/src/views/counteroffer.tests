@@ -1,0 +1,50 @@
+import test_tabs { css }
+import ../visits { answers, open_example, wait_for_advice }
+
+with test_tabs
+
+test "each declined offer says why, and what would get it in" {
+  tab = open_example()
+  expect tab.texts(css("[aria-label='Drinks campaign'] .advice p")) == [
+    "It would push out Magazine cover, Café mural, and Board game box, and you'd be $1,170 below your floor on Apr 11.",
+    "No fee would get it in. Any one of these would:",
+    "A deadline of Apr 21 24 days later",
+    "Payment by Apr 11 14 days after the deadline",
+  ]
+  expect tab.texts(css("[aria-label='Wedding portrait'] .advice p")) == [
+    "It would push out Board game box, and you'd earn $1,860 less.",
+    "Any one of these would get it in:",
+    "A fee of $1,600 $100/h, $1,120 more in all",
+    "A deadline of Apr 13 16 days later",
+  ]
+}
+
+test "applying any of the terms gets its offer taken" {
+  (position, button) = each(
+    (1, "Drinks campaign: A deadline of Apr 21"),
+    (1, "Drinks campaign: Payment by Apr 11"),
+    (2, "Wedding portrait: A fee of $1,600"),
+    (2, "Wedding portrait: A deadline of Apr 13"),
+  )
+  tab = open_example()
+  tab.click("Apply to {button}")
+  expect answers(tab)[position] == "Take"
+}
+
+test "advice follows a pin" {
+  tab = open_example()
+  tab.click("Pin Café mural")
+  wait_for_advice()
+  expect tab.texts(css("[aria-label='Wedding portrait'] .term strong"))
+    == ["A fee of $2,340", "A deadline of Apr 13"]
+}
+
+test "a promise that can't be kept is flagged, with the deadline that would save it" {
+  tab = open_example()
+  tab.click("Pin Drinks campaign")
+  tab.click("Pin Café mural")
+  wait_for_advice()
+  expect answers(tab)[1] == "Promised, but won't fit" and answers(tab)[4] == "Promised"
+  expect tab.texts(css("[aria-label='Drinks campaign'] .term strong"))[0] == "A deadline of Mar 30"
+  expect tab.is_visible("You've promised more than fits, so this plan leaves out Drinks campaign.")
+}
