@@ -1,6 +1,7 @@
 // Which Jobs to Take: chooses the freelance offers that fit her hours and pay in time for her
 // bills.
 import icons { Icon }
+import ./views/cash_panel { CashPanel }
 import ./views/offers { Offers }
 import ./views/summary { Summary }
 
@@ -12,6 +13,7 @@ view Page() {
     <Summary/>
     <div class="desk">
       <Offers/>
+      <section class="sheet" aria-label="Plan"><CashPanel/></section>
     </div>
   </main>
 }

@@ -15,6 +15,7 @@ pub live books = @store.value
 pub live problem = @books.problem()
 pub live plan = Plan(@problem)
 pub live dips = cash.dips(@plan.days)
+pub live lowest_day = cash.lowest_day(@plan.days)
 
 pub fn change(make_change: pure fn(edit Books)) { @store.change(it => make_change(edit it)) }
 

@@ -10,6 +10,16 @@ pub fn money(cents: Cents) -> Text {
   locale.money(Number.units(cents), state.books.currency.code, decimals: decimals)
 }
 
+// For the round amounts on the chart's axis, where there's little room.
+pub fn round_money(cents: Cents) -> Text {
+  is_long = cents.abs() >= 100_000_00 and cents % 100_000_00 == 0
+  if is_long {
+    locale.money(cents / 100, state.books.currency.code, compact: true)
+  } else {
+    money(cents)
+  }
+}
+
 // An hourly rate, to the nearest cent.
 pub fn rate(fee: Cents, time: Int) -> Text { "{money((fee * 100 + time / 2) / time)}/h" }
 

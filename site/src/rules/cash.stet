@@ -35,6 +35,16 @@ pub proof fn late_money_is_no_help(opening: Cents, payments: [Payment], late: Pa
   }
 }
 
+// The first of the days on which the cash is lowest.
+pub fn lowest_day(days: [CashDay]) -> Size {
+  var lowest: Size = 0
+  for day, cash in days {
+    if cash.balance < days[lowest].balance { lowest = day }
+  }
+
+  lowest
+}
+
 // Days in a row, from `first` to `last`, that are all short by the same amount.
 pub data Dip { first: Size, last: Size, shortfall: Cents }
 

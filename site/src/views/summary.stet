@@ -7,7 +7,7 @@ pub view Summary() {
   live taken = state.plan.schedule.jobs()
   live fees = @taken.sum(job => job.fee)
   live time = @taken.sum(job => job.time)
-  live balances = state.plan.days.map(day => day.balance)
+  live lowest = state.plan.days[state.lowest_day].balance
 
   <section class="summary" aria-label="Summary">
     <div class="verdict" role="status">
@@ -22,9 +22,9 @@ pub view Summary() {
       <Figure label="Work" value={words.hours(@time)}>
         if @time > 0 { "at {words.rate(@fees, @time)}" }
       </Figure>
-      if @balances.min() is some(lowest) and @balances.find(lowest) is some(day) {
-        <Figure label="Lowest cash" value={words.money(lowest)}>"on {words.date(day)}"</Figure>
-      }
+      <Figure label="Lowest cash" value={words.money(@lowest)}>
+        "on {words.date(state.lowest_day)}"
+      </Figure>
     </dl>
   </section>
 }

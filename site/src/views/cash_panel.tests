@@ -1,0 +1,51 @@
+import test_tabs { css }
+import ../visits { open_example }
+
+with test_tabs
+
+// The example's chart has 92 days, and goes from $0 up to $5,000.
+test "the chart steps at each bill, and at each accepted job's payday" {
+  tab = open_example()
+  expect tab.texts(css(".money-tick")) == ["$0", "$1,000", "$2,000", "$3,000", "$4,000", "$5,000"]
+  expect tab.texts(css(".date-tick"))
+    == ["Mar 1", "Mar 15", "Mar 29", "Apr 12", "Apr 26", "May 10", "May 24"]
+
+  var expected = "M0 58"
+  days = [3, 7, 10, 27, 34, 41, 50, 62, 64, 71, 86]
+  dollars = [1500, 2150, 800, 1900, 2900, 1550, 650, 4150, 3550, 2200, 4540]
+  for i, day in days {
+    x = (F64(day) / 0.92).to_fixed(2).without_trailing_zeros()
+    y = (100.0 - F64(dollars[i]) / 50.0).to_fixed(2).without_trailing_zeros()
+    expected.add("H{x}V{y}")
+  }
+
+  expect tab.attribute(css("path.cash"), "d") == "{expected}H100"
+  expect tab.attribute(css(".floor"), "style") == "top: 90%;"
+  expect not tab.is_visible("Days below your floor")
+}
+
+test "every day below the floor is flagged with its shortfall, and shaded" {
+  tab = open_example()
+  tab.click("Pin Drinks campaign")
+  expect tab.is_visible("Days below your floor")
+  expect tab.texts(css(".shortfalls li"))
+    == ["Apr 11 – Apr 19 $1,170 short", "Apr 20 – May 1 $2,070 short", "May 11 – May 26 $520 short"]
+
+  // The chart now goes from -$2,000 up to $8,000.
+  expect tab.attribute(css("path.below"), "d")
+    == "M0 75H44.57V86.7H54.35V95.7H67.39V75H77.17V80.2H94.57V75H100V75H0Z"
+}
+
+test "the chart reads out its lowest day, and any other by the keys" {
+  tab = open_example()
+  tab.click("Pin Drinks campaign")
+  expect tab.texts(css(".readout")) == ["Apr 20 ends with -$1,570, which is $2,070 short"]
+  tab.press_in(css(".plot"), "left")
+  expect tab.texts(css(".readout")) == ["Apr 19 ends with -$670, which is $1,170 short"]
+}
+
+test "the chart reads out the day under the pointer" {
+  tab = open_example()
+  tab.point_at(css(".plot"), tab.bounding_box(css(".plot")).width * 27.5 / 92.0, 40.0)
+  expect tab.texts(css(".readout")) == ["Mar 28 ends with $1,900"]
+}
