@@ -2,6 +2,9 @@
 // worker, and arrives an offer at a time.
 import worker
 import ./rules/advice { Advice, advise }
+import ./rules/entries { Offer }
+import ./rules/job { Cents }
+import ./rules/plan
 import ./rules/problem { Problem }
 import ./state
 
@@ -12,6 +15,21 @@ var given = Map<Int, (Problem, Advice)>()
 pub fn latest(id: Int) -> Advice? { @given.get(id).map(it => it.1) }
 
 pub fn is_current(id: Int) -> Bool { @given.get(id) is some(it) and it.0 == state.problem }
+
+// The offer that she's pointing at, or that has the focus.
+var considered: Int? = none
+
+pub fn consider(id: Int?) { @considered = id }
+
+// If that offer is declined, this has each day's cash in the best plan that takes it.
+pub data WhatIf { offer: Offer, balances: List<Cents> }
+
+pub fn what_if() -> WhatIf? {
+  offer = try state.books.offer(try @considered)
+  jobs = (try latest(offer.id)).instead
+  if jobs.is_empty() or not is_current(offer.id) { return none }
+  WhatIf { offer, balances: plan.forecast_with(state.problem, jobs).map(day => day.balance) }
+}
 
 task advise_on_declined_offers {
   restart on state.problem

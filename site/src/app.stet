@@ -1,6 +1,7 @@
 // Which Jobs to Take: chooses the freelance offers that fit her hours and pay in time for her
 // bills.
 import icons { Icon }
+import widgets/tooltips
 import ./views/cash_panel { CashPanel }
 import ./views/offers { Offers }
 import ./views/summary { Summary }
@@ -15,5 +16,6 @@ view Page() {
       <Offers/>
       <section class="sheet" aria-label="Plan"><CashPanel/></section>
     </div>
+    <tooltips.Tooltips/>
   </main>
 }

@@ -1,6 +1,6 @@
 // Puts the choice, its schedule and its cash together.
 import ./cash { CashDay, Payment }
-import ./job { Job }
+import ./job { Job, Time }
 import ./problem { Problem }
 import ./schedule { Schedule }
 import ./score { Score }
@@ -33,6 +33,11 @@ pub fn Plan.new(problem: Problem) -> Plan {
 }
 
 pub fn Plan.takes(self, id: Int) -> Bool { @schedule.bookings.any(it => it.job.id == id) }
+
+// This is empty for a job that's declined.
+pub fn Plan.time_by_day(self, id: Int) -> List<Time> {
+  @schedule.bookings.first_where(it => it.job.id == id)?.daily else []
+}
 
 // The cash on each day if just these jobs are done.
 pub fn forecast_with(problem: Problem, jobs: [Job]) -> List<CashDay> {

@@ -1,5 +1,8 @@
 .chart { padding: 0 0 1.6rem var(--gutter) }
-.readout { margin-bottom: 0.6rem; font-size: 0.875rem; font-weight: 600; font-variant-numeric: tabular-nums }
+.caption { display: flex; gap: 1rem; margin-bottom: 0.75rem; font-size: 0.875rem }
+.key { flex: 1; overflow: hidden; text-align: end; text-overflow: ellipsis; white-space: nowrap }
+.key::before { content: ""; display: inline-block; width: 1.4rem; margin-inline-end: 0.4rem; border-top: 2px dashed var(--ink); vertical-align: middle }
+.readout { font-weight: 600; font-variant-numeric: tabular-nums }
 .readout.short { color: var(--short) }
 
 .plot { position: relative; height: clamp(11rem, 29vh, 19rem); cursor: crosshair; touch-action: pan-y; user-select: none }
@@ -9,6 +12,7 @@
 svg { width: 100%; height: 100%; overflow: visible }
 path { vector-effect: non-scaling-stroke; stroke-linejoin: round }
 .cash { fill: none; stroke: var(--primary-text); stroke-width: 2.5 }
+.what-if { fill: none; stroke: var(--ink); stroke-width: 2; stroke-dasharray: 5 4 }
 .above { fill: var(--primary-text); opacity: 0.13 }
 .below { fill: var(--short); opacity: 0.4 }
 

@@ -1,5 +1,6 @@
 // Her cash from day to day. The lines are an SVG that stretches to fit, and the words are laid over
 // it, so that they keep their size on a phone.
+import ../adviser
 import ../state
 import ../words
 import ./scale { Scale, across, middle_of }
@@ -11,7 +12,8 @@ pub view CashChart() {
 
   live balances = state.plan.days.map(day => day.balance)
   live floor = state.problem.floor
-  live amounts = @balances + [@floor]
+  live what_if = adviser.what_if()
+  live amounts = @balances + [@floor] + (@what_if?.balances else [])
   live money_scale = Scale(@amounts.min() else 0, @amounts.max() else 0)
   live shown_day = (@pointed_at else state.lowest_day).clamp(0, @balances.size - 1)
 
@@ -20,7 +22,12 @@ pub view CashChart() {
   }
 
   <div class="chart">
-    <p class="readout" class.short={@balances[@shown_day] < @floor}>{describe(@shown_day)}</p>
+    <div class="caption">
+      <p class="readout" class.short={@balances[@shown_day] < @floor}>{describe(@shown_day)}</p>
+      if @what_if is some(other) {
+        <p class="key ink-{words.ink(other.offer.id)}">"If you took {other.offer.name}"</p>
+      }
+    </div>
     <div
       class="plot"
       role="slider"
@@ -42,6 +49,12 @@ pub view CashChart() {
         <path class="above" d={@money_scale.area_above(@floor, @balances)}/>
         <path class="below" d={@money_scale.area_below(@floor, @balances)}/>
         <path class="cash" d={@money_scale.steps(@balances)}/>
+        if @what_if is some(other) {
+          <path
+            class="what-if ink-{words.ink(other.offer.id)}"
+            d={@money_scale.steps(other.balances)}
+          />
+        }
       </svg>
       <div class="floor" style.top="{@money_scale.down(@floor)}%"><span>"Floor"</span></div>
       <div class="cursor" style.left="{middle_of(@shown_day, @balances.size)}%">

@@ -3,10 +3,12 @@ import icons { Icon }
 import ../state
 import ../words
 import ./cash_chart { CashChart }
+import ./timeline { Timeline }
 
 pub view CashPanel() {
   <div class="cash-panel">
     <CashChart/>
+    <Timeline/>
     if not state.dips.is_empty() { <Shortfalls/> }
   </div>
 }

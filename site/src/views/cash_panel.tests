@@ -49,3 +49,13 @@ test "the chart reads out the day under the pointer" {
   tab.point_at(css(".plot"), tab.bounding_box(css(".plot")).width * 27.5 / 92.0, 40.0)
   expect tab.texts(css(".readout")) == ["Mar 28 ends with $1,900"]
 }
+
+test "pointing at a declined offer draws the cash that pinning it would give" {
+  tab = open_example()
+  tab.hover(css("[aria-label='Drinks campaign'] h3"))
+  expect tab.is_visible("If you took Drinks campaign")
+  preview = tab.attribute(css("path.what-if"), "d")
+  tab.click("Pin Drinks campaign")
+  expect tab.attribute(css("path.cash"), "d") == preview
+  expect tab.count(css("path.what-if")) == 0
+}

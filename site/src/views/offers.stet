@@ -5,6 +5,7 @@ import ../rules/entries { Offer }
 import ../state
 import ../words
 import ./counteroffer { Counteroffer }
+import ../adviser
 
 pub view Offers() {
   <section class="offers" aria-label="Offers" tabindex="-1">
@@ -23,6 +24,10 @@ view OfferCard(offer: Offer) {
     class="offer ink-{words.ink(offer.id)}"
     class.declined={not @is_taken}
     aria-label={offer.name}
+    on.pointerenter={adviser.consider(offer.id)}
+    on.pointerleave={adviser.consider(none)}
+    on.focusin={adviser.consider(offer.id)}
+    on.focusout={adviser.consider(none)}
   >
     <div class="title">
       <h3>{offer.name}</h3>
