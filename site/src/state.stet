@@ -19,4 +19,7 @@ pub live lowest_day = cash.lowest_day(@plan.days)
 
 pub fn change(make_change: pure fn(edit Books)) { @store.change(it => make_change(edit it)) }
 
+// Ids are random so that two tabs can each add something without a clash.
+pub fn new_id() -> Int { Random.below(1 << 50) }
+
 fn local_today() -> Date { locale.local_date(Clock.now()) else time.date(Clock.now()) }

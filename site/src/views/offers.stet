@@ -2,21 +2,46 @@
 // card doesn't jump away when it's pinned.
 import icons { Icon }
 import ../rules/entries { Offer }
+import ../rules/forms { OfferForm }
+import ../rules/problem { max_jobs }
 import ../state
 import ../words
 import ./counteroffer { Counteroffer }
+import ./offer_dialog { OfferDialog, too_many_offers }
 import ../adviser
 
 pub view Offers() {
+  var editing: OfferForm? = none
+
+  live is_full = state.books.offers.size == max_jobs
+
+  fn add() {
+    @editing = OfferForm { id: state.new_id(), start: state.today }
+  }
+
   <section class="offers" aria-label="Offers" tabindex="-1">
     <header>
       <h2>"Offers"</h2>
+      <button class="primary" disabled={@is_full} on.click={add()}>
+        <Icon name={icons.plus}/>"Add an offer"
+      </button>
     </header>
-    for offer in state.books.offers { <OfferCard offer={offer}/> }
+    if @is_full { <p class="muted">{too_many_offers}</p> }
+    if state.books.offers.is_empty() {
+      <p class="offer declined muted">
+        "Add each job that you've been offered, and the page will choose which to take."
+      </p>
+    }
+    for offer in state.books.offers {
+      <OfferCard offer={offer} on.edit={@editing = OfferForm.of(offer)}/>
+    }
+    if @editing is some(entered) {
+      <OfferDialog opened_with={entered} on.close={@editing = none}/>
+    }
   </section>
 }
 
-view OfferCard(offer: Offer) {
+view OfferCard(offer: Offer, on.edit) {
   live job = offer.as_job(state.books.first_day)
   live is_taken = state.plan.takes(offer.id)
 
@@ -44,6 +69,14 @@ view OfferCard(offer: Offer) {
         </p>
         <p>"Pays {words.date(@job.payday)}, {words.delay(offer.delay)}"</p>
       </div>
+      <button
+        class="small ghost icon"
+        aria-label="Edit {offer.name}"
+        data-tip="Edit"
+        on.click={on.edit()}
+      >
+        <Icon name={icons.pencil}/>
+      </button>
       <PinButton offer={offer}/>
     </div>
     if not @is_taken { <Counteroffer job={@job} name={offer.name}/> }
