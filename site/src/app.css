@@ -19,6 +19,7 @@ h1 { display: flex; gap: 0.5rem; align-items: center; margin-inline-end: auto; c
   background: var(--sheet);
   box-shadow: 0 12px 30px -22px rgb(60 40 10 / 50%);
 }
+.sheet :global([role="tabpanel"]) { padding-top: 1rem }
 
 @media screen and (min-width: 62rem) {
   .desk { grid-template-columns: minmax(24rem, 4fr) minmax(0, 7fr) }

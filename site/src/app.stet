@@ -1,9 +1,10 @@
 // Which Jobs to Take: chooses the freelance offers that fit her hours and pay in time for her
 // bills.
 import icons { Icon }
+import widgets/toasts
 import widgets/tooltips
-import ./views/cash_panel { CashPanel }
 import ./views/offers { Offers }
+import ./views/plan_sheet { PlanSheet }
 import ./views/summary { Summary }
 
 view Page() {
@@ -14,8 +15,9 @@ view Page() {
     <Summary/>
     <div class="desk">
       <Offers/>
-      <section class="sheet" aria-label="Plan"><CashPanel/></section>
+      <section class="sheet" aria-label="Plan"><PlanSheet/></section>
     </div>
+    <toasts.ToastList/>
     <tooltips.Tooltips/>
   </main>
 }

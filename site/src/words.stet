@@ -40,6 +40,10 @@ pub fn delay(count: Int) -> Text {
   if count == 0 { "on the deadline" } else { "{days(count)} after the deadline" }
 }
 
+pub fn name(id: Int) -> Text {
+  state.books.offer(id)?.name else panic("no offer has this id")
+}
+
 // Which of the style sheet's inks a job is drawn in.
 pub fn ink(id: Int) -> Int {
   (state.books.offers.find_where(it => it.id == id) else 0) % 10

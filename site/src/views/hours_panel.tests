@@ -1,0 +1,56 @@
+import test_tabs { BrowserTab, css }
+import ../visits { answers, open_example }
+
+with test_tabs
+
+fn notes_on(tab: BrowserTab, day: Str) -> List<Text> {
+  tab.texts(css("[data-date='2027-{day}'] p"))
+}
+
+fn open_hours() -> BrowserTab {
+  tab = open_example()
+  tab.click("Hours")
+  tab
+}
+
+test "the calendar has each day's work, and the deadlines of the jobs that are taken" {
+  tab = open_hours()
+  expect tab.count(css(".day")) == 42
+  expect notes_on(tab, "03-04") == ["6 h Magazine cover"]
+  expect notes_on(tab, "03-05").is_empty()
+  expect notes_on(tab, "03-16") == ["4 h Café mural", "2 h Picture book"]
+  expect notes_on(tab, "03-28") == ["Café mural due"]
+  expect notes_on(tab, "04-09") == ["2 h Board game box"]
+  expect tab.attribute(css("[data-date='2027-04-09'] .share"), "style") == "width: 33%;"
+}
+
+test "the calendar flags a day that's short" {
+  tab = open_hours()
+  tab.click("Pin Drinks campaign")
+  expect notes_on(tab, "04-10").is_empty()
+  expect notes_on(tab, "04-11") == ["Picture book due", "$1,170 short"]
+}
+
+test "a shorter day moves its work on" {
+  tab = open_hours()
+  tab.type("Free hours on Mar 2", "1.5")
+  tab.press("enter")
+  expect notes_on(tab, "03-02") == ["1.5 h Magazine cover"]
+  expect notes_on(tab, "03-05") == ["4.5 h Magazine cover"]
+}
+
+test "working on Saturdays makes room for another job" {
+  tab = open_hours()
+  tab.type("Free hours each Saturday", "3")
+  tab.press("enter")
+  expect answers(tab) == ["Take", "Decline", "Take", "Take", "Take", "Take"]
+}
+
+test "hours that no day could have are turned down" {
+  tab = open_hours()
+  field = each("Free hours each Monday", "Free hours on Mar 2")
+  tab.type(field, each("25", "-1", "six", ""))
+  tab.press("enter")
+  expect tab.value(field) == "6"
+  expect tab.is_visible("A day has from 0 to 24 free hours, such as 6 or 7.25.")
+}

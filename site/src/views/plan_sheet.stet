@@ -1,0 +1,29 @@
+// The sheet beside the offers, with a tab for each side of the plan.
+import widgets/tabs
+import ./cash_panel { CashPanel }
+import ./hours_panel { HoursPanel }
+
+table Side | label: Str {
+  cash     | "Cash"
+  hours    | "Hours"
+}
+
+pub view PlanSheet() {
+  var shown = Side.cash
+
+  <tabs.Tabs
+    id="plan"
+    aria-label="Plan"
+    items={Side.all}
+    selected={@shown}
+    on.select={@shown = value}
+  >
+    view label(side) { {side.label} }
+  </tabs.Tabs>
+  <tabs.Panel id="plan">
+    match @shown {
+      :cash => <CashPanel/>
+      :hours => <HoursPanel/>
+    }
+  </tabs.Panel>
+}
