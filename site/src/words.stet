@@ -10,6 +10,10 @@ pub fn money(cents: Cents) -> Text {
   locale.money(Number.units(cents), state.books.currency.code, decimals: decimals)
 }
 
+pub fn signed_money(cents: Cents) -> Text {
+  if cents > 0 { "+{money(cents)}" } else { money(cents) }
+}
+
 // For the round amounts on the chart's axis, where there's little room.
 pub fn round_money(cents: Cents) -> Text {
   is_long = cents.abs() >= 100_000_00 and cents % 100_000_00 == 0

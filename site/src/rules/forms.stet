@@ -2,7 +2,9 @@
 import time { Date }
 import unicode
 import ./books { max_days_ahead }
-import ./entries { Delay, JobHours, Money, Number, Offer, max_delay }
+import ./entries {
+  Balance, Bill, Delay, JobHours, Money, Months, Number, Offer, max_delay, max_months,
+}
 
 pub data Mistake { message: Text }
 
@@ -38,6 +40,42 @@ pub fn OfferForm.to_offer(self, first_day: Date) -> Offer {
   delay = Delay.of(@delay else -1)
     else fail Mistake { message: "Enter a payment delay from 0 to {max_delay} days." }
   Offer { id: @id, name, hours, start, deadline, fee, delay, is_pinned: @is_pinned }
+}
+
+pub data BillForm {
+  id: Int,
+  name: Text = "",
+  amount: Number? = none,
+  due: Date? = none,
+  months: Int? = 1,
+  is_income: Bool,
+}
+
+pub fn BillForm.of(bill: Bill) -> BillForm {
+  Bill { id, name, amount, due, months, is_income } = bill
+  BillForm { id, name, amount, due, months, is_income }
+}
+
+pub fn BillForm.to_bill(self, first_day: Date) -> Bill {
+  name = check_name(@name)
+  amount = check_money(@amount, "the amount")
+  due = @due else fail Mistake { message: "Enter the day that it's due." }
+  check_not_too_far(due, first_day)
+  months = Months.of(@months else 0)
+    else fail Mistake { message: "Enter from 1 to {max_months} months." }
+  bill = Bill { id: @id, name, amount, due, months, is_income: @is_income }
+  if bill.dates_from(first_day).is_empty() {
+    fail Mistake {
+      message: "That date has passed. If it's still unpaid, give the day that it will be paid.",
+    }
+  }
+
+  bill
+}
+
+pub fn check_balance(typed: Number?) -> Balance {
+  if typed is some(number) and Balance.of(number) is some(balance) { return balance }
+  fail Mistake { message: "Enter an amount from -100,000,000 to 100,000,000." }
 }
 
 fn check_name(typed: Str) -> Text {

@@ -1,11 +1,13 @@
 // The sheet beside the offers, with a tab for each side of the plan.
 import widgets/tabs
+import ./bills_panel { BillsPanel }
 import ./cash_panel { CashPanel }
 import ./hours_panel { HoursPanel }
 
 table Side | label: Str {
   cash     | "Cash"
   hours    | "Hours"
+  bills    | "Bills"
 }
 
 pub view PlanSheet() {
@@ -24,6 +26,7 @@ pub view PlanSheet() {
     match @shown {
       :cash => <CashPanel/>
       :hours => <HoursPanel/>
+      :bills => <BillsPanel/>
     }
   </tabs.Panel>
 }
