@@ -3,11 +3,13 @@ import widgets/tabs
 import ./bills_panel { BillsPanel }
 import ./cash_panel { CashPanel }
 import ./hours_panel { HoursPanel }
+import ./statement_panel { StatementPanel }
 
-table Side | label: Str {
-  cash     | "Cash"
-  hours    | "Hours"
-  bills    | "Bills"
+table Side  | label: Str {
+  cash      | "Cash"
+  hours     | "Hours"
+  bills     | "Bills"
+  statement | "Statement"
 }
 
 pub view PlanSheet() {
@@ -27,6 +29,7 @@ pub view PlanSheet() {
       :cash => <CashPanel/>
       :hours => <HoursPanel/>
       :bills => <BillsPanel/>
+      :statement => <StatementPanel/>
     }
   </tabs.Panel>
 }

@@ -1,0 +1,70 @@
+// The chart's figures as a table, with a row for each day on which money moves.
+import fields
+import extra/data_table
+import ../state
+import ../words
+
+data Movement { name: Text, cents: Int }
+Movement is fields.Fields
+
+data StatementRow { day: Int, movements: List<Movement>, balance: Int, shortfall: Int }
+StatementRow is fields.Fields
+
+fn statement() -> List<StatementRow> {
+  var by_day = Map<Int, List<Movement>>()
+  for job in state.plan.schedule.jobs() {
+    by_day.get_or_insert(job.payday, []).push(Movement { name: words.name(job.id), cents: job.fee })
+  }
+
+  for bill in state.books.bills {
+    for payment in state.books.payments_of(bill) {
+      by_day.get_or_insert(payment.day, []).push(Movement { name: bill.name, cents: payment.cents })
+    }
+  }
+
+  by_day.map((day, movements) => {
+    cash = state.plan.days[day]
+    StatementRow { day, movements, balance: cash.balance, shortfall: cash.shortfall }
+  })
+}
+
+pub view StatementPanel() {
+  live columns = [
+    data_table.column("day", "Day"),
+    data_table.column("what", "In and out", cell_class: "wrap", has_data: false),
+    data_table.column("balance", "Ends with"),
+    data_table.column("shortfall", "Below floor by"),
+  ]
+  live table = data_table.table(
+    statement(),
+    row => "{row.day}",
+    @columns,
+    default_sort: "day",
+    is_paged: false,
+  )
+
+  <data_table.Table
+    table={@table}
+    label="Statement"
+    empty="No money is due to come in or go out."
+    style.max-height="75vh"
+  >
+    view cell(row, field) {
+      match field {
+        "day" => "{words.date(row.day)}"
+        "what" => for i, movement in row.movements key i {
+          <div>
+            "{movement.name} "
+            <strong class.success={movement.cents > 0}>{words.signed_money(movement.cents)}</strong>
+          </div>
+        }
+        "balance" => "{words.money(row.balance)}"
+        else => if row.shortfall > 0 {
+          <strong class="danger">{words.money(row.shortfall)}</strong>
+        } else {
+          "–"
+        }
+      }
+    }
+  </data_table.Table>
+}
