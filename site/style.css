@@ -8,6 +8,7 @@
   --paper: light-dark(#f7f2e8, #191715);
   --sheet: light-dark(#fffdf9, #23201d);
   --rule: light-dark(#e4dccd, #3b3631);
+  --note: light-dark(#f3e3b8, #3a3018);
   --short: light-dark(#b3261e, #ff9088);
   --short-wash: color-mix(in srgb, var(--short) 11%, var(--sheet));
 }

@@ -1,17 +1,54 @@
 // Which Jobs to Take: chooses the freelance offers that fit her hours and pay in time for her
 // bills.
 import icons { Icon }
+import widgets/shortcuts
 import widgets/toasts
 import widgets/tooltips
+import ./state
+import ./views/notices { ExampleNotice }
 import ./views/offers { Offers }
 import ./views/plan_sheet { PlanSheet }
 import ./views/summary { Summary }
 
+type Command = undo | redo
+
+const commands = [
+  shortcuts.Command { id: Command.undo, label: "Undo", keys: "mod+z" },
+  shortcuts.Command { id: Command.redo, label: "Redo", keys: "mod+shift+z" },
+]
+
 view Page() {
-  <main>
+  var listener = shortcuts.Listener()
+
+  fn press(event: KeyEvent) {
+    command = @listener.press(event, commands) else return
+    match command {
+      :undo => state.go_back()
+      :redo => state.go_forward()
+    }
+  }
+
+  <main on.keydown={press(event)}>
     <header>
       <h1><Icon name={icons.pen_tool}/>"Which Jobs to Take"</h1>
+      <button
+        class="small ghost"
+        disabled={not state.can_undo}
+        aria-label="Undo"
+        on.click={state.go_back()}
+      >
+        <Icon name={icons.undo_2}/><span class="wide-only">"Undo"</span>
+      </button>
+      <button
+        class="small ghost"
+        disabled={not state.can_redo}
+        aria-label="Redo"
+        on.click={state.go_forward()}
+      >
+        <Icon name={icons.redo_2}/><span class="wide-only">"Redo"</span>
+      </button>
     </header>
+    if state.books.is_example { <ExampleNotice/> }
     <Summary/>
     <div class="desk">
       <Offers/>

@@ -1,5 +1,5 @@
 import test_tabs { css }
-import ./visits { answers, open_example }
+import ./visits { answers, begin_offer, open_example, wait_for_advice }
 
 with test_tabs
 
@@ -23,4 +23,43 @@ test "a pin makes a new plan, lasts through a reload, and can be taken out" {
     == ["You're below your $500 floor on 37 days, first on Apr 11, and by as much as $2,070."]
   tab.click("Pin Drinks campaign")
   expect tab.is_visible("Take 4 of your 6 offers.")
+}
+
+test "a double click pins once" {
+  tab = open_example()
+  tab.double_click("Pin Magazine cover")
+  expect answers(tab)[0] == "Promised"
+}
+
+test "she can clear the example and start her own" {
+  tab = open_example()
+  tab.click("Clear it and start mine")
+  expect tab.is_visible("No offers to weigh yet.") and not tab.is_visible("Clear it and start mine")
+  expect tab.texts(css(".summary .figure")) == ["$0", "0 h", "$0"]
+  begin_offer(tab, "Logo")
+  tab.click("Save")
+  expect tab.is_visible("Take this offer.")
+}
+
+test "changes can be undone and redone, by button or by key" {
+  tab = open_example()
+  tab.click("Pin Drinks campaign")
+  tab.click("Clear it and start mine")
+  tab.click("Undo")
+  expect answers(tab)[1] == "Promised"
+  tab.press("ctrl+z")
+  expect answers(tab)[1] == "Decline" and tab.is_disabled("Undo")
+  tab.click("Redo")
+  expect answers(tab)[1] == "Promised"
+}
+
+test "two tabs with forms open keep each other's offers, and neither can undo the other's" {
+  (first, second) = (open_example(), open_example())
+  begin_offer(first, "Logo")
+  begin_offer(second, "Poster")
+  first.click("Save")
+  second.click("Save")
+  wait_for_advice()
+  expect first.texts(css(".offer h3"))[6..] == ["Logo", "Poster"]
+  expect first.is_disabled("Undo")
 }

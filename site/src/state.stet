@@ -2,6 +2,7 @@
 import locale
 import storage
 import time { Date }
+import extra/undo
 import ./rules/books { Books }
 import ./rules/cash
 import ./rules/example { example_books }
@@ -9,15 +10,40 @@ import ./rules/plan { Plan }
 
 pub var today = local_today()
 
-live store = storage.slot("books", example_books(@today))
+var history = undo.History<Books>.new(max_steps: 100)
+
+// An undo after another tab's change would erase that, so the history starts again.
+live store = storage.slot("books", example_books(@today), on.outside_change: @history.clear())
 
 pub live books = @store.value
 pub live problem = @books.problem()
 pub live plan = Plan(@problem)
 pub live dips = cash.dips(@plan.days)
 pub live lowest_day = cash.lowest_day(@plan.days)
+pub live can_undo = @history.can_undo()
+pub live can_redo = @history.can_redo()
 
-pub fn change(make_change: pure fn(edit Books)) { @store.change(it => make_change(edit it)) }
+pub fn change(make_change: pure fn(edit Books)) {
+  before = @store.change(it => {
+    unchanged = copy it
+    make_change(edit it)
+    unchanged
+  })
+
+  if before != @books { @history.record(before) }
+}
+
+pub fn replace_books(other: Books) { change(it => it = other) }
+
+pub fn go_back() {
+  var restored = copy @books
+  if @history.undo(edit restored) { @store.set(restored) }
+}
+
+pub fn go_forward() {
+  var restored = copy @books
+  if @history.redo(edit restored) { @store.set(restored) }
+}
 
 // Ids are random so that two tabs can each add something without a clash.
 pub fn new_id() -> Int { Random.below(1 << 50) }

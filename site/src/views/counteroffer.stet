@@ -10,6 +10,12 @@ import ../words
 pub view Counteroffer(job: Job, name: Str) {
   live is_current = adviser.is_current(job.id)
 
+  // The cards shift as the plan changes, so a double click's second half may land on another offer.
+  fn agree(term: Term, click_count: Int) {
+    id = job.id
+    if click_count <= 1 { state.change(books => books.agree(id, term)) }
+  }
+
   <div class="advice" aria-busy={not @is_current}>
     if adviser.latest(job.id) is some(advice) {
       <p class="reason">{explain(advice, job)}</p>
@@ -22,7 +28,7 @@ pub view Counteroffer(job: Job, name: Str) {
             class="small"
             aria-label="Apply to {name}: {ask}"
             disabled={not @is_current}
-            on.click={state.change(books => books.agree(job.id, term))}
+            on.click={agree(term, event.click_count)}
           >
             "Apply"
           </button>

@@ -91,11 +91,17 @@ table answer(is_taken: Bool, is_pinned: Bool) -> Str {
 }
 
 view PinButton(offer: Offer) {
+  // The cards shift as the plan changes, so a double click's second half may land on another offer.
+  fn toggle(click_count: Int) {
+    (id, is_pinned) = (offer.id, not offer.is_pinned)
+    if click_count <= 1 { state.change(books => books.set_pinned(id, is_pinned)) }
+  }
+
   <button
     class="small pin"
     aria-label="Pin {offer.name}"
     aria-pressed={offer.is_pinned}
-    on.click={state.change(books => books.set_pinned(offer.id, not offer.is_pinned))}
+    on.click={toggle(event.click_count)}
   >
     <Icon name={icons.pin}/>
     if offer.is_pinned { "Pinned" } else { "Pin" }
