@@ -5,7 +5,7 @@ import widgets/shortcuts
 import widgets/toasts
 import widgets/tooltips
 import ./state
-import ./views/notices { ExampleNotice }
+import ./views/notices { ExampleNotice, StaleNotice }
 import ./views/offers { Offers }
 import ./views/plan_sheet { PlanSheet }
 import ./views/summary { Summary }
@@ -49,6 +49,7 @@ view Page() {
       </button>
     </header>
     if state.books.is_example { <ExampleNotice/> }
+    if state.today > state.books.first_day { <StaleNotice/> }
     <Summary/>
     <div class="desk">
       <Offers/>

@@ -48,4 +48,11 @@ pub fn go_forward() {
 // Ids are random so that two tabs can each add something without a clash.
 pub fn new_id() -> Int { Random.below(1 << 50) }
 
+task follow_the_date {
+  loop {
+    await sleep(5m)
+    @today = local_today()
+  }
+}
+
 fn local_today() -> Date { locale.local_date(Clock.now()) else time.date(Clock.now()) }

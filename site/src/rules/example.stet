@@ -33,8 +33,9 @@ pub fn example_books(today: Date) -> Books {
     delay: it.delay,
   })
 
+  // A finished job becomes an invoice and keeps its id, so no bill may share an offer's.
   example.bills = ExampleBill.all.map(it => Bill {
-    id: Int(it),
+    id: ExampleOffer.all.size + Int(it),
     name: it.title,
     amount: it.amount,
     due: example.date_of(it.due),

@@ -1,6 +1,8 @@
-// The lines above the plan that say when it isn't yet about her own situation.
+// The lines above the plan that say when it isn't about her, or isn't about today.
 import ../rules/books { Books }
 import ../state
+import ../words
+import ./catch_up_dialog { CatchUpDialog }
 
 pub view ExampleNotice() {
   <aside>
@@ -16,4 +18,21 @@ pub view ExampleNotice() {
       "Hide this"
     </button>
   </aside>
+}
+
+pub view StaleNotice() {
+  var is_catching_up = false
+
+  <aside>
+    <p>
+      <strong>
+        "This plan starts on {words.date(0)}, {words.days(state.books.day_of(state.today))} ago."
+      </strong>
+      " It may count on hours that have gone."
+    </p>
+    <button class="small" on.click={@is_catching_up = true}>"Catch up"</button>
+  </aside>
+  if @is_catching_up {
+    <CatchUpDialog key={state.today} on.close={@is_catching_up = false}/>
+  }
 }

@@ -1,0 +1,37 @@
+import test_tabs { css, wait }
+import ../visits { open_example, wait_for_advice }
+
+with test_tabs
+
+test "coming back later, she's asked to catch up, and promised work is carried over" {
+  first_visit = open_example()
+  for name in ["Magazine cover", "Picture book", "Café mural"] { first_visit.click("Pin {name}") }
+  first_visit.close()
+  wait(24h * 28)
+
+  tab = open_example()
+  expect tab.is_visible("This plan starts on Mar 1, 28 days ago.")
+  tab.click("Catch up")
+  expect tab.texts(css("dialog li")) == [
+    "Magazine cover is done and paid.",
+    "Picture book has 20 h left.",
+    "Café mural is done, and becomes an unpaid invoice.",
+  ]
+  expect tab.value("Cash as today begins") == "1900.00"
+  tab.type("Cash as today begins", "1700")
+  tab.click("Plan from today")
+  expect not tab.is_visible("Catch up")
+  expect tab.texts(css(".offer h3"))
+    == ["Drinks campaign", "Wedding portrait", "Picture book", "Board game box"]
+  expect tab.texts(css(".shortfalls li")) == ["Apr 20 – May 1 $50 short"]
+  wait_for_advice()
+  expect tab.texts(css(".reason"))[0] == "Its deadline has passed."
+}
+
+test "a page that's left open notices the next day" {
+  set_time_limit(120s)
+  tab = open_example()
+  tab.click("Hide this")
+  wait(24h)
+  expect tab.is_visible("This plan starts on Mar 1, 1 day ago.")
+}
