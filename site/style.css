@@ -13,7 +13,7 @@
   --short-wash: color-mix(in srgb, var(--short) 11%, var(--sheet));
 }
 
-body { background: var(--paper) }
+html, body { background: var(--paper) }
 h1, h2, h3, p { margin: 0 }
 h1, h2, h3 { font-family: var(--font-heading) }
 h2 { font-size: 1.35rem }

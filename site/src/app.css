@@ -23,6 +23,7 @@ h1 { display: flex; gap: 0.5rem; align-items: center; margin-inline-end: auto; c
 
 @media screen and (min-width: 62rem) {
   .desk { grid-template-columns: minmax(24rem, 4fr) minmax(0, 7fr) }
+  .jump { display: none }
 
   /* The plan stays in sight while she scrolls through the offers and pins them. */
   .sheet { position: sticky; top: 1rem; max-height: calc(100dvh - 2rem); overflow-y: auto }

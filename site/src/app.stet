@@ -5,6 +5,7 @@ import widgets/shortcuts
 import widgets/toasts
 import widgets/tooltips
 import ./state
+import ./views/explainer { Explainer }
 import ./views/notices { ExampleNotice, StaleNotice }
 import ./views/offers { Offers }
 import ./views/plan_sheet { PlanSheet }
@@ -51,10 +52,12 @@ view Page() {
     if state.books.is_example { <ExampleNotice/> }
     if state.today > state.books.first_day { <StaleNotice/> }
     <Summary/>
+    <a class="jump" href="#sheet">"Skip to your cash, hours and bills"</a>
     <div class="desk">
       <Offers/>
-      <section class="sheet" aria-label="Plan"><PlanSheet/></section>
+      <section id="sheet" class="sheet" aria-label="Plan"><PlanSheet/></section>
     </div>
+    <Explainer/>
     <toasts.ToastList/>
     <tooltips.Tooltips/>
   </main>

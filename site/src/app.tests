@@ -63,3 +63,16 @@ test "two tabs with forms open keep each other's offers, and neither can undo th
   expect first.texts(css(".offer h3"))[6..] == ["Logo", "Poster"]
   expect first.is_disabled("Undo")
 }
+
+test "every tab fits a phone, even with a long name and a large fee" {
+  set_time_limit(120s)
+  tab = open_example()
+  tab.resize(360, 740)
+  begin_offer(tab, "Illustrations".repeat(6))
+  tab.type("Fee", "99999999.99")
+  tab.click("Save")
+  for side in ["Cash", "Hours", "Bills", "Statement"] {
+    tab.click(side)
+    expect not tab.overflows_horizontally(css("html"))
+  }
+}

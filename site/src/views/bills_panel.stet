@@ -103,7 +103,6 @@ view BillTable(on.edit: Int) {
     table={@table}
     label="Bills and invoices"
     empty="No bills yet. Add your rent, and anything else that's coming."
-    style.max-height="70vh"
   >
     view cell(row, field) {
       match field {

@@ -35,5 +35,6 @@ path { vector-effect: non-scaling-stroke; stroke-linejoin: round }
 
 @media (max-width: 40rem) {
   .minor { display: none }
-  .readout { min-height: 2lh }
+  .caption { display: block; min-height: 2lh; margin-left: calc(-1 * var(--gutter)); font-size: 0.8rem }
+  .key { text-align: start }
 }

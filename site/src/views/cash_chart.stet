@@ -85,7 +85,8 @@ view Axes(money_scale: Scale, day_count: Size) {
   gap = 7 * day_count.ceil_div(7 * max_date_labels)
 
   for n in 0..(day_count + gap / 2) / gap {
-    <span class="date-tick" class.minor={n % 2 == 1} style.left="{across(n * gap, day_count)}%">
+    left = across(n * gap, day_count)
+    <span class="date-tick" class.minor={n % 2 == 1 or left > 82.0} style.left="{left}%">
       {words.date(n * gap)}
     </span>
   }

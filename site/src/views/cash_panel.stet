@@ -7,9 +7,9 @@ import ./timeline { Timeline }
 
 pub view CashPanel() {
   <div class="cash-panel">
+    if not state.dips.is_empty() { <Shortfalls/> }
     <CashChart/>
     <Timeline/>
-    if not state.dips.is_empty() { <Shortfalls/> }
   </div>
 }
 

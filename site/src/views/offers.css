@@ -1,6 +1,8 @@
 .offers { display: grid; grid-template-columns: minmax(0, 1fr); gap: 0.65rem; outline: none }
 header { display: flex; align-items: center; justify-content: space-between }
 
+.first-steps { display: grid; gap: 0.6rem; margin: 0; padding: 1.1rem 1.1rem 1.1rem 2.3rem; border-radius: var(--radius); background: var(--note) }
+
 .offer {
   display: grid;
   gap: 0.35rem;

@@ -27,11 +27,7 @@ pub view Offers() {
       </button>
     </header>
     if @is_full { <p class="muted">{too_many_offers}</p> }
-    if state.books.offers.is_empty() {
-      <p class="offer declined muted">
-        "Add each job that you've been offered, and the page will choose which to take."
-      </p>
-    }
+    if state.books.offers.is_empty() { <FirstSteps/> }
     for offer in state.books.offers {
       <OfferCard offer={offer} on.edit={@editing = OfferForm.of(offer)}/>
     }
@@ -39,6 +35,18 @@ pub view Offers() {
       <OfferDialog opened_with={entered} on.close={@editing = none}/>
     }
   </section>
+}
+
+view FirstSteps() {
+  <ol class="first-steps">
+    <li>
+      "Under "
+      <strong>"Bills"</strong>
+      ", enter your cash, the least that you want to keep, and what's coming due."
+    </li>
+    <li>"Under " <strong>"Hours"</strong> ", say how long you can work each day."</li>
+    <li>"Add each offer here, and the page will choose which to take."</li>
+  </ol>
 }
 
 view OfferCard(offer: Offer, on.edit) {

@@ -11,7 +11,7 @@ pub type Scale { low: Cents, high: Cents, step: Cents }
 
 // The range is always a little wider than the amounts, so that no line lies on the chart's edge.
 pub fn Scale.new(least: Cents, most: Cents) -> Scale {
-  step = round_step(max((most - least) / 5, 100_00))
+  step = round_step(max((most - least) / 6, 100_00))
   Scale { low: (least - 1).floor_div(step) * step, high: (most.floor_div(step) + 1) * step, step }
 }
 

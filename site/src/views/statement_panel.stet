@@ -1,5 +1,6 @@
 // The chart's figures as a table, with a row for each day on which money moves.
 import fields
+import time { Date }
 import extra/data_table
 import ../state
 import ../words
@@ -7,7 +8,7 @@ import ../words
 data Movement { name: Text, cents: Int }
 Movement is fields.Fields
 
-data StatementRow { day: Int, movements: List<Movement>, balance: Int, shortfall: Int }
+data StatementRow { date: Date, movements: List<Movement>, balance: Int, shortfall: Int }
 StatementRow is fields.Fields
 
 fn statement() -> List<StatementRow> {
@@ -24,34 +25,34 @@ fn statement() -> List<StatementRow> {
 
   by_day.map((day, movements) => {
     cash = state.plan.days[day]
-    StatementRow { day, movements, balance: cash.balance, shortfall: cash.shortfall }
+    StatementRow {
+      date: state.books.date_of(day),
+      movements,
+      balance: cash.balance,
+      shortfall: cash.shortfall,
+    }
   })
 }
 
 pub view StatementPanel() {
   live columns = [
-    data_table.column("day", "Day"),
-    data_table.column("what", "In and out", cell_class: "wrap", has_data: false),
+    data_table.column("date", "Day", width: 120),
+    data_table.column("what", "In and out", width: 260, cell_class: "wrap", has_data: false),
     data_table.column("balance", "Ends with"),
     data_table.column("shortfall", "Below floor by"),
   ]
   live table = data_table.table(
     statement(),
-    row => "{row.day}",
+    row => "{row.date}",
     @columns,
-    default_sort: "day",
+    default_sort: "date",
     is_paged: false,
   )
 
-  <data_table.Table
-    table={@table}
-    label="Statement"
-    empty="No money is due to come in or go out."
-    style.max-height="75vh"
-  >
+  <data_table.Table table={@table} label="Statement" empty="No money is due to come in or go out.">
     view cell(row, field) {
       match field {
-        "day" => "{words.date(row.day)}"
+        "date" => "{words.date(state.books.day_of(row.date))}"
         "what" => for i, movement in row.movements key i {
           <div>
             "{movement.name} "
