@@ -35,7 +35,9 @@ pub fn advise(problem: Problem, position: Size, chosen: Score) -> Advice {
 
   instead = problem.jobs_in(other.selection)
   displaced = problem.jobs_in(chosen.selection).filter(it => not instead.has(it)).map(it => it.id)
-  Advice { reason: why_worse(other, chosen, problem), terms: ways_in, instead, displaced }
+  is_pinned = problem.jobs[position].is_pinned
+  reason = if is_pinned { Reason.breaks_a_promise } else { why_worse(other, chosen, problem) }
+  Advice { reason, terms: ways_in, instead, displaced }
 }
 
 fn free_time_for(job: Job, problem: Problem) -> Int {

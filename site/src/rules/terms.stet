@@ -12,7 +12,11 @@ pub type Term = fee(Cents) | deadline(Day) | delay(Int)
 
 // Each of these is enough by itself. `chosen` is the best set, which lacks the job at `position`.
 pub fn ways_in(problem: Problem, position: Size, chosen: Score) -> List<Term> {
-  trial = Trial { problem, position, job: problem.jobs[position], chosen }
+  job = problem.jobs[position]
+
+  // It's no help to keep one promise by breaking another, so a pinned job has to win on pins alone.
+  rival = if job.is_pinned { Score { ..chosen, safe_days: Int.max_value() } } else { chosen }
+  trial = Trial { problem, position, job, rival }
   var terms = List<Term>()
   if trial.lowest_fee() is some(cents) { terms.push(:fee(cents)) }
   if trial.earliest_deadline() is some(day) { terms.push(:deadline(day)) }
@@ -20,12 +24,12 @@ pub fn ways_in(problem: Problem, position: Size, chosen: Score) -> List<Term> {
   terms
 }
 
-type Trial { problem: Problem, position: Size, job: Job, chosen: Score }
+type Trial { problem: Problem, position: Size, job: Job, rival: Score }
 
 fn Trial.accepts(self, changed: Job) -> Bool {
   var problem = copy @problem
   problem.jobs[@position] = changed
-  search.can_beat(problem, @position, @chosen)
+  search.can_beat(problem, @position, @rival)
 }
 
 // Nobody quotes a fee to the cent, so this tries whole amounts.

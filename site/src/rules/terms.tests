@@ -7,13 +7,20 @@ fn terms_for(problem: Problem, position: Size) -> List<Term> {
 
 fn is_taken_with(take problem: Problem, position: Size, term: Term) -> Bool {
   offer = problem.jobs[position]
+  pins_before = pins_kept(problem)
   problem.jobs[position] = match term {
     :fee(fee) => Job { ..offer, fee }
     :deadline(day) => Job { ..offer, deadline: day, payday: offer.payday + day - offer.deadline }
     :delay(days) => Job { ..offer, payday: offer.deadline + days }
   }
 
+  if offer.is_pinned and pins_kept(problem) <= pins_before { return false }
   slow_model.choose(problem).has(offer.id)
+}
+
+fn pins_kept(problem: Problem) -> Int {
+  chosen = slow_model.choose(problem)
+  problem.jobs.count(it => it.is_pinned and chosen.has(it.id))
 }
 
 test "each term gets its job taken, and nothing less would" (seed: u64) {
@@ -60,4 +67,9 @@ test "no fee helps a job that pays after the rent, but quicker payment does" {
 test "a pinned job can't be outbid" {
   jobs = [Job { ..job(1, 30, (0, 4), 100, 9), is_pinned: true }, job(2, 1, (0, 4), 9000, 9)]
   expect terms_for(week_of(jobs), 1).is_empty()
+}
+
+test "a promise that won't fit is given a deadline that keeps both, and not a fee that swaps them" {
+  jobs = [job(1, 12, (0, 1), 900, 9), job(2, 6, (0, 1), 200, 9)]
+  expect terms_for(week_of(jobs.map(it => Job { ..it, is_pinned: true })), 1) == [:deadline(2)]
 }

@@ -19,7 +19,7 @@ pub view Counteroffer(job: Job, name: Str) {
   <div class="advice" aria-busy={not @is_current}>
     if adviser.latest(job.id) is some(advice) {
       <p class="reason">{explain(advice, job)}</p>
-      <p class="lead">{lead_in(advice.terms)}</p>
+      <p class="lead">{lead_in(advice.terms, job)}</p>
       for i, term in advice.terms key i {
         (ask, effect) = describe(term, job)
         <div class="term">
@@ -52,6 +52,7 @@ fn explain(advice: Advice, job: Job) -> Text {
     :too_little_time(_) if job.deadline < 0 => "Its deadline has passed."
     :too_little_time(free) =>
       "It needs {words.hours(job.time)}, and its days have only {words.hours(free)} free."
+    :breaks_a_promise if job.is_pinned => "Your other promises leave too few hours for it."
     :breaks_a_promise => "Your pinned jobs leave too few hours for it."
     :short_sooner(day, cents) =>
       "{swap}, and you'd be {words.money(cents)} below your floor on {words.date(day)}."
@@ -61,13 +62,13 @@ fn explain(advice: Advice, job: Job) -> Text {
   }
 }
 
-fn lead_in(terms: [Term]) -> Text {
+fn lead_in(terms: [Term], job: Job) -> Text {
   if terms.is_empty() {
     return "No change of fee, deadline or payment date alone would get it in."
   }
 
   these = if terms.size == 1 { "This" } else { "Any one of these" }
-  if terms.any(term => term is :fee(_)) {
+  if job.is_pinned or terms.any(term => term is :fee(_)) {
     "{these} would get it in:"
   } else {
     "No fee would get it in. {these} would:"

@@ -45,6 +45,10 @@ test "a promise that can't be kept is flagged, with the deadline that would save
   tab.click("Pin Café mural")
   wait_for_advice()
   expect answers(tab)[1] == "Promised, but won't fit" and answers(tab)[4] == "Promised"
-  expect tab.texts(css("[aria-label='Drinks campaign'] .term strong"))[0] == "A deadline of Mar 30"
+  expect tab.texts(css("[aria-label='Drinks campaign'] .advice p")) == [
+    "Your other promises leave too few hours for it.",
+    "This would get it in:",
+    "A deadline of Mar 30 2 days later",
+  ]
   expect tab.is_visible("You've promised more than fits, so this plan leaves out Drinks campaign.")
 }
