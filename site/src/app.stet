@@ -6,7 +6,7 @@ import widgets/toasts
 import widgets/tooltips
 import ./state
 import ./views/explainer { Explainer }
-import ./views/notices { ExampleNotice, StaleNotice }
+import ./views/notices { ExampleNotice, StaleNotice, UnreadableNotice }
 import ./views/offers { Offers }
 import ./views/plan_sheet { PlanSheet }
 import ./views/summary { Summary }
@@ -49,6 +49,7 @@ view Page() {
         <Icon name={icons.redo_2}/><span class="wide-only">"Redo"</span>
       </button>
     </header>
+    if state.is_save_unreadable { <UnreadableNotice/> }
     if state.books.is_example { <ExampleNotice/> }
     if state.today > state.books.first_day { <StaleNotice/> }
     <Summary/>

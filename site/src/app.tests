@@ -76,3 +76,15 @@ test "every tab fits a phone, even with a long name and a large fee" {
     expect not tab.overflows_horizontally(css("html"))
   }
 }
+
+test "she's told if what was saved can't be read" {
+  tab = open_example()
+  tab.store(:local, "books", `{"cash": "lots"}`)
+  tab.reload()
+  expect tab.has_text(css("aside[role=alert]"), "couldn't be read")
+}
+
+test "clicking and typing at random never breaks the page" {
+  set_time_limit(180s)
+  open_example().run_random_steps(100)
+}

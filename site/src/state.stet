@@ -16,6 +16,7 @@ var history = undo.History<Books>.new(max_steps: 100)
 live store = storage.slot("books", example_books(@today), on.outside_change: @history.clear())
 
 pub live books = @store.value
+pub live is_save_unreadable = @store.is_unreadable
 pub live problem = @books.problem()
 pub live plan = Plan(@problem)
 pub live dips = cash.dips(@plan.days)

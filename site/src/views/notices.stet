@@ -36,3 +36,11 @@ pub view StaleNotice() {
     <CatchUpDialog key={state.today} on.close={@is_catching_up = false}/>
   }
 }
+
+pub view UnreadableNotice() {
+  <aside role="alert">
+    <p>
+      "What was saved in this browser couldn't be read, so the page has gone back to its example."
+    </p>
+  </aside>
+}
