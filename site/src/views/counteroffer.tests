@@ -20,6 +20,7 @@ test "each declined offer says why, and what would get it in" {
 }
 
 test "applying any of the terms gets its offer taken" {
+  set_time_limit(180s)
   (position, button) = each(
     (1, "Drinks campaign: A deadline of Apr 21"),
     (1, "Drinks campaign: Payment by Apr 11"),

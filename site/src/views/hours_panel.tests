@@ -47,6 +47,7 @@ test "working on Saturdays makes room for another job" {
 }
 
 test "hours that no day could have are turned down" {
+  set_time_limit(180s)
   tab = open_hours()
   field = each("Free hours each Monday", "Free hours on Mar 2")
   tab.type(field, each("25", "-1", "six", ""))

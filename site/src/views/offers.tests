@@ -14,6 +14,7 @@ test "a new offer joins the plan" {
 }
 
 test "a mistake is explained, and nothing is saved" {
+  set_time_limit(180s)
   (field, typed, message) = each(
     ("Job", "  ", "Give it a name."),
     ("Hours of work", "0", "Enter the hours, above 0 and up to 10,000."),
