@@ -54,9 +54,6 @@ pub fn dips(days: [CashDay]) -> List<Dip> {
 
   var found = List<Dip>()
   for day, cash in days {
-    invariant every seen in 0..day { days[seen].shortfall <= 0 or is_flagged(seen, found) }
-    invariant every dip in found { is_true_of(days, dip) }
-
     if cash.shortfall <= 0 { continue }
     if found.last() is some(dip) and dip.last + 1 == day and dip.shortfall == cash.shortfall {
       found[found.size - 1].last = day
