@@ -45,3 +45,8 @@ test "a tie goes to less work, and then to the offer that was entered first" {
   expect chosen(week_of([job(1, 30, (0, 4), 500, 4), job(2, 29, (0, 4), 500, 4)])) == [2]
   expect chosen(week_of([job(1, 30, (0, 4), 500, 4), job(2, 30, (0, 4), 500, 4)])) == [1]
 }
+
+test "an unpaid job doesn't hide the set that earns as much for less work" {
+  jobs = [job(1, 30, (0, 4), 500, 4), job(2, 29, (0, 4), 500, 4), job(3, 5, (0, 4), 0, 4)]
+  expect chosen(week_of(jobs)) == [2]
+}

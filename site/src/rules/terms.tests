@@ -73,3 +73,9 @@ test "a promise that won't fit is given a deadline that keeps both, and not a fe
   jobs = [job(1, 12, (0, 1), 900, 9), job(2, 6, (0, 1), 200, 9)]
   expect terms_for(week_of(jobs.map(it => Job { ..it, is_pinned: true })), 1) == [:deadline(2)]
 }
+
+test "a later deadline is no help if it puts the fee after the rent" {
+  jobs = [job(1, 12, (0, 1), 1000, 10), job(2, 30, (0, 1), 9000, 10)]
+  expect terms_for(week_of(jobs, bills: [bill(13, 1000)]), 1) == [:deadline(4)]
+  expect terms_for(week_of(jobs, bills: [bill(12, 1000)]), 1).is_empty()
+}

@@ -1,4 +1,4 @@
-import test_tabs { BrowserTab, css }
+import test_tabs { BrowserTab, css, wait }
 import ../visits { answers, open_example }
 
 with test_tabs
@@ -54,4 +54,12 @@ test "hours that no day could have are turned down" {
   tab.press("enter")
   expect tab.value(field) == "6"
   expect tab.is_visible("A day has from 0 to 24 free hours, such as 6 or 7.25.")
+}
+
+test "a plan that starts on a Thursday starts in Thursday's column" {
+  wait(24h * 3)
+  tab = open_hours()
+  expect tab.count(css(".past")) == 3
+  expect tab.attribute(css(".past + .day"), "data-date") == "2027-03-04"
+  expect tab.value("Free hours on Mar 6") == "0"
 }
