@@ -1,4 +1,4 @@
-import test_tabs { BrowserTab, css, wait }
+import test_tabs { BrowserTab, css, open_blank_tab, wait }
 import ../visits { answers, open_example }
 
 with test_tabs
@@ -57,8 +57,11 @@ test "hours that no day could have are turned down" {
 }
 
 test "a plan that starts on a Thursday starts in Thursday's column" {
+  // The tab comes first, since a tab's clock counts a wait twice if no tab was open for it.
+  tab = open_blank_tab()
   wait(24h * 3)
-  tab = open_hours()
+  tab.visit("/")
+  tab.click("Hours")
   expect tab.count(css(".past")) == 3
   expect tab.attribute(css(".past + .day"), "data-date") == "2027-03-04"
   expect tab.value("Free hours on Mar 6") == "0"
