@@ -19,14 +19,14 @@
   overflow-wrap: anywhere;
 }
 .day.off { background: var(--paper) }
-.day label { display: flex; gap: 0.2rem; align-items: center; justify-content: space-between; color: var(--muted-foreground); font-size: inherit }
+.day label { display: flex; flex-wrap: wrap; white-space: nowrap; gap: 0.2rem; align-items: center; justify-content: space-between; color: var(--muted-foreground); font-size: inherit }
 .day input { flex: none; width: 2.3rem; height: 1.5rem; min-height: 0; padding: 0; border-color: var(--rule); border-radius: 5px; font-size: inherit; text-align: center }
 .day input.unusual { border-color: var(--primary-text); color: var(--primary-text); font-weight: 700 }
 .weekday { display: none }
 
 .work { overflow: hidden; max-height: 3lh }
 .share { display: block; min-width: 3px; height: 0.5rem; margin-bottom: 0.1rem; border-radius: 3px; background: var(--ink) }
-.due { padding: 0.1rem 0.25rem; border: 1.5px solid var(--ink); border-radius: 5px }
+.due { padding: 0.1rem; border: 1.5px solid var(--ink); border-radius: 5px; font-size: 0.68rem; text-align: center }
 .short { display: flex; gap: 0.2rem; align-items: center; margin-top: auto; color: var(--short); font-weight: 600 }
 
 @media (max-width: 40rem) {
