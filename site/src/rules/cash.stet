@@ -37,6 +37,10 @@ pub proof fn late_money_is_no_help(opening: Cents, payments: [Payment], late: Pa
 
 // The first of the days on which the cash is lowest.
 pub fn lowest_day(days: [CashDay]) -> Size {
+  claim days.is_empty() or result < days.size
+  claim every day in 0..days.size { days[result].balance <= days[day].balance }
+  claim every day in 0..result { days[result].balance < days[day].balance }
+
   var lowest: Size = 0
   for day, cash in days {
     if cash.balance < days[lowest].balance { lowest = day }
@@ -51,6 +55,16 @@ pub data Dip { first: Size, last: Size, shortfall: Cents }
 pub fn dips(days: [CashDay]) -> List<Dip> {
   claim every day in 0..days.size { days[day].shortfall <= 0 or is_flagged(day, result) }
   claim every dip in result { is_true_of(days, dip) }
+
+  // The flags are in order and never overlap, so no day is named twice.
+  claim every later in 0..result.size {
+    every earlier in 0..later { result[earlier].last < result[later].first }
+  }
+
+  // She's safe until the day that the summary calls the first.
+  claim if result.first() is some(dip) {
+    every day in 0..dip.first { days[day].shortfall <= 0 }
+  }
 
   var found = List<Dip>()
   for day, cash in days {

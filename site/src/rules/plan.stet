@@ -23,8 +23,8 @@ pub fn Plan.new(problem: Problem) -> Plan {
   // The only fees that count are those of the jobs that were given their hours.
   claim is_forecast(result.days, problem, result.schedule.jobs())
 
-  // No bill is too far off to be in the forecast.
-  claim every payment in problem.payments { payment.day < result.days.size }
+  // No bill or fee is too far off to be in the forecast.
+  claim has_every_payment(result.days.size, problem)
 
   best = search.best(problem)
   chosen = problem.jobs_in(best.selection)
@@ -42,7 +42,7 @@ pub fn Plan.time_by_day(self, id: Int) -> List<Time> {
 // The cash on each day if just these jobs are done.
 pub fn forecast_with(problem: Problem, jobs: [Job]) -> List<CashDay> {
   claim is_forecast(result, problem, jobs)
-  claim every payment in problem.payments { payment.day < result.size }
+  claim has_every_payment(result.size, problem)
 
   fees = jobs.map(job => Payment { day: job.payday, cents: job.fee })
   cash.forecast(problem.opening, problem.floor, problem.payments + fees, days_to_show(problem))
@@ -56,9 +56,15 @@ spec fn is_forecast(days: [CashDay], problem: Problem, jobs: [Job]) -> Bool {
   }
 }
 
+spec fn has_every_payment(day_count: Int, problem: Problem) -> Bool {
+  day_count > 0
+    and (every payment in problem.payments { payment.day < day_count })
+    and every job in problem.jobs { job.payday < day_count }
+}
+
 // This covers the declined offers too, so that a pin doesn't change the span of the chart.
 fn days_to_show(problem: Problem) -> Size {
-  claim every payment in problem.payments { payment.day < result }
+  claim has_every_payment(result, problem)
 
   last_payment = problem.payments.map(it => it.day).max() else 0
   last_payday = problem.jobs.map(it => it.payday).max() else 0

@@ -8,6 +8,11 @@ test "only an accepted job's fee reaches the cash" {
     == [0, 1000, 300, 300, 300, -150]
 }
 
+test "the forecast reaches a fee that comes long after the last bill" {
+  plan = Plan(week_of([job(1, 30, (0, 4), 9000, 369)], opening: 700, bills: [bill(19, 700)]))
+  expect [368, 369].map(day => plan.days[day].balance) == [0, 9000]
+}
+
 test "no promise is broken if all of them can be kept" (seed: u64) {
   problem = random_problem(seed)
   pinned = problem.jobs.filter(it => it.is_pinned)
