@@ -20,6 +20,12 @@ pub fn Plan.new(problem: Problem) -> Plan {
   claim result.schedule.free == problem.free
   claim every job in result.schedule.jobs() { problem.jobs.has(job) }
 
+  // The booked jobs are just the chosen set, so no offer is booked or paid twice.
+  claim is_permutation(result.schedule.jobs(), result.score.selection.pick(problem.jobs))
+  claim every job: Job {
+    result.schedule.jobs().count_of(job) <= problem.jobs.count_of(job)
+  }
+
   // The only fees that count are those of the jobs that were given their hours.
   claim is_forecast(result.days, problem, result.schedule.jobs())
 

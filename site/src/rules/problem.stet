@@ -18,9 +18,32 @@ pub data Problem {
 // Some of a problem's jobs, known by their positions in its list.
 pub data Selection { bits: u32 = 0 }
 
-pub fn Selection.has(self, position: Size) -> Bool { (@bits >> position) & 1 == 1 }
+pub spec fn Selection.includes(self, position: Int) -> Bool {
+  opaque
+  0 <= position < 32 and (@bits >> position) & 1 == 1
+}
+
+// The selected jobs, each once, in the order that they were entered.
+pub spec fn Selection.pick(self, jobs: [Job]) -> [Job] {
+  claim every job in result { jobs.has(job) }
+  claim every job: Job { result.count_of(job) <= jobs.count_of(job) }
+
+  last = jobs.last() else return []
+  earlier = @pick(jobs[..jobs.size - 1])
+  if @includes(jobs.size - 1) { earlier + [last] } else { earlier }
+}
+
+pub fn Selection.has(self, position: Size) -> Bool {
+  claim result == @includes(position)
+
+  (@bits >> position) & 1 == 1
+}
 
 pub fn Selection.plus(self, position: Size) -> Selection {
+  claim every other in 0..32 {
+    result.includes(other) == (@includes(other) or other == position)
+  }
+
   Selection { bits: @bits | (u32(1) << position) }
 }
 
@@ -31,10 +54,12 @@ pub fn Selection.minus(self, position: Size) -> Selection {
 pub fn Selection.all(count: Size) -> Selection { Selection { bits: (u32(1) << count) - 1 } }
 
 pub fn Problem.jobs_in(self, selection: Selection) -> List<Job> {
-  claim every job in result { @jobs.has(job) }
+  claim result == selection.pick(@jobs)
 
   var selected = List<Job>()
   for position, job in @jobs {
+    invariant selected == selection.pick(@jobs[..position])
+
     if selection.has(position) { selected.push(job) }
   }
 
