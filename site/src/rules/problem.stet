@@ -1,5 +1,6 @@
 // All that the planner has to go on.
 import ./cash { Payment }
+import ./fit
 import ./job { Cents, Job, Time }
 
 // The search for the best set is exact, so at worst each further job doubles its work.
@@ -52,6 +53,10 @@ pub fn Selection.minus(self, position: Size) -> Selection {
 }
 
 pub fn Selection.all(count: Size) -> Selection { Selection { bits: (u32(1) << count) - 1 } }
+
+pub spec fn Problem.can_fit(self, selection: Selection) -> Bool {
+  fit.has_room(selection.pick(@jobs), @free)
+}
 
 pub fn Problem.jobs_in(self, selection: Selection) -> List<Job> {
   claim result == selection.pick(@jobs)
