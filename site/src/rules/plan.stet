@@ -56,9 +56,8 @@ pub fn forecast_with(problem: Problem, jobs: [Job]) -> List<CashDay> {
 
 spec fn is_forecast(days: [CashDay], problem: Problem, jobs: [Job]) -> Bool {
   every day in 0..days.size {
-    fees = jobs.sum(job => if 0 <= job.payday <= day { job.fee } else { 0 })
-    balance = cash.balance_on(day, problem.opening, problem.payments) + fees
-    days[day].balance == balance and days[day].shortfall == max(0, problem.floor - balance)
+    days[day].balance == problem.balance_on(day, jobs)
+      and days[day].shortfall == problem.shortfall_on(day, jobs)
   }
 }
 

@@ -58,6 +58,16 @@ pub spec fn Problem.can_fit(self, selection: Selection) -> Bool {
   fit.has_room(selection.pick(@jobs), @free)
 }
 
+// The cash as `day` ends, if just these jobs are done.
+pub spec fn Problem.balance_on(self, day: Int, jobs: [Job]) -> Int {
+  cash.balance_on(day, @opening, @payments)
+    + jobs.sum(job => if 0 <= job.payday <= day { job.fee } else { 0 })
+}
+
+pub spec fn Problem.shortfall_on(self, day: Int, jobs: [Job]) -> Int {
+  max(0, @floor - @balance_on(day, jobs))
+}
+
 pub fn Problem.jobs_in(self, selection: Selection) -> List<Job> {
   claim result == selection.pick(@jobs)
 
