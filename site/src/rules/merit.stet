@@ -34,6 +34,14 @@ spec fn Merit.rank(self) -> (Int, Int, Int, Int, Int, Int) {
   (@pins_kept, @safe_days, -@shortfall, @fees, -@time, -Int(@selection.bits))
 }
 
+pub spec fn is_best(selection: Selection, problem: Problem) -> Bool {
+  problem.can_choose(selection) and every other: Selection {
+    if problem.can_choose(other) {
+      not merit_of(other, problem).beats(merit_of(selection, problem))
+    }
+  }
+}
+
 // Cash is judged until four weeks after the last bill or invoice.
 pub spec fn judged_days(problem: Problem) -> Int {
   claim result >= 28 and every payment in problem.payments { payment.day + 28 <= result }
@@ -55,4 +63,15 @@ pub spec fn safe_days_until(end: Int, jobs: [Job], problem: Problem) -> Int {
 pub spec fn shortfall_until(end: Int, jobs: [Job], problem: Problem) -> Int {
   if end <= 0 { return 0 }
   shortfall_until(end - 1, jobs, problem) + problem.shortfall_on(end - 1, jobs)
+}
+
+pub proof fn more_cash_is_no_worse(end: Int, poorer: [Job], richer: [Job], problem: Problem) {
+  require every day in 0..end {
+    problem.balance_on(day, poorer) <= problem.balance_on(day, richer)
+  }
+
+  claim safe_days_until(end, poorer, problem) <= safe_days_until(end, richer, problem)
+  claim shortfall_until(end, poorer, problem) >= shortfall_until(end, richer, problem)
+
+  if end > 0 { more_cash_is_no_worse(end - 1, poorer, richer, problem) }
 }

@@ -24,6 +24,10 @@ pub spec fn Selection.includes(self, position: Int) -> Bool {
   0 <= position < 32 and (@bits >> position) & 1 == 1
 }
 
+pub spec fn Selection.is_part_of(self, whole: Selection) -> Bool {
+  every position in 0..32 { not @includes(position) or whole.includes(position) }
+}
+
 // The selected jobs, each once, in the order that they were entered.
 pub spec fn Selection.pick(self, jobs: [Job]) -> [Job] {
   claim every job in result { jobs.has(job) }
@@ -56,6 +60,11 @@ pub fn Selection.all(count: Size) -> Selection { Selection { bits: (u32(1) << co
 
 pub spec fn Problem.can_fit(self, selection: Selection) -> Bool {
   fit.has_room(selection.pick(@jobs), @free)
+}
+
+// The set has only jobs that are on offer, and they fit.
+pub spec fn Problem.can_choose(self, selection: Selection) -> Bool {
+  @can_fit(selection) and every position in @jobs.size..32 { not selection.includes(position) }
 }
 
 // The cash as `day` ends, if just these jobs are done.

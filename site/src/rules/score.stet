@@ -25,6 +25,10 @@ pub spec fn Score.merit(self) -> Merit {
   Merit { pins_kept, safe_days, shortfall, fees, time, selection }
 }
 
+pub spec fn Score.is_true_of(self, problem: Problem) -> Bool {
+  @merit() == merit_of(@selection, problem)
+}
+
 // Each measure only matters if those before it are tied. `safe_days` comes before `shortfall` so
 // that next month's rent is never missed for the sake of bills that later offers may yet pay. The
 // last measure prefers the jobs that were entered first, so no two sets are ever level.
