@@ -1,10 +1,13 @@
 // Puts the choice, its schedule and its cash together.
 import ./cash { CashDay, Payment }
 import ./job { Job, Time }
-import ./problem { Problem }
+import ./merit
+import ./problem { Problem, Selection }
 import ./schedule { Schedule }
 import ./score { Score }
 import ./search
+
+part proofs/plan
 
 const min_days = 28
 const days_after_last_payment = 4
@@ -32,10 +35,41 @@ pub fn Plan.new(problem: Problem) -> Plan {
   // No bill or fee is too far off to be in the forecast.
   claim has_every_payment(result.days.size, problem)
 
+  claim result.score.is_true_of(problem) and merit.is_best(result.score.selection, problem)
+
+  // Whatever "best" means, no promise is broken if all of them can be kept.
+  claim every other: Selection {
+    if keeps_every_pin(other, problem) {
+      every job in problem.jobs { not job.is_pinned or result.schedule.jobs().has(job) }
+    }
+  }
+
+  // Nor is she ever short, if she could keep them all and stay above the floor.
+  claim every other: Selection {
+    if keeps_every_pin(other, problem) and is_never_short(other, problem) {
+      every day in result.days { day.shortfall == 0 }
+    }
+  }
+
   best = search.best(problem)
-  chosen = problem.jobs_in(best.selection)
-  booked = schedule.spread(chosen, problem.free) else panic("the chosen jobs don't fit")
+  proof best_does_no_needless_harm(best.selection, problem)
+  found = schedule.spread(problem.jobs_in(best.selection), problem.free)
+
+  // So the panic below can't happen.
+  prove found is not none
+  booked = found else panic("the chosen jobs don't fit")
   Plan { score: best, schedule: booked, days: forecast_with(problem, booked.jobs()) }
+}
+
+spec fn keeps_every_pin(selection: Selection, problem: Problem) -> Bool {
+  problem.can_choose(selection)
+    and every position, job in problem.jobs { not job.is_pinned or selection.includes(position) }
+}
+
+spec fn is_never_short(selection: Selection, problem: Problem) -> Bool {
+  every day: Int {
+    day < 0 or problem.shortfall_on(day, selection.pick(problem.jobs)) == 0
+  }
 }
 
 pub fn Plan.takes(self, id: Int) -> Bool { @schedule.bookings.any(it => it.job.id == id) }

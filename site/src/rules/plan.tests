@@ -1,4 +1,3 @@
-import ./problem { Selection }
 import ./samples { bill, job, random_problem, week_of }
 
 test "only an accepted job's fee reaches the cash" {
