@@ -1,8 +1,9 @@
 // Works out the cash at the end of each day, and how far that falls below the floor.
 import ./job { Cents, Day }
 
-// Money that comes in, or goes out if `cents` is negative.
-pub data Payment { day: Day, cents: Cents }
+// Money that comes in, or goes out if `cents` is negative. No two dates in the calendar are further
+// apart than this limit.
+pub data Payment { day: Day, cents: Cents } where day <= 7_000_000
 
 pub data CashDay { balance: Cents, shortfall: Cents }
 

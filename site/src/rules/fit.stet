@@ -48,3 +48,12 @@ pub proof fn order_needs_no_room(jobs: [Job], reordered: [Job], free: [Time]) {
     }
   }
 }
+
+pub proof fn no_room_in_the_past(jobs: [Job], free: [Time]) {
+  require has_room(jobs, free)
+  claim every job in jobs { job.deadline >= 0 } by {
+    prove job.time
+      <= work_within(job.start, job.deadline, jobs)
+      <= time_within(job.start, job.deadline, free)
+  }
+}

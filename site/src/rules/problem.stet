@@ -68,6 +68,12 @@ pub spec fn Problem.can_choose(self, selection: Selection) -> Bool {
   @can_fit(selection) and every position in @jobs.size..32 { not selection.includes(position) }
 }
 
+pub spec fn Problem.with_job(self, position: Size, job: Job) -> Problem {
+  require position < @jobs.size
+
+  Problem { ..self, jobs: @jobs.with_item_at(position, job) }
+}
+
 // The cash as `day` ends, if just these jobs are done.
 pub spec fn Problem.balance_on(self, day: Int, jobs: [Job]) -> Int {
   cash.balance_on(day, @opening, @payments)
