@@ -1,7 +1,9 @@
 // Says why an offer was declined, and what would change that.
+import ./fit
 import ./job { Cents, Day, Job }
+import ./merit
 import ./plan
-import ./problem { Problem }
+import ./problem { Problem, Selection }
 import ./room
 import ./score { Score }
 import ./search
@@ -27,8 +29,19 @@ pub data Advice {
 
 // `chosen` is the best set, which lacks the job at `position`.
 pub fn advise(problem: Problem, position: Size, chosen: Score) -> Advice {
+  require position < problem.jobs.size
+  claim if terms.is_declined(problem, position, chosen) {
+    (every term in result.terms { term.gets_in(problem, position, chosen) })
+      and terms.are_least(result.terms, problem, position, chosen)
+  }
+
+  claim if terms.is_declined(problem, position, chosen) {
+    result.has_true_reason(problem.jobs[position], problem, chosen.selection.pick(problem.jobs))
+  }
+
   ways_in = terms.ways_in(problem, position, chosen)
   other = search.best_with(problem, position) else {
+    proof fits_alone_if_it_has_time(problem, position)
     free = free_time_for(problem.jobs[position], problem)
     return Advice { reason: :too_little_time(free), terms: ways_in }
   }
@@ -40,8 +53,47 @@ pub fn advise(problem: Problem, position: Size, chosen: Score) -> Advice {
   Advice { reason, terms: ways_in, instead, displaced }
 }
 
+// What each reason tells her about the set that has the job, compared with the `taken` jobs.
+spec fn Advice.has_true_reason(self, job: Job, problem: Problem, taken: [Job]) -> Bool {
+  end = merit.judged_days(problem)
+  lost_pins = taken.count(it => it.is_pinned) - @instead.count(it => it.is_pinned)
+  lost_fees = taken.sum(it => it.fee) - @instead.sum(it => it.fee)
+  match @reason {
+    :too_little_time(free) =>
+      free == fit.time_within(job.start, job.deadline, problem.free) and free < job.time
+    _ if not @instead.has(job) or not fit.has_room(@instead, problem.free) => false
+    :breaks_a_promise => job.is_pinned or lost_pins > 0
+    :short_sooner(day, cents) => cents == problem.shortfall_on(day, @instead)
+      and cents > 0
+      and every safe in 0..=day { problem.shortfall_on(safe, taken) == 0 }
+    :short_by_more =>
+      merit.shortfall_until(end, @instead, problem) > merit.shortfall_until(end, taken, problem)
+    :earns_less(cents) => cents == lost_fees and cents > 0
+    :earns_the_same => lost_fees == 0
+  }
+}
+
+proof fn fits_alone_if_it_has_time(problem: Problem, position: Size) {
+  require position < problem.jobs.size
+
+  spec job = problem.jobs[position]
+  spec alone = Selection {}.plus(position)
+  claim alone.includes(position)
+  claim if job.time <= fit.time_within(job.start, job.deadline, problem.free) {
+    problem.can_choose(alone)
+  }
+
+  prove every other in 0..32 { alone.includes(other) == (other == position) }
+  prove every count in 0..=problem.jobs.size {
+    alone.pick(problem.jobs[..count]) == if count > position { [job] } else { [] }
+  }
+}
+
 fn free_time_for(job: Job, problem: Problem) -> Int {
-  room.time_before(job.deadline + 1, problem.free) - room.time_before(job.start, problem.free)
+  max(
+    0,
+    room.time_before(job.deadline + 1, problem.free) - room.time_before(job.start, problem.free),
+  )
 }
 
 fn why_worse(other: Score, chosen: Score, problem: Problem) -> Reason {
