@@ -1,6 +1,6 @@
 // All that she has entered, and how that becomes a problem for the planner.
 import json { Json }
-import time { Date }
+import time { Date, epoch_day }
 import ./cash { Payment }
 import ./entries { Balance, Bill, Currency, DayHours, Number, Offer }
 import ./job { Day }
@@ -25,17 +25,38 @@ pub data Books is Json {
 } where offers.size <= max_jobs
 
 pub fn Books.date_of(self, day: Day) -> Date {
+  claim epoch_day(result) == epoch_day(@first_day) + day
+
+  proof time.date_round_trip_from_day(epoch_day(@first_day) + day)
   @first_day.plus_days(day) else panic("the day is outside the calendar")
 }
 
-pub fn Books.day_of(self, date: Date) -> Day { time.days_between(@first_day, date) }
+pub fn Books.day_of(self, date: Date) -> Day {
+  claim result == epoch_day(date) - epoch_day(@first_day)
+
+  time.days_between(@first_day, date)
+}
 
 pub fn Books.free_hours(self, date: Date) -> DayHours {
+  // Epoch day 0 was a Thursday, and the week begins with Monday.
+  claim result
+    == if @unusual_days.has(date) {
+      @unusual_days[date]
+    } else {
+      @week[(epoch_day(date) + 3).floor_mod(7)]
+    }
+
   @unusual_days.get(date) else @week[date.weekday() - 1]
 }
 
 // A day that's set back to its usual hours follows the week again.
 pub fn Books.set_free_hours(edit self, date: Date, hours: DayHours) {
+  claim every other: Date {
+    @free_hours(other) == if other == date { hours } else { (old self).free_hours(other) }
+  }
+
+  claim identical(self, Books { ..old self, unusual_days: @unusual_days })
+
   if hours == @week[date.weekday() - 1] {
     _ = @unusual_days.swap_remove(date)
   } else {
@@ -43,17 +64,48 @@ pub fn Books.set_free_hours(edit self, date: Date, hours: DayHours) {
   }
 }
 
+// What her bills and invoices come to, from the plan's first day to the epoch day `last`.
+pub spec fn Books.billed_by(self, last: Int) -> Int {
+  @bills.sum(bill => bill.cents_between(epoch_day(@first_day), last))
+}
+
 pub fn Books.problem(self) -> Problem {
+  claim result.jobs.size == @offers.size
+  claim every position, offer in @offers { result.jobs[position] == offer.as_job(@first_day) }
+  claim result.free.size == max_days_ahead + 1
+  claim every day in 0..=max_days_ahead { result.free[day] == @free_hours(@date_of(day)).units }
+  claim result.opening == @cash.units and result.floor == @floor.units
+  claim every payment in result.payments { payment.day >= 0 }
+  claim every last: Int {
+    cash.balance_on(last - epoch_day(@first_day), 0, result.payments) == @billed_by(last)
+  }
+
+  var payments = List<Payment>()
+  for at, bill in @bills {
+    invariant every last: Int {
+      cash.balance_on(last - epoch_day(@first_day), 0, payments)
+        == @bills[..at].sum(it => it.cents_between(epoch_day(@first_day), last))
+    }
+
+    payments.append(@payments_of(bill))
+  }
+
   Problem {
     jobs: @offers.map(offer => offer.as_job(@first_day)),
     free: List.filled_by(max_days_ahead + 1, day => @free_hours(@date_of(day)).units),
     opening: @cash.units,
     floor: @floor.units,
-    payments: @bills.flat_map(bill => @payments_of(bill)),
+    payments,
   }
 }
 
 pub fn Books.payments_of(self, bill: Bill) -> List<Payment> {
+  claim every payment in result { payment.day >= 0 }
+  claim every last: Int {
+    cash.balance_on(last - epoch_day(@first_day), 0, result)
+      == bill.cents_between(epoch_day(@first_day), last)
+  }
+
   bill.dates_from(@first_day)
     .map(date => Payment { day: @day_of(date), cents: bill.signed_cents() })
 }
@@ -88,6 +140,16 @@ pub fn Books.set_pinned(edit self, id: Int, is_pinned: Bool) {
 }
 
 pub fn Books.agree(edit self, id: Int, term: Term) {
+  // Apply makes just the change that the advice tried.
+  claim identical(self, Books { ..old self, offers: @offers }) and @offers.size == old @offers.size
+  claim every at, offer in old @offers {
+    if (old @offers).find_where(it => it.id == id) == at {
+      term.turns(offer.as_job(@first_day), @offers[at].as_job(@first_day))
+    } else {
+      @offers[at] == offer
+    }
+  }
+
   position = @offers.find_where(it => it.id == id) else return
   match term {
     :fee(cents) => @offers[position].fee = Number.units(cents)

@@ -1,6 +1,6 @@
 // The things that she enters, as they're saved: in dates, hours and money.
 import json { Json }
-import time { Date }
+import time { Date, epoch_day }
 import ./job { Job, max_cents }
 
 pub const max_delay = 365
@@ -31,6 +31,8 @@ pub data Offer is Json {
 pub fn Offer.as_job(self, first_day: Date) -> Job {
   claim result.id == @id and result.is_pinned == @is_pinned
   claim result.time == @hours.units and result.fee == @fee.units
+  claim result.start == epoch_day(@start) - epoch_day(first_day)
+  claim result.deadline == epoch_day(@deadline) - epoch_day(first_day)
   claim result.payday == result.deadline + @delay
 
   deadline = time.days_between(first_day, @deadline)
@@ -56,14 +58,44 @@ pub data Bill is Json {
   is_income: Bool = false,
 }
 
+// What the bill does to her cash from the day `first` to the day `last`, which are epoch days.
+pub spec fn Bill.cents_between(self, first: Int, last: Int) -> Int {
+  @cents_of_months(@months, first, last)
+}
+
+spec fn Bill.cents_of_months(self, count: Int, first: Int, last: Int) -> Int {
+  require count <= max_months
+
+  if count <= 0 { return 0 }
+  is_due = @due.plus_months(count - 1) is some(date) and first <= epoch_day(date) <= last
+  cents = if not is_due { 0 } else if @is_income { @amount.units } else { -@amount.units }
+  @cents_of_months(count - 1, first, last) + cents
+}
+
 // Each date is counted from the first, so rent on the 31st goes back to the 31st after February.
 pub fn Bill.dates_from(self, first_day: Date) -> List<Date> {
+  claim every date in result { epoch_day(date) >= epoch_day(first_day) }
+  claim every last: Int {
+    @cents_on(result, last) == @cents_between(epoch_day(first_day), last)
+  }
+
   var dates = List<Date>()
   for month in 0..@months {
+    invariant every last: Int {
+      @cents_on(dates, last) == @cents_of_months(month, epoch_day(first_day), last)
+    }
+
+    proof if @due.plus_months(month) is some(date) { time.epoch_day_is_monotonic(date, first_day) }
     if @due.plus_months(month) is some(date) and date >= first_day { dates.push(date) }
   }
 
   dates
+}
+
+// What the bill comes to by the epoch day `last`, if it falls on each of these dates.
+pub spec fn Bill.cents_on(self, dates: [Date], last: Int) -> Int {
+  cents = @signed_cents()
+  dates.sum(date => if epoch_day(date) <= last { cents } else { 0 })
 }
 
 pub fn Bill.signed_cents(self) -> Int {
