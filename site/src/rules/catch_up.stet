@@ -1,10 +1,14 @@
 // Moves the books on to a later day, supposing that her promised jobs and her bills went to plan.
 // A job that the plan took but that she never pinned is still just an offer, with no work done.
-import time { Date }
+import time { Date, epoch_day }
 import ./books { Books }
+import ./cash
 import ./entries { Bill, Number, Offer }
+import ./fit
 import ./job { Cents }
 import ./plan { Plan }
+
+part proofs/catch_up
 
 // What's supposed of one promised job.
 pub type Progress = underway(time_left: Int) | awaiting_payment | paid
@@ -12,28 +16,157 @@ pub type Progress = underway(time_left: Int) | awaiting_payment | paid
 // `books` still has the old cash, since only she knows whether `expected_cash` came true.
 pub data CatchUp { books: Books, expected_cash: Cents, progress: List<(Text, Progress)> = [] }
 
-pub fn catch_up(before: Books, today: Date) -> CatchUp {
-  elapsed = before.day_of(today)
-  problem = before.problem()
-  followed = Plan(problem)
-  var caught_up = CatchUp {
-    books: Books { ..before, first_day: today, offers: [] },
-    expected_cash: problem.opening
-      + problem.payments.filter(it => it.day < elapsed).sum(it => it.cents),
+// `followed` is the plan that she was shown for the books `before`.
+pub fn catch_up(before: Books, followed: Plan, today: Date) -> CatchUp {
+  spec days = epoch_day(today) - epoch_day(before.first_day)
+  claim result.books.first_day == today and has_same_settings(result.books, before)
+  claim every date: Date {
+    date < today or result.books.free_hours(date) == before.free_hours(date)
   }
 
-  caught_up.books.bills.retain(bill => not bill.dates_from(today).is_empty())
-  caught_up.books.unusual_days.retain((date, _) => date >= today)
-  for offer in before.offers {
+  // Just the unfinished offers remain, and all that changes in one is the hours that were done.
+  claim result.books.offers.map(it => it.id)
+    == before.offers.filter(it => time_left(it, followed, days) > 0).map(it => it.id)
+  claim every offer in before.offers {
+    is_carried(offer, time_left(offer, followed, days), result.books.offers)
+  }
+
+  // From last night on, no bill and no finished job's fee is lost, repeated or moved to another
+  // day.
+  claim every last: Int {
+    if days >= 0 and last >= epoch_day(today) - 1 {
+      result.cash_on(last)
+        == before.cash.units
+          + before.billed_by(last)
+          + fees_of_finished(last, before.offers, followed, days)
+    }
+  }
+
+  elapsed = before.day_of(today)
+  var caught_up = without_offers(before, today)
+  spec start = caught_up
+  for at, offer in before.offers {
+    invariant caught_up.books.first_day == today and has_same_settings(caught_up.books, before)
+    invariant identical(caught_up.books.unusual_days, start.books.unusual_days)
+    invariant caught_up.books.offers.map(it => it.id)
+      == before.offers[..at].filter(it => time_left(it, followed, days) > 0).map(it => it.id)
+    invariant every earlier in before.offers[..at] {
+      is_carried(earlier, time_left(earlier, followed, days), caught_up.books.offers)
+    }
+
+    invariant every last: Int {
+      last < epoch_day(today) - 1
+        or caught_up.cash_on(last)
+          == start.cash_on(last) + fees_of_finished(last, before.offers[..at], followed, days)
+    }
+
     daily = followed.time_by_day(offer.id)
     done = if offer.is_pinned { daily[..elapsed.clamp(0, daily.size)].sum() } else { 0 }
+    proof fit.time_until_is_a_sum(elapsed, daily)
+    prove offer.hours.units - done == time_left(offer, followed, days)
     caught_up.carry_over(offer, done)
   }
 
   caught_up
 }
 
+spec fn has_same_settings(after: Books, before: Books) -> Bool {
+  (after.cash, after.floor, after.currency, after.week, after.is_example)
+    == (before.cash, before.floor, before.currency, before.week, before.is_example)
+}
+
+// What's left of an offer after this many days of the plan.
+spec fn time_left(offer: Offer, followed: Plan, days: Int) -> Int {
+  opaque
+  booking = followed.schedule.bookings.first_where(it => it.job.id == offer.id)
+  if offer.is_pinned and booking is some(booked) {
+    offer.hours.units - fit.time_until(days, booked.daily)
+  } else {
+    offer.hours.units
+  }
+}
+
+spec fn is_carried(offer: Offer, left: Int, offers: [Offer]) -> Bool {
+  left <= 0 or any kept in offers {
+    kept.hours.units == left and kept == Offer { ..offer, hours: kept.hours }
+  }
+}
+
+// Her cash as the epoch day `last` ends, apart from the fees of the offers that remain.
+spec fn CatchUp.cash_on(self, last: Int) -> Int { @expected_cash + @books.billed_by(last) }
+
+spec fn fees_of_finished(last: Int, offers: [Offer], followed: Plan, days: Int) -> Int {
+  offers.sum(offer => if time_left(offer, followed, days) <= 0 { offer.paid_by(last) } else { 0 })
+}
+
+// Pays the bills that came due before today, and forgets the days that have gone.
+fn without_offers(before: Books, today: Date) -> CatchUp {
+  claim result.books.first_day == today
+    and has_same_settings(result.books, before)
+    and result.books.offers.is_empty()
+  claim every date: Date {
+    date < today or result.books.unusual_days.get(date) == before.unusual_days.get(date)
+  }
+
+  claim every last: Int {
+    if epoch_day(before.first_day) <= epoch_day(today) <= last + 1 {
+      result.cash_on(last) == before.cash.units + before.billed_by(last)
+    }
+  }
+
+  elapsed = before.day_of(today)
+  problem = before.problem()
+  settled = problem.payments.filter(it => it.day < elapsed).sum(it => it.cents)
+  prove settled == cash.balance_on(elapsed - 1, 0, problem.payments)
+  prove settled == before.billed_by(epoch_day(today) - 1)
+
+  var after = Books {
+    ..before,
+    first_day: today,
+    offers: [],
+    bills: bills_from(today, before.bills),
+  }
+
+  after.unusual_days.retain((date, _) => date >= today)
+  proof bills_split(epoch_day(before.first_day), epoch_day(today), before.bills)
+  CatchUp { books: after, expected_cash: problem.opening + settled }
+}
+
+fn bills_from(today: Date, bills: [Bill]) -> List<Bill> {
+  claim every last: Int {
+    billed_between(epoch_day(today), last, result) == billed_between(epoch_day(today), last, bills)
+  }
+
+  var kept = List<Bill>()
+  for at, bill in bills {
+    invariant every last: Int {
+      billed_between(epoch_day(today), last, kept)
+        == billed_between(epoch_day(today), last, bills[..at])
+    }
+
+    if not bill.dates_from(today).is_empty() { kept.push(bill) }
+  }
+
+  kept
+}
+
 fn CatchUp.carry_over(edit self, offer: Offer, time_done: Int) {
+  proved require time_done >= 0
+  spec left = offer.hours.units - time_done
+  claim identical(@books, Books { ..old @books, offers: @books.offers, bills: @books.bills })
+  claim if left > 0 {
+    @books.offers.last() is some(kept)
+      and kept.hours.units == left
+      and @books.offers == old @books.offers + [Offer { ..offer, hours: kept.hours }]
+  } else {
+    @books.offers == old @books.offers
+  }
+
+  claim every last: Int {
+    last < epoch_day(@books.first_day) - 1
+      or @cash_on(last) == (old self).cash_on(last) + if left > 0 { 0 } else { offer.paid_by(last) }
+  }
+
   job = offer.as_job(@books.first_day)
   if time_done == 0 {
     @books.offers.push(offer)

@@ -1,14 +1,55 @@
 import ./example { example_books }
+import ./sample_books { random_books }
+
+// She catches up after this many days, and has the cash that was expected.
+fn books_after(days: Int, before: Books) -> Books {
+  caught_up = catch_up(before, Plan(before.problem()), before.date_of(days))
+  Books { ..caught_up.books, cash: Number.units(caught_up.expected_cash) }
+}
 
 test "if she promises the plan and follows it, catching up changes no later day's cash or work" {
   var before = example_books(Date { year: 2027, month: 1, day: 8 })
   for id in [0, 3, 4, 5] { before.set_pinned(id, true) }
   elapsed = each(0..88)
-  caught_up = catch_up(before, before.date_of(elapsed))
-  after = Books { ..caught_up.books, cash: Number.units(caught_up.expected_cash) }
+  old_plan = Plan(before.problem())
+  after = books_after(elapsed, before)
 
-  (old_plan, new_plan) = (Plan(before.problem()), Plan(after.problem()))
+  new_plan = Plan(after.problem())
   expect new_plan.days[..88 - elapsed] == old_plan.days[elapsed..88]
   expect new_plan.schedule.spare[..88 - elapsed] == old_plan.schedule.spare[elapsed..88]
   expect Set.of(after.bills.map(bill => bill.id)).size == after.bills.size
+}
+
+// Nothing is paid after a forecast ends.
+fn balance_on(day: Int, plan: Plan) -> Cents { plan.days[min(day, plan.days.size - 1)].balance }
+
+test "catching up on any books that she followed changes no later day's cash or work" (seed: u64) {
+  set_time_limit(120s)
+  var before = random_books(seed)
+  offered = Plan(before.problem())
+  for id in before.offers.map(it => it.id) { before.set_pinned(id, offered.takes(id)) }
+
+  old_plan = Plan(before.problem())
+  for elapsed in [0, 1, 2 + Int(seed % 10), 12 + Int(seed % 31), 800] {
+    new_plan = Plan(books_after(elapsed, before).problem())
+    expect List.filled_by(150, day => balance_on(day, new_plan))
+      == List.filled_by(150, day => balance_on(elapsed + day, old_plan))
+    for offer in before.offers {
+      (was, now) = (old_plan.time_by_day(offer.id), new_plan.time_by_day(offer.id))
+      expect List.filled_by(30, day => now.get(day) else 0)
+        == List.filled_by(30, day => was.get(elapsed + day) else 0)
+    }
+  }
+}
+
+test "catching up never breaks promises that fitted, or changes an unpinned offer" (seed: u64) {
+  set_time_limit(120s)
+  before = random_books(seed)
+  after = books_after(Int(seed % 20), before)
+  expect after.offers.filter(it => not it.is_pinned) == before.offers.filter(it => not it.is_pinned)
+
+  (old_plan, new_plan) = (Plan(before.problem()), Plan(after.problem()))
+  if before.offers.all(it => not it.is_pinned or old_plan.takes(it.id)) {
+    expect after.offers.all(it => not it.is_pinned or new_plan.takes(it.id))
+  }
 }

@@ -47,6 +47,11 @@ pub fn Offer.as_job(self, first_day: Date) -> Job {
   }
 }
 
+// What the client has paid by the epoch day `last`, if the job is done.
+pub spec fn Offer.paid_by(self, last: Int) -> Int {
+  if epoch_day(@deadline) + @delay <= last { @fee.units } else { 0 }
+}
+
 // A bill to pay, or money that she's owed for work that's done. It falls due `months` times, a
 // month apart.
 pub data Bill is Json {
@@ -70,6 +75,17 @@ spec fn Bill.cents_of_months(self, count: Int, first: Int, last: Int) -> Int {
   is_due = @due.plus_months(count - 1) is some(date) and first <= epoch_day(date) <= last
   cents = if not is_due { 0 } else if @is_income { @amount.units } else { -@amount.units }
   @cents_of_months(count - 1, first, last) + cents
+}
+
+pub proof fn bill_splits(bill: Bill, first: Int, middle: Int, last: Int) {
+  require first <= middle <= last + 1
+  claim bill.cents_between(first, last)
+    == bill.cents_between(first, middle - 1) + bill.cents_between(middle, last)
+
+  prove every count in 0..=max_months {
+    bill.cents_of_months(count, first, last)
+      == bill.cents_of_months(count, first, middle - 1) + bill.cents_of_months(count, middle, last)
+  }
 }
 
 // Each date is counted from the first, so rent on the 31st goes back to the 31st after February.

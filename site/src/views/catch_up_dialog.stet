@@ -8,7 +8,7 @@ import ../state
 import ../words
 
 pub view CatchUpDialog(on.close) {
-  live caught_up = catch_up.catch_up(state.books, state.today)
+  live caught_up = catch_up.catch_up(state.books, state.plan, state.today)
 
   var typed_cash: Number? = Number.units(@caught_up.expected_cash)
   var mistake: Text? = none

@@ -1,0 +1,44 @@
+// Books for generated tests. They start near the end of a month, a year or a leap February.
+import random
+import time { Date }
+import ./books { Books }
+import ./entries { Bill, Number, Offer }
+
+pub fn random_books(seed: u64) -> Books {
+  var rng = random.new(seed)
+  var sample = Books { first_day: Date { year: 2027, month: 12, day: 20 } }
+  sample.first_day = sample.date_of(rng.below(80))
+  sample.cash = Number.units(rng.below(3000_00) - 500_00)
+  sample.floor = Number.units(rng.below(500_00))
+  for weekday in 0..7 { sample.week[weekday] = Number.units(rng.below(4) * 225) }
+  for _ in 0..rng.below(8) {
+    sample.set_free_hours(sample.date_of(rng.below(30)), Number.units(rng.below(12_00)))
+  }
+
+  for id in 0..rng.below(9) {
+    start = rng.below(20) - 5
+    _ = sample.save_offer(Offer {
+      id,
+      name: "Offer {id}",
+      hours: Number.units(1 + rng.below(30_00)),
+      start: sample.date_of(start),
+      deadline: sample.date_of(start + rng.below(15)),
+      fee: Number.units(rng.below(2000_00)),
+      delay: [0, 1, 7, 30][rng.below(4)],
+      is_pinned: rng.below(3) == 0,
+    })
+  }
+
+  for id in 100..100 + rng.below(5) {
+    sample.save_bill(Bill {
+      id,
+      name: "Bill {id}",
+      amount: Number.units(rng.below(1500_00)),
+      due: sample.date_of(rng.below(80) - 40),
+      months: 1 + rng.below(4),
+      is_income: rng.below(4) == 0,
+    })
+  }
+
+  sample
+}
