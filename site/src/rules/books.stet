@@ -24,6 +24,9 @@ pub data Books is Json {
   is_example: Bool = false,
 } where offers.size <= max_jobs
 
+// The page finds an offer's answer, hours and name by its id.
+pub spec fn Books.has_distinct_ids(self) -> Bool { @offers.all_distinct(offer => offer.id) }
+
 pub fn Books.date_of(self, day: Day) -> Date {
   claim epoch_day(result) == epoch_day(@first_day) + day
 
@@ -73,7 +76,13 @@ pub fn Books.problem(self) -> Problem {
   claim result.jobs.size == @offers.size
   claim every position, offer in @offers { result.jobs[position] == offer.as_job(@first_day) }
   claim result.free.size == max_days_ahead + 1
-  claim every day in 0..=max_days_ahead { result.free[day] == @free_hours(@date_of(day)).units }
+  claim every date: Date {
+    day = epoch_day(date) - epoch_day(@first_day)
+    if 0 <= day <= max_days_ahead { result.free[day] == @free_hours(date).units }
+  } by {
+    time.epoch_day_round_trip(date)
+  }
+
   claim result.opening == @cash.units and result.floor == @floor.units
   claim every payment in result.payments { payment.day >= 0 }
   claim every last: Int {
@@ -114,6 +123,15 @@ pub fn Books.offer(self, id: Int) -> Offer? { @offers.first_where(offer => offer
 
 // Replaces the offer that has the same id, or else adds it. Returns false if there are too many.
 pub fn Books.save_offer(edit self, offer: Offer) -> Bool {
+  claim if result {
+    @offers.has(offer)
+  } else {
+    @offers.size == max_jobs and identical(self, old self)
+  }
+
+  claim every other in old @offers { other.id == offer.id or @offers.has(other) }
+  claim if (old self).has_distinct_ids() { @has_distinct_ids() }
+
   if @offers.find_where(it => it.id == offer.id) is some(position) {
     @offers[position] = offer
   } else if @offers.size < max_jobs {

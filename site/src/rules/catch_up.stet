@@ -31,6 +31,8 @@ pub fn catch_up(before: Books, followed: Plan, today: Date) -> CatchUp {
     is_carried(offer, time_left(offer, followed, days), result.books.offers)
   }
 
+  claim if before.has_distinct_ids() { result.books.has_distinct_ids() }
+
   // From last night on, no bill and no finished job's fee is lost, repeated or moved to another
   // day.
   claim every last: Int {

@@ -30,7 +30,10 @@ pub spec fn Selection.is_part_of(self, whole: Selection) -> Bool {
 
 // The selected jobs, each once, in the order that they were entered.
 pub spec fn Selection.pick(self, jobs: [Job]) -> [Job] {
-  claim every job in result { jobs.has(job) }
+  claim every job in result {
+    any position, offered in jobs { offered == job and @includes(position) }
+  }
+
   claim every position, job in jobs { not @includes(position) or result.has(job) }
   claim every job: Job { result.count_of(job) <= jobs.count_of(job) }
 

@@ -1,0 +1,119 @@
+// The brief's rules from end to end: from the dates, hours and amounts that she enters, to what the
+// views look up in the plan. Nothing here runs.
+import time { Date, epoch_day }
+import ./books { Books, max_days_ahead }
+import ./entries { Offer }
+import ./fit
+import ./job { Job }
+import ./plan { Plan }
+import ./problem { Problem, Selection }
+
+// These are the two calls that state.stet makes.
+spec fn leads_to(entered: Books, posed: Problem, shown: Plan) -> Bool {
+  entered.problem() returns _
+    and identical(entered.problem(), posed)
+    and Plan(posed) returns _
+    and identical(Plan(posed), shown)
+}
+
+pub proof fn accepted_offers_get_their_hours(entered: Books, posed: Problem, shown: Plan) {
+  require leads_to(entered, posed, shown), entered.has_distinct_ids()
+
+  // An offer is taken just when it's in the chosen set, so every other offer gets advice.
+  claim every position, offer in entered.offers {
+    shown.takes(offer.id) == shown.score.selection.includes(position)
+  }
+
+  // If so it gets all of its hours, between its start and its deadline. If not it gets none.
+  claim every offer in entered.offers {
+    shown.time_by_day(offer.id).sum() == if shown.takes(offer.id) { offer.hours.units } else { 0 }
+  }
+
+  claim every offer in entered.offers {
+    every day, hours in shown.time_by_day(offer.id) {
+      hours == 0
+        or epoch_day(offer.start) <= epoch_day(entered.first_day) + day <= epoch_day(offer.deadline)
+    }
+  }
+
+  chosen = shown.score.selection
+  prove every booking in shown.schedule.bookings { chosen.pick(posed.jobs).has(booking.job) }
+  prove every booking in shown.schedule.bookings {
+    every position, offer in entered.offers {
+      booking.job.id != offer.id
+        or (chosen.includes(position) and booking.job == posed.jobs[position])
+    }
+  }
+}
+
+pub proof fn no_date_is_overfilled(entered: Books, posed: Problem, shown: Plan, date: Date) {
+  require leads_to(entered, posed, shown)
+
+  spec day = entered.day_of(date)
+  claim shown.schedule.bookings.sum(booking => booking.time_on(day))
+    <= entered.free_hours(date).units
+
+  cases 0 <= day <= max_days_ahead
+}
+
+pub proof fn money_counts_from_its_date(entered: Books, posed: Problem, shown: Plan) {
+  require leads_to(entered, posed, shown)
+
+  spec first = epoch_day(entered.first_day)
+  spec chosen = shown.score.selection
+  claim every day, cash in shown.days {
+    cash.balance
+      == entered.cash.units
+        + entered.billed_by(first + day)
+        + fees_by(first + day, entered.offers, chosen)
+  }
+
+  claim every cash in shown.days { cash.shortfall == max(0, entered.floor.units - cash.balance) }
+
+  // The statement can look up the day of every fee and bill.
+  claim every job in shown.schedule.jobs() { 0 <= job.payday < shown.days.size }
+  claim every payment in posed.payments { 0 <= payment.day < shown.days.size }
+
+  prove every day in 0..shown.days.size {
+    posed.balance_on(day, shown.schedule.jobs()) == posed.balance_on(day, chosen.pick(posed.jobs))
+  } by {
+    permutation_sum(
+      shown.schedule.jobs(),
+      chosen.pick(posed.jobs),
+      job => if 0 <= job.payday <= day { job.fee } else { 0 },
+    )
+  }
+
+  fit.no_room_in_the_past(chosen.pick(posed.jobs), posed.free)
+  prove every day in 0..shown.days.size {
+    posed.balance_on(day, chosen.pick(posed.jobs))
+      == entered.cash.units
+        + entered.billed_by(first + day)
+        + fees_by(first + day, entered.offers, chosen)
+  } by {
+    fees_agree(first, day, entered.offers, posed.jobs, chosen)
+  }
+}
+
+// What the clients of the chosen offers have paid by the epoch day `last`.
+spec fn fees_by(last: Int, offers: [Offer], chosen: Selection) -> Int {
+  offer = offers.last() else return 0
+  fees_by(last, offers[..offers.size - 1], chosen)
+    + if chosen.includes(offers.size - 1) { offer.paid_by(last) } else { 0 }
+}
+
+proof fn fees_agree(first: Int, day: Int, offers: [Offer], jobs: [Job], chosen: Selection) {
+  require jobs.size == offers.size
+  require every position, offer in offers {
+    jobs[position].fee == offer.fee.units
+      and first + jobs[position].payday == epoch_day(offer.deadline) + offer.delay
+      and (jobs[position].payday >= 0 or not chosen.includes(position))
+  }
+
+  claim chosen.pick(jobs).sum(job => if 0 <= job.payday <= day { job.fee } else { 0 })
+    == fees_by(first + day, offers, chosen)
+
+  if jobs.size > 0 {
+    fees_agree(first, day, offers[..jobs.size - 1], jobs[..jobs.size - 1], chosen)
+  }
+}
