@@ -15,12 +15,13 @@ pub fn week_of(jobs: [Job], opening: Int = 0, bills: [Payment] = []) -> Problem 
   Problem { jobs, free: [6, 6, 6, 6, 6], opening, floor: 0, payments: bills }
 }
 
-pub fn random_problem(seed: u64) -> Problem {
+// Unless `job_count` is given, there are up to six jobs.
+pub fn random_problem(seed: u64, job_count: Int? = none) -> Problem {
   var rng = random.new(seed)
   var problem = week_of([], opening: rng.below(12) * 100 - 100)
   problem.floor = rng.below(3) * 100
   problem.free = List.filled_by(12, _ => rng.below(4))
-  for id in 0..rng.below(7) { problem.jobs.push(random_job(edit rng, id)) }
+  for id in 0..(job_count else rng.below(7)) { problem.jobs.push(random_job(edit rng, id)) }
   for _ in 0..rng.below(4) {
     problem.payments.push(bill(rng.below(20) - 1, rng.below(16) * 50 - 100))
   }

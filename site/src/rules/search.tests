@@ -1,3 +1,4 @@
+import ./problem { max_jobs }
 import ./samples { bill, job, random_problem, week_of }
 import ./slow_model
 
@@ -12,6 +13,19 @@ const poor_and_quick = job(2, 30, (0, 4), 1000, 10)
 test "the search agrees with trying every set" (seed: u64) {
   problem = random_problem(seed)
   expect chosen(problem) == slow_model.choose(problem)
+}
+
+test "the search agrees with trying every set, with as many offers as the page takes" (seed: u64) {
+  set_time_limit(180s)
+  crowded = random_problem(seed, job_count: max_jobs)
+  expect chosen(crowded) == slow_model.choose(crowded)
+}
+
+test "the last of twenty offers is kept if it's pinned, though it pays the least" {
+  var jobs = List.filled_by(max_jobs, id => job(id, 3, (0, 4), 900 - id, 4))
+  expect chosen(week_of(jobs)) == [0, 1, 2, 3, 4, 5, 6, 7, 8, 9]
+  jobs[19].is_pinned = true
+  expect chosen(week_of(jobs)) == [0, 1, 2, 3, 4, 5, 6, 7, 8, 19]
 }
 
 test "with no offers, nothing is taken" { expect chosen(week_of([])).is_empty() }

@@ -1,5 +1,6 @@
-// A slow and plain chooser to check the search against. It schedules every set of jobs, and adds up
-// its cash day by day. It deliberately shares nothing with room.stet, score.stet or search.stet.
+// A slow and plain chooser to check the search against. It builds every set of jobs that can be
+// scheduled, and adds up its cash day by day. It deliberately shares nothing with room.stet,
+// score.stet or search.stet.
 import ./job { Job }
 import ./problem { Problem }
 import ./schedule
@@ -7,8 +8,12 @@ import ./schedule
 // Returns the ids of the jobs to take, in the order that they were entered.
 pub fn choose(problem: Problem) -> List<Int> {
   var sets: List<List<Job>> = [[]]
-  for job in problem.jobs { sets += sets.map(set => set + [job]) }
-  sets.retain(set => schedule.spread(set, problem.free) is not none)
+  for job in problem.jobs {
+    sets += sets
+      .map(set => set + [job])
+      .filter(set => schedule.spread(set, problem.free) is not none)
+  }
+
   sets.sorted_by(set => faults(problem, set))[0].map(job => job.id)
 }
 

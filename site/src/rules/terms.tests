@@ -27,7 +27,12 @@ test "each term gets its job taken, and nothing less would" (seed: u64) {
   set_time_limit(120s)
   problem = random_problem(seed)
   chosen = slow_model.choose(problem)
-  position = problem.jobs.find_where(it => not chosen.has(it.id)) else return
+  for position, offer in problem.jobs {
+    if not chosen.has(offer.id) { expect_least_terms(problem, position) }
+  }
+}
+
+fn expect_least_terms(problem: Problem, position: Size) {
   offer = problem.jobs[position]
   var terms = terms_for(problem, position)
 
