@@ -34,23 +34,49 @@ There can be up to 20 offers, since the search is exact. With 20, the hardest ca
 
 ## The rules, and how they're checked
 
-**Proved** for every plan, in site/src/rules:
+**Proved** in site/src/rules, for any number of offers that the page takes.
 
-- Every accepted job is one of the offers, and gets exactly its hours, with none before its start or after its deadline (schedule.stet, plan.stet).
-- No day has more work than its free hours (schedule.stet).
-- A day's cash is the opening cash, with just the bills, invoices and accepted jobs' fees that have come due since the plan began. A fee is due its delay after its deadline (plan.stet, entries.stet).
-- The forecast reaches the last bill. Each of its days that's below the floor is in the list of flags with its exact shortfall, and no other day is (plan.stet, cash.stet).
+Hours and money, from the dates and amounts that you enter (guarantees.stet):
 
-These are about numbered days, and a plan that declined everything would meet them. The rest is **only tested:**
+- An accepted offer gets exactly its hours, with none before its start or after its deadline. A declined one gets none. The booked jobs are just the chosen set, each once (plan.stet).
+- No date has more work than its free hours. Those are its weekday's, unless you've changed that date (books.stet).
+- A day's cash is the opening cash, with just the bills, invoices and accepted offers' fees that have come due since the plan began, each once. A fee is due its delay after its deadline, and a monthly bill once a month from its first date (entries.stet).
+- The forecast reaches every bill and every accepted job's payday. Each of its days that's below the floor is flagged once, with its exact shortfall, and no other day is. The flags are in order, and the lowest day is the first on which cash is lowest (cash.stet).
 
-- That the chosen set is the best, that pins are kept whenever they fit, and that you're never short if some set that keeps them avoids it. Generated cases are compared with a slow model that tries every set.
-- That the chosen set can always be scheduled. That's also checked each time a plan is made.
-- That each suggested term gets its offer in, and that no smaller change would, against the same model.
-- Turning dates, weekly hours and monthly bills into numbered days, and catching up.
-- All that's drawn, the forms, saving, undo and two tabs at once. Page tests read back the figures, the lists and the chart's lines.
+The choice:
+
+- No set that fits is better than the chosen one, by the order under "Which set is best?" (merit.stet, search.stet).
+- If all your pinned jobs can fit, they're all taken. If some set keeps them all and stays above the floor, you're never short (plan.stet).
+- Jobs are said to fit just when some arrangement of their hours exists, and then the page finds one. So the chosen set can always be scheduled (fit.stet, room.stet, schedule.stet).
+
+The advice on a declined offer:
+
+- Each suggested term gets the offer into the best set, and for a pinned offer, keeps more pins than before. No smaller change of that kind would, and if a kind isn't suggested, none would. That's among whole fees up to 100,000,000, later deadlines up to two years off, and shorter delays (terms.stet).
+- Apply makes just that change, to just that offer (books.stet).
+- The free hours, the day, the shortfall or the lost fees that a reason gives are right, for a set that has the offer and fits, if there is one (advice.stet).
+
+Catching up (catch_up.stet):
+
+- Just the unfinished offers remain. A pinned one loses the hours that were planned before today, and nothing else in an offer changes. Nor do your floor or any later day's free hours.
+- The cash that it expects, with the bills and invoices that remain, has each bill and each finished job's fee once, on its own day.
+
+**Where the proofs stop:**
+
+- They're about calls that return. They don't say how long a search takes, or rule out an overflow or a date past the year 9999. Those are checked as the page runs, and so are the limits on amounts, hours and the number of offers.
+- Finding an offer's answer and hours supposes that no two offers share an id. Saving an offer and catching up are proved to keep that so, but it isn't checked when saved books are read.
+- Three claims in terms.stet suppose that a trial of new terms returns. The code makes the same trials.
+
+**Only tested:**
+
+- That the page gives the rules the right values: the plan of the present books, and the position of a declined offer.
+- Which jobs a declined offer would push out, and which reason is given when several are true.
+- That the new plan after catching up keeps the promises that fitted, and has the same cash and work if you'd pinned all that was taken. That's tried on generated books. What the dialog says of each job is tried on the example.
+- All that's drawn, the forms, pinning, saving, undo and two tabs at once. Page tests read back the figures, the lists and the chart's lines.
+
+The choice is also compared with a slow model that tries every set, with up to 6 offers and with 20. So are the terms of each declined offer, with up to 6.
 
 ## The code
 
-site/src/rules has no vars or views. There, books.stet turns what's entered into a problem, search.stet chooses, plan.stet schedules and forecasts, and advice.stet explains. state.stet saves the books, adviser.stet gets the advice from a worker, and site/src/views draws it all.
+site/src/rules has no vars or views. There, books.stet turns what's entered into a problem, search.stet chooses, plan.stet schedules and forecasts, and advice.stet explains. fit.stet, merit.stet and guarantees.stet never run: they say what's proved, and the lemmas are in site/src/rules/proofs. state.stet saves the books, adviser.stet gets the advice from a worker, and site/src/views draws it all.
 
 The page uses Stet's look, icons, data table, tabs, dialogs, toasts, tooltips, shortcuts and undo. The calendar isn't a data table or its grid, because its cells are days that wrap, with no rows to sort. Stet has no part here for charts.
