@@ -30,7 +30,6 @@ pub spec fn Books.has_distinct_ids(self) -> Bool { @offers.all_distinct(offer =>
 pub fn Books.date_of(self, day: Day) -> Date {
   claim epoch_day(result) == epoch_day(@first_day) + day
 
-  proof time.date_round_trip_from_day(epoch_day(@first_day) + day)
   @first_day.plus_days(day) else panic("the day is outside the calendar")
 }
 
@@ -79,8 +78,6 @@ pub fn Books.problem(self) -> Problem {
   claim every date: Date {
     day = epoch_day(date) - epoch_day(@first_day)
     if 0 <= day <= max_days_ahead { result.free[day] == @free_hours(date).units }
-  } by {
-    time.epoch_day_round_trip(date)
   }
 
   claim result.opening == @cash.units and result.floor == @floor.units
@@ -90,14 +87,7 @@ pub fn Books.problem(self) -> Problem {
   }
 
   var payments = List<Payment>()
-  for at, bill in @bills {
-    invariant every last: Int {
-      cash.balance_on(last - epoch_day(@first_day), 0, payments)
-        == @bills[..at].sum(it => it.cents_between(epoch_day(@first_day), last))
-    }
-
-    payments.append(@payments_of(bill))
-  }
+  for bill in @bills { payments.append(@payments_of(bill)) }
 
   Problem {
     jobs: @offers.map(offer => offer.as_job(@first_day)),

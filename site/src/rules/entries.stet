@@ -77,17 +77,6 @@ spec fn Bill.cents_of_months(self, count: Int, first: Int, last: Int) -> Int {
   @cents_of_months(count - 1, first, last) + cents
 }
 
-pub proof fn bill_splits(bill: Bill, first: Int, middle: Int, last: Int) {
-  require first <= middle <= last + 1
-  claim bill.cents_between(first, last)
-    == bill.cents_between(first, middle - 1) + bill.cents_between(middle, last)
-
-  prove every count in 0..=max_months {
-    bill.cents_of_months(count, first, last)
-      == bill.cents_of_months(count, first, middle - 1) + bill.cents_of_months(count, middle, last)
-  }
-}
-
 // Each date is counted from the first, so rent on the 31st goes back to the 31st after February.
 pub fn Bill.dates_from(self, first_day: Date) -> List<Date> {
   claim every date in result { epoch_day(date) >= epoch_day(first_day) }
@@ -101,7 +90,6 @@ pub fn Bill.dates_from(self, first_day: Date) -> List<Date> {
       @cents_on(dates, last) == @cents_of_months(month, epoch_day(first_day), last)
     }
 
-    proof if @due.plus_months(month) is some(date) { time.epoch_day_is_monotonic(date, first_day) }
     if @due.plus_months(month) is some(date) and date >= first_day { dates.push(date) }
   }
 

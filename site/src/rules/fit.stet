@@ -41,12 +41,6 @@ pub proof fn time_until_grows(earlier: Int, later: Int, daily: [Time]) {
 pub proof fn order_needs_no_room(jobs: [Job], reordered: [Job], free: [Time]) {
   require is_permutation(jobs, reordered)
   claim has_room(jobs, free) == has_room(reordered, free)
-
-  prove every first: Int {
-    every last: Int {
-      work_within(first, last, jobs) == work_within(first, last, reordered)
-    }
-  }
 }
 
 pub proof fn no_room_in_the_past(jobs: [Job], free: [Time]) {

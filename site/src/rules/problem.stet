@@ -92,8 +92,6 @@ pub fn Problem.jobs_in(self, selection: Selection) -> List<Job> {
 
   var selected = List<Job>()
   for position, job in @jobs {
-    invariant selected == selection.pick(@jobs[..position])
-
     if selection.has(position) { selected.push(job) }
   }
 

@@ -31,8 +31,6 @@ pub fn Room.new(problem: Problem) -> Room {
 
   var windows = List<Window>()
   for position, job in problem.jobs {
-    invariant are_windows_of(windows, problem.jobs[..position], problem.free)
-
     opens = time_before(job.start, problem.free)
     closes = time_before(job.deadline + 1, problem.free)
     windows.push(Window { position, time: job.time, opens, closes })
@@ -50,7 +48,6 @@ pub fn Room.new(problem: Problem) -> Room {
 pub fn time_before(day: Day, free: [Time]) -> Int {
   claim result == time_until(day, free)
 
-  proof fit.time_until_is_a_sum(day, free)
   free[..day.clamp(0, free.size)].sum()
 }
 
@@ -64,6 +61,8 @@ pub fn Room.fits(self, selection: Selection) -> Bool {
     var work = 0
     for at, window in @windows {
       invariant work == load_until(last.closes, @windows[..at], selection)
+
+      // The windows so far overfill no stretch that ends where `last` closes.
       invariant is_clear_until(last.closes, @windows[..at], selection)
 
       proof one_more_window(last.closes, @windows, at, selection)

@@ -86,11 +86,6 @@ fn earliest_time(spare: [Time], job: Job) -> List<Time> {
     needed -= given
   }
 
-  proof {
-    fit.time_until_is_a_sum(spare.size, spare)
-    fit.time_until_is_a_sum(job.deadline + 1, spare)
-  }
-
   daily
 }
 
@@ -113,7 +108,6 @@ pub fn spread(jobs: [Job], free: [Time]) -> Schedule? {
     proof first_job_has_room(by_deadline[at..], spare)
     if not schedule.book(job) { return none }
     proof if has_room(jobs, free) {
-      prove by_deadline[at..] == [job] + by_deadline[at + 1..]
       earliest_deadline_leaves_room(job, by_deadline[at + 1..], spare, schedule.spare)
     }
   }

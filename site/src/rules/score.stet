@@ -56,7 +56,6 @@ pub fn Judge.new(problem: Problem) -> Judge {
 
   var events = problem.payments.map(it => Event { day: it.day, cents: it.cents })
   end = max(0, events.map(event => event.day).max() else 0) + days_after_last_bill
-  prove events.map(event => event.day) == problem.payments.map(payment => payment.day)
   for position, job in problem.jobs {
     invariant events == events_of(problem, position)
 
@@ -66,7 +65,6 @@ pub fn Judge.new(problem: Problem) -> Judge {
   events.retain(event => 0 <= event.day < end)
   spec kept = events
   events.sort_by(event => event.day)
-  spec sorted = events
   events.push(Event { day: end, cents: 0 })
   prove every selection: Selection {
     every day in 0..end {
@@ -77,7 +75,6 @@ pub fn Judge.new(problem: Problem) -> Judge {
     events_give_balance(day, problem, problem.jobs.size, selection)
     prove moved_by(day, kept, selection)
       == moved_by(day, events_of(problem, problem.jobs.size), selection)
-    prove moved_by(day, sorted, selection) == moved_by(day, kept, selection)
   }
 
   Judge { problem, events, end }
@@ -114,14 +111,15 @@ fn Judge.weigh_cash(self, selection: Selection) -> (Int, Cents) {
   var margin = @problem.opening - @problem.floor, since = 0
   for at, event in @events {
     invariant since == if at == 0 { 0 } else { @events[at - 1].day }
-    invariant margin
-      == @problem.opening - @problem.floor + @events[..at].sum(it => it.cents_with(selection))
     invariant min(safe_days, since) == safe_days_until(since, jobs, @problem)
     invariant safe_days == @end or safe_days < since
     invariant shortfall == shortfall_until(since, jobs, @problem)
 
+    // The margin is how far the events so far leave her above the floor.
+    invariant margin
+      == @problem.opening - @problem.floor + @events[..at].sum(it => it.cents_with(selection))
+
     proof {
-      prove give_balances(@end, @events, selection, @problem)
       prove every day in since..event.day {
         @problem.shortfall_on(day, jobs) == max(0, -margin)
       } by {

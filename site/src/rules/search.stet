@@ -144,7 +144,6 @@ fn Search.best_hope(self, so_far: Score, next: Size) -> Score {
         and grows_to(merit_of(other, @judge.problem), merit_of(all, @judge.problem))
     }
   } by {
-    more_jobs_earn_more(so_far.selection, other, @judge.problem)
     more_jobs_earn_more(other, all, @judge.problem)
   }
 

@@ -174,6 +174,8 @@ fn Trial.earliest_deadline(self) -> Day? {
   var deadline = max(0, @job.deadline + 1)
   loop {
     invariant deadline >= max(0, @job.deadline + 1)
+
+    // No deadline that has been passed over would have worked.
     invariant every changed: Job {
       if @can_win_by(:deadline(changed.deadline), changed) { deadline <= changed.deadline }
     }

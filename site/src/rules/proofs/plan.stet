@@ -22,7 +22,6 @@ proof fn best_is_as_safe_as(other: Selection, best: Selection, problem: Problem)
   count_pins(other, problem.jobs)
   count_pins(best, problem.jobs)
   judged_days_are_enough(other, problem)
-  judged_days_are_enough(best, problem)
 }
 
 proof fn count_pins(selection: Selection, jobs: [Job]) {
@@ -41,18 +40,7 @@ proof fn judged_days_are_enough(selection: Selection, problem: Problem) {
   claim is_never_short(selection, problem) == (merit.safe_days_until(end, jobs, problem) == end)
 
   last_bill = end - 28
-  prove last_bill <= Int.max_value()
-  cash_rises(last_bill, merit.safe_days_until(end, jobs, problem), jobs, problem)
   prove every day: Int {
     day < last_bill or problem.balance_on(last_bill, jobs) <= problem.balance_on(day, jobs)
-  } by {
-    cash_rises(last_bill, day, jobs, problem)
-  }
-}
-
-proof fn cash_rises(from: Int, to: Int, jobs: [Job], problem: Problem) {
-  require every payment in problem.payments { payment.day <= from }
-  claim if from <= to {
-    problem.balance_on(from, jobs) <= problem.balance_on(to, jobs)
   }
 }

@@ -52,11 +52,6 @@ proof fn one_more_window(closes: Int, windows: [Window], at: Size, selection: Se
 
   prove load(window.opens, closes, windows[..at], selection)
     == load_until(closes, windows[..at], selection)
-  prove load(window.opens, closes, windows[..at + 1], selection)
-    <= load(window.opens, closes, windows, selection)
-  prove every opens: Int {
-    load(opens, closes, windows[..at], selection) <= load_until(closes, windows[..at], selection)
-  }
 }
 
 // A stretch that ends where no job closes has the same work as a shorter one.
@@ -66,15 +61,8 @@ proof fn every_stretch_is_clear(opens: Int, closes: Int, room: Room, selection: 
   decreases max(0, closes + 1)
   claim load(opens, closes, room.windows, selection) <= max(0, closes - opens)
 
-  if closes < 0 or opens > Int.max_value() {
-    prove load(opens, closes, room.windows, selection) == 0
-  } else if room.windows.any(it => selection.includes(it.position) and it.closes == closes) {
-    prove is_clear_until(closes, room.windows, selection)
-  } else {
-    every_stretch_is_clear(opens, closes - 1, room, selection)
-    prove load(opens, closes, room.windows, selection)
-      == load(opens, closes - 1, room.windows, selection)
-  }
+  is_a_close = room.windows.any(it => selection.includes(it.position) and it.closes == closes)
+  if closes >= 0 and not is_a_close { every_stretch_is_clear(opens, closes - 1, room, selection) }
 }
 
 proof fn work_is_on_the_line(
@@ -150,7 +138,6 @@ proof fn room_agrees(room: Room, windows: [Window], problem: Problem, selection:
       (opens, closes) = (time_until(first, free), time_until(last + 1, free))
       work_is_on_the_line(first, last, windows, jobs, free, selection)
       every_stretch_is_clear(opens, closes, room, selection)
-      prove load(opens, closes, windows, selection) == load(opens, closes, room.windows, selection)
     }
   }
 
@@ -160,7 +147,6 @@ proof fn room_agrees(room: Room, windows: [Window], problem: Problem, selection:
         load(opens, closes, room.windows, selection) <= max(0, closes - opens)
       }
     } by {
-      prove load(opens, closes, windows, selection) == load(opens, closes, room.windows, selection)
       if days_of(opens, closes, windows, jobs, free, selection) is some((first, last)) {
         prove work_within(first.start, last.deadline, selection.pick(jobs))
           <= time_within(first.start, last.deadline, free)

@@ -24,8 +24,6 @@ proof fn first_job_has_room(jobs: [Job], free: [Time]) {
   claim if has_room(jobs, free) {
     jobs[0].time <= time_within(jobs[0].start, jobs[0].deadline, free)
   }
-
-  prove jobs[0].time <= work_within(jobs[0].start, jobs[0].deadline, jobs)
 }
 
 proof fn earliest_deadline_leaves_room(job: Job, rest: [Job], spare: [Time], left: [Time]) {
@@ -57,9 +55,7 @@ proof fn leaves_room_within(
   require work_within(job.start, last, [job] + rest) <= time_within(job.start, last, spare)
   claim work_within(first, last, rest) <= time_within(first, last, left)
 
-  if last < job.deadline {
-    prove work_within(first, last, rest) == 0
-  } else {
+  if last >= job.deadline {
     time_left_until(first, job, spare, left)
     time_left_until(last + 1, job, spare, left)
     prove if job.start <= first {
@@ -86,8 +82,6 @@ proof fn work_is_booked_within(first: Int, last: Int, bookings: [Booking]) {
 proof fn progress_of(booking: Booking, day: Int) {
   claim if day <= booking.job.start { time_until(day, booking.daily) == 0 }
   claim if day > booking.job.deadline { time_until(day, booking.daily) == booking.job.time }
-
-  fit.time_until_is_a_sum(day, booking.daily)
 }
 
 proof fn booked_time_was_free(from: Int, to: Int, schedule: Schedule) {

@@ -49,11 +49,6 @@ proof fn only_earlier_events_count(day: Int, events: [Event], count: Size, selec
   require every event in events[..count] { 0 <= event.day <= day }
   require every event in events[count..] { day < event.day }
   claim moved_by(day, events, selection) == events[..count].sum(it => it.cents_with(selection))
-
-  prove events == events[..count] + events[count..]
-  prove moved_by(day, events[count..], selection) == 0
-  prove moved_by(day, events[..count], selection)
-    == events[..count].sum(it => it.cents_with(selection))
 }
 
 proof fn level_days(from: Int, to: Int, short_by: Int, jobs: [Job], problem: Problem) {

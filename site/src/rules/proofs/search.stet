@@ -45,9 +45,6 @@ proof fn branch_ends(taken: Selection, undecided: [Size]) {
   require undecided.is_empty()
   claim every other: Selection {
     if is_in_branch(other, taken, undecided) { other == taken }
-  } by {
-    part_has_lower_bits(taken, other)
-    part_has_lower_bits(other, taken)
   }
 }
 
@@ -56,11 +53,7 @@ proof fn part_has_lower_bits(fewer: Selection, more: Selection) {
   claim fewer.bits <= more.bits by bits
 }
 
-proof fn no_jobs_fit(problem: Problem) {
-  claim problem.can_choose(Selection {})
-
-  prove every count in 0..=problem.jobs.size { Selection {}.pick(problem.jobs[..count]).is_empty() }
-}
+proof fn no_jobs_fit(problem: Problem) { claim problem.can_choose(Selection {}) }
 
 proof fn part_sums_to_less(
   fewer: Selection,

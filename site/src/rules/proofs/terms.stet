@@ -68,7 +68,6 @@ proof fn worse_terms_lose_too(trial: Trial, changed: Job) {
     }
   } by {
     worse = trial.problem.with_job(trial.position, job)
-    prove worse.with_job(trial.position, changed) == better
     better_terms_fit(selection, worse, trial.position, changed)
     better_terms_score_no_less(selection, worse, trial.position, changed)
   }
@@ -123,7 +122,6 @@ proof fn better_terms_score_no_less(
   }
 
   merit.more_cash_is_no_worse(end, poorer, richer, problem)
-  cash_ignores_the_offers(end, richer, problem, agreed)
   sum_after_change(selection, problem.jobs, position, changed, job => if job.is_pinned {
     1
   } else {
@@ -132,14 +130,6 @@ proof fn better_terms_score_no_less(
 
   sum_after_change(selection, problem.jobs, position, changed, job => job.fee)
   sum_after_change(selection, problem.jobs, position, changed, job => job.time)
-}
-
-proof fn cash_ignores_the_offers(end: Int, jobs: [Job], problem: Problem, other: Problem) {
-  require other == Problem { ..problem, jobs: other.jobs }
-  claim merit.safe_days_until(end, jobs, problem) == merit.safe_days_until(end, jobs, other)
-  claim merit.shortfall_until(end, jobs, problem) == merit.shortfall_until(end, jobs, other)
-
-  if end > 0 { cash_ignores_the_offers(end - 1, jobs, problem, other) }
 }
 
 proof fn pick_ignores_the_rest(selection: Selection, jobs: [Job], others: [Job]) {
@@ -168,7 +158,6 @@ proof fn declined_terms_change_nothing(
   claim merit_of(selection, agreed) == merit_of(selection, problem)
 
   pick_ignores_the_rest(selection, problem.jobs, agreed.jobs)
-  cash_ignores_the_offers(merit.judged_days(problem), selection.pick(problem.jobs), problem, agreed)
 }
 
 proof fn winning_is_getting_in(trial: Trial, chosen: Score) {
