@@ -35,3 +35,20 @@ test "a page that's left open notices the next day" {
   wait(24h)
   expect tab.is_visible("This plan starts on Mar 1, 1 day ago.")
 }
+
+test "a form that's open in another tab can't bring a finished job back beside its invoice" {
+  first_visit = open_example()
+  first_visit.click("Pin Magazine cover")
+  first_visit.close()
+  wait(24h * 7)
+
+  (editing, other) = (open_example(), open_example())
+  editing.click("Edit Magazine cover")
+  other.click("Catch up")
+  other.click("Plan from today")
+  wait_for_advice()
+  editing.click("Save")
+  wait_for_advice()
+  expect not other.texts(css(".offer h3")).has("Magazine cover")
+  expect editing.is_visible("This job is done, and is now an unpaid invoice under Bills.")
+}

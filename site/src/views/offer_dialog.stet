@@ -18,6 +18,12 @@ pub view OfferDialog(opened_with: OfferForm, on.close) {
       return
     }
 
+    // If another tab has caught up since this form was opened, saving could count the fee twice.
+    if state.books.bills.any(bill => bill.id == offer.id) {
+      @mistake = "This job is done, and is now an unpaid invoice under Bills."
+      return
+    }
+
     // Another tab may have filled the books since this form was opened.
     state.change(books => _ = books.save_offer(offer))
     if @is_new { @mistake = too_many_offers } else { on.close() }
