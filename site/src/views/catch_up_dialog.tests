@@ -52,3 +52,39 @@ test "a form that's open in another tab can't bring a finished job back beside i
   expect not other.texts(css(".offer h3")).has("Magazine cover")
   expect editing.is_visible("This job is done, and is now an unpaid invoice under Bills.")
 }
+
+test "a form that's open in another tab can't bring back the hours that she has worked" {
+  first_visit = open_example()
+  first_visit.click("Pin Picture book")
+  first_visit.close()
+  wait(24h * 28)
+
+  (editing, other) = (open_example(), open_example())
+  editing.click("Edit Picture book")
+  other.click("Catch up")
+  other.click("Plan from today")
+  wait_for_advice()
+  editing.type("Job", "Storybook")
+  editing.click("Save")
+  wait_for_advice()
+  expect other.texts(css(".facts p")).has("20 h at $175/h, Mar 8 – Apr 11")
+}
+
+test "the cash that it suggests follows another tab, until she types her own" {
+  first_visit = open_example()
+  first_visit.click("Pin Magazine cover")
+  first_visit.close()
+  wait(24h * 28)
+
+  (asked, other) = (open_example(), open_example())
+  asked.click("Catch up")
+  expect asked.value("Cash as today begins") == "1900.00"
+  other.click("Pin Magazine cover")
+  wait_for_advice()
+  expect asked.value("Cash as today begins") == "800.00"
+
+  asked.type("Cash as today begins", "750")
+  other.click("Pin Magazine cover")
+  wait_for_advice()
+  expect asked.value("Cash as today begins") == "750"
+}
