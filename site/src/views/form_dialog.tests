@@ -1,0 +1,72 @@
+import json
+import test_tabs { BrowserTab, wait }
+import ../rules/books { Books }
+import ../visits { open_example, wait_for_advice }
+
+with test_tabs
+
+// All that can be done to the Picture book or to the rent, and one thing that touches neither.
+type Change = unpin | edit_offer | remove_offer | edit_bill | remove_bill | catch_up | clear | other
+
+fn make(change: Change, tab: BrowserTab) {
+  match change {
+    :unpin => tab.click("Pin Picture book")
+    :edit_offer => edit_entry(tab, "Picture book", "Fee")
+    :remove_offer => click_all(tab, ["Edit Picture book", "Remove"])
+    :edit_bill => edit_entry(tab, "Rent", "Amount each time")
+    :remove_bill => click_all(tab, ["Edit Rent", "Remove"])
+    :catch_up => click_all(tab, ["Catch up", "Plan from today"])
+    :clear => tab.click("Clear it and start mine")
+    :other => tab.click("Pin Café mural")
+  }
+
+  wait_for_advice()
+}
+
+fn click_all(tab: BrowserTab, buttons: [Str]) {
+  for button in buttons { tab.click(button) }
+}
+
+fn edit_entry(tab: BrowserTab, name: Str, field: Str) {
+  tab.click("Edit {name}")
+  tab.type(field, "1234")
+  tab.click("Save")
+}
+
+// Both show the bills, four weeks after she pinned the Picture book.
+fn open_two_tabs() -> (BrowserTab, BrowserTab) {
+  first_visit = open_example()
+  first_visit.click("Pin Picture book")
+  first_visit.close()
+  wait(24h * 28)
+
+  (first, second) = (open_example(), open_example())
+  for tab in [first, second] { tab.click("Bills") }
+  (first, second)
+}
+
+fn saved(tab: BrowserTab) -> Books {
+  json.try_decode<Books>(tab.stored(:local, "books") else "") else panic("no books were saved")
+}
+
+test "saving a form undoes nothing that another tab has done since it was opened" {
+  set_time_limit(300s)
+  (editing, other) = open_two_tabs()
+  editing.click(each("Edit Picture book", "Edit Rent"))
+  make(each(Change.all), other)
+  before = saved(other)
+  editing.click("Save")
+  wait_for_advice()
+  expect saved(other) == before
+}
+
+test "catching up gives the same books, however long its dialog has been open" {
+  set_time_limit(300s)
+  (asked, other) = open_two_tabs()
+  asked.click("Catch up")
+  make(each(Change.unpin, Change.remove_offer, Change.edit_bill, Change.remove_bill), other)
+  asked.click("Plan from today")
+  caught_up = saved(asked)
+  click_all(asked, ["Undo", "Catch up", "Plan from today"])
+  expect saved(asked) == caught_up
+}
