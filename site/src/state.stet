@@ -24,14 +24,14 @@ pub live lowest_day = cash.lowest_day(@plan.days)
 pub live can_undo = @history.can_undo()
 pub live can_redo = @history.can_redo()
 
-pub fn change(make_change: pure fn(edit Books)) {
-  before = @store.change(it => {
+pub fn change<R: Owned>(make_change: pure fn(edit Books) -> R) -> R {
+  (before, outcome) = @store.change(it => {
     unchanged = copy it
-    make_change(edit it)
-    unchanged
+    (unchanged, make_change(edit it))
   })
 
   if before != @books { @history.record(before) }
+  outcome
 }
 
 pub fn replace_books(other: Books) { change(it => it = other) }

@@ -111,34 +111,46 @@ pub fn Books.payments_of(self, bill: Bill) -> List<Payment> {
 
 pub fn Books.offer(self, id: Int) -> Offer? { @offers.first_where(offer => offer.id == id) }
 
-// Replaces the offer that has the same id, or else adds it. Returns false if there are too many.
-pub fn Books.save_offer(edit self, offer: Offer) -> Bool {
-  claim if result {
-    @offers.has(offer)
-  } else {
-    @offers.size == max_jobs and identical(self, old self)
-  }
+pub fn Books.bill(self, id: Int) -> Bill? { @bills.first_where(bill => bill.id == id) }
 
+// An entry is `outdated` if the books have changed under its form, as they can in another tab.
+pub type Saving = saved | outdated | too_many
+
+// `original` is what the form was opened on, or none for a new offer.
+pub fn Books.save_offer(edit self, offer: Offer, original: Offer?) -> Saving {
+  claim (result == :outdated) == ((old self).offer(offer.id) != original)
+  claim if result == :too_many { original is none and @offers.size == max_jobs }
+  claim if result == :saved { @offers.has(offer) } else { identical(self, old self) }
   claim every other in old @offers { other.id == offer.id or @offers.has(other) }
   claim if (old self).has_distinct_ids() { @has_distinct_ids() }
 
+  if @offer(offer.id) != original { return :outdated }
   if @offers.find_where(it => it.id == offer.id) is some(position) {
     @offers[position] = offer
   } else if @offers.size < max_jobs {
     @offers.push(offer)
   } else {
-    return false
+    return :too_many
   }
 
-  true
+  :saved
 }
 
-pub fn Books.save_bill(edit self, bill: Bill) {
+// `original` is what the form was opened on, or none for a new bill. Returns false if that's
+// outdated.
+pub fn Books.save_bill(edit self, bill: Bill, original: Bill?) -> Bool {
+  claim result == ((old self).bill(bill.id) == original)
+  claim if result { @bills.has(bill) } else { identical(self, old self) }
+  claim every other in old @bills { other.id == bill.id or @bills.has(other) }
+
+  if @bill(bill.id) != original { return false }
   if @bills.find_where(it => it.id == bill.id) is some(position) {
     @bills[position] = bill
   } else {
     @bills.push(bill)
   }
+
+  true
 }
 
 pub fn Books.set_pinned(edit self, id: Int, is_pinned: Bool) {

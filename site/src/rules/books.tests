@@ -31,8 +31,8 @@ test "free time follows the week, apart from the days that are set by themselves
 
 test "a monthly bill keeps its day of the month, and leaves out the months that have passed" {
   var books = with_one_offer()
-  books.save_bill(Bill { id: 2, name: "Rent", amount: 9, due: date("2026-12-31"), months: 4 })
-  books.save_bill(Bill { id: 3, name: "Owed", amount: 2, due: books.first_day, is_income: true })
+  books.bills.push(Bill { id: 2, name: "Rent", amount: 9, due: date("2026-12-31"), months: 4 })
+  books.bills.push(Bill { id: 3, name: "Owed", amount: 2, due: books.first_day, is_income: true })
   expect books.problem().payments.map(it => (it.day, it.cents))
     == [(23, -900), (51, -900), (82, -900), (0, 200)]
 }
@@ -40,9 +40,12 @@ test "a monthly bill keeps its day of the month, and leaves out the months that 
 test "full books take an edit, but not another offer" {
   var books = with_one_offer()
   cover = books.offers[0]
-  for id in 2..=20 { expect books.save_offer(Offer { ..cover, id }) }
-  expect not books.save_offer(Offer { ..cover, id: 21 })
-  expect books.save_offer(Offer { ..cover, name: "Jacket" })
+  for id in 2..=20 {
+    expect books.save_offer(Offer { ..cover, id }, none) == :saved
+  }
+
+  expect books.save_offer(Offer { ..cover, id: 21 }, none) == :too_many
+  expect books.save_offer(Offer { ..cover, name: "Jacket" }, cover) == :saved
   expect books.offers.size == 20 and books.offers[0].name == "Jacket"
 }
 

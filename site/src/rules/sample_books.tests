@@ -17,7 +17,7 @@ pub fn random_books(seed: u64) -> Books {
 
   for id in 0..rng.below(9) {
     start = rng.below(20) - 5
-    _ = sample.save_offer(Offer {
+    sample.offers.push(Offer {
       id,
       name: "Offer {id}",
       hours: Number.units(1 + rng.below(30_00)),
@@ -30,7 +30,7 @@ pub fn random_books(seed: u64) -> Books {
   }
 
   for id in 100..100 + rng.below(5) {
-    sample.save_bill(Bill {
+    sample.bills.push(Bill {
       id,
       name: "Bill {id}",
       amount: Number.units(rng.below(1500_00)),

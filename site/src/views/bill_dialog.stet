@@ -1,9 +1,10 @@
 import ../rules/forms { BillForm }
 import ../state
-import ./form_dialog { FormDialog }
+import ./form_dialog { FormDialog, outdated_form }
 
 pub view BillDialog(opened_with: BillForm, on.close) {
   var entered = opened_with
+  var opened_on = state.books.bill(opened_with.id)
   var mistake: Text? = none
 
   fn save() {
@@ -12,8 +13,9 @@ pub view BillDialog(opened_with: BillForm, on.close) {
       return
     }
 
-    state.change(books => books.save_bill(bill))
-    on.close()
+    original = @opened_on
+    is_saved = state.change(books => books.save_bill(bill, original))
+    if is_saved { on.close() } else { @mistake = outdated_form }
   }
 
   fn remove() {
@@ -24,7 +26,7 @@ pub view BillDialog(opened_with: BillForm, on.close) {
 
   <FormDialog
     noun={if opened_with.is_income { "unpaid invoice" } else { "bill" }}
-    is_new={state.books.bills.all(it => it.id != opened_with.id)}
+    is_new={@opened_on is none}
     mistake={@mistake}
     on.save={save()}
     on.remove={remove()}

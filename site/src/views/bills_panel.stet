@@ -14,9 +14,7 @@ pub view BillsPanel() {
 
   fn add(is_income: Bool) { @editing = BillForm { id: state.new_id(), is_income } }
 
-  fn open(id: Int) {
-    @editing = state.books.bills.first_where(it => it.id == id).map(it => BillForm.of(it))
-  }
+  fn open(id: Int) { @editing = state.books.bill(id).map(it => BillForm.of(it)) }
 
   <div class="stack">
     <CashFields/>

@@ -11,7 +11,16 @@ pub view CatchUpDialog(on.close) {
   live caught_up = catch_up.catch_up(state.books, state.plan, state.today)
 
   var typed_cash: Number? = Number.units(@caught_up.expected_cash)
+  var has_typed = false
   var mistake: Text? = none
+
+  // Another tab may change the books while this is open.
+  task suggest_cash {
+    run while not @has_typed
+    restart on @caught_up.expected_cash
+
+    @typed_cash = Number.units(@caught_up.expected_cash)
+  }
 
   fn save() {
     cash = check_balance(@typed_cash) catch refusal {
@@ -39,7 +48,7 @@ pub view CatchUpDialog(on.close) {
       }
       <label>
         "Cash as today begins"
-        <input value={edit @typed_cash}/>
+        <input value={edit @typed_cash} on.input={@has_typed = true}/>
       </label>
       if @mistake is some(message) { <p class="alert danger" role="alert">{message}</p> }
       <footer>

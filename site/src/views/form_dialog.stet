@@ -1,6 +1,9 @@
 // The frame of a form that adds or edits something.
 import widgets/dialog
 
+pub const outdated_form =
+  "This has changed since you opened it, most likely in another tab. Cancel, and open it again."
+
 // It's an AlertDialog so that a stray click outside doesn't throw away a half-filled form.
 pub view FormDialog(
   noun: Str,

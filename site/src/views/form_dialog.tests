@@ -60,6 +60,24 @@ test "saving a form undoes nothing that another tab has done since it was opened
   expect saved(other) == before
 }
 
+test "a form is refused just if its own entry has changed, and then says so" {
+  set_time_limit(300s)
+  (entry, field, change) =
+    each(("Picture book", "Job", Change.edit_offer), ("Rent", "Name", Change.edit_bill))
+  (editing, other) = open_two_tabs()
+  editing.click("Edit {entry}")
+  make(change, other)
+  editing.click("Save")
+  expect editing.is_visible(outdated_form)
+
+  click_all(editing, ["Cancel", "Edit {entry}"])
+  make(:other, other)
+  editing.type(field, "Renamed")
+  editing.click("Save")
+  wait_for_advice()
+  expect other.is_visible("Edit Renamed")
+}
+
 test "catching up gives the same books, however long its dialog has been open" {
   set_time_limit(300s)
   (asked, other) = open_two_tabs()

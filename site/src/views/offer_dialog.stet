@@ -1,16 +1,15 @@
 import ../rules/forms { OfferForm }
 import ../rules/problem { max_jobs }
 import ../state
-import ./form_dialog { FormDialog }
+import ./form_dialog { FormDialog, outdated_form }
 
 pub const too_many_offers =
   "The page weighs up to {max_jobs} offers at once. Remove one to add another."
 
 pub view OfferDialog(opened_with: OfferForm, on.close) {
   var entered = opened_with
+  var opened_on = state.books.offer(opened_with.id)
   var mistake: Text? = none
-
-  live is_new = state.books.offer(opened_with.id) is none
 
   fn save() {
     offer = @entered.to_offer(state.books.first_day) catch refusal {
@@ -18,15 +17,14 @@ pub view OfferDialog(opened_with: OfferForm, on.close) {
       return
     }
 
-    // If another tab has caught up since this form was opened, saving could count the fee twice.
-    if state.books.bills.any(bill => bill.id == offer.id) {
-      @mistake = "This job is done, and is now an unpaid invoice under Bills."
-      return
+    original = @opened_on
+    match state.change(books => books.save_offer(offer, original)) {
+      :saved => on.close()
+      :outdated if state.books.bill(offer.id) is not none =>
+        @mistake = "This job is done, and is now an unpaid invoice under Bills."
+      :outdated => @mistake = outdated_form
+      :too_many => @mistake = too_many_offers
     }
-
-    // Another tab may have filled the books since this form was opened.
-    state.change(books => _ = books.save_offer(offer))
-    if @is_new { @mistake = too_many_offers } else { on.close() }
   }
 
   fn remove() {
@@ -37,7 +35,7 @@ pub view OfferDialog(opened_with: OfferForm, on.close) {
 
   <FormDialog
     noun="offer"
-    is_new={@is_new}
+    is_new={@opened_on is none}
     mistake={@mistake}
     on.save={save()}
     on.remove={remove()}
