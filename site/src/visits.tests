@@ -1,6 +1,10 @@
 // Ways for page tests to open the page, and to read it. A test's clock starts on Monday,
 // March 1, 2027.
+import json
 import test_tabs { BrowserTab, css, open_tab, wait }
+import time { Date }
+import ./rules/books { Books }
+import ./rules/entries { Bill }
 
 pub fn open_example() -> BrowserTab {
   tab = open_tab("/")
@@ -19,4 +23,19 @@ pub fn begin_offer(tab: BrowserTab, name: Str) {
   tab.type("Hours of work", "5.5")
   tab.type("Fee", "300.25")
   tab.type("Deadline", "2027-03-05")
+}
+
+pub const march_1 = Date { year: 2027, month: 3, day: 1 }
+
+pub fn open_with(saved: Books) -> BrowserTab {
+  tab = open_tab("/")
+  tab.store(:local, "books", json.encode(saved))
+  tab.reload()
+  wait_for_advice()
+  tab
+}
+
+// A single bill of $1,000, this many days after March 1.
+pub fn rent_on(day: Int) -> Bill {
+  Bill { id: 100, name: "Rent", amount: 1000, due: Date { ..march_1, day: 1 + day } }
 }

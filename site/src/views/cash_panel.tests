@@ -1,5 +1,6 @@
 import test_tabs { css }
-import ../visits { open_example }
+import ../rules/books { Books }
+import ../visits { march_1, open_example, open_with, rent_on }
 
 with test_tabs
 
@@ -58,4 +59,11 @@ test "pointing at a declined offer draws the cash that pinning it would give" {
   tab.click("Pin Drinks campaign")
   expect tab.attribute(css("path.cash"), "d") == preview
   expect tab.count(css("path.what-if")) == 0
+}
+
+test "a shortfall that never ends isn't said to last a few days" {
+  tab = open_with(Books { first_day: march_1, bills: [rent_on(25)] })
+  expect tab.texts(css(".verdict p")) == [
+    "You're below your $0 floor first on Mar 26, and by as much as $1,000. Once everything is paid, you're still $1,000 short.",
+  ]
 }

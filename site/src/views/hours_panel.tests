@@ -1,5 +1,6 @@
 import test_tabs { BrowserTab, css, open_blank_tab, wait }
-import ../visits { answers, open_example }
+import ../rules/books { Books }
+import ../visits { answers, begin_offer, march_1, open_example, open_with, rent_on }
 
 with test_tabs
 
@@ -65,4 +66,14 @@ test "a plan that starts on a Thursday starts in Thursday's column" {
   expect tab.count(css(".past")) == 3
   expect tab.attribute(css(".past + .day"), "data-date") == "2027-03-04"
   expect tab.value("Free hours on Mar 6") == "0"
+}
+
+test "a shortfall that never ends is flagged to the calendar's last day" {
+  tab = open_with(Books { first_day: march_1, bills: [rent_on(2)] })
+  begin_offer(tab, "Logo")
+  tab.type("Deadline", "2027-03-29")
+  tab.type("Days from deadline to payment", "0")
+  tab.click("Save")
+  tab.click("Hours")
+  expect notes_on(tab, "04-04") == ["$699.75 short"]
 }
