@@ -1,5 +1,7 @@
 import test_tabs { css }
 import ../rules/books { Books }
+import ../rules/entries { Offer }
+import ../rules/sample_books { random_books }
 import ../visits { march_1, open_example, open_with, rent_on }
 
 with test_tabs
@@ -66,4 +68,31 @@ test "a shortfall that never ends isn't said to last a few days" {
   expect tab.texts(css(".verdict p")) == [
     "You're below your $0 floor first on Mar 26, and by as much as $1,000. Once everything is paid, you're still $1,000 short.",
   ]
+}
+
+fn said_of_cash(saved: Books) -> List<Text> {
+  tab = open_with(saved)
+  flags = tab.texts(css(".verdict p, .summary dd, .shortfalls li"))
+  tab.click("Hours")
+  calendar = tab.texts(css(".day"))
+  tab.close()
+  flags + calendar
+}
+
+// An offer that can't be taken still lengthens the chart, to reach its payday.
+test "nothing that's said of her cash depends on where the chart ends" {
+  set_time_limit(120s)
+  var books = random_books(u64(each(0..20)))
+  on_a_short_chart = said_of_cash(books)
+  books.offers.push(Offer {
+    id: 99,
+    name: "Impossible",
+    hours: 10_000,
+    start: books.first_day,
+    deadline: books.first_day,
+    fee: 0,
+    delay: 365,
+  })
+
+  expect said_of_cash(books) == on_a_short_chart
 }
