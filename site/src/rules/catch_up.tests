@@ -20,9 +20,6 @@ test "if she promises the plan and follows it, catching up changes no later day'
   expect Set.of(after.bills.map(bill => bill.id)).size == after.bills.size
 }
 
-// Nothing is paid after a forecast ends.
-fn balance_on(day: Int, plan: Plan) -> Cents { plan.days[min(day, plan.days.size - 1)].balance }
-
 test "catching up on any books that she followed changes no later day's cash or work" (seed: u64) {
   set_time_limit(120s)
   var before = random_books(seed)
@@ -32,8 +29,8 @@ test "catching up on any books that she followed changes no later day's cash or 
   old_plan = Plan(before.problem())
   for elapsed in [0, 1, 2 + Int(seed % 10), 12 + Int(seed % 31), 800] {
     new_plan = Plan(books_after(elapsed, before).problem())
-    expect List.filled_by(150, day => balance_on(day, new_plan))
-      == List.filled_by(150, day => balance_on(elapsed + day, old_plan))
+    expect List.filled_by(150, day => new_plan.cash_on(day).balance)
+      == List.filled_by(150, day => old_plan.cash_on(elapsed + day).balance)
     for offer in before.offers {
       (was, now) = (old_plan.time_by_day(offer.id), new_plan.time_by_day(offer.id))
       expect List.filled_by(30, day => now.get(day) else 0)

@@ -95,6 +95,15 @@ pub proof fn money_counts_from_its_date(entered: Books, posed: Problem, shown: P
   }
 }
 
+// The calendar can run on past the forecast, and the summary speaks of all the days after it.
+pub proof fn cash_is_right_for_good(entered: Books, posed: Problem, shown: Plan, day: Size) {
+  require leads_to(entered, posed, shown)
+
+  spec shortfall = posed.shortfall_on(day, shown.schedule.jobs())
+  claim shown.cash_on(day).shortfall == shortfall
+  claim day < shown.days.size or shown.lasting_shortfall() == shortfall
+}
+
 // What the clients of the chosen offers have paid by the epoch day `last`.
 spec fn fees_by(last: Int, offers: [Offer], chosen: Selection) -> Int {
   offer = offers.last() else return 0

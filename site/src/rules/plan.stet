@@ -1,6 +1,6 @@
 // Puts the choice, its schedule and its cash together.
 import ./cash { CashDay, Payment }
-import ./job { Job, Time }
+import ./job { Cents, Job, Time }
 import ./merit
 import ./problem { Problem, Selection }
 import ./schedule { Schedule }
@@ -71,6 +71,12 @@ spec fn is_never_short(selection: Selection, problem: Problem) -> Bool {
     day < 0 or problem.shortfall_on(day, selection.pick(problem.jobs)) == 0
   }
 }
+
+// Nothing is paid after the forecast ends, so every later day is like its last.
+pub fn Plan.cash_on(self, day: Size) -> CashDay { @days[min(day, @days.size - 1)] }
+
+// How far below the floor she stays once everything has been paid.
+pub fn Plan.lasting_shortfall(self) -> Cents { @days[@days.size - 1].shortfall }
 
 pub fn Plan.takes(self, id: Int) -> Bool { @schedule.bookings.any(it => it.job.id == id) }
 

@@ -48,6 +48,7 @@ view UsualHours(weekday: locale.Weekday) {
 view DayCell(day: Day) {
   live date = state.books.date_of(day)
   live free = state.books.free_hours(@date)
+  live shortfall = state.plan.cash_on(day).shortfall
 
   fn set_free(typed: Str) {
     hours = read_hours(typed) else return
@@ -75,8 +76,8 @@ view DayCell(day: Day) {
         <p class="due ink-{words.ink(job.id)}">"{words.name(job.id)} due"</p>
       }
     }
-    if state.plan.days.get(day) is some(cash) and cash.shortfall > 0 {
-      <p class="short"><Icon name={icons.flag}/>"{words.money(cash.shortfall)} short"</p>
+    if @shortfall > 0 {
+      <p class="short"><Icon name={icons.flag}/>"{words.money(@shortfall)} short"</p>
     }
   </li>
 }

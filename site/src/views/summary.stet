@@ -53,10 +53,16 @@ view CashVerdict() {
   floor = words.money(state.problem.floor)
 
   if state.dips.first() is some(first) and state.dips.max_by(dip => dip.shortfall) is some(worst) {
-    days = words.days(state.plan.days.count(day => day.shortfall > 0))
+    extent = "first on {words.date(first.first)}, and by as much as {words.money(worst.shortfall)}"
+    lasting = state.plan.lasting_shortfall()
     <p class="short">
-      "You're below your {floor} floor on {days}, first on {words.date(first.first)}, "
-      "and by as much as {words.money(worst.shortfall)}."
+      if lasting > 0 {
+        "You're below your {floor} floor {extent}. "
+        "Once everything is paid, you're still {words.money(lasting)} short."
+      } else {
+        days = words.days(state.plan.days.count(day => day.shortfall > 0))
+        "You're below your {floor} floor on {days}, {extent}."
+      }
     </p>
   } else {
     <p>"Your cash never drops below your {floor} floor."</p>
