@@ -1,5 +1,6 @@
 import test_tabs { css }
-import ../visits { answers, open_example, wait_for_advice }
+import ../rules/books { Books }
+import ../visits { answers, begin_offer, march_1, open_example, open_with, wait_for_advice }
 
 with test_tabs
 
@@ -52,4 +53,24 @@ test "a promise that can't be kept is flagged, with the deadline that would save
     "A deadline of Mar 30 2 days later",
   ]
   expect tab.is_visible("You've promised more than fits, so this plan leaves out Drinks campaign.")
+}
+
+test "a promise that a higher fee would swap for another isn't told that no fee would get it in" {
+  var books = Books { first_day: march_1, week: [0, 0, 0, 0, 0, 0, 0] }
+  books.set_free_hours(march_1, 8)
+  tab = open_with(books)
+  for name in ["Logo", "Poster"] {
+    begin_offer(tab, name)
+    tab.click("I've already promised this job")
+    tab.click("Save")
+  }
+
+  wait_for_advice()
+  expect tab.texts(css("[aria-label=Poster] .lead")) == [
+    "No change of fee, deadline or payment date alone would get it in without breaking another promise.",
+  ]
+  tab.click("Edit Poster")
+  tab.type("Fee", "301")
+  tab.click("Save")
+  expect answers(tab) == ["Promised, but won't fit", "Promised"]
 }
