@@ -1,5 +1,9 @@
 import test_tabs { css }
 import ../rules/books { Books }
+import ../rules/job { max_cents }
+import ../rules/samples { random_problem }
+import ../rules/search
+import ../rules/slow_model
 import ../visits { answers, begin_offer, march_1, open_example, open_with, wait_for_advice }
 
 with test_tabs
@@ -73,4 +77,25 @@ test "a promise that a higher fee would swap for another isn't told that no fee 
   tab.type("Fee", "301")
   tab.click("Save")
   expect answers(tab) == ["Promised, but won't fit", "Promised"]
+}
+
+test "when it says flatly that no fee would get an offer in, none would" {
+  set_time_limit(120s)
+  for seed in 0..300 {
+    // With many promises and few days, there's often no deadline that helps.
+    var crowded = random_problem(u64(seed))
+    crowded.free.truncate(5)
+    for edit job in crowded.jobs { job.is_pinned = job.id % 3 != 0 }
+
+    chosen = search.best(crowded)
+    for position, job in crowded.jobs {
+      if chosen.selection.has(position) { continue }
+      said = lead_in(terms.ways_in(crowded, position, chosen), job)
+      if said.starts_with("No ") and not said.ends_with("without breaking another promise.") {
+        var richer = copy crowded
+        richer.jobs[position].fee = max_cents
+        expect not slow_model.choose(richer).has(job.id)
+      }
+    }
+  }
 }
