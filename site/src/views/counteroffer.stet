@@ -64,7 +64,8 @@ fn explain(advice: Advice, job: Job) -> Text {
 
 fn lead_in(terms: [Term], job: Job) -> Text {
   if terms.is_empty() {
-    return "No change of fee, deadline or payment date alone would get it in."
+    condition = if job.is_pinned { " without breaking another promise" } else { "" }
+    return "No change of fee, deadline or payment date alone would get it in{condition}."
   }
 
   these = if terms.size == 1 { "This" } else { "Any one of these" }
