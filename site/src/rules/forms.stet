@@ -60,7 +60,13 @@ pub fn BillForm.to_bill(self, first_day: Date) -> Bill {
   name = check_name(@name)
   amount = check_money(@amount, "the amount")
   due = @due else fail Mistake { message: "Enter the day that it's due." }
-  check_not_too_far(due, first_day)
+  if not @is_income {
+    check_not_too_far(due, first_day)
+  } else if time.days_between(first_day, due) > max_days_ahead + max_delay {
+    // A finished job becomes an invoice, so that can be due as late as any job can pay.
+    fail Mistake { message: "That date is more than three years off. Check its year." }
+  }
+
   months = Months.of(@months else 0)
     else fail Mistake { message: "Enter from 1 to {max_months} months." }
   bill = Bill { id: @id, name, amount, due, months, is_income: @is_income }

@@ -37,3 +37,11 @@ test "each bill and each open offer that catching up leaves can be saved as it i
     expect OfferForm.of(offer).to_offer(after.first_day) == offer
   }
 }
+
+test "a bill can be up to two years off, and an invoice up to three" {
+  (is_income, last_day) = each((false, 730), (true, 1095))
+  books = Books { first_day: Date { year: 2027, month: 3, day: 1 } }
+  form = BillForm { id: 1, name: "Far", amount: 5, due: books.date_of(last_day), is_income }
+  expect form.to_bill(books.first_day) succeeds
+  expect form.to_bill(books.date_of(-1)) fails Mistake { .. }
+}
