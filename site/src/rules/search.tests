@@ -49,6 +49,13 @@ test "someone who's already short doesn't give up a large fee for a small one a 
   expect chosen(week_of([rich_and_slow, job(2, 30, (0, 4), 50, 19)], opening: -3000)) == [1]
 }
 
+// README.md asks the owner whether four weeks is long enough.
+test "a fee only counts against a shortfall if it comes within four weeks of the last bill" {
+  (payday, taken) = each((20, 1), (29, 2))
+  jobs = [job(1, 30, (0, 4), 5000, payday), job(2, 30, (0, 4), 50, 18)]
+  expect chosen(week_of(jobs, bills: [bill(1, 1000)])) == [taken]
+}
+
 test "a pinned job is taken even if the rent is missed" {
   var problem = week_of([rich_and_slow, poor_and_quick], bills: [bill(19, 1000)])
   problem.jobs[0].is_pinned = true

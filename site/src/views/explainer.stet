@@ -6,7 +6,10 @@ pub view Explainer() {
       <ol>
         <li>"keeps the most of your pinned jobs,"</li>
         <li>"then goes longest before your cash drops below the floor,"</li>
-        <li>"then has the least shortfall, added up day by day,"</li>
+        <li>
+          "then has the least shortfall, added up day by day until four weeks after your last bill"
+          " or invoice, or after the plan starts if you have none,"
+        </li>
         <li>"then earns the most, and then takes the fewest hours."</li>
       </ol>
       <p>
