@@ -15,14 +15,22 @@ The page opens on an example. Try that, or clear it.
 
 - **Offers:** add each job's hours, start, deadline, fee and payment delay. Pin those that you've promised. Point at a declined one to see what it would do to your cash, and press Apply to try the terms that it suggests.
 - **Cash** has the chart, the days below your floor, and each job's wait for its fee. **Statement** has the figures as a table.
-- **Hours** has your usual week, and a calendar of the work where you can change any day.
+- **Hours** has your usual week, and a calendar of the work where you can change any day up to your last deadline.
 - **Bills** has your cash, your floor, your bills and the money that you're already owed.
 
-Changes can be undone until you reload. When you come back on a later day, **Catch up** moves the plan on, and carries over what's left of your pinned jobs.
+Changes can be undone until you reload, or change something in another tab. A form isn't saved if another tab has changed its entry meanwhile. When you come back on a later day, **Catch up** moves the plan on, and carries over what's left of your pinned jobs.
 
 ## Open questions
 
-The brief leaves these open. This is what the page does.
+These can hurt, and need the owner's decision:
+
+- **Should a fee count if it comes more than four weeks after the last bill?** It doesn't count against a shortfall now. With no cash and a $1,000 bill tomorrow, the page takes $50 on day 18 over $5,000 on day 34, and you stay $950 short. Looking further ahead would mend that, but would then wait three months for $1,000 where $850 could come this week.
+- **Should a later shortfall beat a smaller one?** It does now. To avoid being a cent short for one day, the page will take a set that leaves you $2,950 short for good, from two days later. The alternative is to go by the total alone, which can miss the next rent for the sake of distant bills.
+- **Should catching up ask about each job and invoice?** It supposes that all went to plan. An invoice that's overdue is dropped without being named, unless you move its date first. A job that you pin just before catching up is taken to have been worked on since the plan began, and may be called done.
+- **Should "Clear it and start mine" keep what you've added to the example?** It clears that too, and only Undo brings it back.
+- **Should the calendar go past the last deadline?** A suggested deadline can count on later days, which you can't mark as days off until you apply it.
+
+The brief leaves these open too. This is what the page does.
 
 - **When does a payment delay start?** At the deadline, even if the work is done early. So a later deadline also means later money.
 - **Which set is best?** The one that keeps the most pins, then goes longest before a day below the floor, then has the least shortfall, then earns the most, then takes the fewest hours. Shortfall is added up day by day until four weeks after the last bill or invoice. So the page gives up any amount of fees to avoid being a cent short. To overrule it, pin the job or lower the floor.
@@ -30,7 +38,7 @@ The brief leaves these open. This is what the page does.
 - **What if a fee and a bill fall on the same day?** A day is judged by the cash at its end, so the fee covers the bill.
 - **What if no fee or deadline would get an offer in?** The page says so. Each suggestion changes one term of one offer, and a fee is in whole dollars, euros and so on.
 
-There can be up to 20 offers, since the search is exact. With 20, the hardest case that was tried took half a second to plan, and seven more in the background for the suggestions. A deadline or a bill's first date can be up to two years off, and a payment delay up to a year. Choosing a currency only changes the symbol.
+There can be up to 20 offers, since the search is exact. With 20 much alike and two years of bills, planning took about a second, and the suggestions up to 25 more in the background. With 20 varied ones, it all took under a second. A deadline or a bill's first date can be up to two years off, an invoice's up to three, and a payment delay up to a year. Choosing a currency only changes the symbol.
 
 ## The rules, and how they're checked
 
@@ -42,6 +50,7 @@ Hours and money, from the dates and amounts that you enter (guarantees.stet):
 - No date has more work than its free hours. Those are its weekday's, unless you've changed that date (books.stet).
 - A day's cash is the opening cash, with just the bills, invoices and accepted offers' fees that have come due since the plan began, each once. A fee is due its delay after its deadline, and a monthly bill once a month from its first date (entries.stet).
 - The forecast reaches every bill and every accepted job's payday. Each of its days that's below the floor is flagged once, with its exact shortfall, and no other day is. The flags are in order, and the lowest day is the first on which cash is lowest (cash.stet).
+- A shortfall on the forecast's last day is also the shortfall on every later day.
 
 The choice:
 
@@ -51,7 +60,7 @@ The choice:
 
 The advice on a declined offer:
 
-- Each suggested term gets the offer into the best set, and for a pinned offer, keeps more pins than before. No smaller change of that kind would, and if a kind isn't suggested, none would. That's among whole fees up to 100,000,000, later deadlines up to two years off, and shorter delays (terms.stet).
+- Each suggested term gets the offer into the best set. No smaller change of that kind would, and if a kind isn't suggested, none would. For a pinned offer, a term only counts if more pins are kept than before. That's among whole fees up to 100,000,000, later deadlines up to two years off, and shorter delays (terms.stet).
 - Apply makes just that change, to just that offer (books.stet).
 - The free hours, the day, the shortfall or the lost fees that a reason gives are right, for a set that has the offer and fits, if there is one (advice.stet).
 
@@ -60,16 +69,20 @@ Catching up (catch_up.stet):
 - Just the unfinished offers remain. A pinned one loses the hours that were planned before today, and nothing else in an offer changes. Nor do your floor or any later day's free hours.
 - The cash that it expects, with the bills and invoices that remain, has each bill and each finished job's fee once, on its own day.
 
+Saving an offer or a bill (books.stet):
+
+- Nothing is changed if the entry is no longer what its form was opened on. Otherwise it's saved, unless it would be a 21st offer, and no other entry of its kind is lost.
+
 **Where the proofs stop:**
 
 - They're about calls that return. They don't say how long a search takes, or rule out an overflow or a date past the year 9999. Those are checked as the page runs, and so are the limits on amounts, hours and the number of offers.
-- Finding an offer's answer and hours supposes that no two offers share an id. Saving an offer and catching up are proved to keep that so, but it isn't checked when saved books are read.
+- Finding an offer's answer and hours supposes that no two offers share an id. Saving an offer and catching up are proved to keep that so, but it isn't checked when saved books are read. If they've been edited by hand to repeat an id, both offers can show as taken.
 - Three claims in terms.stet suppose that a trial of new terms returns. The code makes the same trials.
 
 **Only tested:**
 
-- That the page gives the rules the right values: the plan of the present books, and the position of a declined offer.
-- Which jobs a declined offer would push out, and which reason is given when several are true.
+- That the page gives the rules the right values: the plan of the present books, the position of a declined offer, and the entry that a form was opened on.
+- That a reason describes the best set that has the offer, which jobs that would push out, and which reason is given when several are true.
 - That the new plan after catching up keeps the promises that fitted, and has the same cash and work if you'd pinned all that was taken. That's tried on generated books. What the dialog says of each job is tried on the example.
 - All that's drawn, the forms, pinning, saving, undo and two tabs at once. Page tests read back the figures, the lists and the chart's lines.
 
