@@ -4,7 +4,7 @@ import json
 import test_tabs { BrowserTab, css, open_tab, wait }
 import time { Date }
 import ./rules/books { Books }
-import ./rules/entries { Bill }
+import ./rules/entries { Bill, Delay, Money, Offer }
 
 pub fn open_example() -> BrowserTab {
   tab = open_tab("/")
@@ -38,4 +38,11 @@ pub fn open_with(saved: Books) -> BrowserTab {
 // A single bill of $1,000, this many days after March 1.
 pub fn rent_on(day: Int) -> Bill {
   Bill { id: 100, name: "Rent", amount: 1000, due: Date { ..march_1, day: 1 + day } }
+}
+
+pub fn march(day: Int) -> Date { Date { ..march_1, day } }
+
+// An offer that takes all the free hours from March 1 to March 5.
+pub fn first_week_offer(id: Int, name: Str, fee: Money, delay: Delay) -> Offer {
+  Offer { id, name, hours: 30, start: march_1, deadline: march(5), fee, delay }
 }

@@ -1,10 +1,14 @@
 import test_tabs { css }
 import ../rules/books { Books }
+import ../rules/entries { Bill }
 import ../rules/job { max_cents }
 import ../rules/samples { random_problem }
 import ../rules/search
 import ../rules/slow_model
-import ../visits { answers, begin_offer, march_1, open_example, open_with, wait_for_advice }
+import ../visits {
+  answers, begin_offer, first_week_offer, march_1, open_example, open_with, rent_on,
+  wait_for_advice,
+}
 
 with test_tabs
 
@@ -97,5 +101,29 @@ test "when it says flatly that no fee would get an offer in, none would" {
         expect not slow_model.choose(richer).has(job.id)
       }
     }
+  }
+}
+
+test "a large fee that ends a shortfall is worth a month's wait, whatever other bills there are" {
+  offers = [first_week_offer(1, "Small", 50, 14), first_week_offer(2, "Big", 5000, 30)]
+  var books = Books { first_day: march_1, offers, bills: [rent_on(1)] }
+  if each(false, true) {
+    books.bills.push(Bill { id: 101, name: "Nothing", amount: 0, due: books.date_of(60) })
+  }
+
+  tab = open_with(books)
+  expect answers(tab) == ["Decline", "Take"]
+  expect tab.texts(css(".shortfalls li")) == ["Mar 2 – Apr 3 $1,000 short"]
+  expect tab.texts(css(".term strong"))[0] == "A fee of $902"
+}
+
+// Small leaves her $1,000 short for 3 days and $500 for 176, which is as much as $1,000 for 91.
+test "the shortfall is added up over exactly 180 days" {
+  (delay, small, big) = each((88, "Decline", "Take"), (89, "Take", "Decline"))
+  offers = [first_week_offer(1, "Small", 500, 0), first_week_offer(2, "Big", 1000, delay)]
+  tab = open_with(Books { first_day: march_1, offers, bills: [rent_on(1)] })
+  expect answers(tab) == [small, big]
+  if delay == 89 {
+    expect tab.texts(css(".term strong")).has("Payment by Jun 1")
   }
 }
