@@ -42,11 +42,11 @@ pub spec fn is_best(selection: Selection, problem: Problem) -> Bool {
   }
 }
 
-// Cash is judged until four weeks after the last bill or invoice.
+// Cash is judged for 180 days, or until four weeks after the last bill or invoice if that's longer.
 pub spec fn judged_days(problem: Problem) -> Int {
-  claim result >= 28 and every payment in problem.payments { payment.day + 28 <= result }
+  claim result >= 180 and every payment in problem.payments { payment.day + 28 <= result }
 
-  max(0, problem.payments.map(payment => payment.day).max() else 0) + 28
+  max(180, (problem.payments.map(payment => payment.day).max() else 0) + 28)
 }
 
 // How many days pass before the first one below the floor, or `end` if there's none before then.

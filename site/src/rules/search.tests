@@ -1,3 +1,4 @@
+import random
 import ./problem { max_jobs }
 import ./samples { bill, job, random_problem, week_of }
 import ./slow_model
@@ -19,6 +20,30 @@ test "the search agrees with trying every set, with as many offers as the page t
   set_time_limit(180s)
   crowded = random_problem(seed, job_count: max_jobs)
   expect chosen(crowded) == slow_model.choose(crowded)
+}
+
+// She's short from the start, and few jobs fit, so the choice turns on how long each fee takes.
+fn problem_in_debt(seed: u64) -> Problem {
+  var rng = random.new(seed)
+  var problem = week_of([], opening: -1 - rng.below(2000))
+  for id in 0..4 {
+    problem.jobs.push(job(id, 11 + rng.below(20), (0, 4), rng.below(1500), 4 + rng.below(220)))
+  }
+
+  problem
+}
+
+test "the search agrees with trying every set, when fees and bills are months off" (seed: u64) {
+  var problem = problem_in_debt(seed)
+  problem.payments.push(bill(Int(seed % 220), 100))
+  expect chosen(problem) == slow_model.choose(problem)
+}
+
+test "a bill of nothing in the first five months changes no choice" (seed: u64) {
+  var problem = problem_in_debt(seed)
+  without_it = chosen(problem)
+  problem.payments.push(bill(Int(seed % 153), 0))
+  expect chosen(problem) == without_it
 }
 
 test "the last of twenty offers is kept if it's pinned, though it pays the least" {

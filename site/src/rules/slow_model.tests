@@ -23,7 +23,7 @@ fn faults(problem: Problem, jobs: [Job]) -> List<Int> {
   for payment in problem.payments { last_bill = max(last_bill, payment.day) }
 
   var balance = problem.opening, shortfalls = List<Int>()
-  for day in 0..last_bill + 28 {
+  for day in 0..max(180, last_bill + 28) {
     balance += problem.payments.filter(it => it.day == day).sum(it => it.cents)
     balance += jobs.filter(job => job.payday == day).sum(job => job.fee)
     shortfalls.push(max(0, problem.floor - balance))
