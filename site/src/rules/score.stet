@@ -5,8 +5,10 @@ import ./problem { Problem, Selection }
 
 part proofs/score
 
-// A shortfall that outlasts the final bill is counted for this many days more. The end can't depend
-// on the offers, or the terms of a declined one could change how the others compare.
+// Cash is judged for this many days, or until this long after the final bill if that's later. The
+// end can't depend on the offers, or the terms of a declined one could change how the others
+// compare.
+const min_judged_days = 180
 const days_after_last_bill = 28
 
 pub data Score {
@@ -55,7 +57,8 @@ pub fn Judge.new(problem: Problem) -> Judge {
   claim result.problem == problem
 
   var events = problem.payments.map(it => Event { day: it.day, cents: it.cents })
-  end = max(0, events.map(event => event.day).max() else 0) + days_after_last_bill
+  last_bill = events.map(event => event.day).max() else 0
+  end = max(min_judged_days, last_bill + days_after_last_bill)
   for position, job in problem.jobs {
     invariant events == events_of(problem, position)
 

@@ -74,11 +74,10 @@ test "someone who's already short doesn't give up a large fee for a small one a 
   expect chosen(week_of([rich_and_slow, job(2, 30, (0, 4), 50, 19)], opening: -3000)) == [1]
 }
 
-// README.md asks the owner whether four weeks is long enough.
-test "a fee only counts against a shortfall if it comes within four weeks of the last bill" {
-  (payday, taken) = each((20, 1), (29, 2))
-  jobs = [job(1, 30, (0, 4), 5000, payday), job(2, 30, (0, 4), 50, 18)]
-  expect chosen(week_of(jobs, bills: [bill(1, 1000)])) == [taken]
+test "a fee counts against a shortfall for 180 days, or until four weeks after the last bill" {
+  (last_bill, payday, taken) = each((1, 179, 1), (1, 180, 2), (200, 227, 1), (200, 228, 2))
+  jobs = [job(1, 30, (0, 4), 5000, payday), job(2, 30, (0, 4), 1, 18)]
+  expect chosen(week_of(jobs, bills: [bill(1, 1000), bill(last_bill, 0)])) == [taken]
 }
 
 test "a pinned job is taken even if the rent is missed" {

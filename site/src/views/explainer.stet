@@ -7,8 +7,8 @@ pub view Explainer() {
         <li>"keeps the most of your pinned jobs,"</li>
         <li>"then goes longest before your cash drops below the floor,"</li>
         <li>
-          "then has the least shortfall, added up day by day until four weeks after your last bill"
-          " or invoice, or after the plan starts if you have none,"
+          "then has the least shortfall, added up day by day over the plan's first 180 days, or"
+          " until four weeks after your last bill or invoice if that's longer,"
         </li>
         <li>"then earns the most, and then takes the fewest hours."</li>
       </ol>
