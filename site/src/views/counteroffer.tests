@@ -1,12 +1,12 @@
 import test_tabs { css }
 import ../rules/books { Books }
-import ../rules/entries { Bill }
+import ../rules/entries { Bill, Money }
 import ../rules/job { max_cents }
 import ../rules/samples { random_problem }
 import ../rules/search
 import ../rules/slow_model
 import ../visits {
-  answers, begin_offer, first_week_offer, march_1, open_example, open_with, rent_on,
+  answers, begin_offer, first_week_offer, march, march_1, open_example, open_with, rent_on,
   wait_for_advice,
 }
 
@@ -126,4 +126,32 @@ test "the shortfall is added up over exactly 180 days" {
   if delay == 89 {
     expect tab.texts(css(".term strong")).has("Payment by Jun 1")
   }
+}
+
+test "an offer that's declined over a cent says how much more it would earn, and a pin takes it" {
+  tab = open_with(Books {
+    first_day: march_1,
+    cash: 999.99,
+    offers: [first_week_offer(1, "Small", 50, 0), first_week_offer(2, "Big", 9000, 1)],
+    bills: [rent_on(4), Bill { id: 101, name: "Tax", amount: 3000, due: march(7) }],
+  })
+
+  expect answers(tab) == ["Take", "Decline"]
+  expect tab.texts(css(".reason")) == [
+    "It would push out Small, and you'd be $0.01 below your floor on Mar 5. But you'd earn $8,950 more, and pinning it would overrule the page.",
+  ]
+  tab.click("Pin Big")
+  expect answers(tab) == ["Decline", "Promised"]
+}
+
+test "an offer that would prolong a shortfall says what it would earn, only if that's more" {
+  (fee, more) = each(
+    (Money(1000), " But you'd earn $500 more, and pinning it would overrule the page."),
+    (Money(500), ""),
+    (Money(499), ""),
+  )
+  offers = [first_week_offer(1, "Small", 500, 0), first_week_offer(2, "Big", fee, 89)]
+  tab = open_with(Books { first_day: march_1, offers, bills: [rent_on(1)] })
+  expect tab.texts(css(".reason"))
+    == ["It would push out Small, and you'd be further below your floor, or for longer.{more}"]
 }
