@@ -1,7 +1,9 @@
+import random
 import test_tabs { css }
 import ../rules/books { Books }
-import ../rules/entries { Bill, Money }
+import ../rules/entries { Bill, Money, Number, Offer }
 import ../rules/job { max_cents }
+import ../rules/plan { Plan }
 import ../rules/samples { random_problem }
 import ../rules/search
 import ../rules/slow_model
@@ -154,4 +156,53 @@ test "an offer that would prolong a shortfall says what it would earn, only if t
   tab = open_with(Books { first_day: march_1, offers, bills: [rent_on(1)] })
   expect tab.texts(css(".reason"))
     == ["It would push out Small, and you'd be further below your floor, or for longer.{more}"]
+}
+
+// What pinning this offer would add to her fees, if that would get it in and break no promise.
+fn gain_from_pinning(take books: Books, id: Int) -> Number? {
+  before = Plan(books.problem()).score
+  books.set_pinned(id, true)
+  after = Plan(books.problem()).score
+  if after.pins_kept <= before.pins_kept or after.fees <= before.fees { return none }
+  Number.units(after.fees - before.fees)
+}
+
+fn gain_in(reason: Str) -> Number? {
+  rest = try reason.cut_text("But you'd earn $").1
+  amount = try rest.strip_suffix(" more, and pinning it would overrule the page.")
+  Number.read(amount.replace(",", ""))
+}
+
+// One or two of the offers fit, and the rent is soon, so a quick fee often beats a large one.
+fn tight_books(seed: u64) -> Books {
+  var rng = random.new(seed)
+  var books = Books { first_day: march_1, bills: [rent_on(rng.below(20))] }
+  books.cash = Number.units(rng.below(1000_00))
+  for id in 0..6 {
+    fee = Number.units(rng.below(3000_00))
+    offer = first_week_offer(id, "Offer {id}", fee, rng.below(4) * rng.below(60))
+    hours = Number.units(11_00 + rng.below(19_00))
+    books.offers.push(Offer { ..offer, hours, is_pinned: rng.below(12) == 0 })
+  }
+
+  books
+}
+
+test "a card offers more money just when a pin would bring it, and to the cent" {
+  set_time_limit(120s)
+  var gains_seen = 0
+  for seed in 0..12 {
+    books = tight_books(u64(seed))
+    tab = open_with(books)
+    for offer in books.offers {
+      for reason in tab.texts(css("[aria-label='{offer.name}'] .reason")) {
+        expect gain_in(reason) == gain_from_pinning(books, offer.id)
+        if gain_in(reason) is not none { gains_seen += 1 }
+      }
+    }
+
+    tab.close()
+  }
+
+  expect gains_seen >= 5
 }
