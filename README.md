@@ -24,7 +24,6 @@ Changes can be undone until you reload, or change something in another tab. A fo
 
 These can hurt, and need the owner's decision:
 
-- **Should a later shortfall beat a smaller one?** It does now. To avoid being a cent short for one day, the page will take a set that leaves you $2,950 short for good, from two days later. The alternative is to go by the total alone, which can miss the next rent for the sake of distant bills.
 - **Should catching up ask about each job and invoice?** It supposes that all went to plan. An invoice that's overdue is dropped without being named, unless you move its date first. A job that you pin just before catching up is taken to have been worked on since the plan began, and may be called done.
 - **Should "Clear it and start mine" keep what you've added to the example?** It clears that too, and only Undo brings it back.
 - **Should the calendar go past the last deadline?** A suggested deadline can count on later days, which you can't mark as days off until you apply it.
@@ -32,7 +31,7 @@ These can hurt, and need the owner's decision:
 The brief leaves these open too. This is what the page does.
 
 - **When does a payment delay start?** At the deadline, even if the work is done early. So a later deadline also means later money.
-- **Which set is best?** The one that keeps the most pins, then goes longest before a day below the floor, then has the least shortfall, then earns the most, then takes the fewest hours. Shortfall is added up day by day over the plan's first 180 days, or until four weeks after the last bill or invoice if that's longer. So the page gives up any amount of fees to avoid being a cent short. To overrule it, pin the job or lower the floor.
+- **Which set is best?** The one that keeps the most pins, then goes longest before a day below the floor, then has the least shortfall, then earns the most, then takes the fewest hours. Shortfall is added up day by day over the plan's first 180 days, or until four weeks after the last bill or invoice if that's longer. So the page gives up any amount of fees to avoid being a cent short. The declined offer's card says how much more you'd earn with it. To overrule the page, pin the job or lower the floor.
 - **What if the pinned jobs don't all fit?** No day is overfilled for them. The page keeps as many as it can, flags the rest, and looks for a deadline that would make room.
 - **What if a fee and a bill fall on the same day?** A day is judged by the cash at its end, so the fee covers the bill.
 - **What if no fee or deadline would get an offer in?** The page says so. Each suggestion changes one term of one offer, and a fee is in whole dollars, euros and so on.

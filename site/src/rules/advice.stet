@@ -19,12 +19,14 @@ pub type Reason =
   | earns_the_same
 
 // `instead` is the best set that has the offer, and `displaced` has the ids of the chosen jobs that
-// it leaves out. Both are empty if the offer can't fit even by itself.
+// it leaves out. Both are empty if the offer can't fit even by itself. `extra_fees` is how much more
+// that set earns than the chosen one, or 0 if it earns no more.
 pub data Advice {
   reason: Reason,
   terms: List<Term>,
   instead: List<Job> = [],
   displaced: List<Int> = [],
+  extra_fees: Cents = 0,
 }
 
 // `chosen` is the best set, which lacks the job at `position`.
@@ -39,6 +41,14 @@ pub fn advise(problem: Problem, position: Size, chosen: Score) -> Advice {
     result.has_true_reason(problem.jobs[position], problem, chosen.selection.pick(problem.jobs))
   }
 
+  // The fees that she's told she could have are those of the best set that has the offer.
+  claim if terms.is_declined(problem, position, chosen) and result.reason is not :too_little_time(_) {
+    result.extra_fees == max(0, result.instead.sum(it => it.fee) - chosen.fees)
+      and any set: Selection {
+        result.instead == set.pick(problem.jobs) and is_best_with(position, set, problem)
+      }
+  }
+
   ways_in = terms.ways_in(problem, position, chosen)
   other = search.best_with(problem, position) else {
     proof fits_alone_if_it_has_time(problem, position)
@@ -50,7 +60,16 @@ pub fn advise(problem: Problem, position: Size, chosen: Score) -> Advice {
   displaced = problem.jobs_in(chosen.selection).filter(it => not instead.has(it)).map(it => it.id)
   is_pinned = problem.jobs[position].is_pinned
   reason = if is_pinned { Reason.breaks_a_promise } else { why_worse(other, chosen, problem) }
-  Advice { reason, terms: ways_in, instead, displaced }
+  extra_fees = max(0, other.fees - chosen.fees)
+  Advice { reason, terms: ways_in, instead, displaced, extra_fees }
+}
+
+spec fn is_best_with(position: Size, set: Selection, problem: Problem) -> Bool {
+  set.includes(position) and problem.can_choose(set) and every other: Selection {
+    if other.includes(position) and problem.can_choose(other) {
+      not merit.merit_of(other, problem).beats(merit.merit_of(set, problem))
+    }
+  }
 }
 
 // What each reason tells her about the set that has the job, compared with the `taken` jobs.

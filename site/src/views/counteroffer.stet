@@ -48,6 +48,12 @@ fn explain(advice: Advice, job: Job) -> Text {
     "It would push out {locale.list(names)}"
   }
 
+  cost = if advice.extra_fees > 0 {
+    " But you'd earn {words.money(advice.extra_fees)} more, and pinning it would overrule the page."
+  } else {
+    ""
+  }
+
   match advice.reason {
     :too_little_time(_) if job.deadline < 0 => "Its deadline has passed."
     :too_little_time(free) =>
@@ -55,8 +61,8 @@ fn explain(advice: Advice, job: Job) -> Text {
     :breaks_a_promise if job.is_pinned => "Your other promises leave too few hours for it."
     :breaks_a_promise => "Your pinned jobs leave too few hours for it."
     :short_sooner(day, cents) =>
-      "{swap}, and you'd be {words.money(cents)} below your floor on {words.date(day)}."
-    :short_by_more => "{swap}, and you'd be further below your floor, or for longer."
+      "{swap}, and you'd be {words.money(cents)} below your floor on {words.date(day)}.{cost}"
+    :short_by_more => "{swap}, and you'd be further below your floor, or for longer.{cost}"
     :earns_less(cents) => "{swap}, and you'd earn {words.money(cents)} less."
     :earns_the_same => "{swap}, and you'd earn no more."
   }

@@ -17,7 +17,7 @@ with test_tabs
 test "each declined offer says why, and what would get it in" {
   tab = open_example()
   expect tab.texts(css("[aria-label='Drinks campaign'] .advice p")) == [
-    "It would push out Magazine cover, Café mural, and Board game box, and you'd be $1,170 below your floor on Apr 11.",
+    "It would push out Magazine cover, Café mural, and Board game box, and you'd be $1,170 below your floor on Apr 11. But you'd earn $2,640 more, and pinning it would overrule the page.",
     "No fee would get it in. Any one of these would:",
     "A deadline of Apr 21 24 days later",
     "Payment by Apr 11 14 days after the deadline",
