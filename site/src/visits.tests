@@ -35,6 +35,10 @@ pub fn open_with(saved: Books) -> BrowserTab {
   tab
 }
 
+pub fn saved_books(tab: BrowserTab) -> Books {
+  json.try_decode<Books>(tab.stored(:local, "books") else "") else panic("no books were saved")
+}
+
 // A single bill of $1,000, this many days after March 1.
 pub fn rent_on(day: Int) -> Bill {
   Bill { id: 100, name: "Rent", amount: 1000, due: Date { ..march_1, day: 1 + day } }

@@ -19,8 +19,8 @@ pub type Reason =
   | earns_the_same
 
 // `instead` is the best set that has the offer, and `displaced` has the ids of the chosen jobs that
-// it leaves out. Both are empty if the offer can't fit even by itself. `extra_fees` is how much more
-// that set earns than the chosen one, or 0 if it earns no more.
+// it leaves out. Both are empty if the offer can't fit even by itself. `extra_fees` is how much
+// more that set earns than the chosen one, or 0 if it earns no more.
 pub data Advice {
   reason: Reason,
   terms: List<Term>,
@@ -42,7 +42,8 @@ pub fn advise(problem: Problem, position: Size, chosen: Score) -> Advice {
   }
 
   // The fees that she's told she could have are those of the best set that has the offer.
-  claim if terms.is_declined(problem, position, chosen) and result.reason is not :too_little_time(_) {
+  claim if terms.is_declined(problem, position, chosen)
+      and result.reason is not :too_little_time(_) {
     result.extra_fees == max(0, result.instead.sum(it => it.fee) - chosen.fees)
       and any set: Selection {
         result.instead == set.pick(problem.jobs) and is_best_with(position, set, problem)

@@ -1,5 +1,7 @@
-import test_tabs { css, wait }
-import ../visits { open_example, wait_for_advice }
+import test_tabs { BrowserTab, css, wait }
+import ../rules/books { Books }
+import ../rules/entries { Bill, Offer }
+import ../visits { march, march_1, open_example, open_with, saved_books, wait_for_advice }
 
 with test_tabs
 
@@ -87,4 +89,111 @@ test "the cash that it suggests follows another tab, until she types her own" {
   other.click("Pin Magazine cover")
   wait_for_advice()
   expect asked.value("Cash as today begins") == "750"
+}
+
+// She leaves these books on March 1, and comes back this many days later.
+fn come_back_to(left: Books, days: Int) -> BrowserTab {
+  open_with(left).close()
+  wait(24h * days)
+  open_example()
+}
+
+fn suggested_cash(tab: BrowserTab) -> Text { tab.value("Cash as today begins") }
+
+const zine = Bill { id: 101, name: "Zine", amount: 650, due: march(8), is_income: true }
+
+const owed_for_a_zine = Books {
+  first_day: march_1,
+  cash: 1000,
+  bills: [zine, Bill { id: 102, name: "Rent", amount: 400, due: march(10) }],
+}
+
+const promised_a_logo = Books {
+  first_day: march_1,
+  cash: 1000,
+  offers: [
+    Offer {
+      id: 103,
+      name: "Logo",
+      hours: 12,
+      start: march_1,
+      deadline: march(5),
+      fee: 500,
+      delay: 0,
+      is_pinned: true,
+    },
+  ],
+}
+
+test "an overdue invoice is named, and if it's not paid yet, counts only from its new day" {
+  tab = come_back_to(owed_for_a_zine, 14)
+  tab.click("Catch up")
+  expect tab.texts(css(".receipts p")) == ["Zine, $650 on Mar 8"]
+  expect suggested_cash(tab) == "1250.00"
+  tab.click("Not paid yet: Zine, Mar 8")
+  expect suggested_cash(tab) == "600.00" and tab.value("Now expected: Zine, Mar 8") == "2027-03-29"
+  tab.click("Plan from today")
+
+  tab.focus(css(".plot"))
+  for _ in 0..13 { tab.press("right") }
+  expect tab.texts(css(".readout")) == ["Mar 28 ends with $600"]
+  tab.press("right")
+  expect tab.texts(css(".readout")) == ["Mar 29 ends with $1,250"]
+  tab.click("Bills")
+  expect tab.texts(css("tbody td"))[..4] == ["Zine", "Mar 29", "Once", "+$650"]
+}
+
+test "a late payment is expected from today to three years off" {
+  (typed, refusal) = each(
+    ("2027-03-14", "Zine: Enter the day that you now expect it, which is today or later."),
+    ("", "Zine: Enter the day that you now expect it, which is today or later."),
+    ("2027-03-15", ""),
+    ("2030-03-14", ""),
+    ("2030-03-15", "Zine: That date is more than three years off. Check its year."),
+  )
+  tab = come_back_to(owed_for_a_zine, 14)
+  tab.click("Catch up")
+  tab.click("Not paid yet: Zine, Mar 8")
+  tab.type("Now expected: Zine, Mar 8", typed)
+  expect suggested_cash(tab) == "600.00"
+  tab.click("Plan from today")
+  if refusal.is_empty() {
+    expect saved_books(tab).bills.map(bill => "{bill.due}") == [typed]
+  } else {
+    expect tab.texts(css("dialog [role=alert]")) == [refusal]
+    expect saved_books(tab) == owed_for_a_zine
+  }
+}
+
+test "each month of an invoice can be late by itself, and its later months stay" {
+  monthly = Bill { ..zine, months: 5 }
+  tab = come_back_to(Books { first_day: march_1, bills: [monthly] }, 70)
+  tab.click("Catch up")
+  expect tab.texts(css(".receipts p"))
+    == ["Zine, $650 on Mar 8", "Zine, $650 on Apr 8", "Zine, $650 on May 8"]
+  for month in ["Mar", "Apr", "May", "Apr"] { tab.click("Not paid yet: Zine, {month} 8") }
+  tab.type("Now expected: Zine, May 8", "2027-06-08")
+  expect suggested_cash(tab) == "650.00"
+  tab.click("Plan from today")
+
+  bills = saved_books(tab).bills
+  expect bills[0] == monthly and Set.of(bills.map(bill => bill.id)).size == 3
+  expect bills[1..].map(it => "{it.amount} {it.due} {it.months} {it.is_income}")
+    == ["650.00 2027-05-24 1 true", "650.00 2027-06-08 1 true"]
+}
+
+test "a finished job's fee can be not paid yet" {
+  tab = come_back_to(promised_a_logo, 14)
+  tab.click("Catch up")
+  expect tab.texts(css(".receipts p")) == ["Logo, $500 on Mar 5"]
+  expect suggested_cash(tab) == "1500.00"
+  tab.click("Not paid yet: Logo, Mar 5")
+  expect suggested_cash(tab) == "1000.00"
+  expect tab.is_visible("Logo is done, and becomes an unpaid invoice.")
+  tab.click("Plan from today")
+  expect saved_books(tab) == Books {
+    first_day: march(15),
+    cash: 1000,
+    bills: [Bill { id: 103, name: "Logo", amount: 500, due: march(29), is_income: true }],
+  }
 }

@@ -1,7 +1,5 @@
-import json
 import test_tabs { BrowserTab, wait }
-import ../rules/books { Books }
-import ../visits { open_example, wait_for_advice }
+import ../visits { open_example, saved_books, wait_for_advice }
 
 with test_tabs
 
@@ -45,19 +43,15 @@ fn open_two_tabs() -> (BrowserTab, BrowserTab) {
   (first, second)
 }
 
-fn saved(tab: BrowserTab) -> Books {
-  json.try_decode<Books>(tab.stored(:local, "books") else "") else panic("no books were saved")
-}
-
 test "saving a form undoes nothing that another tab has done since it was opened" {
   set_time_limit(300s)
   (editing, other) = open_two_tabs()
   editing.click(each("Edit Picture book", "Edit Rent"))
   make(each(Change.all), other)
-  before = saved(other)
+  before = saved_books(other)
   editing.click("Save")
   wait_for_advice()
-  expect saved(other) == before
+  expect saved_books(other) == before
 }
 
 test "a form is refused just if its own entry has changed, and then says so" {
@@ -84,7 +78,7 @@ test "catching up gives the same books, however long its dialog has been open" {
   asked.click("Catch up")
   make(each(Change.unpin, Change.remove_offer, Change.edit_bill, Change.remove_bill), other)
   asked.click("Plan from today")
-  caught_up = saved(asked)
+  caught_up = saved_books(asked)
   click_all(asked, ["Undo", "Catch up", "Plan from today"])
-  expect saved(asked) == caught_up
+  expect saved_books(asked) == caught_up
 }
