@@ -1,13 +1,15 @@
-// Books for generated tests. They start near the end of a month, a year or a leap February.
+// Books for generated tests. They start near the end of a month, a year or a leap February,
+// unless `first_day` is given.
 import random
 import time { Date }
 import ./books { Books }
 import ./entries { Bill, Number, Offer }
 
-pub fn random_books(seed: u64) -> Books {
+pub fn random_books(seed: u64, first_day: Date? = none) -> Books {
   var rng = random.new(seed)
   var sample = Books { first_day: Date { year: 2027, month: 12, day: 20 } }
-  sample.first_day = sample.date_of(rng.below(80))
+  drawn_day = sample.date_of(rng.below(80))
+  sample.first_day = first_day else drawn_day
   sample.cash = Number.units(rng.below(3000_00) - 500_00)
   sample.floor = Number.units(rng.below(500_00))
   for weekday in 0..7 { sample.week[weekday] = Number.units(rng.below(4) * 225) }

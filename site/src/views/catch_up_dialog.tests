@@ -1,6 +1,7 @@
 import test_tabs { BrowserTab, css, wait }
 import ../rules/books { Books }
-import ../rules/entries { Bill, Offer }
+import ../rules/entries { Bill, Number, Offer }
+import ../rules/sample_books { random_books }
 import ../visits { march, march_1, open_example, open_with, saved_books, wait_for_advice }
 
 with test_tabs
@@ -196,4 +197,40 @@ test "a finished job's fee can be not paid yet" {
     cash: 1000,
     bills: [Bill { id: 103, name: "Logo", amount: 500, due: march(29), is_income: true }],
   }
+}
+
+// Books that she left up to ten weeks before March 1, with many invoices and pins.
+fn books_left_earlier(seed: Int) -> Books {
+  first_day = march_1.plus_days(-1 - seed * 13 % 70) else panic("not a date")
+  var left = random_books(u64(seed), first_day: first_day)
+  for edit bill in left.bills { bill.is_income = bill.id % 2 == 0 }
+  for edit offer in left.offers { offer.is_pinned = offer.id % 3 != 2 }
+  left
+}
+
+// All that's still to come to her, in invoices and offers.
+fn owed_in(books: Books) -> Int {
+  books.problem().payments.sum(it => max(0, it.cents)) + books.offers.sum(it => it.fee.units)
+}
+
+// Her cash as March 1 begins, if she has paid her bills and nobody has paid her.
+fn cash_with_nothing_in(books: Books) -> Int {
+  days = books.day_of(march_1)
+  books.cash.units
+    + books.problem().payments.filter(it => it.day < days).sum(it => min(0, it.cents))
+}
+
+test "she can disown any money that's supposed to have come, and is then still owed it" {
+  set_time_limit(120s)
+  before = books_left_earlier(each(0..16))
+  tab = open_with(before)
+  tab.click("Catch up")
+  for row in 1..=tab.count(css(".receipts li")) {
+    tab.click(css(".receipts li:nth-child({row}) [type=checkbox]"))
+  }
+
+  tab.click("Plan from today")
+  after = saved_books(tab)
+  expect after.first_day == march_1
+  expect after.cash.units == cash_with_nothing_in(before) and owed_in(after) == owed_in(before)
 }
