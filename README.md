@@ -18,13 +18,17 @@ The page opens on an example. Try that, or clear it.
 - **Hours** has your usual week, and a calendar of the work where you can change any day up to your last deadline.
 - **Bills** has your cash, your floor, your bills and the money that you're already owed.
 
-Changes can be undone until you reload, or change something in another tab. A form isn't saved if another tab has changed its entry meanwhile. When you come back on a later day, **Catch up** moves the plan on, and carries over what's left of your pinned jobs.
+Changes can be undone until you reload, or change something in another tab. A form isn't saved if another tab has changed its entry meanwhile.
+
+When you come back on a later day, **Catch up** moves the plan on, and carries over what's left of your pinned jobs.
+
+- It lists each payment to you that it supposes has come: invoices, each month of a repeating one, and finished jobs' fees. Mark one **Not paid yet**, and it leaves the suggested cash and becomes a single invoice for the day that you now expect it. That starts as 14 days from today, and can be from today to three years off.
 
 ## Open questions
 
 These can hurt, and need the owner's decision:
 
-- **Should catching up ask about each job and invoice?** It supposes that all went to plan. An invoice that's overdue is dropped without being named, unless you move its date first. A job that you pin just before catching up is taken to have been worked on since the plan began, and may be called done.
+- **Should catching up ask about each job?** A job that you pin just before catching up is taken to have been worked on since the plan began, and may be called done.
 - **Should "Clear it and start mine" keep what you've added to the example?** It clears that too, and only Undo brings it back.
 - **Should the calendar go past the last deadline?** A suggested deadline can count on later days, which you can't mark as days off until you apply it.
 

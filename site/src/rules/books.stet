@@ -113,6 +113,14 @@ pub fn Books.offer(self, id: Int) -> Offer? { @offers.first_where(offer => offer
 
 pub fn Books.bill(self, id: Int) -> Bill? { @bills.first_where(bill => bill.id == id) }
 
+// This is `wanted`, unless an offer or a bill has that id already.
+pub fn Books.unused_id(self, wanted: Int) -> Int {
+  claim @offer(result) is none and @bill(result) is none
+
+  ids = @offers.map(offer => offer.id) + @bills.map(bill => bill.id)
+  if ids.has(wanted) and ids.max() is some(highest) { highest + 1 } else { wanted }
+}
+
 // An entry is `outdated` if the books have changed under its form, as they can in another tab.
 pub type Saving = saved | outdated | too_many
 

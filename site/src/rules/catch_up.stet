@@ -11,8 +11,17 @@ import ./plan { Plan }
 // What's supposed of one promised job.
 pub type Progress = underway(time_left: Int) | awaiting_payment | paid
 
-// `books` still has the old cash, since only she knows whether `expected_cash` came true.
-pub data CatchUp { books: Books, expected_cash: Cents, progress: List<(Text, Progress)> = [] }
+pub data PinnedJob { key id: Int, name: Text, progress: Progress }
+
+// `books` still has the old cash, since only she knows whether `expected_cash` came true. That
+// counts on the `receipts`, which are the payments to her before today. Each is written as a single
+// invoice, with the id of the invoice or the job that it's from.
+pub data CatchUp {
+  books: Books,
+  expected_cash: Cents,
+  receipts: List<Bill>,
+  pinned: List<PinnedJob> = [],
+}
 
 // `followed` is the plan that she was shown for the books `before`.
 pub fn catch_up(before: Books, followed: Plan, today: Date) -> CatchUp {
@@ -42,6 +51,11 @@ pub fn catch_up(before: Books, followed: Plan, today: Date) -> CatchUp {
     }
   }
 
+  // No money comes into the expected cash but what she's shown, and all that she's shown does.
+  claim if days >= 0 {
+    result.expected_cash == before.cash.units + spent_before(today, before) + total(result.receipts)
+  }
+
   elapsed = before.day_of(today)
   var caught_up = without_offers(before, today)
   spec start = caught_up
@@ -59,6 +73,9 @@ pub fn catch_up(before: Books, followed: Plan, today: Date) -> CatchUp {
         or caught_up.cash_on(last)
           == start.cash_on(last) + fees_of_finished(last, before.offers[..at], followed, days)
     }
+
+    invariant caught_up.expected_cash - total(caught_up.receipts)
+      == start.expected_cash - total(start.receipts)
 
     daily = followed.time_by_day(offer.id)
     done = if offer.is_pinned { daily[..elapsed.clamp(0, daily.size)].sum() } else { 0 }
@@ -93,10 +110,21 @@ spec fn is_carried(offer: Offer, left: Int, offers: [Offer]) -> Bool {
 }
 
 // Her cash as the epoch day `last` ends, apart from the fees of the offers that remain.
-spec fn CatchUp.cash_on(self, last: Int) -> Int { @expected_cash + @books.billed_by(last) }
+pub spec fn CatchUp.cash_on(self, last: Int) -> Int { @expected_cash + @books.billed_by(last) }
 
 spec fn fees_of_finished(last: Int, offers: [Offer], followed: Plan, days: Int) -> Int {
   offers.sum(offer => if time_left(offer, followed, days) <= 0 { offer.paid_by(last) } else { 0 })
+}
+
+spec fn total(receipts: [Bill]) -> Int { receipts.sum(it => it.amount.units) }
+
+// What just her bills have done to her cash, without her invoices.
+spec fn spent_before(today: Date, books: Books) -> Int {
+  books.bills.sum(bill => if bill.is_income {
+    0
+  } else {
+    bill.cents_between(epoch_day(books.first_day), epoch_day(today) - 1)
+  })
 }
 
 // Pays the bills that came due before today, and forgets the days that have gone.
@@ -114,6 +142,10 @@ fn without_offers(before: Books, today: Date) -> CatchUp {
     }
   }
 
+  claim if before.first_day <= today {
+    result.expected_cash == before.cash.units + spent_before(today, before) + total(result.receipts)
+  }
+
   elapsed = before.day_of(today)
   problem = before.problem()
   settled = problem.payments.filter(it => it.day < elapsed).sum(it => it.cents)
@@ -128,7 +160,44 @@ fn without_offers(before: Books, today: Date) -> CatchUp {
   }
 
   after.unusual_days.retain((date, _) => date >= today)
-  CatchUp { books: after, expected_cash: problem.opening + settled }
+  CatchUp {
+    books: after,
+    expected_cash: problem.opening + settled,
+    receipts: invoices_between(before.first_day, today, before.bills),
+  }
+}
+
+// Each month of each invoice, from `first_day` until the day before `today`.
+fn invoices_between(first_day: Date, today: Date, bills: [Bill]) -> List<Bill> {
+  claim total(result) == bills.sum(bill => if not bill.is_income {
+    0
+  } else {
+    bill.cents_between(epoch_day(first_day), epoch_day(today) - 1)
+  })
+
+  var receipts = List<Bill>()
+  for bill in bills {
+    if bill.is_income { receipts.append(months_between(first_day, today, bill)) }
+  }
+
+  receipts
+}
+
+fn months_between(first_day: Date, today: Date, invoice: Bill) -> List<Bill> {
+  claim if invoice.is_income {
+    total(result) == invoice.cents_between(epoch_day(first_day), epoch_day(today) - 1)
+  }
+
+  dates = invoice.dates_from(first_day)
+  var months = List<Bill>()
+  for at, due in dates {
+    invariant not invoice.is_income
+      or total(months) == invoice.cents_on(dates[..at], epoch_day(today) - 1)
+
+    if due < today { months.push(Bill { ..invoice, due, months: 1 }) }
+  }
+
+  months
 }
 
 spec fn billed_between(first: Int, last: Int, bills: [Bill]) -> Int {
@@ -165,25 +234,28 @@ fn CatchUp.carry_over(edit self, offer: Offer, time_done: Int) {
       or @cash_on(last) == (old self).cash_on(last) + if left > 0 { 0 } else { offer.paid_by(last) }
   }
 
+  claim @expected_cash - total(@receipts) == old @expected_cash - total(old @receipts)
+
   job = offer.as_job(@books.first_day)
   if time_done == 0 {
     @books.offers.push(offer)
   } else if time_done < job.time {
     @books.offers.push(Offer { ..offer, hours: Number.units(job.time - time_done) })
-    @progress.push((offer.name, :underway(job.time - time_done)))
+    @note(offer, :underway(job.time - time_done))
   } else if job.payday >= 0 {
-    due = @books.date_of(job.payday)
-    @books.bills.push(Bill {
-      id: offer.id,
-      name: offer.name,
-      amount: offer.fee,
-      due,
-      is_income: true,
-    })
-
-    @progress.push((offer.name, :awaiting_payment))
+    @books.bills.push(invoice_for(offer, @books.date_of(job.payday)))
+    @note(offer, :awaiting_payment)
   } else {
     @expected_cash += job.fee
-    @progress.push((offer.name, :paid))
+    @receipts.push(invoice_for(offer, @books.date_of(job.payday)))
+    @note(offer, :paid)
   }
+}
+
+fn CatchUp.note(edit self, offer: Offer, progress: Progress) {
+  @pinned.push(PinnedJob { id: offer.id, name: offer.name, progress })
+}
+
+fn invoice_for(offer: Offer, due: Date) -> Bill {
+  Bill { id: offer.id, name: offer.name, amount: offer.fee, due, is_income: true }
 }

@@ -50,3 +50,24 @@ test "catching up never breaks promises that fitted, or changes an unpinned offe
     expect after.offers.all(it => not it.is_pinned or new_plan.takes(it.id))
   }
 }
+
+test "the receipts are what the plan had coming in before today, each on its day" (seed: u64) {
+  set_time_limit(120s)
+  before = random_books(seed)
+  followed = Plan(before.problem())
+  days = Int(seed % 90)
+  var planned = List<(Int, Text, Int)>()
+  for bill in before.bills.filter(it => it.is_income) {
+    for payment in before.payments_of(bill) {
+      planned.push((payment.day, bill.name, payment.cents))
+    }
+  }
+
+  for offer in before.offers.filter(it => it.is_pinned and followed.takes(it.id)) {
+    planned.push((before.day_of(offer.deadline) + offer.delay, offer.name, offer.fee.units))
+  }
+
+  receipts = catch_up(before, followed, before.date_of(days)).receipts
+  expect receipts.map(it => (before.day_of(it.due), it.name, it.amount.units)).sorted()
+    == planned.filter(it => it.0 < days).sorted()
+}

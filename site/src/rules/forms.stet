@@ -60,11 +60,10 @@ pub fn BillForm.to_bill(self, first_day: Date) -> Bill {
   name = check_name(@name)
   amount = check_money(@amount, "the amount")
   due = @due else fail Mistake { message: "Enter the day that it's due." }
-  if not @is_income {
+  if @is_income {
+    check_invoice_not_too_far(due, first_day)
+  } else {
     check_not_too_far(due, first_day)
-  } else if time.days_between(first_day, due) > max_days_ahead + max_delay {
-    // A finished job becomes an invoice, so that can be due as late as any job can pay.
-    fail Mistake { message: "That date is more than three years off. Check its year." }
   }
 
   months = Months.of(@months else 0)
@@ -97,5 +96,12 @@ fn check_money(typed: Number?, what: Str) -> Money {
 fn check_not_too_far(date: Date, first_day: Date) {
   if time.days_between(first_day, date) > max_days_ahead {
     fail Mistake { message: "That date is more than two years off. Check its year." }
+  }
+}
+
+// A finished job becomes an invoice, so that can be due as late as any job can pay.
+pub fn check_invoice_not_too_far(date: Date, first_day: Date) {
+  if time.days_between(first_day, date) > max_days_ahead + max_delay {
+    fail Mistake { message: "That date is more than three years off. Check its year." }
   }
 }

@@ -1,34 +1,41 @@
-// Says what moving the plan on to today takes for granted, and asks what cash she really has.
+// Says what moving the plan on to today takes for granted, and lets her put that right.
 import widgets/dialog
 import ../rules/books { Books }
 import ../rules/catch_up { Progress }
-import ../rules/entries { Number }
+import ../rules/entries { Bill, Number }
 import ../rules/forms { check_balance }
+import ../rules/late_payments { LatePayments, suggested_cash, usual_wait, with_late_invoices }
 import ../state
 import ../words
 
 pub view CatchUpDialog(on.close) {
-  live caught_up = catch_up.catch_up(state.books, state.plan, state.today)
+  var late = LatePayments {}
 
-  var typed_cash: Number? = Number.units(@caught_up.expected_cash)
+  live caught_up = catch_up.catch_up(state.books, state.plan, state.today)
+  live suggested = Number.units(suggested_cash(@caught_up, @late))
+
+  var typed_cash: Number? = @suggested
   var has_typed = false
   var mistake: Text? = none
 
-  // Another tab may change the books while this is open.
+  // That changes with her answers, and if another tab changes the books while this is open.
   task suggest_cash {
     run while not @has_typed
-    restart on @caught_up.expected_cash
+    restart on @suggested
 
-    @typed_cash = Number.units(@caught_up.expected_cash)
+    @typed_cash = @suggested
   }
 
   fn save() {
-    cash = check_balance(@typed_cash) catch refusal {
+    after = Books {
+      ..with_late_invoices(@caught_up, @late),
+      cash: check_balance(@typed_cash),
+    } catch refusal {
       @mistake = refusal.message
       return
     }
 
-    state.replace_books(Books { ..@caught_up.books, cash })
+    state.replace_books(after)
     on.close()
   }
 
@@ -37,14 +44,30 @@ pub view CatchUpDialog(on.close) {
       <h2>"Catch up to today"</h2>
       <p>
         "This supposes that bills and invoices were paid on time, and that you did the planned hours"
-        " of your pinned jobs. If you've started a job that isn't pinned, pin it first."
+        " of your pinned jobs. Put right below whatever went otherwise. If you've started a job that"
+        " isn't pinned, pin it first."
       </p>
-      if not @caught_up.progress.is_empty() {
-        <ul>
-          for i, (name, progress) in @caught_up.progress key i {
-            <li>"{name} {describe(progress)}."</li>
-          }
-        </ul>
+      if not @caught_up.pinned.is_empty() {
+        <section>
+          <h3>"Your pinned jobs"</h3>
+          <ul class="jobs">
+            for job in @caught_up.pinned {
+              is_late = @caught_up.receipts.any(it => it.id == job.id and @late.has(it))
+              <li><p>"{job.name} {describe(job.progress, is_late)}."</p></li>
+            }
+          </ul>
+        </section>
+      }
+      if not @caught_up.receipts.is_empty() {
+        <section>
+          <h3>"Paid to you"</h3>
+          <ul class="receipts">
+            for receipt in @caught_up.receipts.sorted_by(it => it.due)
+                key (receipt.id, receipt.due) {
+              <Receipt receipt={receipt} late={edit @late}/>
+            }
+          </ul>
+        </section>
       }
       <label>
         "Cash as today begins"
@@ -59,10 +82,45 @@ pub view CatchUpDialog(on.close) {
   </dialog.Dialog>
 }
 
-fn describe(progress: Progress) -> Text {
+view Receipt(receipt: Bill, edit late: LatePayments) {
+  live due = words.date(state.books.day_of(receipt.due))
+
+  fn set_late(is_late: Bool) {
+    if is_late {
+      @late.mark(receipt, state.today.plus_days(usual_wait))
+    } else {
+      @late.unmark(receipt)
+    }
+  }
+
+  <li>
+    <p>"{receipt.name}, {words.money(receipt.amount.units)} on {@due}"</p>
+    <label>
+      <input
+        type="checkbox"
+        aria-label="Not paid yet: {receipt.name}, {@due}"
+        checked={@late.has(receipt)}
+        on.change={set_late(checked)}
+      />
+      "Not paid yet"
+    </label>
+    if @late.has(receipt) {
+      <label class="new-day">
+        "Now expected"
+        <input
+          type="date"
+          aria-label="Now expected: {receipt.name}, {@due}"
+          value={edit @late.new_days[(receipt.id, receipt.due)]}
+        />
+      </label>
+    }
+  </li>
+}
+
+fn describe(progress: Progress, is_late: Bool) -> Text {
   match progress {
     :underway(time_left) => "has {words.hours(time_left)} left"
-    :awaiting_payment => "is done, and becomes an unpaid invoice"
-    :paid => "is done and paid"
+    :paid if not is_late => "is done and paid"
+    :paid | :awaiting_payment => "is done, and becomes an unpaid invoice"
   }
 }

@@ -15,7 +15,7 @@ test "coming back later, she's asked to catch up, and promised work is carried o
   tab = open_example()
   expect tab.is_visible("This plan starts on Mar 1, 28 days ago.")
   tab.click("Catch up")
-  expect tab.texts(css("dialog li")) == [
+  expect tab.texts(css(".jobs p")) == [
     "Magazine cover is done and paid.",
     "Picture book has 20 h left.",
     "Café mural is done, and becomes an unpaid invoice.",
@@ -99,7 +99,7 @@ fn come_back_to(left: Books, days: Int) -> BrowserTab {
   open_example()
 }
 
-fn suggested_cash(tab: BrowserTab) -> Text { tab.value("Cash as today begins") }
+fn cash_field(tab: BrowserTab) -> Text { tab.value("Cash as today begins") }
 
 const zine = Bill { id: 101, name: "Zine", amount: 650, due: march(8), is_income: true }
 
@@ -130,9 +130,9 @@ test "an overdue invoice is named, and if it's not paid yet, counts only from it
   tab = come_back_to(owed_for_a_zine, 14)
   tab.click("Catch up")
   expect tab.texts(css(".receipts p")) == ["Zine, $650 on Mar 8"]
-  expect suggested_cash(tab) == "1250.00"
+  expect cash_field(tab) == "1250.00"
   tab.click("Not paid yet: Zine, Mar 8")
-  expect suggested_cash(tab) == "600.00" and tab.value("Now expected: Zine, Mar 8") == "2027-03-29"
+  expect cash_field(tab) == "600.00" and tab.value("Now expected: Zine, Mar 8") == "2027-03-29"
   tab.click("Plan from today")
 
   tab.focus(css(".plot"))
@@ -156,7 +156,7 @@ test "a late payment is expected from today to three years off" {
   tab.click("Catch up")
   tab.click("Not paid yet: Zine, Mar 8")
   tab.type("Now expected: Zine, Mar 8", typed)
-  expect suggested_cash(tab) == "600.00"
+  expect cash_field(tab) == "600.00"
   tab.click("Plan from today")
   if refusal.is_empty() {
     expect saved_books(tab).bills.map(bill => "{bill.due}") == [typed]
@@ -174,7 +174,7 @@ test "each month of an invoice can be late by itself, and its later months stay"
     == ["Zine, $650 on Mar 8", "Zine, $650 on Apr 8", "Zine, $650 on May 8"]
   for month in ["Mar", "Apr", "May", "Apr"] { tab.click("Not paid yet: Zine, {month} 8") }
   tab.type("Now expected: Zine, May 8", "2027-06-08")
-  expect suggested_cash(tab) == "650.00"
+  expect cash_field(tab) == "650.00"
   tab.click("Plan from today")
 
   bills = saved_books(tab).bills
@@ -187,9 +187,9 @@ test "a finished job's fee can be not paid yet" {
   tab = come_back_to(promised_a_logo, 14)
   tab.click("Catch up")
   expect tab.texts(css(".receipts p")) == ["Logo, $500 on Mar 5"]
-  expect suggested_cash(tab) == "1500.00"
+  expect cash_field(tab) == "1500.00"
   tab.click("Not paid yet: Logo, Mar 5")
-  expect suggested_cash(tab) == "1000.00"
+  expect cash_field(tab) == "1000.00"
   expect tab.is_visible("Logo is done, and becomes an unpaid invoice.")
   tab.click("Plan from today")
   expect saved_books(tab) == Books {
