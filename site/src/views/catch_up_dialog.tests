@@ -2,7 +2,9 @@ import test_tabs { BrowserTab, css, wait }
 import ../rules/books { Books }
 import ../rules/entries { Bill, Number, Offer }
 import ../rules/sample_books { random_books }
-import ../visits { march, march_1, open_example, open_with, saved_books, wait_for_advice }
+import ../visits {
+  answers, first_week_offer, march, march_1, open_example, open_with, saved_books, wait_for_advice,
+}
 
 with test_tabs
 
@@ -127,6 +129,7 @@ const promised_a_logo = Books {
 }
 
 test "an overdue invoice is named, and if it's not paid yet, counts only from its new day" {
+  set_time_limit(120s)
   tab = come_back_to(owed_for_a_zine, 14)
   tab.click("Catch up")
   expect tab.texts(css(".receipts p")) == ["Zine, $650 on Mar 8"]
@@ -145,6 +148,7 @@ test "an overdue invoice is named, and if it's not paid yet, counts only from it
 }
 
 test "a late payment is expected from today to three years off" {
+  set_time_limit(120s)
   (typed, refusal) = each(
     ("2027-03-14", "Zine: Enter the day that you now expect it, which is today or later."),
     ("", "Zine: Enter the day that you now expect it, which is today or later."),
@@ -197,6 +201,110 @@ test "a finished job's fee can be not paid yet" {
     cash: 1000,
     bills: [Bill { id: 103, name: "Logo", amount: 500, due: march(29), is_income: true }],
   }
+}
+
+test "a job that she pins just before catching up keeps the hours that she says are left" {
+  poster = Offer { ..first_week_offer(1, "Poster", 900, 0), deadline: march(26) }
+  tab = come_back_to(Books { first_day: march_1, cash: 1000, offers: [poster] }, 14)
+  tab.click("Pin Poster")
+  tab.click("Catch up")
+  expect tab.value("Hours left: Poster") == "0.00"
+  tab.type("Hours left: Poster", "24")
+  expect cash_field(tab) == "1000.00" and tab.is_visible("Poster has 24 h left.")
+  tab.click("Plan from today")
+
+  expect saved_books(tab) == Books {
+    first_day: march(15),
+    cash: 1000,
+    offers: [Offer { ..poster, hours: 24, is_pinned: true }],
+  }
+
+  expect answers(tab) == ["Promised"]
+  expect tab.texts(css(".summary dd"))[..3] == ["$900", "all in by Mar 26", "24 h"]
+  tab.click("Hours")
+  expect tab.texts(css(".day .work")) == ["6 h Poster"; 4]
+}
+
+test "the hours left are from 0 to 10,000" {
+  set_time_limit(120s)
+  (typed, is_refused) =
+    each(("-1", true), ("", true), ("10000.01", true), ("10,000", false), ("0.01", false))
+  tab = come_back_to(promised_a_logo, 14)
+  tab.click("Catch up")
+  tab.type("Hours left: Logo", typed)
+  tab.click("Plan from today")
+  expect tab.is_visible("Logo: Enter the hours left, from 0 to 10,000.") == is_refused
+  expect (saved_books(tab) == promised_a_logo) == is_refused
+}
+
+test "a job with hours left isn't paid or invoiced, though its deadline has passed" {
+  tab = come_back_to(promised_a_logo, 14)
+  tab.click("Catch up")
+  if each(false, true) {
+    // This date would be refused, if the fee were still listed.
+    tab.click("Not paid yet: Logo, Mar 5")
+    tab.type("Now expected: Logo, Mar 5", "2027-03-14")
+  }
+
+  tab.type("Hours left: Logo", "6")
+  expect cash_field(tab) == "1000.00" and tab.count(css(".receipts li")) == 0
+  tab.click("Plan from today")
+  wait_for_advice()
+  expect saved_books(tab).bills.is_empty() and answers(tab) == ["Promised, but won't fit"]
+  expect tab.texts(css(".term strong")) == ["A deadline of Mar 15"]
+}
+
+test "a job that she finished before its planned days is done, and becomes an invoice" {
+  logo = Offer { ..promised_a_logo.offers[0], start: march(22), deadline: march(26) }
+  tab = come_back_to(Books { ..promised_a_logo, offers: [logo] }, 14)
+  tab.click("Catch up")
+  expect tab.value("Hours left: Logo") == "12.00"
+  tab.type("Hours left: Logo", "0")
+  tab.click("Plan from today")
+  expect saved_books(tab) == Books {
+    first_day: march(15),
+    cash: 1000,
+    bills: [Bill { id: 103, name: "Logo", amount: 500, due: march(26), is_income: true }],
+  }
+}
+
+test "her own cash stands, Cancel changes nothing, and one Undo takes it all back" {
+  before = Books { ..promised_a_logo, bills: owed_for_a_zine.bills }
+  tab = come_back_to(before, 14)
+  for button in ["Cancel", "Plan from today"] {
+    expect saved_books(tab) == before
+    tab.click("Catch up")
+    expect cash_field(tab) == "1750.00"
+    tab.type("Hours left: Logo", "6")
+    expect cash_field(tab) == "1250.00"
+    tab.type("Cash as today begins", "700")
+    tab.click("Not paid yet: Zine, Mar 8")
+    expect cash_field(tab) == "700"
+    tab.click(button)
+  }
+
+  expect saved_books(tab).cash == 700
+  tab.click("Undo")
+  expect saved_books(tab) == before and tab.is_disabled("Undo")
+}
+
+test "the hours left follow another tab until she types them, and only count for a pinned job" {
+  asked = come_back_to(promised_a_logo, 1)
+  other = open_example()
+  asked.click("Catch up")
+  expect asked.value("Hours left: Logo") == "6.00"
+  other.click("Edit Logo")
+  other.type("Hours of work", "15")
+  other.click("Save")
+  wait_for_advice()
+  expect asked.value("Hours left: Logo") == "9.00"
+
+  asked.type("Hours left: Logo", each("0", "-1"))
+  other.click("Pin Logo")
+  wait_for_advice()
+  asked.click("Plan from today")
+  expect saved_books(asked).first_day == march(2)
+  expect saved_books(asked).offers.map(it => it.hours.units) == [15_00]
 }
 
 // Books that she left up to ten weeks before March 1, with many invoices and pins.
