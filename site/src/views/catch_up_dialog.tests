@@ -1,3 +1,4 @@
+import random
 import test_tabs { BrowserTab, css, wait }
 import ../rules/books { Books }
 import ../rules/entries { Bill, Number, Offer }
@@ -341,4 +342,32 @@ test "she can disown any money that's supposed to have come, and is then still o
   after = saved_books(tab)
   expect after.first_day == march_1
   expect after.cash.units == cash_with_nothing_in(before) and owed_in(after) == owed_in(before)
+}
+
+test "a job is done just if she says so, and each sum that she's owed ends up in one place" {
+  set_time_limit(120s)
+  seed = each(0..16)
+  var rng = random.new(u64(seed))
+  before = books_left_earlier(seed)
+  tab = open_with(before)
+  tab.click("Catch up")
+  var unfinished = List<Offer>()
+  for offer in before.offers {
+    hours = if offer.is_pinned { Number.units(rng.below(3) * 725) } else { offer.hours }
+    if offer.is_pinned { tab.type("Hours left: {offer.name}", "{hours}") }
+    if hours > 0 { unfinished.push(Offer { ..offer, hours }) }
+  }
+
+  for row in 1..=tab.count(css(".receipts li")) {
+    if rng.below(2) == 0 {
+      tab.click(css(".receipts li:nth-child({row}) [type=checkbox]"))
+    }
+  }
+
+  tab.click("Plan from today")
+  after = saved_books(tab)
+  expect after.first_day == march_1 and after.offers == unfinished
+  expect after.cash.units + owed_in(after) == cash_with_nothing_in(before) + owed_in(before)
+  ids = after.offers.map(it => it.id) + after.bills.map(it => it.id)
+  expect Set.of(ids).size == ids.size
 }
