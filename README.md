@@ -22,13 +22,14 @@ Changes can be undone until you reload, or change something in another tab. A fo
 
 When you come back on a later day, **Catch up** moves the plan on, and carries over what's left of your pinned jobs.
 
+- It shows every pinned job's hours left, as the plan supposes them, and you can enter from 0 to 10,000. At 0 the job is done, and its fee is paid or becomes an invoice. Otherwise it stays a pinned offer with those hours, even if its deadline has passed.
 - It lists each payment to you that it supposes has come: invoices, each month of a repeating one, and finished jobs' fees. Mark one **Not paid yet**, and it leaves the suggested cash and becomes a single invoice for the day that you now expect it. That starts as 14 days from today, and can be from today to three years off.
+- The suggested cash follows your answers until you type your own. One Undo takes it all back.
 
 ## Open questions
 
 These can hurt, and need the owner's decision:
 
-- **Should catching up ask about each job?** A job that you pin just before catching up is taken to have been worked on since the plan began, and may be called done.
 - **Should "Clear it and start mine" keep what you've added to the example?** It clears that too, and only Undo brings it back.
 - **Should the calendar go past the last deadline?** A suggested deadline can count on later days, which you can't mark as days off until you apply it.
 

@@ -1,17 +1,20 @@
-// Moves the books on to a later day, supposing that her promised jobs and her bills went to plan.
-// A job that the plan took but that she never pinned is still just an offer, with no work done.
+// Moves the books on to a later day, supposing that her bills went to plan, and her promised jobs
+// too unless she says otherwise. A job that the plan took but that she never pinned is still just
+// an offer, with no work done.
 import time { Date, epoch_day }
 import ./books { Books }
 import ./cash
-import ./entries { Bill, Number, Offer }
+import ./entries { Bill, HoursLeft, Number, Offer }
 import ./fit
 import ./job { Cents }
 import ./plan { Plan }
 
-// What's supposed of one promised job.
-pub type Progress = underway(time_left: Int) | awaiting_payment | paid
+pub type Progress = unfinished | awaiting_payment | paid
 
-pub data PinnedJob { key id: Int, name: Text, progress: Progress }
+pub data PinnedJob { key id: Int, name: Text, time_left: Int, progress: Progress }
+
+// The hours that she says are left of some pinned jobs, by their ids.
+pub type HoursSaid = Map<Int, HoursLeft>
 
 // `books` still has the old cash, since only she knows whether `expected_cash` came true. That
 // counts on the `receipts`, which are the payments to her before today. Each is written as a single
@@ -24,21 +27,24 @@ pub data CatchUp {
 }
 
 // `followed` is the plan that she was shown for the books `before`.
-pub fn catch_up(before: Books, followed: Plan, today: Date) -> CatchUp {
+pub fn catch_up(before: Books, followed: Plan, today: Date, said: HoursSaid = Map()) -> CatchUp {
   spec days = epoch_day(today) - epoch_day(before.first_day)
   claim result.books.first_day == today and has_same_settings(result.books, before)
   claim every date: Date {
     date < today or result.books.free_hours(date) == before.free_hours(date)
   }
 
-  // Just the unfinished offers remain, and all that changes in one is the hours that were done.
+  // Just the unfinished offers remain, and all that changes in one is its hours.
   claim result.books.offers.map(it => it.id)
-    == before.offers.filter(it => time_left(it, followed, days) > 0).map(it => it.id)
+    == before.offers.filter(it => time_left(it, followed, days, said) > 0).map(it => it.id)
   claim every offer in before.offers {
-    is_carried(offer, time_left(offer, followed, days), result.books.offers)
+    is_carried(offer, time_left(offer, followed, days, said), result.books.offers)
   }
 
   claim if before.has_distinct_ids() { result.books.has_distinct_ids() }
+
+  // She's asked about every pinned job.
+  claim result.pinned.map(it => it.id) == before.offers.filter(it => it.is_pinned).map(it => it.id)
 
   // From last night on, no bill and no finished job's fee is lost, repeated or moved to another
   // day.
@@ -47,7 +53,7 @@ pub fn catch_up(before: Books, followed: Plan, today: Date) -> CatchUp {
       result.cash_on(last)
         == before.cash.units
           + before.billed_by(last)
-          + fees_of_finished(last, before.offers, followed, days)
+          + fees_of_finished(last, before.offers, followed, days, said)
     }
   }
 
@@ -63,25 +69,33 @@ pub fn catch_up(before: Books, followed: Plan, today: Date) -> CatchUp {
     invariant caught_up.books.first_day == today and has_same_settings(caught_up.books, before)
     invariant identical(caught_up.books.unusual_days, start.books.unusual_days)
     invariant caught_up.books.offers.map(it => it.id)
-      == before.offers[..at].filter(it => time_left(it, followed, days) > 0).map(it => it.id)
+      == before.offers[..at].filter(it => time_left(it, followed, days, said) > 0).map(it => it.id)
+    invariant caught_up.pinned.map(it => it.id)
+      == before.offers[..at].filter(it => it.is_pinned).map(it => it.id)
     invariant every earlier in before.offers[..at] {
-      is_carried(earlier, time_left(earlier, followed, days), caught_up.books.offers)
+      is_carried(earlier, time_left(earlier, followed, days, said), caught_up.books.offers)
     }
 
     invariant every last: Int {
       last < epoch_day(today) - 1
         or caught_up.cash_on(last)
-          == start.cash_on(last) + fees_of_finished(last, before.offers[..at], followed, days)
+          == start.cash_on(last) + fees_of_finished(last, before.offers[..at], followed, days, said)
     }
 
     invariant caught_up.expected_cash - total(caught_up.receipts)
       == start.expected_cash - total(start.receipts)
 
     daily = followed.time_by_day(offer.id)
-    done = if offer.is_pinned { daily[..elapsed.clamp(0, daily.size)].sum() } else { 0 }
+    left = if not offer.is_pinned {
+      offer.hours.units
+    } else {
+      said.get(offer.id)?.units
+        else (offer.hours.units - daily[..elapsed.clamp(0, daily.size)].sum())
+    }
+
     proof fit.time_until_is_a_sum(elapsed, daily)
-    prove offer.hours.units - done == time_left(offer, followed, days)
-    caught_up.carry_over(offer, done)
+    prove left == time_left(offer, followed, days, said)
+    caught_up.carry_over(offer, left)
   }
 
   caught_up
@@ -92,11 +106,13 @@ spec fn has_same_settings(after: Books, before: Books) -> Bool {
     == (before.cash, before.floor, before.currency, before.week, before.is_example)
 }
 
-// What's left of an offer after this many days of the plan.
-spec fn time_left(offer: Offer, followed: Plan, days: Int) -> Int {
+// What's left of an offer after this many days of the plan, or what she says is left.
+spec fn time_left(offer: Offer, followed: Plan, days: Int, said: HoursSaid) -> Int {
   opaque
   booking = followed.schedule.bookings.first_where(it => it.job.id == offer.id)
-  if offer.is_pinned and booking is some(booked) {
+  if offer.is_pinned and said.get(offer.id) is some(hours) {
+    hours.units
+  } else if offer.is_pinned and booking is some(booked) {
     offer.hours.units - fit.time_until(days, booked.daily)
   } else {
     offer.hours.units
@@ -112,8 +128,18 @@ spec fn is_carried(offer: Offer, left: Int, offers: [Offer]) -> Bool {
 // Her cash as the epoch day `last` ends, apart from the fees of the offers that remain.
 pub spec fn CatchUp.cash_on(self, last: Int) -> Int { @expected_cash + @books.billed_by(last) }
 
-spec fn fees_of_finished(last: Int, offers: [Offer], followed: Plan, days: Int) -> Int {
-  offers.sum(offer => if time_left(offer, followed, days) <= 0 { offer.paid_by(last) } else { 0 })
+spec fn fees_of_finished(
+  last: Int,
+  offers: [Offer],
+  followed: Plan,
+  days: Int,
+  said: HoursSaid,
+) -> Int {
+  offers.sum(offer => if time_left(offer, followed, days, said) <= 0 {
+    offer.paid_by(last)
+  } else {
+    0
+  })
 }
 
 spec fn total(receipts: [Bill]) -> Int { receipts.sum(it => it.amount.units) }
@@ -132,6 +158,7 @@ fn without_offers(before: Books, today: Date) -> CatchUp {
   claim result.books.first_day == today
     and has_same_settings(result.books, before)
     and result.books.offers.is_empty()
+    and result.pinned.is_empty()
   claim every date: Date {
     date < today or result.books.unusual_days.get(date) == before.unusual_days.get(date)
   }
@@ -217,9 +244,7 @@ fn bills_from(today: Date, bills: [Bill]) -> List<Bill> {
   kept
 }
 
-fn CatchUp.carry_over(edit self, offer: Offer, time_done: Int) {
-  proved require time_done >= 0
-  spec left = offer.hours.units - time_done
+fn CatchUp.carry_over(edit self, offer: Offer, left: Int) {
   claim identical(@books, Books { ..old @books, offers: @books.offers, bills: @books.bills })
   claim if left > 0 {
     @books.offers.last() is some(kept)
@@ -236,24 +261,25 @@ fn CatchUp.carry_over(edit self, offer: Offer, time_done: Int) {
 
   claim @expected_cash - total(@receipts) == old @expected_cash - total(old @receipts)
 
+  claim @pinned.map(it => it.id)
+    == (old @pinned).map(it => it.id) + if offer.is_pinned { [offer.id] } else { [] }
+
   job = offer.as_job(@books.first_day)
-  if time_done == 0 {
-    @books.offers.push(offer)
-  } else if time_done < job.time {
-    @books.offers.push(Offer { ..offer, hours: Number.units(job.time - time_done) })
-    @note(offer, :underway(job.time - time_done))
+  progress: Progress = if left > 0 {
+    @books.offers.push(Offer { ..offer, hours: Number.units(left) })
+    :unfinished
   } else if job.payday >= 0 {
     @books.bills.push(invoice_for(offer, @books.date_of(job.payday)))
-    @note(offer, :awaiting_payment)
+    :awaiting_payment
   } else {
     @expected_cash += job.fee
     @receipts.push(invoice_for(offer, @books.date_of(job.payday)))
-    @note(offer, :paid)
+    :paid
   }
-}
 
-fn CatchUp.note(edit self, offer: Offer, progress: Progress) {
-  @pinned.push(PinnedJob { id: offer.id, name: offer.name, progress })
+  if offer.is_pinned {
+    @pinned.push(PinnedJob { id: offer.id, name: offer.name, time_left: left, progress })
+  }
 }
 
 fn invoice_for(offer: Offer, due: Date) -> Bill {

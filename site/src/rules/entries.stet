@@ -13,6 +13,7 @@ pub type Money = Number where 0 <= it.units <= max_cents
 pub type Balance = Number where -max_cents <= it.units <= max_cents
 pub type DayHours = Number where 0 <= it.units <= 24_00
 pub type JobHours = Number where 0 < it.units <= 10_000_00
+pub type HoursLeft = Number where 0 <= it.units <= 10_000_00
 pub type Delay = Int where 0 <= it <= max_delay
 pub type Months = Int where 1 <= it <= max_months
 

@@ -3,7 +3,7 @@ import time { Date }
 import unicode
 import ./books { max_days_ahead }
 import ./entries {
-  Balance, Bill, Delay, JobHours, Money, Months, Number, Offer, max_delay, max_months,
+  Balance, Bill, Delay, HoursLeft, JobHours, Money, Months, Number, Offer, max_delay, max_months,
 }
 
 pub data Mistake { message: Text }
@@ -82,6 +82,8 @@ pub fn check_balance(typed: Number?) -> Balance {
   if typed is some(number) and Balance.of(number) is some(balance) { return balance }
   fail Mistake { message: "Enter an amount from -100,000,000 to 100,000,000." }
 }
+
+pub fn read_hours_left(typed: Number?) -> HoursLeft? { HoursLeft.of(try typed) }
 
 fn check_name(typed: Str) -> Text {
   name = unicode.trim(typed)

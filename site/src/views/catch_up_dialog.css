@@ -5,3 +5,4 @@ li p { flex: 1 1 9rem; overflow-wrap: anywhere }
 li label { display: flex; gap: 0.5rem; align-items: center; white-space: nowrap }
 .new-day { flex-basis: 100%; justify-content: end }
 .new-day input { width: auto }
+.jobs input { width: 5.5rem }

@@ -1,17 +1,20 @@
 // Says what moving the plan on to today takes for granted, and lets her put that right.
 import widgets/dialog
 import ../rules/books { Books }
-import ../rules/catch_up { Progress }
+import ../rules/catch_up { PinnedJob }
 import ../rules/entries { Bill, Number }
-import ../rules/forms { check_balance }
+import ../rules/forms { check_balance, read_hours_left }
 import ../rules/late_payments { LatePayments, suggested_cash, usual_wait, with_late_invoices }
 import ../state
 import ../words
 
 pub view CatchUpDialog(on.close) {
+  // By job id. A job that she hasn't answered for goes by the plan.
+  var typed_hours = Map<Int, Number?>()
   var late = LatePayments {}
 
-  live caught_up = catch_up.catch_up(state.books, state.plan, state.today)
+  live said = Map.of_pairs(@typed_hours.filter_map((id, typed) => (id, try read_hours_left(typed))))
+  live caught_up = catch_up.catch_up(state.books, state.plan, state.today, said: @said)
   live suggested = Number.units(suggested_cash(@caught_up, @late))
 
   var typed_cash: Number? = @suggested
@@ -27,6 +30,13 @@ pub view CatchUpDialog(on.close) {
   }
 
   fn save() {
+    for job in @caught_up.pinned {
+      if @typed_hours.has(job.id) and not @said.has(job.id) {
+        @mistake = "{job.name}: Enter the hours left, from 0 to 10,000."
+        return
+      }
+    }
+
     after = Books {
       ..with_late_invoices(@caught_up, @late),
       cash: check_balance(@typed_cash),
@@ -44,8 +54,8 @@ pub view CatchUpDialog(on.close) {
       <h2>"Catch up to today"</h2>
       <p>
         "This supposes that bills and invoices were paid on time, and that you did the planned hours"
-        " of your pinned jobs. Put right below whatever went otherwise. If you've started a job that"
-        " isn't pinned, pin it first."
+        " of your pinned jobs. If not, correct the hours and payments below. If you've started a job"
+        " that isn't pinned, pin it first."
       </p>
       if not @caught_up.pinned.is_empty() {
         <section>
@@ -53,7 +63,7 @@ pub view CatchUpDialog(on.close) {
           <ul class="jobs">
             for job in @caught_up.pinned {
               is_late = @caught_up.receipts.any(it => it.id == job.id and @late.has(it))
-              <li><p>"{job.name} {describe(job.progress, is_late)}."</p></li>
+              <JobRow job={job} is_late={is_late} typed_hours={edit @typed_hours}/>
             }
           </ul>
         </section>
@@ -64,7 +74,7 @@ pub view CatchUpDialog(on.close) {
           <ul class="receipts">
             for receipt in @caught_up.receipts.sorted_by(it => it.due)
                 key (receipt.id, receipt.due) {
-              <Receipt receipt={receipt} late={edit @late}/>
+              <ReceiptRow receipt={receipt} late={edit @late}/>
             }
           </ul>
         </section>
@@ -82,7 +92,32 @@ pub view CatchUpDialog(on.close) {
   </dialog.Dialog>
 }
 
-view Receipt(receipt: Bill, edit late: LatePayments) {
+view JobRow(job: PinnedJob, is_late: Bool, edit typed_hours: Map<Int, Number?>) {
+  var typed: Number? = @typed_hours.get(job.id) else Number.units(job.time_left)
+
+  // Another tab may change the plan while this is open.
+  task suggest_hours {
+    run while not @typed_hours.has(job.id)
+    restart on job.time_left
+
+    @typed = Number.units(job.time_left)
+  }
+
+  <li>
+    <p>"{job.name} {describe(job, is_late)}."</p>
+    <label>
+      "Hours left"
+      <input
+        inputmode="decimal"
+        aria-label="Hours left: {job.name}"
+        value={edit @typed}
+        on.input={@typed_hours[job.id] = @typed}
+      />
+    </label>
+  </li>
+}
+
+view ReceiptRow(receipt: Bill, edit late: LatePayments) {
   live due = words.date(state.books.day_of(receipt.due))
 
   fn set_late(is_late: Bool) {
@@ -117,9 +152,9 @@ view Receipt(receipt: Bill, edit late: LatePayments) {
   </li>
 }
 
-fn describe(progress: Progress, is_late: Bool) -> Text {
-  match progress {
-    :underway(time_left) => "has {words.hours(time_left)} left"
+fn describe(job: PinnedJob, is_late: Bool) -> Text {
+  match job.progress {
+    :unfinished => "has {words.hours(job.time_left)} left"
     :paid if not is_late => "is done and paid"
     :paid | :awaiting_payment => "is done, and becomes an unpaid invoice"
   }
