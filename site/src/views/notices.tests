@@ -1,6 +1,9 @@
 import test_tabs { BrowserTab, css, wait }
 import ../rules/books { Books }
-import ../visits { begin_offer, march, march_1, open_example, saved_books }
+import ../rules/entries { Bill, Offer }
+import ../rules/example { example_books }
+import ../rules/sample_books { random_books }
+import ../visits { begin_offer, march, march_1, open_example, open_with, saved_books }
 
 with test_tabs
 
@@ -48,4 +51,45 @@ test "clearing an old example moves the plan to today, unless that would pass ov
   expect tab.texts(css("tbody td")).filter(it => it != "") == ["Logo", "Mar {due}", "Once", "+$200"]
   expect saved_books(tab).first_day == march(first_day)
   expect tab.is_visible("Catch up") == (first_day == 1)
+}
+
+// An example from some weeks ago, which she has edited, and added drawn entries to.
+fn used_example(seed: Int) -> Books {
+  first_day = march_1.plus_days(-10 - seed * 13 % 60) else panic("not a date")
+  var used = example_books(first_day)
+  for edit offer in used.offers { offer.is_pinned = (offer.id + seed) % 3 == 0 }
+  for edit bill in used.bills { bill.months = 6 }
+
+  drawn = random_books(u64(seed), first_day: first_day)
+  for offer in drawn.offers {
+    used.offers.push(Offer { ..offer, id: 1_000_000 + offer.id, name: "My {offer.name}" })
+  }
+
+  for bill in drawn.bills {
+    is_income = bill.id % 2 == 0
+    used.bills.push(Bill { ..bill, id: 1_000_000 + bill.id, name: "My {bill.name}", is_income })
+  }
+
+  used
+}
+
+test "clearing keeps all that came from her, and nothing that came from the example" {
+  set_time_limit(120s)
+  tab = open_with(used_example(each(0..6)))
+  if each(false, true) {
+    // This turns jobs, and single months of invoices, into invoices of their own.
+    tab.click("Catch up")
+    for row in 1..=tab.count(css(".receipts li")) {
+      tab.click(css(".receipts li:nth-child({row}) [type=checkbox]"))
+    }
+
+    tab.click("Plan from today")
+  }
+
+  before = saved_books(tab)
+  tab.click("Clear it and start mine")
+  after = saved_books(tab)
+  expect after.offers == before.offers.filter(it => it.name.starts_with("My "))
+  expect after.bills == before.bills.filter(it => it.name.starts_with("My "))
+  expect after.bills.all(it => it.dates_from(after.first_day) == it.dates_from(before.first_day))
 }
