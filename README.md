@@ -11,7 +11,7 @@ It runs in the browser with no server, and keeps what you enter there. It's writ
 
 ## Using it
 
-The page opens on an example. Try that, or clear it.
+The page opens on an example. Try that, or clear it. Clearing removes its offers, bills and invoices, edited or not, and keeps those that you added. Your cash, floor, currency and hours are reset. The plan then starts today, unless a bill or an invoice of yours has come due since it began, which is left for catching up.
 
 - **Offers:** add each job's hours, start, deadline, fee and payment delay. Pin those that you've promised. Point at a declined one to see what it would do to your cash, and press Apply to try the terms that it suggests.
 - **Cash** has the chart, the days below your floor, and each job's wait for its fee. **Statement** has the figures as a table.
@@ -30,7 +30,6 @@ When you come back on a later day, **Catch up** moves the plan on, and carries o
 
 These can hurt, and need the owner's decision:
 
-- **Should "Clear it and start mine" keep what you've added to the example?** It clears that too, and only Undo brings it back.
 - **Should the calendar go past the last deadline?** A suggested deadline can count on later days, which you can't mark as days off until you apply it.
 
 The brief leaves these open too. This is what the page does.

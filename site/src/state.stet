@@ -3,7 +3,7 @@ import locale
 import storage
 import time { Date }
 import extra/undo
-import ./rules/books { Books }
+import ./rules/books { Books, first_own_id }
 import ./rules/cash
 import ./rules/example { example_books }
 import ./rules/plan { Plan }
@@ -47,7 +47,7 @@ pub fn go_forward() {
 }
 
 // Ids are random so that two tabs can each add something without a clash.
-pub fn new_id() -> Int { Random.below(1 << 50) }
+pub fn new_id() -> Int { first_own_id + Random.below(1 << 50) }
 
 task follow_the_date {
   loop {

@@ -10,6 +10,11 @@ import ./terms { Term }
 // Deadlines and bills may be up to two years off. A later one is most likely a slip in the year.
 pub const max_days_ahead = 730
 
+// An id tells the example's entries from hers, however they've been edited.
+pub const first_own_id = 10
+
+pub fn is_own(id: Int) -> Bool { id >= first_own_id }
+
 // `cash` is what she has as `first_day` begins. `week` has her usual free hours from Monday to
 // Sunday, and `unusual_days` has the dates that differ.
 pub data Books is Json {
@@ -113,12 +118,14 @@ pub fn Books.offer(self, id: Int) -> Offer? { @offers.first_where(offer => offer
 
 pub fn Books.bill(self, id: Int) -> Bill? { @bills.first_where(bill => bill.id == id) }
 
-// This is `wanted`, unless an offer or a bill has that id already.
+// This is `wanted`, unless an offer or a bill has that id already. It's hers just if `wanted` is.
 pub fn Books.unused_id(self, wanted: Int) -> Int {
   claim @offer(result) is none and @bill(result) is none
+  claim is_own(result) == is_own(wanted)
 
-  ids = @offers.map(offer => offer.id) + @bills.map(bill => bill.id)
-  if ids.has(wanted) and ids.max() is some(highest) { highest + 1 } else { wanted }
+  ids = (@offers.map(offer => offer.id) + @bills.map(bill => bill.id)).sorted()
+  if not ids.has(wanted) { return wanted }
+  if is_own(wanted) { ids[ids.size - 1] + 1 } else { ids[0] - 1 }
 }
 
 // An entry is `outdated` if the books have changed under its form, as they can in another tab.

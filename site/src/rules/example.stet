@@ -1,6 +1,6 @@
 // What a first visit shows: an illustrator whose best offer pays too late for the rent.
-import time { Date }
-import ./books { Books }
+import time { Date, epoch_day }
+import ./books { Books, is_own }
 import ./entries { Bill, Delay, JobHours, Money, Months, Offer }
 
 // Days count from today. Each job spans whole weeks, so the story is the same on any weekday.
@@ -44,4 +44,24 @@ pub fn example_books(today: Date) -> Books {
   })
 
   example
+}
+
+// New books, with just the entries that she added. They start today, unless that would pass over a
+// bill or an invoice of hers. Then it's left for catching up to ask about.
+pub fn without_example(used: Books, today: Date) -> Books {
+  claim result.offers == used.offers.filter(offer => is_own(offer.id))
+  claim result.bills == used.bills.filter(bill => is_own(bill.id))
+
+  // None of her bills or invoices drops out of the plan.
+  claim every last: Int {
+    every bill in result.bills {
+      bill.cents_between(epoch_day(result.first_day), last)
+        == bill.cents_between(epoch_day(used.first_day), last)
+    }
+  }
+
+  offers = used.offers.filter(offer => is_own(offer.id))
+  bills = used.bills.filter(bill => is_own(bill.id))
+  can_move = bills.all(bill => bill.dates_from(today) == bill.dates_from(used.first_day))
+  Books { first_day: if can_move { today } else { used.first_day }, offers, bills }
 }

@@ -1,6 +1,6 @@
 // The payments that catching up supposes have come, but that she says haven't.
 import time { Date, epoch_day }
-import ./books { Books }
+import ./books { Books, is_own }
 import ./catch_up { CatchUp }
 import ./entries { Bill }
 import ./forms { Mistake }
@@ -88,6 +88,7 @@ spec fn is_in_range(new_day: Date?, today: Date) -> Bool {
 spec fn is_invoice_for(receipt: Bill, bill: Bill, late: LatePayments) -> Bool {
   (bill.name, bill.amount, bill.months, bill.is_income) == (receipt.name, receipt.amount, 1, true)
     and late.new_day(receipt) == bill.due
+    and is_own(bill.id) == is_own(receipt.id)
 }
 
 // What she still lacks of this payment as the epoch day `last` ends.

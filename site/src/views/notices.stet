@@ -1,19 +1,22 @@
 // The lines above the plan that say when it isn't about her, or isn't about today.
-import ../rules/books { Books }
+import ../rules/example { without_example }
 import ../state
 import ../words
 import ./catch_up_dialog { CatchUpDialog }
 
 pub view ExampleNotice() {
+  fn clear() {
+    today = state.today
+    state.change(books => books = without_example(books, today))
+  }
+
   <aside>
     <p>
       <strong>"This is an example."</strong>
       " The page picks the offers that fit your hours and pay in time for your bills."
       " Pin one that it declines, and watch the cash."
     </p>
-    <button class="small" on.click={state.replace_books(Books { first_day: state.today })}>
-      "Clear it and start mine"
-    </button>
+    <button class="small" on.click={clear()}>"Clear it and start mine"</button>
     <button class="small ghost" on.click={state.change(it => it.is_example = false)}>
       "Hide this"
     </button>
