@@ -1,6 +1,10 @@
 import test_tabs { BrowserTab, css, open_blank_tab, wait }
 import ../rules/books { Books }
-import ../visits { answers, begin_offer, march_1, open_example, open_with, rent_on }
+import ../rules/entries { Offer }
+import ../visits {
+  answers, begin_offer, first_week_offer, march, march_1, open_example, open_with, rent_on,
+  wait_for_advice,
+}
 
 with test_tabs
 
@@ -76,4 +80,32 @@ test "a shortfall that never ends is flagged to the calendar's last day" {
   tab.click("Save")
   tab.click("Hours")
   expect notes_on(tab, "04-04") == ["$699.75 short"]
+}
+
+const show_more = "Show four more weeks"
+
+fn last_date_shown(tab: BrowserTab) -> Text? { tab.attribute(css(".day:last-child"), "data-date") }
+
+test "a holiday after her last deadline moves the deadline that's suggested" {
+  atlas = Offer {
+    ..first_week_offer(1, "Atlas", 900, 0),
+    hours: 36,
+    start: march(22),
+    deadline: march(26),
+  }
+
+  tab = open_with(Books { first_day: march_1, cash: 1000, offers: [atlas] })
+  tab.click("Hours")
+  expect tab.texts(css(".term strong")) == ["A deadline of Mar 29"]
+  expect last_date_shown(tab) == "2027-03-28"
+  tab.click(show_more)
+  expect last_date_shown(tab) == "2027-04-25"
+  tab.type("Free hours on Mar 29", "0")
+  tab.press("enter")
+  wait_for_advice()
+  expect tab.texts(css(".term strong")) == ["A deadline of Mar 30"]
+
+  tab.click("Cash")
+  tab.click("Hours")
+  expect last_date_shown(tab) == "2027-04-25"
 }
