@@ -3,7 +3,7 @@ import ../rules/books { Books }
 import ../rules/entries { Offer }
 import ../visits {
   answers, begin_offer, first_week_offer, march, march_1, open_example, open_with, rent_on,
-  wait_for_advice,
+  saved_books, wait_for_advice,
 }
 
 with test_tabs
@@ -108,4 +108,22 @@ test "a holiday after her last deadline moves the deadline that's suggested" {
   tab.click("Cash")
   tab.click("Hours")
   expect last_date_shown(tab) == "2027-04-25"
+}
+
+test "she can reach and change every day that a suggestion can count on, and no later one" {
+  set_time_limit(180s)
+  books = Books { first_day: march(each(1, 7)) }
+  planned_days = books.problem().free.size
+  tab = open_with(books)
+  tab.click("Hours")
+  while tab.count(css(".day")) < planned_days {
+    shown = tab.count(css(".day"))
+    tab.click(show_more)
+    expect tab.count(css(".day")) == min(shown + 28, planned_days)
+  }
+
+  expect tab.is_disabled(show_more)
+  tab.type(css(".day:last-child input"), "1.5")
+  tab.press("enter")
+  expect saved_books(tab).problem().free.last() == 150
 }
