@@ -15,7 +15,7 @@ The page opens on an example. Try that, or clear it. Clearing removes its offers
 
 - **Offers:** add each job's hours, start, deadline, fee and payment delay. Pin those that you've promised. Point at a declined one to see what it would do to your cash, and press Apply to try the terms that it suggests.
 - **Cash** has the chart, the days below your floor, and each job's wait for its fee. **Statement** has the figures as a table.
-- **Hours** has your usual week, and a calendar of the work where you can change any day up to your last deadline.
+- **Hours** has your usual week, and a calendar of the work where you can change any day. It reaches your last deadline, and you can show four more weeks at a time, up to two years off.
 - **Bills** has your cash, your floor, your bills and the money that you're already owed.
 
 Changes can be undone until you reload, or change something in another tab. A form isn't saved if another tab has changed its entry meanwhile.
@@ -26,13 +26,9 @@ When you come back on a later day, **Catch up** moves the plan on, and carries o
 - It lists each payment to you that it supposes has come: invoices, each month of a repeating one, and finished jobs' fees. Mark one **Not paid yet**, and it leaves the suggested cash and becomes a single invoice for the day that you now expect it. That starts as 14 days from today, and can be from today to three years off.
 - The suggested cash follows your answers until you type your own. One Undo takes it all back.
 
-## Open questions
+## What the brief leaves open
 
-These can hurt, and need the owner's decision:
-
-- **Should the calendar go past the last deadline?** A suggested deadline can count on later days, which you can't mark as days off until you apply it.
-
-The brief leaves these open too. This is what the page does.
+This is what the page does.
 
 - **When does a payment delay start?** At the deadline, even if the work is done early. So a later deadline also means later money.
 - **Which set is best?** The one that keeps the most pins, then goes longest before a day below the floor, then has the least shortfall, then earns the most, then takes the fewest hours. Shortfall is added up day by day over the plan's first 180 days, or until four weeks after the last bill or invoice if that's longer. So the page gives up any amount of fees to avoid being a cent short. The declined offer's card says how much more you'd earn with it. To overrule the page, pin the job or lower the floor.

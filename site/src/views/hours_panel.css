@@ -4,6 +4,7 @@
 .week { margin-bottom: 0.7rem }
 .week input { min-width: 0; padding-inline: 0.45rem }
 .calendar { margin: 0; padding: 0; list-style: none }
+.more { justify-self: center; margin-top: 0.4rem }
 
 .day {
   display: flex;
@@ -19,7 +20,7 @@
   overflow-wrap: anywhere;
 }
 .day.off { background: var(--paper) }
-.day label { display: flex; flex-wrap: wrap; white-space: nowrap; gap: 0.2rem; align-items: center; justify-content: space-between; color: var(--muted-foreground); font-size: inherit }
+.day label { display: flex; flex-wrap: wrap; gap: 0.2rem; align-items: center; justify-content: space-between; color: var(--muted-foreground); font-size: inherit }
 .day input { flex: none; width: 2.3rem; height: 1.5rem; min-height: 0; padding: 0; border-color: var(--rule); border-radius: 5px; font-size: inherit; text-align: center }
 .day input.unusual { border-color: var(--primary-text); color: var(--primary-text); font-weight: 700 }
 .weekday { display: none }

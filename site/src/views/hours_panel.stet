@@ -2,6 +2,7 @@
 import icons { Icon }
 import locale
 import widgets/toasts
+import ../rules/books { max_days_ahead }
 import ../rules/entries { DayHours, Number }
 import ../rules/job { Day }
 import ../state
@@ -9,10 +10,14 @@ import ../words
 
 const min_days = 28
 
+// It's outside the view so that the weeks are still there after a look at another tab.
+var extra_weeks = 0
+
 pub view HoursPanel() {
   live last_day = max(min_days - 1, state.problem.jobs.map(job => job.deadline).max() else 0)
   live first_monday = 1 - state.books.first_day.weekday()
-  live week_count = (@last_day + 1 - @first_monday).ceil_div(7)
+  live week_count = (@last_day + 1 - @first_monday).ceil_div(7) + @extra_weeks
+  live last_shown = min(@first_monday + 7 * @week_count - 1, max_days_ahead)
 
   <div class="hours-panel">
     <h3>"Free hours in a usual week"</h3>
@@ -22,10 +27,17 @@ pub view HoursPanel() {
     <h3>"Your days"</h3>
     <p class="muted">"Change a day's free hours to take it off, or to work late."</p>
     <ol class="calendar">
-      for day in @first_monday..@first_monday + 7 * @week_count {
+      for day in @first_monday..=@last_shown {
         if day < 0 { <li class="past" aria-hidden="true"></li> } else { <DayCell day={day}/> }
       }
     </ol>
+    <button
+      class="small more"
+      disabled={@last_shown == max_days_ahead}
+      on.click={@extra_weeks += 4}
+    >
+      "Show four more weeks"
+    </button>
   </div>
 }
 
@@ -60,7 +72,7 @@ view DayCell(day: Day) {
     <label>
       <span>
         <span class="weekday">"{locale.date(@date, :short_weekday)} "</span>
-        {locale.date(@date, :month_and_day)}
+        {words.date(day)}
       </span>
       <input
         inputmode="decimal"
