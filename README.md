@@ -28,8 +28,6 @@ When you come back on a later day, **Catch up** moves the plan on, and carries o
 
 ## What the brief leaves open
 
-This is what the page does.
-
 - **When does a payment delay start?** At the deadline, even if the work is done early. So a later deadline also means later money.
 - **Which set is best?** The one that keeps the most pins, then goes longest before a day below the floor, then has the least shortfall, then earns the most, then takes the fewest hours. Shortfall is added up day by day over the plan's first 180 days, or until four weeks after the last bill or invoice if that's longer. So the page gives up any amount of fees to avoid being a cent short. The declined offer's card says how much more you'd earn with it. To overrule the page, pin the job or lower the floor.
 - **What if the pinned jobs don't all fit?** No day is overfilled for them. The page keeps as many as it can, flags the rest, and looks for a deadline that would make room.
@@ -60,12 +58,18 @@ The advice on a declined offer:
 
 - Each suggested term gets the offer into the best set. No smaller change of that kind would, and if a kind isn't suggested, none would. For a pinned offer, a term only counts if more pins are kept than before. That's among whole fees up to 100,000,000, later deadlines up to two years off, and shorter delays (terms.stet).
 - Apply makes just that change, to just that offer (books.stet).
-- The free hours, the day, the shortfall or the lost fees that a reason gives are right, for a set that has the offer and fits, if there is one (advice.stet).
+- The free hours, the day, the shortfall or the lost fees that a reason gives are right, for a set that has the offer and fits, if there is one. It's the best such set, and the extra fees that it would earn are exact (advice.stet).
 
 Catching up (catch_up.stet):
 
-- Just the unfinished offers remain. A pinned one loses the hours that were planned before today, and nothing else in an offer changes. Nor do your floor or any later day's free hours.
-- The cash that it expects, with the bills and invoices that remain, has each bill and each finished job's fee once, on its own day.
+- Just the unfinished offers remain. A pinned one has the hours that you entered, or else loses those that were planned before today, and nothing else in an offer changes. Nor do your floor or any later day's free hours.
+- The cash that it expects, with the bills and invoices that remain, has each bill and each finished job's fee once, on its own day. It has nothing of the offers that remain. So every sum that you're owed is in just one place.
+- Every pinned job is listed, and the listed payments add up to just the money that comes into the expected cash.
+- A payment that you mark as not paid becomes one single invoice, and counts only from its new day. No other bill changes. The day is refused just if it's missing, before today or over three years off (late_payments.stet).
+
+Clearing the example (example.stet):
+
+- Just the entries that have ids of yours remain, unchanged, and none of their bills or invoices loses a date.
 
 Saving an offer or a bill (books.stet):
 
@@ -75,19 +79,20 @@ Saving an offer or a bill (books.stet):
 
 - They're about calls that return. They don't say how long a search takes, or rule out an overflow or a date past the year 9999. Those are checked as the page runs, and so are the limits on amounts, hours and the number of offers.
 - Finding an offer's answer and hours supposes that no two offers share an id. Saving an offer and catching up are proved to keep that so, but it isn't checked when saved books are read. If they've been edited by hand to repeat an id, both offers can show as taken.
-- Three claims in terms.stet suppose that a trial of new terms returns. The code makes the same trials.
+- Three claims in terms.stet suppose that a trial of new terms returns. The code makes the same trials. One in late_payments.stet supposes the same of adding up the suggested cash, which the dialog does.
 
 **Only tested:**
 
-- That the page gives the rules the right values: the plan of the present books, the position of a declined offer, and the entry that a form was opened on.
-- That a reason describes the best set that has the offer, which jobs that would push out, and which reason is given when several are true.
-- That the new plan after catching up keeps the promises that fitted, and has the same cash and work if you'd pinned all that was taken. That's tried on generated books. What the dialog says of each job is tried on the example.
+- That the page gives the rules the right values: the plan of the present books, the position of a declined offer, the entry that a form was opened on, and your answers when catching up.
+- Which jobs a declined offer would push out, which reason is given when several are true, and that a pin brings the extra fees that a card names.
+- That the new plan after catching up keeps the promises that fitted, and has the same cash and work if you'd pinned all that was taken. That's tried on generated books, and so are the name, amount and date of each listed payment. What the dialog says of each job is tried on examples.
+- That the example's entries get the example's ids, and yours get ids of your own.
 - All that's drawn, the forms, pinning, saving, undo and two tabs at once. Page tests read back the figures, the lists and the chart's lines.
 
 The choice is also compared with a slow model that tries every set, with up to 6 offers and with 20. So are the terms of each declined offer, with up to 6.
 
 ## The code
 
-site/src/rules has no vars or views. There, books.stet turns what's entered into a problem, search.stet chooses, plan.stet schedules and forecasts, and advice.stet explains. fit.stet, merit.stet and guarantees.stet never run: they say what's proved, and the lemmas are in site/src/rules/proofs. state.stet saves the books, adviser.stet gets the advice from a worker, and site/src/views draws it all.
+site/src/rules has no vars or views. There, books.stet turns what's entered into a problem, search.stet chooses, plan.stet schedules and forecasts, and advice.stet explains. catch_up.stet and late_payments.stet move the books on to today. fit.stet, merit.stet and guarantees.stet never run: they say what's proved, and the lemmas are in site/src/rules/proofs. state.stet saves the books, adviser.stet gets the advice from a worker, and site/src/views draws it all.
 
-The page uses Stet's look, icons, data table, tabs, dialogs, toasts, tooltips, shortcuts and undo. The calendar isn't a data table or its grid, because its cells are days that wrap, with no rows to sort. Stet has no part here for charts.
+The page uses Stet's look, icons, data table, tabs, dialogs, toasts, tooltips, shortcuts and undo. The calendar isn't a data table or its grid, because its cells are days that wrap, with no rows to sort. Nor are the lists for catching up, which are a form's fields. Stet has no part here for charts.
