@@ -1,6 +1,6 @@
 # Which Jobs to Take
 
-A page for a freelancer who has more offers than time. It chooses the offers that fit your hours and pay in time for your bills, spreads the work over your days, and charts your cash. Each offer that it declines says why, and what fee, deadline or quicker payment would get it in.
+A page for a freelancer who has more offers than time. It chooses the offers that fit your hours and pay in time for your bills, spreads the work over your days, and charts your cash. Each offer that it declines says why, and what fee, deadline, quicker payment or deposit would get it in.
 
 It runs in the browser with no server, and keeps what you enter there. It's written in Stet, whose pages are experimental, and has only been tried in Chromium.
 
@@ -11,7 +11,7 @@ It runs in the browser with no server, and keeps what you enter there. It's writ
 
 ## Using it
 
-The page opens on an example. Try that, or clear it. Clearing removes its offers, bills and invoices, edited or not, and keeps those that you added. Your cash, floor, currency and hours are reset. The plan then starts today, unless a bill or an invoice of yours has come due since it began, which is left for catching up.
+The page opens on an example. Try that, or clear it. Clearing removes its offers, bills and invoices, edited or not, and keeps those that you added. Your cash, floor, currency and hours are reset. The plan then starts today, unless a bill, an invoice or a part payment of yours has come due since it began, which is left for catching up.
 
 - **Offers:** add each job's hours, start, deadline, fee and payment delay. Pin those that you've promised. Point at a declined one to see what it would do to your cash, and press Apply to try the terms that it suggests.
 - **Cash** has the chart, the days below your floor, and each job's wait for its fee. **Statement** has the figures as a table.
@@ -20,10 +20,19 @@ The page opens on an example. Try that, or clear it. Clearing removes its offers
 
 Changes can be undone until you reload, or change something in another tab. A form isn't saved if another tab has changed its entry meanwhile.
 
+An offer can have up to six **part payments**, and an amount that's **Already paid**, which is in your cash already. They come out of the fee. The rest is the **balance**, which is paid its delay after the deadline, and can't be negative.
+
+- A part payment is above zero, and is due from the plan's first day to three years off. You can type it as a percentage, such as 30%. That's saved as an amount, rounded down to the cent, so it doesn't follow a later change of fee.
+- It counts from its own day, and only if its job is taken. Fees, hourly rates and "earns the most" go by the whole fee.
+- If a job isn't taken, its card says that you may have to give back what's already paid. Your cash doesn't change.
+- A declined offer may suggest a **deposit**: the smallest whole amount that gets it in when it's moved from the balance to the job's start, or to the plan's first day if that's later. Apply adds it as a part payment, so an offer that has six gets none. A suggested fee, deadline or delay changes only the balance's amount or day.
+
 When you come back on a later day, **Catch up** moves the plan on, and carries over what's left of your pinned jobs.
 
-- It shows every pinned job's hours left, as the plan supposes them, and you can enter from 0 to 10,000. At 0 the job is done, and its fee is paid or becomes an invoice. Otherwise it stays a pinned offer with those hours, even if its deadline has passed.
-- It lists each payment to you that it supposes has come: invoices, each month of a repeating one, and finished jobs' fees. Mark one **Not paid yet**, and it leaves the suggested cash and becomes a single invoice for the day that you now expect it. That starts as 14 days from today, and can be from today to three years off.
+- It shows every pinned job's hours left, as the plan supposes them, and you can enter from 0 to 10,000. At 0 the job is done, and each of its part payments and its balance is paid or becomes an invoice of its own. What was already paid is never invoiced. Otherwise it stays a pinned offer with those hours, even if its deadline has passed.
+- It lists each payment to you that it supposes has come: invoices, each month of a repeating one, finished jobs' balances, and each overdue part payment of a pinned job, whether or not that fitted. Mark one **Not paid yet**, and it leaves the suggested cash and becomes a single invoice for the day that you now expect it. That starts as 14 days from today, and can be from today to three years off.
+- If a job has hours left, its paid part payments join its "Already paid". An unpaid one stays a part payment, on its new day, and isn't invoiced. The fee stays the same.
+- An offer that isn't pinned has brought you nothing. Its overdue part payments move to today.
 - The suggested cash follows your answers until you type your own. One Undo takes it all back.
 
 ## What the brief leaves open
@@ -32,7 +41,8 @@ When you come back on a later day, **Catch up** moves the plan on, and carries o
 - **Which set is best?** The one that keeps the most pins, then goes longest before a day below the floor, then has the least shortfall, then earns the most, then takes the fewest hours. Shortfall is added up day by day over the plan's first 180 days, or until four weeks after the last bill or invoice if that's longer. So the page gives up any amount of fees to avoid being a cent short. The declined offer's card says how much more you'd earn with it. To overrule the page, pin the job or lower the floor.
 - **What if the pinned jobs don't all fit?** No day is overfilled for them. The page keeps as many as it can, flags the rest, and looks for a deadline that would make room.
 - **What if a fee and a bill fall on the same day?** A day is judged by the cash at its end, so the fee covers the bill.
-- **What if no fee or deadline would get an offer in?** The page says so. Each suggestion changes one term of one offer, and a fee is in whole dollars, euros and so on.
+- **What if nothing is left for the balance?** Then it isn't shown as a payment, or invoiced, and "all in by" goes by the part payments. A part payment may also come after the balance.
+- **What if no fee, deadline, delay or deposit would get an offer in?** The page says so. Each suggestion changes one term of one offer, and a fee or a deposit is in whole dollars, euros and so on.
 
 There can be up to 20 offers, since the search is exact. With 20 much alike and two years of bills, planning took about a second, and the suggestions up to 25 more in the background. With 20 varied ones, it all took under a second. A deadline or a bill's first date can be up to two years off, an invoice's up to three, and a payment delay up to a year. Choosing a currency only changes the symbol.
 
