@@ -1,3 +1,5 @@
+import ./entries { PartPayment }
+
 fn date(text: Str) -> Date { Date.parse(text) else panic("not a date") }
 
 // January 8, 2027 is a Friday.
@@ -52,5 +54,23 @@ test "full books take an edit, but not another offer" {
 test "the books read back as they were saved" {
   var books = with_one_offer()
   books.set_free_hours(date("2027-01-10"), 1.5)
+  books.offers[0].already_paid = 0.5
+  books.offers[0].parts = [PartPayment { amount: 400, due: date("2027-01-11") }]
   expect json.try_decode<Books>(json.encode(books)) == books
+}
+
+fn saved_with(more_fields: Str) -> Books? {
+  offer = `"id":1,"name":"Cover","hours":7.25,"start":"2027-01-11","deadline":"2027-01-15",`
+    + `"fee":400.5,"delay":30`
+  json.try_decode<Books>(`{"first_day":"2027-01-08","offers":[{` + offer + more_fields + "}]}")
+}
+
+test "books that were saved before there were part payments still open" {
+  expect saved_with("") == with_one_offer()
+}
+
+test "an offer whose payments come to more than its fee can't be read" {
+  part = `"parts":[{"amount":400,"due":"2027-01-11"}]`
+  expect saved_with(`,"already_paid":0.5,` + part) is not none
+  expect saved_with(`,"already_paid":0.51,` + part) is none
 }

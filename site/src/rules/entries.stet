@@ -1,7 +1,8 @@
 // The things that she enters, as they're saved: in dates, hours and money.
 import json { Json }
 import time { Date, epoch_day }
-import ./job { Job, max_cents }
+import ./cash { Payment }
+import ./job { Job, max_cents, max_parts }
 
 pub const max_delay = 365
 pub const max_months = 24
@@ -10,6 +11,7 @@ pub const max_months = 24
 pub type Number = Decimal(2)
 
 pub type Money = Number where 0 <= it.units <= max_cents
+pub type PartAmount = Number where 0 < it.units <= max_cents
 pub type Balance = Number where -max_cents <= it.units <= max_cents
 pub type DayHours = Number where 0 <= it.units <= 24_00
 pub type JobHours = Number where 0 < it.units <= 10_000_00
@@ -17,7 +19,10 @@ pub type HoursLeft = Number where 0 <= it.units <= 10_000_00
 pub type Delay = Int where 0 <= it <= max_delay
 pub type Months = Int where 1 <= it <= max_months
 
-// `delay` is how many days after the deadline the client pays.
+pub data PartPayment is Json { amount: PartAmount, due: Date }
+
+// What's `already_paid` and the part payments come out of the fee. The rest is the balance, and
+// `delay` is how many days after the deadline the client pays that.
 pub data Offer is Json {
   key id: Int,
   name: Text,
@@ -27,6 +32,16 @@ pub data Offer is Json {
   fee: Money,
   delay: Delay,
   is_pinned: Bool = false,
+  already_paid: Money = 0,
+  parts: List<PartPayment> = [],
+}
+  where parts.size <= max_parts
+    and already_paid.units + parts.sum(part => part.amount.units) <= fee.units
+
+pub fn Offer.balance(self) -> Money {
+  claim @already_paid.units + @parts.sum(part => part.amount.units) + result.units == @fee.units
+
+  Number.units(@fee.units - @already_paid.units - @parts.sum(part => part.amount.units))
 }
 
 pub fn Offer.as_job(self, first_day: Date) -> Job {
@@ -35,6 +50,11 @@ pub fn Offer.as_job(self, first_day: Date) -> Job {
   claim result.start == epoch_day(@start) - epoch_day(first_day)
   claim result.deadline == epoch_day(@deadline) - epoch_day(first_day)
   claim result.payday == result.deadline + @delay
+  claim result.already_paid == @already_paid.units and result.parts.size == @parts.size
+  claim every at, part in @parts {
+    result.parts[at].day == epoch_day(part.due) - epoch_day(first_day)
+      and result.parts[at].cents == part.amount.units
+  }
 
   deadline = time.days_between(first_day, @deadline)
   Job {
@@ -45,12 +65,22 @@ pub fn Offer.as_job(self, first_day: Date) -> Job {
     fee: @fee.units,
     payday: deadline + @delay,
     is_pinned: @is_pinned,
+    already_paid: @already_paid.units,
+    parts: @parts.map(part => Payment {
+      day: time.days_between(first_day, part.due),
+      cents: part.amount.units,
+    }),
   }
 }
 
-// What the client has paid by the epoch day `last`, if the job is done.
+// What the client has paid by the epoch day `last` if the job is done, besides `already_paid`.
 pub spec fn Offer.paid_by(self, last: Int) -> Int {
-  if epoch_day(@deadline) + @delay <= last { @fee.units } else { 0 }
+  balance = @fee.units - @already_paid.units - @parts.sum(part => part.amount.units)
+  @parts_by(last) + if epoch_day(@deadline) + @delay <= last { balance } else { 0 }
+}
+
+pub spec fn Offer.parts_by(self, last: Int) -> Int {
+  @parts.sum(part => if epoch_day(part.due) <= last { part.amount.units } else { 0 })
 }
 
 // A bill to pay, or money that she's owed for work that's done. It falls due `months` times, a

@@ -20,7 +20,8 @@ pub data OfferForm {
 }
 
 pub fn OfferForm.of(offer: Offer) -> OfferForm {
-  Offer { id, name, hours, start, deadline, fee, delay, is_pinned } = offer
+  Offer { id, name, hours, start, deadline, fee, delay, is_pinned, already_paid: _, parts: _ } =
+    offer
   OfferForm { id, name, hours, start, deadline, fee, delay, is_pinned }
 }
 

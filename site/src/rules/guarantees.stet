@@ -65,23 +65,23 @@ pub proof fn money_counts_from_its_date(entered: Books, posed: Problem, shown: P
     cash.balance
       == entered.cash.units
         + entered.billed_by(first + day)
-        + fees_by(first + day, entered.offers, chosen)
+        + fees_between(first, first + day, entered.offers, chosen)
   }
 
   claim every cash in shown.days { cash.shortfall == max(0, entered.floor.units - cash.balance) }
 
   // The statement can look up the day of every fee and bill.
   claim every job in shown.schedule.jobs() { 0 <= job.payday < shown.days.size }
+  claim every job in shown.schedule.jobs() {
+    every part in job.parts { part.day < shown.days.size }
+  }
+
   claim every payment in posed.payments { 0 <= payment.day < shown.days.size }
 
   prove every day in 0..shown.days.size {
     posed.balance_on(day, shown.schedule.jobs()) == posed.balance_on(day, chosen.pick(posed.jobs))
   } by {
-    permutation_sum(
-      shown.schedule.jobs(),
-      chosen.pick(posed.jobs),
-      job => if 0 <= job.payday <= day { job.fee } else { 0 },
-    )
+    permutation_sum(shown.schedule.jobs(), chosen.pick(posed.jobs), job => job.paid_by(day))
   }
 
   fit.no_room_in_the_past(chosen.pick(posed.jobs), posed.free)
@@ -89,9 +89,9 @@ pub proof fn money_counts_from_its_date(entered: Books, posed: Problem, shown: P
     posed.balance_on(day, chosen.pick(posed.jobs))
       == entered.cash.units
         + entered.billed_by(first + day)
-        + fees_by(first + day, entered.offers, chosen)
+        + fees_between(first, first + day, entered.offers, chosen)
   } by {
-    fees_agree(first, day, entered.offers, posed.jobs, chosen)
+    fees_agree(entered.first_day, day, entered.offers, posed.jobs, chosen)
   }
 }
 
@@ -104,25 +104,26 @@ pub proof fn cash_is_right_for_good(entered: Books, posed: Problem, shown: Plan,
   claim day < shown.days.size or shown.lasting_shortfall() == shortfall
 }
 
-// What the clients of the chosen offers have paid by the epoch day `last`.
-spec fn fees_by(last: Int, offers: [Offer], chosen: Selection) -> Int {
+// What the clients of the chosen offers pay from the epoch day `first` to the epoch day `last`.
+spec fn fees_between(first: Int, last: Int, offers: [Offer], chosen: Selection) -> Int {
   offer = offers.last() else return 0
-  fees_by(last, offers[..offers.size - 1], chosen)
-    + if chosen.includes(offers.size - 1) { offer.paid_by(last) } else { 0 }
+  paid = offer.paid_by(last) - offer.parts_by(first - 1)
+  fees_between(first, last, offers[..offers.size - 1], chosen)
+    + if chosen.includes(offers.size - 1) { paid } else { 0 }
 }
 
-proof fn fees_agree(first: Int, day: Int, offers: [Offer], jobs: [Job], chosen: Selection) {
-  require jobs.size == offers.size
+proof fn fees_agree(first_day: Date, day: Int, offers: [Offer], jobs: [Job], chosen: Selection) {
+  require jobs.size == offers.size, day >= 0
   require every position, offer in offers {
-    jobs[position].fee == offer.fee.units
-      and first + jobs[position].payday == epoch_day(offer.deadline) + offer.delay
-      and (jobs[position].payday >= 0 or not chosen.includes(position))
+    not chosen.includes(position)
+      or jobs[position].paid_by(day)
+        == offer.paid_by(epoch_day(first_day) + day) - offer.parts_by(epoch_day(first_day) - 1)
   }
 
-  claim chosen.pick(jobs).sum(job => if 0 <= job.payday <= day { job.fee } else { 0 })
-    == fees_by(first + day, offers, chosen)
+  claim chosen.pick(jobs).sum(job => job.paid_by(day))
+    == fees_between(epoch_day(first_day), epoch_day(first_day) + day, offers, chosen)
 
   if jobs.size > 0 {
-    fees_agree(first, day, offers[..jobs.size - 1], jobs[..jobs.size - 1], chosen)
+    fees_agree(first_day, day, offers[..jobs.size - 1], jobs[..jobs.size - 1], chosen)
   }
 }

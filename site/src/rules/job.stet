@@ -1,4 +1,5 @@
 // A job as the planner sees it. Everything is a whole number, so that no sum is ever rounded.
+import ./cash { Payment }
 
 // A day, counted from the plan's first, which is day 0. A day in the past is negative.
 pub type Day = Int
@@ -11,7 +12,10 @@ pub const max_cents = 100_000_000_00
 // Working time in hundredths of an hour, so seven and a half hours is 750.
 pub type Time = Int where it >= 0
 
-// Work may be done on `start`, on `deadline` and on any day between them.
+pub const max_parts = 6
+
+// Work may be done on `start`, on `deadline` and on any day between them. What's `already_paid` and
+// the part payments come out of the `fee`, and the balance comes on `payday`.
 pub data Job {
   id: Int,
   time: Time,
@@ -20,6 +24,35 @@ pub data Job {
   fee: Cents,
   payday: Day,
   is_pinned: Bool = false,
-} where time > 0 and fee >= 0
+  already_paid: Cents = 0,
+  parts: List<Payment> = [],
+}
+  where time > 0
+    and already_paid >= 0
+    and parts.all(part => part.cents > 0)
+    and already_paid + parts.sum(part => part.cents) <= fee
 
 pub fn Job.is_open_on(self, day: Day) -> Bool { @start <= day <= @deadline }
+
+pub fn Job.balance(self) -> Cents { @fee - @already_paid - @parts.sum(part => part.cents) }
+
+// Whether any of the fee comes apart from the balance.
+pub fn Job.is_split(self) -> Bool { @already_paid > 0 or not @parts.is_empty() }
+
+// What the client pays from day 0 to `day`, if the job is taken.
+pub spec fn Job.paid_by(self, day: Int) -> Int {
+  claim 0 <= result <= @fee - @already_paid
+
+  balance = @fee - @already_paid - @parts.sum(part => part.cents)
+  cash.balance_on(day, 0, @parts) + if 0 <= @payday <= day { balance } else { 0 }
+}
+
+// All that's still to be paid. There's no last payment if the others leave nothing for it.
+pub fn Job.payments(self) -> List<Payment> {
+  claim @already_paid + result.sum(payment => payment.cents) == @fee
+  claim every day: Int { cash.balance_on(day, 0, result) == @paid_by(day) }
+  claim every payment in result { payment.day == @payday or @parts.has(payment) }
+
+  if @is_split() and @balance() == 0 { return @parts }
+  @parts + [Payment { day: @payday, cents: @balance() }]
+}

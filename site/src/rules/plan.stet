@@ -1,5 +1,5 @@
 // Puts the choice, its schedule and its cash together.
-import ./cash { CashDay, Payment }
+import ./cash { CashDay }
 import ./job { Cents, Job, Time }
 import ./merit
 import ./problem { Problem, Selection }
@@ -90,7 +90,7 @@ pub fn forecast_with(problem: Problem, jobs: [Job]) -> List<CashDay> {
   claim is_forecast(result, problem, jobs)
   claim has_every_payment(result.size, problem)
 
-  fees = jobs.map(job => Payment { day: job.payday, cents: job.fee })
+  fees = jobs.flat_map(job => job.payments())
   cash.forecast(problem.opening, problem.floor, problem.payments + fees, days_to_show(problem))
 }
 
@@ -104,7 +104,9 @@ spec fn is_forecast(days: [CashDay], problem: Problem, jobs: [Job]) -> Bool {
 spec fn has_every_payment(day_count: Int, problem: Problem) -> Bool {
   day_count > 0
     and (every payment in problem.payments { payment.day < day_count })
-    and every job in problem.jobs { job.payday < day_count }
+    and every job in problem.jobs {
+      job.payday < day_count and every part in job.parts { part.day < day_count }
+    }
 }
 
 // This covers the declined offers too, so that a pin doesn't change the span of the chart.
@@ -113,5 +115,6 @@ fn days_to_show(problem: Problem) -> Size {
 
   last_payment = problem.payments.map(it => it.day).max() else 0
   last_payday = problem.jobs.map(it => it.payday).max() else 0
-  max(min_days, max(last_payment, last_payday) + 1 + days_after_last_payment)
+  last_part = problem.jobs.flat_map(it => it.parts).map(it => it.day).max() else 0
+  max(min_days, max(last_payment, max(last_payday, last_part)) + 1 + days_after_last_payment)
 }

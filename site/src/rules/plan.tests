@@ -1,3 +1,4 @@
+import ./cash { Payment }
 import ./samples { bill, job, random_problem, week_of }
 
 test "only an accepted job's fee reaches the cash" {
@@ -10,6 +11,14 @@ test "only an accepted job's fee reaches the cash" {
 test "the forecast reaches a fee that comes long after the last bill" {
   plan = Plan(week_of([job(1, 30, (0, 4), 9000, 369)], opening: 700, bills: [bill(19, 700)]))
   expect [368, 369].map(day => plan.days[day].balance) == [0, 9000]
+}
+
+test "a part payment counts from its day, even after the balance, and only if its job is taken" {
+  parts = [Payment { day: 400, cents: 300 }, Payment { day: 2, cents: 200 }]
+  taken = Job { ..job(1, 30, (0, 4), 9000, 10), already_paid: 1000, parts }
+  plan = Plan(week_of([taken, Job { ..job(2, 30, (0, 4), 800, 10), parts }]))
+  expect [0, 1, 2, 9, 10, 399, 400].map(day => plan.days[day].balance)
+    == [0, 0, 200, 200, 7700, 7700, 8000]
 }
 
 test "no promise is broken if all of them can be kept" (seed: u64) {

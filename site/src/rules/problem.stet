@@ -79,8 +79,7 @@ pub spec fn Problem.with_job(self, position: Size, job: Job) -> Problem {
 
 // The cash as `day` ends, if just these jobs are done.
 pub spec fn Problem.balance_on(self, day: Int, jobs: [Job]) -> Int {
-  cash.balance_on(day, @opening, @payments)
-    + jobs.sum(job => if 0 <= job.payday <= day { job.fee } else { 0 })
+  cash.balance_on(day, @opening, @payments) + jobs.sum(job => job.paid_by(day))
 }
 
 pub spec fn Problem.shortfall_on(self, day: Int, jobs: [Job]) -> Int {

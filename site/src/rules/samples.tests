@@ -1,7 +1,7 @@
 // Small problems for generated tests. The numbers are few, so that jobs often clash and tie.
 import random
 import ./cash { Payment }
-import ./job { Job, Time }
+import ./job { Job, Time, max_parts }
 import ./problem { Problem }
 
 pub fn job(id: Int, time: Time, days: (Int, Int), fee: Int, paid: Int) -> Job {
@@ -24,6 +24,21 @@ pub fn random_problem(seed: u64, job_count: Int? = none) -> Problem {
   for id in 0..(job_count else rng.below(7)) { problem.jobs.push(random_job(edit rng, id)) }
   for _ in 0..rng.below(4) {
     problem.payments.push(bill(rng.below(20) - 1, rng.below(16) * 50 - 100))
+  }
+
+  problem
+}
+
+// The same problems, with some of most fees paid apart from the balance, before or after it.
+pub fn random_split_problem(seed: u64, job_count: Int? = none) -> Problem {
+  var rng = random.new(~seed)
+  var problem = random_problem(seed, job_count: job_count)
+  for edit offer in problem.jobs {
+    if rng.below(3) == 0 { offer.already_paid = rng.below(offer.fee + 1) }
+    for _ in 0..[0, 1, 2, max_parts][rng.below(4)] {
+      cents = min(offer.balance(), 1 + rng.below(150))
+      if cents > 0 { offer.parts.push(Payment { day: rng.below(25), cents }) }
+    }
   }
 
   problem

@@ -45,7 +45,7 @@ pub fn Score.beats(self, other: Score) -> Bool {
   @selection.bits < other.selection.bits
 }
 
-// A fee has the position of its `job`. Any other payment comes whatever is chosen.
+// A client's payment has the position of its `job`. Any other comes whatever is chosen.
 type Event { day: Day, cents: Cents, job: Size? = none }
 
 // Scores sets of a problem's jobs. `events` are in order, and cash is judged up to the day `end`.
@@ -60,11 +60,17 @@ pub fn Judge.new(problem: Problem) -> Judge {
   last_bill = events.map(event => event.day).max() else 0
   end = max(min_judged_days, last_bill + days_after_last_bill)
   for position, job in problem.jobs {
-    invariant events == events_of(problem, position)
+    invariant every selection: Selection {
+      every day: Int {
+        problem.opening + moved_by(day, events, selection)
+          == problem.balance_on(day, selection.pick(problem.jobs[..position]))
+      }
+    }
 
-    events.push(Event { day: job.payday, cents: job.fee, job: position })
+    events.append(job.payments().map(it => Event { day: it.day, cents: it.cents, job: position }))
   }
 
+  spec all = events
   events.retain(event => 0 <= event.day < end)
   spec kept = events
   events.sort_by(event => event.day)
@@ -75,9 +81,7 @@ pub fn Judge.new(problem: Problem) -> Judge {
         == problem.balance_on(day, selection.pick(problem.jobs))
     }
   } by {
-    events_give_balance(day, problem, problem.jobs.size, selection)
-    prove moved_by(day, kept, selection)
-      == moved_by(day, events_of(problem, problem.jobs.size), selection)
+    prove moved_by(day, kept, selection) == moved_by(day, all, selection)
   }
 
   Judge { problem, events, end }

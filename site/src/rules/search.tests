@@ -1,6 +1,7 @@
 import random
+import ./cash { Payment }
 import ./problem { max_jobs }
-import ./samples { bill, job, random_problem, week_of }
+import ./samples { bill, job, random_problem, random_split_problem, week_of }
 import ./slow_model
 
 fn chosen(problem: Problem) -> List<Int> {
@@ -20,6 +21,22 @@ test "the search agrees with trying every set, with as many offers as the page t
   set_time_limit(180s)
   crowded = random_problem(seed, job_count: max_jobs)
   expect chosen(crowded) == slow_model.choose(crowded)
+}
+
+test "the search agrees with trying every set, when fees are paid in parts" (seed: u64) {
+  set_time_limit(120s)
+  problem = random_split_problem(seed)
+  expect chosen(problem) == slow_model.choose(problem)
+}
+
+test "a part payment pays the rent if it comes by that day, and what's already paid never does" {
+  (day, taken) = each((19, 1), (20, 2))
+  slow = Job { ..rich_and_slow, already_paid: 5000, parts: [Payment { day, cents: 1000 }] }
+  expect chosen(week_of([slow, poor_and_quick], bills: [bill(19, 1000)])) == [taken]
+}
+
+test "what's already paid counts toward earning the most" {
+  expect chosen(week_of([Job { ..rich_and_slow, already_paid: 9000 }, poor_and_quick])) == [1]
 }
 
 // She's short from the start, and few jobs fit, so the choice turns on how long each fee takes.

@@ -25,7 +25,16 @@ fn faults(problem: Problem, jobs: [Job]) -> List<Int> {
   var balance = problem.opening, shortfalls = List<Int>()
   for day in 0..max(180, last_bill + 28) {
     balance += problem.payments.filter(it => it.day == day).sum(it => it.cents)
-    balance += jobs.filter(job => job.payday == day).sum(job => job.fee)
+    for job in jobs {
+      var rest = job.fee - job.already_paid
+      for part in job.parts {
+        rest -= part.cents
+        if part.day == day { balance += part.cents }
+      }
+
+      if job.payday == day { balance += rest }
+    }
+
     shortfalls.push(max(0, problem.floor - balance))
   }
 

@@ -180,7 +180,7 @@ fn Trial.earliest_deadline(self) -> Day? {
       if @can_win_by(:deadline(changed.deadline), changed) { deadline <= changed.deadline }
     }
 
-    held = Job { ..@job, payday: deadline + delay }
+    held = Job { ..copy @job, payday: deadline + delay }
     needed = try first_that(deadline, last_day, day => @accepts(Job { ..held, deadline: day }))
     if needed == deadline { return deadline }
     deadline = needed

@@ -24,26 +24,6 @@ spec fn give_balances(end: Int, events: [Event], selection: Selection, problem: 
   }
 }
 
-// The events of the payments, and then of the first `count` jobs.
-spec fn events_of(problem: Problem, count: Int) -> [Event] {
-  require 0 <= count <= problem.jobs.size
-
-  if count == 0 {
-    return problem.payments.map(it => Event { day: it.day, cents: it.cents })
-  }
-
-  job = problem.jobs[count - 1]
-  events_of(problem, count - 1) + [Event { day: job.payday, cents: job.fee, job: Size(count - 1) }]
-}
-
-proof fn events_give_balance(day: Int, problem: Problem, count: Int, selection: Selection) {
-  require 0 <= count <= problem.jobs.size
-  claim problem.opening + moved_by(day, events_of(problem, count), selection)
-    == problem.balance_on(day, selection.pick(problem.jobs[..count]))
-
-  if count > 0 { events_give_balance(day, problem, count - 1, selection) }
-}
-
 proof fn only_earlier_events_count(day: Int, events: [Event], count: Size, selection: Selection) {
   require count <= events.size
   require every event in events[..count] { 0 <= event.day <= day }

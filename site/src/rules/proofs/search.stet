@@ -108,11 +108,7 @@ proof fn more_jobs_earn_more(fewer: Selection, more: Selection, problem: Problem
   prove every day in 0..end {
     problem.balance_on(day, poorer) <= problem.balance_on(day, richer)
   } by {
-    part_sums_to_less(fewer, more, problem.jobs, job => if 0 <= job.payday <= day {
-      job.fee
-    } else {
-      0
-    })
+    part_sums_to_less(fewer, more, problem.jobs, job => job.paid_by(day))
   }
 
   merit.more_cash_is_no_worse(end, poorer, richer, problem)

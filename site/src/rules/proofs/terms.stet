@@ -25,6 +25,8 @@ spec fn is_no_better(worse: Job, better: Job) -> Bool {
   worse.time == better.time
     and worse.start == better.start
     and worse.is_pinned == better.is_pinned
+    and worse.already_paid == better.already_paid
+    and worse.parts == better.parts
     and worse.fee <= better.fee
     and worse.deadline <= better.deadline
     and min(0, worse.deadline) <= better.payday <= worse.payday
@@ -114,11 +116,7 @@ proof fn better_terms_score_no_less(
   prove every day in 0..end {
     problem.balance_on(day, poorer) <= problem.balance_on(day, richer)
   } by {
-    sum_after_change(selection, problem.jobs, position, changed, job => if 0 <= job.payday <= day {
-      job.fee
-    } else {
-      0
-    })
+    sum_after_change(selection, problem.jobs, position, changed, job => job.paid_by(day))
   }
 
   merit.more_cash_is_no_worse(end, poorer, richer, problem)
