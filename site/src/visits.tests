@@ -4,7 +4,7 @@ import json
 import test_tabs { BrowserTab, css, open_tab, wait }
 import time { Date }
 import ./rules/books { Books }
-import ./rules/entries { Bill, Delay, Money, Offer }
+import ./rules/entries { Bill, Delay, Money, Offer, PartAmount, PartPayment }
 
 pub fn open_example() -> BrowserTab {
   tab = open_tab("/")
@@ -49,4 +49,16 @@ pub fn march(day: Int) -> Date { Date { ..march_1, day } }
 // An offer that takes all the free hours from March 1 to March 5.
 pub fn first_week_offer(id: Int, name: Str, fee: Money, delay: Delay) -> Offer {
   Offer { id, name, hours: 30, start: march_1, deadline: march(5), fee, delay }
+}
+
+pub fn part_on(day: Int, amount: PartAmount) -> PartPayment { PartPayment { amount, due: march(day) } }
+
+// Each day on which money moves, with the cash at its end, as the Statement has them.
+pub fn cash_steps(tab: BrowserTab) -> List<Text> {
+  statement_rows(tab).map(cells => "{cells[0]}: {cells[2]}")
+}
+
+pub fn statement_rows(tab: BrowserTab) -> List<List<Text>> {
+  tab.click("Statement")
+  tab.texts(css("tbody td")).filter(it => it != "").chunks(4).map(cells => cells.map(it => it))
 }

@@ -1,5 +1,6 @@
 // How amounts, days and jobs are written on the page.
 import locale
+import ./rules/cash { Payment }
 import ./rules/entries { Number }
 import ./rules/job { Cents, Day }
 import ./state
@@ -37,6 +38,8 @@ pub fn date(day: Day) -> Text {
 pub fn dates(first: Day, last: Day) -> Text {
   if first == last { date(first) } else { "{date(first)} – {date(last)}" }
 }
+
+pub fn payment(paid: Payment) -> Text { "{money(paid.cents)} on {date(paid.day)}" }
 
 pub fn days(count: Int) -> Text { count.with_noun("day", "days") }
 

@@ -42,4 +42,5 @@ h3::before {
 .details { display: flex; gap: 0.25rem; align-items: center }
 .details button { flex: none }
 .facts { flex: 1; color: var(--muted-foreground); font-size: 0.82rem }
+.give-back { color: var(--short); font-size: 0.875rem }
 .pin[aria-pressed="true"] { border-color: var(--primary); background: var(--primary); color: var(--primary-foreground) }

@@ -3,6 +3,7 @@
 import icons { Icon }
 import ../rules/entries { Offer }
 import ../rules/forms { OfferForm }
+import ../rules/job { Job }
 import ../rules/problem { max_jobs }
 import ../state
 import ../words
@@ -75,7 +76,8 @@ view OfferCard(offer: Offer, on.edit) {
           "{words.hours(@job.time)} at {words.rate(@job.fee, @job.time)}, "
           {words.dates(@job.start, @job.deadline)}
         </p>
-        <p>"Pays {words.date(@job.payday)}, {words.delay(offer.delay)}"</p>
+        if @job.already_paid > 0 { <p>"Already paid {words.money(@job.already_paid)}"</p> }
+        for i, line in payment_lines(@job) key i { <p>{line}</p> }
       </div>
       <button
         class="small ghost icon"
@@ -87,8 +89,26 @@ view OfferCard(offer: Offer, on.edit) {
       </button>
       <PinButton offer={offer}/>
     </div>
+    if not @is_taken and @job.already_paid > 0 {
+      <p class="give-back">
+        "You may have to give back the {words.money(@job.already_paid)} that's already paid."
+      </p>
+    }
     if not @is_taken { <Counteroffer job={@job} name={offer.name}/> }
   </article>
+}
+
+// A line for each payment that's still to come, in the order of their days.
+fn payment_lines(job: Job) -> List<Text> {
+  payday = "{words.date(job.payday)}, {words.delay(job.payday - job.deadline)}"
+  if not job.is_split() { return ["Pays {payday}"] }
+
+  var lines = job.parts.map(part => (part.day, "Pays {words.payment(part)}"))
+  if job.balance() > 0 {
+    lines.push((job.payday, "Pays the balance of {words.money(job.balance())} on {payday}"))
+  }
+
+  lines.sorted_by(line => line.0).map(line => line.1)
 }
 
 table answer(is_taken: Bool, is_pinned: Bool) -> Str {

@@ -14,7 +14,10 @@ StatementRow is fields.Fields
 fn statement() -> List<StatementRow> {
   var by_day = Map<Int, List<Movement>>()
   for job in state.plan.schedule.jobs() {
-    by_day.get_or_insert(job.payday, []).push(Movement { name: words.name(job.id), cents: job.fee })
+    for payment in job.payments().filter(it => it.day >= 0) {
+      movement = Movement { name: words.name(job.id), cents: payment.cents }
+      by_day.get_or_insert(payment.day, []).push(movement)
+    }
   }
 
   for bill in state.books.bills {

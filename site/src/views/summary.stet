@@ -7,6 +7,7 @@ pub view Summary() {
   live taken = state.plan.schedule.jobs()
   live fees = @taken.sum(job => job.fee)
   live time = @taken.sum(job => job.time)
+  live last_payday = @taken.flat_map(job => job.payments()).map(payment => payment.day).max()
   live lowest = state.plan.days[state.lowest_day].balance
 
   <section class="summary" aria-label="Summary">
@@ -17,7 +18,7 @@ pub view Summary() {
     </div>
     <dl>
       <Figure label="Fees" value={words.money(@fees)}>
-        if @taken.map(job => job.payday).max() is some(day) { "all in by {words.date(day)}" }
+        if @last_payday is some(day) { "all in by {words.date(day)}" }
       </Figure>
       <Figure label="Work" value={words.hours(@time)}>
         if @time > 0 { "at {words.rate(@fees, @time)}" }

@@ -14,13 +14,16 @@
 .work { height: 1rem; background: var(--ink); box-shadow: 0.5px 0 var(--ink) }
 .wait { border-top: 2px dotted var(--ink) }
 
-.payday { width: 0.8rem; height: 0.8rem; border: 2px solid var(--ink); border-radius: 50%; background: var(--ink) }
+.payday { width: 0.8rem; height: 0.8rem; border: 2px solid var(--ink); border-radius: 50%; background: var(--ink); box-shadow: 0 0 0 1.5px var(--sheet) }
 .declined .payday { background: var(--sheet) }
 .track > .payday, .track > .bill { translate: -50% -50% }
 
 .track > .amount { padding-inline: 0.2rem; border-radius: 4px; background: var(--sheet); font-weight: 600; translate: 0.55rem -50% }
 .track > .amount.before { translate: calc(-100% - 0.5rem) -50% }
 .declined .track > .amount { font-weight: 400 }
+.payments { grid-column: 2; display: flex; flex-wrap: wrap; gap: 0 0.9rem; margin: -0.2rem 0 0.3rem; padding: 0; list-style: none; font-weight: 600 }
+.payments li { margin: 0 }
+.declined .payments { font-weight: 400 }
 
 .bill { width: 0.75rem; height: 0.7rem; background: var(--foreground); clip-path: polygon(0 0, 100% 0, 50% 100%) }
 .bill.income { background: var(--primary-text); clip-path: polygon(0 100%, 100% 100%, 50% 0) }

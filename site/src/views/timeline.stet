@@ -16,6 +16,7 @@ pub view Timeline() {
 
 view Lane(offer: Offer) {
   live job = offer.as_job(state.books.first_day)
+  live payments = @job.payments().filter(it => it.day >= 0).sorted_by(it => it.day)
   live daily = state.plan.time_by_day(offer.id)
   live day_count = state.plan.days.size
 
@@ -31,15 +32,24 @@ view Lane(offer: Offer) {
       for day, time in @daily key day {
         if time > 0 { <Stretch class="work" from={day} to={day + 1}/> }
       }
-      <Stretch class="wait" from={@job.deadline + 1} to={@job.payday}/>
-      if @job.payday >= 0 {
-        left = across(@job.payday, @day_count)
-        <span class="payday" style.left="{left}%" data-tip="Pays {words.date(@job.payday)}"></span>
-        <span class="amount" class.before={left > 78.0} style.left="{left}%">
-          {words.money(@job.fee)}
-        </span>
+      <Stretch class="wait" from={@job.deadline + 1} to={@payments.last()?.day else 0}/>
+      for i, payment in @payments key i {
+        left = across(payment.day, @day_count)
+        <span class="payday" style.left="{left}%" data-tip="Pays {words.date(payment.day)}"></span>
+        if not @job.is_split() {
+          <span class="amount" class.before={left > 78.0} style.left="{left}%">
+            {words.money(payment.cents)}
+          </span>
+        }
       }
     </div>
+
+    // Several amounts beside their marks would overlap, so they're listed below.
+    if @job.is_split() {
+      <ul class="payments">
+        for i, payment in @payments key i { <li>{words.payment(payment)}</li> }
+      </ul>
+    }
   </div>
 }
 
