@@ -51,7 +51,9 @@ pub fn first_week_offer(id: Int, name: Str, fee: Money, delay: Delay) -> Offer {
   Offer { id, name, hours: 30, start: march_1, deadline: march(5), fee, delay }
 }
 
-pub fn part_on(day: Int, amount: PartAmount) -> PartPayment { PartPayment { amount, due: march(day) } }
+pub fn part_on(day: Int, amount: PartAmount) -> PartPayment {
+  PartPayment { amount, due: march(day) }
+}
 
 // Each day on which money moves, with the cash at its end, as the Statement has them.
 pub fn cash_steps(tab: BrowserTab) -> List<Text> {

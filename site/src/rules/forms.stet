@@ -1,12 +1,21 @@
 // What's in a form while it's being filled in, and the checks that it has to pass.
+import locale
 import time { Date }
 import unicode
 import ./books { max_days_ahead }
 import ./entries {
-  Balance, Bill, Delay, HoursLeft, JobHours, Money, Months, Number, Offer, max_delay, max_months,
+  Balance, Bill, Delay, HoursLeft, JobHours, Money, Months, Number, Offer, PartAmount, PartPayment,
+  max_delay, max_months,
 }
+import ./job { Cents }
+import ./typed_amount { read_amount, write_amount }
 
 pub data Mistake { message: Text }
+
+// What's already paid and the part payments come to this much more than the fee.
+pub data OverFee { cents: Cents }
+
+pub data PartForm { amount: Text = "", due: Date? }
 
 pub data OfferForm {
   id: Int,
@@ -17,12 +26,55 @@ pub data OfferForm {
   fee: Number? = none,
   delay: Int? = 30,
   is_pinned: Bool = false,
+  already_paid: Number? = 0,
+  parts: List<PartForm> = [],
 }
 
 pub fn OfferForm.of(offer: Offer) -> OfferForm {
-  Offer { id, name, hours, start, deadline, fee, delay, is_pinned, already_paid: _, parts: _ } =
+  Offer { id, name, hours, start, deadline, fee, delay, is_pinned, already_paid, parts: saved } =
     offer
-  OfferForm { id, name, hours, start, deadline, fee, delay, is_pinned }
+  parts = saved.map(it => PartForm {
+    amount: write_amount(it.amount, locale.decimal_mark()),
+    due: it.due,
+  })
+
+  OfferForm { id, name, hours, start, deadline, fee, delay, is_pinned, already_paid, parts }
+}
+
+pub fn OfferForm.add_part(edit self, first_day: Date) {
+  due = if @start is some(start) and start > first_day { start } else { first_day }
+  @parts.push(PartForm { due })
+}
+
+// What's left of the fee, which is negative if she's over. It's none while an amount is wrong. A
+// part payment that's still blank is left out.
+pub fn OfferForm.balance(self) -> Cents? {
+  var cents = (try Money.of(try @fee)).units - (try Money.of(@already_paid else 0)).units
+  for part in @parts {
+    if not part.amount.is_blank() { cents -= (try part.read_amount(@fee)).units }
+  }
+
+  cents
+}
+
+fn PartForm.read_amount(self, fee: Number?) -> PartAmount? {
+  PartAmount.of(try read_amount(@amount, fee, locale.decimal_mark()))
+}
+
+fn PartForm.to_payment(self, fee: Money, first_day: Date) -> PartPayment {
+  amount = @read_amount(fee) else fail Mistake {
+    message: "Enter an amount above 0 and up to 100,000,000, or a percentage of the fee.",
+  }
+
+  due = @due else fail Mistake { message: "Enter the day that it's due." }
+  if due < first_day {
+    fail Mistake {
+      message: "That date is before the plan starts. If it's in your cash, enter it as already paid.",
+    }
+  }
+
+  check_invoice_not_too_far(due, first_day)
+  PartPayment { amount, due }
 }
 
 pub fn OfferForm.to_offer(self, first_day: Date) -> Offer {
@@ -40,7 +92,30 @@ pub fn OfferForm.to_offer(self, first_day: Date) -> Offer {
   check_not_too_far(deadline, first_day)
   delay = Delay.of(@delay else -1)
     else fail Mistake { message: "Enter a payment delay from 0 to {max_delay} days." }
-  Offer { id: @id, name, hours, start, deadline, fee, delay, is_pinned: @is_pinned }
+  already_paid = check_money(@already_paid else 0, "what's already paid")
+  var parts = List<PartPayment>()
+  for at, part in @parts {
+    payment = part.to_payment(fee, first_day) catch refusal {
+      fail Mistake { message: "Part payment {at + 1}: {refusal.message}" }
+    }
+
+    parts.push(payment)
+  }
+
+  excess = already_paid.units + parts.sum(it => it.amount.units) - fee.units
+  if excess > 0 { fail OverFee { cents: excess } }
+  Offer {
+    id: @id,
+    name,
+    hours,
+    start,
+    deadline,
+    fee,
+    delay,
+    is_pinned: @is_pinned,
+    already_paid,
+    parts,
+  }
 }
 
 pub data BillForm {

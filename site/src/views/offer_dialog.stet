@@ -1,6 +1,9 @@
-import ../rules/forms { OfferForm }
+import icons { Icon }
+import ../rules/forms { Mistake, OfferForm, OverFee }
+import ../rules/job { Cents, max_parts }
 import ../rules/problem { max_jobs }
 import ../state
+import ../words
 import ./form_dialog { FormDialog, outdated_form }
 
 pub const too_many_offers =
@@ -13,7 +16,11 @@ pub view OfferDialog(opened_with: OfferForm, on.close) {
 
   fn save() {
     offer = @entered.to_offer(state.books.first_day) catch refusal {
-      @mistake = refusal.message
+      @mistake = match refusal {
+        Mistake(it) => it.message
+        OverFee(it) => "{over_fee(it.cents)} The balance can't be negative."
+      }
+
       return
     }
 
@@ -51,8 +58,58 @@ pub view OfferDialog(opened_with: OfferForm, on.close) {
       <input inputmode="numeric" value={edit @entered.delay}/>
     </label>
     <label class="whole-row">
+      "Already paid"
+      <input inputmode="decimal" value={edit @entered.already_paid}/>
+    </label>
+    <PartFields entered={edit @entered}/>
+    <label class="whole-row">
       <input type="checkbox" checked={edit @entered.is_pinned}/>
       "I've already promised this job"
     </label>
   </FormDialog>
 }
+
+view PartFields(edit entered: OfferForm) {
+  <div class="parts whole-row" role="group" aria-label="Part payments" tabindex="-1">
+    if not @entered.parts.is_empty() { <h3>"Part payments"</h3> }
+    for at, _ in @entered.parts key at {
+      <div class="part">
+        <input
+          aria-label="Amount of part payment {at + 1}"
+          placeholder="500 or 30%"
+          value={edit @entered.parts[at].amount}
+        />
+        <input
+          type="date"
+          aria-label="Date of part payment {at + 1}"
+          value={edit @entered.parts[at].due}
+        />
+        <button
+          type="button"
+          class="ghost icon"
+          aria-label="Remove part payment {at + 1}"
+          on.click={if event.click_count <= 1 { _ = @entered.parts.remove(at) }}
+        >
+          <Icon name={icons.x}/>
+        </button>
+      </div>
+    }
+    <button
+      type="button"
+      class="small"
+      disabled={@entered.parts.size >= max_parts}
+      on.click={@entered.add_part(state.books.first_day)}
+    >
+      <Icon name={icons.plus}/>"Add a part payment"
+    </button>
+    <p class="balance" class.over={(@entered.balance() else 0) < 0} role="status">
+      match @entered.balance() {
+        none => "Balance: –"
+        some(cents) if cents < 0 => "{over_fee(-cents)}"
+        some(cents) => "Balance: {words.money(cents)}"
+      }
+    </p>
+  </div>
+}
+
+fn over_fee(cents: Cents) -> Text { "The payments are {words.money(cents)} over the fee." }

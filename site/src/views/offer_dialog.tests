@@ -1,0 +1,119 @@
+import test_tabs { BrowserTab, css }
+import ../rules/books { Books }
+import ../visits { begin_offer, cash_steps, march_1, open_with, part_on, saved_books }
+
+with test_tabs
+
+fn begin_atlas() -> BrowserTab {
+  tab = open_with(Books { first_day: march_1 })
+  begin_offer(tab, "Atlas")
+  tab.type("Hours of work", "60")
+  tab.type("Fee", "3000")
+  tab.type("Deadline", "2027-03-26")
+  tab
+}
+
+fn add_part(tab: BrowserTab, amount: Str, due: Text? = none) {
+  tab.click("Add a part payment")
+  row = tab.count(css(".part"))
+  tab.type("Amount of part payment {row}", amount)
+  if due is some(date) { tab.type("Date of part payment {row}", date) }
+}
+
+fn balance(tab: BrowserTab) -> Text { tab.texts(css(".balance")).join("") }
+
+test "part payments come out of the fee, and the balance can be nothing but no less" {
+  set_time_limit(120s)
+  tab = begin_atlas()
+  add_part(tab, "30%")
+  add_part(tab, "600", due: "2027-03-15")
+  expect balance(tab) == "Balance: $1,500"
+  tab.click("Save")
+  expect saved_books(tab).offers[0].parts == [part_on(1, 900), part_on(15, 600)]
+  expect tab.texts(css(".summary dd"))[..4] == ["$3,000", "all in by Apr 25", "60 h", "at $50/h"]
+  expect cash_steps(tab) == ["Mar 1: $900", "Mar 15: $1,500", "Apr 25: $3,000"]
+
+  tab.click("Edit Atlas")
+  tab.type("Fee", "1499")
+  expect balance(tab) == "The payments are $1 over the fee."
+  tab.click("Save")
+  expect tab.texts(css("dialog .alert"))
+    == ["The payments are $1 over the fee. The balance can't be negative."]
+  expect saved_books(tab).offers[0].fee == 3000
+
+  tab.type("Fee", "1500")
+  expect balance(tab) == "Balance: $0"
+  tab.click("Save")
+  expect cash_steps(tab) == ["Mar 1: $900", "Mar 15: $1,500"]
+}
+
+test "a percentage is saved as an amount, rounded down to the cent" {
+  tab = begin_atlas()
+  add_part(tab, "50%")
+  tab.type("Fee", "1000.01")
+  expect balance(tab) == "Balance: $500.01"
+  tab.click("Save")
+  expect saved_books(tab).offers[0].parts == [part_on(1, 500)]
+}
+
+test "a part payment is above zero, and is due from the plan's first day to three years off" {
+  set_time_limit(180s)
+  no_amount = "Enter an amount above 0 and up to 100,000,000, or a percentage of the fee."
+  (amount, due, refusal) = each(
+    ("0", "2027-03-01", no_amount),
+    ("", "2027-03-01", no_amount),
+    ("-5%", "2027-03-01", no_amount),
+    ("5", "", "Enter the day that it's due."),
+    (
+      "5",
+      "2027-02-28",
+      "That date is before the plan starts. If it's in your cash, enter it as already paid.",
+    ),
+    ("5", "2030-03-01", "That date is more than three years off. Check its year."),
+    ("0.01", "2030-02-28", ""),
+  )
+  tab = begin_atlas()
+  add_part(tab, "100")
+  add_part(tab, amount, due: due)
+  tab.click("Save")
+  if refusal.is_empty() {
+    expect tab.is_visible("all in by Feb 28, 2030")
+  } else {
+    expect tab.texts(css("dialog .alert")) == ["Part payment 2: {refusal}"]
+    expect saved_books(tab).offers.is_empty()
+  }
+}
+
+test "a part payment's date starts as the job's start, or the plan's first day if that's later" {
+  (start, due) =
+    each(("2027-03-08", "2027-03-08"), ("2027-02-20", "2027-03-01"), ("", "2027-03-01"))
+  tab = begin_atlas()
+  tab.type("Start", start)
+  tab.click("Add a part payment")
+  expect tab.value("Date of part payment 1") == due and balance(tab) == "Balance: $3,000"
+}
+
+test "there can be six part payments on one day, and any of them can be removed" {
+  tab = begin_atlas()
+  for amount in 1..=6 { add_part(tab, "{amount}") }
+  expect tab.is_disabled("Add a part payment")
+  tab.double_click("Remove part payment 2")
+  expect not tab.is_disabled("Add a part payment")
+  tab.click("Save")
+  expect saved_books(tab).offers[0].parts.map(it => it.amount.units) == [100, 300, 400, 500, 600]
+}
+
+test "what's already paid comes out of the fee, and isn't added to her cash" {
+  tab = begin_atlas()
+  expect tab.value("Already paid") == "0.00"
+  tab.type("Already paid", "-1")
+  tab.click("Save")
+  expect tab.is_visible("Enter what's already paid, from 0 to 100,000,000.")
+  tab.type("Already paid", "3000.01")
+  tab.click("Save")
+  expect tab.has_text(css("dialog .alert"), "$0.01 over the fee")
+  tab.type("Already paid", "1000")
+  expect balance(tab) == "Balance: $2,000"
+  tab.click("Save")
+  expect cash_steps(tab) == ["Apr 25: $2,000"]
+}
