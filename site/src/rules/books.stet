@@ -2,7 +2,7 @@
 import json { Json }
 import time { Date, epoch_day }
 import ./cash { Payment }
-import ./entries { Balance, Bill, Currency, DayHours, Number, Offer }
+import ./entries { Balance, Bill, Currency, DayHours, Number, Offer, PartPayment }
 import ./job { Day }
 import ./problem { Problem, max_jobs }
 import ./terms { Term }
@@ -190,5 +190,9 @@ pub fn Books.agree(edit self, id: Int, term: Term) {
     :fee(cents) => @offers[position].fee = Number.units(cents)
     :deadline(day) => @offers[position].deadline = @date_of(day)
     :delay(days) => @offers[position].delay = days
+    :deposit(cents) => {
+      due = @date_of(@offers[position].as_job(@first_day).deposit_day())
+      @offers[position].parts.push(PartPayment { amount: Number.units(cents), due })
+    }
   }
 }

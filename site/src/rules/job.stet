@@ -36,6 +36,8 @@ pub fn Job.is_open_on(self, day: Day) -> Bool { @start <= day <= @deadline }
 
 pub fn Job.balance(self) -> Cents { @fee - @already_paid - @parts.sum(part => part.cents) }
 
+pub fn Job.deposit_day(self) -> Day { max(0, @start) }
+
 // Whether any of the fee comes apart from the balance.
 pub fn Job.is_split(self) -> Bool { @already_paid > 0 or not @parts.is_empty() }
 

@@ -2,8 +2,9 @@
 //
 // The best set without that offer is the one that was chosen, whatever the offer's terms become. So
 // new terms get it in just when some set that has it would beat the chosen one.
+import ./cash { Payment }
 import ./fit { time_within, work_within }
-import ./job { Cents, Day, Job, max_cents }
+import ./job { Cents, Day, Job, max_cents, max_parts }
 import ./merit { Merit, is_best, merit_of }
 import ./problem { Problem, Selection }
 import ./score { Score }
@@ -11,25 +12,40 @@ import ./search
 
 part proofs/terms
 
-// `delay` is the number of days from the deadline to the payment.
-pub type Term = fee(Cents) | deadline(Day) | delay(Int)
+// `delay` is the number of days from the deadline to the balance. A `deposit` is a new part
+// payment.
+pub type Term = fee(Cents) | deadline(Day) | delay(Int) | deposit(Cents)
 
 // Agreeing to this term turns `job` into `changed`.
 pub spec fn Term.turns(self, job: Job, changed: Job) -> Bool {
-  changed == Job { ..job, fee: changed.fee, deadline: changed.deadline, payday: changed.payday }
-    and (changed.fee, changed.deadline, changed.payday) == match self {
+  Job { fee, deadline, payday, parts, .. } = changed
+  changed.already_paid == job.already_paid
+    and changed == Job { ..job, fee, deadline, payday, parts }
+    and (fee, deadline, payday) == match self {
       :fee(cents) => (cents, job.deadline, job.payday)
       :deadline(day) => (job.fee, day, day + job.payday - job.deadline)
       :delay(days) => (job.fee, job.deadline, job.deadline + days)
+      :deposit(_) => (job.fee, job.deadline, job.payday)
+    }
+    and if self is :deposit(cents) {
+      parts.last() is some(added)
+        and parts == job.parts + [added]
+        and (added.day, added.cents) == (max(0, job.start), cents)
+    } else {
+      parts == job.parts
     }
 }
 
-// A higher fee in whole amounts, a later deadline on one of the plan's days, or a shorter delay.
+// A higher fee in whole amounts, a later deadline on one of the plan's days, a shorter delay, or a
+// whole amount of the balance if there's room for another part payment.
 spec fn Term.can_be_asked(self, job: Job, day_count: Int) -> Bool {
   match self {
     :fee(cents) => job.fee < cents <= max_cents and cents % 100 == 0
     :deadline(day) => job.deadline < day and 0 <= day < day_count
     :delay(days) => 0 <= days < job.payday - job.deadline
+    :deposit(cents) => 0 < cents <= job.fee - job.already_paid - job.parts.sum(it => it.cents)
+      and cents % 100 == 0
+      and job.parts.size < max_parts
   }
 }
 
@@ -38,6 +54,7 @@ spec fn Term.asks_no_more_than(self, other: Term) -> Bool {
     (:fee(cents), :fee(more)) => cents <= more
     (:deadline(day), :deadline(later)) => day <= later
     (:delay(days), :delay(fewer)) => days >= fewer
+    (:deposit(cents), :deposit(more)) => cents <= more
     else => false
   }
 }
@@ -110,6 +127,7 @@ pub fn ways_in(problem: Problem, position: Size, chosen: Score) -> List<Term> {
   if trial.lowest_fee() is some(cents) { terms.push(:fee(cents)) }
   if trial.earliest_deadline() is some(day) { terms.push(:deadline(day)) }
   if trial.longest_delay() is some(days) { terms.push(:delay(days)) }
+  if trial.least_deposit() is some(cents) { terms.push(:deposit(cents)) }
   proof if is_declined(problem, position, chosen) { winning_is_getting_in(trial, chosen) }
   terms
 }
@@ -155,6 +173,23 @@ fn Trial.longest_delay(self) -> Int? {
   delay = @job.payday - @job.deadline
   sooner = try first_that(1, delay, days => @accepts(Job { ..@job, payday: @job.payday - days }))
   delay - sooner
+}
+
+fn Trial.least_deposit(self) -> Cents? {
+  claim if result is some(cents) { @is_won_by(:deposit(cents)) }
+  claim every other: Int {
+    every changed: Job {
+      if @can_win_by(:deposit(other), changed) { result is some(cents) and cents <= other }
+    }
+  }
+
+  if @job.parts.size >= max_parts { return none }
+  whole = try first_that(1, @job.balance() / 100, it => @accepts(Job {
+    ..@job,
+    parts: @job.parts + [Payment { day: @job.deposit_day(), cents: it * 100 }],
+  }))
+
+  whole * 100
 }
 
 // A later deadline gives more time but puts off the payment, so one that works can be followed by

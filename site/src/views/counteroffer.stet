@@ -2,7 +2,7 @@
 import locale
 import ../adviser
 import ../rules/advice { Advice }
-import ../rules/job { Job }
+import ../rules/job { Cents, Job, max_parts }
 import ../rules/terms { Term }
 import ../state
 import ../words
@@ -70,8 +70,13 @@ fn explain(advice: Advice, job: Job) -> Text {
 
 fn lead_in(terms: [Term], job: Job) -> Text {
   if terms.is_empty() {
+    // A deposit might help an offer that has no room for one, though never a pinned one.
+    if job.parts.size == max_parts and not job.is_pinned {
+      return "No new fee, deadline or payment delay alone would get it in, and it has no room for a deposit."
+    }
+
     condition = if job.is_pinned { " without breaking another promise" } else { "" }
-    return "No change of fee, deadline or payment date alone would get it in{condition}."
+    return "No new fee, deadline, payment delay or deposit alone would get it in{condition}."
   }
 
   these = if terms.size == 1 { "This" } else { "Any one of these" }
@@ -90,6 +95,18 @@ fn describe(term: Term, job: Job) -> (Text, Text) {
       "{words.rate(cents, job.time)}, {words.money(cents - job.fee)} more in all",
     )
     :deadline(day) => ("A deadline of {words.date(day)}", "{words.days(day - job.deadline)} later")
-    :delay(days) => ("Payment by {words.date(job.deadline + days)}", words.delay(days))
+    :delay(days) => (
+      "Payment by {words.date(job.deadline + days)}",
+      if job.is_split() { "the balance, {words.delay(days)}" } else { words.delay(days) },
+    )
+    :deposit(cents) => (
+      "A deposit of {words.money(cents)}",
+      "on {words.date(job.deposit_day())}{share(cents, job.fee)}",
+    )
   }
+}
+
+// Outdated advice is shown until it's replaced, and by then the fee may be less, or even nothing.
+fn share(deposit: Cents, fee: Cents) -> Text {
+  if deposit > fee { "" } else { ", {(deposit * 100).ceil_div(fee)}% of the fee" }
 }

@@ -1,15 +1,16 @@
 import random
-import test_tabs { css }
+import test_tabs { BrowserTab, css }
+import time { Date }
 import ../rules/books { Books }
-import ../rules/entries { Bill, Money, Number, Offer }
+import ../rules/entries { Bill, Money, Number, Offer, PartPayment }
 import ../rules/job { max_cents }
 import ../rules/plan { Plan }
 import ../rules/samples { random_problem }
 import ../rules/search
 import ../rules/slow_model
 import ../visits {
-  answers, begin_offer, first_week_offer, march, march_1, open_example, open_with, rent_on,
-  wait_for_advice,
+  answers, begin_offer, cash_steps, first_week_offer, march, march_1, open_example, open_with,
+  part_on, rent_on, saved_books, wait_for_advice,
 }
 
 with test_tabs
@@ -21,6 +22,7 @@ test "each declined offer says why, and what would get it in" {
     "No fee would get it in. Any one of these would:",
     "A deadline of Apr 21 24 days later",
     "Payment by Apr 11 14 days after the deadline",
+    "A deposit of $2,070 on Mar 1, 29% of the fee",
   ]
   expect tab.texts(css("[aria-label='Wedding portrait'] .advice p")) == [
     "It would push out Board game box, and you'd earn $1,860 less.",
@@ -77,7 +79,7 @@ test "a promise that a higher fee would swap for another isn't told that no fee 
 
   wait_for_advice()
   expect tab.texts(css("[aria-label=Poster] .lead")) == [
-    "No change of fee, deadline or payment date alone would get it in without breaking another promise.",
+    "No new fee, deadline, payment delay or deposit alone would get it in without breaking another promise.",
   ]
   tab.click("Edit Poster")
   tab.type("Fee", "301")
@@ -205,4 +207,92 @@ test "a card offers more money just when a pin would bring it, and to the cent" 
   }
 
   expect gains_seen >= 5
+}
+
+test "a deposit gets the example's best offer in, and Undo takes it back" {
+  tab = open_example()
+  tab.click("Apply to Drinks campaign: A deposit of $2,070")
+  expect answers(tab) == ["Decline", "Take", "Take", "Take", "Decline", "Decline"]
+  expect tab.texts(css(".summary .figure")) == ["$11,180", "176 h", "$500"]
+  expect tab.texts(css(".summary .detail"))[2] == "on Apr 20"
+  expect tab.texts(css("[aria-label='Drinks campaign'] .facts p"))[1..]
+    == ["Pays $2,070 on Mar 1", "Pays the balance of $5,130 on May 27, 60 days after the deadline"]
+  tab.click("Undo")
+  expect tab.texts(css(".summary .figure"))[0] == "$8,540"
+}
+
+fn quick_and_slow(parts: [PartPayment]) -> Books {
+  slow = Offer { ..first_week_offer(12, "Slow", 4000, 60), parts }
+  Books {
+    first_day: march_1,
+    cash: 200,
+    offers: [first_week_offer(11, "Quick", 1000, 0), slow],
+    bills: [Bill { ..rent_on(9), amount: 1000.5 }],
+  }
+}
+
+fn deposits(tab: BrowserTab) -> List<Text> {
+  tab.texts(css(".term p")).filter(it => it.starts_with("A deposit"))
+}
+
+test "a deposit makes up just what the part payments don't bring in time" {
+  set_time_limit(120s)
+  (part, suggested): (PartPayment?, Str) = each(
+    (none, "A deposit of $801 on Mar 1, 21% of the fee"),
+    (part_on(11, 1000), "A deposit of $801 on Mar 1, 21% of the fee"),
+    (part_on(3, 500), "A deposit of $301 on Mar 1, 8% of the fee"),
+    (part_on(3, 0.5), "A deposit of $800 on Mar 1, 20% of the fee"),
+  )
+  tab = open_with(quick_and_slow([part].filter_map(it => it)))
+  expect answers(tab) == ["Take", "Decline"] and deposits(tab) == [suggested]
+  expect cash_steps(tab) == ["Mar 5: $1,200", "Mar 10: $199.50"]
+}
+
+test "a part payment on the day of the bill gets its offer in" {
+  expect answers(open_with(quick_and_slow([part_on(10, 1000)]))) == ["Decline", "Take"]
+}
+
+test "a deposit is added on the job's start, or on the plan's first day if that's later" {
+  (start, day) = each((Date { ..march_1, month: 2 }, 1), (march(2), 2))
+  var books = quick_and_slow([part_on(3, 500)])
+  books.offers[1] = Offer { ..books.offers[1], start, hours: 24 }
+  tab = open_with(books)
+  expect deposits(tab) == ["A deposit of $301 on Mar {day}, 8% of the fee"]
+  tab.click("Apply to Slow: A deposit of $301")
+  expect answers(tab) == ["Decline", "Take"]
+  expect saved_books(tab).offers[1]
+    == Offer { ..books.offers[1], parts: [part_on(3, 500), part_on(day, 301)] }
+}
+
+test "a shorter delay moves only the balance" {
+  tab = open_with(quick_and_slow([part_on(31, 500)]))
+  expect tab.is_visible("the balance, 5 days after the deadline")
+  tab.click("Apply to Slow: Payment by Mar 10")
+  expect cash_steps(tab) == ["Mar 10: $2,699.50", "Mar 31: $3,199.50"]
+}
+
+test "an offer with six part payments gets no deposit, and isn't told that none would help" {
+  var books = quick_and_slow(List.filled(6, part_on(31, 1)))
+  books.week = [0; 7]
+  books.set_free_hours(march(10), 24)
+  for edit offer in books.offers { offer = Offer { ..offer, hours: 24, deadline: march(10) } }
+  books.offers[1].deadline = march(11)
+  tab = open_with(books)
+  expect tab.texts(css(".lead")) == [
+    "No new fee, deadline or payment delay alone would get it in, and it has no room for a deposit.",
+  ]
+  tab.click("Edit Slow")
+  tab.click("Remove part payment 6")
+  tab.click("Save")
+  wait_for_advice()
+  expect tab.texts(css(".term strong")) == ["A deposit of $801"]
+}
+
+test "an outdated deposit is still drawn when the fee has become nothing" {
+  tab = open_with(quick_and_slow([]))
+  tab.click("Edit Slow")
+  tab.type("Fee", "0")
+  tab.click("Save")
+  wait_for_advice()
+  expect deposits(tab).is_empty() and share(801_00, 0) == ""
 }
