@@ -4,25 +4,34 @@
 import time { Date, epoch_day }
 import ./books { Books }
 import ./cash
-import ./entries { Bill, HoursLeft, Number, Offer }
+import ./entries { Bill, HoursLeft, JobHours, Money, Number, Offer, PartPayment }
 import ./fit
 import ./job { Cents }
 import ./plan { Plan }
 
-pub type Progress = unfinished | awaiting_payment | paid
+// `invoices` is how many of a finished job's payments aren't due yet.
+pub data PinnedJob { key id: Int, name: Text, time_left: Int, invoices: Size }
 
-pub data PinnedJob { key id: Int, name: Text, time_left: Int, progress: Progress }
+// One payment to her, with the id of the invoice or the job that it's from. A part payment has its
+// position among the job's, since two may share a day.
+pub data Receipt { id: Int, name: Text, amount: Money, due: Date, part: Size? = none }
+
+// This stays the same whatever she says of a job's hours.
+pub fn Receipt.key(self) -> (Int, Date, Size?) { (@id, @due, @part) }
+
+pub fn Receipt.title(self) -> Text {
+  if @part is some(at) { "{@name} (part payment {at + 1})" } else { @name }
+}
 
 // The hours that she says are left of some pinned jobs, by their ids.
 pub type HoursSaid = Map<Int, HoursLeft>
 
 // `books` still has the old cash, since only she knows whether `expected_cash` came true. That
-// counts on the `receipts`, which are the payments to her before today. Each is written as a single
-// invoice, with the id of the invoice or the job that it's from.
+// counts on the `receipts`, which are the payments to her before today.
 pub data CatchUp {
   books: Books,
   expected_cash: Cents,
-  receipts: List<Bill>,
+  receipts: List<Receipt>,
   pinned: List<PinnedJob> = [],
 }
 
@@ -34,11 +43,12 @@ pub fn catch_up(before: Books, followed: Plan, today: Date, said: HoursSaid = Ma
     date < today or result.books.free_hours(date) == before.free_hours(date)
   }
 
-  // Just the unfinished offers remain, and all that changes in one is its hours.
+  // Just the unfinished offers remain, and all that changes in one is its hours and its overdue
+  // part payments.
   claim result.books.offers.map(it => it.id)
     == before.offers.filter(it => time_left(it, followed, days, said) > 0).map(it => it.id)
   claim every offer in before.offers {
-    is_carried(offer, time_left(offer, followed, days, said), result.books.offers)
+    is_carried(offer, time_left(offer, followed, days, said), today, result.books.offers)
   }
 
   claim if before.has_distinct_ids() { result.books.has_distinct_ids() }
@@ -46,14 +56,24 @@ pub fn catch_up(before: Books, followed: Plan, today: Date, said: HoursSaid = Ma
   // She's asked about every pinned job.
   claim result.pinned.map(it => it.id) == before.offers.filter(it => it.is_pinned).map(it => it.id)
 
-  // From last night on, no bill and no finished job's fee is lost, repeated or moved to another
-  // day.
+  // From last night on, her cash and invoices have each bill, each payment of a finished job and
+  // each overdue part payment of a pinned one. None is lost, repeated or moved to another day.
   claim every last: Int {
     if days >= 0 and last >= epoch_day(today) - 1 {
       result.cash_on(last)
         == before.cash.units
           + before.billed_by(last)
-          + fees_of_finished(last, before.offers, followed, days, said)
+          + before.offers.sum(
+            it => handed_over(it, time_left(it, followed, days, said), today, last)
+          )
+    }
+  }
+
+  // Whatever she says of their hours, her promised jobs bring the same money on the same days.
+  claim every last: Int {
+    if days >= 0 and last >= epoch_day(today) - 1 {
+      result.cash_on(last) + promised_by(last, result.books.offers)
+        == before.cash.units + before.billed_by(last) + promised_by(last, before.offers)
     }
   }
 
@@ -64,6 +84,7 @@ pub fn catch_up(before: Books, followed: Plan, today: Date, said: HoursSaid = Ma
 
   elapsed = before.day_of(today)
   var caught_up = without_offers(before, today)
+  var owed = List<Receipt>()
   spec start = caught_up
   for at, offer in before.offers {
     invariant caught_up.books.first_day == today and has_same_settings(caught_up.books, before)
@@ -73,14 +94,26 @@ pub fn catch_up(before: Books, followed: Plan, today: Date, said: HoursSaid = Ma
     invariant caught_up.pinned.map(it => it.id)
       == before.offers[..at].filter(it => it.is_pinned).map(it => it.id)
     invariant every earlier in before.offers[..at] {
-      is_carried(earlier, time_left(earlier, followed, days, said), caught_up.books.offers)
+      is_carried(earlier, time_left(earlier, followed, days, said), today, caught_up.books.offers)
+    }
+
+    invariant every last: Int {
+      last < epoch_day(today) - 1
+        or caught_up.cash_on(last) + total_by(last, owed)
+          == start.cash_on(last) + before.offers[..at].sum(
+            it => handed_over(it, time_left(it, followed, days, said), today, last)
+          )
     }
 
     invariant every last: Int {
       last < epoch_day(today) - 1
         or caught_up.cash_on(last)
-          == start.cash_on(last) + fees_of_finished(last, before.offers[..at], followed, days, said)
+            + total_by(last, owed)
+            + promised_by(last, caught_up.books.offers)
+          == start.cash_on(last) + promised_by(last, before.offers[..at])
     }
+
+    invariant every payment in owed { payment.due >= today }
 
     invariant caught_up.expected_cash - total(caught_up.receipts)
       == start.expected_cash - total(start.receipts)
@@ -95,9 +128,11 @@ pub fn catch_up(before: Books, followed: Plan, today: Date, said: HoursSaid = Ma
 
     proof fit.time_until_is_a_sum(elapsed, daily)
     prove left == time_left(offer, followed, days, said)
-    caught_up.carry_over(offer, left)
+    owed.append(caught_up.carry_over(offer, left))
   }
 
+  // These come last, so that none is given the id of an offer that remains.
+  add_invoices(edit caught_up.books, owed)
   caught_up
 }
 
@@ -119,30 +154,47 @@ spec fn time_left(offer: Offer, followed: Plan, days: Int, said: HoursSaid) -> I
   }
 }
 
-spec fn is_carried(offer: Offer, left: Int, offers: [Offer]) -> Bool {
-  left <= 0 or any kept in offers {
-    kept.hours.units == left and kept == Offer { ..offer, hours: kept.hours }
-  }
+spec fn is_carried(offer: Offer, left: Int, today: Date, offers: [Offer]) -> Bool {
+  left <= 0 or any kept in offers { kept.hours.units == left and is_moved_on(offer, today, kept) }
 }
 
-// Her cash as the epoch day `last` ends, apart from the fees of the offers that remain.
+// A pinned job's overdue part payments have been paid. Another offer's are due today.
+spec fn is_moved_on(offer: Offer, today: Date, kept: Offer) -> Bool {
+  Offer { hours, already_paid, parts, .. } = kept
+  kept.fee == offer.fee
+    and kept == Offer { ..offer, hours, already_paid, parts }
+    and if offer.is_pinned {
+      already_paid.units == offer.already_paid.units + offer.parts_by(epoch_day(today) - 1)
+        and parts == offer.parts.filter(it => it.due >= today)
+    } else {
+      already_paid == offer.already_paid
+        and parts.size == offer.parts.size
+        and every at, part in offer.parts {
+          parts[at].amount == part.amount
+            and parts[at].due == if part.due < today { today } else { part.due }
+        }
+    }
+}
+
+// Her cash as the epoch day `last` ends, apart from what the offers that remain are still to pay.
 pub spec fn CatchUp.cash_on(self, last: Int) -> Int { @expected_cash + @books.billed_by(last) }
 
-spec fn fees_of_finished(
-  last: Int,
-  offers: [Offer],
-  followed: Plan,
-  days: Int,
-  said: HoursSaid,
-) -> Int {
-  offers.sum(offer => if time_left(offer, followed, days, said) <= 0 {
-    offer.paid_by(last)
-  } else {
-    0
-  })
+// How much of an offer's fee moves to her cash and her invoices, and is due by the epoch day
+// `last`.
+spec fn handed_over(offer: Offer, left: Int, today: Date, last: Int) -> Int {
+  if left <= 0 { return offer.paid_by(last) }
+  if offer.is_pinned { offer.parts_by(epoch_day(today) - 1) } else { 0 }
 }
 
-spec fn total(receipts: [Bill]) -> Int { receipts.sum(it => it.amount.units) }
+spec fn promised_by(last: Int, offers: [Offer]) -> Int {
+  offers.sum(offer => if offer.is_pinned { offer.paid_by(last) } else { 0 })
+}
+
+spec fn total(receipts: [Receipt]) -> Int { receipts.sum(it => it.amount.units) }
+
+spec fn total_by(last: Int, receipts: [Receipt]) -> Int {
+  receipts.sum(it => if epoch_day(it.due) <= last { it.amount.units } else { 0 })
+}
 
 // What just her bills have done to her cash, without her invoices.
 spec fn spent_before(today: Date, books: Books) -> Int {
@@ -195,14 +247,14 @@ fn without_offers(before: Books, today: Date) -> CatchUp {
 }
 
 // Each month of each invoice, from `first_day` until the day before `today`.
-fn invoices_between(first_day: Date, today: Date, bills: [Bill]) -> List<Bill> {
+fn invoices_between(first_day: Date, today: Date, bills: [Bill]) -> List<Receipt> {
   claim total(result) == bills.sum(bill => if not bill.is_income {
     0
   } else {
     bill.cents_between(epoch_day(first_day), epoch_day(today) - 1)
   })
 
-  var receipts = List<Bill>()
+  var receipts = List<Receipt>()
   for bill in bills {
     if bill.is_income { receipts.append(months_between(first_day, today, bill)) }
   }
@@ -210,18 +262,20 @@ fn invoices_between(first_day: Date, today: Date, bills: [Bill]) -> List<Bill> {
   receipts
 }
 
-fn months_between(first_day: Date, today: Date, invoice: Bill) -> List<Bill> {
+fn months_between(first_day: Date, today: Date, invoice: Bill) -> List<Receipt> {
   claim if invoice.is_income {
     total(result) == invoice.cents_between(epoch_day(first_day), epoch_day(today) - 1)
   }
 
   dates = invoice.dates_from(first_day)
-  var months = List<Bill>()
+  var months = List<Receipt>()
   for at, due in dates {
     invariant not invoice.is_income
       or total(months) == invoice.cents_on(dates[..at], epoch_day(today) - 1)
 
-    if due < today { months.push(Bill { ..invoice, due, months: 1 }) }
+    if due < today {
+      months.push(Receipt { id: invoice.id, name: invoice.name, amount: invoice.amount, due })
+    }
   }
 
   months
@@ -244,44 +298,110 @@ fn bills_from(today: Date, bills: [Bill]) -> List<Bill> {
   kept
 }
 
-fn CatchUp.carry_over(edit self, offer: Offer, left: Int) {
-  claim identical(@books, Books { ..old @books, offers: @books.offers, bills: @books.bills })
+// Returns the payments to invoice, if the job is done.
+fn CatchUp.carry_over(edit self, offer: Offer, left: Int) -> List<Receipt> {
+  spec today = old @books.first_day
+  claim identical(@books, Books { ..old @books, offers: @books.offers })
   claim if left > 0 {
     @books.offers.last() is some(kept)
       and kept.hours.units == left
-      and @books.offers == old @books.offers + [Offer { ..offer, hours: kept.hours }]
+      and is_moved_on(offer, today, kept)
+      and @books.offers == old @books.offers + [kept]
   } else {
     @books.offers == old @books.offers
   }
 
   claim every last: Int {
-    last < epoch_day(@books.first_day) - 1
-      or @cash_on(last) == (old self).cash_on(last) + if left > 0 { 0 } else { offer.paid_by(last) }
+    last < epoch_day(today) - 1
+      or @expected_cash + total_by(last, result)
+        == old @expected_cash + handed_over(offer, left, today, last)
   }
 
+  claim every payment in result { payment.due >= today }
   claim @expected_cash - total(@receipts) == old @expected_cash - total(old @receipts)
 
   claim @pinned.map(it => it.id)
     == (old @pinned).map(it => it.id) + if offer.is_pinned { [offer.id] } else { [] }
 
-  job = offer.as_job(@books.first_day)
-  progress: Progress = if left > 0 {
-    @books.offers.push(Offer { ..offer, hours: Number.units(left) })
-    :unfinished
-  } else if job.payday >= 0 {
-    @books.bills.push(invoice_for(offer, @books.date_of(job.payday)))
-    :awaiting_payment
+  var paid = List<Receipt>(), owed = List<Receipt>()
+  if left <= 0 {
+    payments = part_payments(offer) + balance_payment(offer)
+    paid = payments.filter(it => it.due < @books.first_day)
+    owed = payments.filter(it => it.due >= @books.first_day)
   } else {
-    @expected_cash += job.fee
-    @receipts.push(invoice_for(offer, @books.date_of(job.payday)))
-    :paid
+    @books.offers.push(moved_on(offer, Number.units(left), @books.first_day))
+    if offer.is_pinned {
+      paid = part_payments(offer).filter(it => it.due < @books.first_day)
+    }
   }
 
+  @expected_cash += paid.sum(it => it.amount.units)
+  @receipts.append(paid)
   if offer.is_pinned {
-    @pinned.push(PinnedJob { id: offer.id, name: offer.name, time_left: left, progress })
+    @pinned.push(PinnedJob { id: offer.id, name: offer.name, time_left: left, invoices: owed.size })
+  }
+
+  owed
+}
+
+fn moved_on(offer: Offer, hours: JobHours, today: Date) -> Offer {
+  claim result.hours == hours and is_moved_on(offer, today, result)
+
+  if not offer.is_pinned {
+    parts =
+      offer.parts.map(it => if it.due < today { PartPayment { ..it, due: today } } else { it })
+    return Offer { ..offer, hours, parts }
+  }
+
+  paid = offer.parts.filter(it => it.due < today).sum(it => it.amount.units)
+  Offer {
+    ..offer,
+    hours,
+    already_paid: Number.units(offer.already_paid.units + paid),
+    parts: offer.parts.filter(it => it.due >= today),
   }
 }
 
-fn invoice_for(offer: Offer, due: Date) -> Bill {
-  Bill { id: offer.id, name: offer.name, amount: offer.fee, due, is_income: true }
+fn part_payments(offer: Offer) -> List<Receipt> {
+  claim every last: Int { total_by(last, result) == offer.parts_by(last) }
+
+  var payments = List<Receipt>()
+  for at, part in offer.parts {
+    payments.push(Receipt {
+      id: offer.id,
+      name: offer.name,
+      amount: part.amount,
+      due: part.due,
+      part: at,
+    })
+  }
+
+  payments
+}
+
+// There's none if the other payments leave nothing for it.
+fn balance_payment(offer: Offer) -> List<Receipt> {
+  claim every last: Int {
+    total_by(last, result) == offer.paid_by(last) - offer.parts_by(last)
+  }
+
+  if offer.balance() == 0 and offer.fee > 0 { return [] }
+  due = offer.deadline.plus_days(offer.delay) else panic("the day is outside the calendar")
+  [Receipt { id: offer.id, name: offer.name, amount: offer.balance(), due }]
+}
+
+fn add_invoices(edit books: Books, owed: [Receipt]) {
+  claim identical(books, Books { ..old books, bills: books.bills })
+  claim if every payment in owed { payment.due >= books.first_day } {
+    every last: Int {
+      books.billed_by(last) == (old books).billed_by(last) + total_by(last, owed)
+    }
+  }
+
+  for payment in owed { books.bills.push(payment.as_invoice(payment.due, books)) }
+}
+
+// The invoice has the id of what it's from, unless that's taken in these books.
+pub fn Receipt.as_invoice(self, due: Date, books: Books) -> Bill {
+  Bill { id: books.unused_id(@id), name: @name, amount: @amount, due, is_income: true }
 }

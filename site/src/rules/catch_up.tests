@@ -1,5 +1,11 @@
+import messages { Intl }
+import random
 import ./example { example_books }
-import ./sample_books { random_books }
+import ./forms { BillForm, OfferForm }
+import ./late_payments { LatePayments, suggested_cash, with_late_payments }
+import ./sample_books { random_books, random_split_books }
+
+with Intl = messages.English {}
 
 // She catches up after this many days, and has the cash that was expected.
 fn books_after(days: Int, before: Books) -> Books {
@@ -22,7 +28,22 @@ test "if she promises the plan and follows it, catching up changes no later day'
 
 test "catching up on any books that she followed changes no later day's cash or work" (seed: u64) {
   set_time_limit(120s)
-  var before = random_books(seed)
+  expect_no_change(random_books(seed), seed)
+}
+
+test "catching up on part payments that she followed changes no later day's cash or work" (
+  seed: u64,
+) {
+  set_time_limit(120s)
+
+  // An offer that's declined might win once its overdue part payments have moved to today.
+  var before = random_split_books(seed)
+  offered = Plan(before.problem())
+  before.offers.retain(it => offered.takes(it.id))
+  expect_no_change(before, seed)
+}
+
+fn expect_no_change(take before: Books, seed: u64) {
   offered = Plan(before.problem())
   for id in before.offers.map(it => it.id) { before.set_pinned(id, offered.takes(id)) }
 
@@ -70,4 +91,56 @@ test "the receipts are what the plan had coming in before today, each on its day
   receipts = catch_up(before, followed, before.date_of(days)).receipts
   expect receipts.map(it => (before.day_of(it.due), it.name, it.amount.units)).sorted()
     == planned.filter(it => it.0 < days).sorted()
+}
+
+// All that an offer's client has paid, or is still to pay as a part of it or as an invoice.
+fn accounted_for(offer: Offer, came: [Receipt], after: Books) -> Int {
+  invoiced = after.bills.filter(it => it.name == offer.name).sum(it => it.amount.units)
+  to_come = after.offer(offer.id).map(it => it.fee.units - it.already_paid.units) else 0
+  offer.already_paid.units
+    + came.filter(it => it.name == offer.name).sum(it => it.amount.units)
+    + invoiced
+    + to_come
+}
+
+test "whatever she answers, each cent of each fee ends up in just one place" (seed: u64) {
+  set_time_limit(120s)
+  var rng = random.new(seed)
+  var before = random_split_books(seed)
+  var said = Map<Int, HoursLeft>()
+  for edit offer in before.offers {
+    offer.is_pinned = rng.below(4) != 0
+    if rng.below(2) == 0 { said[offer.id] = Number.units(rng.below(2) * 725) }
+  }
+
+  today = before.date_of(rng.below(50))
+  caught_up = catch_up(before, Plan(before.problem()), today, said: said)
+  var late = LatePayments {}, came = List<Receipt>()
+  for receipt in caught_up.receipts {
+    if rng.below(2) == 0 {
+      late.mark(receipt, today.plus_days(rng.below(9)))
+    } else {
+      came.push(receipt)
+    }
+  }
+
+  after = with_late_payments(caught_up, late)
+  bills_paid =
+    before.problem().payments.filter(it => it.day < before.day_of(today) and it.cents < 0)
+  expect suggested_cash(caught_up, late)
+    == before.cash.units + bills_paid.sum(it => it.cents) + came.sum(it => it.amount.units)
+  for offer in before.offers {
+    expect accounted_for(offer, came, after) == offer.fee.units
+    listed = caught_up.receipts.filter(it => it.name == offer.name and it.part is not none)
+    expect listed.map(it => PartPayment { amount: it.amount, due: it.due })
+      == offer.parts.filter(it => offer.is_pinned and it.due < today)
+  }
+
+  // What's left can be told apart, and saved again from its form.
+  ids = after.offers.map(it => it.id) + after.bills.map(it => it.id)
+  expect Set.of(ids).size == ids.size
+  for bill in after.bills { expect BillForm.of(bill).to_bill(today) == bill }
+  for offer in after.offers.filter(it => it.deadline >= today) {
+    expect OfferForm.of(offer).to_offer(today) == offer
+  }
 }

@@ -1,38 +1,35 @@
 // The payments that catching up supposes have come, but that she says haven't.
 import time { Date, epoch_day }
 import ./books { Books, is_own }
-import ./catch_up { CatchUp }
-import ./entries { Bill }
+import ./catch_up { CatchUp, Receipt }
+import ./entries { Bill, Number, Offer, PartPayment }
 import ./forms { Mistake }
 import ./job { Cents }
 
 // A late payment is first expected this many days from today.
 pub const usual_wait = 14
 
-// `new_days` has the day that she has typed for each one, by its id and the day that it was due.
-pub data LatePayments { new_days: Map<(Int, Date), Date?> = Map() }
+// `new_days` has the day that she has typed for each one, by its `key`.
+pub data LatePayments { new_days: Map<(Int, Date, Size?), Date?> = Map() }
 
-pub fn LatePayments.has(self, receipt: Bill) -> Bool { @new_days.has((receipt.id, receipt.due)) }
+pub fn LatePayments.has(self, receipt: Receipt) -> Bool { @new_days.has(receipt.key()) }
 
-pub fn LatePayments.new_day(self, receipt: Bill) -> Date? {
-  try @new_days.get((receipt.id, receipt.due))
+pub fn LatePayments.new_day(self, receipt: Receipt) -> Date? { try @new_days.get(receipt.key()) }
+
+pub fn LatePayments.mark(edit self, receipt: Receipt, new_day: Date?) {
+  @new_days[receipt.key()] = new_day
 }
 
-pub fn LatePayments.mark(edit self, receipt: Bill, new_day: Date?) {
-  @new_days[(receipt.id, receipt.due)] = new_day
-}
-
-pub fn LatePayments.unmark(edit self, receipt: Bill) {
-  @new_days.swap_remove((receipt.id, receipt.due))
-}
+pub fn LatePayments.unmark(edit self, receipt: Receipt) { @new_days.swap_remove(receipt.key()) }
 
 pub fn suggested_cash(caught_up: CatchUp, late: LatePayments) -> Cents {
   caught_up.expected_cash
     - caught_up.receipts.sum(it => if late.has(it) { it.amount.units } else { 0 })
 }
 
-// The books after catching up, with an invoice for each late payment.
-pub fn with_late_invoices(caught_up: CatchUp, late: LatePayments) -> Books {
+// The books after catching up. A late part payment stays with its job if that's unfinished, and any
+// other late payment becomes an invoice.
+pub fn with_late_payments(caught_up: CatchUp, late: LatePayments) -> Books {
   spec before = caught_up.books
   claim succeeds == every receipt in caught_up.receipts {
     not late.has(receipt) or is_in_range(late.new_day(receipt), before.first_day)
@@ -40,59 +37,110 @@ pub fn with_late_invoices(caught_up: CatchUp, late: LatePayments) -> Books {
 
   // Nothing else changes, so a repeating invoice keeps its later months.
   claim if succeeds {
-    identical(result, Books { ..before, bills: result.bills })
-      and result.bills.size == before.bills.size + caught_up.receipts.count(it => late.has(it))
+    identical(result, Books { ..before, offers: result.offers, bills: result.bills })
+      and result.bills.size
+        == before.bills.size
+          + caught_up.receipts.count(it => late.has(it) and not stays_with_job(it, before))
       and result.bills[..before.bills.size] == before.bills
+  }
+
+  // Money only moves from what a job has already paid to its part payments.
+  claim if succeeds {
+    result.offers.size == before.offers.size and every at, offer in before.offers {
+      has_same_terms(result.offers[at], offer)
+        and (result.offers[at] == offer
+          or any receipt in caught_up.receipts { late.has(receipt) and receipt.id == offer.id })
+    }
   }
 
   claim if succeeds {
     every receipt in caught_up.receipts {
-      not late.has(receipt) or any bill in result.bills { is_invoice_for(receipt, bill, late) }
+      not late.has(receipt)
+        or if stays_with_job(receipt, before) {
+          any offer in result.offers { has_part_for(receipt, offer, late) }
+        } else {
+          any bill in result.bills { is_invoice_for(receipt, bill, late) }
+        }
     }
   }
 
   // Her cash lacks a late payment until its new day, and from then on has it once.
   claim if succeeds {
     every last: Int {
-      suggested_cash(caught_up, late) + result.billed_by(last)
-        == caught_up.cash_on(last) - caught_up.receipts.sum(it => still_unpaid(it, late, last))
+      suggested_cash(caught_up, late) + due_by(last, result)
+        == caught_up.expected_cash
+          + due_by(last, before)
+          - caught_up.receipts.sum(it => still_unpaid(it, late, last))
     }
   }
 
   var after = caught_up.books
   for at, receipt in caught_up.receipts {
     invariant every last: Int {
-      after.billed_by(last) + caught_up.receipts[..at].sum(it => still_unpaid(it, late, last))
-        == before.billed_by(last)
+      due_by(last, after) + caught_up.receipts[..at].sum(it => still_unpaid(it, late, last))
+        == due_by(last, before)
           + caught_up.receipts[..at].sum(it => if late.has(it) { it.amount.units } else { 0 })
     }
 
     if not late.has(receipt) { continue }
-    due = check_new_day(late.new_day(receipt), receipt.name, after.first_day)
-    after.bills.push(Bill {
-      id: after.unused_id(receipt.id),
-      name: receipt.name,
-      amount: receipt.amount,
-      due,
-      is_income: true,
-    })
+    due = check_new_day(late.new_day(receipt), receipt.title(), after.first_day)
+    if receipt.part is not none
+        and after.offers.find_where(it => it.id == receipt.id) is some(job) {
+      after.offers[job] =
+        with_unpaid(after.offers[job], PartPayment { amount: receipt.amount, due })
+    } else {
+      after.bills.push(receipt.as_invoice(due, after))
+    }
   }
 
   after
+}
+
+// Takes back a part payment that catching up counted as already paid.
+fn with_unpaid(offer: Offer, part: PartPayment) -> Offer {
+  claim has_same_terms(result, offer) and result.parts == offer.parts + [part]
+  claim every last: Int {
+    result.paid_by(last)
+      == offer.paid_by(last) + if epoch_day(part.due) <= last { part.amount.units } else { 0 }
+  }
+
+  already_paid = Number.units(offer.already_paid.units - part.amount.units)
+  Offer { ..offer, already_paid, parts: offer.parts + [part] }
+}
+
+spec fn stays_with_job(receipt: Receipt, books: Books) -> Bool {
+  receipt.part is not none and any offer in books.offers { offer.id == receipt.id }
+}
+
+spec fn has_same_terms(after: Offer, before: Offer) -> Bool {
+  after.fee == before.fee
+    and after == Offer { ..before, already_paid: after.already_paid, parts: after.parts }
+    and after.balance() == before.balance()
+}
+
+// What her bills, her invoices and all her offers come to by the epoch day `last`.
+spec fn due_by(last: Int, books: Books) -> Int {
+  books.billed_by(last) + books.offers.sum(offer => offer.paid_by(last))
+}
+
+spec fn has_part_for(receipt: Receipt, offer: Offer, late: LatePayments) -> Bool {
+  offer.id == receipt.id and any part in offer.parts {
+    part.amount.units == receipt.amount.units and late.new_day(receipt) == part.due
+  }
 }
 
 spec fn is_in_range(new_day: Date?, today: Date) -> Bool {
   new_day is some(day) and 0 <= epoch_day(day) - epoch_day(today) <= 3 * 365
 }
 
-spec fn is_invoice_for(receipt: Bill, bill: Bill, late: LatePayments) -> Bool {
+spec fn is_invoice_for(receipt: Receipt, bill: Bill, late: LatePayments) -> Bool {
   (bill.name, bill.amount, bill.months, bill.is_income) == (receipt.name, receipt.amount, 1, true)
     and late.new_day(receipt) == bill.due
     and is_own(bill.id) == is_own(receipt.id)
 }
 
 // What she still lacks of this payment as the epoch day `last` ends.
-spec fn still_unpaid(receipt: Bill, late: LatePayments, last: Int) -> Int {
+spec fn still_unpaid(receipt: Receipt, late: LatePayments, last: Int) -> Int {
   if late.new_day(receipt) is some(day) and last < epoch_day(day) {
     receipt.amount.units
   } else {

@@ -3,7 +3,7 @@
 import random
 import time { Date }
 import ./books { Books }
-import ./entries { Bill, Number, Offer }
+import ./entries { Bill, Number, Offer, PartPayment }
 
 pub fn random_books(seed: u64, first_day: Date? = none) -> Books {
   var rng = random.new(seed)
@@ -40,6 +40,27 @@ pub fn random_books(seed: u64, first_day: Date? = none) -> Books {
       months: 1 + rng.below(4),
       is_income: rng.below(4) == 0,
     })
+  }
+
+  sample
+}
+
+// The same books, with some of most fees paid apart from the balance. Days are often shared.
+pub fn random_split_books(seed: u64, first_day: Date? = none) -> Books {
+  var rng = random.new(~seed)
+  var sample = random_books(seed, first_day: first_day)
+  days = List.filled_by(8, _ => sample.date_of(rng.below(45)))
+  for edit offer in sample.offers {
+    if rng.below(3) == 0 {
+      offer.already_paid = Number.units(rng.below(offer.fee.units + 1))
+    }
+
+    for _ in 0..[0, 1, 2, 6][rng.below(4)] {
+      cents = min(offer.balance().units, 1 + rng.below(400_00))
+      if cents > 0 {
+        offer.parts.push(PartPayment { amount: Number.units(cents), due: days[rng.below(8)] })
+      }
+    }
   }
 
   sample

@@ -1,10 +1,10 @@
 // Says what moving the plan on to today takes for granted, and lets her put that right.
 import widgets/dialog
 import ../rules/books { Books }
-import ../rules/catch_up { PinnedJob }
-import ../rules/entries { Bill, Number }
+import ../rules/catch_up { PinnedJob, Receipt }
+import ../rules/entries { Number }
 import ../rules/forms { check_balance, read_hours_left }
-import ../rules/late_payments { LatePayments, suggested_cash, usual_wait, with_late_invoices }
+import ../rules/late_payments { LatePayments, suggested_cash, usual_wait, with_late_payments }
 import ../state
 import ../words
 
@@ -38,7 +38,7 @@ pub view CatchUpDialog(on.close) {
     }
 
     after = Books {
-      ..with_late_invoices(@caught_up, @late),
+      ..with_late_payments(@caught_up, @late),
       cash: check_balance(@typed_cash),
     } catch refusal {
       @mistake = refusal.message
@@ -53,17 +53,17 @@ pub view CatchUpDialog(on.close) {
     <form on.submit={save()}>
       <h2>"Catch up to today"</h2>
       <p>
-        "This supposes that bills and invoices were paid on time, and that you did the planned hours"
-        " of your pinned jobs. If not, correct the hours and payments below. If you've started a job"
-        " that isn't pinned, pin it first."
+        "This supposes that bills and invoices were paid on time, and that your pinned jobs had"
+        " their planned hours and payments. If not, correct them below. If you've started a job"
+        " that isn't pinned, or it has paid you, pin it first."
       </p>
       if not @caught_up.pinned.is_empty() {
         <section>
           <h3>"Your pinned jobs"</h3>
           <ul class="jobs">
             for job in @caught_up.pinned {
-              is_late = @caught_up.receipts.any(it => it.id == job.id and @late.has(it))
-              <JobRow job={job} is_late={is_late} typed_hours={edit @typed_hours}/>
+              late_count = @caught_up.receipts.count(it => it.id == job.id and @late.has(it))
+              <JobRow job={job} late_count={late_count} typed_hours={edit @typed_hours}/>
             }
           </ul>
         </section>
@@ -72,8 +72,7 @@ pub view CatchUpDialog(on.close) {
         <section>
           <h3>"Paid to you"</h3>
           <ul class="receipts">
-            for receipt in @caught_up.receipts.sorted_by(it => it.due)
-                key (receipt.id, receipt.due) {
+            for receipt in @caught_up.receipts.sorted_by(it => it.due) key receipt.key() {
               <ReceiptRow receipt={receipt} late={edit @late}/>
             }
           </ul>
@@ -92,7 +91,7 @@ pub view CatchUpDialog(on.close) {
   </dialog.Dialog>
 }
 
-view JobRow(job: PinnedJob, is_late: Bool, edit typed_hours: Map<Int, Number?>) {
+view JobRow(job: PinnedJob, late_count: Size, edit typed_hours: Map<Int, Number?>) {
   var typed: Number? = @typed_hours.get(job.id) else Number.units(job.time_left)
 
   // Another tab may change the plan while this is open.
@@ -104,7 +103,7 @@ view JobRow(job: PinnedJob, is_late: Bool, edit typed_hours: Map<Int, Number?>) 
   }
 
   <li>
-    <p>"{job.name} {describe(job, is_late)}."</p>
+    <p>"{job.name} {describe(job, late_count)}."</p>
     <label>
       "Hours left"
       <input
@@ -117,7 +116,7 @@ view JobRow(job: PinnedJob, is_late: Bool, edit typed_hours: Map<Int, Number?>) 
   </li>
 }
 
-view ReceiptRow(receipt: Bill, edit late: LatePayments) {
+view ReceiptRow(receipt: Receipt, edit late: LatePayments) {
   live due = words.date(state.books.day_of(receipt.due))
 
   fn set_late(is_late: Bool) {
@@ -129,11 +128,11 @@ view ReceiptRow(receipt: Bill, edit late: LatePayments) {
   }
 
   <li>
-    <p>"{receipt.name}, {words.money(receipt.amount.units)} on {@due}"</p>
+    <p>"{receipt.title()}, {words.money(receipt.amount.units)} on {@due}"</p>
     <label>
       <input
         type="checkbox"
-        aria-label="Not paid yet: {receipt.name}, {@due}"
+        aria-label="Not paid yet: {receipt.title()}, {@due}"
         checked={@late.has(receipt)}
         on.change={set_late(checked)}
       />
@@ -144,18 +143,19 @@ view ReceiptRow(receipt: Bill, edit late: LatePayments) {
         "Now expected"
         <input
           type="date"
-          aria-label="Now expected: {receipt.name}, {@due}"
-          value={edit @late.new_days[(receipt.id, receipt.due)]}
+          aria-label="Now expected: {receipt.title()}, {@due}"
+          value={edit @late.new_days[receipt.key()]}
         />
       </label>
     }
   </li>
 }
 
-fn describe(job: PinnedJob, is_late: Bool) -> Text {
-  match job.progress {
-    :unfinished => "has {words.hours(job.time_left)} left"
-    :paid if not is_late => "is done and paid"
-    :paid | :awaiting_payment => "is done, and becomes an unpaid invoice"
+fn describe(job: PinnedJob, late_count: Size) -> Text {
+  if job.time_left > 0 { return "has {words.hours(job.time_left)} left" }
+  match job.invoices + late_count {
+    0 => "is done and paid"
+    1 => "is done, and becomes an unpaid invoice"
+    count => "is done, and becomes {count} unpaid invoices"
   }
 }

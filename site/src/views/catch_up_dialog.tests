@@ -4,7 +4,8 @@ import ../rules/books { Books }
 import ../rules/entries { Bill, Number, Offer }
 import ../rules/sample_books { random_books }
 import ../visits {
-  answers, first_week_offer, march, march_1, open_example, open_with, saved_books, wait_for_advice,
+  answers, cash_steps, first_week_offer, march, march_1, open_example, open_with, part_on,
+  saved_books, wait_for_advice,
 }
 
 with test_tabs
@@ -370,4 +371,109 @@ test "a job is done just if she says so, and each sum that she's owed ends up in
   expect after.cash.units + owed_in(after) == cash_with_nothing_in(before) + owed_in(before)
   ids = after.offers.map(it => it.id) + after.bills.map(it => it.id)
   expect Set.of(ids).size == ids.size
+}
+
+const book = Offer {
+  ..first_week_offer(103, "Book", 3000, 30),
+  hours: 90,
+  deadline: march(26),
+  is_pinned: true,
+  parts: [part_on(1, 900), part_on(10, 600), part_on(22, 500)],
+}
+
+fn catch_up_on(offer: Offer) -> BrowserTab {
+  tab = come_back_to(Books { first_day: march_1, cash: 1000, offers: [offer] }, 14)
+  tab.click("Catch up")
+  tab
+}
+
+test "a paid part payment joins what's already paid, and an unpaid one stays with its job" {
+  set_time_limit(120s)
+  tab = catch_up_on(book)
+  expect tab.texts(css(".receipts p"))
+    == ["Book (part payment 1), $900 on Mar 1", "Book (part payment 2), $600 on Mar 10"]
+  expect cash_field(tab) == "2500.00"
+  tab.click("Not paid yet: Book (part payment 2), Mar 10")
+  expect cash_field(tab) == "1900.00" and tab.is_visible("Book has 30 h left.")
+  tab.click("Plan from today")
+
+  parts = [part_on(22, 500), part_on(29, 600)]
+  expect saved_books(tab) == Books {
+    first_day: march(15),
+    cash: 1900,
+    offers: [Offer { ..book, hours: 30, already_paid: 900, parts }],
+  }
+
+  expect cash_steps(tab) == ["Mar 22: $2,400", "Mar 29: $3,000", "Apr 25: $4,000"]
+}
+
+test "each unpaid payment of a finished job becomes an invoice of its own" {
+  set_time_limit(120s)
+  tab = catch_up_on(book)
+  tab.click("Not paid yet: Book (part payment 2), Mar 10")
+  tab.type("Hours left: Book", "0")
+  expect cash_field(tab) == "1900.00"
+  expect tab.is_visible("Book is done, and becomes 3 unpaid invoices.")
+  tab.click("Plan from today")
+
+  expect answers(tab).is_empty() and saved_books(tab).cash == 1900
+  tab.click("Bills")
+  expect tab.texts(css("tbody td")).filter(it => it != "").chunks(4).map(it => it.join(" | ")) == [
+    "Book | Mar 22 | Once | +$500",
+    "Book | Mar 29 | Once | +$600",
+    "Book | Apr 25 | Once | +$1,000",
+  ]
+  expect cash_steps(tab) == ["Mar 22: $2,400", "Mar 29: $3,000", "Apr 25: $4,000"]
+}
+
+test "an offer that isn't pinned has brought nothing, and its overdue part payments move to today" {
+  set_time_limit(120s)
+  tab = catch_up_on(Offer { ..book, is_pinned: false })
+  expect tab.count(css(".receipts li")) == 0 and cash_field(tab) == "1000.00"
+  tab.click("Plan from today")
+  wait_for_advice()
+  expect saved_books(tab).offers[0].parts == [part_on(15, 900), part_on(15, 600), part_on(22, 500)]
+  expect answers(tab) == ["Decline"] and tab.texts(css(".summary .figure"))[2] == "$1,000"
+
+  tab.click("Apply to Book: A deadline of Apr 2")
+  expect cash_steps(tab) == ["Mar 15: $2,500", "Mar 22: $3,000", "May 2: $4,000"]
+}
+
+test "payments that share a day and an amount are marked one at a time" {
+  set_time_limit(120s)
+  logo = Offer {
+    ..promised_a_logo.offers[0],
+    fee: 1000,
+    already_paid: 100,
+    parts: [part_on(5, 300), part_on(5, 300)],
+  }
+
+  tab = come_back_to(Books { first_day: march_1, offers: [logo] }, 14)
+  tab.click("Catch up")
+  titles = ["Logo (part payment 1)", "Logo (part payment 2)", "Logo"]
+  expect tab.texts(css(".receipts p")) == titles.map(it => "{it}, $300 on Mar 5")
+  expect cash_field(tab) == "900.00"
+  tab.click("Not paid yet: {titles[each(0..3)]}, Mar 5")
+  expect cash_field(tab) == "600.00"
+  tab.click("Plan from today")
+  expect saved_books(tab) == Books {
+    first_day: march(15),
+    cash: 600,
+    bills: [Bill { id: 103, name: "Logo", amount: 300, due: march(29), is_income: true }],
+  }
+}
+
+test "a promise that didn't fit has its part payments listed too, but not one that's due today" {
+  tab = catch_up_on(Offer { ..book, hours: 900, parts: [part_on(14, 900), part_on(15, 600)] })
+  expect tab.texts(css(".receipts p")) == ["Book (part payment 1), $900 on Mar 14"]
+  tab.click("Plan from today")
+  expect saved_books(tab).cash == 1900
+  expect tab.is_visible("You may have to give back the $900 that's already paid.")
+}
+
+test "a finished job that was paid in full beforehand leaves nothing to list or to invoice" {
+  tab = catch_up_on(Offer { ..book, hours: 6, already_paid: 3000, parts: [] })
+  expect tab.is_visible("Book is done and paid.") and tab.count(css(".receipts li")) == 0
+  tab.click("Plan from today")
+  expect saved_books(tab) == Books { first_day: march(15), cash: 1000 }
 }
