@@ -47,7 +47,7 @@ pub fn example_books(today: Date) -> Books {
 }
 
 // New books, with just the entries that she added. They start today, unless that would pass over a
-// bill or an invoice of hers. Then it's left for catching up to ask about.
+// bill, an invoice or a part payment of hers. Then it's left for catching up to ask about.
 pub fn without_example(used: Books, today: Date) -> Books {
   claim result.offers == used.offers.filter(offer => is_own(offer.id))
   claim result.bills == used.bills.filter(bill => is_own(bill.id))
@@ -60,8 +60,14 @@ pub fn without_example(used: Books, today: Date) -> Books {
     }
   }
 
+  // Nor does a part payment.
+  claim every offer in result.offers {
+    every part in offer.parts { part.due < used.first_day or part.due >= result.first_day }
+  }
+
   offers = used.offers.filter(offer => is_own(offer.id))
   bills = used.bills.filter(bill => is_own(bill.id))
   can_move = bills.all(bill => bill.dates_from(today) == bill.dates_from(used.first_day))
+    and offers.all(offer => offer.parts.all(part => part.due >= today))
   Books { first_day: if can_move { today } else { used.first_day }, offers, bills }
 }

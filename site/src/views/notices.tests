@@ -3,7 +3,7 @@ import ../rules/books { Books }
 import ../rules/entries { Bill, Offer }
 import ../rules/example { example_books }
 import ../rules/sample_books { random_books }
-import ../visits { begin_offer, march, march_1, open_example, open_with, saved_books }
+import ../visits { begin_offer, march, march_1, open_example, open_with, part_on, saved_books }
 
 with test_tabs
 
@@ -92,4 +92,25 @@ test "clearing keeps all that came from her, and nothing that came from the exam
   expect after.offers == before.offers.filter(it => it.name.starts_with("My "))
   expect after.bills == before.bills.filter(it => it.name.starts_with("My "))
   expect after.bills.all(it => it.dates_from(after.first_day) == it.dates_from(before.first_day))
+}
+
+test "the invoices for a finished job's part payments are hers just if the job was" {
+  set_time_limit(120s)
+  var used = example_books(march_1)
+  parts = [part_on(2, 10), part_on(20, 20), part_on(20, 30)]
+  used.offers[0] = Offer { ..used.offers[0], is_pinned: true, parts }
+  used.offers.push(Offer { ..used.offers[0], id: 10, name: "Mine" })
+  open_with(used).close()
+  wait(24h * 14)
+
+  tab = open_example()
+  tab.click("Catch up")
+  for name in ["Magazine cover", "Mine"] {
+    tab.click("Not paid yet: {name} (part payment 1), Mar 2")
+  }
+
+  tab.click("Plan from today")
+  tab.click("Clear it and start mine")
+  expect saved_books(tab).bills.map(it => "{it.name} {it.amount}")
+    == ["Mine 20.00", "Mine 30.00", "Mine 1040.00", "Mine 10.00"]
 }
