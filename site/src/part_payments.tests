@@ -85,3 +85,10 @@ test "pointing at a declined offer draws its part payments" {
   // The chart has 28 days, and goes from -$200 up to $1,200.
   expect tab.attribute(css("path.what-if"), "d") == "M0 85.71H7.14V64.29H14.29V21.43H100"
 }
+
+test "the page explains part payments and deposits" {
+  tab = open_with(Books { first_day: march_1 })
+  tab.click("How the page chooses")
+  expect tab.has_text(css("details"), "part payments each count from their own day")
+  expect tab.has_text(css("details"), "A deposit moves a whole amount from the balance")
+}

@@ -1,3 +1,5 @@
+import ../rules/job { max_parts }
+
 pub view Explainer() {
   <details class="muted">
     <summary>"How the page chooses"</summary>
@@ -13,10 +15,19 @@ pub view Explainer() {
         <li>"then earns the most, and then takes the fewest hours."</li>
       </ol>
       <p>
-        "Work is done as early as it can be, with the nearest deadline first. A fee arrives its"
-        " payment delay after the deadline, even if you finish early. What you enter stays in this"
-        " browser."
+        "Work is done as early as it can be, with the nearest deadline first. A job's part payments"
+        " each count from their own day, and only if it's taken. What's already paid is in your"
+        " cash, so it isn't added again. The rest of the fee is the balance, which arrives its"
+        " payment delay after the deadline, even if you finish early. What a job earns is its"
+        " whole fee, including what's already paid."
       </p>
+      <p>
+        "A declined offer shows the smallest change of each kind that would get it in. A higher fee,"
+        " a later deadline or a shorter delay changes only the balance's amount or day. A deposit"
+        " moves a whole amount from the balance to the job's start, or to the plan's first day if"
+        " that's later. It's added as a part payment, and an offer can have up to {max_parts}."
+      </p>
+      <p>"What you enter stays in this browser."</p>
     </div>
   </details>
 }
