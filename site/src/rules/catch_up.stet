@@ -131,6 +131,8 @@ pub fn catch_up(before: Books, followed: Plan, today: Date, said: HoursSaid = Ma
     owed.append(caught_up.carry_over(offer, left))
   }
 
+  prove if before.has_distinct_ids() { caught_up.books.has_distinct_ids() }
+
   // These come last, so that none is given the id of an offer that remains.
   add_invoices(edit caught_up.books, owed)
   caught_up
@@ -317,24 +319,26 @@ fn CatchUp.carry_over(edit self, offer: Offer, left: Int) -> List<Receipt> {
         == old @expected_cash + handed_over(offer, left, today, last)
   }
 
+  claim every last: Int {
+    if last >= epoch_day(today) - 1 and (offer.is_pinned or left > 0) {
+      @expected_cash + total_by(last, result) + promised_by(last, @books.offers)
+        == old @expected_cash
+          + promised_by(last, old @books.offers)
+          + if offer.is_pinned { offer.paid_by(last) } else { 0 }
+    }
+  }
+
   claim every payment in result { payment.due >= today }
   claim @expected_cash - total(@receipts) == old @expected_cash - total(old @receipts)
 
   claim @pinned.map(it => it.id)
     == (old @pinned).map(it => it.id) + if offer.is_pinned { [offer.id] } else { [] }
 
-  var paid = List<Receipt>(), owed = List<Receipt>()
-  if left <= 0 {
-    payments = part_payments(offer) + balance_payment(offer)
-    paid = payments.filter(it => it.due < @books.first_day)
-    owed = payments.filter(it => it.due >= @books.first_day)
-  } else {
+  if left > 0 {
     @books.offers.push(moved_on(offer, Number.units(left), @books.first_day))
-    if offer.is_pinned {
-      paid = part_payments(offer).filter(it => it.due < @books.first_day)
-    }
   }
 
+  (paid, owed) = paid_and_owed(offer, left, @books.first_day)
   @expected_cash += paid.sum(it => it.amount.units)
   @receipts.append(paid)
   if offer.is_pinned {
@@ -344,8 +348,46 @@ fn CatchUp.carry_over(edit self, offer: Offer, left: Int) -> List<Receipt> {
   owed
 }
 
+// The payments that are supposed to have come before today, and those to invoice.
+fn paid_and_owed(offer: Offer, left: Int, today: Date) -> (List<Receipt>, List<Receipt>) {
+  claim every last: Int {
+    last < epoch_day(today) - 1
+      or total(result.0) + total_by(last, result.1) == handed_over(offer, left, today, last)
+  }
+
+  claim every payment in result.1 { payment.due >= today }
+
+  if left <= 0 {
+    return split_at(today, part_payments(offer) + balance_payment(offer))
+  }
+
+  if offer.is_pinned { (split_at(today, part_payments(offer)).0, []) } else { ([], []) }
+}
+
+fn split_at(today: Date, payments: [Receipt]) -> (List<Receipt>, List<Receipt>) {
+  claim total(result.0) == total_by(epoch_day(today) - 1, payments)
+  claim every payment in result.1 { payment.due >= today }
+  claim every last: Int {
+    last < epoch_day(today) - 1
+      or total(result.0) + total_by(last, result.1) == total_by(last, payments)
+  }
+
+  var earlier = List<Receipt>(), later = List<Receipt>()
+  for payment in payments {
+    if payment.due < today { earlier.push(payment) } else { later.push(payment) }
+  }
+
+  (earlier, later)
+}
+
 fn moved_on(offer: Offer, hours: JobHours, today: Date) -> Offer {
   claim result.hours == hours and is_moved_on(offer, today, result)
+  claim result.balance() == offer.balance()
+  claim every last: Int {
+    if offer.is_pinned and last >= epoch_day(today) - 1 {
+      offer.parts_by(epoch_day(today) - 1) + result.paid_by(last) == offer.paid_by(last)
+    }
+  }
 
   if not offer.is_pinned {
     parts =

@@ -2,7 +2,8 @@
 // views look up in the plan. Nothing here runs.
 import time { Date, epoch_day }
 import ./books { Books, max_days_ahead }
-import ./entries { Offer }
+import ./cash { Payment }
+import ./entries { Offer, PartPayment }
 import ./fit
 import ./job { Job }
 import ./plan { Plan }
@@ -61,14 +62,16 @@ pub proof fn money_counts_from_its_date(entered: Books, posed: Problem, shown: P
 
   spec first = epoch_day(entered.first_day)
   spec chosen = shown.score.selection
-  claim every day, cash in shown.days {
-    cash.balance
+  claim every day, ending in shown.days {
+    ending.balance
       == entered.cash.units
         + entered.billed_by(first + day)
         + fees_between(first, first + day, entered.offers, chosen)
   }
 
-  claim every cash in shown.days { cash.shortfall == max(0, entered.floor.units - cash.balance) }
+  claim every ending in shown.days {
+    ending.shortfall == max(0, entered.floor.units - ending.balance)
+  }
 
   // The statement can look up the day of every fee and bill.
   claim every job in shown.schedule.jobs() { 0 <= job.payday < shown.days.size }
@@ -91,6 +94,14 @@ pub proof fn money_counts_from_its_date(entered: Books, posed: Problem, shown: P
         + entered.billed_by(first + day)
         + fees_between(first, first + day, entered.offers, chosen)
   } by {
+    prove every position, offer in entered.offers {
+      not chosen.includes(position)
+        or posed.jobs[position].paid_by(day)
+          == offer.paid_by(first + day) - offer.parts_by(first - 1)
+    } by {
+      parts_agree(first, day, offer.parts, posed.jobs[position].parts)
+    }
+
     fees_agree(entered.first_day, day, entered.offers, posed.jobs, chosen)
   }
 }
@@ -102,6 +113,14 @@ pub proof fn cash_is_right_for_good(entered: Books, posed: Problem, shown: Plan,
   spec shortfall = posed.shortfall_on(day, shown.schedule.jobs())
   claim shown.cash_on(day).shortfall == shortfall
   claim day < shown.days.size or shown.lasting_shortfall() == shortfall
+
+  last = shown.days.size - 1
+  if day > last {
+    prove every job in shown.schedule.jobs() { job.paid_by(day) == job.paid_by(last) }
+    sum_same(shown.schedule.jobs(), job => job.paid_by(day), job => job.paid_by(last))
+    prove posed.balance_on(day, shown.schedule.jobs())
+      == posed.balance_on(last, shown.schedule.jobs())
+  }
 }
 
 // What the clients of the chosen offers pay from the epoch day `first` to the epoch day `last`.
@@ -125,5 +144,21 @@ proof fn fees_agree(first_day: Date, day: Int, offers: [Offer], jobs: [Job], cho
 
   if jobs.size > 0 {
     fees_agree(first_day, day, offers[..jobs.size - 1], jobs[..jobs.size - 1], chosen)
+  }
+}
+
+proof fn parts_agree(first: Int, day: Int, parts: [PartPayment], payments: [Payment]) {
+  require payments.size == parts.size, day >= 0
+  require every at, part in parts {
+    first + payments[at].day == epoch_day(part.due) and payments[at].cents == part.amount.units
+  }
+
+  claim payments.sum(it => it.cents) == parts.sum(it => it.amount.units)
+  claim cash.balance_on(day, 0, payments)
+    == parts.sum(it => if epoch_day(it.due) <= first + day { it.amount.units } else { 0 })
+      - parts.sum(it => if epoch_day(it.due) <= first - 1 { it.amount.units } else { 0 })
+
+  if parts.size > 0 {
+    parts_agree(first, day, parts[..parts.size - 1], payments[..parts.size - 1])
   }
 }

@@ -55,12 +55,7 @@ pub fn with_late_payments(caught_up: CatchUp, late: LatePayments) -> Books {
 
   claim if succeeds {
     every receipt in caught_up.receipts {
-      not late.has(receipt)
-        or if stays_with_job(receipt, before) {
-          any offer in result.offers { has_part_for(receipt, offer, late) }
-        } else {
-          any bill in result.bills { is_invoice_for(receipt, bill, late) }
-        }
+      not late.has(receipt) or is_awaited(receipt, late.new_day(receipt), result)
     }
   }
 
@@ -82,18 +77,67 @@ pub fn with_late_payments(caught_up: CatchUp, late: LatePayments) -> Books {
           + caught_up.receipts[..at].sum(it => if late.has(it) { it.amount.units } else { 0 })
     }
 
+    invariant identical(after, Books { ..before, offers: after.offers, bills: after.bills })
+    invariant after.offers.size == before.offers.size
+      and every job, offer in before.offers { has_same_terms(after.offers[job], offer) }
+
+    invariant every job, offer in before.offers {
+      after.offers[job] == offer
+        or any it in caught_up.receipts { late.has(it) and it.id == offer.id }
+    }
+
+    invariant after.bills.size
+      == before.bills.size
+        + caught_up.receipts[..at].count(it => late.has(it) and not stays_with_job(it, before))
+    invariant after.bills[..before.bills.size] == before.bills
+    invariant every it in caught_up.receipts[..at] {
+      not late.has(it) or is_in_range(late.new_day(it), before.first_day)
+    }
+
+    invariant every it in caught_up.receipts[..at] {
+      not late.has(it) or is_awaited(it, late.new_day(it), after)
+    }
+
     if not late.has(receipt) { continue }
     due = check_new_day(late.new_day(receipt), receipt.title(), after.first_day)
-    if receipt.part is not none
-        and after.offers.find_where(it => it.id == receipt.id) is some(job) {
-      after.offers[job] =
-        with_unpaid(after.offers[job], PartPayment { amount: receipt.amount, due })
-    } else {
-      after.bills.push(receipt.as_invoice(due, after))
-    }
+    await_payment(edit after, receipt, due)
   }
 
   after
+}
+
+fn await_payment(edit books: Books, receipt: Receipt, due: Date) {
+  proved require due >= books.first_day
+  claim identical(books, Books { ..old books, offers: books.offers, bills: books.bills })
+  claim books.offers.size == old books.offers.size and every at, offer in old books.offers {
+    has_same_terms(books.offers[at], offer)
+      and (books.offers[at] == offer or offer.id == receipt.id)
+  }
+
+  claim books.bills.size
+    == old books.bills.size + if stays_with_job(receipt, old books) { 0 } else { 1 }
+  claim books.bills[..old books.bills.size] == old books.bills
+  claim every other: Receipt {
+    stays_with_job(other, books) == stays_with_job(other, old books)
+  }
+
+  claim is_awaited(receipt, due, books)
+  claim every other: Receipt {
+    every day: Date? {
+      is_awaited(other, day, books) or not is_awaited(other, day, old books)
+    }
+  }
+
+  claim every last: Int {
+    due_by(last, books)
+      == due_by(last, old books) + if epoch_day(due) <= last { receipt.amount.units } else { 0 }
+  }
+
+  if receipt.part is not none and books.offers.find_where(it => it.id == receipt.id) is some(at) {
+    books.offers[at] = with_unpaid(books.offers[at], PartPayment { amount: receipt.amount, due })
+  } else {
+    books.bills.push(receipt.as_invoice(due, books))
+  }
 }
 
 // Takes back a part payment that catching up counted as already paid.
@@ -123,9 +167,18 @@ spec fn due_by(last: Int, books: Books) -> Int {
   books.billed_by(last) + books.offers.sum(offer => offer.paid_by(last))
 }
 
-spec fn has_part_for(receipt: Receipt, offer: Offer, late: LatePayments) -> Bool {
+// The payment is expected on that day, from its job or as an invoice.
+spec fn is_awaited(receipt: Receipt, day: Date?, books: Books) -> Bool {
+  if stays_with_job(receipt, books) {
+    any offer in books.offers { has_part_for(receipt, offer, day) }
+  } else {
+    any bill in books.bills { is_invoice_for(receipt, bill, day) }
+  }
+}
+
+spec fn has_part_for(receipt: Receipt, offer: Offer, day: Date?) -> Bool {
   offer.id == receipt.id and any part in offer.parts {
-    part.amount.units == receipt.amount.units and late.new_day(receipt) == part.due
+    part.amount.units == receipt.amount.units and day == part.due
   }
 }
 
@@ -133,9 +186,9 @@ spec fn is_in_range(new_day: Date?, today: Date) -> Bool {
   new_day is some(day) and 0 <= epoch_day(day) - epoch_day(today) <= 3 * 365
 }
 
-spec fn is_invoice_for(receipt: Receipt, bill: Bill, late: LatePayments) -> Bool {
+spec fn is_invoice_for(receipt: Receipt, bill: Bill, day: Date?) -> Bool {
   (bill.name, bill.amount, bill.months, bill.is_income) == (receipt.name, receipt.amount, 1, true)
-    and late.new_day(receipt) == bill.due
+    and day == bill.due
     and is_own(bill.id) == is_own(receipt.id)
 }
 

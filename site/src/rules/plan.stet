@@ -1,5 +1,5 @@
 // Puts the choice, its schedule and its cash together.
-import ./cash { CashDay }
+import ./cash { CashDay, Payment }
 import ./job { Cents, Job, Time }
 import ./merit
 import ./problem { Problem, Selection }
@@ -90,7 +90,15 @@ pub fn forecast_with(problem: Problem, jobs: [Job]) -> List<CashDay> {
   claim is_forecast(result, problem, jobs)
   claim has_every_payment(result.size, problem)
 
-  fees = jobs.flat_map(job => job.payments())
+  var fees = List<Payment>()
+  for at, job in jobs {
+    invariant every day: Int {
+      cash.balance_on(day, 0, fees) == jobs[..at].sum(it => it.paid_by(day))
+    }
+
+    fees.append(job.payments())
+  }
+
   cash.forecast(problem.opening, problem.floor, problem.payments + fees, days_to_show(problem))
 }
 

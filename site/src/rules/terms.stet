@@ -184,12 +184,33 @@ fn Trial.least_deposit(self) -> Cents? {
   }
 
   if @job.parts.size >= max_parts { return none }
-  whole = try first_that(1, @job.balance() / 100, it => @accepts(Job {
-    ..@job,
-    parts: @job.parts + [Payment { day: @job.deposit_day(), cents: it * 100 }],
-  }))
-
+  whole = try first_that(1, @job.balance() / 100, it => @accepts_deposit(it * 100))
   whole * 100
+}
+
+fn Trial.accepts_deposit(self, cents: Cents) -> Bool {
+  claim not result or every changed: Job {
+    not Term.deposit(cents).turns(@job, changed) or @wins(changed)
+  }
+
+  claim result or every other: Int {
+    every changed: Job { other > cents or not @can_win_by(:deposit(other), changed) }
+  }
+
+  tried = Job { ..@job, parts: @job.parts + [Payment { day: @job.deposit_day(), cents }] }
+  prove every changed: Job {
+    not Term.deposit(cents).turns(@job, changed) or changed == tried
+  }
+
+  prove every other: Int {
+    every changed: Job {
+      if other <= cents and Term.deposit(other).turns(@job, changed) {
+        is_no_better(changed, tried)
+      }
+    }
+  }
+
+  @accepts(tried)
 }
 
 // A later deadline gives more time but puts off the payment, so one that works can be followed by

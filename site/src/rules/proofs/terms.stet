@@ -26,10 +26,32 @@ spec fn is_no_better(worse: Job, better: Job) -> Bool {
     and worse.start == better.start
     and worse.is_pinned == better.is_pinned
     and worse.already_paid == better.already_paid
-    and worse.parts == better.parts
+    and (worse.parts == better.parts or has_less_deposit(worse, better))
     and worse.fee <= better.fee
     and worse.deadline <= better.deadline
     and min(0, worse.deadline) <= better.payday <= worse.payday
+}
+
+// They differ in their last part payments, which are both deposits.
+spec fn has_less_deposit(worse: Job, better: Job) -> Bool {
+  worse.parts.last() is some(less)
+    and better.parts.last() is some(more)
+    and worse.parts[..worse.parts.size - 1] == better.parts[..better.parts.size - 1]
+    and less.day == more.day == max(0, worse.start)
+    and less.cents <= more.cents
+    and worse.deadline <= worse.payday
+}
+
+// A deposit comes no later than the balance that it's taken from, if the job has any days left.
+proof fn better_terms_pay_no_later(worse: Job, better: Job, day: Int) {
+  require is_no_better(worse, better), max(0, worse.start) <= worse.deadline
+  claim worse.paid_by(day) <= better.paid_by(day)
+
+  if worse.parts != better.parts {
+    at = worse.parts.size - 1
+    prove worse.parts == worse.parts[..at] + [worse.parts[at]]
+    prove better.parts == worse.parts[..at] + [better.parts[at]]
+  }
 }
 
 proof fn sum_after_change(
@@ -78,10 +100,13 @@ proof fn worse_terms_lose_too(trial: Trial, changed: Job) {
 proof fn better_terms_fit(selection: Selection, problem: Problem, position: Size, changed: Job) {
   require position < problem.jobs.size, is_no_better(problem.jobs[position], changed)
   require selection.includes(position), problem.can_fit(selection)
-  claim problem.with_job(position, changed).can_fit(selection) and changed.payday >= 0
+  claim problem.with_job(position, changed).can_fit(selection)
+  claim max(0, problem.jobs[position].start) <= problem.jobs[position].deadline
 
   jobs = selection.pick(problem.jobs)
   fit.no_room_in_the_past(jobs, problem.free)
+  Job { time, start, deadline, .. } = problem.jobs[position]
+  prove time <= work_within(start, deadline, jobs) <= time_within(start, deadline, problem.free)
   prove every first: Int {
     every last: Int {
       work_within(first, last, selection.pick(problem.jobs.with_item_at(position, changed)))
@@ -106,7 +131,7 @@ proof fn better_terms_score_no_less(
 ) {
   require position < problem.jobs.size,
     is_no_better(problem.jobs[position], changed),
-    changed.payday >= 0
+    max(0, problem.jobs[position].start) <= problem.jobs[position].deadline
 
   spec agreed = problem.with_job(position, changed)
   claim not merit_of(selection, problem).beats(merit_of(selection, agreed))
@@ -116,6 +141,7 @@ proof fn better_terms_score_no_less(
   prove every day in 0..end {
     problem.balance_on(day, poorer) <= problem.balance_on(day, richer)
   } by {
+    better_terms_pay_no_later(problem.jobs[position], changed, day)
     sum_after_change(selection, problem.jobs, position, changed, job => job.paid_by(day))
   }
 
