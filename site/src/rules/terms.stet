@@ -197,20 +197,7 @@ fn Trial.accepts_deposit(self, cents: Cents) -> Bool {
     every changed: Job { other > cents or not @can_win_by(:deposit(other), changed) }
   }
 
-  tried = Job { ..@job, parts: @job.parts + [Payment { day: @job.deposit_day(), cents }] }
-  prove every changed: Job {
-    not Term.deposit(cents).turns(@job, changed) or changed == tried
-  }
-
-  prove every other: Int {
-    every changed: Job {
-      if other <= cents and Term.deposit(other).turns(@job, changed) {
-        is_no_better(changed, tried)
-      }
-    }
-  }
-
-  @accepts(tried)
+  @accepts(Job { ..@job, parts: @job.parts + [Payment { day: @job.deposit_day(), cents }] })
 }
 
 // A later deadline gives more time but puts off the payment, so one that works can be followed by

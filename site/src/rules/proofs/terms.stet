@@ -46,12 +46,6 @@ spec fn has_less_deposit(worse: Job, better: Job) -> Bool {
 proof fn better_terms_pay_no_later(worse: Job, better: Job, day: Int) {
   require is_no_better(worse, better), max(0, worse.start) <= worse.deadline
   claim worse.paid_by(day) <= better.paid_by(day)
-
-  if worse.parts != better.parts {
-    at = worse.parts.size - 1
-    prove worse.parts == worse.parts[..at] + [worse.parts[at]]
-    prove better.parts == worse.parts[..at] + [better.parts[at]]
-  }
 }
 
 proof fn sum_after_change(
@@ -104,7 +98,6 @@ proof fn better_terms_fit(selection: Selection, problem: Problem, position: Size
   claim max(0, problem.jobs[position].start) <= problem.jobs[position].deadline
 
   jobs = selection.pick(problem.jobs)
-  fit.no_room_in_the_past(jobs, problem.free)
   Job { time, start, deadline, .. } = problem.jobs[position]
   prove time <= work_within(start, deadline, jobs) <= time_within(start, deadline, problem.free)
   prove every first: Int {
