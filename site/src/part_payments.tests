@@ -1,9 +1,10 @@
 // How the whole page shows a fee that's paid in parts.
-import test_tabs { css }
+import test_tabs { css, wait }
 import ./rules/books { Books }
-import ./rules/entries { Offer }
+import ./rules/entries { Offer, PartPayment }
 import ./visits {
-  answers, cash_steps, first_week_offer, march, march_1, open_with, part_on, statement_rows,
+  answers, cash_steps, first_week_offer, march, march_1, open_example, open_with, part_on,
+  saved_books, statement_rows,
 }
 
 with test_tabs
@@ -91,4 +92,37 @@ test "the page explains part payments and deposits" {
   tab.click("How the page chooses")
   expect tab.has_text(css("details"), "part payments each count from their own day")
   expect tab.has_text(css("details"), "A deposit moves a whole amount from the balance")
+}
+
+// Five of these fit. Each has paid $100, and pays $10 on five days in March and on the last day
+// that it can.
+fn full_books() -> Books {
+  var books = Books { first_day: march_1 }
+  var parts = List.filled_by(5, n => part_on(1 + n, 10))
+  parts.push(PartPayment { amount: 10, due: books.date_of(1095) })
+  for id in 10..30 {
+    offer = first_week_offer(id, "Spot {id}", 1000, 0)
+    books.offers.push(Offer { ..offer, hours: 6, is_pinned: true, already_paid: 100, parts })
+  }
+
+  books
+}
+
+test "twenty offers with six part payments each are planned, drawn and caught up" {
+  set_time_limit(300s)
+  tab = open_with(full_books())
+  expect tab.texts(css(".summary dd"))[..2] == ["$5,000", "all in by Feb 28, 2030"]
+  expect tab.count(css(".lane li")) == 20 * 7
+  tab.close()
+  wait(24h * 14)
+
+  later = open_example()
+  later.resize(360, 740)
+  expect not later.overflows_horizontally(css("html"))
+  later.click("Catch up")
+  expect later.count(css(".receipts li")) == 20 * 5 + 5
+  later.click("Plan from today")
+  after = saved_books(later)
+  expect after.cash == 20 * 50 + 5 * 840
+  expect after.offers.size == 15 and after.bills.size == 5
 }
