@@ -14,7 +14,7 @@ It runs in the browser with no server, and keeps what you enter there. It's writ
 The page opens on an example. Try that, or clear it. Clearing removes its offers, bills and invoices, edited or not, and keeps those that you added. Your cash, floor, currency and hours are reset. The plan then starts today, unless a bill, an invoice or a part payment of yours has come due since it began, which is left for catching up.
 
 - **Offers:** add each job's hours, start, deadline, fee and payment delay. Pin those that you've promised. Point at a declined one to see what it would do to your cash, and press Apply to try the terms that it suggests.
-- **Cash** has the chart, the days below your floor, and each job's wait for its fee. **Statement** has the figures as a table.
+- **Cash** has the chart, the days below your floor, and each job's payments. **Statement** has the figures as a table.
 - **Hours** has your usual week, and a calendar of the work where you can change any day. It reaches your last deadline, and you can show four more weeks at a time, up to two years off.
 - **Bills** has your cash, your floor, your bills and the money that you're already owed.
 
@@ -44,7 +44,7 @@ When you come back on a later day, **Catch up** moves the plan on, and carries o
 - **What if nothing is left for the balance?** Then it isn't shown as a payment, or invoiced, and "all in by" goes by the part payments. A part payment may also come after the balance.
 - **What if no fee, deadline, delay or deposit would get an offer in?** The page says so. Each suggestion changes one term of one offer, and a fee or a deposit is in whole dollars, euros and so on.
 
-There can be up to 20 offers, since the search is exact. With 20 much alike and two years of bills, planning took about a second, and the suggestions up to 25 more in the background. With 20 varied ones, it all took under a second. A deadline or a bill's first date can be up to two years off, an invoice's up to three, and a payment delay up to a year. Choosing a currency only changes the symbol.
+There can be up to 20 offers, since the search is exact. With 20 much alike and two years of bills, planning took 3 seconds in Chromium, and the suggestions about 65 more in the background, or 80 with five part payments each. With 20 varied ones, it all took under a second. A deadline or a bill's first date can be up to two years off, an invoice's or a part payment's up to three, and a payment delay up to a year. Choosing a currency only changes the symbol.
 
 ## The rules, and how they're checked
 
@@ -54,8 +54,9 @@ Hours and money, from the dates and amounts that you enter (guarantees.stet):
 
 - An accepted offer gets exactly its hours, with none before its start or after its deadline. A declined one gets none. The booked jobs are just the chosen set, each once (plan.stet).
 - No date has more work than its free hours. Those are its weekday's, unless you've changed that date (books.stet).
-- A day's cash is the opening cash, with just the bills, invoices and accepted offers' fees that have come due since the plan began, each once. A fee is due its delay after its deadline, and a monthly bill once a month from its first date (entries.stet).
-- The forecast reaches every bill and every accepted job's payday. Each of its days that's below the floor is flagged once, with its exact shortfall, and no other day is. The flags are in order, and the lowest day is the first on which cash is lowest (cash.stet).
+- What's already paid, the part payments and the balance add up to exactly the fee (entries.stet, job.stet). That the balance isn't negative is checked whenever an offer is made, changed or read.
+- A day's cash is the opening cash, with just the bills, invoices and accepted offers' payments that have come due since the plan began, each once. What's already paid is never added. A part payment is due on its date, a balance its delay after its deadline, and a monthly bill once a month from its first date (entries.stet).
+- The forecast reaches every bill and every payment of an accepted job. Each of its days that's below the floor is flagged once, with its exact shortfall, and no other day is. The flags are in order, and the lowest day is the first on which cash is lowest (cash.stet).
 - A shortfall on the forecast's last day is also the shortfall on every later day.
 
 The choice:
@@ -66,20 +67,20 @@ The choice:
 
 The advice on a declined offer:
 
-- Each suggested term gets the offer into the best set. No smaller change of that kind would, and if a kind isn't suggested, none would. For a pinned offer, a term only counts if more pins are kept than before. That's among whole fees up to 100,000,000, later deadlines up to two years off, and shorter delays (terms.stet).
-- Apply makes just that change, to just that offer (books.stet).
+- Each suggested term gets the offer into the best set. No smaller change of that kind would, and if a kind isn't suggested, none would. For a pinned offer, a term only counts if more pins are kept than before. That's among whole fees up to 100,000,000, later deadlines up to two years off, shorter delays, and whole deposits up to the balance if there are fewer than six part payments (terms.stet).
+- Apply makes just that change, to just that offer. Only a deposit touches its part payments, by adding one (books.stet).
 - The free hours, the day, the shortfall or the lost fees that a reason gives are right, for a set that has the offer and fits, if there is one. It's the best such set, and the extra fees that it would earn are exact (advice.stet).
 
 Catching up (catch_up.stet):
 
-- Just the unfinished offers remain. A pinned one has the hours that you entered, or else loses those that were planned before today, and nothing else in an offer changes. Nor do your floor or any later day's free hours.
-- The cash that it expects, with the bills and invoices that remain, has each bill and each finished job's fee once, on its own day. It has nothing of the offers that remain. So every sum that you're owed is in just one place.
+- Just the unfinished offers remain. A pinned one has the hours that you entered, or else loses those that were planned before today. Its overdue part payments join what's already paid, and another offer's move to today. Nothing else in an offer changes. Nor do your floor or any later day's free hours.
+- The cash that it expects, with the bills and invoices that remain, has each bill, each payment of a finished job and each overdue part payment of a pinned one once, on its own day. It has nothing else of the offers that remain, and nothing that was already paid. So every sum that you're owed is in just one place, and your pinned jobs bring the same money on the same days, whatever hours you enter.
 - Every pinned job is listed, and the listed payments add up to just the money that comes into the expected cash.
-- A payment that you mark as not paid becomes one single invoice, and counts only from its new day. No other bill changes. The day is refused just if it's missing, before today or over three years off (late_payments.stet).
+- A payment that you mark as not paid counts once, and only from its new day. It's a part payment again if its job remains, and otherwise one single invoice. No fee, no job's balance and no other bill changes. The day is refused just if it's missing, before today or over three years off (late_payments.stet).
 
 Clearing the example (example.stet):
 
-- Just the entries that have ids of yours remain, unchanged, and none of their bills or invoices loses a date.
+- Just the entries that have ids of yours remain, unchanged, none of their bills or invoices loses a date, and the plan's first day passes none of their part payments.
 
 Saving an offer or a bill (books.stet):
 
@@ -87,22 +88,22 @@ Saving an offer or a bill (books.stet):
 
 **Where the proofs stop:**
 
-- They're about calls that return. They don't say how long a search takes, or rule out an overflow or a date past the year 9999. Those are checked as the page runs, and so are the limits on amounts, hours and the number of offers.
+- They're about calls that return. They don't say how long a search takes, or rule out an overflow or a date past the year 9999. Those are checked as the page runs, and so are the limits on amounts, hours and the numbers of offers and part payments.
 - Finding an offer's answer and hours supposes that no two offers share an id. Saving an offer and catching up are proved to keep that so, but it isn't checked when saved books are read. If they've been edited by hand to repeat an id, both offers can show as taken.
-- Three claims in terms.stet suppose that a trial of new terms returns. The code makes the same trials. One in late_payments.stet supposes the same of adding up the suggested cash, which the dialog does.
+- The four searches in terms.stet suppose that a trial of new terms returns. The code makes the same trials. One in late_payments.stet supposes the same of adding up the suggested cash, which the dialog does.
 
 **Only tested:**
 
 - That the page gives the rules the right values: the plan of the present books, the position of a declined offer, the entry that a form was opened on, and your answers when catching up.
 - Which jobs a declined offer would push out, which reason is given when several are true, and that a pin brings the extra fees that a card names.
-- That the new plan after catching up keeps the promises that fitted, and has the same cash and work if you'd pinned all that was taken. That's tried on generated books, and so are the name, amount and date of each listed payment. What the dialog says of each job is tried on examples.
+- That the new plan after catching up keeps the promises that fitted, and has the same cash and work if you'd pinned all that was taken. That's tried on generated books, and so are the name, amount and date of each listed payment, that each part payment is listed by itself, and that each new invoice has an id of its own. What the dialog says of each job is tried on examples.
 - That the example's entries get the example's ids, and yours get ids of your own.
-- All that's drawn, the forms, pinning, saving, undo and two tabs at once. Page tests read back the figures, the lists and the chart's lines.
+- All that's drawn, including a deposit's share of the fee. The forms, including percentages and a part payment's dates. Pinning, saving, undo and two tabs at once. Page tests read back the figures, the lists and the chart's lines.
 
-The choice is also compared with a slow model that tries every set, with up to 6 offers and with 20. So are the terms of each declined offer, with up to 6.
+The choice is also compared with a slow model that tries every set, with up to 6 offers and with 20. So are the terms of each declined offer, with up to 6. Both are compared with part payments too, with up to 6 offers.
 
 ## The code
 
 site/src/rules has no vars or views. There, books.stet turns what's entered into a problem, search.stet chooses, plan.stet schedules and forecasts, and advice.stet explains. catch_up.stet and late_payments.stet move the books on to today. fit.stet, merit.stet and guarantees.stet never run: they say what's proved, and the lemmas are in site/src/rules/proofs. state.stet saves the books, adviser.stet gets the advice from a worker, and site/src/views draws it all.
 
-The page uses Stet's look, icons, data table, tabs, dialogs, toasts, tooltips, shortcuts and undo. The calendar isn't a data table or its grid, because its cells are days that wrap, with no rows to sort. Nor are the lists for catching up, which are a form's fields. Stet has no part here for charts.
+The page uses Stet's look, icons, data table, tabs, dialogs, toasts, tooltips, shortcuts and undo. The calendar isn't a data table or its grid, because its cells are days that wrap, with no rows to sort. Nor are the part payments or the lists for catching up, which are a form's fields. Stet has no part here for charts.
