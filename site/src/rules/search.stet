@@ -48,6 +48,15 @@ pub fn can_beat(problem: Problem, position: Size, rival: Score) -> Bool {
 
   var search = Search(problem, best: rival, stops_at_first: true)
   search.explore(Selection {}.plus(position), 0)
+
+  // If the search stopped early, the set that it stopped at is the winner.
+  prove if search.is_over {
+    search.best is some(winner)
+      and winner.selection.includes(position)
+      and problem.can_choose(winner.selection)
+      and merit_of(winner.selection, problem).beats(rival.merit())
+  }
+
   search.is_over
 }
 
