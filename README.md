@@ -11,28 +11,34 @@ It runs in the browser with no server, and keeps what you enter there. It's writ
 
 ## Using it
 
-The page opens on an example. Try that, or clear it. Clearing removes its offers, bills and invoices, edited or not, and keeps those that you added. Your cash, floor, currency and hours are reset. The plan then starts today, unless a bill, an invoice or a part payment of yours has come due since it began, which is left for catching up.
+The page opens on an example. Try that, or clear it. Clearing removes its offers, bills and invoices, edited or not, and keeps those that you added. Your cash, floor, currency, hours and the days that clients pay late are reset. The plan then starts today, unless a bill, an invoice or a part payment of yours has come due since it began, which is left for catching up.
 
 - **Offers:** add each job's hours, start, deadline, fee and payment delay. Pin those that you've promised. Point at a declined one to see what it would do to your cash, and press Apply to try the terms that it suggests.
-- **Cash** has the chart, the days below your floor, and each job's payments. **Statement** has the figures as a table.
+- **Cash** has the chart, the days below your floor, and each job's payments. A split fee's amounts are each under their own mark, and go on a lower line where they'd overlap. **Statement** has the figures as a table.
 - **Hours** has your usual week, and a calendar of the work where you can change any day. It reaches your last deadline, and you can show four more weeks at a time, up to two years off.
-- **Bills** has your cash, your floor, your bills and the money that you're already owed.
+- **Bills** has your cash, your floor, the days that clients pay late, your bills and the money that you're already owed.
 
 Changes can be undone until you reload, or change something in another tab. A form isn't saved if another tab has changed its entry meanwhile.
 
 An offer can have up to six **part payments**, and an amount that's **Already paid**, which is in your cash already. They come out of the fee. The rest is the **balance**, which is paid its delay after the deadline, and can't be negative.
 
-- A part payment is above zero, and is due from the plan's first day to three years off. You can type it as a percentage, such as 30%. That's saved as an amount, rounded down to the cent, so it doesn't follow a later change of fee.
-- It counts from its own day, and only if its job is taken. Fees, hourly rates and "earns the most" go by the whole fee.
+- A part payment is above zero, and is due up to three years off. A new date is refused if the payment would be expected before the plan's first day. You can type it as a percentage, such as 30%. That's saved as an amount, rounded down to the cent, so it doesn't follow a later change of fee.
+- It counts from the day that it's expected, and only if its job is taken. Fees, hourly rates and "earns the most" go by the whole fee.
 - If a job isn't taken, its card says that you may have to give back what's already paid. Your cash doesn't change.
 - A declined offer may suggest a **deposit**: the smallest whole amount that gets it in when it's moved from the balance to the job's start, or to the plan's first day if that's later. Apply adds it as a part payment, so an offer that has six gets none. A suggested fee, deadline or delay changes only the balance's amount or day.
 
+**Days that clients pay late** is a whole number from 0 to 90, and starts at 0. Each part payment and balance of an offer is *expected* that many days after its *agreed* day.
+
+- The choice, the chart and its rows, the flags, the previews, the Statement, "all in by" and catching up go by the expected days. Bills and invoices keep their dates.
+- An offer's card, its form and its suggestions give the agreed dates. Each suggestion allows for the lateness, so a deposit is expected late too.
+- Changing the number changes nothing in any offer. Above 0, the summary says what it allows for.
+
 When you come back on a later day, **Catch up** moves the plan on, and carries over what's left of your pinned jobs.
 
-- It shows every pinned job's hours left, as the plan supposes them, and you can enter from 0 to 10,000. At 0 the job is done, and each of its part payments and its balance is paid or becomes an invoice of its own. What was already paid is never invoiced. Otherwise it stays a pinned offer with those hours, even if its deadline has passed.
-- It lists each payment to you that it supposes has come: invoices, each month of a repeating one, finished jobs' balances, and each overdue part payment of a pinned job, whether or not that fitted. Mark one **Not paid yet**, and it leaves the suggested cash and becomes a single invoice for the day that you now expect it. That starts as 14 days from today, and can be from today to three years off.
-- If a job has hours left, its paid part payments join its "Already paid". An unpaid one stays a part payment, on its new day, and isn't invoiced. The fee stays the same.
-- An offer that isn't pinned has brought you nothing. Its overdue part payments move to today.
+- It shows every pinned job's hours left, as the plan supposes them, and you can enter from 0 to 10,000. At 0 the job is done, and each of its part payments and its balance is paid or becomes an invoice of its own, for the day that it's expected. What was already paid is never invoiced. Otherwise it stays a pinned offer with those hours, even if its deadline has passed.
+- It lists each payment to you that it supposes has come: invoices, each month of a repeating one, finished jobs' balances, and each part payment of a pinned job that was expected before today, whether or not the job fitted. Mark one **Not paid yet**, and it leaves the suggested cash and becomes a single invoice for the day that you now expect it. That starts as 14 days from today, and can be from today to three years off.
+- If a job has hours left, its paid part payments join its "Already paid". An unpaid one stays a part payment, expected on its new day, and isn't invoiced. One that isn't expected yet keeps its agreed date, even if that has passed. The fee stays the same.
+- An offer that isn't pinned has brought you nothing. If a part payment's agreed date has passed, that moves to today.
 - The suggested cash follows your answers until you type your own. One Undo takes it all back.
 
 ## What the brief leaves open
@@ -42,6 +48,8 @@ When you come back on a later day, **Catch up** moves the plan on, and carries o
 - **What if the pinned jobs don't all fit?** No day is overfilled for them. The page keeps as many as it can, flags the rest, and looks for a deadline that would make room.
 - **What if a fee and a bill fall on the same day?** A day is judged by the cash at its end, so the fee covers the bill.
 - **What if nothing is left for the balance?** Then it isn't shown as a payment, or invoiced, and "all in by" goes by the part payments. A part payment may also come after the balance.
+- **Is lateness added to a day that you give when catching up?** No, since that's the day that you expect. An invoice gets that date. A part payment's agreed date becomes that day less the lateness, so its card shows the earlier date.
+- **What if you lower the lateness, and an unpaid part payment would then be expected before the plan starts?** That can happen after catching up. It isn't in your cash yet, so it's expected on the plan's first day, and keeps its agreed date.
 - **What if no fee, deadline, delay or deposit would get an offer in?** The page says so. Each suggestion changes one term of one offer, and a fee or a deposit is in whole dollars, euros and so on.
 
 There can be up to 20 offers, since the search is exact. With 20 much alike and two years of bills, planning took 3 seconds in Chromium, and the suggestions about 65 more in the background, or 80 with five part payments each. With 20 varied ones, it all took under a second. A deadline or a bill's first date can be up to two years off, an invoice's or a part payment's up to three, and a payment delay up to a year. Choosing a currency only changes the symbol.
