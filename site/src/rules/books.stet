@@ -3,7 +3,7 @@ import json { Json }
 import time { Date, epoch_day }
 import ./cash { Payment }
 import ./entries { Balance, Bill, Currency, DayHours, Number, Offer, PartPayment }
-import ./job { Day }
+import ./job { Day, Job, Lateness }
 import ./problem { Problem, max_jobs }
 import ./terms { Term }
 
@@ -21,6 +21,7 @@ pub data Books is Json {
   first_day: Date,
   cash: Balance = 0,
   floor: Balance = 0,
+  lateness: Lateness = 0,
   currency: Currency = :usd,
   week: [DayHours; 7] = [6, 6, 6, 6, 6, 0, 0],
   unusual_days: Map<Date, DayHours> = Map(),
@@ -76,9 +77,14 @@ pub spec fn Books.billed_by(self, last: Int) -> Int {
   @bills.sum(bill => bill.cents_between(epoch_day(@first_day), last))
 }
 
+pub fn Books.job_for(self, offer: Offer) -> Job { offer.as_job(@first_day, @lateness) }
+
 pub fn Books.problem(self) -> Problem {
   claim result.jobs.size == @offers.size
-  claim every position, offer in @offers { result.jobs[position] == offer.as_job(@first_day) }
+  claim every position, offer in @offers {
+    result.jobs[position] == offer.as_job(@first_day, @lateness)
+  }
+
   claim result.free.size == max_days_ahead + 1
   claim every date: Date {
     day = epoch_day(date) - epoch_day(@first_day)
@@ -95,7 +101,7 @@ pub fn Books.problem(self) -> Problem {
   for bill in @bills { payments.append(@payments_of(bill)) }
 
   Problem {
-    jobs: @offers.map(offer => offer.as_job(@first_day)),
+    jobs: @offers.map(offer => @job_for(offer)),
     free: List.filled_by(max_days_ahead + 1, day => @free_hours(@date_of(day)).units),
     opening: @cash.units,
     floor: @floor.units,
@@ -179,7 +185,7 @@ pub fn Books.agree(edit self, id: Int, term: Term) {
   claim identical(self, Books { ..old self, offers: @offers }) and @offers.size == old @offers.size
   claim every at, offer in old @offers {
     if (old @offers).find_where(it => it.id == id) == at {
-      term.turns(offer.as_job(@first_day), @offers[at].as_job(@first_day))
+      term.turns(@job_for(offer), @job_for(@offers[at]))
     } else {
       @offers[at] == offer
     }
@@ -191,7 +197,7 @@ pub fn Books.agree(edit self, id: Int, term: Term) {
     :deadline(day) => @offers[position].deadline = @date_of(day)
     :delay(days) => @offers[position].delay = days
     :deposit(cents) => {
-      due = @date_of(@offers[position].as_job(@first_day).deposit_day())
+      due = @date_of(@job_for(@offers[position]).deposit_day())
       @offers[position].parts.push(PartPayment { amount: Number.units(cents), due })
     }
   }

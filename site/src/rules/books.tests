@@ -54,6 +54,7 @@ test "full books take an edit, but not another offer" {
 test "the books read back as they were saved" {
   var books = with_one_offer()
   books.set_free_hours(date("2027-01-10"), 1.5)
+  books.lateness = 90
   books.offers[0].already_paid = 0.5
   books.offers[0].parts = [PartPayment { amount: 400, due: date("2027-01-11") }]
   expect json.try_decode<Books>(json.encode(books)) == books
@@ -73,4 +74,8 @@ test "an offer whose payments come to more than its fee can't be read" {
   part = `"parts":[{"amount":400,"due":"2027-01-11"}]`
   expect saved_with(`,"already_paid":0.5,` + part) is not none
   expect saved_with(`,"already_paid":0.51,` + part) is none
+}
+
+test "books that were saved before there was a lateness open with 0" {
+  expect saved_with("")?.lateness == 0
 }

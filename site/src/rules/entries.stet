@@ -2,7 +2,7 @@
 import json { Json }
 import time { Date, epoch_day }
 import ./cash { Payment }
-import ./job { Job, max_cents, max_parts }
+import ./job { Job, Lateness, max_cents, max_parts }
 
 pub const max_delay = 365
 pub const max_months = 24
@@ -44,8 +44,8 @@ pub fn Offer.balance(self) -> Money {
   Number.units(@fee.units - @already_paid.units - @parts.sum(part => part.amount.units))
 }
 
-pub fn Offer.as_job(self, first_day: Date) -> Job {
-  claim result.id == @id and result.is_pinned == @is_pinned
+pub fn Offer.as_job(self, first_day: Date, lateness: Lateness) -> Job {
+  claim result.id == @id and result.is_pinned == @is_pinned and result.lateness == lateness
   claim result.time == @hours.units and result.fee == @fee.units
   claim result.start == epoch_day(@start) - epoch_day(first_day)
   claim result.deadline == epoch_day(@deadline) - epoch_day(first_day)
@@ -70,10 +70,12 @@ pub fn Offer.as_job(self, first_day: Date) -> Job {
       day: time.days_between(first_day, part.due),
       cents: part.amount.units,
     }),
+    lateness,
   }
 }
 
-// What the client has paid by the epoch day `last` if the job is done, besides `already_paid`.
+// What the client has agreed to pay by the epoch day `last`, besides `already_paid`. That's what
+// she expects to have by `last` plus the lateness.
 pub spec fn Offer.paid_by(self, last: Int) -> Int {
   balance = @fee.units - @already_paid.units - @parts.sum(part => part.amount.units)
   @parts_by(last) + if epoch_day(@deadline) + @delay <= last { balance } else { 0 }

@@ -51,6 +51,7 @@ pub fn example_books(today: Date) -> Books {
 pub fn without_example(used: Books, today: Date) -> Books {
   claim result.offers == used.offers.filter(offer => is_own(offer.id))
   claim result.bills == used.bills.filter(bill => is_own(bill.id))
+  claim result.lateness == 0
 
   // None of her bills or invoices drops out of the plan.
   claim every last: Int {
@@ -69,5 +70,5 @@ pub fn without_example(used: Books, today: Date) -> Books {
   bills = used.bills.filter(bill => is_own(bill.id))
   can_move = bills.all(bill => bill.dates_from(today) == bill.dates_from(used.first_day))
     and offers.all(offer => offer.parts.all(part => part.due >= today))
-  Books { first_day: if can_move { today } else { used.first_day }, offers, bills }
+  Books { first_day: if can_move { today } else { used.first_day }, lateness: 0, offers, bills }
 }

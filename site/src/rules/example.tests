@@ -13,6 +13,11 @@ test "none of the example's entries counts as hers" {
   expect without_example(example_books(today), today) == Books { first_day: today }
 }
 
+test "clearing resets the lateness" {
+  today = Date { year: 2027, month: 3, day: 1 }
+  expect without_example(Books { ..example_books(today), lateness: 14 }, today).lateness == 0
+}
+
 test "clearing keeps the first day for an overdue part payment of hers, but not of the example's" {
   (id, due, first_day) = each((10, 13, 0), (10, 0, 0), (10, 14, 14), (1, 13, 14))
   var used = example_books(Date { year: 2027, month: 3, day: 1 })

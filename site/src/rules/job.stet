@@ -13,9 +13,14 @@ pub const max_cents = 100_000_000_00
 pub type Time = Int where it >= 0
 
 pub const max_parts = 6
+pub const max_lateness = 90
+
+// How many days after its agreed day she expects a client's payment.
+pub type Lateness = Int where 0 <= it <= max_lateness
 
 // Work may be done on `start`, on `deadline` and on any day between them. What's `already_paid` and
-// the part payments come out of the `fee`, and the balance comes on `payday`.
+// the part payments come out of the `fee`, and the balance is due on `payday`. These days are the
+// agreed ones. `payments` has the expected ones, which allow for the `lateness`.
 pub data Job {
   id: Int,
   time: Time,
@@ -26,6 +31,7 @@ pub data Job {
   is_pinned: Bool = false,
   already_paid: Cents = 0,
   parts: List<Payment> = [],
+  lateness: Lateness = 0,
 }
   where time > 0
     and already_paid >= 0
@@ -46,15 +52,24 @@ pub spec fn Job.paid_by(self, day: Int) -> Int {
   claim 0 <= result <= @fee - @already_paid
 
   balance = @fee - @already_paid - @parts.sum(part => part.cents)
-  cash.balance_on(day, 0, @parts) + if 0 <= @payday <= day { balance } else { 0 }
+  parts = @parts.sum(part => if day >= 0 and part.day + @lateness <= day { part.cents } else { 0 })
+  parts + if 0 <= @payday + @lateness <= day { balance } else { 0 }
 }
 
-// All that's still to be paid. There's no last payment if the others leave nothing for it.
+// All that's still to be paid, on the days that it's expected. There's no last payment if the others
+// leave nothing for it.
 pub fn Job.payments(self) -> List<Payment> {
   claim @already_paid + result.sum(payment => payment.cents) == @fee
   claim every day: Int { cash.balance_on(day, 0, result) == @paid_by(day) }
-  claim every payment in result { payment.day == @payday or @parts.has(payment) }
+  claim every payment in result {
+    payment.day == @payday + @lateness or any part in @parts {
+      payment.day == max(0, part.day + @lateness) and payment.cents == part.cents
+    }
+  }
 
-  if @is_split() and @balance() == 0 { return @parts }
-  @parts + [Payment { day: @payday, cents: @balance() }]
+  // If she lowers the lateness after catching up, a part payment's day may have passed. It isn't in
+  // her cash yet, so it mustn't drop out of the plan.
+  parts = @parts.map(part => Payment { day: max(0, part.day + @lateness), cents: part.cents })
+  if @is_split() and @balance() == 0 { return parts }
+  parts + [Payment { day: @payday + @lateness, cents: @balance() }]
 }

@@ -113,7 +113,8 @@ spec fn has_every_payment(day_count: Int, problem: Problem) -> Bool {
   day_count > 0
     and (every payment in problem.payments { payment.day < day_count })
     and every job in problem.jobs {
-      job.payday < day_count and every part in job.parts { part.day < day_count }
+      job.payday + job.lateness < day_count
+        and every part in job.parts { part.day + job.lateness < day_count }
     }
 }
 
@@ -122,7 +123,7 @@ fn days_to_show(problem: Problem) -> Size {
   claim has_every_payment(result, problem)
 
   last_payment = problem.payments.map(it => it.day).max() else 0
-  last_payday = problem.jobs.map(it => it.payday).max() else 0
-  last_part = problem.jobs.flat_map(it => it.parts).map(it => it.day).max() else 0
+  last_payday = problem.jobs.map(it => it.payday + it.lateness).max() else 0
+  last_part = problem.jobs.flat_map(job => job.parts.map(it => it.day + job.lateness)).max() else 0
   max(min_days, max(last_payment, max(last_payday, last_part)) + 1 + days_after_last_payment)
 }

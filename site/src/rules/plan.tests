@@ -21,6 +21,22 @@ test "a part payment counts from its day, even after the balance, and only if it
     == [0, 0, 200, 200, 7700, 7700, 8000]
 }
 
+test "a late client's payments each come that much later, and the forecast reaches them" {
+  parts = [Payment { day: 400, cents: 300 }, Payment { day: 2, cents: 200 }]
+  taken = Job { ..job(1, 30, (0, 4), 9000, 10), parts, lateness: 90 }
+  plan = Plan(week_of([taken], bills: [bill(5, 50)]))
+  expect [4, 5, 91, 92, 99, 100, 489, 490].map(day => plan.days[day].balance)
+    == [0, -50, -50, 150, 150, 8650, 8650, 8950]
+}
+
+test "a part payment whose agreed day has passed is still counted" {
+  (lateness, expected) = each((14, 9), (5, 0), (4, 0), (0, 0))
+  parts = [Payment { day: -5, cents: 200 }]
+  plan = Plan(week_of([Job { ..job(1, 30, (0, 4), 9000, 20), parts, lateness }]))
+  expect plan.days.find_where(it => it.balance == 200) == expected
+  expect plan.cash_on(99).balance == 9000
+}
+
 test "no promise is broken if all of them can be kept" (seed: u64) {
   problem = random_problem(seed)
   pinned = problem.jobs.filter(it => it.is_pinned)

@@ -1,7 +1,7 @@
 import random
 import ./cash { Payment }
 import ./problem { max_jobs }
-import ./samples { bill, job, random_problem, random_split_problem, week_of }
+import ./samples { bill, job, random_late_problem, random_problem, random_split_problem, week_of }
 import ./slow_model
 
 fn chosen(problem: Problem) -> List<Int> {
@@ -26,6 +26,12 @@ test "the search agrees with trying every set, with as many offers as the page t
 test "the search agrees with trying every set, when fees are paid in parts" (seed: u64) {
   set_time_limit(120s)
   problem = random_split_problem(seed)
+  expect chosen(problem) == slow_model.choose(problem)
+}
+
+test "the search agrees with trying every set, when clients pay late" (seed: u64) {
+  set_time_limit(120s)
+  problem = random_late_problem(seed)
   expect chosen(problem) == slow_model.choose(problem)
 }
 

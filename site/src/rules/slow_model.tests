@@ -29,10 +29,10 @@ fn faults(problem: Problem, jobs: [Job]) -> List<Int> {
       var rest = job.fee - job.already_paid
       for part in job.parts {
         rest -= part.cents
-        if part.day == day { balance += part.cents }
+        if max(0, part.day + job.lateness) == day { balance += part.cents }
       }
 
-      if job.payday == day { balance += rest }
+      if job.payday + job.lateness == day { balance += rest }
     }
 
     shortfalls.push(max(0, problem.floor - balance))

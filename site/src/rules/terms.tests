@@ -1,5 +1,5 @@
 import random
-import ./samples { bill, job, random_problem, random_split_problem, week_of }
+import ./samples { bill, job, random_late_problem, random_problem, random_split_problem, week_of }
 import ./slow_model
 
 fn terms_for(problem: Problem, position: Size) -> List<Term> {
@@ -40,6 +40,11 @@ test "each term gets its job taken, and nothing less would, when fees are paid i
   expect_least_terms_for_all(random_split_problem(seed))
 }
 
+test "each term gets its job taken, and nothing less would, when clients pay late" (seed: u64) {
+  set_time_limit(180s)
+  expect_least_terms_for_all(random_late_problem(seed))
+}
+
 // Few drawn problems turn on a deposit, so here a quick payer competes with a slow one for the
 // rent.
 test "a deposit is the least that would do, beside other part payments" (seed: u64) {
@@ -69,7 +74,7 @@ fn expect_least_terms(problem: Problem, position: Size) {
 
   if terms.first() is some(:fee(fee)) {
     expect fee > offer.fee and is_taken_with(problem, position, :fee(fee))
-    expect not is_taken_with(problem, position, :fee(fee - 100))
+    expect not is_taken_with(problem, position, :fee(max(offer.fee, fee - 100)))
     _ = terms.remove(0)
   } else {
     expect not is_taken_with(problem, position, :fee(max_cents))
@@ -123,4 +128,15 @@ test "a deposit can be the whole balance, and no more" {
   (already_paid, has_deposit) = each((8000, true), (8001, false))
   jobs = [Job { ..job(1, 30, (0, 4), 9000, 40), already_paid }, job(2, 30, (0, 4), 1000, 10)]
   expect terms_for(week_of(jobs, bills: [bill(19, 1000)]), 0).has(:deposit(1000)) == has_deposit
+}
+
+test "a delay allows for the lateness, and a deposit is no help if that puts it after the rent" {
+  (lateness, expected) = each(
+    (7, [Term.delay(8), Term.deposit(1000)].list()),
+    (15, [Term.delay(0), Term.deposit(1000)].list()),
+    (19, [Term.deposit(1000)].list()),
+    (20, List<Term>()),
+  )
+  jobs = [Job { ..job(1, 30, (0, 4), 9000, 40), lateness }, job(2, 30, (0, 4), 1000, 10)]
+  expect terms_for(week_of(jobs, bills: [bill(19, 1000)]), 0) == expected
 }

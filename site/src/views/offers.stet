@@ -51,7 +51,7 @@ view FirstSteps() {
 }
 
 view OfferCard(offer: Offer, on.edit) {
-  live job = offer.as_job(state.books.first_day)
+  live job = state.books.job_for(offer)
   live is_taken = state.plan.takes(offer.id)
 
   <article
@@ -98,7 +98,7 @@ view OfferCard(offer: Offer, on.edit) {
   </article>
 }
 
-// A line for each payment that's still to come, in the order of their days.
+// A line for each payment that's still to come, in the order of their agreed days.
 fn payment_lines(job: Job) -> List<Text> {
   payday = "{words.date(job.payday)}, {words.delay(job.payday - job.deadline)}"
   if not job.is_split() { return ["Pays {payday}"] }

@@ -14,7 +14,7 @@ StatementRow is fields.Fields
 fn statement() -> List<StatementRow> {
   var by_day = Map<Int, List<Movement>>()
   for job in state.plan.schedule.jobs() {
-    for payment in job.payments().filter(it => it.day >= 0) {
+    for payment in job.payments() {
       movement = Movement { name: words.name(job.id), cents: payment.cents }
       by_day.get_or_insert(payment.day, []).push(movement)
     }

@@ -15,7 +15,7 @@ pub view Timeline() {
 }
 
 view Lane(offer: Offer) {
-  live job = offer.as_job(state.books.first_day)
+  live job = state.books.job_for(offer)
   live payments = @job.payments().filter(it => it.day >= 0).sorted_by(it => it.day)
   live daily = state.plan.time_by_day(offer.id)
   live day_count = state.plan.days.size
