@@ -2,7 +2,7 @@
 import json { Json }
 import time { Date, epoch_day }
 import ./cash { Payment }
-import ./entries { Balance, Bill, Currency, DayHours, Number, Offer, PartPayment }
+import ./entries { Balance, Bill, Currency, DayHours, Number, Offer, PartPayment, days_after }
 import ./job { Day, Job, Lateness }
 import ./problem { Problem, max_jobs }
 import ./terms { Term }
@@ -36,7 +36,7 @@ pub spec fn Books.has_distinct_ids(self) -> Bool { @offers.all_distinct(offer =>
 pub fn Books.date_of(self, day: Day) -> Date {
   claim epoch_day(result) == epoch_day(@first_day) + day
 
-  @first_day.plus_days(day) else panic("the day is outside the calendar")
+  days_after(@first_day, day)
 }
 
 pub fn Books.day_of(self, date: Date) -> Day {

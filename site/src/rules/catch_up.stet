@@ -1,19 +1,19 @@
 // Moves the books on to a later day, supposing that her bills went to plan, and her promised jobs
 // too unless she says otherwise. A job that the plan took but that she never pinned is still just
-// an offer, with no work done.
+// an offer, with no work done. A pinned job's payments go by the days that they're expected.
 import time { Date, epoch_day }
 import ./books { Books }
 import ./cash
-import ./entries { Bill, HoursLeft, JobHours, Money, Number, Offer, PartPayment }
+import ./entries { Bill, HoursLeft, JobHours, Money, Number, Offer, PartPayment, days_after }
 import ./fit
-import ./job { Cents }
+import ./job { Cents, Lateness }
 import ./plan { Plan }
 
 // `invoices` is how many of a finished job's payments aren't due yet.
 pub data PinnedJob { key id: Int, name: Text, time_left: Int, invoices: Size }
 
 // One payment to her, with the id of the invoice or the job that it's from. A part payment has its
-// position among the job's, since two may share a day.
+// position among the job's, since two may share a day. `due` is the day that it was expected.
 pub data Receipt { id: Int, name: Text, amount: Money, due: Date, part: Size? = none }
 
 // This stays the same whatever she says of a job's hours.
@@ -38,6 +38,7 @@ pub data CatchUp {
 // `followed` is the plan that she was shown for the books `before`.
 pub fn catch_up(before: Books, followed: Plan, today: Date, said: HoursSaid = Map()) -> CatchUp {
   spec days = epoch_day(today) - epoch_day(before.first_day)
+  spec late = before.lateness
   claim result.books.first_day == today and has_same_settings(result.books, before)
   claim every date: Date {
     date < today or result.books.free_hours(date) == before.free_hours(date)
@@ -48,7 +49,7 @@ pub fn catch_up(before: Books, followed: Plan, today: Date, said: HoursSaid = Ma
   claim result.books.offers.map(it => it.id)
     == before.offers.filter(it => time_left(it, followed, days, said) > 0).map(it => it.id)
   claim every offer in before.offers {
-    is_carried(offer, time_left(offer, followed, days, said), today, result.books.offers)
+    is_carried(offer, time_left(offer, followed, days, said), today, late, result.books.offers)
   }
 
   claim if before.has_distinct_ids() { result.books.has_distinct_ids() }
@@ -64,7 +65,7 @@ pub fn catch_up(before: Books, followed: Plan, today: Date, said: HoursSaid = Ma
         == before.cash.units
           + before.billed_by(last)
           + before.offers.sum(
-            it => handed_over(it, time_left(it, followed, days, said), today, last)
+            it => handed_over(it, time_left(it, followed, days, said), today, late, last)
           )
     }
   }
@@ -72,8 +73,8 @@ pub fn catch_up(before: Books, followed: Plan, today: Date, said: HoursSaid = Ma
   // Whatever she says of their hours, her promised jobs bring the same money on the same days.
   claim every last: Int {
     if days >= 0 and last >= epoch_day(today) - 1 {
-      result.cash_on(last) + promised_by(last, result.books.offers)
-        == before.cash.units + before.billed_by(last) + promised_by(last, before.offers)
+      result.cash_on(last) + promised_by(last, late, result.books.offers)
+        == before.cash.units + before.billed_by(last) + promised_by(last, late, before.offers)
     }
   }
 
@@ -94,14 +95,20 @@ pub fn catch_up(before: Books, followed: Plan, today: Date, said: HoursSaid = Ma
     invariant caught_up.pinned.map(it => it.id)
       == before.offers[..at].filter(it => it.is_pinned).map(it => it.id)
     invariant every earlier in before.offers[..at] {
-      is_carried(earlier, time_left(earlier, followed, days, said), today, caught_up.books.offers)
+      is_carried(
+        earlier,
+        time_left(earlier, followed, days, said),
+        today,
+        late,
+        caught_up.books.offers,
+      )
     }
 
     invariant every last: Int {
       last < epoch_day(today) - 1
         or caught_up.cash_on(last) + total_by(last, owed)
           == start.cash_on(last) + before.offers[..at].sum(
-            it => handed_over(it, time_left(it, followed, days, said), today, last)
+            it => handed_over(it, time_left(it, followed, days, said), today, late, last)
           )
     }
 
@@ -109,8 +116,8 @@ pub fn catch_up(before: Books, followed: Plan, today: Date, said: HoursSaid = Ma
       last < epoch_day(today) - 1
         or caught_up.cash_on(last)
             + total_by(last, owed)
-            + promised_by(last, caught_up.books.offers)
-          == start.cash_on(last) + promised_by(last, before.offers[..at])
+            + promised_by(last, late, caught_up.books.offers)
+          == start.cash_on(last) + promised_by(last, late, before.offers[..at])
     }
 
     invariant every payment in owed { payment.due >= today }
@@ -139,8 +146,8 @@ pub fn catch_up(before: Books, followed: Plan, today: Date, said: HoursSaid = Ma
 }
 
 spec fn has_same_settings(after: Books, before: Books) -> Bool {
-  (after.cash, after.floor, after.currency, after.week, after.is_example)
-    == (before.cash, before.floor, before.currency, before.week, before.is_example)
+  (after.cash, after.floor, after.lateness, after.currency, after.week, after.is_example)
+    == (before.cash, before.floor, before.lateness, before.currency, before.week, before.is_example)
 }
 
 // What's left of an offer after this many days of the plan, or what she says is left.
@@ -156,18 +163,21 @@ spec fn time_left(offer: Offer, followed: Plan, days: Int, said: HoursSaid) -> I
   }
 }
 
-spec fn is_carried(offer: Offer, left: Int, today: Date, offers: [Offer]) -> Bool {
-  left <= 0 or any kept in offers { kept.hours.units == left and is_moved_on(offer, today, kept) }
+spec fn is_carried(offer: Offer, left: Int, today: Date, late: Int, offers: [Offer]) -> Bool {
+  left <= 0 or any kept in offers {
+    kept.hours.units == left and is_moved_on(offer, today, late, kept)
+  }
 }
 
-// A pinned job's overdue part payments have been paid. Another offer's are due today.
-spec fn is_moved_on(offer: Offer, today: Date, kept: Offer) -> Bool {
+// A pinned job has been paid the part payments that were expected before today. Another offer isn't
+// agreed yet, so none of its part payments can be due before today.
+spec fn is_moved_on(offer: Offer, today: Date, late: Int, kept: Offer) -> Bool {
   Offer { hours, already_paid, parts, .. } = kept
   kept.fee == offer.fee
     and kept == Offer { ..offer, hours, already_paid, parts }
     and if offer.is_pinned {
-      already_paid.units == offer.already_paid.units + offer.parts_by(epoch_day(today) - 1)
-        and parts == offer.parts.filter(it => it.due >= today)
+      already_paid.units == offer.already_paid.units + offer.parts_by(epoch_day(today) - 1 - late)
+        and parts == offer.parts.filter(it => epoch_day(it.due) + late >= epoch_day(today))
     } else {
       already_paid == offer.already_paid
         and parts.size == offer.parts.size
@@ -181,15 +191,15 @@ spec fn is_moved_on(offer: Offer, today: Date, kept: Offer) -> Bool {
 // Her cash as the epoch day `last` ends, apart from what the offers that remain are still to pay.
 pub spec fn CatchUp.cash_on(self, last: Int) -> Int { @expected_cash + @books.billed_by(last) }
 
-// How much of an offer's fee moves to her cash and her invoices, and is due by the epoch day
+// How much of an offer's fee moves to her cash and her invoices, and is expected by the epoch day
 // `last`.
-spec fn handed_over(offer: Offer, left: Int, today: Date, last: Int) -> Int {
-  if left <= 0 { return offer.paid_by(last) }
-  if offer.is_pinned { offer.parts_by(epoch_day(today) - 1) } else { 0 }
+spec fn handed_over(offer: Offer, left: Int, today: Date, late: Int, last: Int) -> Int {
+  if left <= 0 { return offer.paid_by(last - late) }
+  if offer.is_pinned { offer.parts_by(epoch_day(today) - 1 - late) } else { 0 }
 }
 
-spec fn promised_by(last: Int, offers: [Offer]) -> Int {
-  offers.sum(offer => if offer.is_pinned { offer.paid_by(last) } else { 0 })
+spec fn promised_by(last: Int, late: Int, offers: [Offer]) -> Int {
+  offers.sum(offer => if offer.is_pinned { offer.paid_by(last - late) } else { 0 })
 }
 
 spec fn total(receipts: [Receipt]) -> Int { receipts.sum(it => it.amount.units) }
@@ -303,11 +313,12 @@ fn bills_from(today: Date, bills: [Bill]) -> List<Bill> {
 // Returns the payments to invoice, if the job is done.
 fn CatchUp.carry_over(edit self, offer: Offer, left: Int) -> List<Receipt> {
   spec today = old @books.first_day
+  spec late = old @books.lateness
   claim identical(@books, Books { ..old @books, offers: @books.offers })
   claim if left > 0 {
     @books.offers.last() is some(kept)
       and kept.hours.units == left
-      and is_moved_on(offer, today, kept)
+      and is_moved_on(offer, today, late, kept)
       and @books.offers == old @books.offers + [kept]
   } else {
     @books.offers == old @books.offers
@@ -316,15 +327,15 @@ fn CatchUp.carry_over(edit self, offer: Offer, left: Int) -> List<Receipt> {
   claim every last: Int {
     last < epoch_day(today) - 1
       or @expected_cash + total_by(last, result)
-        == old @expected_cash + handed_over(offer, left, today, last)
+        == old @expected_cash + handed_over(offer, left, today, late, last)
   }
 
   claim every last: Int {
     if last >= epoch_day(today) - 1 and (offer.is_pinned or left > 0) {
-      @expected_cash + total_by(last, result) + promised_by(last, @books.offers)
+      @expected_cash + total_by(last, result) + promised_by(last, late, @books.offers)
         == old @expected_cash
-          + promised_by(last, old @books.offers)
-          + if offer.is_pinned { offer.paid_by(last) } else { 0 }
+          + promised_by(last, late, old @books.offers)
+          + if offer.is_pinned { offer.paid_by(last - late) } else { 0 }
     }
   }
 
@@ -335,10 +346,10 @@ fn CatchUp.carry_over(edit self, offer: Offer, left: Int) -> List<Receipt> {
     == (old @pinned).map(it => it.id) + if offer.is_pinned { [offer.id] } else { [] }
 
   if left > 0 {
-    @books.offers.push(moved_on(offer, Number.units(left), @books.first_day))
+    @books.offers.push(moved_on(offer, Number.units(left), @books.first_day, @books.lateness))
   }
 
-  (paid, owed) = paid_and_owed(offer, left, @books.first_day)
+  (paid, owed) = paid_and_owed(offer, left, @books.first_day, @books.lateness)
   @expected_cash += paid.sum(it => it.amount.units)
   @receipts.append(paid)
   if offer.is_pinned {
@@ -349,19 +360,24 @@ fn CatchUp.carry_over(edit self, offer: Offer, left: Int) -> List<Receipt> {
 }
 
 // The payments that are supposed to have come before today, and those to invoice.
-fn paid_and_owed(offer: Offer, left: Int, today: Date) -> (List<Receipt>, List<Receipt>) {
+fn paid_and_owed(
+  offer: Offer,
+  left: Int,
+  today: Date,
+  late: Lateness,
+) -> (List<Receipt>, List<Receipt>) {
   claim every last: Int {
     last < epoch_day(today) - 1
-      or total(result.0) + total_by(last, result.1) == handed_over(offer, left, today, last)
+      or total(result.0) + total_by(last, result.1) == handed_over(offer, left, today, late, last)
   }
 
   claim every payment in result.1 { payment.due >= today }
 
   if left <= 0 {
-    return split_at(today, part_payments(offer) + balance_payment(offer))
+    return split_at(today, part_payments(offer, late) + balance_payment(offer, late))
   }
 
-  if offer.is_pinned { (split_at(today, part_payments(offer)).0, []) } else { ([], []) }
+  if offer.is_pinned { (split_at(today, part_payments(offer, late)).0, []) } else { ([], []) }
 }
 
 fn split_at(today: Date, payments: [Receipt]) -> (List<Receipt>, List<Receipt>) {
@@ -380,12 +396,13 @@ fn split_at(today: Date, payments: [Receipt]) -> (List<Receipt>, List<Receipt>) 
   (earlier, later)
 }
 
-fn moved_on(offer: Offer, hours: JobHours, today: Date) -> Offer {
-  claim result.hours == hours and is_moved_on(offer, today, result)
+fn moved_on(offer: Offer, hours: JobHours, today: Date, late: Lateness) -> Offer {
+  claim result.hours == hours and is_moved_on(offer, today, late, result)
   claim result.balance() == offer.balance()
   claim every last: Int {
     if offer.is_pinned and last >= epoch_day(today) - 1 {
-      offer.parts_by(epoch_day(today) - 1) + result.paid_by(last) == offer.paid_by(last)
+      offer.parts_by(epoch_day(today) - 1 - late) + result.paid_by(last - late)
+        == offer.paid_by(last - late)
     }
   }
 
@@ -395,17 +412,18 @@ fn moved_on(offer: Offer, hours: JobHours, today: Date) -> Offer {
     return Offer { ..offer, hours, parts }
   }
 
-  paid = offer.parts.filter(it => it.due < today).sum(it => it.amount.units)
+  paid =
+    offer.parts.filter(it => time.days_between(it.due, today) > late).sum(it => it.amount.units)
   Offer {
     ..offer,
     hours,
     already_paid: Number.units(offer.already_paid.units + paid),
-    parts: offer.parts.filter(it => it.due >= today),
+    parts: offer.parts.filter(it => time.days_between(it.due, today) <= late),
   }
 }
 
-fn part_payments(offer: Offer) -> List<Receipt> {
-  claim every last: Int { total_by(last, result) == offer.parts_by(last) }
+fn part_payments(offer: Offer, late: Lateness) -> List<Receipt> {
+  claim every last: Int { total_by(last, result) == offer.parts_by(last - late) }
 
   var payments = List<Receipt>()
   for at, part in offer.parts {
@@ -413,7 +431,7 @@ fn part_payments(offer: Offer) -> List<Receipt> {
       id: offer.id,
       name: offer.name,
       amount: part.amount,
-      due: part.due,
+      due: days_after(part.due, late),
       part: at,
     })
   }
@@ -422,13 +440,13 @@ fn part_payments(offer: Offer) -> List<Receipt> {
 }
 
 // There's none if the other payments leave nothing for it.
-fn balance_payment(offer: Offer) -> List<Receipt> {
+fn balance_payment(offer: Offer, late: Lateness) -> List<Receipt> {
   claim every last: Int {
-    total_by(last, result) == offer.paid_by(last) - offer.parts_by(last)
+    total_by(last, result) == offer.paid_by(last - late) - offer.parts_by(last - late)
   }
 
   if offer.balance() == 0 and offer.fee > 0 { return [] }
-  due = offer.deadline.plus_days(offer.delay) else panic("the day is outside the calendar")
+  due = days_after(offer.deadline, offer.delay + late)
   [Receipt { id: offer.id, name: offer.name, amount: offer.balance(), due }]
 }
 

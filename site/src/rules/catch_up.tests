@@ -3,7 +3,7 @@ import random
 import ./example { example_books }
 import ./forms { BillForm, OfferForm }
 import ./late_payments { LatePayments, suggested_cash, with_late_payments }
-import ./sample_books { random_books, random_split_books }
+import ./sample_books { random_books, random_late_books, random_split_books }
 
 with Intl = messages.English {}
 
@@ -38,6 +38,14 @@ test "catching up on part payments that she followed changes no later day's cash
 
   // An offer that's declined might win once its overdue part payments have moved to today.
   var before = random_split_books(seed)
+  offered = Plan(before.problem())
+  before.offers.retain(it => offered.takes(it.id))
+  expect_no_change(before, seed)
+}
+
+test "catching up on clients who pay late changes no later day's cash or work" (seed: u64) {
+  set_time_limit(120s)
+  var before = random_late_books(seed)
   offered = Plan(before.problem())
   before.offers.retain(it => offered.takes(it.id))
   expect_no_change(before, seed)
@@ -105,8 +113,16 @@ fn accounted_for(offer: Offer, came: [Receipt], after: Books) -> Int {
 
 test "whatever she answers, each cent of each fee ends up in just one place" (seed: u64) {
   set_time_limit(120s)
+  expect_each_cent_once(random_split_books(seed), seed)
+}
+
+test "whatever she answers, each cent ends up in just one place when clients pay late" (seed: u64) {
+  set_time_limit(120s)
+  expect_each_cent_once(random_late_books(seed), seed)
+}
+
+fn expect_each_cent_once(take before: Books, seed: u64) {
   var rng = random.new(seed)
-  var before = random_split_books(seed)
   var said = Map<Int, HoursLeft>()
   for edit offer in before.offers {
     offer.is_pinned = rng.below(4) != 0
@@ -133,14 +149,22 @@ test "whatever she answers, each cent of each fee ends up in just one place" (se
     expect accounted_for(offer, came, after) == offer.fee.units
     listed = caught_up.receipts.filter(it => it.name == offer.name and it.part is not none)
     expect listed.map(it => PartPayment { amount: it.amount, due: it.due })
-      == offer.parts.filter(it => offer.is_pinned and it.due < today)
+      == offer.parts
+        .map(it => PartPayment {
+          ..it,
+          due: before.date_of(before.day_of(it.due) + before.lateness),
+        })
+        .filter(it => offer.is_pinned and it.due < today)
   }
 
   // What's left can be told apart, and saved again from its form.
   ids = after.offers.map(it => it.id) + after.bills.map(it => it.id)
   expect Set.of(ids).size == ids.size
-  for bill in after.bills { expect BillForm.of(bill).to_bill(today) == bill }
+  for bill in after.bills {
+    expect BillForm.of(bill).to_bill(today, after.lateness) == bill
+  }
+
   for offer in after.offers.filter(it => it.deadline >= today) {
-    expect OfferForm.of(offer).to_offer(today) == offer
+    expect OfferForm.of(offer).to_offer(today, after.lateness) == offer
   }
 }

@@ -19,6 +19,12 @@ pub type HoursLeft = Number where 0 <= it.units <= 10_000_00
 pub type Delay = Int where 0 <= it <= max_delay
 pub type Months = Int where 1 <= it <= max_months
 
+pub fn days_after(date: Date, count: Int) -> Date {
+  claim epoch_day(result) == epoch_day(date) + count
+
+  date.plus_days(count) else panic("the day is outside the calendar")
+}
+
 pub data PartPayment is Json { amount: PartAmount, due: Date }
 
 // What's `already_paid` and the part payments come out of the fee. The rest is the balance, and

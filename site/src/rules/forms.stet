@@ -5,9 +5,9 @@ import unicode
 import ./books { max_days_ahead }
 import ./entries {
   Balance, Bill, Delay, HoursLeft, JobHours, Money, Months, Number, Offer, PartAmount, PartPayment,
-  max_delay, max_months,
+  days_after, max_delay, max_months,
 }
-import ./job { Cents }
+import ./job { Cents, Lateness }
 import ./typed_amount { read_amount, write_amount }
 
 pub data Mistake { message: Text }
@@ -15,7 +15,8 @@ pub data Mistake { message: Text }
 // What's already paid and the part payments come to this much more than the fee.
 pub data OverFee { cents: Cents }
 
-pub data PartForm { amount: Text = "", due: Date? }
+// `saved_due` is the date that the form was opened with.
+pub data PartForm { amount: Text = "", due: Date?, saved_due: Date? = none }
 
 pub data OfferForm {
   id: Int,
@@ -36,6 +37,7 @@ pub fn OfferForm.of(offer: Offer) -> OfferForm {
   parts = saved.map(it => PartForm {
     amount: write_amount(it.amount, locale.decimal_mark()),
     due: it.due,
+    saved_due: it.due,
   })
 
   OfferForm { id, name, hours, start, deadline, fee, delay, is_pinned, already_paid, parts }
@@ -61,13 +63,15 @@ fn PartForm.read_amount(self, fee: Number?) -> PartAmount? {
   PartAmount.of(try read_amount(@amount, fee, locale.decimal_mark()))
 }
 
-fn PartForm.to_payment(self, fee: Money, first_day: Date) -> PartPayment {
+fn PartForm.to_payment(self, fee: Money, first_day: Date, lateness: Lateness) -> PartPayment {
   amount = @read_amount(fee) else fail Mistake {
     message: "Enter an amount above 0 and up to 100,000,000, or a percentage of the fee.",
   }
 
   due = @due else fail Mistake { message: "Enter the day that it's due." }
-  if due < first_day {
+
+  // An agreed date may have passed while she waits for a late client.
+  if time.days_between(due, first_day) > lateness and @saved_due != due {
     fail Mistake {
       message: "That date is before the plan starts. If it's in your cash, enter it as already paid.",
     }
@@ -77,7 +81,7 @@ fn PartForm.to_payment(self, fee: Money, first_day: Date) -> PartPayment {
   PartPayment { amount, due }
 }
 
-pub fn OfferForm.to_offer(self, first_day: Date) -> Offer {
+pub fn OfferForm.to_offer(self, first_day: Date, lateness: Lateness) -> Offer {
   name = check_name(@name)
   hours = JobHours.of(@hours else 0)
     else fail Mistake { message: "Enter the hours, above 0 and up to 10,000." }
@@ -95,7 +99,7 @@ pub fn OfferForm.to_offer(self, first_day: Date) -> Offer {
   already_paid = check_money(@already_paid else 0, "what's already paid")
   var parts = List<PartPayment>()
   for at, part in @parts {
-    payment = part.to_payment(fee, first_day) catch refusal {
+    payment = part.to_payment(fee, first_day, lateness) catch refusal {
       fail Mistake { message: "Part payment {at + 1}: {refusal.message}" }
     }
 
@@ -132,12 +136,13 @@ pub fn BillForm.of(bill: Bill) -> BillForm {
   BillForm { id, name, amount, due, months, is_income }
 }
 
-pub fn BillForm.to_bill(self, first_day: Date) -> Bill {
+pub fn BillForm.to_bill(self, first_day: Date, lateness: Lateness) -> Bill {
   name = check_name(@name)
   amount = check_money(@amount, "the amount")
   due = @due else fail Mistake { message: "Enter the day that it's due." }
   if @is_income {
-    check_invoice_not_too_far(due, first_day)
+    // A job's invoice is for the day that it's expected, so the limit moves with the lateness.
+    check_invoice_not_too_far(due, days_after(first_day, lateness))
   } else {
     check_not_too_far(due, first_day)
   }

@@ -2,7 +2,7 @@
 import time { Date, epoch_day }
 import ./books { Books, is_own }
 import ./catch_up { CatchUp, Receipt }
-import ./entries { Bill, Number, Offer, PartPayment }
+import ./entries { Bill, Number, Offer, PartPayment, days_after }
 import ./forms { Mistake }
 import ./job { Cents }
 
@@ -134,7 +134,9 @@ fn await_payment(edit books: Books, receipt: Receipt, due: Date) {
   }
 
   if receipt.part is not none and books.offers.find_where(it => it.id == receipt.id) is some(at) {
-    books.offers[at] = with_unpaid(books.offers[at], PartPayment { amount: receipt.amount, due })
+    // She gave the day that she expects it, and the plan adds the lateness to an agreed day.
+    part = PartPayment { amount: receipt.amount, due: days_after(due, -books.lateness) }
+    books.offers[at] = with_unpaid(books.offers[at], part)
   } else {
     books.bills.push(receipt.as_invoice(due, books))
   }
@@ -162,23 +164,25 @@ spec fn has_same_terms(after: Offer, before: Offer) -> Bool {
     and after.balance() == before.balance()
 }
 
-// What her bills, her invoices and all her offers come to by the epoch day `last`.
+// What her bills, her invoices and all her offers are expected to come to by the epoch day `last`.
 spec fn due_by(last: Int, books: Books) -> Int {
-  books.billed_by(last) + books.offers.sum(offer => offer.paid_by(last))
+  books.billed_by(last) + books.offers.sum(offer => offer.paid_by(last - books.lateness))
 }
 
 // The payment is expected on that day, from its job or as an invoice.
 spec fn is_awaited(receipt: Receipt, day: Date?, books: Books) -> Bool {
   if stays_with_job(receipt, books) {
-    any offer in books.offers { has_part_for(receipt, offer, day) }
+    any offer in books.offers { has_part_for(receipt, offer, day, books.lateness) }
   } else {
     any bill in books.bills { is_invoice_for(receipt, bill, day) }
   }
 }
 
-spec fn has_part_for(receipt: Receipt, offer: Offer, day: Date?) -> Bool {
+spec fn has_part_for(receipt: Receipt, offer: Offer, day: Date?, lateness: Int) -> Bool {
   offer.id == receipt.id and any part in offer.parts {
-    part.amount.units == receipt.amount.units and day == part.due
+    part.amount.units == receipt.amount.units
+      and day is some(expected)
+      and epoch_day(expected) == epoch_day(part.due) + lateness
   }
 }
 

@@ -65,3 +65,8 @@ pub fn random_split_books(seed: u64, first_day: Date? = none) -> Books {
 
   sample
 }
+
+// The split books again, with clients who pay late.
+pub fn random_late_books(seed: u64) -> Books {
+  Books { ..random_split_books(seed), lateness: [1, 3, 14, 30, 90][Int(seed % 5)] }
+}

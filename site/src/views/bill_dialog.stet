@@ -8,7 +8,7 @@ pub view BillDialog(opened_with: BillForm, on.close) {
   var mistake: Text? = none
 
   fn save() {
-    bill = @entered.to_bill(state.books.first_day) catch refusal {
+    bill = @entered.to_bill(state.books.first_day, state.books.lateness) catch refusal {
       @mistake = refusal.message
       return
     }

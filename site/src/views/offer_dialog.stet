@@ -15,7 +15,7 @@ pub view OfferDialog(opened_with: OfferForm, on.close) {
   var mistake: Text? = none
 
   fn save() {
-    offer = @entered.to_offer(state.books.first_day) catch refusal {
+    offer = @entered.to_offer(state.books.first_day, state.books.lateness) catch refusal {
       @mistake = match refusal {
         Mistake(it) => it.message
         OverFee(it) => "{over_fee(it.cents)} The balance can't be negative."
