@@ -47,6 +47,8 @@ pub fn delay(count: Int) -> Text {
   if count == 0 { "on the deadline" } else { "{days(count)} after the deadline" }
 }
 
+pub fn lateness(count: Int) -> Text { "This allows for clients paying {days(count)} late." }
+
 pub fn name(id: Int) -> Text {
   state.books.offer(id)?.name else panic("no offer has this id")
 }

@@ -72,6 +72,13 @@ pub fn Books.set_free_hours(edit self, date: Date, hours: DayHours) {
   }
 }
 
+pub fn Books.set_lateness(edit self, days: Lateness) {
+  // No offer's fee, hours or agreed dates change.
+  claim identical(self, Books { ..old self, lateness: days })
+
+  @lateness = days
+}
+
 // What her bills and invoices come to, from the plan's first day to the epoch day `last`.
 pub spec fn Books.billed_by(self, last: Int) -> Int {
   @bills.sum(bill => bill.cents_between(epoch_day(@first_day), last))

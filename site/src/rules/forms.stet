@@ -7,7 +7,7 @@ import ./entries {
   Balance, Bill, Delay, HoursLeft, JobHours, Money, Months, Number, Offer, PartAmount, PartPayment,
   days_after, max_delay, max_months,
 }
-import ./job { Cents, Lateness }
+import ./job { Cents, Lateness, max_lateness }
 import ./typed_amount { read_amount, write_amount }
 
 pub data Mistake { message: Text }
@@ -162,6 +162,11 @@ pub fn BillForm.to_bill(self, first_day: Date, lateness: Lateness) -> Bill {
 pub fn check_balance(typed: Number?) -> Balance {
   if typed is some(number) and Balance.of(number) is some(balance) { return balance }
   fail Mistake { message: "Enter an amount from -100,000,000 to 100,000,000." }
+}
+
+pub fn check_lateness(typed: Str) -> Lateness {
+  Lateness.of(unicode.trim(typed).to_int() else -1)
+    else fail Mistake { message: "Enter a whole number of days from 0 to {max_lateness}." }
 }
 
 pub fn read_hours_left(typed: Number?) -> HoursLeft? { HoursLeft.of(try typed) }

@@ -1,10 +1,10 @@
-// Where she enters her cash, her floor, her bills and what she's owed.
+// Where she enters her cash, her floor, how late her clients pay, her bills and what she's owed.
 import fields
 import icons { Icon }
 import extra/data_table
 import widgets/toasts
 import ../rules/entries { Balance, Bill, Currency, Number }
-import ../rules/forms { BillForm, check_balance }
+import ../rules/forms { BillForm, check_balance, check_lateness }
 import ../state
 import ../words
 import ./bill_dialog { BillDialog }
@@ -52,6 +52,12 @@ view CashFields() {
       />
     </label>
     <label>
+      "Days that clients pay late"
+
+      // The field holds text, so that a word or a blank is told the range too.
+      <input inputmode="numeric" value="{state.books.lateness}" on.change={set_lateness(value)}/>
+    </label>
+    <label>
       "Currency"
       <select
         value={state.books.currency}
@@ -68,6 +74,15 @@ fn in_range(typed: Number) -> Balance? {
     toasts.show(refusal.message, kind: :warning)
     return none
   }
+}
+
+fn set_lateness(typed: Str) {
+  days = check_lateness(typed) catch refusal {
+    toasts.show(refusal.message, kind: :warning)
+    return
+  }
+
+  state.change(books => books.set_lateness(days))
 }
 
 data BillRow { id: Int, name: Text, next_day: Int, times: Int, cents: Int }

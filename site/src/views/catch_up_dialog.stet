@@ -56,6 +56,7 @@ pub view CatchUpDialog(on.close) {
         "This supposes that bills and invoices were paid on time, and that your pinned jobs had"
         " their planned hours and payments. If not, correct them below. If you've started a job"
         " that isn't pinned, or it has paid you, pin it first."
+        if state.books.lateness > 0 { " {words.lateness(state.books.lateness)}" }
       </p>
       if not @caught_up.pinned.is_empty() {
         <section>

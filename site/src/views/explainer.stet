@@ -1,4 +1,4 @@
-import ../rules/job { max_parts }
+import ../rules/job { max_lateness, max_parts }
 
 pub view Explainer() {
   <details class="muted">
@@ -26,6 +26,13 @@ pub view Explainer() {
         " a later deadline or a shorter delay changes only the balance's amount or day. A deposit"
         " moves a whole amount from the balance to the job's start, or to the plan's first day if"
         " that's later. It's added as a part payment, and an offer can have up to {max_parts}."
+      </p>
+      <p>
+        "Under Bills, “Days that clients pay late” can be from 0 to {max_lateness}. Each part payment"
+        " and balance is expected that many days after its agreed day. The choice, your cash and"
+        " catching up go by the expected days. Bills and invoices keep their dates. An offer's card,"
+        " its form and its suggestions give the agreed dates, and each suggestion allows for the"
+        " lateness."
       </p>
       <p>"What you enter stays in this browser."</p>
     </div>

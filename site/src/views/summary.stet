@@ -15,6 +15,7 @@ pub view Summary() {
       <h2>{headline(@taken.size, state.books.offers.size)}</h2>
       <BrokenPromises/>
       <CashVerdict/>
+      if state.books.lateness > 0 { <p>{words.lateness(state.books.lateness)}</p> }
     </div>
     <dl>
       <Figure label="Fees" value={words.money(@fees)}>

@@ -1,0 +1,199 @@
+// How the whole page allows for clients who pay late.
+import test_tabs { BrowserTab, css, wait }
+import ./rules/books { Books }
+import ./rules/entries { Bill, Offer }
+import ./visits {
+  answers, cash_steps, first_week_offer, march, march_1, open_example, open_with, part_on, rent_on,
+  saved_books, wait_for_advice,
+}
+
+with test_tabs
+
+const field = "Days that clients pay late"
+const quick = first_week_offer(11, "Quick", 1000, 0)
+
+const atlas = Offer {
+  ..first_week_offer(12, "Atlas", 3000, 30),
+  hours: 60,
+  deadline: march(26),
+  parts: [part_on(1, 900)],
+}
+
+fn enter(tab: BrowserTab, days: Str) {
+  tab.click("Bills")
+  tab.type(field, days)
+  tab.press("enter")
+  wait_for_advice()
+}
+
+fn flags(tab: BrowserTab) -> List<Text> {
+  tab.click("Cash")
+  tab.texts(css(".shortfalls li"))
+}
+
+test "each payment is expected that much later, and the card and the form keep the agreed dates" {
+  set_time_limit(120s)
+  (days, part_day, payday) = each(("14", "Mar 15", "May 9"), ("90", "May 30", "Jul 24"))
+  tab = open_with(Books { first_day: march_1, offers: [atlas] })
+  enter(tab, days)
+  expect tab.texts(css(".summary dd"))
+    == ["$3,000", "all in by {payday}", "60 h", "at $50/h", "$0", "on Mar 1"]
+  expect cash_steps(tab) == ["{part_day}: $900", "{payday}: $3,000"]
+  tab.click("Cash")
+  expect tab.texts(css(".lane li")) == ["$900 on {part_day}", "$2,100 on {payday}"]
+
+  expect tab.texts(css(".facts p"))[1..]
+    == ["Pays $900 on Mar 1", "Pays the balance of $2,100 on Apr 25, 30 days after the deadline"]
+  expect saved_books(tab).offers == [atlas]
+  tab.click("Edit Atlas")
+  expect tab.value("Date of part payment 1") == "2027-03-01"
+  expect tab.value("Days from deadline to payment") == "30"
+}
+
+test "the days that a late fee leaves her short are flagged" {
+  set_time_limit(120s)
+  tab = open_with(Books { first_day: march_1, cash: 200, offers: [quick], bills: [rent_on(9)] })
+  enter(tab, "5")
+  expect flags(tab).is_empty()
+  enter(tab, "6")
+  expect flags(tab) == ["Mar 10 $800 short"]
+  enter(tab, "14")
+  expect flags(tab) == ["Mar 10 – Mar 18 $800 short"]
+}
+
+test "the choice and the suggestions allow for it, and a suggestion gives the agreed date" {
+  set_time_limit(120s)
+  offers = [quick, first_week_offer(12, "Big", 2000, 14)]
+  tab = open_with(Books { first_day: march_1, cash: 200, offers, bills: [rent_on(18)] })
+  expect answers(tab) == ["Decline", "Take"]
+  enter(tab, "7")
+  expect answers(tab) == ["Take", "Decline"]
+  expect tab.texts(css(".term p")) == [
+    "A deadline of Mar 12 7 days later",
+    "Payment by Mar 12 7 days after the deadline",
+    "A deposit of $800 on Mar 1, 40% of the fee",
+  ]
+
+  tab.click("Apply to Big: A deposit of $800")
+  expect answers(tab) == ["Decline", "Take"]
+  expect cash_steps(tab) == ["Mar 8: $1,000", "Mar 19: $0", "Mar 26: $1,200"]
+}
+
+test "bills and invoices keep their dates, and what's already paid isn't expected again" {
+  set_time_limit(120s)
+  invoice = Bill { id: 101, name: "Zine", amount: 500, due: march(8), is_income: true }
+  tab = open_with(Books {
+    first_day: march_1,
+    cash: 200,
+    offers: [Offer { ..quick, already_paid: 200 }],
+    bills: [invoice, Bill { ..rent_on(9), amount: 600 }],
+  })
+
+  enter(tab, "14")
+  expect cash_steps(tab) == ["Mar 8: $700", "Mar 10: $100", "Mar 19: $900"]
+}
+
+test "a week's lateness changes the example's plan, and Undo brings it back" {
+  set_time_limit(120s)
+  tab = open_example()
+  enter(tab, "7")
+  expect answers(tab) == ["Take", "Decline", "Take", "Take", "Take", "Decline"]
+  figures = tab.texts(css(".summary dd"))
+  expect figures[..2] == ["$6,680", "all in by May 9"] and figures[4..] == ["$530", "on May 4"]
+  expect tab.texts(css("[aria-label='Board game box'] .term p")) == [
+    "A deadline of Apr 13 2 days later",
+    "Payment by Apr 27 16 days after the deadline",
+    "A deposit of $450 on Mar 22, 20% of the fee",
+  ]
+
+  tab.click("Undo")
+  expect tab.value(field) == "0" and tab.texts(css(".summary dd"))[0] == "$8,540"
+}
+
+test "a preview draws the cash that pinning the offer would give, with the lateness" {
+  set_time_limit(120s)
+  tab = open_example()
+  enter(tab, "7")
+  tab.click("Cash")
+  tab.hover(css("[aria-label='Drinks campaign'] h3"))
+  preview = tab.attribute(css("path.what-if"), "d")
+  tab.click("Pin Drinks campaign")
+  expect tab.attribute(css("path.cash"), "d") == preview
+  expect tab.is_visible("all in by Jun 3")
+}
+
+test "the summary says what it allows for, until that's 0" {
+  set_time_limit(120s)
+  tab = open_with(Books { first_day: march_1 })
+  for (days, sentence) in [("1", "1 day"), ("14", "14 days")] {
+    enter(tab, days)
+    expect tab.texts(css(".verdict p"))[1..] == ["This allows for clients paying {sentence} late."]
+  }
+
+  enter(tab, "0")
+  expect tab.texts(css(".verdict p")) == ["Your cash never drops below your $0 floor."]
+}
+
+test "anything but a whole number from 0 to 90 is refused, and the old number stays" {
+  set_time_limit(120s)
+  refusal = "Enter a whole number of days from 0 to 90."
+  tab = open_with(Books { first_day: march_1 })
+  enter(tab, "1")
+  expect not tab.is_visible(refusal)
+  enter(tab, each("-1", "91", "1.5", "soon", ""))
+  expect tab.is_visible(refusal) and tab.value(field) == "1"
+  tab.reload()
+  tab.click("Bills")
+  expect tab.value(field) == "1"
+}
+
+test "the page explains the setting" {
+  tab = open_with(Books { first_day: march_1 })
+  tab.click("How the page chooses")
+  expect tab.has_text(css("details"), "is expected that many days after its agreed day")
+}
+
+// Its part payments are expected on Mar 8 and Mar 17, and its balance on May 2.
+fn catch_up_on_march_15(is_pinned: Bool) -> BrowserTab {
+  offer = Offer { ..atlas, hours: 90, is_pinned, parts: [part_on(1, 900), part_on(10, 600)] }
+  open_with(Books { first_day: march_1, lateness: 7, offers: [offer] }).close()
+  wait(24h * 14)
+  tab = open_example()
+  tab.click("Catch up")
+  tab
+}
+
+test "catching up only supposes what was expected, and the rest stays as it was agreed" {
+  set_time_limit(120s)
+  tab = catch_up_on_march_15(true)
+  expect tab.has_text(css("dialog"), "This allows for clients paying 7 days late.")
+  expect tab.texts(css(".receipts p")) == ["Atlas (part payment 1), $900 on Mar 8"]
+  tab.click("Plan from today")
+  expect cash_steps(tab) == ["Mar 17: $1,500", "May 2: $3,000"]
+
+  // The unpaid $600 isn't lost when its day is no longer ahead, and the offer can still be edited.
+  enter(tab, "0")
+  expect cash_steps(tab) == ["Mar 15: $1,500", "Apr 25: $3,000"]
+  tab.click("Edit Atlas")
+  tab.type("Job", "World atlas")
+  tab.click("Save")
+  saved = saved_books(tab).offers[0]
+  expect saved.name == "World atlas" and saved.parts == [part_on(10, 600)]
+}
+
+test "no lateness is added to a day that she now expects, or added twice to an invoice" {
+  set_time_limit(120s)
+  tab = catch_up_on_march_15(true)
+  tab.click("Not paid yet: Atlas (part payment 1), Mar 8")
+  tab.type("Hours left: Atlas", each("0", "30"))
+  tab.click("Plan from today")
+  expect cash_steps(tab) == ["Mar 17: $600", "Mar 29: $1,500", "May 2: $3,000"]
+}
+
+test "an offer that isn't pinned has its past agreed dates moved to today" {
+  set_time_limit(120s)
+  tab = catch_up_on_march_15(false)
+  expect tab.count(css(".receipts li")) == 0
+  tab.click("Plan from today")
+  expect saved_books(tab).offers[0].parts == [part_on(15, 900), part_on(15, 600)]
+}
