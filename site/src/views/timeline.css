@@ -21,9 +21,35 @@
 .track > .amount { padding-inline: 0.2rem; border-radius: 4px; background: var(--sheet); font-weight: 600; translate: 0.55rem -50% }
 .track > .amount.before { translate: calc(-100% - 0.5rem) -50% }
 .declined .track > .amount { font-weight: 400 }
-.payments { grid-column: 2; display: flex; flex-wrap: wrap; gap: 0 0.9rem; margin: -0.2rem 0 0.3rem; padding: 0; list-style: none; font-weight: 600 }
-.payments li { margin: 0 }
-.declined .payments { font-weight: 400 }
+
+/* A column is 1% of the track. Each label takes the columns around its mark, and the grid puts it on
+   the first line where they're free. Its text stays within them, so no two can overlap. */
+.payments {
+  container-type: inline-size;
+  grid-column: 2;
+  display: grid;
+  grid-template-columns: repeat(100, minmax(0, 1fr));
+  grid-auto-flow: dense;
+  gap: 0.2rem 0;
+  margin: -0.2rem 0 0.3rem;
+  padding: 0;
+  list-style: none;
+}
+.payments li {
+  --columns-per-letter: 3.6;
+  --span: calc(var(--letters) * var(--columns-per-letter));
+  /* The last grid line is 101. Both numbers are rounded, so the limit is a little under that. */
+  grid-column: clamp(1, var(--mark) + 1 - var(--span) / 2, 100.99 - var(--span)) / span var(--span);
+  margin: 0;
+  line-height: 1.2;
+  text-align: center;
+  overflow-wrap: anywhere;
+}
+@container (min-width: 16rem) { .payments li { --columns-per-letter: 2.9 } }
+@container (min-width: 24rem) { .payments li { --columns-per-letter: 1.95 } }
+@container (min-width: 34rem) { .payments li { --columns-per-letter: 1.4 } }
+.payments strong { display: block; font-weight: 600 }
+.declined .payments strong { font-weight: 400 }
 
 .bill { width: 0.75rem; height: 0.7rem; background: var(--foreground); clip-path: polygon(0 0, 100% 0, 50% 100%) }
 .bill.income { background: var(--primary-text); clip-path: polygon(0 100%, 100% 100%, 50% 0) }

@@ -1,6 +1,7 @@
 // A lane for each offer, on the same days as the cash chart: when it can be done, when it will be,
 // and the wait for its fee.
 import ../adviser
+import ../rules/cash { Payment }
 import ../rules/entries { Offer }
 import ../state
 import ../words
@@ -44,13 +45,26 @@ view Lane(offer: Offer) {
       }
     </div>
 
-    // Several amounts beside their marks would overlap, so they're listed below.
+    // Several amounts beside their marks would overlap, so each goes below its own.
     if @job.is_split() {
       <ul class="payments">
-        for i, payment in @payments key i { <li>{words.payment(payment)}</li> }
+        for i, payment in @payments key i { <PaymentLabel payment={payment}/> }
       </ul>
     }
   </div>
+}
+
+// The style sheet places this by its mark's position and the length of its longer line.
+view PaymentLabel(payment: Payment) {
+  amount = words.money(payment.cents)
+  day = "on {words.date(payment.day)}"
+
+  <li
+    style.--mark="{across(payment.day, state.plan.days.size)}"
+    style.--letters="{max(amount.char_count(), day.char_count())}"
+  >
+    <strong>{amount}</strong> " {day}"
+  </li>
 }
 
 // Covers the days from `from` until just before `to`, apart from any that are past.

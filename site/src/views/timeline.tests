@@ -1,5 +1,7 @@
 import test_tabs { css }
-import ../visits { open_example }
+import ../rules/books { Books }
+import ../rules/entries { Offer }
+import ../visits { first_week_offer, march_1, open_example, open_with, part_on }
 
 with test_tabs
 
@@ -20,4 +22,50 @@ test "declined offers have no working days, and each bill has a mark for each mo
   expect tab.count(css(".lane.declined .work")) == 0
   expect tab.count(css(".lane .bill")) == 8
   expect tab.attribute(css(".bill.income"), "data-tip") == "Zine invoice: $650 on Mar 8"
+}
+
+test "each amount of a split fee is just under its own mark" {
+  set_time_limit(120s)
+  tab = open_example()
+  tab.resize(1280, 900)
+  tab.click("Apply to Drinks campaign: A deposit of $2,070")
+  expect tab.texts(css(".lane li")) == ["$2,070 on Mar 1", "$5,130 on May 27"]
+  for (amount, day) in [("$2,070", "Mar 1"), ("$5,130", "May 27")] {
+    mark = tab.bounding_box(css(".lane.ink-1 [data-tip='Pays {day}']"))
+    label = tab.bounding_box(css(".lane li", text: "{amount} on {day}"))
+    expect label.x - 1.0 <= mark.x + mark.width / 2.0 <= label.x + label.width
+    expect label.width < 90.0 and 0.0 <= label.y - (mark.y + mark.height) < 10.0
+  }
+}
+
+// Its payments are crowded at both ends of the chart, and two share a day.
+const crowded = Offer {
+  ..first_week_offer(11, "Atlas", 100_000_000, 26),
+  parts: [
+    part_on(1, 5),
+    part_on(1, 12_345_678.91),
+    part_on(2, 900),
+    part_on(16, 70),
+    part_on(30, 1200.5),
+    part_on(31, 3),
+  ],
+}
+
+test "at any width, the amounts stay under their marks and within the row, and never overlap" {
+  set_time_limit(120s)
+  tab = open_with(Books { first_day: march_1, offers: [crowded] })
+  for width in [320, 390, 700, 1000, 1280, 1920] {
+    tab.resize(width, 900)
+    track = tab.bounding_box(css(".track"))
+    labels = List.filled_by(7, n => tab.bounding_box(css(".lane li:nth-child({n + 1})")))
+    for at, day in [0, 0, 1, 15, 29, 30, 30] {
+      label = labels[at]
+
+      // The chart has 35 days.
+      expect label.x - 1.0 <= track.x + track.width * F64(day) / 35.0 <= label.x + label.width
+      expect track.x - 1.0 <= label.x and label.x + label.width <= track.x + track.width + 1.0
+      expect not tab.overflows_horizontally(css(".lane li:nth-child({at + 1})"))
+      expect not labels[..at].any(other => other.overlaps(label))
+    }
+  }
 }
