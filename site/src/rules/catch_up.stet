@@ -412,14 +412,50 @@ fn moved_on(offer: Offer, hours: JobHours, today: Date, late: Lateness) -> Offer
     return Offer { ..offer, hours, parts }
   }
 
-  paid =
-    offer.parts.filter(it => time.days_between(it.due, today) > late).sum(it => it.amount.units)
-  Offer {
+  with_parts_paid(offer, hours, days_after(today, -late))
+}
+
+// The part payments that were agreed for a day before `until` join what's already paid.
+fn with_parts_paid(offer: Offer, hours: JobHours, until: Date) -> Offer {
+  claim result.fee == offer.fee
+    and result == Offer { ..offer, hours, already_paid: result.already_paid, parts: result.parts }
+  claim result.already_paid.units == offer.already_paid.units + offer.parts_by(epoch_day(until) - 1)
+  claim result.parts == offer.parts.filter(it => it.due >= until)
+  claim result.balance() == offer.balance()
+  claim every last: Int {
+    if last >= epoch_day(until) - 1 {
+      offer.parts_by(epoch_day(until) - 1) + result.paid_by(last) == offer.paid_by(last)
+    }
+  }
+
+  paid = offer.parts.filter(it => it.due < until).sum(it => it.amount.units)
+  kept = Offer {
     ..offer,
     hours,
     already_paid: Number.units(offer.already_paid.units + paid),
-    parts: offer.parts.filter(it => time.days_between(it.due, today) <= late),
+    parts: offer.parts.filter(it => it.due >= until),
   }
+
+  prove kept.balance() == offer.balance()
+  prove every last: Int {
+    last < epoch_day(until) - 1
+      or offer.parts_by(epoch_day(until) - 1) + kept.parts_by(last) == offer.parts_by(last)
+  } by {
+    parts_split_at(until, last, offer.parts)
+  }
+
+  kept
+}
+
+proof fn parts_split_at(until: Date, last: Int, parts: [PartPayment]) {
+  claim last < epoch_day(until) - 1
+    or parts.sum(it => if epoch_day(it.due) <= epoch_day(until) - 1 { it.amount.units } else { 0 })
+        + parts
+          .filter(it => it.due >= until)
+          .sum(it => if epoch_day(it.due) <= last { it.amount.units } else { 0 })
+      == parts.sum(it => if epoch_day(it.due) <= last { it.amount.units } else { 0 })
+
+  if parts.size > 0 { parts_split_at(until, last, parts[..parts.size - 1]) }
 }
 
 fn part_payments(offer: Offer, late: Lateness) -> List<Receipt> {

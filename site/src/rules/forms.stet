@@ -165,6 +165,10 @@ pub fn check_balance(typed: Number?) -> Balance {
 }
 
 pub fn check_lateness(typed: Str) -> Lateness {
+  spec number = unicode.trim(typed).to_int()
+  claim succeeds == (number is some(days) and 0 <= days <= 90)
+  claim if succeeds { number == result }
+
   Lateness.of(unicode.trim(typed).to_int() else -1)
     else fail Mistake { message: "Enter a whole number of days from 0 to {max_lateness}." }
 }

@@ -66,7 +66,7 @@ pub proof fn money_counts_from_its_date(entered: Books, posed: Problem, shown: P
     ending.balance
       == entered.cash.units
         + entered.billed_by(first + day)
-        + fees_between(first, first + day, entered.offers, chosen)
+        + fees_by(first + day - entered.lateness, entered.offers, chosen)
   }
 
   claim every ending in shown.days {
@@ -74,9 +74,12 @@ pub proof fn money_counts_from_its_date(entered: Books, posed: Problem, shown: P
   }
 
   // The statement can look up the day of every fee and bill.
-  claim every job in shown.schedule.jobs() { 0 <= job.payday < shown.days.size }
   claim every job in shown.schedule.jobs() {
-    every part in job.parts { part.day < shown.days.size }
+    0 <= job.payday <= job.payday + job.lateness < shown.days.size
+  }
+
+  claim every job in shown.schedule.jobs() {
+    every part in job.parts { part.day + job.lateness < shown.days.size }
   }
 
   claim every payment in posed.payments { 0 <= payment.day < shown.days.size }
@@ -92,17 +95,16 @@ pub proof fn money_counts_from_its_date(entered: Books, posed: Problem, shown: P
     posed.balance_on(day, chosen.pick(posed.jobs))
       == entered.cash.units
         + entered.billed_by(first + day)
-        + fees_between(first, first + day, entered.offers, chosen)
+        + fees_by(first + day - entered.lateness, entered.offers, chosen)
   } by {
     prove every position, offer in entered.offers {
       not chosen.includes(position)
-        or posed.jobs[position].paid_by(day)
-          == offer.paid_by(first + day) - offer.parts_by(first - 1)
+        or posed.jobs[position].paid_by(day) == offer.paid_by(first + day - entered.lateness)
     } by {
-      parts_agree(first, day, offer.parts, posed.jobs[position].parts)
+      parts_agree(first, day, entered.lateness, offer.parts, posed.jobs[position].parts)
     }
 
-    fees_agree(entered.first_day, day, entered.offers, posed.jobs, chosen)
+    fees_agree(first + day - entered.lateness, day, entered.offers, posed.jobs, chosen)
   }
 }
 
@@ -123,42 +125,37 @@ pub proof fn cash_is_right_for_good(entered: Books, posed: Problem, shown: Plan,
   }
 }
 
-// What the clients of the chosen offers pay from the epoch day `first` to the epoch day `last`.
-spec fn fees_between(first: Int, last: Int, offers: [Offer], chosen: Selection) -> Int {
+// What the clients of the chosen offers have agreed to pay by the epoch day `last`.
+spec fn fees_by(last: Int, offers: [Offer], chosen: Selection) -> Int {
   offer = offers.last() else return 0
-  paid = offer.paid_by(last) - offer.parts_by(first - 1)
-  fees_between(first, last, offers[..offers.size - 1], chosen)
-    + if chosen.includes(offers.size - 1) { paid } else { 0 }
+  fees_by(last, offers[..offers.size - 1], chosen)
+    + if chosen.includes(offers.size - 1) { offer.paid_by(last) } else { 0 }
 }
 
-proof fn fees_agree(first_day: Date, day: Int, offers: [Offer], jobs: [Job], chosen: Selection) {
-  require jobs.size == offers.size, day >= 0
+proof fn fees_agree(last: Int, day: Int, offers: [Offer], jobs: [Job], chosen: Selection) {
+  require jobs.size == offers.size
   require every position, offer in offers {
-    not chosen.includes(position)
-      or jobs[position].paid_by(day)
-        == offer.paid_by(epoch_day(first_day) + day) - offer.parts_by(epoch_day(first_day) - 1)
+    not chosen.includes(position) or jobs[position].paid_by(day) == offer.paid_by(last)
   }
 
-  claim chosen.pick(jobs).sum(job => job.paid_by(day))
-    == fees_between(epoch_day(first_day), epoch_day(first_day) + day, offers, chosen)
+  claim chosen.pick(jobs).sum(job => job.paid_by(day)) == fees_by(last, offers, chosen)
 
   if jobs.size > 0 {
-    fees_agree(first_day, day, offers[..jobs.size - 1], jobs[..jobs.size - 1], chosen)
+    fees_agree(last, day, offers[..jobs.size - 1], jobs[..jobs.size - 1], chosen)
   }
 }
 
-proof fn parts_agree(first: Int, day: Int, parts: [PartPayment], payments: [Payment]) {
+proof fn parts_agree(first: Int, day: Int, late: Int, parts: [PartPayment], payments: [Payment]) {
   require payments.size == parts.size, day >= 0
   require every at, part in parts {
     first + payments[at].day == epoch_day(part.due) and payments[at].cents == part.amount.units
   }
 
   claim payments.sum(it => it.cents) == parts.sum(it => it.amount.units)
-  claim cash.balance_on(day, 0, payments)
-    == parts.sum(it => if epoch_day(it.due) <= first + day { it.amount.units } else { 0 })
-      - parts.sum(it => if epoch_day(it.due) <= first - 1 { it.amount.units } else { 0 })
+  claim payments.sum(it => if day >= 0 and it.day + late <= day { it.cents } else { 0 })
+    == parts.sum(it => if epoch_day(it.due) <= first + day - late { it.amount.units } else { 0 })
 
   if parts.size > 0 {
-    parts_agree(first, day, parts[..parts.size - 1], payments[..parts.size - 1])
+    parts_agree(first, day, late, parts[..parts.size - 1], payments[..parts.size - 1])
   }
 }

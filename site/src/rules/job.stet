@@ -56,8 +56,8 @@ pub spec fn Job.paid_by(self, day: Int) -> Int {
   parts + if 0 <= @payday + @lateness <= day { balance } else { 0 }
 }
 
-// All that's still to be paid, on the days that it's expected. There's no last payment if the others
-// leave nothing for it.
+// All that's still to be paid, on the days that it's expected. There's no last payment if the
+// others leave nothing for it.
 pub fn Job.payments(self) -> List<Payment> {
   claim @already_paid + result.sum(payment => payment.cents) == @fee
   claim every day: Int { cash.balance_on(day, 0, result) == @paid_by(day) }
@@ -72,4 +72,12 @@ pub fn Job.payments(self) -> List<Payment> {
   parts = @parts.map(part => Payment { day: max(0, part.day + @lateness), cents: part.cents })
   if @is_split() and @balance() == 0 { return parts }
   parts + [Payment { day: @payday + @lateness, cents: @balance() }]
+}
+
+// Allowing for a later client never makes her look safer on any day, and never loses her money.
+pub proof fn lateness_only_delays(job: Job, later: Job, day: Int) {
+  require job.payday >= 0, later.lateness >= job.lateness
+  require later == Job { ..job, lateness: later.lateness }
+  claim later.paid_by(day) <= job.paid_by(day)
+  claim job.paid_by(day) <= later.paid_by(day + later.lateness - job.lateness)
 }

@@ -137,6 +137,15 @@ fn await_payment(edit books: Books, receipt: Receipt, due: Date) {
     // She gave the day that she expects it, and the plan adds the lateness to an agreed day.
     part = PartPayment { amount: receipt.amount, due: days_after(due, -books.lateness) }
     books.offers[at] = with_unpaid(books.offers[at], part)
+    prove every last: Int {
+      agreed_by(last - books.lateness, books.offers)
+        == agreed_by(last - books.lateness, old books.offers)
+          + if epoch_day(due) <= last { receipt.amount.units } else { 0 }
+    } by {
+      agreed_after_change(last - books.lateness, old books.offers, at, books.offers[at])
+    }
+
+    prove every last: Int { books.billed_by(last) == (old books).billed_by(last) }
   } else {
     books.bills.push(receipt.as_invoice(due, books))
   }
@@ -166,7 +175,15 @@ spec fn has_same_terms(after: Offer, before: Offer) -> Bool {
 
 // What her bills, her invoices and all her offers are expected to come to by the epoch day `last`.
 spec fn due_by(last: Int, books: Books) -> Int {
-  books.billed_by(last) + books.offers.sum(offer => offer.paid_by(last - books.lateness))
+  books.billed_by(last) + agreed_by(last - books.lateness, books.offers)
+}
+
+spec fn agreed_by(last: Int, offers: [Offer]) -> Int { offers.sum(offer => offer.paid_by(last)) }
+
+proof fn agreed_after_change(last: Int, offers: [Offer], at: Size, changed: Offer) {
+  require at < offers.size
+  claim agreed_by(last, offers.with_item_at(at, changed))
+    == agreed_by(last, offers) - offers[at].paid_by(last) + changed.paid_by(last)
 }
 
 // The payment is expected on that day, from its job or as an invoice.

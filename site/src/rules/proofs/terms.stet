@@ -26,6 +26,7 @@ spec fn is_no_better(worse: Job, better: Job) -> Bool {
     and worse.start == better.start
     and worse.is_pinned == better.is_pinned
     and worse.already_paid == better.already_paid
+    and worse.lateness == better.lateness
     and (worse.parts == better.parts or has_less_deposit(worse, better))
     and worse.fee <= better.fee
     and worse.deadline <= better.deadline
