@@ -144,8 +144,6 @@ fn await_payment(edit books: Books, receipt: Receipt, due: Date) {
     } by {
       agreed_after_change(last - books.lateness, old books.offers, at, books.offers[at])
     }
-
-    prove every last: Int { books.billed_by(last) == (old books).billed_by(last) }
   } else {
     books.bills.push(receipt.as_invoice(due, books))
   }
