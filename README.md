@@ -52,7 +52,7 @@ When you come back on a later day, **Catch up** moves the plan on, and carries o
 - **What if you lower the lateness, and an unpaid part payment would then be expected before the plan starts?** That can happen after catching up. It isn't in your cash yet, so it's expected on the plan's first day, and keeps its agreed date.
 - **What if no fee, deadline, delay or deposit would get an offer in?** The page says so. Each suggestion changes one term of one offer, and a fee or a deposit is in whole dollars, euros and so on.
 
-There can be up to 20 offers, since the search is exact. With 20 much alike and two years of bills, planning took 3 seconds in Chromium, and the suggestions about 65 more in the background, or 80 with five part payments each. With 20 varied ones, it all took under a second. A deadline or a bill's first date can be up to two years off, an invoice's or a part payment's up to three, and a payment delay up to a year. Choosing a currency only changes the symbol.
+There can be up to 20 offers, since the search is exact. With 20 much alike and two years of bills, planning took 3 seconds in Chromium, and the suggestions about 65 more in the background, or 80 with five part payments each. With 20 varied ones, it all took under a second. A deadline or a bill's first date can be up to two years off, an invoice's or a part payment's up to three, and a payment delay up to a year. The invoice form allows the lateness on top of that, since a finished job's invoice can be that much later. Choosing a currency only changes the symbol.
 
 ## The rules, and how they're checked
 
@@ -63,7 +63,9 @@ Hours and money, from the dates and amounts that you enter (guarantees.stet):
 - An accepted offer gets exactly its hours, with none before its start or after its deadline. A declined one gets none. The booked jobs are just the chosen set, each once (plan.stet).
 - No date has more work than its free hours. Those are its weekday's, unless you've changed that date (books.stet).
 - What's already paid, the part payments and the balance add up to exactly the fee (entries.stet, job.stet). That the balance isn't negative is checked whenever an offer is made, changed or read.
-- A day's cash is the opening cash, with just the bills, invoices and accepted offers' payments that have come due since the plan began, each once. What's already paid is never added. A part payment is due on its date, a balance its delay after its deadline, and a monthly bill once a month from its first date (entries.stet).
+- A day's cash is the opening cash, with just the bills, invoices and accepted offers' payments that are expected by then, each once. Bills and invoices count from the plan's first day, and a monthly one once a month from its first date. A part payment is expected the lateness after its date, and a balance the lateness after its deadline and delay. No part payment is lost because its date has passed. What's already paid is never added (entries.stet).
+- More lateness never gives you more of a job's money by any day, and delays it by no more than the extra days (job.stet).
+- The setting takes just the whole numbers from 0 to 90 (forms.stet), and changing it changes nothing else in the books, so no offer's fee, hours or agreed dates (books.stet).
 - The forecast reaches every bill and every payment of an accepted job. Each of its days that's below the floor is flagged once, with its exact shortfall, and no other day is. The flags are in order, and the lowest day is the first on which cash is lowest (cash.stet).
 - A shortfall on the forecast's last day is also the shortfall on every later day.
 
@@ -75,20 +77,20 @@ The choice:
 
 The advice on a declined offer:
 
-- Each suggested term gets the offer into the best set. No smaller change of that kind would, and if a kind isn't suggested, none would. For a pinned offer, a term only counts if more pins are kept than before. That's among whole fees up to 100,000,000, later deadlines up to two years off, shorter delays, and whole deposits up to the balance if there are fewer than six part payments (terms.stet).
+- Each suggested term gets the offer into the best set, with the lateness allowed for. No smaller change of that kind would, and if a kind isn't suggested, none would. For a pinned offer, a term only counts if more pins are kept than before. That's among whole fees up to 100,000,000, later deadlines up to two years off, shorter delays, and whole deposits up to the balance if there are fewer than six part payments (terms.stet).
 - Apply makes just that change, to just that offer. Only a deposit touches its part payments, by adding one (books.stet).
 - The free hours, the day, the shortfall or the lost fees that a reason gives are right, for a set that has the offer and fits, if there is one. It's the best such set, and the extra fees that it would earn are exact (advice.stet).
 
 Catching up (catch_up.stet):
 
-- Just the unfinished offers remain. A pinned one has the hours that you entered, or else loses those that were planned before today. Its overdue part payments join what's already paid, and another offer's move to today. Nothing else in an offer changes. Nor do your floor or any later day's free hours.
-- The cash that it expects, with the bills and invoices that remain, has each bill, each payment of a finished job and each overdue part payment of a pinned one once, on its own day. It has nothing else of the offers that remain, and nothing that was already paid. So every sum that you're owed is in just one place, and your pinned jobs bring the same money on the same days, whatever hours you enter.
+- Just the unfinished offers remain. A pinned one has the hours that you entered, or else loses those that were planned before today. Its part payments that were expected before today join what's already paid, and another offer's past agreed dates move to today. Nothing else in an offer changes. Nor do your floor, the lateness or any later day's free hours.
+- The cash that it expects, with the bills and invoices that remain, has each bill, each payment of a finished job and each overdue part payment of a pinned one once, on the day that it's expected. It has nothing else of the offers that remain, and nothing that was already paid. So every sum that you're owed is in just one place, and your pinned jobs bring the same money on the same days, whatever hours you enter.
 - Every pinned job is listed, and the listed payments add up to just the money that comes into the expected cash.
 - A payment that you mark as not paid counts once, and only from its new day. It's a part payment again if its job remains, and otherwise one single invoice. No fee, no job's balance and no other bill changes. The day is refused just if it's missing, before today or over three years off (late_payments.stet).
 
 Clearing the example (example.stet):
 
-- Just the entries that have ids of yours remain, unchanged, none of their bills or invoices loses a date, and the plan's first day passes none of their part payments.
+- Just the entries that have ids of yours remain, unchanged, none of their bills or invoices loses a date, and the plan's first day passes none of their part payments. The lateness goes back to 0.
 
 Saving an offer or a bill (books.stet):
 
@@ -106,9 +108,10 @@ Saving an offer or a bill (books.stet):
 - Which jobs a declined offer would push out, which reason is given when several are true, and that a pin brings the extra fees that a card names.
 - That the new plan after catching up keeps the promises that fitted, and has the same cash and work if you'd pinned all that was taken. That's tried on generated books, and so are the name, amount and date of each listed payment, that each part payment is listed by itself, and that each new invoice has an id of its own. What the dialog says of each job is tried on examples.
 - That the example's entries get the example's ids, and yours get ids of your own.
-- All that's drawn, including a deposit's share of the fee. The forms, including percentages and a part payment's dates. Pinning, saving, undo and two tabs at once. Page tests read back the figures, the lists and the chart's lines.
+- That books saved before there was a lateness open with 0, and that every answer at 0 is as it was. The earlier tests all run at 0.
+- All that's drawn, including a deposit's share of the fee, that cards and forms give the agreed dates, and that a row's amounts are under their marks and don't overlap, at six widths. The forms, including percentages and a part payment's dates. Pinning, saving, undo and two tabs at once. Page tests read back the figures, the lists and the chart's lines.
 
-The choice is also compared with a slow model that tries every set, with up to 6 offers and with 20. So are the terms of each declined offer, with up to 6. Both are compared with part payments too, with up to 6 offers.
+The choice is also compared with a slow model that tries every set, with up to 6 offers and with 20. So are the terms of each declined offer, with up to 6. Both are compared with part payments and with late clients too, with up to 6 offers.
 
 ## The code
 
