@@ -64,7 +64,7 @@ Hours and money, from the dates and amounts that you enter (guarantees.stet):
 - No date has more work than its free hours. Those are its weekday's, unless you've changed that date (books.stet).
 - What's already paid, the part payments and the balance add up to exactly the fee (entries.stet, job.stet). That the balance isn't negative is checked whenever an offer is made, changed or read.
 - A day's cash is the opening cash, with just the bills, invoices and accepted offers' payments that are expected by then, each once. Bills and invoices count from the plan's first day, and a monthly one once a month from its first date. A part payment is expected the lateness after its date, and a balance the lateness after its deadline and delay. No part payment is lost because its date has passed. What's already paid is never added (entries.stet).
-- More lateness never gives you more of a job's money by any day, and delays it by no more than the extra days (job.stet).
+- More lateness never gives you more of an accepted job's money by any day, and delays it by no more than the extra days (job.stet).
 - The setting takes just the whole numbers from 0 to 90 (forms.stet), and changing it changes nothing else in the books, so no offer's fee, hours or agreed dates (books.stet).
 - The forecast reaches every bill and every payment of an accepted job. Each of its days that's below the floor is flagged once, with its exact shortfall, and no other day is. The flags are in order, and the lowest day is the first on which cash is lowest (cash.stet).
 - A shortfall on the forecast's last day is also the shortfall on every later day.
