@@ -58,7 +58,7 @@ There can be up to 20 offers, since the search is exact. With 20 much alike and 
 
 **Proved** in site/src/rules, for any number of offers that the page takes.
 
-Hours and money, from the dates and amounts that you enter (guarantees.stet):
+Hours and money, from the dates and amounts in your saved entries (guarantees.stet):
 
 - An accepted offer gets exactly its hours, with none before its start or after its deadline. A declined one gets none. The booked jobs are just the chosen set, each once (plan.stet).
 - No date has more work than its free hours. Those are its weekday's, unless you've changed that date (books.stet).
@@ -79,28 +79,31 @@ The advice on a declined offer:
 
 - Each suggested term gets the offer into the best set, with the lateness allowed for. No smaller change of that kind would, and if a kind isn't suggested, none would. For a pinned offer, a term only counts if more pins are kept than before. That's among whole fees up to 100,000,000, later deadlines up to two years off, shorter delays, and whole deposits up to the balance if there are fewer than six part payments (terms.stet).
 - Apply makes just that change, to just that offer. Only a deposit touches its part payments, by adding one (books.stet).
-- The free hours, the day, the shortfall or the lost fees that a reason gives are right, for a set that has the offer and fits, if there is one. It's the best such set, and the extra fees that it would earn are exact (advice.stet).
+- The figures in a reason are right. If the offer can't fit even by itself, it gives the hours that are free on its days. Otherwise the day, the shortfall and the fees lost or gained are those of the best set that has the offer (advice.stet).
 
 Catching up (catch_up.stet):
 
 - Just the unfinished offers remain. A pinned one has the hours that you entered, or else loses those that were planned before today. Its part payments that were expected before today join what's already paid, and another offer's past agreed dates move to today. Nothing else in an offer changes. Nor do your floor, the lateness or any later day's free hours.
-- The cash that it expects, with the bills and invoices that remain, has each bill, each payment of a finished job and each overdue part payment of a pinned one once, on the day that it's expected. It has nothing else of the offers that remain, and nothing that was already paid. So every sum that you're owed is in just one place, and your pinned jobs bring the same money on the same days, whatever hours you enter.
-- Every pinned job is listed, and the listed payments add up to just the money that comes into the expected cash.
-- A payment that you mark as not paid counts once, and only from its new day. It's a part payment again if its job remains, and otherwise one single invoice. No fee, no job's balance and no other bill changes. The day is refused just if it's missing, before today or over three years off (late_payments.stet).
+- Every sum that you're owed is in just one place: the suggested cash, an invoice or an offer that remains. Each bill counts once, and what was already paid isn't added again. This is about the suggested cash, and not an amount that you type. If yours includes a payment that came sooner than expected, that's counted twice until you edit its offer or remove its invoice.
+- Your pinned jobs owe you the same money on the same days, whatever hours you enter. If those hours no longer fit, the job isn't taken, and the forecast leaves out what it's still to pay.
+- Every pinned job is listed. The listed payments, less any that you mark as not paid, add up to just the money that comes into the suggested cash.
+- A payment that you mark as not paid is a part payment again if its job remains, and otherwise one single invoice. No fee, no job's balance and no other bill changes. Its new day is refused just if it's missing, before today or over three years off (late_payments.stet).
+- That payment counts once, and only from its new day. This is proved only for the lateness that you had when you caught up. If you lower that later, a part payment moves to before the day that you gave (bug 1 in REVIEWS.md).
 
 Clearing the example (example.stet):
 
-- Just the entries that have ids of yours remain, unchanged, none of their bills or invoices loses a date, and the plan's first day passes none of their part payments. The lateness goes back to 0.
+- Just your own entries remain, unchanged, and the lateness goes back to 0.
+- The plan's new first day passes none of your bills, invoices or part payments. It can pass a job's deadline, even a pinned one's, and then that job isn't taken.
 
 Saving an offer or a bill (books.stet):
 
-- Nothing is changed if the entry is no longer what its form was opened on. Otherwise it's saved, unless it would be a 21st offer, and no other entry of its kind is lost.
+- Nothing is changed if the entry is no longer what its form was opened on. Otherwise it's saved, unless it would be a 21st offer, and no other entry of its kind is lost. Remove makes no such check.
 
 **Where the proofs stop:**
 
 - They're about calls that return. They don't say how long a search takes, or rule out an overflow or a date past the year 9999. Those are checked as the page runs, and so are the limits on amounts, hours and the numbers of offers and part payments.
 - Finding an offer's answer and hours supposes that no two offers share an id. Saving an offer and catching up are proved to keep that so, but it isn't checked when saved books are read. If they've been edited by hand to repeat an id, both offers can show as taken.
-- The four searches in terms.stet suppose that a trial of new terms returns. The code makes the same trials. One in late_payments.stet supposes the same of adding up the suggested cash, which the dialog does.
+- The proofs about suggestions suppose that each trial of new terms returns (terms.stet), and one about unpaid payments supposes the same of adding up the suggested cash (late_payments.stet). The page makes those same calls.
 
 **Only tested:**
 
@@ -109,7 +112,7 @@ Saving an offer or a bill (books.stet):
 - That the new plan after catching up keeps the promises that fitted, and has the same cash and work if you'd pinned all that was taken. That's tried on generated books, and so are the name, amount and date of each listed payment, that each part payment is listed by itself, and that each new invoice has an id of its own. What the dialog says of each job is tried on examples.
 - That the example's entries get the example's ids, and yours get ids of your own.
 - That books saved before there was a lateness open with 0, and that every answer at 0 is as it was. The earlier tests all run at 0.
-- All that's drawn, including a deposit's share of the fee, that cards and forms give the agreed dates, and that a row's amounts are under their marks and don't overlap, at six widths. The forms, including percentages and a part payment's dates. Pinning, saving, undo and two tabs at once. Page tests read back the figures, the lists and the chart's lines.
+- All that's drawn, including a deposit's share of the fee, that cards and forms give the agreed dates, and that a row's amounts are under their marks and don't overlap, at six widths. The forms, including how a typed amount or percentage is read, and a part payment's dates. Pinning, saving, undo and two tabs at once. Page tests read back the figures, the lists and the chart's lines.
 
 The choice is also compared with a slow model that tries every set, with up to 6 offers and with 20. So are the terms of each declined offer, with up to 6. Both are compared with part payments and with late clients too, with up to 6 offers.
 
