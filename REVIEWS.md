@@ -45,3 +45,55 @@ Below, the plan starts on Monday, March 1, 2027, with 6 free hours each weekday 
 **6. Is 100 steps of Undo enough?** README.md gives no limit, but the oldest 2 of 102 changes couldn't be undone.
 
 Two gaps that README.md names are as it says. Books edited by hand to repeat an id show both offers as taken. And if she's short anyway, a $9,000 fee that comes after the 180 days loses to $50 now, and its card says so.
+
+## 2027-01-08, second review, at f646b3d
+
+The code is the same as in the review above, and nothing from there is repeated. I used the released page in Chromium, and looked at the parts that it left out.
+
+- **Against a separate model, while using the page:** 363 drawn steps of adding, removing, pinning, applying, changing hours and bills, Undo and catching up, with a second tab open. The choice, the lowest cash, the flags, the calendar, each declined offer's reason and the days of its preview agreed every time, and nothing panicked.
+- **By hand:** four time zones, midnight, a clock that jumps, the Back button, catching up in two tabs, Ctrl+Z, a bill on the 31st, an older save, seven more browser languages, phones and short windows.
+- **Size:** with 20 varied offers, 60 bills of 24 months and a calendar of two years, changing a day took half a second. Changes made during a long search left no backlog.
+
+Below, the plan starts on Monday, March 1, 2027, with 6 free hours each weekday and a floor of $0, except on the example.
+
+### Bugs, worst first
+
+**1. Catching up drops a bill that she hasn't paid, and then says that she's safe.**
+
+- Input: cash $200, rent of $1,500 on Mar 3, and a pinned job: 30 hours, Mar 1 to Mar 5, $1,000, 14 days' delay. The page says that she's $1,300 short, so she can't pay the rent. Catch up on Mar 8, and type her real cash, $200.
+- Right: she can say that the rent is still owed, and is then $1,300 short until Mar 19 and $300 short after it. The dialog says "This supposes that bills and invoices were paid on time … If not, correct them below."
+- Seen: there's nothing below to correct, and the rent is never named. The only hint is the suggested cash of -$1,300. Afterwards the rent is gone from Bills, and the summary says "Your cash never drops below your $0 floor." She has to know to move the bill first, or to enter it again. The ticket "Mend: late fees, catching up, and clearing the example" had this mended for invoices only.
+
+**2. For up to five minutes after the clock jumps, "Catch up to today" goes to an earlier day.** I moved the browser's clock on, to stand for a laptop that slept with the page open. I didn't try a real sleep.
+
+- Input: cash $200, a $650 invoice on Mar 10, and a $1,200 bill on Mar 20. Open the page on Mar 8, and move the clock to Mar 15. The invoice has been paid, so catch up and type $850.
+- Right: the plan starts on Mar 15, and she's $350 short from Mar 20.
+- Seen: it starts on Mar 8, though the dialog says only "today" and gives no date. The $650 is added again on Mar 10, and the page says that she never drops below her floor. Five minutes later it offers to catch up again, and suggests $1,500.
+
+**3. When the page notices a new day, it silently wipes her answers in an open Catch up.**
+
+- Input: cash $200, a $650 invoice on Mar 4, and an $800 bill on Mar 20. With the page open since Mar 8, move the clock as in bug 2. Press Catch up, mark the invoice "Not paid yet", type $200, and leave the dialog open until the page notices, which took five minutes. A dialog that's open over midnight is wiped too.
+- Right: her answers stay, or she's told to give them again.
+- Seen: the dialog stays open with no message, the mark is off, and the cash is $850. "Plan from today" then removes the invoice, and says that she's safe with money that hasn't come.
+
+**4. A click straight from a field under Bills can apply a term that she never saw, or be lost.**
+
+- Input: on the example, in a window of 1,280 by 900, type 7 as the days that clients pay late. Without Tab or Enter, click Apply beside Drinks campaign's "Payment by Apr 11", holding the button for an ordinary 120 ms.
+- Right: the term that she pressed, or no change while she reads the new ones.
+- Seen: the delay becomes 7 days, which is payment by Apr 4. Likewise, after typing a cash of 2000, "A deposit of $2,070" adds one of $2,170. These do get the offer in, but they aren't what she read. After typing the 7, a click on Magazine cover's Pin, "Add a bill" or "Statement" does nothing.
+
+**5. A form's refusal can be out of sight.**
+
+- Input: in a window of 1,366 by 650, edit an offer that has one part payment, make its hours 0, and press Enter.
+- Right: she sees why it wasn't saved, as she does when she clicks Save.
+- Seen: nothing seems to happen, since the message is below the dialog's edge. It's the same on a phone, with six part payments.
+
+**6. A part payment refuses rupees as the page itself writes them.** This is the field of bug 2 in the review above.
+
+- Input: with the browser's language en-IN, and INR, type `4,00,000` as the fee and `1,00,000` as a part payment.
+- Right: both are saved. The fee's field takes that grouping, and the cards use it, as in "₹1,50,000.25".
+- Seen: the part payment is refused with "Enter an amount above 0 and up to 100,000,000", which it is.
+
+### For the owner to decide
+
+**1. Should a stray click close Catch up?** A click outside it throws away her marks. The forms for offers and bills are guarded against that.
