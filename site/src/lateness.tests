@@ -1,5 +1,6 @@
 // How the whole page allows for clients who pay late.
 import test_tabs { BrowserTab, css, wait }
+import time { Date }
 import ./rules/books { Books }
 import ./rules/entries { Bill, Offer }
 import ./visits {
@@ -196,4 +197,50 @@ test "an offer that isn't pinned has its past agreed dates moved to today" {
   expect tab.count(css(".receipts li")) == 0
   tab.click("Plan from today")
   expect saved_books(tab).offers[0].parts == [part_on(15, 900), part_on(15, 600)]
+}
+
+// On Mar 16 she says that the $900 of Mar 15 hasn't come, and keeps Mar 30 as its day.
+fn await_a_part_payment() -> BrowserTab {
+  offer = Offer { ..atlas, hours: 120, deadline: Date { ..march(2), month: 4 }, is_pinned: true }
+  left = Books {
+    first_day: march_1,
+    cash: 200,
+    lateness: 14,
+    offers: [offer],
+    bills: [rent_on(19)],
+  }
+
+  open_with(left).close()
+  wait(24h * 15)
+  tab = open_example()
+  tab.click("Catch up")
+  tab.click("Not paid yet: Atlas (part payment 1), Mar 15")
+  tab.click("Plan from today")
+  tab
+}
+
+test "a day that she gave stays whatever the lateness, and after a reload or a new name" {
+  set_time_limit(180s)
+  (days, payday) = each(("0", "May 2"), ("14", "May 16"), ("30", "Jun 1"))
+  tab = await_a_part_payment()
+  enter(tab, days)
+  expect flags(tab) == ["Mar 20 – Mar 29 $800 short"]
+
+  tab.reload()
+  tab.click("Edit Atlas")
+  expect tab.value("Date of part payment 1") == "2027-03-30"
+  tab.type("Job", "World atlas")
+  tab.click("Save")
+  expect tab.texts(css(".facts p"))[1] == "Pays $900 on Mar 30"
+  expect flags(tab) == ["Mar 20 – Mar 29 $800 short"]
+  expect cash_steps(tab) == ["Mar 20: -$800", "Mar 30: $100", "{payday}: $2,200"]
+}
+
+test "a day that she gave is an agreed date again once she changes it in the form" {
+  set_time_limit(120s)
+  tab = await_a_part_payment()
+  tab.click("Edit Atlas")
+  tab.type("Date of part payment 1", "2027-03-31")
+  tab.click("Save")
+  expect cash_steps(tab) == ["Mar 20: -$800", "Apr 14: $100", "May 16: $2,200"]
 }
