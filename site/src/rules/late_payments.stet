@@ -4,7 +4,7 @@ import ./books { Books, is_own }
 import ./catch_up { CatchUp, Receipt }
 import ./entries { Bill, Number, Offer, PartPayment, days_after }
 import ./forms { Mistake }
-import ./job { Cents }
+import ./job { Cents, Lateness }
 
 // A late payment is first expected this many days from today.
 pub const usual_wait = 14
@@ -59,22 +59,28 @@ pub fn with_late_payments(caught_up: CatchUp, late: LatePayments) -> Books {
     }
   }
 
-  // Her cash lacks a late payment until its new day, and from then on has it once.
+  // Her cash lacks a late payment until its new day, and from then on has it once, whatever the
+  // lateness becomes.
   claim if succeeds {
     every last: Int {
-      suggested_cash(caught_up, late) + due_by(last, result)
-        == caught_up.expected_cash
-          + due_by(last, before)
-          - caught_up.receipts.sum(it => still_unpaid(it, late, last))
+      every lateness: Lateness {
+        suggested_cash(caught_up, late) + due_by(last, lateness, result)
+          == caught_up.expected_cash
+            + due_by(last, lateness, before)
+            - caught_up.receipts.sum(it => still_unpaid(it, late, last))
+      }
     }
   }
 
   var after = caught_up.books
   for at, receipt in caught_up.receipts {
     invariant every last: Int {
-      due_by(last, after) + caught_up.receipts[..at].sum(it => still_unpaid(it, late, last))
-        == due_by(last, before)
-          + caught_up.receipts[..at].sum(it => if late.has(it) { it.amount.units } else { 0 })
+      every lateness: Lateness {
+        due_by(last, lateness, after)
+            + caught_up.receipts[..at].sum(it => still_unpaid(it, late, last))
+          == due_by(last, lateness, before)
+            + caught_up.receipts[..at].sum(it => if late.has(it) { it.amount.units } else { 0 })
+      }
     }
 
     invariant identical(after, Books { ..before, offers: after.offers, bills: after.bills })
@@ -129,8 +135,11 @@ fn await_payment(edit books: Books, receipt: Receipt, due: Date) {
   }
 
   claim every last: Int {
-    due_by(last, books)
-      == due_by(last, old books) + if epoch_day(due) <= last { receipt.amount.units } else { 0 }
+    every lateness: Lateness {
+      due_by(last, lateness, books)
+        == due_by(last, lateness, old books)
+          + if epoch_day(due) <= last { receipt.amount.units } else { 0 }
+    }
   }
 
   if receipt.part is not none and books.offers.find_where(it => it.id == receipt.id) is some(at) {
@@ -172,8 +181,8 @@ spec fn has_same_terms(after: Offer, before: Offer) -> Bool {
 }
 
 // What her bills, her invoices and all her offers are expected to come to by the epoch day `last`.
-spec fn due_by(last: Int, books: Books) -> Int {
-  books.billed_by(last) + agreed_by(last - books.lateness, books.offers)
+spec fn due_by(last: Int, lateness: Int, books: Books) -> Int {
+  books.billed_by(last) + agreed_by(last - lateness, books.offers)
 }
 
 spec fn agreed_by(last: Int, offers: [Offer]) -> Int { offers.sum(offer => offer.paid_by(last)) }
