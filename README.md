@@ -31,6 +31,7 @@ An offer can have up to six **part payments**, and an amount that's **Already pa
 
 - The choice, the chart and its rows, the flags, the previews, the Statement, "all in by" and catching up go by the expected days. Bills and invoices keep their dates.
 - An offer's card, its form and its suggestions give the agreed dates. Each suggestion allows for the lateness, so a deposit is expected late too.
+- A day that you gave a part payment when catching up gets no lateness. Its card and its form give that day. If you change the day in the form, it's an agreed date again.
 - Changing the number changes nothing in any offer. Above 0, the summary says what it allows for.
 
 When you come back on a later day, **Catch up** moves the plan on, and carries over what's left of your pinned jobs.
@@ -38,7 +39,7 @@ When you come back on a later day, **Catch up** moves the plan on, and carries o
 - It shows every pinned job's hours left, as the plan supposes them, and you can enter from 0 to 10,000. At 0 the job is done, and each of its part payments and its balance is paid or becomes an invoice of its own, for the day that it's expected. What was already paid is never invoiced. Otherwise it stays a pinned offer with those hours, even if its deadline has passed.
 - It lists each payment to you that it supposes has come: invoices, each month of a repeating one, finished jobs' balances, and each part payment of a pinned job that was expected before today, whether or not the job fitted. Mark one **Not paid yet**, and it leaves the suggested cash and becomes a single invoice for the day that you now expect it. That starts as 14 days from today, and can be from today to three years off.
 - If a job has hours left, its paid part payments join its "Already paid". An unpaid one stays a part payment, expected on its new day, and isn't invoiced. One that isn't expected yet keeps its agreed date, even if that has passed. The fee stays the same.
-- An offer that isn't pinned has brought you nothing. If a part payment's agreed date has passed, that moves to today.
+- An offer that isn't pinned has brought you nothing. If a part payment's date has passed, today becomes its agreed date.
 - The suggested cash follows your answers until you type your own. One Undo takes it all back.
 
 ## What the brief leaves open
@@ -48,7 +49,7 @@ When you come back on a later day, **Catch up** moves the plan on, and carries o
 - **What if the pinned jobs don't all fit?** No day is overfilled for them. The page keeps as many as it can, flags the rest, and looks for a deadline that would make room.
 - **What if a fee and a bill fall on the same day?** A day is judged by the cash at its end, so the fee covers the bill.
 - **What if nothing is left for the balance?** Then it isn't shown as a payment, or invoiced, and "all in by" goes by the part payments. A part payment may also come after the balance.
-- **Is lateness added to a day that you give when catching up?** No, since that's the day that you expect. An invoice gets that date. A part payment's agreed date becomes that day less the lateness, so its card shows the earlier date.
+- **Is lateness added to a day that you give when catching up?** No, since that's the day that you expect. Books that were saved before such days were kept have that day less the lateness as an agreed date, and keep it.
 - **What if you lower the lateness, and an unpaid part payment would then be expected before the plan starts?** That can happen after catching up. It isn't in your cash yet, so it's expected on the plan's first day, and keeps its agreed date.
 - **What if no fee, deadline, delay or deposit would get an offer in?** The page says so. Each suggestion changes one term of one offer, and a fee or a deposit is in whole dollars, euros and so on.
 

@@ -1,8 +1,7 @@
 // How amounts, days and jobs are written on the page.
 import locale
-import ./rules/cash { Payment }
 import ./rules/entries { Number }
-import ./rules/job { Cents, Day }
+import ./rules/job { Cents, Day, Part }
 import ./state
 
 // Cents are shown whenever there are any, so an amount is always exact.
@@ -39,7 +38,7 @@ pub fn dates(first: Day, last: Day) -> Text {
   if first == last { date(first) } else { "{date(first)} – {date(last)}" }
 }
 
-pub fn payment(paid: Payment) -> Text { "{money(paid.cents)} on {date(paid.day)}" }
+pub fn payment(part: Part) -> Text { "{money(part.cents)} on {date(part.day)}" }
 
 pub fn days(count: Int) -> Text { count.with_noun("day", "days") }
 

@@ -56,7 +56,7 @@ test "the books read back as they were saved" {
   books.set_free_hours(date("2027-01-10"), 1.5)
   books.lateness = 90
   books.offers[0].already_paid = 0.5
-  books.offers[0].parts = [PartPayment { amount: 400, due: date("2027-01-11") }]
+  books.offers[0].parts = [PartPayment { amount: 400, due: date("2027-01-11"), is_fixed: true }]
   expect json.try_decode<Books>(json.encode(books)) == books
 }
 
@@ -78,4 +78,9 @@ test "an offer whose payments come to more than its fee can't be read" {
 
 test "books that were saved before there was a lateness open with 0" {
   expect saved_with("")?.lateness == 0
+}
+
+test "a part payment that was saved before a day could be fixed has an agreed date" {
+  books = saved_with(`,"parts":[{"amount":400,"due":"2027-01-11"}]`) else panic("unreadable")
+  expect Books { ..books, lateness: 14 }.problem().jobs[0].payments()[0].day == 3 + 14
 }

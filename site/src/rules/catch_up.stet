@@ -176,14 +176,18 @@ spec fn is_moved_on(offer: Offer, today: Date, late: Int, kept: Offer) -> Bool {
   kept.fee == offer.fee
     and kept == Offer { ..offer, hours, already_paid, parts }
     and if offer.is_pinned {
-      already_paid.units == offer.already_paid.units + offer.parts_by(epoch_day(today) - 1 - late)
-        and parts == offer.parts.filter(it => epoch_day(it.due) + late >= epoch_day(today))
+      already_paid.units == offer.already_paid.units + offer.parts_by(epoch_day(today) - 1, late)
+        and parts == offer.parts.filter(it => it.expected_day(late) >= epoch_day(today))
     } else {
       already_paid == offer.already_paid
         and parts.size == offer.parts.size
         and every at, part in offer.parts {
-          parts[at].amount == part.amount
-            and parts[at].due == if part.due < today { today } else { part.due }
+          parts[at]
+            == if part.due < today {
+              PartPayment { ..part, due: today, is_fixed: false }
+            } else {
+              part
+            }
         }
     }
 }
@@ -194,12 +198,12 @@ pub spec fn CatchUp.cash_on(self, last: Int) -> Int { @expected_cash + @books.bi
 // How much of an offer's fee moves to her cash and her invoices, and is expected by the epoch day
 // `last`.
 spec fn handed_over(offer: Offer, left: Int, today: Date, late: Int, last: Int) -> Int {
-  if left <= 0 { return offer.paid_by(last - late) }
-  if offer.is_pinned { offer.parts_by(epoch_day(today) - 1 - late) } else { 0 }
+  if left <= 0 { return offer.paid_by(last, late) }
+  if offer.is_pinned { offer.parts_by(epoch_day(today) - 1, late) } else { 0 }
 }
 
 spec fn promised_by(last: Int, late: Int, offers: [Offer]) -> Int {
-  offers.sum(offer => if offer.is_pinned { offer.paid_by(last - late) } else { 0 })
+  offers.sum(offer => if offer.is_pinned { offer.paid_by(last, late) } else { 0 })
 }
 
 spec fn total(receipts: [Receipt]) -> Int { receipts.sum(it => it.amount.units) }
@@ -335,7 +339,7 @@ fn CatchUp.carry_over(edit self, offer: Offer, left: Int) -> List<Receipt> {
       @expected_cash + total_by(last, result) + promised_by(last, late, @books.offers)
         == old @expected_cash
           + promised_by(last, late, old @books.offers)
-          + if offer.is_pinned { offer.paid_by(last - late) } else { 0 }
+          + if offer.is_pinned { offer.paid_by(last, late) } else { 0 }
     }
   }
 
@@ -401,65 +405,32 @@ fn moved_on(offer: Offer, hours: JobHours, today: Date, late: Lateness) -> Offer
   claim result.balance() == offer.balance()
   claim every last: Int {
     if offer.is_pinned and last >= epoch_day(today) - 1 {
-      offer.parts_by(epoch_day(today) - 1 - late) + result.paid_by(last - late)
-        == offer.paid_by(last - late)
+      offer.parts_by(epoch_day(today) - 1, late) + result.paid_by(last, late)
+        == offer.paid_by(last, late)
     }
   }
 
   if not offer.is_pinned {
-    parts =
-      offer.parts.map(it => if it.due < today { PartPayment { ..it, due: today } } else { it })
+    parts = offer.parts.map(it => if it.due < today {
+      PartPayment { ..it, due: today, is_fixed: false }
+    } else {
+      it
+    })
+
     return Offer { ..offer, hours, parts }
   }
 
-  with_parts_paid(offer, hours, days_after(today, -late))
-}
-
-// The part payments that were agreed for a day before `until` join what's already paid.
-fn with_parts_paid(offer: Offer, hours: JobHours, until: Date) -> Offer {
-  claim result.fee == offer.fee
-    and result == Offer { ..offer, hours, already_paid: result.already_paid, parts: result.parts }
-  claim result.already_paid.units == offer.already_paid.units + offer.parts_by(epoch_day(until) - 1)
-  claim result.parts == offer.parts.filter(it => it.due >= until)
-  claim result.balance() == offer.balance()
-  claim every last: Int {
-    if last >= epoch_day(until) - 1 {
-      offer.parts_by(epoch_day(until) - 1) + result.paid_by(last) == offer.paid_by(last)
-    }
-  }
-
-  paid = offer.parts.filter(it => it.due < until).sum(it => it.amount.units)
-  kept = Offer {
+  paid = offer.parts.filter(it => it.expected_date(late) < today).sum(it => it.amount.units)
+  Offer {
     ..offer,
     hours,
     already_paid: Number.units(offer.already_paid.units + paid),
-    parts: offer.parts.filter(it => it.due >= until),
+    parts: offer.parts.filter(it => it.expected_date(late) >= today),
   }
-
-  prove kept.balance() == offer.balance()
-  prove every last: Int {
-    last < epoch_day(until) - 1
-      or offer.parts_by(epoch_day(until) - 1) + kept.parts_by(last) == offer.parts_by(last)
-  } by {
-    parts_split_at(until, last, offer.parts)
-  }
-
-  kept
-}
-
-proof fn parts_split_at(until: Date, last: Int, parts: [PartPayment]) {
-  claim last < epoch_day(until) - 1
-    or parts.sum(it => if epoch_day(it.due) <= epoch_day(until) - 1 { it.amount.units } else { 0 })
-        + parts
-          .filter(it => it.due >= until)
-          .sum(it => if epoch_day(it.due) <= last { it.amount.units } else { 0 })
-      == parts.sum(it => if epoch_day(it.due) <= last { it.amount.units } else { 0 })
-
-  if parts.size > 0 { parts_split_at(until, last, parts[..parts.size - 1]) }
 }
 
 fn part_payments(offer: Offer, late: Lateness) -> List<Receipt> {
-  claim every last: Int { total_by(last, result) == offer.parts_by(last - late) }
+  claim every last: Int { total_by(last, result) == offer.parts_by(last, late) }
 
   var payments = List<Receipt>()
   for at, part in offer.parts {
@@ -467,7 +438,7 @@ fn part_payments(offer: Offer, late: Lateness) -> List<Receipt> {
       id: offer.id,
       name: offer.name,
       amount: part.amount,
-      due: days_after(part.due, late),
+      due: part.expected_date(late),
       part: at,
     })
   }
@@ -478,7 +449,7 @@ fn part_payments(offer: Offer, late: Lateness) -> List<Receipt> {
 // There's none if the other payments leave nothing for it.
 fn balance_payment(offer: Offer, late: Lateness) -> List<Receipt> {
   claim every last: Int {
-    total_by(last, result) == offer.paid_by(last - late) - offer.parts_by(last - late)
+    total_by(last, result) == offer.paid_by(last, late) - offer.parts_by(last, late)
   }
 
   if offer.balance() == 0 and offer.fee > 0 { return [] }

@@ -151,8 +151,10 @@ fn expect_each_cent_once(take before: Books, seed: u64) {
     expect listed.map(it => PartPayment { amount: it.amount, due: it.due })
       == offer.parts
         .map(it => PartPayment {
-          ..it,
-          due: before.date_of(before.day_of(it.due) + before.lateness),
+          amount: it.amount,
+          due: before.date_of(
+            before.day_of(it.due) + if it.is_fixed { 0 } else { before.lateness }
+          ),
         })
         .filter(it => offer.is_pinned and it.due < today)
   }
@@ -167,4 +169,12 @@ fn expect_each_cent_once(take before: Books, seed: u64) {
   for offer in after.offers.filter(it => it.deadline >= today) {
     expect OfferForm.of(offer).to_offer(today, after.lateness) == offer
   }
+}
+
+test "a day that she gave stays on an offer that she has unpinned, until that day has passed" {
+  (days, due, is_fixed) = each((10, 10, true), (11, 11, false))
+  var before = example_books(Date { year: 2027, month: 3, day: 1 })
+  before.offers[1].parts = [PartPayment { amount: 50, due: before.date_of(10), is_fixed: true }]
+  expect books_after(days, before).offers[1].parts
+    == [PartPayment { amount: 50, due: before.date_of(due), is_fixed }]
 }

@@ -1,8 +1,7 @@
 // The things that she enters, as they're saved: in dates, hours and money.
 import json { Json }
 import time { Date, epoch_day }
-import ./cash { Payment }
-import ./job { Job, Lateness, max_cents, max_parts }
+import ./job { Job, Lateness, Part, max_cents, max_parts }
 
 pub const max_delay = 365
 pub const max_months = 24
@@ -25,7 +24,19 @@ pub fn days_after(date: Date, count: Int) -> Date {
   date.plus_days(count) else panic("the day is outside the calendar")
 }
 
-pub data PartPayment is Json { amount: PartAmount, due: Date }
+// `due` is the agreed date, unless it `is_fixed`. Then it's the day that she gave when catching up,
+// and no lateness is added to it.
+pub data PartPayment is Json { amount: PartAmount, due: Date, is_fixed: Bool = false }
+
+pub spec fn PartPayment.expected_day(self, lateness: Int) -> Int {
+  epoch_day(@due) + if @is_fixed { 0 } else { lateness }
+}
+
+pub fn PartPayment.expected_date(self, lateness: Lateness) -> Date {
+  claim epoch_day(result) == @expected_day(lateness)
+
+  if @is_fixed { @due } else { days_after(@due, lateness) }
+}
 
 // What's `already_paid` and the part payments come out of the fee. The rest is the balance, and
 // `delay` is how many days after the deadline the client pays that.
@@ -60,6 +71,7 @@ pub fn Offer.as_job(self, first_day: Date, lateness: Lateness) -> Job {
   claim every at, part in @parts {
     result.parts[at].day == epoch_day(part.due) - epoch_day(first_day)
       and result.parts[at].cents == part.amount.units
+      and result.parts[at].is_fixed == part.is_fixed
   }
 
   deadline = time.days_between(first_day, @deadline)
@@ -72,23 +84,24 @@ pub fn Offer.as_job(self, first_day: Date, lateness: Lateness) -> Job {
     payday: deadline + @delay,
     is_pinned: @is_pinned,
     already_paid: @already_paid.units,
-    parts: @parts.map(part => Payment {
+    parts: @parts.map(part => Part {
       day: time.days_between(first_day, part.due),
       cents: part.amount.units,
+      is_fixed: part.is_fixed,
     }),
     lateness,
   }
 }
 
-// What the client has agreed to pay by the epoch day `last`, besides `already_paid`. That's what
-// she expects to have by `last` plus the lateness.
-pub spec fn Offer.paid_by(self, last: Int) -> Int {
+// What she expects the client to have paid by the epoch day `last`, besides `already_paid`.
+pub spec fn Offer.paid_by(self, last: Int, lateness: Int) -> Int {
   balance = @fee.units - @already_paid.units - @parts.sum(part => part.amount.units)
-  @parts_by(last) + if epoch_day(@deadline) + @delay <= last { balance } else { 0 }
+  @parts_by(last, lateness)
+    + if epoch_day(@deadline) + @delay + lateness <= last { balance } else { 0 }
 }
 
-pub spec fn Offer.parts_by(self, last: Int) -> Int {
-  @parts.sum(part => if epoch_day(part.due) <= last { part.amount.units } else { 0 })
+pub spec fn Offer.parts_by(self, last: Int, lateness: Int) -> Int {
+  @parts.sum(part => if part.expected_day(lateness) <= last { part.amount.units } else { 0 })
 }
 
 // A bill to pay, or money that she's owed for work that's done. It falls due `months` times, a

@@ -15,8 +15,8 @@ pub data Mistake { message: Text }
 // What's already paid and the part payments come to this much more than the fee.
 pub data OverFee { cents: Cents }
 
-// `saved_due` is the date that the form was opened with.
-pub data PartForm { amount: Text = "", due: Date?, saved_due: Date? = none }
+// `saved` is the part payment that the form was opened with.
+pub data PartForm { amount: Text = "", due: Date?, saved: PartPayment? = none }
 
 pub data OfferForm {
   id: Int,
@@ -37,7 +37,7 @@ pub fn OfferForm.of(offer: Offer) -> OfferForm {
   parts = saved.map(it => PartForm {
     amount: write_amount(it.amount, locale.decimal_mark()),
     due: it.due,
-    saved_due: it.due,
+    saved: it,
   })
 
   OfferForm { id, name, hours, start, deadline, fee, delay, is_pinned, already_paid, parts }
@@ -70,8 +70,12 @@ fn PartForm.to_payment(self, fee: Money, first_day: Date, lateness: Lateness) ->
 
   due = @due else fail Mistake { message: "Enter the day that it's due." }
 
+  // The date that it was saved with stands, even if that has passed or she gave it when catching
+  // up.
+  if @saved is some(saved) and saved.due == due { return PartPayment { ..saved, amount } }
+
   // An agreed date may have passed while she waits for a late client.
-  if time.days_between(due, first_day) > lateness and @saved_due != due {
+  if time.days_between(due, first_day) > lateness {
     fail Mistake {
       message: "That date is before the plan starts. If it's in your cash, enter it as already paid.",
     }

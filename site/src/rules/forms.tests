@@ -62,7 +62,8 @@ test "a part payment's date may have passed if it's still expected, or if it was
     (-5, -5, 0, true),
     (-4, -5, 0, false),
   )
-  part = PartForm { amount: "5", due: books.date_of(day), saved_due: books.date_of(saved_day) }
+  saved = PartPayment { amount: 5, due: books.date_of(saved_day) }
+  part = PartForm { amount: "5", due: books.date_of(day), saved }
   today = books.first_day
   form = OfferForm {
     id: 1,

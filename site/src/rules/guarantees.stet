@@ -2,10 +2,9 @@
 // views look up in the plan. Nothing here runs.
 import time { Date, epoch_day }
 import ./books { Books, max_days_ahead }
-import ./cash { Payment }
 import ./entries { Offer, PartPayment }
 import ./fit
-import ./job { Job }
+import ./job { Job, Lateness, Part }
 import ./plan { Plan }
 import ./problem { Problem, Selection }
 
@@ -66,7 +65,7 @@ pub proof fn money_counts_from_its_date(entered: Books, posed: Problem, shown: P
     ending.balance
       == entered.cash.units
         + entered.billed_by(first + day)
-        + fees_by(first + day - entered.lateness, entered.offers, chosen)
+        + fees_by(first + day, entered.lateness, entered.offers, chosen)
   }
 
   claim every ending in shown.days {
@@ -79,7 +78,7 @@ pub proof fn money_counts_from_its_date(entered: Books, posed: Problem, shown: P
   }
 
   claim every job in shown.schedule.jobs() {
-    every part in job.parts { part.day + job.lateness < shown.days.size }
+    every part in job.parts { part.expected_day(job.lateness) < shown.days.size }
   }
 
   claim every payment in posed.payments { 0 <= payment.day < shown.days.size }
@@ -95,16 +94,16 @@ pub proof fn money_counts_from_its_date(entered: Books, posed: Problem, shown: P
     posed.balance_on(day, chosen.pick(posed.jobs))
       == entered.cash.units
         + entered.billed_by(first + day)
-        + fees_by(first + day - entered.lateness, entered.offers, chosen)
+        + fees_by(first + day, entered.lateness, entered.offers, chosen)
   } by {
     prove every position, offer in entered.offers {
       not chosen.includes(position)
-        or posed.jobs[position].paid_by(day) == offer.paid_by(first + day - entered.lateness)
+        or posed.jobs[position].paid_by(day) == offer.paid_by(first + day, entered.lateness)
     } by {
       parts_agree(first, day, entered.lateness, offer.parts, posed.jobs[position].parts)
     }
 
-    fees_agree(first + day - entered.lateness, day, entered.offers, posed.jobs, chosen)
+    fees_agree(first + day, entered.lateness, day, entered.offers, posed.jobs, chosen)
   }
 }
 
@@ -125,35 +124,44 @@ pub proof fn cash_is_right_for_good(entered: Books, posed: Problem, shown: Plan,
   }
 }
 
-// What the clients of the chosen offers have agreed to pay by the epoch day `last`.
-spec fn fees_by(last: Int, offers: [Offer], chosen: Selection) -> Int {
+// What the clients of the chosen offers are expected to pay by the epoch day `last`.
+spec fn fees_by(last: Int, late: Int, offers: [Offer], chosen: Selection) -> Int {
   offer = offers.last() else return 0
-  fees_by(last, offers[..offers.size - 1], chosen)
-    + if chosen.includes(offers.size - 1) { offer.paid_by(last) } else { 0 }
+  fees_by(last, late, offers[..offers.size - 1], chosen)
+    + if chosen.includes(offers.size - 1) { offer.paid_by(last, late) } else { 0 }
 }
 
-proof fn fees_agree(last: Int, day: Int, offers: [Offer], jobs: [Job], chosen: Selection) {
+proof fn fees_agree(
+  last: Int,
+  late: Int,
+  day: Int,
+  offers: [Offer],
+  jobs: [Job],
+  chosen: Selection,
+) {
   require jobs.size == offers.size
   require every position, offer in offers {
-    not chosen.includes(position) or jobs[position].paid_by(day) == offer.paid_by(last)
+    not chosen.includes(position) or jobs[position].paid_by(day) == offer.paid_by(last, late)
   }
 
-  claim chosen.pick(jobs).sum(job => job.paid_by(day)) == fees_by(last, offers, chosen)
+  claim chosen.pick(jobs).sum(job => job.paid_by(day)) == fees_by(last, late, offers, chosen)
 
   if jobs.size > 0 {
-    fees_agree(last, day, offers[..jobs.size - 1], jobs[..jobs.size - 1], chosen)
+    fees_agree(last, late, day, offers[..jobs.size - 1], jobs[..jobs.size - 1], chosen)
   }
 }
 
-proof fn parts_agree(first: Int, day: Int, late: Int, parts: [PartPayment], payments: [Payment]) {
+proof fn parts_agree(first: Int, day: Int, late: Lateness, parts: [PartPayment], payments: [Part]) {
   require payments.size == parts.size, day >= 0
   require every at, part in parts {
-    first + payments[at].day == epoch_day(part.due) and payments[at].cents == part.amount.units
+    first + payments[at].day == epoch_day(part.due)
+      and payments[at].cents == part.amount.units
+      and payments[at].is_fixed == part.is_fixed
   }
 
   claim payments.sum(it => it.cents) == parts.sum(it => it.amount.units)
-  claim payments.sum(it => if day >= 0 and it.day + late <= day { it.cents } else { 0 })
-    == parts.sum(it => if epoch_day(it.due) <= first + day - late { it.amount.units } else { 0 })
+  claim payments.sum(it => if day >= 0 and it.expected_day(late) <= day { it.cents } else { 0 })
+    == parts.sum(it => if it.expected_day(late) <= first + day { it.amount.units } else { 0 })
 
   if parts.size > 0 {
     parts_agree(first, day, late, parts[..parts.size - 1], payments[..parts.size - 1])

@@ -2,7 +2,7 @@
 import time { Date, epoch_day }
 import ./books { Books, is_own }
 import ./catch_up { CatchUp, Receipt }
-import ./entries { Bill, Number, Offer, PartPayment, days_after }
+import ./entries { Bill, Number, Offer, PartPayment }
 import ./forms { Mistake }
 import ./job { Cents, Lateness }
 
@@ -143,15 +143,16 @@ fn await_payment(edit books: Books, receipt: Receipt, due: Date) {
   }
 
   if receipt.part is not none and books.offers.find_where(it => it.id == receipt.id) is some(at) {
-    // She gave the day that she expects it, and the plan adds the lateness to an agreed day.
-    part = PartPayment { amount: receipt.amount, due: days_after(due, -books.lateness) }
+    part = PartPayment { amount: receipt.amount, due, is_fixed: true }
     books.offers[at] = with_unpaid(books.offers[at], part)
     prove every last: Int {
-      agreed_by(last - books.lateness, books.offers)
-        == agreed_by(last - books.lateness, old books.offers)
-          + if epoch_day(due) <= last { receipt.amount.units } else { 0 }
+      every lateness: Lateness {
+        fees_by(last, lateness, books.offers)
+          == fees_by(last, lateness, old books.offers)
+            + if epoch_day(due) <= last { receipt.amount.units } else { 0 }
+      }
     } by {
-      agreed_after_change(last - books.lateness, old books.offers, at, books.offers[at])
+      fees_after_change(last, lateness, old books.offers, at, books.offers[at])
     }
   } else {
     books.bills.push(receipt.as_invoice(due, books))
@@ -162,8 +163,11 @@ fn await_payment(edit books: Books, receipt: Receipt, due: Date) {
 fn with_unpaid(offer: Offer, part: PartPayment) -> Offer {
   claim has_same_terms(result, offer) and result.parts == offer.parts + [part]
   claim every last: Int {
-    result.paid_by(last)
-      == offer.paid_by(last) + if epoch_day(part.due) <= last { part.amount.units } else { 0 }
+    every lateness: Lateness {
+      result.paid_by(last, lateness)
+        == offer.paid_by(last, lateness)
+          + if part.expected_day(lateness) <= last { part.amount.units } else { 0 }
+    }
   }
 
   already_paid = Number.units(offer.already_paid.units - part.amount.units)
@@ -182,31 +186,33 @@ spec fn has_same_terms(after: Offer, before: Offer) -> Bool {
 
 // What her bills, her invoices and all her offers are expected to come to by the epoch day `last`.
 spec fn due_by(last: Int, lateness: Int, books: Books) -> Int {
-  books.billed_by(last) + agreed_by(last - lateness, books.offers)
+  books.billed_by(last) + fees_by(last, lateness, books.offers)
 }
 
-spec fn agreed_by(last: Int, offers: [Offer]) -> Int { offers.sum(offer => offer.paid_by(last)) }
+spec fn fees_by(last: Int, lateness: Int, offers: [Offer]) -> Int {
+  offers.sum(offer => offer.paid_by(last, lateness))
+}
 
-proof fn agreed_after_change(last: Int, offers: [Offer], at: Size, changed: Offer) {
+proof fn fees_after_change(last: Int, lateness: Int, offers: [Offer], at: Size, changed: Offer) {
   require at < offers.size
-  claim agreed_by(last, offers.with_item_at(at, changed))
-    == agreed_by(last, offers) - offers[at].paid_by(last) + changed.paid_by(last)
+  claim fees_by(last, lateness, offers.with_item_at(at, changed))
+    == fees_by(last, lateness, offers)
+      - offers[at].paid_by(last, lateness)
+      + changed.paid_by(last, lateness)
 }
 
 // The payment is expected on that day, from its job or as an invoice.
 spec fn is_awaited(receipt: Receipt, day: Date?, books: Books) -> Bool {
   if stays_with_job(receipt, books) {
-    any offer in books.offers { has_part_for(receipt, offer, day, books.lateness) }
+    any offer in books.offers { has_part_for(receipt, offer, day) }
   } else {
     any bill in books.bills { is_invoice_for(receipt, bill, day) }
   }
 }
 
-spec fn has_part_for(receipt: Receipt, offer: Offer, day: Date?, lateness: Int) -> Bool {
+spec fn has_part_for(receipt: Receipt, offer: Offer, day: Date?) -> Bool {
   offer.id == receipt.id and any part in offer.parts {
-    part.amount.units == receipt.amount.units
-      and day is some(expected)
-      and epoch_day(expected) == epoch_day(part.due) + lateness
+    part.amount.units == receipt.amount.units and day == part.due and part.is_fixed
   }
 }
 

@@ -1,4 +1,4 @@
-import ./cash { Payment }
+import ./job as jobs { Part }
 import ./samples { bill, job, random_problem, week_of }
 
 test "only an accepted job's fee reaches the cash" {
@@ -14,7 +14,7 @@ test "the forecast reaches a fee that comes long after the last bill" {
 }
 
 test "a part payment counts from its day, even after the balance, and only if its job is taken" {
-  parts = [Payment { day: 400, cents: 300 }, Payment { day: 2, cents: 200 }]
+  parts = [Part { day: 400, cents: 300 }, Part { day: 2, cents: 200 }]
   taken = Job { ..job(1, 30, (0, 4), 9000, 10), already_paid: 1000, parts }
   plan = Plan(week_of([taken, Job { ..job(2, 30, (0, 4), 800, 10), parts }]))
   expect [0, 1, 2, 9, 10, 399, 400].map(day => plan.days[day].balance)
@@ -22,7 +22,7 @@ test "a part payment counts from its day, even after the balance, and only if it
 }
 
 test "a late client's payments each come that much later, and the forecast reaches them" {
-  parts = [Payment { day: 400, cents: 300 }, Payment { day: 2, cents: 200 }]
+  parts = [Part { day: 400, cents: 300 }, Part { day: 2, cents: 200 }]
   taken = Job { ..job(1, 30, (0, 4), 9000, 10), parts, lateness: 90 }
   plan = Plan(week_of([taken], bills: [bill(5, 50)]))
   expect [4, 5, 91, 92, 99, 100, 489, 490].map(day => plan.days[day].balance)
@@ -31,7 +31,7 @@ test "a late client's payments each come that much later, and the forecast reach
 
 test "a part payment whose agreed day has passed is still counted" {
   (lateness, expected) = each((14, 9), (5, 0), (4, 0), (0, 0))
-  parts = [Payment { day: -5, cents: 200 }]
+  parts = [Part { day: -5, cents: 200 }]
   plan = Plan(week_of([Job { ..job(1, 30, (0, 4), 9000, 20), parts, lateness }]))
   expect plan.days.find_where(it => it.balance == 200) == expected
   expect plan.cash_on(99).balance == 9000

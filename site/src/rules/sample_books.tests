@@ -66,7 +66,12 @@ pub fn random_split_books(seed: u64, first_day: Date? = none) -> Books {
   sample
 }
 
-// The split books again, with clients who pay late.
+// The split books again, with clients who pay late, and some days that she gave when catching up.
 pub fn random_late_books(seed: u64) -> Books {
-  Books { ..random_split_books(seed), lateness: [1, 3, 14, 30, 90][Int(seed % 5)] }
+  var sample = Books { ..random_split_books(seed), lateness: [1, 3, 14, 30, 90][Int(seed % 5)] }
+  for edit offer in sample.offers {
+    for edit part in offer.parts { part.is_fixed = part.amount.units % 3 == 0 }
+  }
+
+  sample
 }

@@ -1,7 +1,7 @@
 // Small problems for generated tests. The numbers are few, so that jobs often clash and tie.
 import random
 import ./cash { Payment }
-import ./job { Job, Time, max_lateness, max_parts }
+import ./job { Job, Part, Time, max_lateness, max_parts }
 import ./problem { Problem }
 
 pub fn job(id: Int, time: Time, days: (Int, Int), fee: Int, paid: Int) -> Job {
@@ -37,19 +37,20 @@ pub fn random_split_problem(seed: u64, job_count: Int? = none) -> Problem {
     if rng.below(3) == 0 { offer.already_paid = rng.below(offer.fee + 1) }
     for _ in 0..[0, 1, 2, max_parts][rng.below(4)] {
       cents = min(offer.balance(), 1 + rng.below(150))
-      if cents > 0 { offer.parts.push(Payment { day: rng.below(25), cents }) }
+      if cents > 0 { offer.parts.push(Part { day: rng.below(25), cents }) }
     }
   }
 
   problem
 }
 
-// The split problems again, with clients who pay late. Some part payments' agreed days have passed.
+// The split problems again, with clients who pay late. Some part payments' agreed days have passed,
+// and some have a day that she gave.
 pub fn random_late_problem(seed: u64) -> Problem {
   var problem = random_split_problem(seed)
   for edit offer in problem.jobs {
     offer.lateness = [1, 2, 5, 9, max_lateness][Int(seed % 5)]
-    offer.parts = offer.parts.map(it => Payment { ..it, day: it.day - 6 })
+    offer.parts = offer.parts.map(it => Part { ..it, day: it.day - 6, is_fixed: it.cents % 3 == 0 })
   }
 
   problem

@@ -1,5 +1,5 @@
 import random
-import ./cash { Payment }
+import ./job as jobs { Part }
 import ./problem { max_jobs }
 import ./samples { bill, job, random_late_problem, random_problem, random_split_problem, week_of }
 import ./slow_model
@@ -37,7 +37,7 @@ test "the search agrees with trying every set, when clients pay late" (seed: u64
 
 test "a part payment pays the rent if it comes by that day, and what's already paid never does" {
   (day, taken) = each((19, 1), (20, 2))
-  slow = Job { ..rich_and_slow, already_paid: 5000, parts: [Payment { day, cents: 1000 }] }
+  slow = Job { ..rich_and_slow, already_paid: 5000, parts: [Part { day, cents: 1000 }] }
   expect chosen(week_of([slow, poor_and_quick], bills: [bill(19, 1000)])) == [taken]
 }
 

@@ -29,7 +29,8 @@ fn faults(problem: Problem, jobs: [Job]) -> List<Int> {
       var rest = job.fee - job.already_paid
       for part in job.parts {
         rest -= part.cents
-        if max(0, part.day + job.lateness) == day { balance += part.cents }
+        wait = if part.is_fixed { 0 } else { job.lateness }
+        if max(0, part.day + wait) == day { balance += part.cents }
       }
 
       if job.payday + job.lateness == day { balance += rest }

@@ -2,9 +2,8 @@
 //
 // The best set without that offer is the one that was chosen, whatever the offer's terms become. So
 // new terms get it in just when some set that has it would beat the chosen one.
-import ./cash { Payment }
 import ./fit { time_within, work_within }
-import ./job { Cents, Day, Job, max_cents, max_parts }
+import ./job { Cents, Day, Job, Part, max_cents, max_parts }
 import ./merit { Merit, is_best, merit_of }
 import ./problem { Problem, Selection }
 import ./score { Score }
@@ -30,7 +29,7 @@ pub spec fn Term.turns(self, job: Job, changed: Job) -> Bool {
     and if self is :deposit(cents) {
       parts.last() is some(added)
         and parts == job.parts + [added]
-        and (added.day, added.cents) == (max(0, job.start), cents)
+        and (added.day, added.cents, added.is_fixed) == (max(0, job.start), cents, false)
     } else {
       parts == job.parts
     }
@@ -197,7 +196,7 @@ fn Trial.accepts_deposit(self, cents: Cents) -> Bool {
     every changed: Job { other > cents or not @can_win_by(:deposit(other), changed) }
   }
 
-  @accepts(Job { ..@job, parts: @job.parts + [Payment { day: @job.deposit_day(), cents }] })
+  @accepts(Job { ..@job, parts: @job.parts + [Part { day: @job.deposit_day(), cents }] })
 }
 
 // A later deadline gives more time but puts off the payment, so one that works can be followed by

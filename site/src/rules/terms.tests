@@ -15,7 +15,7 @@ fn is_taken_with(take problem: Problem, position: Size, term: Term) -> Bool {
     :delay(days) => Job { ..offer, payday: offer.deadline + days }
     :deposit(cents) => Job {
       ..offer,
-      parts: offer.parts + [Payment { day: max(0, offer.start), cents }],
+      parts: offer.parts + [Part { day: max(0, offer.start), cents }],
     }
   }
 
@@ -53,7 +53,7 @@ test "a deposit is the least that would do, beside other part payments" (seed: u
   var slow = job(2, 20, (rng.below(3) - 1, 4), 1500 + rng.below(500), 9)
   slow.already_paid = rng.below(2) * rng.below(900)
   for _ in 0..rng.below(7) {
-    slow.parts.push(Payment { day: rng.below(12), cents: 1 + rng.below(100) })
+    slow.parts.push(Part { day: rng.below(12), cents: 1 + rng.below(100) })
   }
 
   bills = [bill(rng.below(9), rng.below(700)), bill(rng.below(12), rng.below(700))]

@@ -1,7 +1,7 @@
 import random
 import test_tabs { BrowserTab, css, wait }
 import ../rules/books { Books }
-import ../rules/entries { Bill, Number, Offer }
+import ../rules/entries { Bill, Number, Offer, PartPayment }
 import ../rules/sample_books { random_books }
 import ../visits {
   answers, cash_steps, first_week_offer, march, march_1, open_example, open_with, part_on,
@@ -397,7 +397,7 @@ test "a paid part payment joins what's already paid, and an unpaid one stays wit
   expect cash_field(tab) == "1900.00" and tab.is_visible("Book has 30 h left.")
   tab.click("Plan from today")
 
-  parts = [part_on(22, 500), part_on(29, 600)]
+  parts = [part_on(22, 500), PartPayment { ..part_on(29, 600), is_fixed: true }]
   expect saved_books(tab) == Books {
     first_day: march(15),
     cash: 1900,

@@ -32,7 +32,8 @@ pub view Explainer() {
         " and balance is expected that many days after its agreed day. The choice, your cash and"
         " catching up go by the expected days. Bills and invoices keep their dates. An offer's card,"
         " its form and its suggestions give the agreed dates, and each suggestion allows for the"
-        " lateness."
+        " lateness. If you gave a part payment's day when catching up, it's expected on that day,"
+        " until you change it in the form."
       </p>
       <p>"What you enter stays in this browser."</p>
     </div>

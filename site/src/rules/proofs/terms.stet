@@ -39,6 +39,7 @@ spec fn has_less_deposit(worse: Job, better: Job) -> Bool {
     and better.parts.last() is some(more)
     and worse.parts[..worse.parts.size - 1] == better.parts[..better.parts.size - 1]
     and less.day == more.day == max(0, worse.start)
+    and less.is_fixed == more.is_fixed
     and less.cents <= more.cents
     and worse.deadline <= worse.payday
 }
