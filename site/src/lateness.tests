@@ -1,11 +1,10 @@
 // How the whole page allows for clients who pay late.
 import test_tabs { BrowserTab, css, wait }
-import time { Date }
 import ./rules/books { Books }
 import ./rules/entries { Bill, Offer }
 import ./visits {
-  answers, cash_steps, first_week_offer, march, march_1, open_example, open_with, part_on, rent_on,
-  saved_books, wait_for_advice,
+  answers, april, cash_steps, come_back_to, first_week_offer, flags, march, march_1, open_example,
+  open_with, part_on, rent_on, saved_books, wait_for_advice,
 }
 
 with test_tabs
@@ -25,11 +24,6 @@ fn enter(tab: BrowserTab, days: Str) {
   tab.type(field, days)
   tab.press("enter")
   wait_for_advice()
-}
-
-fn flags(tab: BrowserTab) -> List<Text> {
-  tab.click("Cash")
-  tab.texts(css(".shortfalls li"))
 }
 
 test "each payment is expected that much later, and the card and the form keep the agreed dates" {
@@ -201,7 +195,7 @@ test "an offer that isn't pinned has its past agreed dates moved to today" {
 
 // On Mar 16 she says that the $900 of Mar 15 hasn't come, and keeps Mar 30 as its day.
 fn await_a_part_payment() -> BrowserTab {
-  offer = Offer { ..atlas, hours: 120, deadline: Date { ..march(2), month: 4 }, is_pinned: true }
+  offer = Offer { ..atlas, hours: 120, deadline: april(2), is_pinned: true }
   left = Books {
     first_day: march_1,
     cash: 200,
@@ -210,9 +204,7 @@ fn await_a_part_payment() -> BrowserTab {
     bills: [rent_on(19)],
   }
 
-  open_with(left).close()
-  wait(24h * 15)
-  tab = open_example()
+  tab = come_back_to(left, 15)
   tab.click("Catch up")
   tab.click("Not paid yet: Atlas (part payment 1), Mar 15")
   tab.click("Plan from today")

@@ -35,6 +35,20 @@ pub fn open_with(saved: Books) -> BrowserTab {
   tab
 }
 
+// She leaves these books on March 1, and comes back this many days later.
+pub fn come_back_to(left: Books, days: Int) -> BrowserTab {
+  open_with(left).close()
+  wait(24h * days)
+  open_example()
+}
+
+pub fn cash_field(tab: BrowserTab) -> Text { tab.value("Cash as today begins") }
+
+pub fn flags(tab: BrowserTab) -> List<Text> {
+  tab.click("Cash")
+  tab.texts(css(".shortfalls li"))
+}
+
 pub fn saved_books(tab: BrowserTab) -> Books {
   json.try_decode<Books>(tab.stored(:local, "books") else "") else panic("no books were saved")
 }
@@ -45,6 +59,8 @@ pub fn rent_on(day: Int) -> Bill {
 }
 
 pub fn march(day: Int) -> Date { Date { ..march_1, day } }
+
+pub fn april(day: Int) -> Date { Date { ..march_1, month: 4, day } }
 
 // An offer that takes all the free hours from March 1 to March 5.
 pub fn first_week_offer(id: Int, name: Str, fee: Money, delay: Delay) -> Offer {

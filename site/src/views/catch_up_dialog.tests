@@ -4,8 +4,8 @@ import ../rules/books { Books }
 import ../rules/entries { Bill, Number, Offer, PartPayment }
 import ../rules/sample_books { random_books }
 import ../visits {
-  answers, cash_steps, first_week_offer, march, march_1, open_example, open_with, part_on,
-  saved_books, wait_for_advice,
+  answers, cash_field, cash_steps, come_back_to, first_week_offer, march, march_1, open_example,
+  open_with, part_on, saved_books, wait_for_advice,
 }
 
 with test_tabs
@@ -95,15 +95,6 @@ test "the cash that it suggests follows another tab, until she types her own" {
   wait_for_advice()
   expect asked.value("Cash as today begins") == "750"
 }
-
-// She leaves these books on March 1, and comes back this many days later.
-fn come_back_to(left: Books, days: Int) -> BrowserTab {
-  open_with(left).close()
-  wait(24h * days)
-  open_example()
-}
-
-fn cash_field(tab: BrowserTab) -> Text { tab.value("Cash as today begins") }
 
 const zine = Bill { id: 101, name: "Zine", amount: 650, due: march(8), is_income: true }
 

@@ -1,0 +1,75 @@
+// How catching up deals with a bill that she hasn't paid.
+import test_tabs { BrowserTab, css }
+import ./rules/books { Books }
+import ./rules/entries { Bill, Offer }
+import ./visits {
+  cash_field, cash_steps, come_back_to, first_week_offer, flags, march, march_1, saved_books,
+}
+
+with test_tabs
+
+const rent = Bill { id: 100, name: "Rent", amount: 1500, due: march(3), months: 2 }
+
+const short_of_rent = Books {
+  first_day: march_1,
+  cash: 200,
+  offers: [Offer { ..first_week_offer(11, "Quick", 1000, 14), is_pinned: true }],
+  bills: [rent],
+}
+
+const pay_day = "Day that you'll pay: Rent, Mar 3"
+
+fn mark_the_rent_on_march_8() -> BrowserTab {
+  tab = come_back_to(short_of_rent, 7)
+  tab.click("Catch up")
+  expect tab.texts(css(".bills p")) == ["Rent, $1,500 on Mar 3"] and cash_field(tab) == "-1300.00"
+  tab.click("Not paid yet: Rent, Mar 3")
+  expect cash_field(tab) == "200.00" and tab.value(pay_day) == "2027-03-08"
+  tab
+}
+
+test "a bill that she hasn't paid is due today, and its later months stay" {
+  set_time_limit(120s)
+  tab = mark_the_rent_on_march_8()
+  tab.click("Plan from today")
+  expect flags(tab)
+    == ["Mar 8 – Mar 18 $1,300 short", "Mar 19 – Apr 2 $300 short", "Apr 3 onward $1,800 short"]
+  tab.click("Bills")
+  expect tab.texts(css("tbody td")).filter(it => it != "").chunks(4).map(it => it.join(" | ")) == [
+    "Rent | Mar 8 | Once | -$1,500",
+    "Quick | Mar 19 | Once | +$1,000",
+    "Rent | Apr 3 | Once | -$1,500",
+  ]
+
+  tab.click("Undo")
+  expect saved_books(tab) == short_of_rent
+}
+
+test "a bill that she hasn't paid counts from the day that she gives" {
+  set_time_limit(120s)
+  tab = mark_the_rent_on_march_8()
+  tab.type(pay_day, "2027-03-20")
+  tab.click("Plan from today")
+  expect saved_books(tab).cash == 200
+  expect cash_steps(tab) == ["Mar 19: $1,200", "Mar 20: -$300", "Apr 3: -$1,800"]
+}
+
+test "she'll pay a bill from today to two years off" {
+  set_time_limit(120s)
+  (typed, refusal) = each(
+    ("2027-03-07", "Rent: Enter the day that you'll pay it, which is today or later."),
+    ("", "Rent: Enter the day that you'll pay it, which is today or later."),
+    ("2029-03-07", ""),
+    ("2029-03-08", "Rent: That date is more than two years off. Check its year."),
+  )
+  tab = mark_the_rent_on_march_8()
+  tab.type(pay_day, typed)
+  tab.click("Plan from today")
+  if refusal.is_empty() {
+    expect saved_books(tab).bills.filter(it => not it.is_income).map(it => "{it.due} {it.months}")
+      == ["2027-03-03 2", "{typed} 1"]
+  } else {
+    expect tab.texts(css("dialog [role=alert]")) == [refusal]
+    expect saved_books(tab) == short_of_rent
+  }
+}
