@@ -78,10 +78,8 @@ pub fn catch_up(before: Books, followed: Plan, today: Date, said: HoursSaid = Ma
     }
   }
 
-  // No money comes into the expected cash but what she's shown, and all that she's shown does.
-  claim if days >= 0 {
-    result.expected_cash == before.cash.units + spent_before(today, before) + total(result.receipts)
-  }
+  // No money comes into the expected cash or leaves it but what she's shown, and all of that does.
+  claim if days >= 0 { result.expected_cash == before.cash.units + total(result.receipts) }
 
   elapsed = before.day_of(today)
   var caught_up = without_offers(before, today)

@@ -1,5 +1,8 @@
+import locale
+import messages { Intl }
 import random
 import test_tabs { BrowserTab, css, wait }
+import time { Date }
 import ../rules/books { Books }
 import ../rules/entries { Bill, Number, Offer, PartPayment }
 import ../rules/sample_books { random_books }
@@ -8,7 +11,7 @@ import ../visits {
   open_with, part_on, saved_books, wait_for_advice,
 }
 
-with test_tabs
+with test_tabs, Intl = messages.English {}
 
 test "coming back later, she's asked to catch up, and promised work is carried over" {
   first_visit = open_example()
@@ -334,6 +337,46 @@ test "she can disown any money that's supposed to have come, and is then still o
   after = saved_books(tab)
   expect after.first_day == march_1
   expect after.cash.units == cash_with_nothing_in(before) and owed_in(after) == owed_in(before)
+}
+
+// Each month of each bill that's still to pay, from the plan's first day on.
+fn bills_in(books: Books) -> List<(Text, Date, Int)> {
+  books.bills
+    .filter(it => not it.is_income)
+    .flat_map(
+      bill => bill.dates_from(books.first_day).map(due => (bill.name, due, bill.amount.units))
+    )
+}
+
+test "whichever bills she has paid, those leave her cash and the rest are still to pay" {
+  set_time_limit(120s)
+  seed = each(0..16)
+  var rng = random.new(u64(seed))
+  var before = books_left_earlier(seed)
+  before.offers.clear()
+  for edit bill in before.bills { bill.is_income = false }
+  tab = open_with(before)
+  tab.click("Catch up")
+
+  var real_cash = before.cash.units, to_pay = List<(Text, Date, Int)>()
+  for (name, due, cents) in bills_in(before) {
+    if due >= march_1 {
+      to_pay.push((name, due, cents))
+    } else if rng.below(2) == 0 {
+      real_cash -= cents
+    } else {
+      (row, new_day) = ("{name}, {locale.date(due, :month_and_day)}", march(1 + rng.below(31)))
+      tab.click("Not paid yet: {row}")
+      tab.type("Day that you'll pay: {row}", "{new_day}")
+      to_pay.push((name, new_day, cents))
+    }
+  }
+
+  tab.click("Plan from today")
+  after = saved_books(tab)
+  expect after.first_day == march_1 and after.cash.units == real_cash
+  expect bills_in(after).sorted() == to_pay.sorted()
+  expect Set.of(after.bills.map(it => it.id)).size == after.bills.size
 }
 
 test "a job is done just if she says so, and each sum that she's owed ends up in one place" {
