@@ -1,5 +1,5 @@
-// Moves the books on to a later day, supposing that her bills went to plan, and her promised jobs
-// too unless she says otherwise. A job that the plan took but that she never pinned is still just
+// Moves the books on to a later day, supposing that her bills and her promised jobs went to plan
+// unless she says otherwise. A job that the plan took but that she never pinned is still just
 // an offer, with no work done. A pinned job's payments go by the days that they're expected.
 import time { Date, epoch_day }
 import ./books { Books }
@@ -12,9 +12,21 @@ import ./plan { Plan }
 // `invoices` is how many of a finished job's payments aren't due yet.
 pub data PinnedJob { key id: Int, name: Text, time_left: Int, invoices: Size }
 
-// One payment to her, with the id of the invoice or the job that it's from. A part payment has its
-// position among the job's, since two may share a day. `due` is the day that it was expected.
-pub data Receipt { id: Int, name: Text, amount: Money, due: Date, part: Size? = none }
+// One payment to her or by her, with the id of the bill, the invoice or the job that it's for. A
+// part payment has its position among the job's, since two may share a day. `due` is the day that
+// it was expected.
+pub data Receipt {
+  id: Int,
+  name: Text,
+  amount: Money,
+  due: Date,
+  part: Size? = none,
+  is_income: Bool = true,
+} where is_income or part is none
+
+pub fn Receipt.signed_cents(self) -> Cents {
+  if @is_income { @amount.units } else { -@amount.units }
+}
 
 // This stays the same whatever she says of a job's hours.
 pub fn Receipt.key(self) -> (Int, Date, Size?) { (@id, @due, @part) }
@@ -27,7 +39,7 @@ pub fn Receipt.title(self) -> Text {
 pub type HoursSaid = Map<Int, HoursLeft>
 
 // `books` still has the old cash, since only she knows whether `expected_cash` came true. That
-// counts on the `receipts`, which are the payments to her before today.
+// counts on the `receipts`, which are the payments to her and by her before today.
 pub data CatchUp {
   books: Books,
   expected_cash: Cents,
@@ -79,7 +91,9 @@ pub fn catch_up(before: Books, followed: Plan, today: Date, said: HoursSaid = Ma
   }
 
   // No money comes into the expected cash or leaves it but what she's shown, and all of that does.
-  claim if days >= 0 { result.expected_cash == before.cash.units + total(result.receipts) }
+  claim if days >= 0 {
+    result.expected_cash == before.cash.units + total(result.receipts)
+  }
 
   elapsed = before.day_of(today)
   var caught_up = without_offers(before, today)
@@ -204,19 +218,10 @@ spec fn promised_by(last: Int, late: Int, offers: [Offer]) -> Int {
   offers.sum(offer => if offer.is_pinned { offer.paid_by(last, late) } else { 0 })
 }
 
-spec fn total(receipts: [Receipt]) -> Int { receipts.sum(it => it.amount.units) }
+spec fn total(receipts: [Receipt]) -> Int { receipts.sum(it => it.signed_cents()) }
 
 spec fn total_by(last: Int, receipts: [Receipt]) -> Int {
-  receipts.sum(it => if epoch_day(it.due) <= last { it.amount.units } else { 0 })
-}
-
-// What just her bills have done to her cash, without her invoices.
-spec fn spent_before(today: Date, books: Books) -> Int {
-  books.bills.sum(bill => if bill.is_income {
-    0
-  } else {
-    bill.cents_between(epoch_day(books.first_day), epoch_day(today) - 1)
-  })
+  receipts.sum(it => if epoch_day(it.due) <= last { it.signed_cents() } else { 0 })
 }
 
 // Pays the bills that came due before today, and forgets the days that have gone.
@@ -236,7 +241,7 @@ fn without_offers(before: Books, today: Date) -> CatchUp {
   }
 
   claim if before.first_day <= today {
-    result.expected_cash == before.cash.units + spent_before(today, before) + total(result.receipts)
+    result.expected_cash == before.cash.units + total(result.receipts)
   }
 
   elapsed = before.day_of(today)
@@ -256,43 +261,35 @@ fn without_offers(before: Books, today: Date) -> CatchUp {
   CatchUp {
     books: after,
     expected_cash: problem.opening + settled,
-    receipts: invoices_between(before.first_day, today, before.bills),
+    receipts: bills_between(before.first_day, today, before.bills),
   }
 }
 
-// Each month of each invoice, from `first_day` until the day before `today`.
-fn invoices_between(first_day: Date, today: Date, bills: [Bill]) -> List<Receipt> {
-  claim total(result) == bills.sum(bill => if not bill.is_income {
-    0
-  } else {
-    bill.cents_between(epoch_day(first_day), epoch_day(today) - 1)
-  })
+// Each month of each bill and invoice, from `first_day` until the day before `today`.
+fn bills_between(first_day: Date, today: Date, bills: [Bill]) -> List<Receipt> {
+  claim total(result) == billed_between(epoch_day(first_day), epoch_day(today) - 1, bills)
 
   var receipts = List<Receipt>()
-  for bill in bills {
-    if bill.is_income { receipts.append(months_between(first_day, today, bill)) }
-  }
-
+  for bill in bills { receipts.append(months_between(first_day, today, bill)) }
   receipts
 }
 
-fn months_between(first_day: Date, today: Date, invoice: Bill) -> List<Receipt> {
-  claim if invoice.is_income {
-    total(result) == invoice.cents_between(epoch_day(first_day), epoch_day(today) - 1)
-  }
+fn months_between(first_day: Date, today: Date, bill: Bill) -> List<Receipt> {
+  claim total(result) == bill.cents_between(epoch_day(first_day), epoch_day(today) - 1)
 
-  dates = invoice.dates_from(first_day)
+  dates = bill.dates_from(first_day)
   var months = List<Receipt>()
   for at, due in dates {
-    invariant not invoice.is_income
-      or total(months) == invoice.cents_on(dates[..at], epoch_day(today) - 1)
+    invariant total(months) == bill.cents_on(dates[..at], epoch_day(today) - 1)
 
-    if due < today {
-      months.push(Receipt { id: invoice.id, name: invoice.name, amount: invoice.amount, due })
-    }
+    if due < today { months.push(month_of(bill, due)) }
   }
 
   months
+}
+
+fn month_of(bill: Bill, due: Date) -> Receipt {
+  Receipt { id: bill.id, name: bill.name, amount: bill.amount, due, is_income: bill.is_income }
 }
 
 spec fn billed_between(first: Int, last: Int, bills: [Bill]) -> Int {
@@ -352,7 +349,7 @@ fn CatchUp.carry_over(edit self, offer: Offer, left: Int) -> List<Receipt> {
   }
 
   (paid, owed) = paid_and_owed(offer, left, @books.first_day, @books.lateness)
-  @expected_cash += paid.sum(it => it.amount.units)
+  @expected_cash += paid.sum(it => it.signed_cents())
   @receipts.append(paid)
   if offer.is_pinned {
     @pinned.push(PinnedJob { id: offer.id, name: offer.name, time_left: left, invoices: owed.size })
@@ -463,10 +460,10 @@ fn add_invoices(edit books: Books, owed: [Receipt]) {
     }
   }
 
-  for payment in owed { books.bills.push(payment.as_invoice(payment.due, books)) }
+  for payment in owed { books.bills.push(payment.as_bill(payment.due, books)) }
 }
 
-// The invoice has the id of what it's from, unless that's taken in these books.
-pub fn Receipt.as_invoice(self, due: Date, books: Books) -> Bill {
-  Bill { id: books.unused_id(@id), name: @name, amount: @amount, due, is_income: true }
+// A single bill or invoice. It has the id of what it's from, unless that's taken in these books.
+pub fn Receipt.as_bill(self, due: Date, books: Books) -> Bill {
+  Bill { id: books.unused_id(@id), name: @name, amount: @amount, due, is_income: @is_income }
 }

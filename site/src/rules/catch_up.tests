@@ -80,13 +80,15 @@ test "catching up never breaks promises that fitted, or changes an unpinned offe
   }
 }
 
-test "the receipts are what the plan had coming in before today, each on its day" (seed: u64) {
+test "the receipts are what the plan had coming in and going out before today, each on its day" (
+  seed: u64,
+) {
   set_time_limit(120s)
   before = random_books(seed)
   followed = Plan(before.problem())
   days = Int(seed % 90)
   var planned = List<(Int, Text, Int)>()
-  for bill in before.bills.filter(it => it.is_income) {
+  for bill in before.bills {
     for payment in before.payments_of(bill) {
       planned.push((payment.day, bill.name, payment.cents))
     }
@@ -97,7 +99,7 @@ test "the receipts are what the plan had coming in before today, each on its day
   }
 
   receipts = catch_up(before, followed, before.date_of(days)).receipts
-  expect receipts.map(it => (before.day_of(it.due), it.name, it.amount.units)).sorted()
+  expect receipts.map(it => (before.day_of(it.due), it.name, it.signed_cents())).sorted()
     == planned.filter(it => it.0 < days).sorted()
 }
 
@@ -141,10 +143,14 @@ fn expect_each_cent_once(take before: Books, seed: u64) {
   }
 
   after = with_late_payments(caught_up, late)
-  bills_paid =
-    before.problem().payments.filter(it => it.day < before.day_of(today) and it.cents < 0)
-  expect suggested_cash(caught_up, late)
-    == before.cash.units + bills_paid.sum(it => it.cents) + came.sum(it => it.amount.units)
+  expect suggested_cash(caught_up, late) == before.cash.units + came.sum(it => it.signed_cents())
+  for bill in before.bills {
+    still_due = after.bills.filter(it => it.name == bill.name).flat_map(it => after.payments_of(it))
+    expect came.filter(it => it.name == bill.name).sum(it => it.signed_cents())
+        + still_due.sum(it => it.cents)
+      == before.payments_of(bill).sum(it => it.cents)
+  }
+
   for offer in before.offers {
     expect accounted_for(offer, came, after) == offer.fee.units
     listed = caught_up.receipts.filter(it => it.name == offer.name and it.part is not none)

@@ -189,7 +189,7 @@ fn check_money(typed: Number?, what: Str) -> Money {
   Money.of(typed else -1) else fail Mistake { message: "Enter {what}, from 0 to 100,000,000." }
 }
 
-fn check_not_too_far(date: Date, first_day: Date) {
+pub fn check_not_too_far(date: Date, first_day: Date) {
   if time.days_between(first_day, date) > max_days_ahead {
     fail Mistake { message: "That date is more than two years off. Check its year." }
   }

@@ -1,13 +1,18 @@
-// The payments that catching up supposes have come, but that she says haven't.
+// The payments that catching up supposes were made, to her or by her, but that she says weren't.
 import time { Date, epoch_day }
 import ./books { Books, is_own }
 import ./catch_up { CatchUp, Receipt }
-import ./entries { Bill, Number, Offer, PartPayment }
+import ./entries { Bill, Number, Offer, PartPayment, days_after }
 import ./forms { Mistake }
 import ./job { Cents, Lateness }
 
-// A late payment is first expected this many days from today.
-pub const usual_wait = 14
+// A late payment to her is first expected this many days from today.
+const usual_wait = 14
+
+// The day that she's offered for a late payment.
+pub fn usual_new_day(receipt: Receipt, today: Date) -> Date {
+  if receipt.is_income { days_after(today, usual_wait) } else { today }
+}
 
 // `new_days` has the day that she has typed for each one, by its `key`.
 pub data LatePayments { new_days: Map<(Int, Date, Size?), Date?> = Map() }
@@ -24,18 +29,18 @@ pub fn LatePayments.unmark(edit self, receipt: Receipt) { @new_days.swap_remove(
 
 pub fn suggested_cash(caught_up: CatchUp, late: LatePayments) -> Cents {
   caught_up.expected_cash
-    - caught_up.receipts.sum(it => if late.has(it) { it.amount.units } else { 0 })
+    - caught_up.receipts.sum(it => if late.has(it) { it.signed_cents() } else { 0 })
 }
 
 // The books after catching up. A late part payment stays with its job if that's unfinished, and any
-// other late payment becomes an invoice.
+// other late payment becomes a single invoice or bill.
 pub fn with_late_payments(caught_up: CatchUp, late: LatePayments) -> Books {
   spec before = caught_up.books
   claim succeeds == every receipt in caught_up.receipts {
-    not late.has(receipt) or is_in_range(late.new_day(receipt), before.first_day)
+    not late.has(receipt) or is_in_range(receipt, late.new_day(receipt), before.first_day)
   }
 
-  // Nothing else changes, so a repeating invoice keeps its later months.
+  // Nothing else changes, so a repeating bill or invoice keeps its later months.
   claim if succeeds {
     identical(result, Books { ..before, offers: result.offers, bills: result.bills })
       and result.bills.size
@@ -79,7 +84,7 @@ pub fn with_late_payments(caught_up: CatchUp, late: LatePayments) -> Books {
         due_by(last, lateness, after)
             + caught_up.receipts[..at].sum(it => still_unpaid(it, late, last))
           == due_by(last, lateness, before)
-            + caught_up.receipts[..at].sum(it => if late.has(it) { it.amount.units } else { 0 })
+            + caught_up.receipts[..at].sum(it => if late.has(it) { it.signed_cents() } else { 0 })
       }
     }
 
@@ -97,7 +102,7 @@ pub fn with_late_payments(caught_up: CatchUp, late: LatePayments) -> Books {
         + caught_up.receipts[..at].count(it => late.has(it) and not stays_with_job(it, before))
     invariant after.bills[..before.bills.size] == before.bills
     invariant every it in caught_up.receipts[..at] {
-      not late.has(it) or is_in_range(late.new_day(it), before.first_day)
+      not late.has(it) or is_in_range(it, late.new_day(it), before.first_day)
     }
 
     invariant every it in caught_up.receipts[..at] {
@@ -105,7 +110,7 @@ pub fn with_late_payments(caught_up: CatchUp, late: LatePayments) -> Books {
     }
 
     if not late.has(receipt) { continue }
-    due = check_new_day(late.new_day(receipt), receipt.title(), after.first_day)
+    due = check_new_day(late.new_day(receipt), receipt, after.first_day)
     await_payment(edit after, receipt, due)
   }
 
@@ -138,7 +143,7 @@ fn await_payment(edit books: Books, receipt: Receipt, due: Date) {
     every lateness: Lateness {
       due_by(last, lateness, books)
         == due_by(last, lateness, old books)
-          + if epoch_day(due) <= last { receipt.amount.units } else { 0 }
+          + if epoch_day(due) <= last { receipt.signed_cents() } else { 0 }
     }
   }
 
@@ -149,13 +154,13 @@ fn await_payment(edit books: Books, receipt: Receipt, due: Date) {
       every lateness: Lateness {
         fees_by(last, lateness, books.offers)
           == fees_by(last, lateness, old books.offers)
-            + if epoch_day(due) <= last { receipt.amount.units } else { 0 }
+            + if epoch_day(due) <= last { receipt.signed_cents() } else { 0 }
       }
     } by {
       fees_after_change(last, lateness, old books.offers, at, books.offers[at])
     }
   } else {
-    books.bills.push(receipt.as_invoice(due, books))
+    books.bills.push(receipt.as_bill(due, books))
   }
 }
 
@@ -201,12 +206,12 @@ proof fn fees_after_change(last: Int, lateness: Int, offers: [Offer], at: Size, 
       + changed.paid_by(last, lateness)
 }
 
-// The payment is expected on that day, from its job or as an invoice.
+// The payment is expected on that day, from its job or as a single bill or invoice.
 spec fn is_awaited(receipt: Receipt, day: Date?, books: Books) -> Bool {
   if stays_with_job(receipt, books) {
     any offer in books.offers { has_part_for(receipt, offer, day) }
   } else {
-    any bill in books.bills { is_invoice_for(receipt, bill, day) }
+    any bill in books.bills { is_bill_for(receipt, bill, day) }
   }
 }
 
@@ -216,33 +221,43 @@ spec fn has_part_for(receipt: Receipt, offer: Offer, day: Date?) -> Bool {
   }
 }
 
-spec fn is_in_range(new_day: Date?, today: Date) -> Bool {
-  new_day is some(day) and 0 <= epoch_day(day) - epoch_day(today) <= 3 * 365
+spec fn is_in_range(receipt: Receipt, new_day: Date?, today: Date) -> Bool {
+  years = if receipt.is_income { 3 } else { 2 }
+  new_day is some(day) and 0 <= epoch_day(day) - epoch_day(today) <= years * 365
 }
 
-spec fn is_invoice_for(receipt: Receipt, bill: Bill, day: Date?) -> Bool {
-  (bill.name, bill.amount, bill.months, bill.is_income) == (receipt.name, receipt.amount, 1, true)
+spec fn is_bill_for(receipt: Receipt, bill: Bill, day: Date?) -> Bool {
+  (bill.name, bill.amount, bill.months, bill.is_income)
+      == (receipt.name, receipt.amount, 1, receipt.is_income)
     and day == bill.due
     and is_own(bill.id) == is_own(receipt.id)
 }
 
-// What she still lacks of this payment as the epoch day `last` ends.
+// What this payment has yet to do to her cash as the epoch day `last` ends.
 spec fn still_unpaid(receipt: Receipt, late: LatePayments, last: Int) -> Int {
   if late.new_day(receipt) is some(day) and last < epoch_day(day) {
-    receipt.amount.units
+    receipt.signed_cents()
   } else {
     0
   }
 }
 
-fn check_new_day(typed: Date?, name: Str, today: Date) -> Date {
+fn check_new_day(typed: Date?, receipt: Receipt, today: Date) -> Date {
+  name = receipt.title()
   if typed is some(day) and day >= today {
-    forms.check_invoice_not_too_far(day, today) catch refusal {
+    {
+      if receipt.is_income {
+        forms.check_invoice_not_too_far(day, today)
+      } else {
+        forms.check_not_too_far(day, today)
+      }
+    } catch refusal {
       fail Mistake { message: "{name}: {refusal.message}" }
     }
 
     return day
   }
 
-  fail Mistake { message: "{name}: Enter the day that you now expect it, which is today or later." }
+  wanted = if receipt.is_income { "you now expect it" } else { "you'll pay it" }
+  fail Mistake { message: "{name}: Enter the day that {wanted}, which is today or later." }
 }

@@ -4,7 +4,7 @@ import ../rules/books { Books }
 import ../rules/catch_up { PinnedJob, Receipt }
 import ../rules/entries { Number }
 import ../rules/forms { check_balance, read_hours_left }
-import ../rules/late_payments { LatePayments, suggested_cash, usual_wait, with_late_payments }
+import ../rules/late_payments { LatePayments, suggested_cash, usual_new_day, with_late_payments }
 import ../state
 import ../words
 
@@ -69,16 +69,18 @@ pub view CatchUpDialog(on.close) {
           </ul>
         </section>
       }
-      if not @caught_up.receipts.is_empty() {
-        <section>
-          <h3>"Paid to you"</h3>
-          <ul class="receipts">
-            for receipt in @caught_up.receipts.sorted_by(it => it.due) key receipt.key() {
-              <ReceiptRow receipt={receipt} late={edit @late}/>
-            }
-          </ul>
-        </section>
-      }
+      <Receipts
+        title="Paid to you"
+        class="receipts"
+        receipts={@caught_up.receipts.filter(it => it.is_income)}
+        late={edit @late}
+      />
+      <Receipts
+        title="Bills that you paid"
+        class="bills"
+        receipts={@caught_up.receipts.filter(it => not it.is_income)}
+        late={edit @late}
+      />
       <label>
         "Cash as today begins"
         <input value={edit @typed_cash} on.input={@has_typed = true}/>
@@ -117,12 +119,25 @@ view JobRow(job: PinnedJob, late_count: Size, edit typed_hours: Map<Int, Number?
   </li>
 }
 
+view Receipts(title: Str, receipts: [Receipt], edit late: LatePayments, ...ul) {
+  if not receipts.is_empty() {
+    <section>
+      <h3>{title}</h3>
+      <ul ...>
+        for receipt in receipts.sorted_by(it => it.due) key receipt.key() {
+          <ReceiptRow receipt={receipt} late={edit @late}/>
+        }
+      </ul>
+    </section>
+  }
+}
+
 view ReceiptRow(receipt: Receipt, edit late: LatePayments) {
   live due = words.date(state.books.day_of(receipt.due))
 
   fn set_late(is_late: Bool) {
     if is_late {
-      @late.mark(receipt, state.today.plus_days(usual_wait))
+      @late.mark(receipt, usual_new_day(receipt, state.today))
     } else {
       @late.unmark(receipt)
     }
@@ -140,11 +155,12 @@ view ReceiptRow(receipt: Receipt, edit late: LatePayments) {
       "Not paid yet"
     </label>
     if @late.has(receipt) {
+      label = if receipt.is_income { "Now expected" } else { "Day that you'll pay" }
       <label class="new-day">
-        "Now expected"
+        {label}
         <input
           type="date"
-          aria-label="Now expected: {receipt.title()}, {@due}"
+          aria-label="{label}: {receipt.title()}, {@due}"
           value={edit @late.new_days[receipt.key()]}
         />
       </label>
