@@ -1,0 +1,155 @@
+// How catching up deals with a client who has paid sooner than expected.
+import test_tabs { BrowserTab, css, wait }
+import ./rules/books { Books }
+import ./rules/entries { Bill, Offer }
+import ./visits {
+  cash_field, cash_steps, come_back_to, first_week_offer, flags, march, march_1, open_example,
+  part_on, rent_on, saved_books,
+}
+
+with test_tabs
+
+const quick = Offer { ..first_week_offer(11, "Quick", 1000, 0), is_pinned: true }
+
+const awaiting_quick = Books {
+  first_day: march_1,
+  cash: 200,
+  lateness: 14,
+  offers: [quick],
+  bills: [Bill { ..rent_on(20), amount: 2000 }],
+}
+
+fn begin_catching_up(left: Books, days: Int) -> BrowserTab {
+  tab = come_back_to(left, days)
+  tab.click("Catch up")
+  tab
+}
+
+fn to_come(tab: BrowserTab) -> List<Text> { tab.texts(css(".to-come p")) }
+
+fn remark(tab: BrowserTab) -> Text { tab.texts(css(".difference")).join("") }
+
+test "a finished job's payment that has come already is in her cash, and isn't invoiced" {
+  set_time_limit(120s)
+  tab = begin_catching_up(awaiting_quick, 7)
+  expect to_come(tab) == ["Quick, $1,000 on Mar 19"] and cash_field(tab) == "200.00"
+  tab.type("Cash as today begins", "1200")
+  expect remark(tab) == "This is $1,000 more than the suggested cash of $200."
+  tab.click("Paid already: Quick, Mar 19")
+  expect remark(tab) == "" and tab.is_visible("Quick is done and paid.")
+  tab.click("Plan from today")
+  expect saved_books(tab).bills == awaiting_quick.bills
+  expect flags(tab) == ["Mar 21 onward $800 short"]
+  tab.click("Undo")
+  expect saved_books(tab) == awaiting_quick
+}
+
+test "cash that differs from the suggested cash is remarked on, and accepted" {
+  tab = begin_catching_up(awaiting_quick, 7)
+  expect remark(tab) == ""
+  tab.type("Cash as today begins", each("", "-92233720368547758"))
+  expect remark(tab) == ""
+  tab.type("Cash as today begins", "199.99")
+  expect remark(tab) == "This is $0.01 less than the suggested cash of $200."
+  tab.click("Plan from today")
+  expect saved_books(tab).cash == 199.99 and saved_books(tab).bills.size == 2
+}
+
+const atlas = Offer {
+  ..first_week_offer(12, "Atlas", 3000, 30),
+  hours: 60,
+  deadline: march(26),
+  is_pinned: true,
+  parts: [part_on(1, 900)],
+}
+
+fn mark_the_part_payment() -> BrowserTab {
+  bills: List<Bill> = [Bill { ..rent_on(19), amount: 1500 }]
+  tab = begin_catching_up(Books { ..awaiting_quick, offers: [atlas], bills }, 7)
+  expect to_come(tab) == ["Atlas (part payment 1), $900 on Mar 15", "Atlas, $2,100 on May 9"]
+  tab.click("Paid already: Atlas (part payment 1), Mar 15")
+  expect cash_field(tab) == "1100.00"
+  tab
+}
+
+test "a part payment that has come already joins what's already paid, and the fee stays" {
+  set_time_limit(120s)
+  tab = mark_the_part_payment()
+  tab.click("Plan from today")
+  expect saved_books(tab).offers == [Offer { ..atlas, hours: 30, already_paid: 900, parts: [] }]
+  expect flags(tab) == ["Mar 20 – May 8 $400 short"]
+  expect cash_steps(tab) == ["Mar 20: -$400", "May 9: $1,700"]
+}
+
+test "a job with hours left can be paid in full already" {
+  set_time_limit(120s)
+  tab = mark_the_part_payment()
+  tab.click("Paid already: Atlas, May 9")
+  expect cash_field(tab) == "3200.00"
+  tab.click("Plan from today")
+  expect saved_books(tab).offers == [Offer { ..atlas, hours: 30, already_paid: 3000, parts: [] }]
+  expect cash_steps(tab) == ["Mar 20: $1,700"]
+}
+
+test "a mark stays when she says that the job is done" {
+  tab = mark_the_part_payment()
+  tab.type("Hours left: Atlas", "0")
+  expect cash_field(tab) == "1100.00"
+  expect tab.is_visible("Atlas is done, and becomes an unpaid invoice.")
+  tab.click("Plan from today")
+  expect saved_books(tab).bills.map(it => "{it.amount} {it.due}")
+    == ["1500.00 2027-03-20", "2100.00 2027-05-09"]
+}
+
+test "the balance of a job that has run over is still to come, though its day has passed" {
+  tab = begin_catching_up(Books { first_day: march_1, offers: [quick] }, 7)
+  expect to_come(tab).is_empty()
+  tab.type("Hours left: Quick", "2")
+  expect to_come(tab) == ["Quick, $1,000 on Mar 5"] and cash_field(tab) == "0.00"
+  tab.click("Paid already: Quick, Mar 5")
+  tab.click("Plan from today")
+  expect saved_books(tab) == Books {
+    first_day: march(8),
+    cash: 1000,
+    offers: [Offer { ..quick, hours: 2, already_paid: 1000 }],
+  }
+}
+
+// On Mar 29 she says that the first of three months has been paid.
+fn after_an_early_month() -> BrowserTab {
+  zine = Bill { id: 101, name: "Zine", amount: 500, due: march(31), months: 3, is_income: true }
+  tab = begin_catching_up(Books { first_day: march_1, bills: [zine] }, 28)
+  expect to_come(tab) == ["Zine, $500 on Mar 31"]
+  tab.click("Paid already: Zine, Mar 31")
+  tab.click("Plan from today")
+  tab
+}
+
+test "only an invoice's next month is listed, and its later months keep their dates" {
+  set_time_limit(120s)
+  tab = after_an_early_month()
+  expect saved_books(tab).cash == 500
+  expect cash_steps(tab) == ["Apr 30: $1,000", "May 31: $1,500"]
+  tab.close()
+  wait(24h)
+
+  later = open_example()
+  later.click("Catch up")
+  expect to_come(later) == ["Zine, $500 on Apr 30"] and cash_field(later) == "500.00"
+}
+
+test "the form has the months that are left of an invoice, and saving it brings none back" {
+  set_time_limit(120s)
+  (field, typed, steps): (Str, Str, List<Text>) = each(
+    ("Name", "Comic", ["Apr 30: $1,000", "May 31: $1,500"]),
+    ("Months in a row", "1", ["Apr 30: $1,000"]),
+    ("First due", "2027-04-20", ["Apr 20: $1,000", "May 20: $1,500"]),
+  )
+  tab = after_an_early_month()
+  tab.click("Bills")
+  tab.click("Edit Zine")
+  expect tab.value("First due") == "2027-04-30" and tab.value("Months in a row") == "2"
+  tab.type(field, typed)
+  tab.click("Save")
+  expect cash_steps(tab) == steps
+}
