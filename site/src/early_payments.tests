@@ -1,13 +1,18 @@
 // How catching up deals with a client who has paid sooner than expected.
+import locale
+import messages { Intl }
+import random
 import test_tabs { BrowserTab, css, wait }
+import time { Date }
 import ./rules/books { Books }
-import ./rules/entries { Bill, Offer }
+import ./rules/entries { Bill, Offer, days_after }
+import ./rules/sample_books { random_split_books }
 import ./visits {
   cash_field, cash_steps, come_back_to, first_week_offer, flags, march, march_1, open_example,
-  part_on, rent_on, saved_books,
+  open_with, part_on, rent_on, saved_books,
 }
 
-with test_tabs
+with test_tabs, Intl = messages.English {}
 
 const quick = Offer { ..first_week_offer(11, "Quick", 1000, 0), is_pinned: true }
 
@@ -152,4 +157,76 @@ test "the form has the months that are left of an invoice, and saving it brings 
   tab.type(field, typed)
   tab.click("Save")
   expect cash_steps(tab) == steps
+}
+
+// A sum that she's owed. `title` is what catching up calls it.
+data Owed { name: Text, title: Text, due: Date, cents: Int }
+
+// Each month of each invoice, and each part payment and balance of each pinned job.
+fn owed_in(books: Books) -> List<Owed> {
+  var owed = List<Owed>()
+  for bill in books.bills.filter(it => it.is_income) {
+    for due in bill.dates_from(books.first_day) {
+      owed.push(Owed { name: bill.name, title: bill.name, due, cents: bill.amount.units })
+    }
+  }
+
+  for offer in books.offers.filter(it => it.is_pinned) {
+    name = offer.name
+    for at, part in offer.parts {
+      due = days_after(part.due, if part.is_fixed { 0 } else { books.lateness })
+      owed.push(Owed {
+        name,
+        title: "{name} (part payment {at + 1})",
+        due,
+        cents: part.amount.units,
+      })
+    }
+
+    due = days_after(offer.deadline, offer.delay + books.lateness)
+    if offer.balance() > 0 {
+      owed.push(Owed { name, title: name, due, cents: offer.balance().units })
+    }
+  }
+
+  owed
+}
+
+test "whoever has really paid her, that's the suggested cash, and just the rest is still to come" {
+  set_time_limit(180s)
+  seed = each(0..16)
+  var rng = random.new(u64(seed))
+  var before = random_split_books(u64(seed), first_day: days_after(march_1, -1 - rng.below(40)))
+  before.lateness = [0, 14][seed % 2]
+  for edit bill in before.bills { bill.is_income = true }
+  for edit offer in before.offers { offer.is_pinned = offer.id % 3 != 2 }
+  tab = open_with(before)
+  tab.click("Catch up")
+  var unfinished = Set<Text>()
+  for offer in before.offers.filter(it => it.is_pinned) {
+    if rng.below(2) == 0 { unfinished.add(offer.name) }
+    tab.type("Hours left: {offer.name}", if unfinished.has(offer.name) { "2" } else { "0" })
+  }
+
+  var real_cash = before.cash.units, still_owed = List<(Text, Date, Int)>()
+  owed = owed_in(before)
+  for sum in owed {
+    // A client pays an invoice's months in order, and at most one of them early.
+    is_later_month = owed.any(it => it.title == sum.title and march_1 <= it.due < sum.due)
+    has_come = not is_later_month and rng.below(2) == 0
+    is_supposed = sum.due < march_1 and not unfinished.has(sum.title)
+    row = "{sum.title}, {locale.date(sum.due, :month_and_day)}"
+    if has_come and not is_supposed { tab.click("Paid already: {row}") }
+    if is_supposed and not has_come { tab.click("Not paid yet: {row}") }
+    if has_come {
+      real_cash += sum.cents
+    } else {
+      still_owed.push((sum.name, if is_supposed { march(15) } else { sum.due }, sum.cents))
+    }
+  }
+
+  tab.click("Plan from today")
+  after = saved_books(tab)
+  expect after.first_day == march_1 and after.cash.units == real_cash
+  expect owed_in(after).map(it => (it.name, it.due, it.cents)).sorted() == still_owed.sorted()
 }
