@@ -38,11 +38,12 @@ When you come back on a later day, **Catch up** moves the plan on, and carries o
 
 - It shows every pinned job's hours left, as the plan supposes them, and you can enter from 0 to 10,000. At 0 the job is done, and each of its part payments and its balance is paid or becomes an invoice of its own, for the day that it's expected. What was already paid is never invoiced. Otherwise it stays a pinned offer with those hours, even if its deadline has passed.
 - It lists each payment to you that it supposes has come: invoices, each month of a repeating one, finished jobs' balances, and each part payment of a pinned job that was expected before today, whether or not the job fitted. Mark one **Not paid yet**, and it leaves the suggested cash and becomes a single invoice for the day that you now expect it. That starts as 14 days from today, and can be from today to three years off.
+- It lists what's still to come, with the days that it's expected: the next month of each invoice, and each other part payment and balance of a pinned job. Mark one **Paid already**, and it joins the suggested cash and leaves the forecast. A repeating invoice's later months keep their dates, and its form then has just those months.
 - It lists each bill that it supposes you've paid, month by month. Mark one **Not paid yet**, and it's no longer taken out of the suggested cash, and stays under Bills as a single bill for the day that you'll pay. That starts as today, and can be up to two years off. Later months are unchanged.
 - It doesn't ask about a bill that isn't due yet. If you pay one early, edit or remove it under Bills yourself, or it's taken out of your cash again on its day.
-- If a job has hours left, its paid part payments join its "Already paid". An unpaid one stays a part payment, expected on its new day, and isn't invoiced. One that isn't expected yet keeps its agreed date, even if that has passed. The fee stays the same.
+- If a job has hours left, all that it has paid joins its "Already paid", and its balance is still to come even if that day has passed. An unpaid part payment stays a part payment, expected on its new day, and isn't invoiced. One that isn't expected yet keeps its agreed date, even if that has passed. The fee stays the same.
 - An offer that isn't pinned has brought you nothing. If a part payment's date has passed, today becomes its agreed date.
-- The suggested cash follows your answers until you type your own. One Undo takes it all back.
+- The suggested cash follows your answers until you type your own. If yours differs, it says by how much, and accepts it. One Undo takes it all back.
 
 ## What the brief leaves open
 

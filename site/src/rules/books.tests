@@ -39,6 +39,19 @@ test "a monthly bill keeps its day of the month, and leaves out the months that 
     == [(23, -900), (51, -900), (82, -900), (0, 200)]
 }
 
+test "taking off a bill's next month, again and again, gives just its dates" {
+  due = days_after(date("2027-12-25"), each(0..70))
+  (bill, today) = (Bill { id: 2, name: "Owed", amount: 9, due, months: 24 }, date("2028-01-31"))
+  var left: Bill? = bill, taken = List<Date>()
+  while left is some(rest) and rest.split_next(today) is some((next, later)) {
+    expect json.try_decode<Bill>(json.encode(rest)) == rest
+    taken.push(next)
+    left = later
+  }
+
+  expect taken == bill.dates_from(today)
+}
+
 test "full books take an edit, but not another offer" {
   var books = with_one_offer()
   cover = books.offers[0]

@@ -3,13 +3,12 @@
 // an offer, with no work done. A pinned job's payments go by the days that they're expected.
 import time { Date, epoch_day }
 import ./books { Books }
-import ./cash
-import ./entries { Bill, HoursLeft, JobHours, Money, Number, Offer, PartPayment, days_after }
+import ./entries { Bill, HoursLeft, Money, Number, Offer, PartPayment, days_after }
 import ./fit
 import ./job { Cents, Lateness }
 import ./plan { Plan }
 
-// `invoices` is how many of a finished job's payments aren't due yet.
+// `invoices` is how many of a finished job's payments are still to come.
 pub data PinnedJob { key id: Int, name: Text, time_left: Int, invoices: Size }
 
 // One payment to her or by her, with the id of the bill, the invoice or the job that it's for. A
@@ -28,8 +27,10 @@ pub fn Receipt.signed_cents(self) -> Cents {
   if @is_income { @amount.units } else { -@amount.units }
 }
 
-// This stays the same whatever she says of a job's hours.
-pub fn Receipt.key(self) -> (Int, Date, Size?) { (@id, @due, @part) }
+pub type ReceiptKey = (Int, Date, Size?)
+
+// This stays the same whatever she says of a job's hours, and whatever day it is.
+pub fn Receipt.key(self) -> ReceiptKey { (@id, @due, @part) }
 
 pub fn Receipt.title(self) -> Text {
   if @part is some(at) { "{@name} (part payment {at + 1})" } else { @name }
@@ -38,17 +39,29 @@ pub fn Receipt.title(self) -> Text {
 // The hours that she says are left of some pinned jobs, by their ids.
 pub type HoursSaid = Map<Int, HoursLeft>
 
+// The payments still to come that she says have been made already.
+pub type PaidEarly = Set<ReceiptKey>
+
 // `books` still has the old cash, since only she knows whether `expected_cash` came true. That
-// counts on the `receipts`, which are the payments to her and by her before today.
+// counts on the `receipts`, which are the payments to her and by her before today, and on those of
+// `to_come` that were paid early. `to_come` has her pinned jobs' other payments, and each invoice's
+// next month.
 pub data CatchUp {
   books: Books,
   expected_cash: Cents,
   receipts: List<Receipt>,
+  to_come: List<Receipt> = [],
   pinned: List<PinnedJob> = [],
 }
 
 // `followed` is the plan that she was shown for the books `before`.
-pub fn catch_up(before: Books, followed: Plan, today: Date, said: HoursSaid = Map()) -> CatchUp {
+pub fn catch_up(
+  before: Books,
+  followed: Plan,
+  today: Date,
+  said: HoursSaid = Map(),
+  early: PaidEarly = Set(),
+) -> CatchUp {
   spec days = epoch_day(today) - epoch_day(before.first_day)
   spec late = before.lateness
   claim result.books.first_day == today and has_same_settings(result.books, before)
@@ -56,12 +69,19 @@ pub fn catch_up(before: Books, followed: Plan, today: Date, said: HoursSaid = Ma
     date < today or result.books.free_hours(date) == before.free_hours(date)
   }
 
-  // Just the unfinished offers remain, and all that changes in one is its hours and its overdue
-  // part payments.
+  // Just the unfinished offers remain, and all that changes in one is its hours, what it has
+  // paid and its overdue part payments.
   claim result.books.offers.map(it => it.id)
     == before.offers.filter(it => time_left(it, followed, days, said) > 0).map(it => it.id)
   claim every offer in before.offers {
-    is_carried(offer, time_left(offer, followed, days, said), today, late, result.books.offers)
+    is_carried(
+      offer,
+      time_left(offer, followed, days, said),
+      today,
+      late,
+      early,
+      result.books.offers,
+    )
   }
 
   claim if before.has_distinct_ids() { result.books.has_distinct_ids() }
@@ -69,10 +89,20 @@ pub fn catch_up(before: Books, followed: Plan, today: Date, said: HoursSaid = Ma
   // She's asked about every pinned job.
   claim result.pinned.map(it => it.id) == before.offers.filter(it => it.is_pinned).map(it => it.id)
 
-  // From last night on, her cash and invoices have each bill, each payment of a finished job and
-  // each overdue part payment of a pinned one. None is lost, repeated or moved to another day.
+  // She's also asked about all that those jobs owe her, each bill and invoice before today, and one
+  // more month of each invoice that has one.
+  claim if days >= 0 {
+    result.listed()
+      == before.billed_by(epoch_day(today) - 1)
+        + next_months(today, before.bills)
+        + owed_by(before.offers)
+  }
+
+  // Unless something was paid early, her cash and invoices from last night on have each bill, each
+  // payment of a finished job and each overdue part payment of a pinned one. None is lost, repeated
+  // or moved to another day.
   claim every last: Int {
-    if days >= 0 and last >= epoch_day(today) - 1 {
+    if early.is_empty() and days >= 0 and last >= epoch_day(today) - 1 {
       result.cash_on(last)
         == before.cash.units
           + before.billed_by(last)
@@ -82,21 +112,26 @@ pub fn catch_up(before: Books, followed: Plan, today: Date, said: HoursSaid = Ma
     }
   }
 
-  // Whatever she says of their hours, her promised jobs bring the same money on the same days.
+  // Whatever she says, each sum is in just one place. Her bills, invoices and promised jobs bring
+  // the same money on the same days, except that she has an early payment before its day.
   claim every last: Int {
     if days >= 0 and last >= epoch_day(today) - 1 {
       result.cash_on(last) + promised_by(last, late, result.books.offers)
-        == before.cash.units + before.billed_by(last) + promised_by(last, late, before.offers)
+        == before.cash.units
+          + before.billed_by(last)
+          + promised_by(last, late, before.offers)
+          + ahead_on(last, result.to_come, early)
     }
   }
 
   // No money comes into the expected cash or leaves it but what she's shown, and all of that does.
   claim if days >= 0 {
-    result.expected_cash == before.cash.units + total(result.receipts)
+    result.expected_cash
+      == before.cash.units + total(result.receipts) + total_early(result.to_come, early)
   }
 
   elapsed = before.day_of(today)
-  var caught_up = without_offers(before, today)
+  var caught_up = without_offers(before, today, early)
   var owed = List<Receipt>()
   spec start = caught_up
   for at, offer in before.offers {
@@ -112,12 +147,14 @@ pub fn catch_up(before: Books, followed: Plan, today: Date, said: HoursSaid = Ma
         time_left(earlier, followed, days, said),
         today,
         late,
+        early,
         caught_up.books.offers,
       )
     }
 
     invariant every last: Int {
       last < epoch_day(today) - 1
+        or not early.is_empty()
         or caught_up.cash_on(last) + total_by(last, owed)
           == start.cash_on(last) + before.offers[..at].sum(
             it => handed_over(it, time_left(it, followed, days, said), today, late, last)
@@ -129,13 +166,16 @@ pub fn catch_up(before: Books, followed: Plan, today: Date, said: HoursSaid = Ma
         or caught_up.cash_on(last)
             + total_by(last, owed)
             + promised_by(last, late, caught_up.books.offers)
-          == start.cash_on(last) + promised_by(last, late, before.offers[..at])
+            - ahead_on(last, caught_up.to_come, early)
+          == start.cash_on(last)
+            - ahead_on(last, start.to_come, early)
+            + promised_by(last, late, before.offers[..at])
     }
 
     invariant every payment in owed { payment.due >= today }
 
-    invariant caught_up.expected_cash - total(caught_up.receipts)
-      == start.expected_cash - total(start.receipts)
+    invariant caught_up.opening(early) == start.opening(early)
+    invariant caught_up.listed() == start.listed() + owed_by(before.offers[..at])
 
     daily = followed.time_by_day(offer.id)
     left = if not offer.is_pinned {
@@ -147,7 +187,7 @@ pub fn catch_up(before: Books, followed: Plan, today: Date, said: HoursSaid = Ma
 
     proof fit.time_until_is_a_sum(elapsed, daily)
     prove left == time_left(offer, followed, days, said)
-    owed.append(caught_up.carry_over(offer, left))
+    owed.append(caught_up.carry_over(offer, left, early))
   }
 
   prove if before.has_distinct_ids() { caught_up.books.has_distinct_ids() }
@@ -175,22 +215,27 @@ spec fn time_left(offer: Offer, followed: Plan, days: Int, said: HoursSaid) -> I
   }
 }
 
-spec fn is_carried(offer: Offer, left: Int, today: Date, late: Int, offers: [Offer]) -> Bool {
+spec fn is_carried(
+  offer: Offer,
+  left: Int,
+  today: Date,
+  late: Int,
+  early: PaidEarly,
+  offers: [Offer],
+) -> Bool {
   left <= 0 or any kept in offers {
-    kept.hours.units == left and is_moved_on(offer, today, late, kept)
+    kept.hours.units == left and is_moved_on(offer, today, late, early, kept)
   }
 }
 
-// A pinned job has been paid the part payments that were expected before today. Another offer isn't
-// agreed yet, so none of its part payments can be due before today.
-spec fn is_moved_on(offer: Offer, today: Date, late: Int, kept: Offer) -> Bool {
+// A pinned job has been paid the part payments that were expected before today, and no more unless
+// she says so. Another offer isn't agreed yet, so none of its part payments can be due before
+// today.
+spec fn is_moved_on(offer: Offer, today: Date, late: Int, early: PaidEarly, kept: Offer) -> Bool {
   Offer { hours, already_paid, parts, .. } = kept
   kept.fee == offer.fee
     and kept == Offer { ..offer, hours, already_paid, parts }
-    and if offer.is_pinned {
-      already_paid.units == offer.already_paid.units + offer.parts_by(epoch_day(today) - 1, late)
-        and parts == offer.parts.filter(it => it.expected_day(late) >= epoch_day(today))
-    } else {
+    and if not offer.is_pinned {
       already_paid == offer.already_paid
         and parts.size == offer.parts.size
         and every at, part in offer.parts {
@@ -201,7 +246,18 @@ spec fn is_moved_on(offer: Offer, today: Date, late: Int, kept: Offer) -> Bool {
               part
             }
         }
+    } else if has_paid_early(offer, early) {
+      every part in parts {
+        offer.parts.has(part) and part.expected_day(late) >= epoch_day(today)
+      }
+    } else {
+      already_paid.units == offer.already_paid.units + offer.parts_by(epoch_day(today) - 1, late)
+        and parts == offer.parts.filter(it => it.expected_day(late) >= epoch_day(today))
     }
+}
+
+spec fn has_paid_early(offer: Offer, early: PaidEarly) -> Bool {
+  any key in early { key.0 == offer.id }
 }
 
 // Her cash as the epoch day `last` ends, apart from what the offers that remain are still to pay.
@@ -224,8 +280,36 @@ spec fn total_by(last: Int, receipts: [Receipt]) -> Int {
   receipts.sum(it => if epoch_day(it.due) <= last { it.signed_cents() } else { 0 })
 }
 
-// Pays the bills that came due before today, and forgets the days that have gone.
-fn without_offers(before: Books, today: Date) -> CatchUp {
+spec fn total_early(to_come: [Receipt], early: PaidEarly) -> Int {
+  to_come.sum(it => if early.has(it.key()) { it.signed_cents() } else { 0 })
+}
+
+// How much she has been paid that wasn't expected until after the epoch day `last`.
+spec fn ahead_on(last: Int, to_come: [Receipt], early: PaidEarly) -> Int {
+  to_come.sum(it => if early.has(it.key()) and last < epoch_day(it.due) {
+    it.signed_cents()
+  } else {
+    0
+  })
+}
+
+// The expected cash, without the payments that she's shown to be in it.
+spec fn CatchUp.opening(self, early: PaidEarly) -> Int {
+  @expected_cash - total(@receipts) - total_early(@to_come, early)
+}
+
+spec fn CatchUp.listed(self) -> Int { total(@receipts) + total(@to_come) }
+
+spec fn next_months(today: Date, bills: [Bill]) -> Int {
+  bills.sum(it => if it.is_income and it.falls_due_from(today) { it.amount.units } else { 0 })
+}
+
+spec fn owed_by(offers: [Offer]) -> Int {
+  offers.sum(it => if it.is_pinned { it.fee.units - it.already_paid.units } else { 0 })
+}
+
+// Settles the bills and invoices, and forgets the days that have gone.
+fn without_offers(before: Books, today: Date, early: PaidEarly) -> CatchUp {
   claim result.books.first_day == today
     and has_same_settings(result.books, before)
     and result.books.offers.is_empty()
@@ -236,33 +320,39 @@ fn without_offers(before: Books, today: Date) -> CatchUp {
 
   claim every last: Int {
     if epoch_day(before.first_day) <= epoch_day(today) <= last + 1 {
-      result.cash_on(last) == before.cash.units + before.billed_by(last)
+      result.cash_on(last)
+        == before.cash.units + before.billed_by(last) + ahead_on(last, result.to_come, early)
     }
   }
 
-  claim if before.first_day <= today {
-    result.expected_cash == before.cash.units + total(result.receipts)
-  }
+  claim result.opening(early) == before.cash.units
+  claim result.listed() == before.billed_by(epoch_day(today) - 1) + next_months(today, before.bills)
 
-  elapsed = before.day_of(today)
-  problem = before.problem()
-  settled = problem.payments.filter(it => it.day < elapsed).sum(it => it.cents)
-  prove settled == cash.balance_on(elapsed - 1, 0, problem.payments)
-  prove settled == before.billed_by(epoch_day(today) - 1)
-
-  var after = Books {
-    ..before,
-    first_day: today,
-    offers: [],
-    bills: bills_from(today, before.bills),
-  }
-
+  var after = Books { ..before, first_day: today, offers: [], bills: [] }
   after.unusual_days.retain((date, _) => date >= today)
-  CatchUp {
-    books: after,
-    expected_cash: problem.opening + settled,
-    receipts: bills_between(before.first_day, today, before.bills),
+  receipts = bills_between(before.first_day, today, before.bills)
+  expected_cash = before.cash.units + receipts.sum(it => it.signed_cents())
+  var caught_up = CatchUp { books: after, expected_cash, receipts }
+  for bill in before.bills {
+    if caught_up.rest_of(bill, early) is some(rest) { caught_up.books.bills.push(rest) }
   }
+
+  caught_up
+}
+
+// Returns the bill if it has a month left, once any month that was paid early is taken off.
+fn CatchUp.rest_of(edit self, bill: Bill, early: PaidEarly) -> Bill? {
+  (next, later) = try bill.split_next(@books.first_day)
+  if bill.is_income and @settle(month_of(bill, next), false, early) { later } else { bill }
+}
+
+// Lists a payment as one that's supposed to have come, or as still to come. Returns whether it has
+// come, and so has joined the expected cash.
+fn CatchUp.settle(edit self, payment: Receipt, is_supposed: Bool, early: PaidEarly) -> Bool {
+  if is_supposed { @receipts.push(payment) } else { @to_come.push(payment) }
+  has_come = is_supposed or early.has(payment.key())
+  if has_come { @expected_cash += payment.signed_cents() }
+  has_come
 }
 
 // Each month of each bill and invoice, from `first_day` until the day before `today`.
@@ -296,28 +386,16 @@ spec fn billed_between(first: Int, last: Int, bills: [Bill]) -> Int {
   bills.sum(bill => bill.cents_between(first, last))
 }
 
-fn bills_from(today: Date, bills: [Bill]) -> List<Bill> {
-  claim every last: Int {
-    billed_between(epoch_day(today), last, result) == billed_between(epoch_day(today), last, bills)
-  }
-
-  var kept = List<Bill>()
-  for bill in bills {
-    if not bill.dates_from(today).is_empty() { kept.push(bill) }
-  }
-
-  kept
-}
-
 // Returns the payments to invoice, if the job is done.
-fn CatchUp.carry_over(edit self, offer: Offer, left: Int) -> List<Receipt> {
+fn CatchUp.carry_over(edit self, offer: Offer, left: Int, early: PaidEarly) -> List<Receipt> {
+  proved require offer.is_pinned or left == offer.hours.units
   spec today = old @books.first_day
   spec late = old @books.lateness
   claim identical(@books, Books { ..old @books, offers: @books.offers })
   claim if left > 0 {
     @books.offers.last() is some(kept)
       and kept.hours.units == left
-      and is_moved_on(offer, today, late, kept)
+      and is_moved_on(offer, today, late, early, kept)
       and @books.offers == old @books.offers + [kept]
   } else {
     @books.offers == old @books.offers
@@ -325,131 +403,93 @@ fn CatchUp.carry_over(edit self, offer: Offer, left: Int) -> List<Receipt> {
 
   claim every last: Int {
     last < epoch_day(today) - 1
+      or not early.is_empty()
       or @expected_cash + total_by(last, result)
         == old @expected_cash + handed_over(offer, left, today, late, last)
   }
 
   claim every last: Int {
-    if last >= epoch_day(today) - 1 and (offer.is_pinned or left > 0) {
-      @expected_cash + total_by(last, result) + promised_by(last, late, @books.offers)
+    if last >= epoch_day(today) - 1 {
+      @expected_cash
+          + total_by(last, result)
+          + promised_by(last, late, @books.offers)
+          - ahead_on(last, @to_come, early)
         == old @expected_cash
           + promised_by(last, late, old @books.offers)
+          - ahead_on(last, old @to_come, early)
           + if offer.is_pinned { offer.paid_by(last, late) } else { 0 }
     }
   }
 
   claim every payment in result { payment.due >= today }
-  claim @expected_cash - total(@receipts) == old @expected_cash - total(old @receipts)
+  claim @opening(early) == (old self).opening(early)
+  claim @listed() == (old self).listed() + owed_by([offer])
 
   claim @pinned.map(it => it.id)
     == (old @pinned).map(it => it.id) + if offer.is_pinned { [offer.id] } else { [] }
 
+  if not offer.is_pinned {
+    @books.offers.push(postponed(offer, @books.first_day))
+    return []
+  }
+
+  (rest, unpaid) = @settle_job(offer, left <= 0, early)
   if left > 0 {
-    @books.offers.push(moved_on(offer, Number.units(left), @books.first_day, @books.lateness))
+    @books.offers.push(Offer { ..rest, hours: Number.units(left) })
   }
 
-  (paid, owed) = paid_and_owed(offer, left, @books.first_day, @books.lateness)
-  @expected_cash += paid.sum(it => it.signed_cents())
-  @receipts.append(paid)
-  if offer.is_pinned {
-    @pinned.push(PinnedJob { id: offer.id, name: offer.name, time_left: left, invoices: owed.size })
-  }
-
+  owed = if left > 0 { [] } else { unpaid }
+  @pinned.push(PinnedJob { id: offer.id, name: offer.name, time_left: left, invoices: owed.size })
   owed
 }
 
-// The payments that are supposed to have come before today, and those to invoice.
-fn paid_and_owed(
+fn postponed(offer: Offer, today: Date) -> Offer {
+  parts = offer.parts.map(it => if it.due < today {
+    PartPayment { ..it, due: today, is_fixed: false }
+  } else {
+    it
+  })
+
+  Offer { ..offer, parts }
+}
+
+// Returns a pinned job with the payments that have come as already paid, and the other payments.
+fn CatchUp.settle_job(
+  edit self,
   offer: Offer,
-  left: Int,
-  today: Date,
-  late: Lateness,
-) -> (List<Receipt>, List<Receipt>) {
-  claim every last: Int {
-    last < epoch_day(today) - 1
-      or total(result.0) + total_by(last, result.1) == handed_over(offer, left, today, late, last)
-  }
-
-  claim every payment in result.1 { payment.due >= today }
-
-  if left <= 0 {
-    return split_at(today, part_payments(offer, late) + balance_payment(offer, late))
-  }
-
-  if offer.is_pinned { (split_at(today, part_payments(offer, late)).0, []) } else { ([], []) }
-}
-
-fn split_at(today: Date, payments: [Receipt]) -> (List<Receipt>, List<Receipt>) {
-  claim total(result.0) == total_by(epoch_day(today) - 1, payments)
-  claim every payment in result.1 { payment.due >= today }
-  claim every last: Int {
-    last < epoch_day(today) - 1
-      or total(result.0) + total_by(last, result.1) == total_by(last, payments)
-  }
-
-  var earlier = List<Receipt>(), later = List<Receipt>()
-  for payment in payments {
-    if payment.due < today { earlier.push(payment) } else { later.push(payment) }
-  }
-
-  (earlier, later)
-}
-
-fn moved_on(offer: Offer, hours: JobHours, today: Date, late: Lateness) -> Offer {
-  claim result.hours == hours and is_moved_on(offer, today, late, result)
-  claim result.balance() == offer.balance()
-  claim every last: Int {
-    if offer.is_pinned and last >= epoch_day(today) - 1 {
-      offer.parts_by(epoch_day(today) - 1, late) + result.paid_by(last, late)
-        == offer.paid_by(last, late)
+  is_done: Bool,
+  early: PaidEarly,
+) -> (Offer, List<Receipt>) {
+  (today, late) = (@books.first_day, @books.lateness)
+  var paid = offer.already_paid.units, parts = List<PartPayment>(), unpaid = List<Receipt>()
+  for at, part in offer.parts {
+    due = part.expected_date(late)
+    payment = Receipt { id: offer.id, name: offer.name, amount: part.amount, due, part: at }
+    if @settle(payment, due < today, early) {
+      paid += part.amount.units
+    } else {
+      parts.push(part)
+      unpaid.push(payment)
     }
   }
 
-  if not offer.is_pinned {
-    parts = offer.parts.map(it => if it.due < today {
-      PartPayment { ..it, due: today, is_fixed: false }
+  // A balance isn't supposed to have come while there's work left, even if its day has passed.
+  if balance_payment(offer, late) is some(payment) {
+    if @settle(payment, is_done and payment.due < today, early) {
+      paid += payment.amount.units
     } else {
-      it
-    })
-
-    return Offer { ..offer, hours, parts }
+      unpaid.push(payment)
+    }
   }
 
-  paid = offer.parts.filter(it => it.expected_date(late) < today).sum(it => it.amount.units)
-  Offer {
-    ..offer,
-    hours,
-    already_paid: Number.units(offer.already_paid.units + paid),
-    parts: offer.parts.filter(it => it.expected_date(late) >= today),
-  }
-}
-
-fn part_payments(offer: Offer, late: Lateness) -> List<Receipt> {
-  claim every last: Int { total_by(last, result) == offer.parts_by(last, late) }
-
-  var payments = List<Receipt>()
-  for at, part in offer.parts {
-    payments.push(Receipt {
-      id: offer.id,
-      name: offer.name,
-      amount: part.amount,
-      due: part.expected_date(late),
-      part: at,
-    })
-  }
-
-  payments
+  (Offer { ..offer, already_paid: Number.units(paid), parts }, unpaid)
 }
 
 // There's none if the other payments leave nothing for it.
-fn balance_payment(offer: Offer, late: Lateness) -> List<Receipt> {
-  claim every last: Int {
-    total_by(last, result) == offer.paid_by(last, late) - offer.parts_by(last, late)
-  }
-
-  if offer.balance() == 0 and offer.fee > 0 { return [] }
+fn balance_payment(offer: Offer, late: Lateness) -> Receipt? {
+  if offer.balance() == 0 and offer.fee > 0 { return none }
   due = days_after(offer.deadline, offer.delay + late)
-  [Receipt { id: offer.id, name: offer.name, amount: offer.balance(), due }]
+  Receipt { id: offer.id, name: offer.name, amount: offer.balance(), due }
 }
 
 fn add_invoices(edit books: Books, owed: [Receipt]) {

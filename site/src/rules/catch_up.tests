@@ -132,8 +132,11 @@ fn expect_each_cent_once(take before: Books, seed: u64) {
   }
 
   today = before.date_of(rng.below(50))
-  caught_up = catch_up(before, Plan(before.problem()), today, said: said)
-  var late = LatePayments {}, came = List<Receipt>()
+  followed = Plan(before.problem())
+  var came = catch_up(before, followed, today, said: said).to_come.filter(_ => rng.below(3) == 0)
+  early = Set.of(came.map(it => it.key()))
+  caught_up = catch_up(before, followed, today, said: said, early: early)
+  var late = LatePayments {}
   for receipt in caught_up.receipts {
     if rng.below(2) == 0 {
       late.mark(receipt, today.plus_days(rng.below(9)))

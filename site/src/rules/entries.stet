@@ -105,7 +105,8 @@ pub spec fn Offer.parts_by(self, last: Int, lateness: Int) -> Int {
 }
 
 // A bill to pay, or money that she's owed for work that's done. It falls due `months` times, a
-// month apart.
+// month apart, from `skipped` months after `due`. When a month is paid early it's skipped and `due`
+// stays, since the later dates are counted from that.
 pub data Bill is Json {
   key id: Int,
   name: Text,
@@ -113,7 +114,10 @@ pub data Bill is Json {
   due: Date,
   months: Months = 1,
   is_income: Bool = false,
+  skipped: Size = 0,
 }
+
+pub fn Bill.date_of(self, month: Size) -> Date? { @due.plus_months(@skipped + month) }
 
 // What the bill does to her cash from the day `first` to the day `last`, which are epoch days.
 pub spec fn Bill.cents_between(self, first: Int, last: Int) -> Int {
@@ -124,7 +128,7 @@ spec fn Bill.cents_of_months(self, count: Int, first: Int, last: Int) -> Int {
   require count <= max_months
 
   if count <= 0 { return 0 }
-  is_due = @due.plus_months(count - 1) is some(date) and first <= epoch_day(date) <= last
+  is_due = @due.plus_months(@skipped + count - 1) is some(date) and first <= epoch_day(date) <= last
   cents = if not is_due { 0 } else if @is_income { @amount.units } else { -@amount.units }
   @cents_of_months(count - 1, first, last) + cents
 }
@@ -142,10 +146,41 @@ pub fn Bill.dates_from(self, first_day: Date) -> List<Date> {
       @cents_on(dates, last) == @cents_of_months(month, epoch_day(first_day), last)
     }
 
-    if @due.plus_months(month) is some(date) and date >= first_day { dates.push(date) }
+    if @date_of(month) is some(date) and date >= first_day { dates.push(date) }
   }
 
   dates
+}
+
+// Returns the first date from `today` on, and a bill for any months after that one.
+pub fn Bill.split_next(self, today: Date) -> (Date, Bill?)? {
+  spec first = epoch_day(today)
+  claim (result is not none) == @falls_due_from(today)
+  claim if result is some((next, _)) { next >= today }
+  claim every last: Int {
+    @cents_between(first, last)
+      == if result is some((next, later)) {
+        (if epoch_day(next) <= last { @signed_cents() } else { 0 })
+          + if later is some(rest) { rest.cents_between(first, last) } else { 0 }
+      } else {
+        0
+      }
+  }
+
+  for month in 0..@months {
+    if @date_of(month) is some(date) and date >= today {
+      months = Months.of(@months - month - 1) else return (date, none)
+      return (date, Bill { ..self, months, skipped: @skipped + month + 1 })
+    }
+  }
+
+  none
+}
+
+pub spec fn Bill.falls_due_from(self, today: Date) -> Bool {
+  any month in 0..@months {
+    @due.plus_months(@skipped + month) is some(date) and date >= today
+  }
 }
 
 // What the bill comes to by the epoch day `last`, if it falls on each of these dates.

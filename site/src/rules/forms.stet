@@ -126,6 +126,7 @@ pub fn OfferForm.to_offer(self, first_day: Date, lateness: Lateness) -> Offer {
   }
 }
 
+// `saved` is the bill that the form was opened with.
 pub data BillForm {
   id: Int,
   name: Text = "",
@@ -133,17 +134,26 @@ pub data BillForm {
   due: Date? = none,
   months: Int? = 1,
   is_income: Bool,
+  saved: Bill? = none,
 }
 
 pub fn BillForm.of(bill: Bill) -> BillForm {
-  Bill { id, name, amount, due, months, is_income } = bill
-  BillForm { id, name, amount, due, months, is_income }
+  Bill { id, name, amount, months, is_income, .. } = bill
+  BillForm { id, name, amount, due: bill.date_of(0), months, is_income, saved: bill }
 }
 
 pub fn BillForm.to_bill(self, first_day: Date, lateness: Lateness) -> Bill {
   name = check_name(@name)
   amount = check_money(@amount, "the amount")
-  due = @due else fail Mistake { message: "Enter the day that it's due." }
+  first_due = @due else fail Mistake { message: "Enter the day that it's due." }
+
+  // Unless she changes the first date, the later ones are counted as they were.
+  (due, skipped) = if @saved is some(saved) and saved.date_of(0) == first_due {
+    (saved.due, saved.skipped)
+  } else {
+    (first_due, 0)
+  }
+
   if @is_income {
     // A job's invoice is for the day that it's expected, so the limit moves with the lateness.
     check_invoice_not_too_far(due, days_after(first_day, lateness))
@@ -153,7 +163,7 @@ pub fn BillForm.to_bill(self, first_day: Date, lateness: Lateness) -> Bill {
 
   months = Months.of(@months else 0)
     else fail Mistake { message: "Enter from 1 to {max_months} months." }
-  bill = Bill { id: @id, name, amount, due, months, is_income: @is_income }
+  bill = Bill { id: @id, name, amount, due, months, is_income: @is_income, skipped }
   if bill.dates_from(first_day).is_empty() {
     fail Mistake {
       message: "That date has passed. If it's still unpaid, give the day that it will be paid.",

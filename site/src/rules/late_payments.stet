@@ -1,7 +1,7 @@
 // The payments that catching up supposes were made, to her or by her, but that she says weren't.
 import time { Date, epoch_day }
 import ./books { Books, is_own }
-import ./catch_up { CatchUp, Receipt }
+import ./catch_up { CatchUp, Receipt, ReceiptKey }
 import ./entries { Bill, Number, Offer, PartPayment, days_after }
 import ./forms { Mistake }
 import ./job { Cents, Lateness }
@@ -15,7 +15,7 @@ pub fn usual_new_day(receipt: Receipt, today: Date) -> Date {
 }
 
 // `new_days` has the day that she has typed for each one, by its `key`.
-pub data LatePayments { new_days: Map<(Int, Date, Size?), Date?> = Map() }
+pub data LatePayments { new_days: Map<ReceiptKey, Date?> = Map() }
 
 pub fn LatePayments.has(self, receipt: Receipt) -> Bool { @new_days.has(receipt.key()) }
 
@@ -230,6 +230,7 @@ spec fn is_bill_for(receipt: Receipt, bill: Bill, day: Date?) -> Bool {
   (bill.name, bill.amount, bill.months, bill.is_income)
       == (receipt.name, receipt.amount, 1, receipt.is_income)
     and day == bill.due
+    and bill.skipped == 0
     and is_own(bill.id) == is_own(receipt.id)
 }
 

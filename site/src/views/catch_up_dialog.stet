@@ -1,8 +1,8 @@
 // Says what moving the plan on to today takes for granted, and lets her put that right.
 import widgets/dialog
 import ../rules/books { Books }
-import ../rules/catch_up { PinnedJob, Receipt }
-import ../rules/entries { Number }
+import ../rules/catch_up { PaidEarly, PinnedJob, Receipt, ReceiptKey }
+import ../rules/entries { Balance, Number }
 import ../rules/forms { check_balance, read_hours_left }
 import ../rules/late_payments { LatePayments, suggested_cash, usual_new_day, with_late_payments }
 import ../state
@@ -12,9 +12,11 @@ pub view CatchUpDialog(on.close) {
   // By job id. A job that she hasn't answered for goes by the plan.
   var typed_hours = Map<Int, Number?>()
   var late = LatePayments {}
+  var early = Set<ReceiptKey>()
 
   live said = Map.of_pairs(@typed_hours.filter_map((id, typed) => (id, try read_hours_left(typed))))
-  live caught_up = catch_up.catch_up(state.books, state.plan, state.today, said: @said)
+  live caught_up =
+    catch_up.catch_up(state.books, state.plan, state.today, said: @said, early: @early)
   live suggested = Number.units(suggested_cash(@caught_up, @late))
 
   var typed_cash: Number? = @suggested
@@ -54,8 +56,8 @@ pub view CatchUpDialog(on.close) {
       <h2>"Catch up to today"</h2>
       <p>
         "This supposes that bills and invoices were paid on time, and that your pinned jobs had"
-        " their planned hours and payments. If not, correct them below. If you've started a job"
-        " that isn't pinned, or it has paid you, pin it first."
+        " their planned hours and payments. If not, or if a client has paid early, say so below. If"
+        " you've started a job that isn't pinned, or it has paid you, pin it first."
         if state.books.lateness > 0 { " {words.lateness(state.books.lateness)}" }
       </p>
       if not @caught_up.pinned.is_empty() {
@@ -69,22 +71,30 @@ pub view CatchUpDialog(on.close) {
           </ul>
         </section>
       }
-      <Receipts
+      <Payments
         title="Paid to you"
         class="receipts"
-        receipts={@caught_up.receipts.filter(it => it.is_income)}
-        late={edit @late}
-      />
-      <Receipts
+        payments={@caught_up.receipts.filter(it => it.is_income)}
+      >
+        view answer(receipt) { <NotPaidYet receipt={receipt} late={edit @late}/> }
+      </Payments>
+      <Payments title="Still to come" class="to-come" payments={@caught_up.to_come}>
+        view answer(receipt) { <PaidAlready receipt={receipt} early={edit @early}/> }
+      </Payments>
+      <Payments
         title="Bills that you paid"
         class="bills"
-        receipts={@caught_up.receipts.filter(it => not it.is_income)}
-        late={edit @late}
-      />
+        payments={@caught_up.receipts.filter(it => not it.is_income)}
+      >
+        view answer(receipt) { <NotPaidYet receipt={receipt} late={edit @late}/> }
+      </Payments>
       <label>
         "Cash as today begins"
         <input value={edit @typed_cash} on.input={@has_typed = true}/>
       </label>
+      <p class="difference" role="status">
+        if @has_typed { {difference(@typed_cash, @suggested)} }
+      </p>
       if @mistake is some(message) { <p class="alert danger" role="alert">{message}</p> }
       <footer>
         <button type="button" on.click={on.close()}>"Cancel"</button>
@@ -119,22 +129,39 @@ view JobRow(job: PinnedJob, late_count: Size, edit typed_hours: Map<Int, Number?
   </li>
 }
 
-view Receipts(title: Str, receipts: [Receipt], edit late: LatePayments, ...ul) {
-  if not receipts.is_empty() {
+view Payments(title: Str, payments: [Receipt], answer: view(Receipt), ...ul) {
+  if not payments.is_empty() {
     <section>
       <h3>{title}</h3>
       <ul ...>
-        for receipt in receipts.sorted_by(it => it.due) key receipt.key() {
-          <ReceiptRow receipt={receipt} late={edit @late}/>
+        for receipt in payments.sorted_by(it => it.due) key receipt.key() {
+          <li>
+            <p>"{receipt.title()}, {words.money(receipt.amount.units)} on {day_of(receipt)}"</p>
+            answer(receipt)
+          </li>
         }
       </ul>
     </section>
   }
 }
 
-view ReceiptRow(receipt: Receipt, edit late: LatePayments) {
-  live due = words.date(state.books.day_of(receipt.due))
+view PaidAlready(receipt: Receipt, edit early: PaidEarly) {
+  fn set_early(is_early: Bool) {
+    if is_early { @early.add(receipt.key()) } else { @early.swap_remove(receipt.key()) }
+  }
 
+  <label>
+    <input
+      type="checkbox"
+      aria-label="Paid already: {receipt.title()}, {day_of(receipt)}"
+      checked={@early.has(receipt.key())}
+      on.change={set_early(checked)}
+    />
+    "Paid already"
+  </label>
+}
+
+view NotPaidYet(receipt: Receipt, edit late: LatePayments) {
   fn set_late(is_late: Bool) {
     if is_late {
       @late.mark(receipt, usual_new_day(receipt, state.today))
@@ -143,29 +170,37 @@ view ReceiptRow(receipt: Receipt, edit late: LatePayments) {
     }
   }
 
-  <li>
-    <p>"{receipt.title()}, {words.money(receipt.amount.units)} on {@due}"</p>
-    <label>
+  <label>
+    <input
+      type="checkbox"
+      aria-label="Not paid yet: {receipt.title()}, {day_of(receipt)}"
+      checked={@late.has(receipt)}
+      on.change={set_late(checked)}
+    />
+    "Not paid yet"
+  </label>
+  if @late.has(receipt) {
+    label = if receipt.is_income { "Now expected" } else { "Day that you'll pay" }
+    <label class="new-day">
+      {label}
       <input
-        type="checkbox"
-        aria-label="Not paid yet: {receipt.title()}, {@due}"
-        checked={@late.has(receipt)}
-        on.change={set_late(checked)}
+        type="date"
+        aria-label="{label}: {receipt.title()}, {day_of(receipt)}"
+        value={edit @late.new_days[receipt.key()]}
       />
-      "Not paid yet"
     </label>
-    if @late.has(receipt) {
-      label = if receipt.is_income { "Now expected" } else { "Day that you'll pay" }
-      <label class="new-day">
-        {label}
-        <input
-          type="date"
-          aria-label="{label}: {receipt.title()}, {@due}"
-          value={edit @late.new_days[receipt.key()]}
-        />
-      </label>
-    }
-  </li>
+  }
+}
+
+fn day_of(receipt: Receipt) -> Text { words.date(state.books.day_of(receipt.due)) }
+
+// There's nothing to say of an amount that will be refused.
+fn difference(typed: Number?, suggested: Number) -> Text {
+  cash = Balance.of(typed else return "") else return ""
+  if cash == suggested { return "" }
+  amount = words.money((cash.units - suggested.units).abs())
+  way = if cash > suggested { "more" } else { "less" }
+  "This is {amount} {way} than the suggested cash of {words.money(suggested.units)}."
 }
 
 fn describe(job: PinnedJob, late_count: Size) -> Text {
