@@ -4,12 +4,15 @@ import icons { Icon }
 import widgets/shortcuts
 import widgets/toasts
 import widgets/tooltips
+import ./calendar { Calendar, DeviceCalendar }
 import ./state
 import ./views/explainer { Explainer }
 import ./views/notices { ExampleNotice, StaleNotice, UnreadableNotice }
 import ./views/offers { Offers }
 import ./views/plan_sheet { PlanSheet }
 import ./views/summary { Summary }
+
+with Calendar = DeviceCalendar {}
 
 type Command = undo | redo
 

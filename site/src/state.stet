@@ -1,14 +1,13 @@
 // The books, which are saved in the browser, and the plan that follows from them.
-import locale
 import storage
-import time { Date }
 import extra/undo
+import ./calendar { Calendar }
 import ./rules/books { Books, first_own_id }
 import ./rules/cash
 import ./rules/example { example_books }
 import ./rules/plan { Plan }
 
-pub var today = local_today()
+pub var today = Calendar.today()
 
 var history = undo.History<Books>.new(max_steps: 100)
 
@@ -52,8 +51,6 @@ pub fn new_id() -> Int { first_own_id + Random.below(1 << 50) }
 task follow_the_date {
   loop {
     await sleep(5m)
-    @today = local_today()
+    @today = Calendar.today()
   }
 }
-
-fn local_today() -> Date { locale.local_date(Clock.now()) else time.date(Clock.now()) }
