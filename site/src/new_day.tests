@@ -1,11 +1,12 @@
 // How the page copes when the date changes while it's open.
-import test_tabs { wait }
+import test_tabs { BrowserTab, css, wait }
 import time { Date }
 import ./calendar { Calendar }
 import ./rules/books { Books }
-import ./visits { march, march_1, open_with }
+import ./rules/entries { Bill }
+import ./visits { cash_field, cash_steps, flags, march, march_1, open_with, rent_on, saved_books }
 
-type FakeCalendar { date: Date }
+shared type FakeCalendar { date: Date }
 
 FakeCalendar is Calendar {
   fn today(self) -> Date { @date }
@@ -19,4 +20,76 @@ test "within five minutes, the page notices that the date has jumped" {
   Calendar.date = march(15)
   wait(5m)
   expect tab.is_visible("This plan starts on Mar 1, 14 days ago.")
+}
+
+const zine = Bill { id: 101, name: "Zine", amount: 650, due: march(10), is_income: true }
+
+fn heading(tab: BrowserTab) -> Text { tab.texts(css("dialog h2")).join("") }
+
+fn news(tab: BrowserTab) -> Text { tab.texts(css("dialog .new-date")).join("") }
+
+test "catching up goes by the date when she presses it, and names that" {
+  set_time_limit(120s)
+  bills: List<Bill> = [zine, Bill { ..rent_on(19), amount: 1200 }]
+  tab = open_with(Books { first_day: march_1, cash: 200, bills })
+  Calendar.date = march(15)
+  tab.click("Catch up")
+  expect tab.texts(css(".receipts p")) == ["Zine, $650 on Mar 10"] and cash_field(tab) == "850.00"
+  expect heading(tab) == "Catch up to today, Mar 15" and news(tab) == ""
+  tab.click("Plan from today")
+  expect saved_books(tab).first_day == march(15)
+  expect flags(tab) == ["Mar 20 onward $350 short"]
+}
+
+const before_midnight = Books {
+  first_day: march_1,
+  cash: 200,
+  bills: [
+    Bill { ..zine, due: march(4) },
+    Bill { id: 102, name: "Phone", amount: 50, due: march(8) },
+    Bill { ..rent_on(19), amount: 800 },
+  ],
+}
+
+fn answer_until_midnight() -> BrowserTab {
+  tab = open_with(before_midnight)
+  tab.click("Catch up")
+  tab.click("Not paid yet: Zine, Mar 4")
+  tab.type("Now expected: Zine, Mar 4", "2027-03-22")
+  tab.type("Cash as today begins", "200")
+  Calendar.date = march(9)
+  tab
+}
+
+test "if the day changes while she's catching up, her answers stay and she's told" {
+  set_time_limit(120s)
+  tab = answer_until_midnight()
+  if each(true, false) { wait(5m) } else { tab.click("Plan from today") }
+  expect saved_books(tab) == before_midnight
+  expect tab.is_checked("Not paid yet: Zine, Mar 4") and cash_field(tab) == "200"
+  expect tab.value("Now expected: Zine, Mar 4") == "2027-03-22"
+  expect heading(tab) == "Catch up to today, Mar 9"
+  expect news(tab)
+    == "It's now Mar 9. Your answers are kept, but nothing is saved yet. Check them, and what has "
+      + "come due since: Phone."
+  expect tab.texts(css(".bills p")) == ["Phone, $50 on Mar 8"]
+  expect tab.is_visible("This is $50 more than the suggested cash of $150.")
+
+  tab.type("Cash as today begins", "150")
+  tab.click("Plan from today")
+  expect saved_books(tab).first_day == march(9)
+  expect flags(tab) == ["Mar 20 – Mar 21 $650 short"]
+  expect cash_steps(tab) == ["Mar 20: -$650", "Mar 22: $0"]
+}
+
+test "a double click or a held key doesn't save for a day that she has had no time to see" {
+  tab = answer_until_midnight()
+  if each(true, false) {
+    tab.double_click("Plan from today")
+  } else {
+    tab.key_down("enter")
+    tab.key_repeat("enter")
+  }
+
+  expect saved_books(tab) == before_midnight and heading(tab) == "Catch up to today, Mar 9"
 }
