@@ -1,10 +1,13 @@
 // How the page copes when the date changes while it's open.
+import random
 import test_tabs { BrowserTab, css, wait }
 import time { Date }
 import ./calendar { Calendar }
 import ./rules/books { Books }
 import ./rules/entries { Bill }
-import ./visits { cash_field, cash_steps, flags, march, march_1, open_with, rent_on, saved_books }
+import ./visits {
+  cash_field, cash_steps, flags, march, march_1, open_example, open_with, rent_on, saved_books,
+}
 
 shared type FakeCalendar { date: Date }
 
@@ -92,4 +95,44 @@ test "a double click or a held key doesn't save for a day that she has had no ti
   }
 
   expect saved_books(tab) == before_midnight and heading(tab) == "Catch up to today, Mar 9"
+}
+
+test "whenever the date jumps, her answers stay, and it saves just for a true day that she's shown" {
+  set_time_limit(120s)
+  var rng = random.new(u64(each(0..12)))
+  var day = 8 + rng.below(2)
+  tab = open_with(before_midnight)
+  Calendar.date = march(day)
+  tab.click("Catch up")
+  tab.click("Not paid yet: Zine, Mar 4")
+  tab.type("Now expected: Zine, Mar 4", "2027-03-31")
+  tab.type("Cash as today begins", "123")
+  for _ in 0..8 {
+    // The date can go back too, as it does when she flies west.
+    day = [day - 1, day, day + 1, day + 2][rng.below(4)].clamp(5, 30)
+    Calendar.date = march(day)
+    if rng.below(3) == 0 { wait(5m) }
+    is_shown = heading(tab) == "Catch up to today, Mar {day}"
+    tab.click("Plan from today")
+    after = saved_books(tab)
+    if is_shown {
+      expect after.first_day == march(day) and after.cash == 123
+      expect after.bills.filter(it => it.is_income).map(it => it.due) == [march(31)]
+      return
+    }
+
+    expect after == before_midnight and news(tab).starts_with("It's now Mar {day}.")
+  }
+}
+
+test "whatever else starts from today goes by the date when she presses it" {
+  tab = open_example()
+  Calendar.date = march(15)
+  if each(true, false) {
+    tab.click("Clear it and start mine")
+    expect saved_books(tab).first_day == march(15)
+  } else {
+    tab.click("Add an offer")
+    expect tab.value("Start") == "2027-03-15"
+  }
 }
