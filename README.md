@@ -36,6 +36,7 @@ An offer can have up to six **part payments**, and an amount that's **Already pa
 
 When you come back on a later day, **Catch up** moves the plan on, and carries over what's left of your pinned jobs.
 
+- It goes by the date when you press it, and names that. If the date changes while it's open, it keeps what you've marked and typed, brings its lists up to date and tells you. A press of "Plan from today" that finds a new date only shows you that, and the next one saves.
 - It shows every pinned job's hours left, as the plan supposes them, and you can enter from 0 to 10,000. At 0 the job is done, and each of its part payments and its balance is paid or becomes an invoice of its own, for the day that it's expected. What was already paid is never invoiced. Otherwise it stays a pinned offer with those hours, even if its deadline has passed.
 - It lists each payment to you that it supposes has come: invoices, each month of a repeating one, finished jobs' balances, and each part payment of a pinned job that was expected before today, whether or not the job fitted. Mark one **Not paid yet**, and it leaves the suggested cash and becomes a single invoice for the day that you now expect it. That starts as 14 days from today, and can be from today to three years off.
 - It lists what's still to come, with the days that it's expected: the next month of each invoice, and each other part payment and balance of a pinned job. Mark one **Paid already**, and it joins the suggested cash and leaves the forecast. A repeating invoice's later months keep their dates, and its form then has just those months.

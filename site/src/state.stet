@@ -1,5 +1,6 @@
 // The books, which are saved in the browser, and the plan that follows from them.
 import storage
+import time { Date }
 import extra/undo
 import ./calendar { Calendar }
 import ./rules/books { Books, first_own_id }
@@ -7,6 +8,7 @@ import ./rules/cash
 import ./rules/example { example_books }
 import ./rules/plan { Plan }
 
+// The date as of the last look. Before acting on it, call `check_the_date`.
 pub var today = Calendar.today()
 
 var history = undo.History<Books>.new(max_steps: 100)
@@ -48,9 +50,14 @@ pub fn go_forward() {
 // Ids are random so that two tabs can each add something without a clash.
 pub fn new_id() -> Int { first_own_id + Random.below(1 << 50) }
 
+pub fn check_the_date() -> Date {
+  @today = Calendar.today()
+  @today
+}
+
 task follow_the_date {
   loop {
     await sleep(5m)
-    @today = Calendar.today()
+    _ = check_the_date()
   }
 }

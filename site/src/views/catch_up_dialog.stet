@@ -1,4 +1,6 @@
 // Says what moving the plan on to today takes for granted, and lets her put that right.
+import locale
+import time { Date }
 import widgets/dialog
 import ../rules/books { Books }
 import ../rules/catch_up { PaidEarly, PinnedJob, Receipt, ReceiptKey }
@@ -8,7 +10,10 @@ import ../rules/late_payments { LatePayments, suggested_cash, usual_new_day, wit
 import ../state
 import ../words
 
-pub view CatchUpDialog(on.close) {
+pub view CatchUpDialog(today: Date, on.close) {
+  var opened_on = today
+  var has_date_changed = false
+
   // By job id. A job that she hasn't answered for goes by the plan.
   var typed_hours = Map<Int, Number?>()
   var late = LatePayments {}
@@ -16,7 +21,7 @@ pub view CatchUpDialog(on.close) {
 
   live said = Map.of_pairs(@typed_hours.filter_map((id, typed) => (id, try read_hours_left(typed))))
   live caught_up =
-    catch_up.catch_up(state.books, state.plan, state.today, said: @said, early: @early)
+    catch_up.catch_up(state.books, state.plan, today, said: @said, early: @early)
   live suggested = Number.units(suggested_cash(@caught_up, @late))
 
   var typed_cash: Number? = @suggested
@@ -31,7 +36,15 @@ pub view CatchUpDialog(on.close) {
     @typed_cash = @suggested
   }
 
+  task notice_the_date {
+    restart on today
+
+    if today != @opened_on { @has_date_changed = true }
+  }
+
   fn save() {
+    // In a handler, `today` is the date that was last drawn.
+    if state.check_the_date() != today { return }
     for job in @caught_up.pinned {
       if @typed_hours.has(job.id) and not @said.has(job.id) {
         @mistake = "{job.name}: Enter the hours left, from 0 to 10,000."
@@ -52,8 +65,12 @@ pub view CatchUpDialog(on.close) {
   }
 
   <dialog.Dialog aria-label="Catch up to today" on.close={on.close()}>
-    <form on.submit={save()}>
-      <h2>"Catch up to today"</h2>
+    // If a press shows her a new date, neither a held key nor a double click may go on to save it.
+    <form on.submit={save()} on.keydown.enter={if event.repeat { event.prevent_default() }}>
+      <h2>"Catch up to today, {date_text(today)}"</h2>
+      if @has_date_changed {
+        <NewDate today={today} come_due={@caught_up.receipts.filter(it => it.due >= @opened_on)}/>
+      }
       <p>
         "This supposes that bills and invoices were paid on time, and that your pinned jobs had"
         " their planned hours and payments. If not, or if a client has paid early, say so below. If"
@@ -98,10 +115,19 @@ pub view CatchUpDialog(on.close) {
       if @mistake is some(message) { <p class="alert danger" role="alert">{message}</p> }
       <footer>
         <button type="button" on.click={on.close()}>"Cancel"</button>
-        <button class="primary">"Plan from today"</button>
+        <button class="primary" on.click={if event.click_count > 1 { event.prevent_default() }}>"Plan from today"</button>
       </footer>
     </form>
   </dialog.Dialog>
+}
+
+view NewDate(today: Date, come_due: [Receipt]) {
+  titles = come_due.sorted_by(it => it.due).map(it => it.title())
+
+  <p class="alert warning new-date" role="alert">
+    "It's now {date_text(today)}. Your answers are kept, but nothing is saved yet. Check them"
+    if titles.is_empty() { "." } else { ", and what has come due since: {locale.list(titles)}." }
+  </p>
 }
 
 view JobRow(job: PinnedJob, late_count: Size, edit typed_hours: Map<Int, Number?>) {
@@ -136,7 +162,7 @@ view Payments(title: Str, payments: [Receipt], answer: view(Receipt), ...ul) {
       <ul ...>
         for receipt in payments.sorted_by(it => it.due) key receipt.key() {
           <li>
-            <p>"{receipt.title()}, {words.money(receipt.amount.units)} on {day_of(receipt)}"</p>
+            <p>"{receipt.title()}, {words.money(receipt.amount.units)} on {date_text(receipt.due)}"</p>
             answer(receipt)
           </li>
         }
@@ -153,7 +179,7 @@ view PaidAlready(receipt: Receipt, edit early: PaidEarly) {
   <label>
     <input
       type="checkbox"
-      aria-label="Paid already: {receipt.title()}, {day_of(receipt)}"
+      aria-label="Paid already: {receipt.title()}, {date_text(receipt.due)}"
       checked={@early.has(receipt.key())}
       on.change={set_early(checked)}
     />
@@ -173,7 +199,7 @@ view NotPaidYet(receipt: Receipt, edit late: LatePayments) {
   <label>
     <input
       type="checkbox"
-      aria-label="Not paid yet: {receipt.title()}, {day_of(receipt)}"
+      aria-label="Not paid yet: {receipt.title()}, {date_text(receipt.due)}"
       checked={@late.has(receipt)}
       on.change={set_late(checked)}
     />
@@ -185,14 +211,14 @@ view NotPaidYet(receipt: Receipt, edit late: LatePayments) {
       {label}
       <input
         type="date"
-        aria-label="{label}: {receipt.title()}, {day_of(receipt)}"
+        aria-label="{label}: {receipt.title()}, {date_text(receipt.due)}"
         value={edit @late.new_days[receipt.key()]}
       />
     </label>
   }
 }
 
-fn day_of(receipt: Receipt) -> Text { words.date(state.books.day_of(receipt.due)) }
+fn date_text(date: Date) -> Text { words.date(state.books.day_of(date)) }
 
 // There's nothing to say of an amount that will be refused.
 fn difference(typed: Number?, suggested: Number) -> Text {

@@ -6,7 +6,7 @@ import ./catch_up_dialog { CatchUpDialog }
 
 pub view ExampleNotice() {
   fn clear() {
-    today = state.today
+    today = state.check_the_date()
     state.change(books => books = without_example(books, today))
   }
 
@@ -33,10 +33,10 @@ pub view StaleNotice() {
       </strong>
       " It may count on hours that have gone."
     </p>
-    <button class="small" on.click={@is_catching_up = true}>"Catch up"</button>
+    <button class="small" on.click={@is_catching_up = state.check_the_date() > state.books.first_day}>"Catch up"</button>
   </aside>
   if @is_catching_up {
-    <CatchUpDialog key={state.today} on.close={@is_catching_up = false}/>
+    <CatchUpDialog today={state.today} on.close={@is_catching_up = false}/>
   }
 }
 

@@ -17,7 +17,7 @@ pub view Offers() {
   live is_full = state.books.offers.size == max_jobs
 
   fn add() {
-    @editing = OfferForm { id: state.new_id(), start: state.today }
+    @editing = OfferForm { id: state.new_id(), start: state.check_the_date() }
   }
 
   <section class="offers" aria-label="Offers" tabindex="-1">
