@@ -1,6 +1,10 @@
-import test_tabs { BrowserTab, css }
+import json
+import test_tabs { BrowserTab, css, open_blank_tab }
 import ../rules/books { Books }
-import ../visits { begin_offer, cash_steps, march_1, open_with, part_on, saved_books }
+import ../rules/entries { Offer }
+import ../visits {
+  begin_offer, cash_steps, first_week_offer, march_1, open_with, part_on, saved_books,
+}
 
 with test_tabs
 
@@ -116,4 +120,46 @@ test "what's already paid comes out of the fee, and isn't added to her cash" {
   expect balance(tab) == "Balance: $2,000"
   tab.click("Save")
   expect cash_steps(tab) == ["Apr 25: $2,000"]
+}
+
+// Her one offer is Atlas, and her browser is in this language.
+fn open_in(language: Str) -> BrowserTab {
+  offers: List<Offer> = [first_week_offer(11, "Atlas", 3000, 0)]
+  tab = open_blank_tab()
+  tab.set_language(language)
+  tab.visit("/")
+  tab.store(:local, "books", json.encode(Books { first_day: march_1, offers }))
+  tab.reload()
+  tab
+}
+
+test "a part payment that could be two numbers is refused, and says so" {
+  tab = open_in("de-DE")
+  tab.click("Edit Atlas")
+  add_part(tab, "1.500")
+  expect balance(tab) == "Balance: –"
+  tab.click("Save")
+  expect tab.texts(css("dialog .alert"))
+    == ["Part payment 1: That could be two numbers. Write 1500 or 1.5."]
+  expect saved_books(tab).offers[0].parts.is_empty()
+}
+
+test "a part payment can be written as her language does, and is the same when it's saved again" {
+  (language, fee, typed, cents) = each(
+    ("de-DE", "3000", "1500,50", 1500_50),
+    ("de-DE", "3000", "30%", 900_00),
+    ("en-IN", "4,00,000", "1,00,000", 100_000_00),
+    ("en-US", "3000", " 1,000.5 ", 1000_50),
+  )
+  tab = open_in(language)
+  tab.click("Edit Atlas")
+  tab.type("Fee", fee)
+  add_part(tab, typed)
+  tab.click("Save")
+  expect saved_books(tab).offers[0].parts.map(it => it.amount.units) == [cents]
+  tab.click("Edit Atlas")
+  tab.type("Job", "World atlas")
+  tab.click("Save")
+  expect saved_books(tab).offers[0].parts.map(it => it.amount.units) == [cents]
+  expect tab.is_visible("Edit World atlas")
 }
