@@ -1,4 +1,5 @@
 import json
+import random
 import test_tabs { BrowserTab, css, open_blank_tab }
 import ../rules/books { Books }
 import ../rules/entries { Offer }
@@ -162,4 +163,47 @@ test "a part payment can be written as her language does, and is the same when i
   tab.click("Save")
   expect saved_books(tab).offers[0].parts.map(it => it.amount.units) == [cents]
   expect tab.is_visible("Edit World atlas")
+}
+
+// Digits in groups, with the marks that various languages put between them.
+fn drawn_amount(edit rng: random.Rng) -> Text {
+  var text = "{1 + rng.below(12)}"
+  for _ in 0..rng.below(3) {
+    text.add([".", ",", ".", ",", " ", "'"][rng.below(6)])
+    text.add(["5", "00", "50", "000", "500"][rng.below(5)])
+  }
+
+  text
+}
+
+// Saves the form, and returns how much of the fee isn't in the balance, or none if it's refused.
+fn save_and_undo(tab: BrowserTab) -> Int? {
+  tab.click("Save")
+  if tab.is_visible("Cancel") {
+    tab.click("Cancel")
+    return none
+  }
+
+  offer = saved_books(tab).offers[0]
+  tab.click("Undo")
+  offer.fee.units - offer.balance().units
+}
+
+test "in any language, a part payment is read or refused just as what's already paid is" {
+  set_time_limit(180s)
+  (seed, language) = each((1, "de-DE"), (2, "fr-FR"), (3, "en-IN"), (4, "de-CH"), (5, "ar-EG"))
+  var rng = random.new(u64(seed))
+  tab = open_in(language)
+  tab.click("Edit Atlas")
+  tab.type("Fee", "100000000")
+  tab.click("Save")
+  odd: List<Text> = ["12,50", "1.005", "1.000,50", "١٢٣٫٥", "1e3", "lots"]
+  for typed in odd + List.filled_by(10, _ => drawn_amount(edit rng)) {
+    tab.click("Edit Atlas")
+    tab.type("Already paid", typed)
+    already_paid = save_and_undo(tab)
+    tab.click("Edit Atlas")
+    add_part(tab, typed)
+    expect (typed, save_and_undo(tab)) == (typed, already_paid)
+  }
 }
