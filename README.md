@@ -22,7 +22,7 @@ Changes can be undone until you reload, or change something in another tab. A fo
 
 An offer can have up to six **part payments**, and an amount that's **Already paid**, which is in your cash already. They come out of the fee. The rest is the **balance**, which is paid its delay after the deadline, and can't be negative.
 
-- A part payment is above zero, and is due up to three years off. A new date is refused if the payment would be expected before the plan's first day. You can type it as a percentage, such as 30%. That's saved as an amount, rounded down to the cent, so it doesn't follow a later change of fee.
+- A part payment is above zero, and is due up to three years off. A new date is refused if the payment would be expected before the plan's first day. Its amount is read as "Already paid" is, in your browser's language, and with the same refusals. You can also type it as a percentage, such as 30% or 12.5%. That's saved as an amount, rounded down to the cent, so it doesn't follow a later change of fee.
 - It counts from the day that it's expected, and only if its job is taken. Fees, hourly rates and "earns the most" go by the whole fee.
 - If a job isn't taken, its card says that you may have to give back what's already paid. Your cash doesn't change.
 - A declined offer may suggest a **deposit**: the smallest whole amount that gets it in when it's moved from the balance to the job's start, or to the plan's first day if that's later. Apply adds it as a part payment, so an offer that has six gets none. A suggested fee, deadline or delay changes only the balance's amount or day.

@@ -1,5 +1,4 @@
 // What's in a form while it's being filled in, and the checks that it has to pass.
-import locale
 import time { Date }
 import unicode
 import ./books { max_days_ahead }
@@ -8,7 +7,7 @@ import ./entries {
   days_after, max_delay, max_months,
 }
 import ./job { Cents, Lateness, max_lateness }
-import ./typed_amount { read_amount, write_amount }
+import ./typed_amount { TypedAmount }
 
 pub data Mistake { message: Text }
 
@@ -16,7 +15,7 @@ pub data Mistake { message: Text }
 pub data OverFee { cents: Cents }
 
 // `saved` is the part payment that the form was opened with.
-pub data PartForm { amount: Text = "", due: Date?, saved: PartPayment? = none }
+pub data PartForm { amount: TypedAmount = TypedAmount {}, due: Date?, saved: PartPayment? = none }
 
 pub data OfferForm {
   id: Int,
@@ -34,11 +33,7 @@ pub data OfferForm {
 pub fn OfferForm.of(offer: Offer) -> OfferForm {
   Offer { id, name, hours, start, deadline, fee, delay, is_pinned, already_paid, parts: saved } =
     offer
-  parts = saved.map(it => PartForm {
-    amount: write_amount(it.amount, locale.decimal_mark()),
-    due: it.due,
-    saved: it,
-  })
+  parts = saved.map(it => PartForm { amount: TypedAmount.of(it.amount), due: it.due, saved: it })
 
   OfferForm { id, name, hours, start, deadline, fee, delay, is_pinned, already_paid, parts }
 }
@@ -53,17 +48,19 @@ pub fn OfferForm.add_part(edit self, first_day: Date) {
 pub fn OfferForm.balance(self) -> Cents? {
   var cents = (try Money.of(try @fee)).units - (try Money.of(@already_paid else 0)).units
   for part in @parts {
-    if not part.amount.is_blank() { cents -= (try part.read_amount(@fee)).units }
+    if not part.amount.text.is_blank() { cents -= (try part.read_amount(@fee)).units }
   }
 
   cents
 }
 
-fn PartForm.read_amount(self, fee: Number?) -> PartAmount? {
-  PartAmount.of(try read_amount(@amount, fee, locale.decimal_mark()))
-}
+fn PartForm.read_amount(self, fee: Number?) -> PartAmount? { PartAmount.of(try @amount.value(fee)) }
 
 fn PartForm.to_payment(self, fee: Money, first_day: Date, lateness: Lateness) -> PartPayment {
+  if not @amount.is_percentage() and not @amount.refusal.is_empty() {
+    fail Mistake { message: @amount.refusal }
+  }
+
   amount = @read_amount(fee) else fail Mistake {
     message: "Enter an amount above 0 and up to 100,000,000, or a percentage of the fee.",
   }

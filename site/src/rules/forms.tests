@@ -63,7 +63,7 @@ test "a part payment's date may have passed if it's still expected, or if it was
     (-4, -5, 0, false),
   )
   saved = PartPayment { amount: 5, due: books.date_of(saved_day) }
-  part = PartForm { amount: "5", due: books.date_of(day), saved }
+  part = PartForm { amount: TypedAmount.of(5), due: books.date_of(day), saved }
   today = books.first_day
   form = OfferForm {
     id: 1,

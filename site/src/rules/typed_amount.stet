@@ -1,19 +1,30 @@
-// Reads a part payment's amount, which she may type as a percentage of the fee. That's not a
-// number, so its field holds plain text. `mark` is her language's decimal mark.
+// A part payment's amount, which she may type as a percentage of the fee.
+import locale
 import unicode
 import ./entries { Number }
 
+// `number` is what a field for amounts reads from the `text`. If it can't, `refusal` says why.
+pub data TypedAmount { text: Text = "", number: Number? = none, refusal: Text = "" }
+
+pub fn TypedAmount.of(amount: Number) -> TypedAmount {
+  TypedAmount { text: "{amount}", number: amount }
+}
+
+pub fn TypedAmount.is_percentage(self) -> Bool { unicode.trim(@text).ends_with("%") }
+
+pub fn TypedAmount.value(self, fee: Number?) -> Number? {
+  if @is_percentage() { read_share(@text, fee, locale.decimal_mark()) } else { @number }
+}
+
 type Percent = Decimal(6)
 
-// A percentage is rounded down to the cent, and is none until there's a fee.
-pub fn read_amount(typed: Str, fee: Number?, mark: Str) -> Number? {
-  text = unicode.trim(typed)
-  digits = text.strip_suffix("%") else return Number.read(try respell(text, mark))
+// A percentage is rounded down to the cent, and is none until there's a fee. `mark` is the page's
+// decimal mark.
+fn read_share(typed: Str, fee: Number?, mark: Str) -> Number? {
+  digits = try unicode.trim(typed).strip_suffix("%")
   percent = try Percent.read(try respell(unicode.trim(digits), mark))
   (try fee).mul_div_decimal(percent, Percent(100), :floor)
 }
-
-pub fn write_amount(amount: Number, mark: Str) -> Text { "{amount}".replace(".", mark) }
 
 // Thousands may be marked, but a slip such as 12,50 for 12.50 mustn't be taken for 1,250.
 fn respell(number: Str, mark: Str) -> Text? {

@@ -20,8 +20,7 @@ pub view CatchUpDialog(today: Date, on.close) {
   var early = Set<ReceiptKey>()
 
   live said = Map.of_pairs(@typed_hours.filter_map((id, typed) => (id, try read_hours_left(typed))))
-  live caught_up =
-    catch_up.catch_up(state.books, state.plan, today, said: @said, early: @early)
+  live caught_up = catch_up.catch_up(state.books, state.plan, today, said: @said, early: @early)
   live suggested = Number.units(suggested_cash(@caught_up, @late))
 
   var typed_cash: Number? = @suggested
@@ -115,7 +114,9 @@ pub view CatchUpDialog(today: Date, on.close) {
       if @mistake is some(message) { <p class="alert danger" role="alert">{message}</p> }
       <footer>
         <button type="button" on.click={on.close()}>"Cancel"</button>
-        <button class="primary" on.click={if event.click_count > 1 { event.prevent_default() }}>"Plan from today"</button>
+        <button class="primary" on.click={if event.click_count > 1 { event.prevent_default() }}>
+          "Plan from today"
+        </button>
       </footer>
     </form>
   </dialog.Dialog>
@@ -162,7 +163,9 @@ view Payments(title: Str, payments: [Receipt], answer: view(Receipt), ...ul) {
       <ul ...>
         for receipt in payments.sorted_by(it => it.due) key receipt.key() {
           <li>
-            <p>"{receipt.title()}, {words.money(receipt.amount.units)} on {date_text(receipt.due)}"</p>
+            <p>
+              "{receipt.title()}, {words.money(receipt.amount.units)} on {date_text(receipt.due)}"
+            </p>
             answer(receipt)
           </li>
         }

@@ -33,7 +33,12 @@ pub view StaleNotice() {
       </strong>
       " It may count on hours that have gone."
     </p>
-    <button class="small" on.click={@is_catching_up = state.check_the_date() > state.books.first_day}>"Catch up"</button>
+    <button
+      class="small"
+      on.click={@is_catching_up = state.check_the_date() > state.books.first_day}
+    >
+      "Catch up"
+    </button>
   </aside>
   if @is_catching_up {
     <CatchUpDialog today={state.today} on.close={@is_catching_up = false}/>

@@ -4,6 +4,7 @@ import ../rules/job { Cents, max_parts }
 import ../rules/problem { max_jobs }
 import ../state
 import ../words
+import ./amount_field { AmountField }
 import ./form_dialog { FormDialog, outdated_form }
 
 pub const too_many_offers =
@@ -74,10 +75,10 @@ view PartFields(edit entered: OfferForm) {
     if not @entered.parts.is_empty() { <h3>"Part payments"</h3> }
     for at, _ in @entered.parts key at {
       <div class="part">
-        <input
+        <AmountField
           aria-label="Amount of part payment {at + 1}"
           placeholder="500 or 30%"
-          value={edit @entered.parts[at].amount}
+          typed={edit @entered.parts[at].amount}
         />
         <input
           type="date"

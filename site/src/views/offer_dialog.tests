@@ -68,6 +68,7 @@ test "a part payment is above zero, and is due from the plan's first day to thre
     ("0", "2027-03-01", no_amount),
     ("", "2027-03-01", no_amount),
     ("-5%", "2027-03-01", no_amount),
+    ("12,50", "2027-03-01", "This isn't valid."),
     ("5", "", "Enter the day that it's due."),
     (
       "5",
@@ -163,6 +164,20 @@ test "a part payment can be written as her language does, and is the same when i
   tab.click("Save")
   expect saved_books(tab).offers[0].parts.map(it => it.amount.units) == [cents]
   expect tab.is_visible("Edit World atlas")
+}
+
+test "what's typed in a part payment stays with it as others are added and removed" {
+  tab = open_in("de-DE")
+  tab.click("Edit Atlas")
+  for typed in ["1.500", "30%", "12,50", "1.500"] { add_part(tab, typed) }
+  tab.click("Remove part payment 1")
+  tab.click("Save")
+  expect tab.texts(css("dialog .alert"))
+    == ["Part payment 3: That could be two numbers. Write 1500 or 1.5."]
+  tab.type("Amount of part payment 3", "1500")
+  tab.press("enter")
+  expect saved_books(tab).offers[0].parts.map(it => it.amount.units) == [900_00, 12_50, 1500_00]
+  expect not tab.has_text(css("body"), "You had typed")
 }
 
 // Digits in groups, with the marks that various languages put between them.
