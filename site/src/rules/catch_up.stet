@@ -3,7 +3,7 @@
 // an offer, with no work done. A pinned job's payments go by the days that they're expected.
 import time { Date, epoch_day }
 import ./books { Books }
-import ./entries { Bill, HoursLeft, Money, Number, Offer, PartPayment, days_after }
+import ./entries { Bill, HoursLeft, Money, Number, Offer, PartPayment, days_after, parts_by }
 import ./fit
 import ./job { Cents, Lateness }
 import ./plan { Plan }
@@ -251,7 +251,8 @@ spec fn is_moved_on(offer: Offer, today: Date, late: Int, early: PaidEarly, kept
         offer.parts.has(part) and part.expected_day(late) >= epoch_day(today)
       }
     } else {
-      already_paid.units == offer.already_paid.units + offer.parts_by(epoch_day(today) - 1, late)
+      already_paid.units
+          == offer.already_paid.units + parts_by(epoch_day(today) - 1, late, offer.parts)
         and parts == offer.parts.filter(it => it.expected_day(late) >= epoch_day(today))
     }
 }
@@ -267,7 +268,7 @@ pub spec fn CatchUp.cash_on(self, last: Int) -> Int { @expected_cash + @books.bi
 // `last`.
 spec fn handed_over(offer: Offer, left: Int, today: Date, late: Int, last: Int) -> Int {
   if left <= 0 { return offer.paid_by(last, late) }
-  if offer.is_pinned { offer.parts_by(epoch_day(today) - 1, late) } else { 0 }
+  if offer.is_pinned { parts_by(epoch_day(today) - 1, late, offer.parts) } else { 0 }
 }
 
 spec fn promised_by(last: Int, late: Int, offers: [Offer]) -> Int {
@@ -333,8 +334,29 @@ fn without_offers(before: Books, today: Date, early: PaidEarly) -> CatchUp {
   receipts = bills_between(before.first_day, today, before.bills)
   expected_cash = before.cash.units + receipts.sum(it => it.signed_cents())
   var caught_up = CatchUp { books: after, expected_cash, receipts }
-  for bill in before.bills {
+  spec start = caught_up
+  for at, bill in before.bills {
+    invariant identical(caught_up.books, Books { ..start.books, bills: caught_up.books.bills })
+    invariant caught_up.pinned.is_empty() and caught_up.opening(early) == before.cash.units
+    invariant caught_up.listed() == start.listed() + next_months(today, before.bills[..at])
+    invariant every last: Int {
+      caught_up.cash_on(last) - ahead_on(last, caught_up.to_come, early)
+        == expected_cash + billed_between(epoch_day(today), last, before.bills[..at])
+    }
+
     if caught_up.rest_of(bill, early) is some(rest) { caught_up.books.bills.push(rest) }
+  }
+
+  spec first = epoch_day(before.first_day)
+  prove every last: Int {
+    not (first <= epoch_day(today) <= last + 1)
+      or before.billed_by(last)
+        == before.billed_by(epoch_day(today) - 1)
+          + billed_between(epoch_day(today), last, before.bills)
+  } by {
+    if first <= epoch_day(today) <= last + 1 {
+      bills_split_at(before.bills, first, epoch_day(today), last)
+    }
   }
 
   caught_up
@@ -342,6 +364,19 @@ fn without_offers(before: Books, today: Date, early: PaidEarly) -> CatchUp {
 
 // Returns the bill if it has a month left, once any month that was paid early is taken off.
 fn CatchUp.rest_of(edit self, bill: Bill, early: PaidEarly) -> Bill? {
+  spec today = old @books.first_day
+  claim identical(@books, old @books) and @pinned == old @pinned
+  claim @opening(early) == (old self).opening(early)
+  claim @listed() == (old self).listed() + next_months(today, [bill])
+  claim every last: Int {
+    @expected_cash
+        - ahead_on(last, @to_come, early)
+        + (if result is some(rest) { rest.cents_between(epoch_day(today), last) } else { 0 })
+      == old @expected_cash
+        - ahead_on(last, old @to_come, early)
+        + bill.cents_between(epoch_day(today), last)
+  }
+
   (next, later) = try bill.split_next(@books.first_day)
   if bill.is_income and @settle(month_of(bill, next), false, early) { later } else { bill }
 }
@@ -349,6 +384,21 @@ fn CatchUp.rest_of(edit self, bill: Bill, early: PaidEarly) -> Bill? {
 // Lists a payment as one that's supposed to have come, or as still to come. Returns whether it has
 // come, and so has joined the expected cash.
 fn CatchUp.settle(edit self, payment: Receipt, is_supposed: Bool, early: PaidEarly) -> Bool {
+  claim result == (is_supposed or early.has(payment.key()))
+  claim identical(@books, old @books) and @pinned == old @pinned
+  claim @expected_cash == old @expected_cash + if result { payment.signed_cents() } else { 0 }
+  claim @opening(early) == (old self).opening(early)
+  claim @listed() == (old self).listed() + payment.signed_cents()
+  claim every last: Int {
+    ahead_on(last, @to_come, early)
+      == ahead_on(last, old @to_come, early)
+        + if result and not is_supposed and last < epoch_day(payment.due) {
+          payment.signed_cents()
+        } else {
+          0
+        }
+  }
+
   if is_supposed { @receipts.push(payment) } else { @to_come.push(payment) }
   has_come = is_supposed or early.has(payment.key())
   if has_come { @expected_cash += payment.signed_cents() }
@@ -384,6 +434,17 @@ fn month_of(bill: Bill, due: Date) -> Receipt {
 
 spec fn billed_between(first: Int, last: Int, bills: [Bill]) -> Int {
   bills.sum(bill => bill.cents_between(first, last))
+}
+
+proof fn bills_split_at(bills: [Bill], first: Int, middle: Int, last: Int) {
+  require first <= middle <= last + 1
+  claim billed_between(first, last, bills)
+    == billed_between(first, middle - 1, bills) + billed_between(middle, last, bills)
+
+  if bills.last() is some(bill) {
+    entries.months_split_at(bill, bill.months, first, middle, last)
+    bills_split_at(bills[..bills.size - 1], first, middle, last)
+  }
 }
 
 // Returns the payments to invoice, if the job is done.
@@ -460,9 +521,49 @@ fn CatchUp.settle_job(
   is_done: Bool,
   early: PaidEarly,
 ) -> (Offer, List<Receipt>) {
+  proved require offer.is_pinned
+  spec first = epoch_day(old @books.first_day)
+  spec lateness = old @books.lateness
+  claim identical(@books, old @books) and @pinned == old @pinned
+  claim @opening(early) == (old self).opening(early)
+  claim @listed() == (old self).listed() + offer.fee.units - offer.already_paid.units
+  claim result.0.hours == offer.hours
+  claim is_done or is_moved_on(offer, @books.first_day, lateness, early, result.0)
+  claim not is_done or every payment in result.1 { epoch_day(payment.due) >= first }
+  claim every last: Int { total_by(last, result.1) == result.0.paid_by(last, lateness) }
+  claim every last: Int {
+    last < first - 1
+      or @expected_cash - ahead_on(last, @to_come, early) + total_by(last, result.1)
+        == old @expected_cash - ahead_on(last, old @to_come, early) + offer.paid_by(last, lateness)
+  }
+
+  claim if early.is_empty() and not is_done {
+    @expected_cash == old @expected_cash + parts_by(first - 1, lateness, offer.parts)
+  }
+
   (today, late) = (@books.first_day, @books.lateness)
   var paid = offer.already_paid.units, parts = List<PartPayment>(), unpaid = List<Receipt>()
   for at, part in offer.parts {
+    spec seen = offer.parts[..at]
+
+    invariant identical(@books, old @books) and @pinned == old @pinned
+    invariant @opening(early) == (old self).opening(early)
+    invariant @listed() == (old self).listed() + seen.sum(it => it.amount.units)
+    invariant paid + parts.sum(it => it.amount.units)
+      == offer.already_paid.units + seen.sum(it => it.amount.units)
+    invariant @expected_cash - old @expected_cash == paid - offer.already_paid.units
+    invariant every it in parts { offer.parts.has(it) and it.expected_day(late) >= first }
+    invariant every it in unpaid { epoch_day(it.due) >= first }
+    invariant has_paid_early(offer, early)
+      or (parts == seen.filter(it => it.expected_day(late) >= first)
+        and paid == offer.already_paid.units + parts_by(first - 1, late, seen))
+    invariant every last: Int { total_by(last, unpaid) == parts_by(last, late, parts) }
+    invariant every last: Int {
+      last < first - 1
+        or @expected_cash - ahead_on(last, @to_come, early) + total_by(last, unpaid)
+          == old @expected_cash - ahead_on(last, old @to_come, early) + parts_by(last, late, seen)
+    }
+
     due = part.expected_date(late)
     payment = Receipt { id: offer.id, name: offer.name, amount: part.amount, due, part: at }
     if @settle(payment, due < today, early) {

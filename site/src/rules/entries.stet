@@ -96,12 +96,12 @@ pub fn Offer.as_job(self, first_day: Date, lateness: Lateness) -> Job {
 // What she expects the client to have paid by the epoch day `last`, besides `already_paid`.
 pub spec fn Offer.paid_by(self, last: Int, lateness: Int) -> Int {
   balance = @fee.units - @already_paid.units - @parts.sum(part => part.amount.units)
-  @parts_by(last, lateness)
+  parts_by(last, lateness, @parts)
     + if epoch_day(@deadline) + @delay + lateness <= last { balance } else { 0 }
 }
 
-pub spec fn Offer.parts_by(self, last: Int, lateness: Int) -> Int {
-  @parts.sum(part => if part.expected_day(lateness) <= last { part.amount.units } else { 0 })
+pub spec fn parts_by(last: Int, lateness: Int, parts: [PartPayment]) -> Int {
+  parts.sum(part => if part.expected_day(lateness) <= last { part.amount.units } else { 0 })
 }
 
 // A bill to pay, or money that she's owed for work that's done. It falls due `months` times, a
@@ -131,6 +131,14 @@ spec fn Bill.cents_of_months(self, count: Int, first: Int, last: Int) -> Int {
   is_due = @due.plus_months(@skipped + count - 1) is some(date) and first <= epoch_day(date) <= last
   cents = if not is_due { 0 } else if @is_income { @amount.units } else { -@amount.units }
   @cents_of_months(count - 1, first, last) + cents
+}
+
+pub proof fn months_split_at(bill: Bill, count: Size, first: Int, middle: Int, last: Int) {
+  require count <= max_months, first <= middle <= last + 1
+  claim bill.cents_of_months(count, first, last)
+    == bill.cents_of_months(count, first, middle - 1) + bill.cents_of_months(count, middle, last)
+
+  if count > 0 { months_split_at(bill, count - 1, first, middle, last) }
 }
 
 // Each date is counted from the first, so rent on the 31st goes back to the 31st after February.
@@ -168,13 +176,41 @@ pub fn Bill.split_next(self, today: Date) -> (Date, Bill?)? {
   }
 
   for month in 0..@months {
+    invariant every last: Int { @cents_of_months(month, first, last) == 0 }
+
     if @date_of(month) is some(date) and date >= today {
       months = Months.of(@months - month - 1) else return (date, none)
-      return (date, Bill { ..self, months, skipped: @skipped + month + 1 })
+      later = Bill { ..self, months, skipped: @skipped + month + 1 }
+      prove every last: Int {
+        @cents_between(first, last)
+          == @cents_of_months(month + 1, first, last) + later.cents_between(first, last)
+      } by {
+        later_months_add_up(self, later, month + 1, months, first, last)
+      }
+
+      return (date, later)
     }
   }
 
   none
+}
+
+proof fn later_months_add_up(
+  bill: Bill,
+  later: Bill,
+  passed: Size,
+  count: Size,
+  first: Int,
+  last: Int,
+) {
+  require passed + count <= max_months, later.skipped == bill.skipped + passed
+  require (later.due, later.amount, later.is_income) == (bill.due, bill.amount, bill.is_income)
+  claim bill.cents_of_months(passed + count, first, last)
+    == bill.cents_of_months(passed, first, last) + later.cents_of_months(count, first, last)
+
+  if count > 0 {
+    later_months_add_up(bill, later, passed, count - 1, first, last)
+  }
 }
 
 pub spec fn Bill.falls_due_from(self, today: Date) -> Bool {

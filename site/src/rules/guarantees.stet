@@ -78,7 +78,7 @@ pub proof fn money_counts_from_its_date(entered: Books, posed: Problem, shown: P
   }
 
   claim every job in shown.schedule.jobs() {
-    every part in job.parts { part.expected_day(job.lateness) < shown.days.size }
+    every part in job.parts { part.day + part.days_late(job.lateness) < shown.days.size }
   }
 
   claim every payment in posed.payments { 0 <= payment.day < shown.days.size }
@@ -160,8 +160,11 @@ proof fn parts_agree(first: Int, day: Int, late: Lateness, parts: [PartPayment],
   }
 
   claim payments.sum(it => it.cents) == parts.sum(it => it.amount.units)
-  claim payments.sum(it => if day >= 0 and it.expected_day(late) <= day { it.cents } else { 0 })
-    == parts.sum(it => if it.expected_day(late) <= first + day { it.amount.units } else { 0 })
+  claim payments.sum(it => if day >= 0 and it.day + it.days_late(late) <= day {
+    it.cents
+  } else {
+    0
+  }) == parts.sum(it => if it.expected_day(late) <= first + day { it.amount.units } else { 0 })
 
   if parts.size > 0 {
     parts_agree(first, day, late, parts[..parts.size - 1], payments[..parts.size - 1])

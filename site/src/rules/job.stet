@@ -21,8 +21,8 @@ pub type Lateness = Int where 0 <= it <= max_lateness
 // A part payment. Its `day` is the agreed one, unless it `is_fixed` as the day that she expects it.
 pub data Part { day: Day, cents: Cents, is_fixed: Bool = false }
 
-pub fn Part.expected_day(self, lateness: Lateness) -> Day {
-  if @is_fixed { @day } else { @day + lateness }
+pub fn Part.days_late(self, lateness: Lateness) -> Lateness {
+  if @is_fixed { 0 } else { lateness }
 }
 
 // Work may be done on `start`, on `deadline` and on any day between them. What's `already_paid` and
@@ -59,7 +59,7 @@ pub spec fn Job.paid_by(self, day: Int) -> Int {
   claim 0 <= result <= @fee - @already_paid
 
   balance = @fee - @already_paid - @parts.sum(part => part.cents)
-  parts = @parts.sum(part => if day >= 0 and part.expected_day(@lateness) <= day {
+  parts = @parts.sum(part => if day >= 0 and part.day + part.days_late(@lateness) <= day {
     part.cents
   } else {
     0
@@ -75,14 +75,17 @@ pub fn Job.payments(self) -> List<Payment> {
   claim every day: Int { cash.balance_on(day, 0, result) == @paid_by(day) }
   claim every payment in result {
     payment.day == @payday + @lateness or any part in @parts {
-      payment.day == max(0, part.expected_day(@lateness)) and payment.cents == part.cents
+      payment.day == max(0, part.day + part.days_late(@lateness)) and payment.cents == part.cents
     }
   }
 
   // If she lowers the lateness after catching up, a part payment's day may have passed. It isn't in
   // her cash yet, so it mustn't drop out of the plan.
-  parts =
-    @parts.map(part => Payment { day: max(0, part.expected_day(@lateness)), cents: part.cents })
+  parts = @parts.map(part => Payment {
+    day: max(0, part.day + part.days_late(@lateness)),
+    cents: part.cents,
+  })
+
   if @is_split() and @balance() == 0 { return parts }
   parts + [Payment { day: @payday + @lateness, cents: @balance() }]
 }

@@ -114,7 +114,7 @@ spec fn has_every_payment(day_count: Int, problem: Problem) -> Bool {
     and (every payment in problem.payments { payment.day < day_count })
     and every job in problem.jobs {
       job.payday + job.lateness < day_count
-        and every part in job.parts { part.expected_day(job.lateness) < day_count }
+        and every part in job.parts { part.day + part.days_late(job.lateness) < day_count }
     }
 }
 
@@ -124,7 +124,9 @@ fn days_to_show(problem: Problem) -> Size {
 
   last_payment = problem.payments.map(it => it.day).max() else 0
   last_payday = problem.jobs.map(it => it.payday + it.lateness).max() else 0
-  last_part =
-    problem.jobs.flat_map(job => job.parts.map(it => it.expected_day(job.lateness))).max() else 0
+  last_part = problem.jobs
+      .flat_map(job => job.parts.map(it => it.day + it.days_late(job.lateness)))
+      .max()
+    else 0
   max(min_days, max(last_payment, max(last_payday, last_part)) + 1 + days_after_last_payment)
 }

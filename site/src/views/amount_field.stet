@@ -25,5 +25,11 @@ pub view AmountField(edit typed: TypedAmount, ...input) {
   <input value={edit @typed.text} .../>
 
   // This belongs to no form, so that its refusal of a percentage doesn't stop one.
-  <input hidden form="" aria-label="Amount as read" value={edit @number} on.mount={@reader = element}/>
+  <input
+    hidden
+    form=""
+    aria-label="Amount as read"
+    value={edit @number}
+    on.mount={@reader = element}
+  />
 }
