@@ -67,7 +67,15 @@ pub fn Judge.new(problem: Problem) -> Judge {
       }
     }
 
-    events.append(job.payments().map(it => Event { day: it.day, cents: it.cents, job: position }))
+    fees = job.payments().map(it => Event { day: it.day, cents: it.cents, job: position })
+    prove every selection: Selection {
+      every day: Int {
+        moved_by(day, fees, selection)
+          == if selection.includes(position) { job.paid_by(day) } else { 0 }
+      }
+    }
+
+    events.append(fees)
   }
 
   spec all = events
