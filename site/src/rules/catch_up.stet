@@ -336,8 +336,6 @@ fn without_offers(before: Books, today: Date, early: PaidEarly) -> CatchUp {
   var caught_up = CatchUp { books: after, expected_cash, receipts }
   spec start = caught_up
   for at, bill in before.bills {
-    invariant identical(caught_up.books, Books { ..start.books, bills: caught_up.books.bills })
-    invariant caught_up.pinned.is_empty() and caught_up.opening(early) == before.cash.units
     invariant caught_up.listed() == start.listed() + next_months(today, before.bills[..at])
     invariant every last: Int {
       caught_up.cash_on(last) - ahead_on(last, caught_up.to_come, early)

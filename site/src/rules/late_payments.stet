@@ -88,7 +88,6 @@ pub fn with_late_payments(caught_up: CatchUp, late: LatePayments) -> Books {
       }
     }
 
-    invariant identical(after, Books { ..before, offers: after.offers, bills: after.bills })
     invariant after.offers.size == before.offers.size
       and every job, offer in before.offers { has_same_terms(after.offers[job], offer) }
 
@@ -100,13 +99,8 @@ pub fn with_late_payments(caught_up: CatchUp, late: LatePayments) -> Books {
     invariant after.bills.size
       == before.bills.size
         + caught_up.receipts[..at].count(it => late.has(it) and not stays_with_job(it, before))
-    invariant after.bills[..before.bills.size] == before.bills
     invariant every it in caught_up.receipts[..at] {
       not late.has(it) or is_in_range(it, late.new_day(it), before.first_day)
-    }
-
-    invariant every it in caught_up.receipts[..at] {
-      not late.has(it) or is_awaited(it, late.new_day(it), after)
     }
 
     if not late.has(receipt) { continue }
