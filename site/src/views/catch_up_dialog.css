@@ -6,4 +6,4 @@ li label { display: flex; gap: 0.5rem; align-items: center; white-space: nowrap 
 .new-day { flex-basis: 100%; justify-content: end }
 .new-day input { width: auto }
 .jobs input { width: 5.5rem }
-.new-date { position: sticky; top: 0; z-index: 1 }
+.new-date { position: sticky; top: 0; z-index: 1; max-height: 25vh; overflow-y: auto; box-shadow: 0 2px 8px rgb(0 0 0 / 0.2) }
