@@ -42,7 +42,7 @@ When you come back on a later day, **Catch up** moves the plan on, and carries o
 - It lists what's still to come, with the days that it's expected: the next month of each invoice, and each other part payment and balance of a pinned job. Mark one **Paid already**, and it joins the suggested cash and leaves the forecast. A repeating invoice's later months keep their dates, and its form then has just those months.
 - It lists each bill that it supposes you've paid, month by month. Mark one **Not paid yet**, and it's no longer taken out of the suggested cash, and stays under Bills as a single bill for the day that you'll pay. That starts as today, and can be up to two years off. Later months are unchanged.
 - It doesn't ask about a bill that isn't due yet. If you pay one early, edit or remove it under Bills yourself, or it's taken out of your cash again on its day.
-- If a job has hours left, all that it has paid joins its "Already paid", and its balance is still to come even if that day has passed. An unpaid part payment stays a part payment, expected on its new day, and isn't invoiced. One that isn't expected yet keeps its agreed date, even if that has passed. The fee stays the same.
+- If a job has hours left, all that its client has paid joins its "Already paid", and its balance is still to come even if that day has passed. An unpaid part payment stays a part payment, expected on its new day, and isn't invoiced. One that isn't expected yet keeps its agreed date, even if that has passed. The fee stays the same.
 - An offer that isn't pinned has brought you nothing. If a part payment's date has passed, today becomes its agreed date.
 - The suggested cash follows your answers until you type your own. If yours differs, it says by how much, and accepts it. One Undo takes it all back.
 
@@ -54,7 +54,9 @@ When you come back on a later day, **Catch up** moves the plan on, and carries o
 - **What if a fee and a bill fall on the same day?** A day is judged by the cash at its end, so the fee covers the bill.
 - **What if nothing is left for the balance?** Then it isn't shown as a payment, or invoiced, and "all in by" goes by the part payments. A part payment may also come after the balance.
 - **Is lateness added to a day that you give when catching up?** No, since that's the day that you expect. Books that were saved before such days were kept have that day less the lateness as an agreed date, and keep it.
-- **What if you lower the lateness, and an unpaid part payment would then be expected before the plan starts?** That can happen after catching up. It isn't in your cash yet, so it's expected on the plan's first day, and keeps its agreed date.
+- **What if you say that you'll pay a bill today, and the date changes before you save?** Your answer is kept, and is then refused until you give a day that hasn't gone.
+- **Can a percentage have a decimal comma?** No. It's written as in 12.5% in every language.
+- **What if you lower the lateness, and a part payment that wasn't expected yet would then be expected before the plan starts?** That can happen after catching up. It isn't in your cash yet, so it's expected on the plan's first day, and keeps its agreed date.
 - **What if no fee, deadline, delay or deposit would get an offer in?** The page says so. Each suggestion changes one term of one offer, and a fee or a deposit is in whole dollars, euros and so on.
 
 There can be up to 20 offers, since the search is exact. With 20 much alike and two years of bills, planning took 3 seconds in Chromium, and the suggestions about 65 more in the background, or 80 with five part payments each. With 20 varied ones, it all took under a second. A deadline or a bill's first date can be up to two years off, an invoice's or a part payment's up to three, and a payment delay up to a year. The invoice form allows the lateness on top of that, since a finished job's invoice can be that much later. Choosing a currency only changes the symbol.
@@ -68,7 +70,7 @@ Hours and money, from the dates and amounts in your saved entries (guarantees.st
 - An accepted offer gets exactly its hours, with none before its start or after its deadline. A declined one gets none. The booked jobs are just the chosen set, each once (plan.stet).
 - No date has more work than its free hours. Those are its weekday's, unless you've changed that date (books.stet).
 - What's already paid, the part payments and the balance add up to exactly the fee (entries.stet, job.stet). That the balance isn't negative is checked whenever an offer is made, changed or read.
-- A day's cash is the opening cash, with just the bills, invoices and accepted offers' payments that are expected by then, each once. Bills and invoices count from the plan's first day, and a monthly one once a month from its first date. A part payment is expected the lateness after its date, and a balance the lateness after its deadline and delay. No part payment is lost because its date has passed. What's already paid is never added (entries.stet).
+- A day's cash is the opening cash, with just the bills, invoices and accepted offers' payments that are expected by then, each once. Bills and invoices count from the plan's first day, and a monthly one once a month from its first date, without the months that catching up has taken off. A part payment is expected the lateness after its date, or on it if you gave that day when catching up, and a balance the lateness after its deadline and delay. No part payment is lost because its date has passed. What's already paid is never added (entries.stet).
 - More lateness never gives you more of an accepted job's money by any day, and delays it by no more than the extra days (job.stet).
 - The setting takes just the whole numbers from 0 to 90 (forms.stet), and changing it changes nothing else in the books, so no offer's fee, hours or agreed dates (books.stet).
 - The forecast reaches every bill and every payment of an accepted job. Each of its days that's below the floor is flagged once, with its exact shortfall, and no other day is. The flags are in order, and the lowest day is the first on which cash is lowest (cash.stet).
@@ -88,12 +90,12 @@ The advice on a declined offer:
 
 Catching up (catch_up.stet):
 
-- Just the unfinished offers remain. A pinned one has the hours that you entered, or else loses those that were planned before today. Its part payments that were expected before today join what's already paid, and another offer's past agreed dates move to today. Nothing else in an offer changes. Nor do your floor, the lateness or any later day's free hours.
-- Every sum that you're owed is in just one place: the suggested cash, an invoice or an offer that remains. Each bill counts once, and what was already paid isn't added again. This is about the suggested cash, and not an amount that you type. If yours includes a payment that came sooner than expected, that's counted twice until you edit its offer or remove its invoice.
-- Your pinned jobs owe you the same money on the same days, whatever hours you enter. If those hours no longer fit, the job isn't taken, and the forecast leaves out what it's still to pay.
-- Every pinned job is listed. The listed payments, less any that you mark as not paid, add up to just the money that comes into the suggested cash.
-- A payment that you mark as not paid is a part payment again if its job remains, and otherwise one single invoice. No fee, no job's balance and no other bill changes. Its new day is refused just if it's missing, before today or over three years off (late_payments.stet).
-- That payment counts once, and only from its new day. This is proved only for the lateness that you had when you caught up. If you lower that later, a part payment moves to before the day that you gave (bug 1 in REVIEWS.md).
+- Just the unfinished offers remain. A pinned one has the hours that you entered, or else loses those that were planned before today. Its part payments that were expected before today join what's already paid, and nothing else does unless you mark one of its payments. Another offer's past dates for part payments move to today. Nothing else in an offer changes. Nor do your floor, the lateness or any later day's free hours.
+- Every sum that you're owed, and every bill, is in just one place: the suggested cash or what's still to come. What was already paid isn't added again. This is about the suggested cash, and not an amount that you type. If yours includes a payment that you haven't marked as paid already, that's counted twice.
+- Your bills, invoices and pinned jobs bring the same money on the same days, whatever hours you enter, apart from the payments that you mark. One that's paid already is in your cash from today, and isn't added on its day. If a job's hours no longer fit, it isn't taken, and the forecast leaves out what it's still to pay.
+- Every pinned job is listed. The listed payments add up to all that those jobs owe you, the bills and invoices before today, and one more month of each invoice that has one. Your cash changes by just those that are listed as paid or that you mark as paid already, less any that you mark as not paid.
+- A payment that you mark as not paid is a part payment again if its job remains, and otherwise one single invoice or bill. No fee, no job's balance and no other bill changes. Its new day is refused just if it's missing, before today or over three years off, or two for a bill (late_payments.stet).
+- That payment counts once, and only from its new day, whatever the lateness becomes. That the offer's form keeps that day is only tested.
 
 Clearing the example (example.stet):
 
@@ -112,17 +114,18 @@ Saving an offer or a bill (books.stet):
 
 **Only tested:**
 
-- That the page gives the rules the right values: the plan of the present books, the position of a declined offer, the entry that a form was opened on, and your answers when catching up.
+- That the page gives the rules the right values: the plan of the present books, the position of a declined offer, the entry that a form was opened on, and your answers and the date when catching up.
 - Which jobs a declined offer would push out, which reason is given when several are true, and that a pin brings the extra fees that a card names.
-- That the new plan after catching up keeps the promises that fitted, and has the same cash and work if you'd pinned all that was taken. That's tried on generated books, and so are the name, amount and date of each listed payment, that each part payment is listed by itself, and that each new invoice has an id of its own. What the dialog says of each job is tried on examples.
+- That the new plan after catching up keeps the promises that fitted, and has the same cash and work if you'd pinned all that was taken. That's tried on generated books, and so are the name, amount and date of each listed payment, that each part payment and each month is listed by itself, that an invoice's month still to come is its next, and that each new invoice or bill has an id of its own. What the dialog says of each job is tried on examples.
+- That catching up copes with a change of date, which is tried with drawn jumps forward and back. The tests fake the date, and no real sleep was tried.
 - That the example's entries get the example's ids, and yours get ids of your own.
 - That books saved before there was a lateness open with 0, and that every answer at 0 is as it was. The earlier tests all run at 0.
-- All that's drawn, including a deposit's share of the fee, that cards and forms give the agreed dates, and that a row's amounts are under their marks and don't overlap, at six widths. The forms, including how a typed amount or percentage is read, and a part payment's dates. Pinning, saving, undo and two tabs at once. Page tests read back the figures, the lists and the chart's lines.
+- All that's drawn, including a deposit's share of the fee, that cards and forms give the agreed dates, and that a row's amounts are under their marks and don't overlap, at six widths. The forms, including how a typed amount or percentage is read, a part payment's dates, and an invoice that has had a month paid early. A part payment's amount is compared with "Already paid" in five languages. Pinning, saving, undo and two tabs at once. Page tests read back the figures, the lists and the chart's lines.
 
 The choice is also compared with a slow model that tries every set, with up to 6 offers and with 20. So are the terms of each declined offer, with up to 6. Both are compared with part payments and with late clients too, with up to 6 offers.
 
 ## The code
 
-site/src/rules has no vars or views. There, books.stet turns what's entered into a problem, search.stet chooses, plan.stet schedules and forecasts, and advice.stet explains. catch_up.stet and late_payments.stet move the books on to today. fit.stet, merit.stet and guarantees.stet never run: they say what's proved, and the lemmas are in site/src/rules/proofs. state.stet saves the books, adviser.stet gets the advice from a worker, and site/src/views draws it all.
+site/src/rules has no vars or views. There, books.stet turns what's entered into a problem, search.stet chooses, plan.stet schedules and forecasts, and advice.stet explains. catch_up.stet and late_payments.stet move the books on to today. fit.stet, merit.stet and guarantees.stet never run: they say what's proved, and the lemmas are in site/src/rules/proofs. state.stet saves the books, calendar.stet reads the date, adviser.stet gets the advice from a worker, and site/src/views draws it all.
 
 The page uses Stet's look, icons, data table, tabs, dialogs, toasts, tooltips, shortcuts and undo. The calendar isn't a data table or its grid, because its cells are days that wrap, with no rows to sort. Nor are the part payments or the lists for catching up, which are a form's fields. Stet has no part here for charts.
