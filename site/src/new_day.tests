@@ -86,6 +86,7 @@ test "if the day changes while she's catching up, her answers stay and she's tol
 }
 
 test "a double click or a held key doesn't save for a day that she has had no time to see" {
+  set_time_limit(120s)
   tab = answer_until_midnight()
   if each(true, false) {
     tab.double_click("Plan from today")

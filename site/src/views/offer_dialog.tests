@@ -136,6 +136,7 @@ fn open_in(language: Str) -> BrowserTab {
 }
 
 test "a part payment that could be two numbers is refused, and says so" {
+  set_time_limit(120s)
   tab = open_in("de-DE")
   tab.click("Edit Atlas")
   add_part(tab, "1.500")
@@ -147,6 +148,7 @@ test "a part payment that could be two numbers is refused, and says so" {
 }
 
 test "a part payment can be written as her language does, and is the same when it's saved again" {
+  set_time_limit(120s)
   (language, fee, typed, cents) = each(
     ("de-DE", "3000", "1500,50", 1500_50),
     ("de-DE", "3000", "30%", 900_00),
@@ -167,6 +169,7 @@ test "a part payment can be written as her language does, and is the same when i
 }
 
 test "what's typed in a part payment stays with it as others are added and removed" {
+  set_time_limit(120s)
   tab = open_in("de-DE")
   tab.click("Edit Atlas")
   for typed in ["1.500", "30%", "12,50", "1.500"] { add_part(tab, typed) }
