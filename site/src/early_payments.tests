@@ -159,6 +159,53 @@ test "the form has the months that are left of an invoice, and saving it brings 
   expect cash_steps(tab) == steps
 }
 
+test "one month of an invoice can be unpaid while its next is paid already" {
+  set_time_limit(120s)
+  zine = Bill { id: 101, name: "Zine", amount: 500, due: march(4), months: 3, is_income: true }
+  tab = begin_catching_up(Books { first_day: march_1, bills: [zine] }, 7)
+  tab.click("Not paid yet: Zine, Mar 4")
+  tab.type("Now expected: Zine, Mar 4", "2027-03-22")
+  tab.click("Paid already: Zine, Apr 4")
+  expect cash_field(tab) == "500.00"
+  tab.click("Plan from today")
+  expect cash_steps(tab) == ["Mar 22: $1,000", "May 4: $1,500"]
+}
+
+// She comes back a day later, and says that the invoice's next month has been paid.
+fn mark_the_next_month(tab: BrowserTab, due: Str) -> BrowserTab {
+  tab.close()
+  wait(24h)
+  later = open_example()
+  later.click("Catch up")
+  later.click("Paid already: Zine, {due}")
+  later.click("Plan from today")
+  later
+}
+
+test "each month of an invoice can be paid early in turn, until the invoice is gone" {
+  set_time_limit(120s)
+  on_march_30 = mark_the_next_month(after_an_early_month(), "Apr 30")
+  expect saved_books(on_march_30).cash == 1000 and cash_steps(on_march_30) == ["May 31: $1,500"]
+
+  on_march_31 = mark_the_next_month(on_march_30, "May 31")
+  expect saved_books(on_march_31) == Books { first_day: march(31), cash: 1500 }
+  on_march_31.click("Bills")
+  expect on_march_31.is_visible("No bills yet. Add your rent, and anything else that's coming.")
+}
+
+test "a balance that moves between the lists with the hours left keeps its mark in each" {
+  set_time_limit(120s)
+  tab = begin_catching_up(Books { first_day: march_1, offers: [quick] }, 7)
+  tab.click("Not paid yet: Quick, Mar 5")
+  tab.type("Hours left: Quick", "2")
+  expect not tab.is_checked("Paid already: Quick, Mar 5")
+  tab.click("Paid already: Quick, Mar 5")
+  tab.type("Hours left: Quick", "0")
+  expect tab.is_checked("Not paid yet: Quick, Mar 5") and cash_field(tab) == "0.00"
+  tab.type("Hours left: Quick", "2")
+  expect tab.is_checked("Paid already: Quick, Mar 5") and cash_field(tab) == "1000.00"
+}
+
 // A sum that she's owed. `title` is what catching up calls it.
 data Owed { name: Text, title: Text, due: Date, cents: Int }
 

@@ -236,3 +236,22 @@ test "a day that she gave is an agreed date again once she changes it in the for
   tab.click("Save")
   expect cash_steps(tab) == ["Mar 20: -$800", "Apr 14: $100", "May 16: $2,200"]
 }
+
+test "a day that she gave is listed as it is after the lateness changes, and can be paid early" {
+  set_time_limit(120s)
+  first_visit = await_a_part_payment()
+  enter(first_visit, "30")
+  first_visit.close()
+  wait(24h * 2)
+
+  tab = open_example()
+  tab.click("Catch up")
+  expect tab.texts(css(".jobs p")) == ["Atlas has 42 h left."]
+  expect tab.texts(css(".to-come p"))
+    == ["Atlas (part payment 1), $900 on Mar 30", "Atlas, $2,100 on Jun 1"]
+  tab.click("Paid already: Atlas (part payment 1), Mar 30")
+  expect tab.value("Cash as today begins") == "1100.00"
+  tab.click("Plan from today")
+  expect tab.is_visible("Already paid $900") and flags(tab).is_empty()
+  expect cash_steps(tab) == ["Mar 20: $100", "Jun 1: $2,200"]
+}

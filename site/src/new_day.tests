@@ -85,6 +85,28 @@ test "if the day changes while she's catching up, her answers stay and she's tol
   expect cash_steps(tab) == ["Mar 20: -$650", "Mar 22: $0"]
 }
 
+test "a bill that she'll pay today is refused after midnight, until she gives a new day" {
+  set_time_limit(120s)
+  rent = Bill { id: 100, name: "Rent", amount: 1500, due: march(3), months: 2 }
+  before = Books { first_day: march_1, cash: 200, bills: [rent] }
+  tab = open_with(before)
+  tab.click("Catch up")
+  tab.click("Not paid yet: Rent, Mar 3")
+  Calendar.date = march(9)
+  tab.click("Plan from today")
+  expect heading(tab) == "Catch up to today, Mar 9" and tab.count(css("dialog .danger")) == 0
+  expect tab.value("Day that you'll pay: Rent, Mar 3") == "2027-03-08"
+
+  tab.click("Plan from today")
+  expect tab.texts(css("dialog .danger"))
+    == ["Rent: Enter the day that you'll pay it, which is today or later."]
+  expect saved_books(tab) == before
+
+  tab.type("Day that you'll pay: Rent, Mar 3", "2027-03-09")
+  tab.click("Plan from today")
+  expect flags(tab) == ["Mar 9 – Apr 2 $1,300 short", "Apr 3 onward $2,800 short"]
+}
+
 test "a double click or a held key doesn't save for a day that she has had no time to see" {
   set_time_limit(120s)
   tab = answer_until_midnight()

@@ -1,9 +1,10 @@
 // How catching up deals with a bill that she hasn't paid.
-import test_tabs { BrowserTab, css }
+import test_tabs { BrowserTab, css, wait }
 import ./rules/books { Books }
 import ./rules/entries { Bill, Offer }
 import ./visits {
-  cash_field, cash_steps, come_back_to, first_week_offer, flags, march, march_1, saved_books,
+  cash_field, cash_steps, come_back_to, first_week_offer, flags, march, march_1, open_example,
+  saved_books,
 }
 
 with test_tabs
@@ -72,4 +73,23 @@ test "she'll pay a bill from today to two years off" {
     expect tab.texts(css("dialog [role=alert]")) == [refusal]
     expect saved_books(tab) == short_of_rent
   }
+}
+
+test "a bill that she has put off is listed once on its new day, and can be put off again" {
+  set_time_limit(120s)
+  first_visit = come_back_to(Books { ..short_of_rent, offers: [] }, 7)
+  first_visit.click("Catch up")
+  first_visit.click("Not paid yet: Rent, Mar 3")
+  first_visit.type(pay_day, "2027-03-10")
+  first_visit.click("Plan from today")
+  first_visit.close()
+  wait(24h * 7)
+
+  tab = open_example()
+  tab.click("Catch up")
+  expect tab.texts(css(".bills p")) == ["Rent, $1,500 on Mar 10"] and cash_field(tab) == "-1300.00"
+  tab.click("Not paid yet: Rent, Mar 10")
+  expect tab.value("Day that you'll pay: Rent, Mar 10") == "2027-03-15"
+  tab.click("Plan from today")
+  expect flags(tab) == ["Mar 15 – Apr 2 $1,300 short", "Apr 3 onward $2,800 short"]
 }

@@ -13,6 +13,11 @@ test "the forecast reaches a fee that comes long after the last bill" {
   expect [368, 369].map(day => plan.days[day].balance) == [0, 9000]
 }
 
+test "the forecast reaches a balance's day, even if nothing is left for the balance" {
+  paid_in_full = Job { ..job(1, 30, (0, 4), 9000, 60), already_paid: 9000, lateness: 7 }
+  expect Plan(week_of([paid_in_full])).days.size == 72
+}
+
 test "a part payment counts from its day, even after the balance, and only if its job is taken" {
   parts = [Part { day: 400, cents: 300 }, Part { day: 2, cents: 200 }]
   taken = Job { ..job(1, 30, (0, 4), 9000, 10), already_paid: 1000, parts }

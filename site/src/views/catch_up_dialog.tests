@@ -511,3 +511,21 @@ test "a finished job that was paid in full beforehand leaves nothing to list or 
   tab.click("Plan from today")
   expect saved_books(tab) == Books { first_day: march(15), cash: 1000 }
 }
+
+test "a job for nothing counts as a payment, but a fee that's all been paid doesn't" {
+  set_time_limit(120s)
+  favor = Offer { ..first_week_offer(11, "Favor", 0, 30), hours: 6, is_pinned: true }
+  logo = Offer { ..favor, id: 12, name: "Logo", fee: 600, already_paid: 600, delay: 60 }
+  before = Books { first_day: march_1, offers: [favor, logo] }
+  first_visit = open_with(before)
+  expect first_visit.texts(css(".summary dd"))[..2] == ["$600", "all in by Apr 4"]
+  expect first_visit.texts(css(".facts p")).filter(it => it.starts_with("Pays"))
+    == ["Pays Apr 4, 30 days after the deadline"]
+  first_visit.close()
+
+  tab = come_back_to(before, 7)
+  tab.click("Catch up")
+  expect tab.texts(css(".jobs p"))
+    == ["Favor is done, and becomes an unpaid invoice.", "Logo is done and paid."]
+  expect tab.texts(css(".receipts p, .to-come p, .bills p")) == ["Favor, $0 on Apr 4"]
+}

@@ -168,6 +168,26 @@ test "a part payment can be written as her language does, and is the same when i
   expect tab.is_visible("Edit World atlas")
 }
 
+test "a percentage has a decimal point and thousands commas, whatever her language" {
+  set_time_limit(120s)
+  no_amount = "Enter an amount above 0 and up to 100,000,000, or a percentage of the fee."
+  (language, typed, refusal): (Str, Str, Text) = each(
+    ("de-DE", "12.5%", ""),
+    ("de-DE", "12,5%", "Part payment 1: {no_amount}"),
+    ("en-US", "1,000%", "The payments are $27,000 over the fee. The balance can't be negative."),
+  )
+  tab = open_in(language)
+  tab.click("Edit Atlas")
+  add_part(tab, typed)
+  tab.click("Save")
+  if refusal.is_empty() {
+    expect saved_books(tab).offers[0].parts == [part_on(1, 375)]
+  } else {
+    expect tab.texts(css("dialog .alert")) == [refusal]
+    expect saved_books(tab).offers[0].parts.is_empty()
+  }
+}
+
 test "what's typed in a part payment stays with it as others are added and removed" {
   set_time_limit(120s)
   tab = open_in("de-DE")
