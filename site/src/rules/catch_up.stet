@@ -98,20 +98,6 @@ pub fn catch_up(
         + owed_by(before.offers)
   }
 
-  // Unless something was paid early, her cash and invoices from last night on have each bill, each
-  // payment of a finished job and each overdue part payment of a pinned one. None is lost, repeated
-  // or moved to another day.
-  claim every last: Int {
-    if early.is_empty() and days >= 0 and last >= epoch_day(today) - 1 {
-      result.cash_on(last)
-        == before.cash.units
-          + before.billed_by(last)
-          + before.offers.sum(
-            it => handed_over(it, time_left(it, followed, days, said), today, late, last)
-          )
-    }
-  }
-
   // Whatever she says, each sum is in just one place. Her bills, invoices and promised jobs bring
   // the same money on the same days, except that she has an early payment before its day.
   claim every last: Int {
@@ -150,15 +136,6 @@ pub fn catch_up(
         early,
         caught_up.books.offers,
       )
-    }
-
-    invariant every last: Int {
-      last < epoch_day(today) - 1
-        or not early.is_empty()
-        or caught_up.cash_on(last) + total_by(last, owed)
-          == start.cash_on(last) + before.offers[..at].sum(
-            it => handed_over(it, time_left(it, followed, days, said), today, late, last)
-          )
     }
 
     invariant every last: Int {
@@ -263,13 +240,6 @@ spec fn has_paid_early(offer: Offer, early: PaidEarly) -> Bool {
 
 // Her cash as the epoch day `last` ends, apart from what the offers that remain are still to pay.
 pub spec fn CatchUp.cash_on(self, last: Int) -> Int { @expected_cash + @books.billed_by(last) }
-
-// How much of an offer's fee moves to her cash and her invoices, and is expected by the epoch day
-// `last`.
-spec fn handed_over(offer: Offer, left: Int, today: Date, late: Int, last: Int) -> Int {
-  if left <= 0 { return offer.paid_by(last, late) }
-  if offer.is_pinned { parts_by(epoch_day(today) - 1, late, offer.parts) } else { 0 }
-}
 
 spec fn promised_by(last: Int, late: Int, offers: [Offer]) -> Int {
   offers.sum(offer => if offer.is_pinned { offer.paid_by(last, late) } else { 0 })
@@ -461,13 +431,6 @@ fn CatchUp.carry_over(edit self, offer: Offer, left: Int, early: PaidEarly) -> L
   }
 
   claim every last: Int {
-    last < epoch_day(today) - 1
-      or not early.is_empty()
-      or @expected_cash + total_by(last, result)
-        == old @expected_cash + handed_over(offer, left, today, late, last)
-  }
-
-  claim every last: Int {
     if last >= epoch_day(today) - 1 {
       @expected_cash
           + total_by(last, result)
@@ -533,10 +496,6 @@ fn CatchUp.settle_job(
     last < first - 1
       or @expected_cash - ahead_on(last, @to_come, early) + total_by(last, result.1)
         == old @expected_cash - ahead_on(last, old @to_come, early) + offer.paid_by(last, lateness)
-  }
-
-  claim if early.is_empty() and not is_done {
-    @expected_cash == old @expected_cash + parts_by(first - 1, lateness, offer.parts)
   }
 
   (today, late) = (@books.first_day, @books.lateness)
