@@ -5,7 +5,7 @@ import time { Date, epoch_day }
 import ./books { Books }
 import ./entries { Bill, HoursLeft, Money, Number, Offer, PartPayment, days_after, parts_by }
 import ./fit
-import ./job { Cents, Lateness }
+import ./job { Cents }
 import ./plan { Plan }
 
 // `invoices` is how many of a finished job's payments are still to come.
@@ -532,7 +532,7 @@ fn CatchUp.settle_job(
   }
 
   // A balance isn't supposed to have come while there's work left, even if its day has passed.
-  if balance_payment(offer, late) is some(payment) {
+  if balance_payment(offer, @books) is some(payment) {
     if @settle(payment, is_done and payment.due < today, early) {
       paid += payment.amount.units
     } else {
@@ -543,10 +543,9 @@ fn CatchUp.settle_job(
   (Offer { ..offer, already_paid: Number.units(paid), parts }, unpaid)
 }
 
-// There's none if the other payments leave nothing for it.
-fn balance_payment(offer: Offer, late: Lateness) -> Receipt? {
-  if offer.balance() == 0 and offer.fee > 0 { return none }
-  due = days_after(offer.deadline, offer.delay + late)
+fn balance_payment(offer: Offer, books: Books) -> Receipt? {
+  if not books.job_for(offer).pays_a_balance() { return none }
+  due = days_after(offer.deadline, offer.delay + books.lateness)
   Receipt { id: offer.id, name: offer.name, amount: offer.balance(), due }
 }
 

@@ -54,6 +54,10 @@ pub fn Job.deposit_day(self) -> Day { max(0, @start) }
 // Whether any of the fee comes apart from the balance.
 pub fn Job.is_split(self) -> Bool { @already_paid > 0 or not @parts.is_empty() }
 
+// A balance isn't a payment if the rest of the fee leaves nothing for it. A job for nothing has no
+// other payment, so it still has this one.
+pub fn Job.pays_a_balance(self) -> Bool { @balance() > 0 or not @is_split() }
+
 // What the client pays from day 0 to `day`, if the job is taken.
 pub spec fn Job.paid_by(self, day: Int) -> Int {
   claim 0 <= result <= @fee - @already_paid
@@ -68,8 +72,7 @@ pub spec fn Job.paid_by(self, day: Int) -> Int {
   parts + if 0 <= @payday + @lateness <= day { balance } else { 0 }
 }
 
-// All that's still to be paid, on the days that it's expected. There's no last payment if the
-// others leave nothing for it.
+// All that's still to be paid, on the days that it's expected.
 pub fn Job.payments(self) -> List<Payment> {
   claim @already_paid + result.sum(payment => payment.cents) == @fee
   claim every day: Int { cash.balance_on(day, 0, result) == @paid_by(day) }
@@ -79,15 +82,29 @@ pub fn Job.payments(self) -> List<Payment> {
     }
   }
 
-  // If she lowers the lateness after catching up, a part payment's day may have passed. It isn't in
-  // her cash yet, so it mustn't drop out of the plan.
-  parts = @parts.map(part => Payment {
+  if @pays_a_balance() { @expected_parts() + [@expected_balance()] } else { @expected_parts() }
+}
+
+// The last day on which anything is expected. Here a balance counts even if it's nothing, so this is
+// never before the deadline.
+pub fn Job.last_day(self) -> Day {
+  claim @payday + @lateness <= result
+  claim every part in @parts { part.day + part.days_late(@lateness) <= result }
+
+  max(@expected_balance().day, @expected_parts().map(it => it.day).max() else 0)
+}
+
+// If she lowers the lateness after catching up, a part payment's day may have passed. It isn't in
+// her cash yet, so it mustn't drop out of the plan.
+fn Job.expected_parts(self) -> List<Payment> {
+  @parts.map(part => Payment {
     day: max(0, part.day + part.days_late(@lateness)),
     cents: part.cents,
   })
+}
 
-  if @is_split() and @balance() == 0 { return parts }
-  parts + [Payment { day: @payday + @lateness, cents: @balance() }]
+fn Job.expected_balance(self) -> Payment {
+  Payment { day: @payday + @lateness, cents: @balance() }
 }
 
 // Allowing for a later client never makes her look safer on any day, and never loses her money.

@@ -123,10 +123,6 @@ fn days_to_show(problem: Problem) -> Size {
   claim has_every_payment(result, problem)
 
   last_payment = problem.payments.map(it => it.day).max() else 0
-  last_payday = problem.jobs.map(it => it.payday + it.lateness).max() else 0
-  last_part = problem.jobs
-      .flat_map(job => job.parts.map(it => it.day + it.days_late(job.lateness)))
-      .max()
-    else 0
-  max(min_days, max(last_payment, max(last_payday, last_part)) + 1 + days_after_last_payment)
+  last_fee = problem.jobs.map(job => job.last_day()).max() else 0
+  max(min_days, max(last_payment, last_fee) + 1 + days_after_last_payment)
 }

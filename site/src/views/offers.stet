@@ -104,7 +104,7 @@ fn payment_lines(job: Job) -> List<Text> {
   if not job.is_split() { return ["Pays {payday}"] }
 
   var lines = job.parts.map(part => (part.day, "Pays {words.payment(part)}"))
-  if job.balance() > 0 {
+  if job.pays_a_balance() {
     lines.push((job.payday, "Pays the balance of {words.money(job.balance())} on {payday}"))
   }
 
