@@ -1,0 +1,134 @@
+// What it means for a listing to be true of her books, and why it then leaves nothing out.
+part of listing
+
+pub spec fn total(payments: [ListedPayment]) -> Int { payments.sum(it => it.signed_cents()) }
+
+spec fn next_months(today: Date, bills: [Bill]) -> Int {
+  bills.sum(it => if it.is_income and it.falls_due_from(today) { it.amount.units } else { 0 })
+}
+
+spec fn owed_by(offers: [Offer]) -> Int {
+  offers.sum(it => if it.is_pinned { it.fee.units - it.already_paid.units } else { 0 })
+}
+
+// What's left of an offer after this many days of the plan, or what she says is left.
+spec fn time_left_after(days: Int, offer: Offer, followed: Plan, said: HoursSaid) -> Int {
+  opaque
+  booking = followed.schedule.bookings.first_where(it => it.job.id == offer.id)
+  if offer.is_pinned and said.get(offer.id) is some(hours) {
+    hours.units
+  } else if offer.is_pinned and booking is some(booked) {
+    offer.hours.units - fit.time_until(days, booked.daily)
+  } else {
+    offer.hours.units
+  }
+}
+
+pub spec fn are_past_months(months: [ListedPayment], books: Books, today: Date) -> Bool {
+  total(months) == books.billed_by(epoch_day(today) - 1)
+    and every month in months { is_past_month(month, today) }
+}
+
+pub spec fn is_past_month(month: ListedPayment, today: Date) -> Bool {
+  month.source is :bill | :invoice and month.is_supposed and month.due < today
+}
+
+pub spec fn are_open_bills(open_bills: [OpenBill], books: Books, today: Date) -> Bool {
+  open_bills.map(it => it.bill) == books.bills.filter(it => it.falls_due_from(today))
+    and every open in open_bills { is_split_truly(open, today) }
+}
+
+// By any day, the next month and the later ones come to just what the bill does from today on.
+pub spec fn is_split_truly(open: OpenBill, today: Date) -> Bool {
+  OpenBill { bill, next, later } = open
+  next.source == (if bill.is_income { Source.invoice } else { Source.bill })
+    and next.amount == bill.amount
+    and not next.is_supposed
+    and every last: Int {
+      bill.cents_between(epoch_day(today), last)
+        == (if epoch_day(next.due) <= last { next.signed_cents() } else { 0 })
+          + if later is some(rest) { rest.cents_between(epoch_day(today), last) } else { 0 }
+    }
+}
+
+pub spec fn are_listed_offers(offers: [ListedOffer], books: Books, today: Date) -> Bool {
+  offers.map(it => it.offer) == books.offers
+    and every listed in offers { is_listed_truly(listed, books.lateness, today) }
+}
+
+// A pinned job has each part payment and its balance listed. Another offer has nothing listed, and
+// all of its hours left.
+pub spec fn is_listed_truly(listed: ListedOffer, lateness: Int, today: Date) -> Bool {
+  offer = listed.offer
+  if not offer.is_pinned {
+    return listed.time_left == offer.hours.units
+      and listed.parts.is_empty()
+      and listed.balance is none
+  }
+
+  balance = offer.fee.units - offer.already_paid.units - offer.parts.sum(it => it.amount.units)
+  listed.parts.map(it => it.saved) == offer.parts
+    and (every it in listed.parts {
+      is_from(listed, it.payment, it.saved.amount.units, it.saved.expected_day(lateness))
+        and it.payment.is_supposed == (it.payment.due < today)
+    })
+    and if listed.balance is some(payment) {
+      is_from(listed, payment, balance, epoch_day(offer.deadline) + offer.delay + lateness)
+        and payment.is_supposed == (listed.time_left <= 0 and payment.due < today)
+    } else {
+      balance == 0
+    }
+}
+
+pub spec fn is_from(listed: ListedOffer, payment: ListedPayment, cents: Int, day: Int) -> Bool {
+  payment.source == (if listed.time_left > 0 { Source.unfinished_job } else { Source.finished_job })
+    and payment.id == listed.offer.id
+    and payment.name == listed.offer.name
+    and payment.amount.units == cents
+    and epoch_day(payment.due) == day
+}
+
+pub spec fn payments_of(listed: ListedOffer) -> [ListedPayment] {
+  listed.parts.map(it => it.payment) + if listed.balance is some(it) { [it] } else { [] }
+}
+
+pub spec fn all_payments(
+  past_months: [ListedPayment],
+  open_bills: [OpenBill],
+  offers: [ListedOffer],
+) -> [ListedPayment] {
+  past_months
+    + open_bills.filter(it => it.bill.is_income).map(it => it.next)
+    + offers.flat_map(it => payments_of(it))
+}
+
+proof fn all_that_is_owed_is_listed(
+  past_months: [ListedPayment],
+  open_bills: [OpenBill],
+  offers: [ListedOffer],
+  books: Books,
+  today: Date,
+) {
+  require are_open_bills(open_bills, books, today), are_listed_offers(offers, books, today)
+  claim total(all_payments(past_months, open_bills, offers))
+    == total(past_months) + next_months(today, books.bills) + owed_by(books.offers)
+
+  prove total(open_bills.filter(it => it.bill.is_income).map(it => it.next))
+    == open_bills.map(it => it.bill).sum(it => if it.is_income { it.amount.units } else { 0 })
+  prove total(open_bills.filter(it => it.bill.is_income).map(it => it.next))
+    == next_months(today, books.bills)
+
+  offers_list_all_they_owe(offers, books.lateness, today)
+}
+
+proof fn offers_list_all_they_owe(offers: [ListedOffer], lateness: Int, today: Date) {
+  require every listed in offers { is_listed_truly(listed, lateness, today) }
+  claim total(offers.flat_map(it => payments_of(it))) == owed_by(offers.map(it => it.offer))
+
+  if offers.last() is some(listed) {
+    prove total(listed.parts.map(it => it.payment))
+      == listed.parts.map(it => it.saved).sum(it => it.amount.units)
+    prove total(payments_of(listed)) == owed_by([listed.offer])
+    offers_list_all_they_owe(offers[..offers.size - 1], lateness, today)
+  }
+}
