@@ -1,17 +1,13 @@
 import messages { Intl }
 import random
+import ./entries { HoursLeft }
 import ./example { example_books }
 import ./forms { BillForm, OfferForm }
-import ./late_payments { LatePayments, suggested_cash, with_late_payments }
-import ./sample_books { random_books, random_late_books, random_split_books }
+import ./marks { key_of }
+import ./plan { Plan }
+import ./sample_books { books_after, random_books, random_late_books, random_split_books }
 
 with Intl = messages.English {}
-
-// She catches up after this many days, and has the cash that was expected.
-fn books_after(days: Int, before: Books) -> Books {
-  caught_up = catch_up(before, Plan(before.problem()), before.date_of(days))
-  Books { ..caught_up.books, cash: Number.units(caught_up.expected_cash) }
-}
 
 test "if she promises the plan and follows it, catching up changes no later day's cash or work" {
   var before = example_books(Date { year: 2027, month: 1, day: 8 })
@@ -80,31 +76,8 @@ test "catching up never breaks promises that fitted, or changes an unpinned offe
   }
 }
 
-test "the receipts are what the plan had coming in and going out before today, each on its day" (
-  seed: u64,
-) {
-  set_time_limit(120s)
-  before = random_books(seed)
-  followed = Plan(before.problem())
-  days = Int(seed % 90)
-  var planned = List<(Int, Text, Int)>()
-  for bill in before.bills {
-    for payment in before.payments_of(bill) {
-      planned.push((payment.day, bill.name, payment.cents))
-    }
-  }
-
-  for offer in before.offers.filter(it => it.is_pinned and followed.takes(it.id)) {
-    planned.push((before.day_of(offer.deadline) + offer.delay, offer.name, offer.fee.units))
-  }
-
-  receipts = catch_up(before, followed, before.date_of(days)).receipts
-  expect receipts.map(it => (before.day_of(it.due), it.name, it.signed_cents())).sorted()
-    == planned.filter(it => it.0 < days).sorted()
-}
-
 // All that an offer's client has paid, or is still to pay as a part of it or as an invoice.
-fn accounted_for(offer: Offer, came: [Receipt], after: Books) -> Int {
+fn accounted_for(offer: Offer, came: [ListedPayment], after: Books) -> Int {
   invoiced = after.bills.filter(it => it.name == offer.name).sum(it => it.amount.units)
   to_come = after.offer(offer.id).map(it => it.fee.units - it.already_paid.units) else 0
   offer.already_paid.units
@@ -132,21 +105,19 @@ fn expect_each_cent_once(take before: Books, seed: u64) {
   }
 
   today = before.date_of(rng.below(50))
-  followed = Plan(before.problem())
-  var came = catch_up(before, followed, today, said: said).to_come.filter(_ => rng.below(3) == 0)
-  early = Set.of(came.map(it => it.key()))
-  caught_up = catch_up(before, followed, today, said: said, early: early)
-  var late = LatePayments {}
-  for receipt in caught_up.receipts {
-    if rng.below(2) == 0 {
-      late.mark(receipt, today.plus_days(rng.below(9)))
-    } else {
-      came.push(receipt)
+  listing = Listing(before, Plan(before.problem()), today, said: said)
+  var marks = Marks {}, came = List<ListedPayment>()
+  for payment in listing.payments {
+    has_come = rng.below(if payment.is_supposed { 2 } else { 3 }) == 0
+    if has_come { came.push(payment) }
+    if has_come and not payment.is_supposed { marks.mark(payment, today) }
+    if payment.is_supposed and not has_come {
+      marks.new_days[key_of(payment)] = today.plus_days(rng.below(9))
     }
   }
 
-  after = with_late_payments(caught_up, late)
-  expect suggested_cash(caught_up, late) == before.cash.units + came.sum(it => it.signed_cents())
+  after = catch_up(listing, marks)
+  expect suggested_cash(listing, marks) == before.cash.units + came.sum(it => it.signed_cents())
   for bill in before.bills {
     still_due = after.bills.filter(it => it.name == bill.name).flat_map(it => after.payments_of(it))
     expect came.filter(it => it.name == bill.name).sum(it => it.signed_cents())
@@ -156,8 +127,10 @@ fn expect_each_cent_once(take before: Books, seed: u64) {
 
   for offer in before.offers {
     expect accounted_for(offer, came, after) == offer.fee.units
-    listed = caught_up.receipts.filter(it => it.name == offer.name and it.part is not none)
-    expect listed.map(it => PartPayment { amount: it.amount, due: it.due })
+    parts = listing.payments.filter(it => it.name == offer.name and it.part is not none)
+    expect parts
+        .filter(it => it.is_supposed)
+        .map(it => PartPayment { amount: it.amount, due: it.due })
       == offer.parts
         .map(it => PartPayment {
           amount: it.amount,

@@ -219,6 +219,13 @@ pub spec fn Bill.falls_due_from(self, today: Date) -> Bool {
   }
 }
 
+pub proof fn nothing_is_left(bill: Bill, count: Size, today: Date, last: Int) {
+  require count <= bill.months
+  claim bill.falls_due_from(today) or bill.cents_of_months(count, epoch_day(today), last) == 0
+
+  if count > 0 { nothing_is_left(bill, count - 1, today, last) }
+}
+
 // What the bill comes to by the epoch day `last`, if it falls on each of these dates.
 pub spec fn Bill.cents_on(self, dates: [Date], last: Int) -> Int {
   cents = @signed_cents()

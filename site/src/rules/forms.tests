@@ -1,8 +1,6 @@
 import messages { Intl }
 import ./books { Books }
-import ./catch_up { catch_up }
-import ./plan { Plan }
-import ./sample_books { random_books }
+import ./sample_books { books_after, random_books }
 
 with Intl = messages.English {}
 
@@ -19,7 +17,7 @@ test "the invoice for a job that was finished long before its deadline can be ed
     is_pinned: true,
   })
 
-  after = catch_up(before, Plan(before.problem()), before.date_of(1)).books
+  after = books_after(1, before)
   renamed = BillForm { ..BillForm.of(after.bills[0]), name: "World atlas" }
   expect renamed.to_bill(after.first_day, 0) == Bill { ..after.bills[0], name: "World atlas" }
 }
@@ -35,7 +33,7 @@ test "each bill and each open offer that catching up leaves can be saved as it i
     }
   }
 
-  after = catch_up(before, Plan(before.problem()), before.date_of(Int(seed % 20))).books
+  after = books_after(Int(seed % 20), before)
   for bill in after.bills {
     expect BillForm.of(bill).to_bill(after.first_day, after.lateness) == bill
   }

@@ -85,8 +85,8 @@ pub fn Job.payments(self) -> List<Payment> {
   if @pays_a_balance() { @expected_parts() + [@expected_balance()] } else { @expected_parts() }
 }
 
-// The last day on which anything is expected. Here a balance counts even if it's nothing, so this is
-// never before the deadline.
+// The last day on which anything is expected. Here a balance counts even if it's nothing, so this
+// is never before the deadline.
 pub fn Job.last_day(self) -> Day {
   claim @payday + @lateness <= result
   claim every part in @parts { part.day + part.days_late(@lateness) <= result }
@@ -103,9 +103,7 @@ fn Job.expected_parts(self) -> List<Payment> {
   })
 }
 
-fn Job.expected_balance(self) -> Payment {
-  Payment { day: @payday + @lateness, cents: @balance() }
-}
+fn Job.expected_balance(self) -> Payment { Payment { day: @payday + @lateness, cents: @balance() } }
 
 // Allowing for a later client never makes her look safer on any day, and never loses her money.
 pub proof fn lateness_only_delays(job: Job, later: Job, day: Int) {

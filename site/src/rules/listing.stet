@@ -42,13 +42,19 @@ pub data OpenBill { bill: Bill, next: ListedPayment, later: Bill? }
 
 pub data ListedPart { saved: PartPayment, payment: ListedPayment }
 
-// Only a pinned offer has its payments listed.
-pub data ListedOffer {
-  offer: Offer,
-  time_left: Int,
-  parts: List<ListedPart> = [],
-  balance: ListedPayment? = none,
+// A pinned job has each part payment and its balance listed. Another offer has nothing listed, and
+// all of its hours left.
+pub type ListedOffer {
+  pub readonly offer: Offer,
+  pub readonly time_left: Int,
+  pub readonly parts: List<ListedPart> = [],
+  pub readonly balance: ListedPayment? = none,
 }
+  claim if @offer.is_pinned {
+    are_all_payments(@parts, @balance, @offer, @time_left)
+  } else {
+    @parts.is_empty() and @balance is none and @time_left == @offer.hours.units
+  }
 
 pub fn ListedOffer.payments(self) -> List<ListedPayment> {
   claim result == payments_of(self)
@@ -80,7 +86,7 @@ pub fn Listing.new(books: Books, followed: Plan, today: Date, said: HoursSaid = 
   spec days = epoch_day(today) - epoch_day(books.first_day)
   claim identical(result.books, books) and result.today == today
   claim every it in result.offers {
-    it.time_left == time_left_after(days, it.offer, followed, said)
+    not it.offer.is_pinned or it.time_left == work_left_after(days, it.offer, followed, said)
   }
 
   // She's asked about each bill and invoice before today, one more month of each invoice that has
@@ -94,7 +100,7 @@ pub fn Listing.new(books: Books, followed: Plan, today: Date, said: HoursSaid = 
   past_months = past_months_of(books, today)
   open_bills = books.bills.filter_map(bill => split_bill(bill, today))
   offers =
-    books.offers.map(it => list_offer(it, time_left(it, followed, elapsed, said), books, today))
+    books.offers.map(it => list_offer(it, work_left(it, followed, elapsed, said), books, today))
   next_invoices = open_bills.filter(it => it.bill.is_income).map(it => it.next)
   payments = past_months + next_invoices + offers.flat_map(it => it.payments())
   prove payments == all_payments(past_months, open_bills, offers)
@@ -145,10 +151,9 @@ fn month_of(bill: Bill, due: Date, today: Date) -> ListedPayment {
   ListedPayment { source, id, name, amount, due, is_supposed: due < today }
 }
 
-fn time_left(offer: Offer, followed: Plan, elapsed: Int, said: HoursSaid) -> Int {
-  claim result == time_left_after(elapsed, offer, followed, said)
+fn work_left(offer: Offer, followed: Plan, elapsed: Int, said: HoursSaid) -> Int {
+  claim result == work_left_after(elapsed, offer, followed, said)
 
-  if not offer.is_pinned { return offer.hours.units }
   if said.get(offer.id) is some(hours) { return hours.units }
   daily = followed.time_by_day(offer.id)
   proof fit.time_until_is_a_sum(elapsed, daily)
@@ -156,20 +161,19 @@ fn time_left(offer: Offer, followed: Plan, elapsed: Int, said: HoursSaid) -> Int
 }
 
 fn list_offer(offer: Offer, left: Int, books: Books, today: Date) -> ListedOffer {
-  claim result.offer == offer and result.time_left == left
-  claim if offer.is_pinned or left == offer.hours.units {
-    is_listed_truly(result, books.lateness, today)
-  }
+  claim result.offer == offer
+  claim result.time_left == if offer.is_pinned { left } else { offer.hours.units }
+  claim has_expected_days(result, books.lateness, today)
 
-  var listed = ListedOffer { offer, time_left: left }
-  if not offer.is_pinned { return listed }
+  if not offer.is_pinned { return ListedOffer { offer, time_left: offer.hours.units } }
 
   Offer { id, name, .. } = offer
   source: Source = if left > 0 { :unfinished_job } else { :finished_job }
+  var parts = List<ListedPart>(), balance: ListedPayment? = none
   for at, part in offer.parts {
     (amount, due) = (part.amount, part.expected_date(books.lateness))
     payment = ListedPayment { source, id, name, amount, due, is_supposed: due < today, part: at }
-    listed.parts.push(ListedPart { saved: part, payment })
+    parts.push(ListedPart { saved: part, payment })
   }
 
   if books.job_for(offer).pays_a_balance() {
@@ -177,8 +181,8 @@ fn list_offer(offer: Offer, left: Int, books: Books, today: Date) -> ListedOffer
 
     // A balance isn't supposed to have come while there's work left, even if its day has passed.
     is_supposed = source == :finished_job and due < today
-    listed.balance = ListedPayment { source, id, name, amount: offer.balance(), due, is_supposed }
+    balance = ListedPayment { source, id, name, amount: offer.balance(), due, is_supposed }
   }
 
-  listed
+  ListedOffer { offer, time_left: left, parts, balance }
 }

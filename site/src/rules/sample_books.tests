@@ -3,7 +3,11 @@
 import random
 import time { Date }
 import ./books { Books }
+import ./catch_up { catch_up, suggested_cash }
 import ./entries { Bill, Number, Offer, PartPayment }
+import ./listing { Listing }
+import ./marks { Marks }
+import ./plan { Plan }
 
 pub fn random_books(seed: u64, first_day: Date? = none) -> Books {
   var rng = random.new(seed)
@@ -74,4 +78,10 @@ pub fn random_late_books(seed: u64) -> Books {
   }
 
   sample
+}
+
+// She catches up after this many days, marks nothing, and has the suggested cash.
+pub fn books_after(days: Int, before: Books) -> Books {
+  listing = Listing(before, Plan(before.problem()), before.date_of(days))
+  Books { ..catch_up(listing, Marks {}), cash: Number.units(suggested_cash(listing, Marks {})) }
 }

@@ -3,10 +3,11 @@ import locale
 import time { Date }
 import widgets/dialog
 import ../rules/books { Books }
-import ../rules/catch_up { PaidEarly, PinnedJob, Receipt, ReceiptKey }
+import ../rules/catch_up { catch_up, suggested_cash }
 import ../rules/entries { Balance, Number }
 import ../rules/forms { check_balance, read_hours_left }
-import ../rules/late_payments { LatePayments, suggested_cash, usual_new_day, with_late_payments }
+import ../rules/listing { ListedOffer, ListedPayment, Listing }
+import ../rules/marks { Marks, key_of }
 import ../state
 import ../words
 
@@ -16,12 +17,13 @@ pub view CatchUpDialog(today: Date, on.close) {
 
   // By job id. A job that she hasn't answered for goes by the plan.
   var typed_hours = Map<Int, Number?>()
-  var late = LatePayments {}
-  var early = Set<ReceiptKey>()
+  var marks = Marks {}
 
   live said = Map.of_pairs(@typed_hours.filter_map((id, typed) => (id, try read_hours_left(typed))))
-  live caught_up = catch_up.catch_up(state.books, state.plan, today, said: @said, early: @early)
-  live suggested = Number.units(suggested_cash(@caught_up, @late))
+  live listing = Listing(state.books, state.plan, today, said: @said)
+  live pinned = @listing.pinned_jobs()
+  live supposed = @listing.payments.filter(it => it.is_supposed)
+  live suggested = Number.units(suggested_cash(@listing, @marks))
 
   var typed_cash: Number? = @suggested
   var has_typed = false
@@ -44,17 +46,14 @@ pub view CatchUpDialog(today: Date, on.close) {
   fn save() {
     // In a handler, `today` is the date that was last drawn.
     if state.check_the_date() != today { return }
-    for job in @caught_up.pinned {
+    for job in @pinned.map(it => it.offer) {
       if @typed_hours.has(job.id) and not @said.has(job.id) {
         @mistake = "{job.name}: Enter the hours left, from 0 to 10,000."
         return
       }
     }
 
-    after = Books {
-      ..with_late_payments(@caught_up, @late),
-      cash: check_balance(@typed_cash),
-    } catch refusal {
+    after = Books { ..catch_up(@listing, @marks), cash: check_balance(@typed_cash) } catch refusal {
       @mistake = refusal.message
       return
     }
@@ -68,7 +67,7 @@ pub view CatchUpDialog(today: Date, on.close) {
     <form on.submit={save()} on.keydown.enter={if event.repeat { event.prevent_default() }}>
       <h2>"Catch up to today, {date_text(today)}"</h2>
       if @has_date_changed {
-        <NewDate today={today} come_due={@caught_up.receipts.filter(it => it.due >= @opened_on)}/>
+        <NewDate today={today} come_due={@supposed.filter(it => it.due >= @opened_on)}/>
       }
       <p>
         "This supposes that bills and invoices were paid on time, and that your pinned jobs had"
@@ -76,13 +75,12 @@ pub view CatchUpDialog(today: Date, on.close) {
         " you've started a job that isn't pinned, or it has paid you, pin it first."
         if state.books.lateness > 0 { " {words.lateness(state.books.lateness)}" }
       </p>
-      if not @caught_up.pinned.is_empty() {
+      if not @pinned.is_empty() {
         <section>
           <h3>"Your pinned jobs"</h3>
           <ul class="jobs">
-            for job in @caught_up.pinned {
-              late_count = @caught_up.receipts.count(it => it.id == job.id and @late.has(it))
-              <JobRow job={job} late_count={late_count} typed_hours={edit @typed_hours}/>
+            for job in @pinned key job.offer.id {
+              <JobRow job={job} marks={@marks} typed_hours={edit @typed_hours}/>
             }
           </ul>
         </section>
@@ -90,20 +88,21 @@ pub view CatchUpDialog(today: Date, on.close) {
       <Payments
         title="Paid to you"
         class="receipts"
-        payments={@caught_up.receipts.filter(it => it.is_income)}
-      >
-        view answer(receipt) { <NotPaidYet receipt={receipt} late={edit @late}/> }
-      </Payments>
-      <Payments title="Still to come" class="to-come" payments={@caught_up.to_come}>
-        view answer(receipt) { <PaidAlready receipt={receipt} early={edit @early}/> }
-      </Payments>
+        payments={@supposed.filter(it => it.is_income())}
+        marks={edit @marks}
+      />
+      <Payments
+        title="Still to come"
+        class="to-come"
+        payments={@listing.payments.filter(it => not it.is_supposed)}
+        marks={edit @marks}
+      />
       <Payments
         title="Bills that you paid"
         class="bills"
-        payments={@caught_up.receipts.filter(it => not it.is_income)}
-      >
-        view answer(receipt) { <NotPaidYet receipt={receipt} late={edit @late}/> }
-      </Payments>
+        payments={@supposed.filter(it => not it.is_income())}
+        marks={edit @marks}
+      />
       <label>
         "Cash as today begins"
         <input value={edit @typed_cash} on.input={@has_typed = true}/>
@@ -122,7 +121,7 @@ pub view CatchUpDialog(today: Date, on.close) {
   </dialog.Dialog>
 }
 
-view NewDate(today: Date, come_due: [Receipt]) {
+view NewDate(today: Date, come_due: [ListedPayment]) {
   titles = come_due.sorted_by(it => it.due).map(it => it.title())
 
   <p class="alert warning new-date" role="alert">
@@ -131,42 +130,42 @@ view NewDate(today: Date, come_due: [Receipt]) {
   </p>
 }
 
-view JobRow(job: PinnedJob, late_count: Size, edit typed_hours: Map<Int, Number?>) {
-  var typed: Number? = @typed_hours.get(job.id) else Number.units(job.time_left)
+view JobRow(job: ListedOffer, marks: Marks, edit typed_hours: Map<Int, Number?>) {
+  var typed: Number? = @typed_hours.get(job.offer.id) else Number.units(job.time_left)
 
   // Another tab may change the plan while this is open.
   task suggest_hours {
-    run while not @typed_hours.has(job.id)
+    run while not @typed_hours.has(job.offer.id)
     restart on job.time_left
 
     @typed = Number.units(job.time_left)
   }
 
   <li>
-    <p>"{job.name} {describe(job, late_count)}."</p>
+    <p>"{job.offer.name} {describe(job, marks)}."</p>
     <label>
       "Hours left"
       <input
         inputmode="decimal"
-        aria-label="Hours left: {job.name}"
+        aria-label="Hours left: {job.offer.name}"
         value={edit @typed}
-        on.input={@typed_hours[job.id] = @typed}
+        on.input={@typed_hours[job.offer.id] = @typed}
       />
     </label>
   </li>
 }
 
-view Payments(title: Str, payments: [Receipt], answer: view(Receipt), ...ul) {
+view Payments(title: Str, payments: [ListedPayment], edit marks: Marks, ...ul) {
   if not payments.is_empty() {
     <section>
       <h3>{title}</h3>
       <ul ...>
-        for receipt in payments.sorted_by(it => it.due) key receipt.key() {
+        for payment in payments.sorted_by(it => it.due) key key_of(payment) {
           <li>
             <p>
-              "{receipt.title()}, {words.money(receipt.amount.units)} on {date_text(receipt.due)}"
+              "{payment.title()}, {words.money(payment.amount.units)} on {date_text(payment.due)}"
             </p>
-            answer(receipt)
+            <MarkFields payment={payment} marks={edit @marks}/>
           </li>
         }
       </ul>
@@ -174,48 +173,27 @@ view Payments(title: Str, payments: [Receipt], answer: view(Receipt), ...ul) {
   }
 }
 
-view PaidAlready(receipt: Receipt, edit early: PaidEarly) {
-  fn set_early(is_early: Bool) {
-    if is_early { @early.add(receipt.key()) } else { @early.swap_remove(receipt.key()) }
-  }
+view MarkFields(payment: ListedPayment, edit marks: Marks) {
+  live row = "{payment.title()}, {date_text(payment.due)}"
+  live meaning = if payment.is_supposed { "Not paid yet" } else { "Paid already" }
 
   <label>
     <input
       type="checkbox"
-      aria-label="Paid already: {receipt.title()}, {date_text(receipt.due)}"
-      checked={@early.has(receipt.key())}
-      on.change={set_early(checked)}
+      aria-label="{@meaning}: {@row}"
+      checked={@marks.has(payment)}
+      on.change={if checked { @marks.mark(payment, state.today) } else { @marks.unmark(payment) }}
     />
-    "Paid already"
+    {@meaning}
   </label>
-}
-
-view NotPaidYet(receipt: Receipt, edit late: LatePayments) {
-  fn set_late(is_late: Bool) {
-    if is_late {
-      @late.mark(receipt, usual_new_day(receipt, state.today))
-    } else {
-      @late.unmark(receipt)
-    }
-  }
-
-  <label>
-    <input
-      type="checkbox"
-      aria-label="Not paid yet: {receipt.title()}, {date_text(receipt.due)}"
-      checked={@late.has(receipt)}
-      on.change={set_late(checked)}
-    />
-    "Not paid yet"
-  </label>
-  if @late.has(receipt) {
-    label = if receipt.is_income { "Now expected" } else { "Day that you'll pay" }
+  if payment.is_supposed and @marks.has(payment) {
+    label = if payment.is_income() { "Now expected" } else { "Day that you'll pay" }
     <label class="new-day">
       {label}
       <input
         type="date"
-        aria-label="{label}: {receipt.title()}, {date_text(receipt.due)}"
-        value={edit @late.new_days[receipt.key()]}
+        aria-label="{label}: {@row}"
+        value={edit @marks.new_days[key_of(payment)]}
       />
     </label>
   }
@@ -232,9 +210,9 @@ fn difference(typed: Number?, suggested: Number) -> Text {
   "This is {amount} {way} than the suggested cash of {words.money(suggested.units)}."
 }
 
-fn describe(job: PinnedJob, late_count: Size) -> Text {
+fn describe(job: ListedOffer, marks: Marks) -> Text {
   if job.time_left > 0 { return "has {words.hours(job.time_left)} left" }
-  match job.invoices + late_count {
+  match job.payments().count(it => not marks.is_paid(it)) {
     0 => "is done and paid"
     1 => "is done, and becomes an unpaid invoice"
     count => "is done, and becomes {count} unpaid invoices"

@@ -11,17 +11,12 @@ spec fn owed_by(offers: [Offer]) -> Int {
   offers.sum(it => if it.is_pinned { it.fee.units - it.already_paid.units } else { 0 })
 }
 
-// What's left of an offer after this many days of the plan, or what she says is left.
-spec fn time_left_after(days: Int, offer: Offer, followed: Plan, said: HoursSaid) -> Int {
+// What she says is left of a pinned job, or else what's left after this many days of the plan.
+spec fn work_left_after(days: Int, offer: Offer, followed: Plan, said: HoursSaid) -> Int {
   opaque
+  if said.get(offer.id) is some(hours) { return hours.units }
   booking = followed.schedule.bookings.first_where(it => it.job.id == offer.id)
-  if offer.is_pinned and said.get(offer.id) is some(hours) {
-    hours.units
-  } else if offer.is_pinned and booking is some(booked) {
-    offer.hours.units - fit.time_until(days, booked.daily)
-  } else {
-    offer.hours.units
-  }
+  offer.hours.units - if booking is some(booked) { fit.time_until(days, booked.daily) } else { 0 }
 }
 
 pub spec fn are_past_months(months: [ListedPayment], books: Books, today: Date) -> Bool {
@@ -53,39 +48,44 @@ pub spec fn is_split_truly(open: OpenBill, today: Date) -> Bool {
 
 pub spec fn are_listed_offers(offers: [ListedOffer], books: Books, today: Date) -> Bool {
   offers.map(it => it.offer) == books.offers
-    and every listed in offers { is_listed_truly(listed, books.lateness, today) }
+    and every listed in offers { has_expected_days(listed, books.lateness, today) }
 }
 
-// A pinned job has each part payment and its balance listed. Another offer has nothing listed, and
-// all of its hours left.
-pub spec fn is_listed_truly(listed: ListedOffer, lateness: Int, today: Date) -> Bool {
-  offer = listed.offer
-  if not offer.is_pinned {
-    return listed.time_left == offer.hours.units
-      and listed.parts.is_empty()
-      and listed.balance is none
-  }
-
-  balance = offer.fee.units - offer.already_paid.units - offer.parts.sum(it => it.amount.units)
-  listed.parts.map(it => it.saved) == offer.parts
-    and (every it in listed.parts {
-      is_from(listed, it.payment, it.saved.amount.units, it.saved.expected_day(lateness))
-        and it.payment.is_supposed == (it.payment.due < today)
-    })
-    and if listed.balance is some(payment) {
-      is_from(listed, payment, balance, epoch_day(offer.deadline) + offer.delay + lateness)
-        and payment.is_supposed == (listed.time_left <= 0 and payment.due < today)
+pub spec fn are_all_payments(
+  parts: [ListedPart],
+  balance: ListedPayment?,
+  offer: Offer,
+  time_left: Int,
+) -> Bool {
+  source = if time_left > 0 { Source.unfinished_job } else { Source.finished_job }
+  rest = offer.fee.units - offer.already_paid.units - offer.parts.sum(it => it.amount.units)
+  parts.map(it => it.saved) == offer.parts
+    and (every it in parts { is_from(offer, source, it.saved.amount.units, it.payment) })
+    and if balance is some(payment) {
+      is_from(offer, source, rest, payment) and not (payment.is_supposed and time_left > 0)
     } else {
-      balance == 0
+      rest == 0
     }
 }
 
-pub spec fn is_from(listed: ListedOffer, payment: ListedPayment, cents: Int, day: Int) -> Bool {
-  payment.source == (if listed.time_left > 0 { Source.unfinished_job } else { Source.finished_job })
-    and payment.id == listed.offer.id
-    and payment.name == listed.offer.name
+pub spec fn is_from(offer: Offer, source: Source, cents: Int, payment: ListedPayment) -> Bool {
+  (payment.source, payment.id, payment.name) == (source, offer.id, offer.name)
     and payment.amount.units == cents
-    and epoch_day(payment.due) == day
+}
+
+// Each payment has the day that it's expected, and is supposed to have come if that's before today.
+// An unfinished job's balance never is.
+pub spec fn has_expected_days(listed: ListedOffer, lateness: Int, today: Date) -> Bool {
+  (every it in listed.parts {
+    epoch_day(it.payment.due) == it.saved.expected_day(lateness)
+      and it.payment.is_supposed == (it.payment.due < today)
+  })
+    and if listed.balance is some(payment) {
+      epoch_day(payment.due) == epoch_day(listed.offer.deadline) + listed.offer.delay + lateness
+        and payment.is_supposed == (listed.time_left <= 0 and payment.due < today)
+    } else {
+      true
+    }
 }
 
 pub spec fn payments_of(listed: ListedOffer) -> [ListedPayment] {
@@ -118,17 +118,16 @@ proof fn all_that_is_owed_is_listed(
   prove total(open_bills.filter(it => it.bill.is_income).map(it => it.next))
     == next_months(today, books.bills)
 
-  offers_list_all_they_owe(offers, books.lateness, today)
+  offers_list_all_they_owe(offers)
 }
 
-proof fn offers_list_all_they_owe(offers: [ListedOffer], lateness: Int, today: Date) {
-  require every listed in offers { is_listed_truly(listed, lateness, today) }
+proof fn offers_list_all_they_owe(offers: [ListedOffer]) {
   claim total(offers.flat_map(it => payments_of(it))) == owed_by(offers.map(it => it.offer))
 
   if offers.last() is some(listed) {
     prove total(listed.parts.map(it => it.payment))
       == listed.parts.map(it => it.saved).sum(it => it.amount.units)
     prove total(payments_of(listed)) == owed_by([listed.offer])
-    offers_list_all_they_owe(offers[..offers.size - 1], lateness, today)
+    offers_list_all_they_owe(offers[..offers.size - 1])
   }
 }
