@@ -2,7 +2,7 @@
 import json { Json }
 import time { Date, epoch_day }
 import ./cash { Payment }
-import ./entries { Balance, Bill, Currency, DayHours, Number, Offer, PartPayment, days_after }
+import ./entries { Bill, Cash, Currency, DayHours, Number, Offer, PartPayment, days_after }
 import ./job { Day, Job, Lateness }
 import ./problem { Problem, max_jobs }
 import ./terms { Term }
@@ -19,8 +19,8 @@ pub fn is_own(id: Int) -> Bool { id >= first_own_id }
 // Sunday, and `unusual_days` has the dates that differ.
 pub data Books is Json {
   first_day: Date,
-  cash: Balance = 0,
-  floor: Balance = 0,
+  cash: Cash = 0,
+  floor: Cash = 0,
   lateness: Lateness = 0,
   currency: Currency = :usd,
   week: [DayHours; 7] = [6, 6, 6, 6, 6, 0, 0],

@@ -11,7 +11,10 @@ pub type Number = Decimal(2)
 
 pub type Money = Number where 0 <= it.units <= max_cents
 pub type PartAmount = Number where 0 < it.units <= max_cents
-pub type Balance = Number where -max_cents <= it.units <= max_cents
+
+// Her cash or her floor, either of which can be negative.
+pub type Cash = Number where -max_cents <= it.units <= max_cents
+
 pub type DayHours = Number where 0 <= it.units <= 24_00
 pub type JobHours = Number where 0 < it.units <= 10_000_00
 pub type HoursLeft = Number where 0 <= it.units <= 10_000_00

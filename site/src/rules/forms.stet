@@ -3,7 +3,7 @@ import time { Date }
 import unicode
 import ./books { max_days_ahead }
 import ./entries {
-  Balance, Bill, Delay, HoursLeft, JobHours, Money, Months, Number, Offer, PartAmount, PartPayment,
+  Bill, Cash, Delay, HoursLeft, JobHours, Money, Months, Number, Offer, PartAmount, PartPayment,
   days_after, max_delay, max_months,
 }
 import ./job { Cents, Lateness, max_lateness }
@@ -78,7 +78,7 @@ fn PartForm.to_payment(self, fee: Money, first_day: Date, lateness: Lateness) ->
     }
   }
 
-  check_invoice_not_too_far(due, first_day)
+  check_within_three_years(due, first_day)
   PartPayment { amount, due }
 }
 
@@ -94,7 +94,7 @@ pub fn OfferForm.to_offer(self, first_day: Date, lateness: Lateness) -> Offer {
   }
 
   if deadline < first_day { fail Mistake { message: "That deadline has passed." } }
-  check_not_too_far(deadline, first_day)
+  check_within_two_years(deadline, first_day)
   delay = Delay.of(@delay else -1)
     else fail Mistake { message: "Enter a payment delay from 0 to {max_delay} days." }
   already_paid = check_money(@already_paid else 0, "what's already paid")
@@ -153,9 +153,9 @@ pub fn BillForm.to_bill(self, first_day: Date, lateness: Lateness) -> Bill {
 
   if @is_income {
     // A job's invoice is for the day that it's expected, so the limit moves with the lateness.
-    check_invoice_not_too_far(due, days_after(first_day, lateness))
+    check_within_three_years(due, days_after(first_day, lateness))
   } else {
-    check_not_too_far(due, first_day)
+    check_within_two_years(due, first_day)
   }
 
   months = Months.of(@months else 0)
@@ -170,8 +170,8 @@ pub fn BillForm.to_bill(self, first_day: Date, lateness: Lateness) -> Bill {
   bill
 }
 
-pub fn check_balance(typed: Number?) -> Balance {
-  if typed is some(number) and Balance.of(number) is some(balance) { return balance }
+pub fn check_cash(typed: Number?) -> Cash {
+  if typed is some(number) and Cash.of(number) is some(cash) { return cash }
   fail Mistake { message: "Enter an amount from -100,000,000 to 100,000,000." }
 }
 
@@ -196,14 +196,15 @@ fn check_money(typed: Number?, what: Str) -> Money {
   Money.of(typed else -1) else fail Mistake { message: "Enter {what}, from 0 to 100,000,000." }
 }
 
-pub fn check_not_too_far(date: Date, first_day: Date) {
+// For a deadline or a bill.
+pub fn check_within_two_years(date: Date, first_day: Date) {
   if time.days_between(first_day, date) > max_days_ahead {
     fail Mistake { message: "That date is more than two years off. Check its year." }
   }
 }
 
-// A finished job becomes an invoice, so that can be due as late as any job can pay.
-pub fn check_invoice_not_too_far(date: Date, first_day: Date) {
+// For an invoice or a part payment, which can be due as late as any job can pay.
+pub fn check_within_three_years(date: Date, first_day: Date) {
   if time.days_between(first_day, date) > max_days_ahead + max_delay {
     fail Mistake { message: "That date is more than three years off. Check its year." }
   }

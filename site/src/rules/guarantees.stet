@@ -125,15 +125,15 @@ pub proof fn cash_is_right_for_good(entered: Books, posed: Problem, shown: Plan,
 }
 
 // What the clients of the chosen offers are expected to pay by the epoch day `last`.
-spec fn fees_by(last: Int, late: Int, offers: [Offer], chosen: Selection) -> Int {
+spec fn fees_by(last: Int, lateness: Int, offers: [Offer], chosen: Selection) -> Int {
   offer = offers.last() else return 0
-  fees_by(last, late, offers[..offers.size - 1], chosen)
-    + if chosen.includes(offers.size - 1) { offer.paid_by(last, late) } else { 0 }
+  fees_by(last, lateness, offers[..offers.size - 1], chosen)
+    + if chosen.includes(offers.size - 1) { offer.paid_by(last, lateness) } else { 0 }
 }
 
 proof fn fees_agree(
   last: Int,
-  late: Int,
+  lateness: Int,
   day: Int,
   offers: [Offer],
   jobs: [Job],
@@ -141,17 +141,23 @@ proof fn fees_agree(
 ) {
   require jobs.size == offers.size
   require every position, offer in offers {
-    not chosen.includes(position) or jobs[position].paid_by(day) == offer.paid_by(last, late)
+    not chosen.includes(position) or jobs[position].paid_by(day) == offer.paid_by(last, lateness)
   }
 
-  claim chosen.pick(jobs).sum(job => job.paid_by(day)) == fees_by(last, late, offers, chosen)
+  claim chosen.pick(jobs).sum(job => job.paid_by(day)) == fees_by(last, lateness, offers, chosen)
 
   if jobs.size > 0 {
-    fees_agree(last, late, day, offers[..jobs.size - 1], jobs[..jobs.size - 1], chosen)
+    fees_agree(last, lateness, day, offers[..jobs.size - 1], jobs[..jobs.size - 1], chosen)
   }
 }
 
-proof fn parts_agree(first: Int, day: Int, late: Lateness, parts: [PartPayment], payments: [Part]) {
+proof fn parts_agree(
+  first: Int,
+  day: Int,
+  lateness: Lateness,
+  parts: [PartPayment],
+  payments: [Part],
+) {
   require payments.size == parts.size, day >= 0
   require every at, part in parts {
     first + payments[at].day == epoch_day(part.due)
@@ -160,13 +166,13 @@ proof fn parts_agree(first: Int, day: Int, late: Lateness, parts: [PartPayment],
   }
 
   claim payments.sum(it => it.cents) == parts.sum(it => it.amount.units)
-  claim payments.sum(it => if day >= 0 and it.day + it.days_late(late) <= day {
+  claim payments.sum(it => if day >= 0 and it.day + it.days_late(lateness) <= day {
     it.cents
   } else {
     0
-  }) == parts.sum(it => if it.expected_day(late) <= first + day { it.amount.units } else { 0 })
+  }) == parts.sum(it => if it.expected_day(lateness) <= first + day { it.amount.units } else { 0 })
 
   if parts.size > 0 {
-    parts_agree(first, day, late, parts[..parts.size - 1], payments[..parts.size - 1])
+    parts_agree(first, day, lateness, parts[..parts.size - 1], payments[..parts.size - 1])
   }
 }

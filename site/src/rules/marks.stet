@@ -64,9 +64,9 @@ fn check_new_day(typed: Date?, payment: ListedPayment, today: Date) {
   if typed is some(day) and day >= today {
     {
       if payment.is_income() {
-        forms.check_invoice_not_too_far(day, today)
+        forms.check_within_three_years(day, today)
       } else {
-        forms.check_not_too_far(day, today)
+        forms.check_within_two_years(day, today)
       }
     } catch refusal {
       fail Mistake { message: "{name}: {refusal.message}" }

@@ -3,8 +3,8 @@ import fields
 import icons { Icon }
 import extra/data_table
 import widgets/toasts
-import ../rules/entries { Balance, Bill, Currency, Number }
-import ../rules/forms { BillForm, check_balance, check_lateness }
+import ../rules/entries { Bill, Cash, Currency, Number }
+import ../rules/forms { BillForm, check_cash, check_lateness }
 import ../state
 import ../words
 import ./bill_dialog { BillDialog }
@@ -69,8 +69,8 @@ view CashFields() {
   </div>
 }
 
-fn in_range(typed: Number) -> Balance? {
-  check_balance(typed) catch refusal {
+fn in_range(typed: Number) -> Cash? {
+  check_cash(typed) catch refusal {
     toasts.show(refusal.message, kind: :warning)
     return none
   }

@@ -4,8 +4,8 @@ import time { Date }
 import widgets/dialog
 import ../rules/books { Books }
 import ../rules/catch_up { catch_up, suggested_cash }
-import ../rules/entries { Balance, Number }
-import ../rules/forms { check_balance, read_hours_left }
+import ../rules/entries { Cash, Number }
+import ../rules/forms { check_cash, read_hours_left }
 import ../rules/listing { ListedOffer, ListedPayment, Listing }
 import ../rules/marks { Marks, key_of }
 import ../state
@@ -53,7 +53,7 @@ pub view CatchUpDialog(today: Date, on.close) {
       }
     }
 
-    after = Books { ..catch_up(@listing, @marks), cash: check_balance(@typed_cash) } catch refusal {
+    after = Books { ..catch_up(@listing, @marks), cash: check_cash(@typed_cash) } catch refusal {
       @mistake = refusal.message
       return
     }
@@ -203,7 +203,7 @@ fn date_text(date: Date) -> Text { words.date(state.books.day_of(date)) }
 
 // There's nothing to say of an amount that will be refused.
 fn difference(typed: Number?, suggested: Number) -> Text {
-  cash = Balance.of(typed else return "") else return ""
+  cash = Cash.of(typed else return "") else return ""
   if cash == suggested { return "" }
   amount = words.money((cash.units - suggested.units).abs())
   way = if cash > suggested { "more" } else { "less" }
