@@ -164,21 +164,20 @@ pub fn Books.save_offer(edit self, offer: Offer, original: Offer?) -> Saving {
   :saved
 }
 
-// `original` is what the form was opened on, or none for a new bill. Returns false if that's
-// outdated.
-pub fn Books.save_bill(edit self, bill: Bill, original: Bill?) -> Bool {
-  claim result == ((old self).bill(bill.id) == original)
-  claim if result { @bills.has(bill) } else { identical(self, old self) }
+// `original` is what the form was opened on, or none for a new bill. There's no limit on bills.
+pub fn Books.save_bill(edit self, bill: Bill, original: Bill?) -> Saving {
+  claim result == if (old self).bill(bill.id) == original { Saving.saved } else { Saving.outdated }
+  claim if result == :saved { @bills.has(bill) } else { identical(self, old self) }
   claim every other in old @bills { other.id == bill.id or @bills.has(other) }
 
-  if @bill(bill.id) != original { return false }
+  if @bill(bill.id) != original { return :outdated }
   if @bills.find_where(it => it.id == bill.id) is some(position) {
     @bills[position] = bill
   } else {
     @bills.push(bill)
   }
 
-  true
+  :saved
 }
 
 pub fn Books.set_pinned(edit self, id: Int, is_pinned: Bool) {

@@ -14,8 +14,8 @@ pub view BillDialog(opened_with: BillForm, on.close) {
     }
 
     original = @opened_on
-    is_saved = state.change(books => books.save_bill(bill, original))
-    if is_saved { on.close() } else { @mistake = outdated_form }
+    saving = state.change(books => books.save_bill(bill, original))
+    if saving == :saved { on.close() } else { @mistake = outdated_form }
   }
 
   fn remove() {
