@@ -54,7 +54,7 @@ test "no promise is broken if all of them can be kept" (seed: u64) {
 test "she's never short if some set keeps her promises and stays above the floor" (seed: u64) {
   problem = random_problem(seed)
   if Plan(problem).days.all(day => day.shortfall == 0) { return }
-  for bits in 0..=Selection.all(problem.jobs.size).bits {
+  for bits in 0..(u32(1) << problem.jobs.size) {
     jobs = problem.jobs_in(Selection { bits })
     if problem.jobs.any(it => it.is_pinned and not jobs.has(it)) { continue }
     if schedule.spread(jobs, problem.free) is none { continue }

@@ -56,12 +56,6 @@ pub fn Selection.plus(self, position: Size) -> Selection {
   Selection { bits: @bits | (u32(1) << position) }
 }
 
-pub fn Selection.minus(self, position: Size) -> Selection {
-  Selection { bits: @bits & ~(u32(1) << position) }
-}
-
-pub fn Selection.all(count: Size) -> Selection { Selection { bits: (u32(1) << count) - 1 } }
-
 pub spec fn Problem.can_fit(self, selection: Selection) -> Bool {
   fit.has_room(selection.pick(@jobs), @free)
 }
