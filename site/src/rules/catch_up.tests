@@ -1,4 +1,3 @@
-import messages { Intl }
 import random
 import ./entries { HoursLeft }
 import ./example { example_books }
@@ -6,8 +5,6 @@ import ./forms { BillForm, OfferForm }
 import ./marks { key_of }
 import ./plan { Plan }
 import ./sample_books { books_after, random_books, random_late_books, random_split_books }
-
-with Intl = messages.English {}
 
 test "if she promises the plan and follows it, catching up changes no later day's cash or work" {
   var before = example_books(Date { year: 2027, month: 1, day: 8 })

@@ -1,8 +1,5 @@
-import messages { Intl }
 import ./books { Books }
 import ./sample_books { books_after, random_books }
-
-with Intl = messages.English {}
 
 test "the invoice for a job that was finished long before its deadline can be edited" {
   var before = Books { first_day: Date { year: 2027, month: 3, day: 1 } }

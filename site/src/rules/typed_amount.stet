@@ -1,5 +1,4 @@
 // A part payment's amount, which she may type as a percentage of the fee.
-import locale
 import unicode
 import ./entries { Number }
 
@@ -13,24 +12,23 @@ pub fn TypedAmount.of(amount: Number) -> TypedAmount {
 pub fn TypedAmount.is_percentage(self) -> Bool { unicode.trim(@text).ends_with("%") }
 
 pub fn TypedAmount.value(self, fee: Number?) -> Number? {
-  if @is_percentage() { read_share(@text, fee, locale.decimal_mark()) } else { @number }
+  if @is_percentage() { read_share(@text, fee) } else { @number }
 }
 
 type Percent = Decimal(6)
 
-// A percentage is rounded down to the cent, and is none until there's a fee. `mark` is the page's
-// decimal mark.
-fn read_share(typed: Str, fee: Number?, mark: Str) -> Number? {
+// A percentage is rounded down to the cent, and is none until there's a fee. It has a decimal point
+// in every language.
+fn read_share(typed: Str, fee: Number?) -> Number? {
   digits = try unicode.trim(typed).strip_suffix("%")
-  percent = try Percent.read(try respell(unicode.trim(digits), mark))
+  percent = try Percent.read(try without_commas(unicode.trim(digits)))
   (try fee).mul_div_decimal(percent, Percent(100), :floor)
 }
 
-// Thousands may be marked, but a slip such as 12,50 for 12.50 mustn't be taken for 1,250.
-fn respell(number: Str, mark: Str) -> Text? {
-  separator = if mark == "," { "." } else { "," }
-  (whole, decimals) = number.cut_text(mark)
-  if whole.split_text(separator)[1..].any(group => group.size != 3) { return none }
-  digits = whole.replace(separator, "")
+// Commas may mark thousands, but a slip such as 12,50 for 12.50 mustn't be taken for 1,250.
+fn without_commas(number: Str) -> Text? {
+  (whole, decimals) = number.cut_text(".")
+  if whole.split_text(",")[1..].any(group => group.size != 3) { return none }
+  digits = whole.replace(",", "")
   if decimals is some(rest) { "{digits}.{rest}" } else { digits }
 }
