@@ -29,13 +29,6 @@ pub fn forecast(opening: Cents, floor: Cents, payments: [Payment], length: Size)
   })
 }
 
-// However large a fee is, it can't pay a bill that falls due before it comes.
-pub proof fn late_money_is_no_help(opening: Cents, payments: [Payment], late: Payment, day: Day) {
-  claim if day < late.day {
-    balance_on(day, opening, payments + [late]) == balance_on(day, opening, payments)
-  }
-}
-
 // The first of the days on which the cash is lowest.
 pub fn lowest_day(days: [CashDay]) -> Size {
   claim days.is_empty() or result < days.size

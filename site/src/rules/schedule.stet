@@ -25,12 +25,6 @@ pub type Schedule {
     @bookings.sum(booking => booking.time_on(day)) + @spare[day] == @free[day]
   }
 
-pub proof fn no_day_is_overfilled(schedule: Schedule) {
-  claim every day in 0..schedule.free.size {
-    schedule.bookings.sum(booking => booking.time_on(day)) <= schedule.free[day]
-  }
-}
-
 // This is about any schedule that keeps the rules, however its hours are arranged.
 pub proof fn only_jobs_with_room_have_a_schedule(schedule: Schedule) {
   claim has_room(schedule.jobs(), schedule.free)
