@@ -7,21 +7,21 @@ import time { Date }
 import ./rules/books { Books }
 import ./rules/entries { Bill, Offer, days_after }
 import ./rules/sample_books { random_split_books }
+import ./sample_entries { atlas, march, march_1, quick, rent_on, zine }
 import ./visits {
-  cash_field, cash_steps, come_back_to, first_week_offer, flags, march, march_1, open_example,
-  open_with, part_on, rent_on, saved_books,
+  cash_field, cash_steps, come_back_to, flags, open_example, open_with, saved_books,
 }
 
 with test_tabs, Intl = messages.English {}
 
-const quick = Offer { ..first_week_offer(11, "Quick", 1000, 0), is_pinned: true }
+const pinned_quick = Offer { ..quick, is_pinned: true }
 
 const awaiting_quick = Books {
   first_day: march_1,
   cash: 200,
   lateness: 14,
-  offers: [quick],
-  bills: [Bill { ..rent_on(20), amount: 2000 }],
+  offers: [pinned_quick],
+  bills: [Bill { ..rent_on(21), amount: 2000 }],
 }
 
 fn begin_catching_up(left: Books, days: Int) -> BrowserTab {
@@ -60,17 +60,11 @@ test "cash that differs from the suggested cash is remarked on, and accepted" {
   expect saved_books(tab).cash == 199.99 and saved_books(tab).bills.size == 2
 }
 
-const atlas = Offer {
-  ..first_week_offer(12, "Atlas", 3000, 30),
-  hours: 60,
-  deadline: march(26),
-  is_pinned: true,
-  parts: [part_on(1, 900)],
-}
+const pinned_atlas = Offer { ..atlas, is_pinned: true }
 
 fn mark_the_part_payment() -> BrowserTab {
-  bills: List<Bill> = [Bill { ..rent_on(19), amount: 1500 }]
-  tab = begin_catching_up(Books { ..awaiting_quick, offers: [atlas], bills }, 7)
+  bills: List<Bill> = [Bill { ..rent_on(20), amount: 1500 }]
+  tab = begin_catching_up(Books { ..awaiting_quick, offers: [pinned_atlas], bills }, 7)
   expect to_come(tab) == ["Atlas (part payment 1), $900 on Mar 15", "Atlas, $2,100 on May 9"]
   tab.click("Paid already: Atlas (part payment 1), Mar 15")
   expect cash_field(tab) == "1100.00"
@@ -81,7 +75,8 @@ test "a part payment that has come already joins what's already paid, and the fe
   set_time_limit(120s)
   tab = mark_the_part_payment()
   tab.click("Plan from today")
-  expect saved_books(tab).offers == [Offer { ..atlas, hours: 30, already_paid: 900, parts: [] }]
+  expect saved_books(tab).offers
+    == [Offer { ..pinned_atlas, hours: 30, already_paid: 900, parts: [] }]
   expect flags(tab) == ["Mar 20 – May 8 $400 short"]
   expect cash_steps(tab) == ["Mar 20: -$400", "May 9: $1,700"]
 }
@@ -92,7 +87,8 @@ test "a job with hours left can be paid in full already" {
   tab.click("Paid already: Atlas, May 9")
   expect cash_field(tab) == "3200.00"
   tab.click("Plan from today")
-  expect saved_books(tab).offers == [Offer { ..atlas, hours: 30, already_paid: 3000, parts: [] }]
+  expect saved_books(tab).offers
+    == [Offer { ..pinned_atlas, hours: 30, already_paid: 3000, parts: [] }]
   expect cash_steps(tab) == ["Mar 20: $1,700"]
 }
 
@@ -107,7 +103,7 @@ test "a mark stays when she says that the job is done" {
 }
 
 test "the balance of a job that has run over is still to come, though its day has passed" {
-  tab = begin_catching_up(Books { first_day: march_1, offers: [quick] }, 7)
+  tab = begin_catching_up(Books { first_day: march_1, offers: [pinned_quick] }, 7)
   expect to_come(tab).is_empty()
   tab.type("Hours left: Quick", "2")
   expect to_come(tab) == ["Quick, $1,000 on Mar 5"] and cash_field(tab) == "0.00"
@@ -116,14 +112,14 @@ test "the balance of a job that has run over is still to come, though its day ha
   expect saved_books(tab) == Books {
     first_day: march(8),
     cash: 1000,
-    offers: [Offer { ..quick, hours: 2, already_paid: 1000 }],
+    offers: [Offer { ..pinned_quick, hours: 2, already_paid: 1000 }],
   }
 }
 
 // On Mar 29 she says that the first of three months has been paid.
 fn after_an_early_month() -> BrowserTab {
-  zine = Bill { id: 101, name: "Zine", amount: 500, due: march(31), months: 3, is_income: true }
-  tab = begin_catching_up(Books { first_day: march_1, bills: [zine] }, 28)
+  monthly = Bill { ..zine, amount: 500, due: march(31), months: 3 }
+  tab = begin_catching_up(Books { first_day: march_1, bills: [monthly] }, 28)
   expect to_come(tab) == ["Zine, $500 on Mar 31"]
   tab.click("Paid already: Zine, Mar 31")
   tab.click("Plan from today")
@@ -161,8 +157,8 @@ test "the form has the months that are left of an invoice, and saving it brings 
 
 test "one month of an invoice can be unpaid while its next is paid already" {
   set_time_limit(120s)
-  zine = Bill { id: 101, name: "Zine", amount: 500, due: march(4), months: 3, is_income: true }
-  tab = begin_catching_up(Books { first_day: march_1, bills: [zine] }, 7)
+  monthly = Bill { ..zine, amount: 500, due: march(4), months: 3 }
+  tab = begin_catching_up(Books { first_day: march_1, bills: [monthly] }, 7)
   tab.click("Not paid yet: Zine, Mar 4")
   tab.type("Now expected: Zine, Mar 4", "2027-03-22")
   tab.click("Paid already: Zine, Apr 4")
@@ -195,7 +191,7 @@ test "each month of an invoice can be paid early in turn, until the invoice is g
 
 test "a balance that moves between the lists with the hours left keeps its mark in each" {
   set_time_limit(120s)
-  tab = begin_catching_up(Books { first_day: march_1, offers: [quick] }, 7)
+  tab = begin_catching_up(Books { first_day: march_1, offers: [pinned_quick] }, 7)
   tab.click("Not paid yet: Quick, Mar 5")
   tab.type("Hours left: Quick", "2")
   expect not tab.is_checked("Paid already: Quick, Mar 5")
@@ -210,7 +206,7 @@ test "a balance that moves between the lists with the hours left keeps its mark 
 data Owed { name: Text, title: Text, due: Date, cents: Int }
 
 // Each month of each invoice, and each part payment and balance of each pinned job.
-fn owed_in(books: Books) -> List<Owed> {
+fn sums_owed(books: Books) -> List<Owed> {
   var owed = List<Owed>()
   for bill in books.bills.filter(it => it.is_income) {
     for due in bill.dates_from(books.first_day) {
@@ -256,7 +252,7 @@ test "whoever has really paid her, that's the suggested cash, and just the rest 
   }
 
   var real_cash = before.cash.units, still_owed = List<(Text, Date, Int)>()
-  owed = owed_in(before)
+  owed = sums_owed(before)
   for sum in owed {
     // A client pays an invoice's months in order, and at most one of them early.
     is_later_month = owed.any(it => it.title == sum.title and march_1 <= it.due < sum.due)
@@ -275,5 +271,5 @@ test "whoever has really paid her, that's the suggested cash, and just the rest 
   tab.click("Plan from today")
   after = saved_books(tab)
   expect after.first_day == march_1 and after.cash.units == real_cash
-  expect owed_in(after).map(it => (it.name, it.due, it.cents)).sorted() == still_owed.sorted()
+  expect sums_owed(after).map(it => (it.name, it.due, it.cents)).sorted() == still_owed.sorted()
 }

@@ -2,22 +2,14 @@
 import test_tabs { BrowserTab, css, wait }
 import ./rules/books { Books }
 import ./rules/entries { Bill, Offer }
+import ./sample_entries { april, atlas, first_week_offer, march_1, part_on, quick, rent_on, zine }
 import ./visits {
-  answers, april, cash_steps, come_back_to, first_week_offer, flags, march, march_1, open_example,
-  open_with, part_on, rent_on, saved_books, wait_for_advice,
+  answers, cash_steps, come_back_to, flags, open_example, open_with, saved_books, wait_for_advice,
 }
 
 with test_tabs
 
 const field = "Days that clients pay late"
-const quick = first_week_offer(11, "Quick", 1000, 0)
-
-const atlas = Offer {
-  ..first_week_offer(12, "Atlas", 3000, 30),
-  hours: 60,
-  deadline: march(26),
-  parts: [part_on(1, 900)],
-}
 
 fn enter(tab: BrowserTab, days: Str) {
   tab.click("Bills")
@@ -47,7 +39,7 @@ test "each payment is expected that much later, and the card and the form keep t
 
 test "the days that a late fee leaves her short are flagged" {
   set_time_limit(120s)
-  tab = open_with(Books { first_day: march_1, cash: 200, offers: [quick], bills: [rent_on(9)] })
+  tab = open_with(Books { first_day: march_1, cash: 200, offers: [quick], bills: [rent_on(10)] })
   enter(tab, "5")
   expect flags(tab).is_empty()
   enter(tab, "6")
@@ -59,7 +51,7 @@ test "the days that a late fee leaves her short are flagged" {
 test "the choice and the suggestions allow for it, and a suggestion gives the agreed date" {
   set_time_limit(120s)
   offers = [quick, first_week_offer(12, "Big", 2000, 14)]
-  tab = open_with(Books { first_day: march_1, cash: 200, offers, bills: [rent_on(18)] })
+  tab = open_with(Books { first_day: march_1, cash: 200, offers, bills: [rent_on(19)] })
   expect answers(tab) == ["Decline", "Take"]
   enter(tab, "7")
   expect answers(tab) == ["Take", "Decline"]
@@ -76,12 +68,12 @@ test "the choice and the suggestions allow for it, and a suggestion gives the ag
 
 test "bills and invoices keep their dates, and what's already paid isn't expected again" {
   set_time_limit(120s)
-  invoice = Bill { id: 101, name: "Zine", amount: 500, due: march(8), is_income: true }
+  invoice = Bill { ..zine, amount: 500 }
   tab = open_with(Books {
     first_day: march_1,
     cash: 200,
     offers: [Offer { ..quick, already_paid: 200 }],
-    bills: [invoice, Bill { ..rent_on(9), amount: 600 }],
+    bills: [invoice, Bill { ..rent_on(10), amount: 600 }],
   })
 
   enter(tab, "14")
@@ -201,7 +193,7 @@ fn await_a_part_payment() -> BrowserTab {
     cash: 200,
     lateness: 14,
     offers: [offer],
-    bills: [rent_on(19)],
+    bills: [rent_on(20)],
   }
 
   tab = come_back_to(left, 15)

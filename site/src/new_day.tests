@@ -5,9 +5,8 @@ import time { Date }
 import ./calendar { Calendar }
 import ./rules/books { Books }
 import ./rules/entries { Bill }
-import ./visits {
-  cash_field, cash_steps, flags, march, march_1, open_example, open_with, rent_on, saved_books,
-}
+import ./sample_entries { march, march_1, rent_on, zine }
+import ./visits { cash_field, cash_steps, flags, open_example, open_with, saved_books }
 
 shared type FakeCalendar { date: Date }
 
@@ -25,15 +24,13 @@ test "within five minutes, the page notices that the date has jumped" {
   expect tab.is_visible("This plan starts on Mar 1, 14 days ago.")
 }
 
-const zine = Bill { id: 101, name: "Zine", amount: 650, due: march(10), is_income: true }
-
 fn heading(tab: BrowserTab) -> Text { tab.texts(css("dialog h2")).join("") }
 
 fn news(tab: BrowserTab) -> Text { tab.texts(css("dialog .new-date")).join("") }
 
 test "catching up goes by the date when she presses it, and names that" {
   set_time_limit(120s)
-  bills: List<Bill> = [zine, Bill { ..rent_on(19), amount: 1200 }]
+  bills: List<Bill> = [Bill { ..zine, due: march(10) }, Bill { ..rent_on(20), amount: 1200 }]
   tab = open_with(Books { first_day: march_1, cash: 200, bills })
   Calendar.date = march(15)
   tab.click("Catch up")
@@ -50,7 +47,7 @@ const before_midnight = Books {
   bills: [
     Bill { ..zine, due: march(4) },
     Bill { id: 102, name: "Phone", amount: 50, due: march(8) },
-    Bill { ..rent_on(19), amount: 800 },
+    Bill { ..rent_on(20), amount: 800 },
   ],
 }
 
@@ -87,8 +84,12 @@ test "if the day changes while she's catching up, her answers stay and she's tol
 
 test "a bill that she'll pay today is refused after midnight, until she gives a new day" {
   set_time_limit(120s)
-  rent = Bill { id: 100, name: "Rent", amount: 1500, due: march(3), months: 2 }
-  before = Books { first_day: march_1, cash: 200, bills: [rent] }
+  before = Books {
+    first_day: march_1,
+    cash: 200,
+    bills: [Bill { ..rent_on(3), amount: 1500, months: 2 }],
+  }
+
   tab = open_with(before)
   tab.click("Catch up")
   tab.click("Not paid yet: Rent, Mar 3")

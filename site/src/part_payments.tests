@@ -2,23 +2,16 @@
 import test_tabs { css, wait }
 import ./rules/books { Books }
 import ./rules/entries { Offer, PartPayment }
-import ./visits {
-  answers, cash_steps, first_week_offer, march, march_1, open_example, open_with, part_on,
-  saved_books, statement_rows,
-}
+import ./sample_entries { atlas, first_week_offer, march_1, part_on, quick }
+import ./visits { answers, cash_steps, open_example, open_with, saved_books, statement_rows }
 
 with test_tabs
 
-const atlas = Offer {
-  ..first_week_offer(11, "Atlas", 3000, 30),
-  hours: 60,
-  deadline: march(26),
-  parts: [part_on(15, 600), part_on(1, 900)],
-}
+const in_two_parts = Offer { ..atlas, parts: [part_on(15, 600), part_on(1, 900)] }
 
 // The chart has 60 days.
 test "the card, the lane and the statement show each payment with its day" {
-  tab = open_with(Books { first_day: march_1, offers: [atlas] })
+  tab = open_with(Books { first_day: march_1, offers: [in_two_parts] })
   expect tab.texts(css(".facts p")) == [
     "60 h at $50/h, Mar 1 – Mar 26",
     "Pays $900 on Mar 1",
@@ -31,7 +24,7 @@ test "the card, the lane and the statement show each payment with its day" {
   expect ["Mar 1", "Mar 15", "Apr 25"].map(
     it => tab.attribute(css("[data-tip='Pays {it}']"), "style") else ""
   ) == ["left: 0%;", "left: 23.33%;", "left: 91.67%;"]
-  expect statement_rows(tab).map(cells => cells.join(" | ")) == [
+  expect statement_rows(tab) == [
     "Mar 1 | Atlas +$900 | $900 | –",
     "Mar 15 | Atlas +$600 | $1,500 | –",
     "Apr 25 | Atlas +$1,500 | $3,000 | –",
@@ -48,7 +41,11 @@ test "the fees are all in by a part payment that comes after the balance" {
 }
 
 test "a balance of nothing isn't a payment" {
-  tab = open_with(Books { first_day: march_1, offers: [Offer { ..atlas, already_paid: 1500 }] })
+  tab = open_with(Books {
+    first_day: march_1,
+    offers: [Offer { ..in_two_parts, already_paid: 1500 }],
+  })
+
   expect tab.texts(css(".summary dd"))[..2] == ["$3,000", "all in by Mar 15"]
   expect tab.texts(css(".facts p"))[1..]
     == ["Already paid $1,500", "Pays $900 on Mar 1", "Pays $600 on Mar 15"]
@@ -63,7 +60,7 @@ test "a declined offer brings in nothing, and what it has paid may have to be gi
     parts: [part_on(3, 300)],
   }
 
-  offers = [first_week_offer(11, "Quick", 1000, 0), small]
+  offers = [quick, small]
   tab = open_with(Books { first_day: march_1, cash: 200, offers })
   expect answers(tab) == ["Take", "Decline"]
   expect tab.texts(css("[aria-label=Small] .give-back"))
@@ -78,7 +75,6 @@ test "a declined offer brings in nothing, and what it has paid may have to be gi
 }
 
 test "pointing at a declined offer draws its part payments" {
-  quick = first_week_offer(11, "Quick", 1000, 0)
   small = Offer { ..first_week_offer(12, "Small", 900, 0), parts: [part_on(3, 300)] }
   tab = open_with(Books { first_day: march_1, offers: [quick, small] })
   tab.hover(css("[aria-label=Small] h3"))

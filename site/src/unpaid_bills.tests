@@ -2,20 +2,18 @@
 import test_tabs { BrowserTab, css, wait }
 import ./rules/books { Books }
 import ./rules/entries { Bill, Offer }
+import ./sample_entries { march_1, quick, rent_on }
 import ./visits {
-  cash_field, cash_steps, come_back_to, first_week_offer, flags, march, march_1, open_example,
-  saved_books,
+  bill_rows, cash_field, cash_steps, come_back_to, flags, open_example, saved_books,
 }
 
 with test_tabs
 
-const rent = Bill { id: 100, name: "Rent", amount: 1500, due: march(3), months: 2 }
-
 const short_of_rent = Books {
   first_day: march_1,
   cash: 200,
-  offers: [Offer { ..first_week_offer(11, "Quick", 1000, 14), is_pinned: true }],
-  bills: [rent],
+  offers: [Offer { ..quick, delay: 14, is_pinned: true }],
+  bills: [Bill { ..rent_on(3), amount: 1500, months: 2 }],
 }
 
 const pay_day = "Day that you'll pay: Rent, Mar 3"
@@ -35,8 +33,7 @@ test "a bill that she hasn't paid is due today, and its later months stay" {
   tab.click("Plan from today")
   expect flags(tab)
     == ["Mar 8 – Mar 18 $1,300 short", "Mar 19 – Apr 2 $300 short", "Apr 3 onward $1,800 short"]
-  tab.click("Bills")
-  expect tab.texts(css("tbody td")).filter(it => it != "").chunks(4).map(it => it.join(" | ")) == [
+  expect bill_rows(tab) == [
     "Rent | Mar 8 | Once | -$1,500",
     "Quick | Mar 19 | Once | +$1,000",
     "Rent | Apr 3 | Once | -$1,500",

@@ -1,5 +1,5 @@
 import test_tabs { BrowserTab, css }
-import ../visits { answers, open_example }
+import ../visits { answers, bill_rows, open_example }
 
 with test_tabs
 
@@ -17,17 +17,12 @@ fn fill_in(tab: BrowserTab, amount: Str, due: Str) {
 }
 
 test "the bills are listed by when they're next due" {
-  expect open_bills()
-      .texts(css("tbody td"))
-      .filter(it => it != "")
-      .chunks(4)
-      .map(it => it.join(" | "))
-    == [
-      "Living costs | Mar 4 | Monthly, 3 times | -$600",
-      "Zine invoice | Mar 8 | Once | +$650",
-      "Rent | Mar 11 | Monthly, 3 times | -$1,350",
-      "Quarterly tax | Apr 20 | Once | -$900",
-    ]
+  expect bill_rows(open_example()) == [
+    "Living costs | Mar 4 | Monthly, 3 times | -$600",
+    "Zine invoice | Mar 8 | Once | +$650",
+    "Rent | Mar 11 | Monthly, 3 times | -$1,350",
+    "Quarterly tax | Apr 20 | Once | -$900",
+  ]
 }
 
 // The plan with the campaign falls $2,070 below the floor.

@@ -2,7 +2,8 @@ import test_tabs { css }
 import ../rules/books { Books }
 import ../rules/entries { Offer }
 import ../rules/sample_books { random_books }
-import ../visits { march_1, open_example, open_with, rent_on }
+import ../sample_entries { march_1, rent_on }
+import ../visits { open_example, open_with }
 
 with test_tabs
 
@@ -64,7 +65,7 @@ test "pointing at a declined offer draws the cash that pinning it would give" {
 }
 
 test "a shortfall that never ends isn't said to last a few days" {
-  tab = open_with(Books { first_day: march_1, bills: [rent_on(25)] })
+  tab = open_with(Books { first_day: march_1, bills: [rent_on(26)] })
   expect tab.texts(css(".verdict p")) == [
     "You're below your $0 floor first on Mar 26, and by as much as $1,000. Once everything is paid, you're still $1,000 short.",
   ]

@@ -6,9 +6,10 @@ import time { Date }
 import ../rules/books { Books }
 import ../rules/entries { Bill, Number, Offer, PartPayment }
 import ../rules/sample_books { random_books }
+import ../sample_entries { first_week_offer, march, march_1, part_on, rent_on, zine }
 import ../visits {
-  answers, cash_field, cash_steps, come_back_to, first_week_offer, march, march_1, open_example,
-  open_with, part_on, saved_books, wait_for_advice,
+  answers, bill_rows, cash_field, cash_steps, come_back_to, open_example, open_with, saved_books,
+  wait_for_advice,
 }
 
 with test_tabs, Intl = messages.English {}
@@ -99,12 +100,10 @@ test "the cash that it suggests follows another tab, until she types her own" {
   expect asked.value("Cash as today begins") == "750"
 }
 
-const zine = Bill { id: 101, name: "Zine", amount: 650, due: march(8), is_income: true }
-
 const owed_for_a_zine = Books {
   first_day: march_1,
   cash: 1000,
-  bills: [zine, Bill { id: 102, name: "Rent", amount: 400, due: march(10) }],
+  bills: [zine, Bill { ..rent_on(10), amount: 400 }],
 }
 
 const promised_a_logo = Books {
@@ -139,8 +138,7 @@ test "an overdue invoice is named, and if it's not paid yet, counts only from it
   expect tab.texts(css(".readout")) == ["Mar 28 ends with $600"]
   tab.press("right")
   expect tab.texts(css(".readout")) == ["Mar 29 ends with $1,250"]
-  tab.click("Bills")
-  expect tab.texts(css("tbody td"))[..4] == ["Zine", "Mar 29", "Once", "+$650"]
+  expect bill_rows(tab) == ["Zine | Mar 29 | Once | +$650"]
 }
 
 test "a late payment is expected from today to three years off" {
@@ -313,7 +311,7 @@ fn books_left_earlier(seed: Int) -> Books {
 }
 
 // All that's still to come to her, in invoices and offers.
-fn owed_in(books: Books) -> Int {
+fn total_owed(books: Books) -> Int {
   books.problem().payments.sum(it => max(0, it.cents)) + books.offers.sum(it => it.fee.units)
 }
 
@@ -336,7 +334,8 @@ test "she can disown any money that's supposed to have come, and is then still o
   tab.click("Plan from today")
   after = saved_books(tab)
   expect after.first_day == march_1
-  expect after.cash.units == cash_with_nothing_in(before) and owed_in(after) == owed_in(before)
+  expect after.cash.units == cash_with_nothing_in(before)
+    and total_owed(after) == total_owed(before)
 }
 
 // Each month of each bill that's still to pay, from the plan's first day on.
@@ -402,7 +401,7 @@ test "a job is done just if she says so, and each sum that she's owed ends up in
   tab.click("Plan from today")
   after = saved_books(tab)
   expect after.first_day == march_1 and after.offers == unfinished
-  expect after.cash.units + owed_in(after) == cash_with_nothing_in(before) + owed_in(before)
+  expect after.cash.units + total_owed(after) == cash_with_nothing_in(before) + total_owed(before)
   ids = after.offers.map(it => it.id) + after.bills.map(it => it.id)
   expect Set.of(ids).size == ids.size
 }
@@ -451,8 +450,7 @@ test "each unpaid payment of a finished job becomes an invoice of its own" {
   tab.click("Plan from today")
 
   expect answers(tab).is_empty() and saved_books(tab).cash == 1900
-  tab.click("Bills")
-  expect tab.texts(css("tbody td")).filter(it => it != "").chunks(4).map(it => it.join(" | ")) == [
+  expect bill_rows(tab) == [
     "Book | Mar 22 | Once | +$500",
     "Book | Mar 29 | Once | +$600",
     "Book | Apr 25 | Once | +$1,000",

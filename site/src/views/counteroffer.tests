@@ -8,9 +8,9 @@ import ../rules/plan { Plan }
 import ../rules/samples { random_problem }
 import ../rules/search
 import ../rules/slow_model
+import ../sample_entries { first_week_offer, march, march_1, part_on, quick, rent_on }
 import ../visits {
-  answers, begin_offer, cash_steps, first_week_offer, march, march_1, open_example, open_with,
-  part_on, rent_on, saved_books, wait_for_advice,
+  answers, begin_offer, cash_steps, open_example, open_with, saved_books, wait_for_advice,
 }
 
 with test_tabs
@@ -110,7 +110,7 @@ test "when it says flatly that no fee would get an offer in, none would" {
 
 test "a large fee that ends a shortfall is worth a month's wait, whatever other bills there are" {
   offers = [first_week_offer(1, "Small", 50, 14), first_week_offer(2, "Big", 5000, 30)]
-  var books = Books { first_day: march_1, offers, bills: [rent_on(1)] }
+  var books = Books { first_day: march_1, offers, bills: [rent_on(2)] }
   if each(false, true) {
     books.bills.push(Bill { id: 101, name: "Nothing", amount: 0, due: books.date_of(60) })
   }
@@ -125,7 +125,7 @@ test "a large fee that ends a shortfall is worth a month's wait, whatever other 
 test "the shortfall is added up over exactly 180 days" {
   (delay, small, big) = each((88, "Decline", "Take"), (89, "Take", "Decline"))
   offers = [first_week_offer(1, "Small", 500, 0), first_week_offer(2, "Big", 1000, delay)]
-  tab = open_with(Books { first_day: march_1, offers, bills: [rent_on(1)] })
+  tab = open_with(Books { first_day: march_1, offers, bills: [rent_on(2)] })
   expect answers(tab) == [small, big]
   if delay == 89 {
     expect tab.texts(css(".term strong")).has("Payment by Jun 1")
@@ -137,7 +137,7 @@ test "an offer that's declined over a cent says how much more it would earn, and
     first_day: march_1,
     cash: 999.99,
     offers: [first_week_offer(1, "Small", 50, 0), first_week_offer(2, "Big", 9000, 1)],
-    bills: [rent_on(4), Bill { id: 101, name: "Tax", amount: 3000, due: march(7) }],
+    bills: [rent_on(5), Bill { id: 101, name: "Tax", amount: 3000, due: march(7) }],
   })
 
   expect answers(tab) == ["Take", "Decline"]
@@ -155,7 +155,7 @@ test "an offer that would prolong a shortfall says what it would earn, only if t
     (Money(499), ""),
   )
   offers = [first_week_offer(1, "Small", 500, 0), first_week_offer(2, "Big", fee, 89)]
-  tab = open_with(Books { first_day: march_1, offers, bills: [rent_on(1)] })
+  tab = open_with(Books { first_day: march_1, offers, bills: [rent_on(2)] })
   expect tab.texts(css(".reason"))
     == ["It would push out Small, and you'd be further below your floor, or for longer.{more}"]
 }
@@ -178,7 +178,7 @@ fn gain_in(reason: Str) -> Number? {
 // One or two of the offers fit, and the rent is soon, so a quick fee often beats a large one.
 fn tight_books(seed: u64) -> Books {
   var rng = random.new(seed)
-  var books = Books { first_day: march_1, bills: [rent_on(rng.below(20))] }
+  var books = Books { first_day: march_1, bills: [rent_on(1 + rng.below(20))] }
   books.cash = Number.units(rng.below(1000_00))
   for id in 0..6 {
     fee = Number.units(rng.below(3000_00))
@@ -226,8 +226,8 @@ fn quick_and_slow(parts: [PartPayment]) -> Books {
   Books {
     first_day: march_1,
     cash: 200,
-    offers: [first_week_offer(11, "Quick", 1000, 0), slow],
-    bills: [Bill { ..rent_on(9), amount: 1000.5 }],
+    offers: [quick, slow],
+    bills: [Bill { ..rent_on(10), amount: 1000.5 }],
   }
 }
 

@@ -1,10 +1,8 @@
 import test_tabs { BrowserTab, css, open_blank_tab, wait }
 import ../rules/books { Books }
 import ../rules/entries { Offer }
-import ../visits {
-  answers, begin_offer, first_week_offer, march, march_1, open_example, open_with, rent_on,
-  saved_books, wait_for_advice,
-}
+import ../sample_entries { first_week_offer, march, march_1, rent_on }
+import ../visits { answers, begin_offer, open_example, open_with, saved_books, wait_for_advice }
 
 with test_tabs
 
@@ -73,7 +71,7 @@ test "a plan that starts on a Thursday starts in Thursday's column" {
 }
 
 test "a shortfall that never ends is flagged to the calendar's last day" {
-  tab = open_with(Books { first_day: march_1, bills: [rent_on(2)] })
+  tab = open_with(Books { first_day: march_1, bills: [rent_on(3)] })
   begin_offer(tab, "Logo")
   tab.type("Deadline", "2027-03-29")
   tab.type("Days from deadline to payment", "0")
@@ -87,14 +85,14 @@ const show_more = "Show four more weeks"
 fn last_date_shown(tab: BrowserTab) -> Text? { tab.attribute(css(".day:last-child"), "data-date") }
 
 test "a holiday after her last deadline moves the deadline that's suggested" {
-  atlas = Offer {
-    ..first_week_offer(1, "Atlas", 900, 0),
+  poster = Offer {
+    ..first_week_offer(1, "Poster", 900, 0),
     hours: 36,
     start: march(22),
     deadline: march(26),
   }
 
-  tab = open_with(Books { first_day: march_1, cash: 1000, offers: [atlas] })
+  tab = open_with(Books { first_day: march_1, cash: 1000, offers: [poster] })
   tab.click("Hours")
   expect tab.texts(css(".term strong")) == ["A deadline of Mar 29"]
   expect last_date_shown(tab) == "2027-03-28"

@@ -3,7 +3,8 @@ import ../rules/books { Books }
 import ../rules/entries { Bill, Offer }
 import ../rules/example { example_books }
 import ../rules/sample_books { random_books }
-import ../visits { begin_offer, march, march_1, open_example, open_with, part_on, saved_books }
+import ../sample_entries { march, march_1, part_on }
+import ../visits { begin_offer, bill_rows, open_example, open_with, saved_books }
 
 with test_tabs
 
@@ -29,7 +30,7 @@ test "clearing the example keeps just what she added, and Undo brings back the r
 
   tab.click("Clear it and start mine")
   expect tab.texts(css(".offer h3")) == ["Mine"]
-  expect tab.texts(css("tbody td")).filter(it => it != "") == ["Studio", "Mar 20", "Once", "-$200"]
+  expect bill_rows(tab) == ["Studio | Mar 20 | Once | -$200"]
   expect saved_books(tab)
     == Books { first_day: march_1, offers: before.offers[6..], bills: before.bills[4..] }
   tab.click("Undo")
@@ -47,8 +48,7 @@ test "clearing an old example moves the plan to today, unless that would pass ov
 
   tab = open_example()
   tab.click("Clear it and start mine")
-  tab.click("Bills")
-  expect tab.texts(css("tbody td")).filter(it => it != "") == ["Logo", "Mar {due}", "Once", "+$200"]
+  expect bill_rows(tab) == ["Logo | Mar {due} | Once | +$200"]
   expect saved_books(tab).first_day == march(first_day)
   expect tab.is_visible("Catch up") == (first_day == 1)
 }

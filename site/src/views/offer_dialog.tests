@@ -3,9 +3,8 @@ import random
 import test_tabs { BrowserTab, css, open_blank_tab }
 import ../rules/books { Books }
 import ../rules/entries { Offer }
-import ../visits {
-  begin_offer, cash_steps, first_week_offer, march_1, open_with, part_on, saved_books,
-}
+import ../sample_entries { first_week_offer, march_1, part_on }
+import ../visits { begin_offer, cash_steps, open_with, saved_books }
 
 with test_tabs
 

@@ -1,11 +1,10 @@
-import test_tabs { css }
-import ../visits { open_example }
+import test_tabs
+import ../visits { open_example, statement_rows }
 
 test "the statement accounts for every step in the cash" with test_tabs {
   tab = open_example()
   tab.click("Pin Drinks campaign")
-  tab.click("Statement")
-  expect tab.texts(css("tbody td")).filter(it => it != "").chunks(4).map(it => it.join(" | ")) == [
+  expect statement_rows(tab) == [
     "Mar 4 | Living costs -$600 | $1,500 | –",
     "Mar 8 | Zine invoice +$650 | $2,150 | –",
     "Mar 11 | Rent -$1,350 | $800 | –",

@@ -1,7 +1,8 @@
 import test_tabs { css }
 import ../rules/books { Books }
 import ../rules/entries { Offer }
-import ../visits { first_week_offer, march_1, open_example, open_with, part_on }
+import ../sample_entries { first_week_offer, march_1, part_on }
+import ../visits { open_example, open_with }
 
 with test_tabs
 
