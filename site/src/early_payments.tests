@@ -2,46 +2,27 @@
 import locale
 import messages { Intl }
 import random
-import test_tabs { BrowserTab, css, wait }
+import test_tabs { BrowserTab }
 import time { Date }
+import ./catching_up/steps {
+  begin_catching_up, cash_field, cash_remark, catch_up_later, still_to_come,
+}
 import ./rules/books { Books }
 import ./rules/entries { Bill, Offer, days_after }
 import ./rules/sample_books { random_split_books }
-import ./sample_entries { atlas, march, march_1, quick, rent_on, zine }
-import ./visits {
-  cash_field, cash_steps, come_back_to, flags, open_example, open_with, saved_books,
-}
+import ./sample_entries { atlas, awaiting_quick, march, march_1, pinned_quick, rent_on, zine }
+import ./visits { cash_steps, flags, open_with, saved_books }
 
 with test_tabs, Intl = messages.English {}
 
-const pinned_quick = Offer { ..quick, is_pinned: true }
-
-const awaiting_quick = Books {
-  first_day: march_1,
-  cash: 200,
-  lateness: 14,
-  offers: [pinned_quick],
-  bills: [Bill { ..rent_on(21), amount: 2000 }],
-}
-
-fn begin_catching_up(left: Books, days: Int) -> BrowserTab {
-  tab = come_back_to(left, days)
-  tab.click("Catch up")
-  tab
-}
-
-fn to_come(tab: BrowserTab) -> List<Text> { tab.texts(css(".to-come p")) }
-
-fn remark(tab: BrowserTab) -> Text { tab.texts(css(".difference")).join("") }
-
 test "a finished job's payment that has come already is in her cash, and isn't invoiced" {
   set_time_limit(120s)
-  tab = begin_catching_up(awaiting_quick, 7)
-  expect to_come(tab) == ["Quick, $1,000 on Mar 19"] and cash_field(tab) == "200.00"
+  tab = begin_catching_up(awaiting_quick, march(8))
+  expect still_to_come(tab) == ["Quick, $1,000 on Mar 19"] and cash_field(tab) == "200.00"
   tab.type("Cash as today begins", "1200")
-  expect remark(tab) == "This is $1,000 more than the suggested cash of $200."
+  expect cash_remark(tab) == "This is $1,000 more than the suggested cash of $200."
   tab.click("Paid already: Quick, Mar 19")
-  expect remark(tab) == "" and tab.is_visible("Quick is done and paid.")
+  expect cash_remark(tab) == "" and tab.is_visible("Quick is done and paid.")
   tab.click("Plan from today")
   expect saved_books(tab).bills == awaiting_quick.bills
   expect flags(tab) == ["Mar 21 onward $800 short"]
@@ -50,12 +31,12 @@ test "a finished job's payment that has come already is in her cash, and isn't i
 }
 
 test "cash that differs from the suggested cash is remarked on, and accepted" {
-  tab = begin_catching_up(awaiting_quick, 7)
-  expect remark(tab) == ""
+  tab = begin_catching_up(awaiting_quick, march(8))
+  expect cash_remark(tab) == ""
   tab.type("Cash as today begins", each("", "-92233720368547758"))
-  expect remark(tab) == ""
+  expect cash_remark(tab) == ""
   tab.type("Cash as today begins", "199.99")
-  expect remark(tab) == "This is $0.01 less than the suggested cash of $200."
+  expect cash_remark(tab) == "This is $0.01 less than the suggested cash of $200."
   tab.click("Plan from today")
   expect saved_books(tab).cash == 199.99 and saved_books(tab).bills.size == 2
 }
@@ -64,8 +45,8 @@ const pinned_atlas = Offer { ..atlas, is_pinned: true }
 
 fn mark_the_part_payment() -> BrowserTab {
   bills: List<Bill> = [Bill { ..rent_on(20), amount: 1500 }]
-  tab = begin_catching_up(Books { ..awaiting_quick, offers: [pinned_atlas], bills }, 7)
-  expect to_come(tab) == ["Atlas (part payment 1), $900 on Mar 15", "Atlas, $2,100 on May 9"]
+  tab = begin_catching_up(Books { ..awaiting_quick, offers: [pinned_atlas], bills }, march(8))
+  expect still_to_come(tab) == ["Atlas (part payment 1), $900 on Mar 15", "Atlas, $2,100 on May 9"]
   tab.click("Paid already: Atlas (part payment 1), Mar 15")
   expect cash_field(tab) == "1100.00"
   tab
@@ -103,10 +84,10 @@ test "a mark stays when she says that the job is done" {
 }
 
 test "the balance of a job that has run over is still to come, though its day has passed" {
-  tab = begin_catching_up(Books { first_day: march_1, offers: [pinned_quick] }, 7)
-  expect to_come(tab).is_empty()
+  tab = begin_catching_up(Books { first_day: march_1, offers: [pinned_quick] }, march(8))
+  expect still_to_come(tab).is_empty()
   tab.type("Hours left: Quick", "2")
-  expect to_come(tab) == ["Quick, $1,000 on Mar 5"] and cash_field(tab) == "0.00"
+  expect still_to_come(tab) == ["Quick, $1,000 on Mar 5"] and cash_field(tab) == "0.00"
   tab.click("Paid already: Quick, Mar 5")
   tab.click("Plan from today")
   expect saved_books(tab) == Books {
@@ -119,8 +100,8 @@ test "the balance of a job that has run over is still to come, though its day ha
 // On Mar 29 she says that the first of three months has been paid.
 fn after_an_early_month() -> BrowserTab {
   monthly = Bill { ..zine, amount: 500, due: march(31), months: 3 }
-  tab = begin_catching_up(Books { first_day: march_1, bills: [monthly] }, 28)
-  expect to_come(tab) == ["Zine, $500 on Mar 31"]
+  tab = begin_catching_up(Books { first_day: march_1, bills: [monthly] }, march(29))
+  expect still_to_come(tab) == ["Zine, $500 on Mar 31"]
   tab.click("Paid already: Zine, Mar 31")
   tab.click("Plan from today")
   tab
@@ -131,12 +112,9 @@ test "only an invoice's next month is listed, and its later months keep their da
   tab = after_an_early_month()
   expect saved_books(tab).cash == 500
   expect cash_steps(tab) == ["Apr 30: $1,000", "May 31: $1,500"]
-  tab.close()
-  wait(24h)
 
-  later = open_example()
-  later.click("Catch up")
-  expect to_come(later) == ["Zine, $500 on Apr 30"] and cash_field(later) == "500.00"
+  later = catch_up_later(tab, march(30))
+  expect still_to_come(later) == ["Zine, $500 on Apr 30"] and cash_field(later) == "500.00"
 }
 
 test "the form has the months that are left of an invoice, and saving it brings none back" {
@@ -158,7 +136,7 @@ test "the form has the months that are left of an invoice, and saving it brings 
 test "one month of an invoice can be unpaid while its next is paid already" {
   set_time_limit(120s)
   monthly = Bill { ..zine, amount: 500, due: march(4), months: 3 }
-  tab = begin_catching_up(Books { first_day: march_1, bills: [monthly] }, 7)
+  tab = begin_catching_up(Books { first_day: march_1, bills: [monthly] }, march(8))
   tab.click("Not paid yet: Zine, Mar 4")
   tab.type("Now expected: Zine, Mar 4", "2027-03-22")
   tab.click("Paid already: Zine, Apr 4")
@@ -167,23 +145,16 @@ test "one month of an invoice can be unpaid while its next is paid already" {
   expect cash_steps(tab) == ["Mar 22: $1,000", "May 4: $1,500"]
 }
 
-// She comes back a day later, and says that the invoice's next month has been paid.
-fn mark_the_next_month(tab: BrowserTab, due: Str) -> BrowserTab {
-  tab.close()
-  wait(24h)
-  later = open_example()
-  later.click("Catch up")
-  later.click("Paid already: Zine, {due}")
-  later.click("Plan from today")
-  later
-}
-
 test "each month of an invoice can be paid early in turn, until the invoice is gone" {
   set_time_limit(120s)
-  on_march_30 = mark_the_next_month(after_an_early_month(), "Apr 30")
+  on_march_30 = catch_up_later(after_an_early_month(), march(30))
+  on_march_30.click("Paid already: Zine, Apr 30")
+  on_march_30.click("Plan from today")
   expect saved_books(on_march_30).cash == 1000 and cash_steps(on_march_30) == ["May 31: $1,500"]
 
-  on_march_31 = mark_the_next_month(on_march_30, "May 31")
+  on_march_31 = catch_up_later(on_march_30, march(31))
+  on_march_31.click("Paid already: Zine, May 31")
+  on_march_31.click("Plan from today")
   expect saved_books(on_march_31) == Books { first_day: march(31), cash: 1500 }
   on_march_31.click("Bills")
   expect on_march_31.is_visible("No bills yet. Add your rent, and anything else that's coming.")
@@ -191,7 +162,7 @@ test "each month of an invoice can be paid early in turn, until the invoice is g
 
 test "a balance that moves between the lists with the hours left keeps its mark in each" {
   set_time_limit(120s)
-  tab = begin_catching_up(Books { first_day: march_1, offers: [pinned_quick] }, 7)
+  tab = begin_catching_up(Books { first_day: march_1, offers: [pinned_quick] }, march(8))
   tab.click("Not paid yet: Quick, Mar 5")
   tab.type("Hours left: Quick", "2")
   expect not tab.is_checked("Paid already: Quick, Mar 5")

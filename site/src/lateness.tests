@@ -1,28 +1,24 @@
 // How the whole page allows for clients who pay late.
-import test_tabs { BrowserTab, css, wait }
+import test_tabs { BrowserTab, css }
+import ./catching_up/steps {
+  begin_catching_up, cash_field, catch_up_later, paid_to_her, pinned_jobs, still_to_come,
+}
 import ./rules/books { Books }
 import ./rules/entries { Bill, Offer }
-import ./sample_entries { april, atlas, first_week_offer, march_1, part_on, quick, rent_on, zine }
+import ./sample_entries {
+  april, atlas, first_week_offer, march, march_1, part_on, quick, rent_on, zine,
+}
 import ./visits {
-  answers, cash_steps, come_back_to, flags, open_example, open_with, saved_books, wait_for_advice,
+  answers, cash_steps, enter_lateness, flags, lateness_field, open_example, open_with, saved_books,
 }
 
 with test_tabs
-
-const field = "Days that clients pay late"
-
-fn enter(tab: BrowserTab, days: Str) {
-  tab.click("Bills")
-  tab.type(field, days)
-  tab.press("enter")
-  wait_for_advice()
-}
 
 test "each payment is expected that much later, and the card and the form keep the agreed dates" {
   set_time_limit(120s)
   (days, part_day, payday) = each(("14", "Mar 15", "May 9"), ("90", "May 30", "Jul 24"))
   tab = open_with(Books { first_day: march_1, offers: [atlas] })
-  enter(tab, days)
+  enter_lateness(tab, days)
   expect tab.texts(css(".summary dd"))
     == ["$3,000", "all in by {payday}", "60 h", "at $50/h", "$0", "on Mar 1"]
   expect cash_steps(tab) == ["{part_day}: $900", "{payday}: $3,000"]
@@ -40,11 +36,11 @@ test "each payment is expected that much later, and the card and the form keep t
 test "the days that a late fee leaves her short are flagged" {
   set_time_limit(120s)
   tab = open_with(Books { first_day: march_1, cash: 200, offers: [quick], bills: [rent_on(10)] })
-  enter(tab, "5")
+  enter_lateness(tab, "5")
   expect flags(tab).is_empty()
-  enter(tab, "6")
+  enter_lateness(tab, "6")
   expect flags(tab) == ["Mar 10 $800 short"]
-  enter(tab, "14")
+  enter_lateness(tab, "14")
   expect flags(tab) == ["Mar 10 – Mar 18 $800 short"]
 }
 
@@ -53,7 +49,7 @@ test "the choice and the suggestions allow for it, and a suggestion gives the ag
   offers = [quick, first_week_offer(12, "Big", 2000, 14)]
   tab = open_with(Books { first_day: march_1, cash: 200, offers, bills: [rent_on(19)] })
   expect answers(tab) == ["Decline", "Take"]
-  enter(tab, "7")
+  enter_lateness(tab, "7")
   expect answers(tab) == ["Take", "Decline"]
   expect tab.texts(css(".term p")) == [
     "A deadline of Mar 12 7 days later",
@@ -76,14 +72,14 @@ test "bills and invoices keep their dates, and what's already paid isn't expecte
     bills: [invoice, Bill { ..rent_on(10), amount: 600 }],
   })
 
-  enter(tab, "14")
+  enter_lateness(tab, "14")
   expect cash_steps(tab) == ["Mar 8: $700", "Mar 10: $100", "Mar 19: $900"]
 }
 
 test "a week's lateness changes the example's plan, and Undo brings it back" {
   set_time_limit(120s)
   tab = open_example()
-  enter(tab, "7")
+  enter_lateness(tab, "7")
   expect answers(tab) == ["Take", "Decline", "Take", "Take", "Take", "Decline"]
   figures = tab.texts(css(".summary dd"))
   expect figures[..2] == ["$6,680", "all in by May 9"] and figures[4..] == ["$530", "on May 4"]
@@ -94,13 +90,13 @@ test "a week's lateness changes the example's plan, and Undo brings it back" {
   ]
 
   tab.click("Undo")
-  expect tab.value(field) == "0" and tab.texts(css(".summary dd"))[0] == "$8,540"
+  expect tab.value(lateness_field) == "0" and tab.texts(css(".summary dd"))[0] == "$8,540"
 }
 
 test "a preview draws the cash that pinning the offer would give, with the lateness" {
   set_time_limit(120s)
   tab = open_example()
-  enter(tab, "7")
+  enter_lateness(tab, "7")
   tab.click("Cash")
   tab.hover(css("[aria-label='Drinks campaign'] h3"))
   preview = tab.attribute(css("path.what-if"), "d")
@@ -113,11 +109,11 @@ test "the summary says what it allows for, until that's 0" {
   set_time_limit(120s)
   tab = open_with(Books { first_day: march_1 })
   for (days, sentence) in [("1", "1 day"), ("14", "14 days")] {
-    enter(tab, days)
+    enter_lateness(tab, days)
     expect tab.texts(css(".verdict p"))[1..] == ["This allows for clients paying {sentence} late."]
   }
 
-  enter(tab, "0")
+  enter_lateness(tab, "0")
   expect tab.texts(css(".verdict p")) == ["Your cash never drops below your $0 floor."]
 }
 
@@ -125,13 +121,13 @@ test "anything but a whole number from 0 to 90 is refused, and the old number st
   set_time_limit(120s)
   refusal = "Enter a whole number of days from 0 to 90."
   tab = open_with(Books { first_day: march_1 })
-  enter(tab, "1")
+  enter_lateness(tab, "1")
   expect not tab.is_visible(refusal)
-  enter(tab, each("-1", "91", "1.5", "soon", ""))
-  expect tab.is_visible(refusal) and tab.value(field) == "1"
+  enter_lateness(tab, each("-1", "91", "1.5", "soon", ""))
+  expect tab.is_visible(refusal) and tab.value(lateness_field) == "1"
   tab.reload()
   tab.click("Bills")
-  expect tab.value(field) == "1"
+  expect tab.value(lateness_field) == "1"
 }
 
 test "the page explains the setting" {
@@ -141,25 +137,21 @@ test "the page explains the setting" {
 }
 
 // Its part payments are expected on Mar 8 and Mar 17, and its balance on May 2.
-fn catch_up_on_march_15(is_pinned: Bool) -> BrowserTab {
+fn a_week_late(is_pinned: Bool) -> Books {
   offer = Offer { ..atlas, hours: 90, is_pinned, parts: [part_on(1, 900), part_on(10, 600)] }
-  open_with(Books { first_day: march_1, lateness: 7, offers: [offer] }).close()
-  wait(24h * 14)
-  tab = open_example()
-  tab.click("Catch up")
-  tab
+  Books { first_day: march_1, lateness: 7, offers: [offer] }
 }
 
 test "catching up only supposes what was expected, and the rest stays as it was agreed" {
   set_time_limit(120s)
-  tab = catch_up_on_march_15(true)
+  tab = begin_catching_up(a_week_late(true), march(15))
   expect tab.has_text(css("dialog"), "This allows for clients paying 7 days late.")
-  expect tab.texts(css(".receipts p")) == ["Atlas (part payment 1), $900 on Mar 8"]
+  expect paid_to_her(tab) == ["Atlas (part payment 1), $900 on Mar 8"]
   tab.click("Plan from today")
   expect cash_steps(tab) == ["Mar 17: $1,500", "May 2: $3,000"]
 
   // The unpaid $600 isn't lost when its day is no longer ahead, and the offer can still be edited.
-  enter(tab, "0")
+  enter_lateness(tab, "0")
   expect cash_steps(tab) == ["Mar 15: $1,500", "Apr 25: $3,000"]
   tab.click("Edit Atlas")
   tab.type("Job", "World atlas")
@@ -170,7 +162,7 @@ test "catching up only supposes what was expected, and the rest stays as it was 
 
 test "no lateness is added to a day that she now expects, or added twice to an invoice" {
   set_time_limit(120s)
-  tab = catch_up_on_march_15(true)
+  tab = begin_catching_up(a_week_late(true), march(15))
   tab.click("Not paid yet: Atlas (part payment 1), Mar 8")
   tab.type("Hours left: Atlas", each("0", "30"))
   tab.click("Plan from today")
@@ -179,8 +171,8 @@ test "no lateness is added to a day that she now expects, or added twice to an i
 
 test "an offer that isn't pinned has its past agreed dates moved to today" {
   set_time_limit(120s)
-  tab = catch_up_on_march_15(false)
-  expect tab.count(css(".receipts li")) == 0
+  tab = begin_catching_up(a_week_late(false), march(15))
+  expect paid_to_her(tab).is_empty()
   tab.click("Plan from today")
   expect saved_books(tab).offers[0].parts == [part_on(15, 900), part_on(15, 600)]
 }
@@ -196,8 +188,7 @@ fn await_a_part_payment() -> BrowserTab {
     bills: [rent_on(20)],
   }
 
-  tab = come_back_to(left, 15)
-  tab.click("Catch up")
+  tab = begin_catching_up(left, march(16))
   tab.click("Not paid yet: Atlas (part payment 1), Mar 15")
   tab.click("Plan from today")
   tab
@@ -207,7 +198,7 @@ test "a day that she gave stays whatever the lateness, and after a reload or a n
   set_time_limit(180s)
   (days, payday) = each(("0", "May 2"), ("14", "May 16"), ("30", "Jun 1"))
   tab = await_a_part_payment()
-  enter(tab, days)
+  enter_lateness(tab, days)
   expect flags(tab) == ["Mar 20 – Mar 29 $800 short"]
 
   tab.reload()
@@ -232,17 +223,13 @@ test "a day that she gave is an agreed date again once she changes it in the for
 test "a day that she gave is listed as it is after the lateness changes, and can be paid early" {
   set_time_limit(120s)
   first_visit = await_a_part_payment()
-  enter(first_visit, "30")
-  first_visit.close()
-  wait(24h * 2)
+  enter_lateness(first_visit, "30")
 
-  tab = open_example()
-  tab.click("Catch up")
-  expect tab.texts(css(".jobs p")) == ["Atlas has 42 h left."]
-  expect tab.texts(css(".to-come p"))
-    == ["Atlas (part payment 1), $900 on Mar 30", "Atlas, $2,100 on Jun 1"]
+  tab = catch_up_later(first_visit, march(18))
+  expect pinned_jobs(tab) == ["Atlas has 42 h left."]
+  expect still_to_come(tab) == ["Atlas (part payment 1), $900 on Mar 30", "Atlas, $2,100 on Jun 1"]
   tab.click("Paid already: Atlas (part payment 1), Mar 30")
-  expect tab.value("Cash as today begins") == "1100.00"
+  expect cash_field(tab) == "1100.00"
   tab.click("Plan from today")
   expect tab.is_visible("Already paid $900") and flags(tab).is_empty()
   expect cash_steps(tab) == ["Mar 20: $100", "Jun 1: $2,200"]

@@ -3,10 +3,11 @@ import random
 import test_tabs { BrowserTab, css, wait }
 import time { Date }
 import ./calendar { Calendar }
+import ./catching_up/steps { bills_paid, cash_field, paid_to_her }
 import ./rules/books { Books }
 import ./rules/entries { Bill }
 import ./sample_entries { march, march_1, rent_on, zine }
-import ./visits { cash_field, cash_steps, flags, open_example, open_with, saved_books }
+import ./visits { cash_steps, flags, open_example, open_with, saved_books }
 
 shared type FakeCalendar { date: Date }
 
@@ -34,7 +35,7 @@ test "catching up goes by the date when she presses it, and names that" {
   tab = open_with(Books { first_day: march_1, cash: 200, bills })
   Calendar.date = march(15)
   tab.click("Catch up")
-  expect tab.texts(css(".receipts p")) == ["Zine, $650 on Mar 10"] and cash_field(tab) == "850.00"
+  expect paid_to_her(tab) == ["Zine, $650 on Mar 10"] and cash_field(tab) == "850.00"
   expect heading(tab) == "Catch up to today, Mar 15" and news(tab) == ""
   tab.click("Plan from today")
   expect saved_books(tab).first_day == march(15)
@@ -72,7 +73,7 @@ test "if the day changes while she's catching up, her answers stay and she's tol
   expect news(tab)
     == "It's now Mar 9. Your answers are kept, but nothing is saved yet. Check them, and what has "
       + "come due since: Phone."
-  expect tab.texts(css(".bills p")) == ["Phone, $50 on Mar 8"]
+  expect bills_paid(tab) == ["Phone, $50 on Mar 8"]
   expect tab.is_visible("This is $50 more than the suggested cash of $150.")
 
   tab.type("Cash as today begins", "150")

@@ -1,9 +1,10 @@
 // How the whole page shows a fee that's paid in parts.
-import test_tabs { css, wait }
+import test_tabs { css }
+import ./catching_up/steps { paid_to_her }
 import ./rules/books { Books }
 import ./rules/entries { Offer, PartPayment }
-import ./sample_entries { atlas, first_week_offer, march_1, part_on, quick }
-import ./visits { answers, cash_steps, open_example, open_with, saved_books, statement_rows }
+import ./sample_entries { atlas, first_week_offer, march, march_1, part_on, quick }
+import ./visits { answers, cash_steps, come_back, open_with, saved_books, statement_rows }
 
 with test_tabs
 
@@ -109,14 +110,12 @@ test "twenty offers with six part payments each are planned, drawn and caught up
   tab = open_with(full_books())
   expect tab.texts(css(".summary dd"))[..2] == ["$5,000", "all in by Feb 28, 2030"]
   expect tab.count(css(".lane li")) == 20 * 7
-  tab.close()
-  wait(24h * 14)
 
-  later = open_example()
+  later = come_back(tab, march(15))
   later.resize(360, 740)
   expect not later.overflows_horizontally(css("html"))
   later.click("Catch up")
-  expect later.count(css(".receipts li")) == 20 * 5 + 5
+  expect paid_to_her(later).size == 20 * 5 + 5
   later.click("Plan from today")
   after = saved_books(later)
   expect after.cash == 20 * 50 + 5 * 840

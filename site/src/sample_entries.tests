@@ -1,6 +1,7 @@
 // Dates, offers and bills for page tests. A `day` is a day of the month, and a test's clock starts
 // on Monday, March 1, 2027.
 import time { Date }
+import ./rules/books { Books }
 import ./rules/entries { Bill, Delay, Money, Offer, PartAmount, PartPayment }
 
 pub const march_1 = Date { year: 2027, month: 3, day: 1 }
@@ -33,3 +34,41 @@ pub const atlas = Offer {
 }
 
 pub const zine = Bill { id: 101, name: "Zine", amount: 650, due: march(8), is_income: true }
+
+pub const pinned_quick = Offer { ..quick, is_pinned: true }
+
+pub const pinned_logo = Offer {
+  ..first_week_offer(103, "Logo", 500, 0),
+  hours: 12,
+  is_pinned: true,
+}
+
+// Its balance of $1,000 is due on Apr 25.
+pub const pinned_book = Offer {
+  ..first_week_offer(103, "Book", 3000, 30),
+  hours: 90,
+  deadline: march(26),
+  is_pinned: true,
+  parts: [part_on(1, 900), part_on(10, 600), part_on(22, 500)],
+}
+
+// She has $1,000, and just this offer.
+pub fn books_with(offer: Offer) -> Books {
+  Books { first_day: march_1, cash: 1000, offers: [offer] }
+}
+
+pub const promised_a_logo = books_with(pinned_logo)
+
+pub const owed_for_a_zine = Books {
+  first_day: march_1,
+  cash: 1000,
+  bills: [zine, Bill { ..rent_on(10), amount: 400 }],
+}
+
+pub const awaiting_quick = Books {
+  first_day: march_1,
+  cash: 200,
+  lateness: 14,
+  offers: [pinned_quick],
+  bills: [Bill { ..rent_on(21), amount: 2000 }],
+}

@@ -1,11 +1,10 @@
 // How catching up deals with a bill that she hasn't paid.
-import test_tabs { BrowserTab, css, wait }
+import test_tabs { BrowserTab, css }
+import ./catching_up/steps { begin_catching_up, bills_paid, cash_field, catch_up_later }
 import ./rules/books { Books }
 import ./rules/entries { Bill, Offer }
-import ./sample_entries { march_1, quick, rent_on }
-import ./visits {
-  bill_rows, cash_field, cash_steps, come_back_to, flags, open_example, saved_books,
-}
+import ./sample_entries { march, march_1, quick, rent_on }
+import ./visits { bill_rows, cash_steps, flags, saved_books }
 
 with test_tabs
 
@@ -19,9 +18,8 @@ const short_of_rent = Books {
 const pay_day = "Day that you'll pay: Rent, Mar 3"
 
 fn mark_the_rent_on_march_8() -> BrowserTab {
-  tab = come_back_to(short_of_rent, 7)
-  tab.click("Catch up")
-  expect tab.texts(css(".bills p")) == ["Rent, $1,500 on Mar 3"] and cash_field(tab) == "-1300.00"
+  tab = begin_catching_up(short_of_rent, march(8))
+  expect bills_paid(tab) == ["Rent, $1,500 on Mar 3"] and cash_field(tab) == "-1300.00"
   tab.click("Not paid yet: Rent, Mar 3")
   expect cash_field(tab) == "200.00" and tab.value(pay_day) == "2027-03-08"
   tab
@@ -74,17 +72,13 @@ test "she'll pay a bill from today to two years off" {
 
 test "a bill that she has put off is listed once on its new day, and can be put off again" {
   set_time_limit(120s)
-  first_visit = come_back_to(Books { ..short_of_rent, offers: [] }, 7)
-  first_visit.click("Catch up")
+  first_visit = begin_catching_up(Books { ..short_of_rent, offers: [] }, march(8))
   first_visit.click("Not paid yet: Rent, Mar 3")
   first_visit.type(pay_day, "2027-03-10")
   first_visit.click("Plan from today")
-  first_visit.close()
-  wait(24h * 7)
 
-  tab = open_example()
-  tab.click("Catch up")
-  expect tab.texts(css(".bills p")) == ["Rent, $1,500 on Mar 10"] and cash_field(tab) == "-1300.00"
+  tab = catch_up_later(first_visit, march(15))
+  expect bills_paid(tab) == ["Rent, $1,500 on Mar 10"] and cash_field(tab) == "-1300.00"
   tab.click("Not paid yet: Rent, Mar 10")
   expect tab.value("Day that you'll pay: Rent, Mar 10") == "2027-03-15"
   tab.click("Plan from today")

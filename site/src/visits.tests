@@ -1,11 +1,19 @@
 // Ways for page tests to open the page, and to read it.
 import json
 import test_tabs { BrowserTab, css, open_tab, wait }
+import time { Date }
 import ./rules/books { Books }
 
-pub fn open_example() -> BrowserTab {
+// Opens a tab on whatever this browser has saved.
+pub fn open_page() -> BrowserTab {
   tab = open_tab("/")
   wait_for_advice()
+  tab
+}
+
+pub fn open_example() -> BrowserTab {
+  tab = open_page()
+  expect tab.is_visible("This is an example.")
   tab
 }
 
@@ -30,14 +38,28 @@ pub fn open_with(saved: Books) -> BrowserTab {
   tab
 }
 
-// She leaves these books on March 1, and comes back this many days later.
-pub fn come_back_to(left: Books, days: Int) -> BrowserTab {
-  open_with(left).close()
-  wait(24h * days)
-  open_example()
+// She closes this tab, and opens the page again on a later day.
+pub fn come_back(tab: BrowserTab, day: Date) -> BrowserTab {
+  tab.close()
+  wait(24h * time.days_between(time.date(Clock.now()), day))
+  open_page()
 }
 
-pub fn cash_field(tab: BrowserTab) -> Text { tab.value("Cash as today begins") }
+// She pins these offers of the example on March 1, and comes back on a later day.
+pub fn come_back_to_pins(names: [Str], day: Date) -> BrowserTab {
+  tab = open_example()
+  for name in names { tab.click("Pin {name}") }
+  come_back(tab, day)
+}
+
+pub const lateness_field = "Days that clients pay late"
+
+pub fn enter_lateness(tab: BrowserTab, days: Str) {
+  tab.click("Bills")
+  tab.type(lateness_field, days)
+  tab.press("enter")
+  wait_for_advice()
+}
 
 pub fn flags(tab: BrowserTab) -> List<Text> {
   tab.click("Cash")

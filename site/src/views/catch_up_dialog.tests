@@ -1,34 +1,36 @@
 import locale
 import messages { Intl }
 import random
-import test_tabs { BrowserTab, css, wait }
+import test_tabs { css, wait }
 import time { Date }
+import ../catching_up/steps {
+  begin_catching_up, bills_paid, cash_field, catch_up_later, disown, paid_to_her, pinned_jobs,
+  still_to_come,
+}
 import ../rules/books { Books }
 import ../rules/entries { Bill, Number, Offer, PartPayment }
 import ../rules/sample_books { random_books }
-import ../sample_entries { first_week_offer, march, march_1, part_on, rent_on, zine }
+import ../sample_entries {
+  books_with, first_week_offer, march, march_1, owed_for_a_zine, part_on, pinned_book, pinned_logo,
+  promised_a_logo, zine,
+}
 import ../visits {
-  answers, bill_rows, cash_field, cash_steps, come_back_to, open_example, open_with, saved_books,
-  wait_for_advice,
+  answers, bill_rows, cash_steps, come_back, come_back_to_pins, open_example, open_page, open_with,
+  saved_books, wait_for_advice,
 }
 
 with test_tabs, Intl = messages.English {}
 
 test "coming back later, she's asked to catch up, and promised work is carried over" {
-  first_visit = open_example()
-  for name in ["Magazine cover", "Picture book", "Café mural"] { first_visit.click("Pin {name}") }
-  first_visit.close()
-  wait(24h * 28)
-
-  tab = open_example()
+  tab = come_back_to_pins(["Magazine cover", "Picture book", "Café mural"], march(29))
   expect tab.is_visible("This plan starts on Mar 1, 28 days ago.")
   tab.click("Catch up")
-  expect tab.texts(css(".jobs p")) == [
+  expect pinned_jobs(tab) == [
     "Magazine cover is done and paid.",
     "Picture book has 20 h left.",
     "Café mural is done, and becomes an unpaid invoice.",
   ]
-  expect tab.value("Cash as today begins") == "1900.00"
+  expect cash_field(tab) == "1900.00"
   tab.type("Cash as today begins", "1700")
   tab.click("Plan from today")
   expect not tab.is_visible("Catch up")
@@ -48,12 +50,7 @@ test "a page that's left open notices the next day" {
 }
 
 test "a form that's open in another tab can't bring a finished job back beside its invoice" {
-  first_visit = open_example()
-  first_visit.click("Pin Magazine cover")
-  first_visit.close()
-  wait(24h * 7)
-
-  (editing, other) = (open_example(), open_example())
+  (editing, other) = (come_back_to_pins(["Magazine cover"], march(8)), open_page())
   editing.click("Edit Magazine cover")
   other.click("Catch up")
   other.click("Plan from today")
@@ -65,12 +62,7 @@ test "a form that's open in another tab can't bring a finished job back beside i
 }
 
 test "a form that's open in another tab can't bring back the hours that she has worked" {
-  first_visit = open_example()
-  first_visit.click("Pin Picture book")
-  first_visit.close()
-  wait(24h * 28)
-
-  (editing, other) = (open_example(), open_example())
+  (editing, other) = (come_back_to_pins(["Picture book"], march(29)), open_page())
   editing.click("Edit Picture book")
   other.click("Catch up")
   other.click("Plan from today")
@@ -82,52 +74,23 @@ test "a form that's open in another tab can't bring back the hours that she has 
 }
 
 test "the cash that it suggests follows another tab, until she types her own" {
-  first_visit = open_example()
-  first_visit.click("Pin Magazine cover")
-  first_visit.close()
-  wait(24h * 28)
-
-  (asked, other) = (open_example(), open_example())
+  (asked, other) = (come_back_to_pins(["Magazine cover"], march(29)), open_page())
   asked.click("Catch up")
-  expect asked.value("Cash as today begins") == "1900.00"
+  expect cash_field(asked) == "1900.00"
   other.click("Pin Magazine cover")
   wait_for_advice()
-  expect asked.value("Cash as today begins") == "800.00"
+  expect cash_field(asked) == "800.00"
 
   asked.type("Cash as today begins", "750")
   other.click("Pin Magazine cover")
   wait_for_advice()
-  expect asked.value("Cash as today begins") == "750"
-}
-
-const owed_for_a_zine = Books {
-  first_day: march_1,
-  cash: 1000,
-  bills: [zine, Bill { ..rent_on(10), amount: 400 }],
-}
-
-const promised_a_logo = Books {
-  first_day: march_1,
-  cash: 1000,
-  offers: [
-    Offer {
-      id: 103,
-      name: "Logo",
-      hours: 12,
-      start: march_1,
-      deadline: march(5),
-      fee: 500,
-      delay: 0,
-      is_pinned: true,
-    },
-  ],
+  expect cash_field(asked) == "750"
 }
 
 test "an overdue invoice is named, and if it's not paid yet, counts only from its new day" {
   set_time_limit(120s)
-  tab = come_back_to(owed_for_a_zine, 14)
-  tab.click("Catch up")
-  expect tab.texts(css(".receipts p")) == ["Zine, $650 on Mar 8"]
+  tab = begin_catching_up(owed_for_a_zine, march(15))
+  expect paid_to_her(tab) == ["Zine, $650 on Mar 8"]
   expect cash_field(tab) == "1250.00"
   tab.click("Not paid yet: Zine, Mar 8")
   expect cash_field(tab) == "600.00" and tab.value("Now expected: Zine, Mar 8") == "2027-03-29"
@@ -150,8 +113,7 @@ test "a late payment is expected from today to three years off" {
     ("2030-03-14", ""),
     ("2030-03-15", "Zine: That date is more than three years off. Check its year."),
   )
-  tab = come_back_to(owed_for_a_zine, 14)
-  tab.click("Catch up")
+  tab = begin_catching_up(owed_for_a_zine, march(15))
   tab.click("Not paid yet: Zine, Mar 8")
   tab.type("Now expected: Zine, Mar 8", typed)
   expect cash_field(tab) == "600.00"
@@ -166,10 +128,11 @@ test "a late payment is expected from today to three years off" {
 
 test "each month of an invoice can be late by itself, and its later months stay" {
   monthly = Bill { ..zine, months: 5 }
-  tab = come_back_to(Books { first_day: march_1, bills: [monthly] }, 70)
-  tab.click("Catch up")
-  expect tab.texts(css(".receipts p"))
-    == ["Zine, $650 on Mar 8", "Zine, $650 on Apr 8", "Zine, $650 on May 8"]
+  tab = begin_catching_up(
+    Books { first_day: march_1, bills: [monthly] },
+    Date { ..march(10), month: 5 },
+  )
+  expect paid_to_her(tab) == ["Zine, $650 on Mar 8", "Zine, $650 on Apr 8", "Zine, $650 on May 8"]
   for month in ["Mar", "Apr", "May", "Apr"] { tab.click("Not paid yet: Zine, {month} 8") }
   tab.type("Now expected: Zine, May 8", "2027-06-08")
   expect cash_field(tab) == "650.00"
@@ -182,9 +145,8 @@ test "each month of an invoice can be late by itself, and its later months stay"
 }
 
 test "a finished job's fee can be not paid yet" {
-  tab = come_back_to(promised_a_logo, 14)
-  tab.click("Catch up")
-  expect tab.texts(css(".receipts p")) == ["Logo, $500 on Mar 5"]
+  tab = begin_catching_up(promised_a_logo, march(15))
+  expect paid_to_her(tab) == ["Logo, $500 on Mar 5"]
   expect cash_field(tab) == "1500.00"
   tab.click("Not paid yet: Logo, Mar 5")
   expect cash_field(tab) == "1000.00"
@@ -199,7 +161,7 @@ test "a finished job's fee can be not paid yet" {
 
 test "a job that she pins just before catching up keeps the hours that she says are left" {
   poster = Offer { ..first_week_offer(1, "Poster", 900, 0), deadline: march(26) }
-  tab = come_back_to(Books { first_day: march_1, cash: 1000, offers: [poster] }, 14)
+  tab = come_back(open_with(books_with(poster)), march(15))
   tab.click("Pin Poster")
   tab.click("Catch up")
   expect tab.value("Hours left: Poster") == "0.00"
@@ -223,8 +185,7 @@ test "the hours left are from 0 to 10,000" {
   set_time_limit(120s)
   (typed, is_refused) =
     each(("-1", true), ("", true), ("10000.01", true), ("10,000", false), ("0.01", false))
-  tab = come_back_to(promised_a_logo, 14)
-  tab.click("Catch up")
+  tab = begin_catching_up(promised_a_logo, march(15))
   tab.type("Hours left: Logo", typed)
   tab.click("Plan from today")
   expect tab.is_visible("Logo: Enter the hours left, from 0 to 10,000.") == is_refused
@@ -232,8 +193,7 @@ test "the hours left are from 0 to 10,000" {
 }
 
 test "a job with hours left isn't paid or invoiced, though its deadline has passed" {
-  tab = come_back_to(promised_a_logo, 14)
-  tab.click("Catch up")
+  tab = begin_catching_up(promised_a_logo, march(15))
   if each(false, true) {
     // This date would be refused, if the fee were still listed.
     tab.click("Not paid yet: Logo, Mar 5")
@@ -241,7 +201,7 @@ test "a job with hours left isn't paid or invoiced, though its deadline has pass
   }
 
   tab.type("Hours left: Logo", "6")
-  expect cash_field(tab) == "1000.00" and tab.count(css(".receipts li")) == 0
+  expect cash_field(tab) == "1000.00" and paid_to_her(tab).is_empty()
   tab.click("Plan from today")
   wait_for_advice()
   expect saved_books(tab).bills.is_empty() and answers(tab) == ["Promised, but won't fit"]
@@ -249,9 +209,8 @@ test "a job with hours left isn't paid or invoiced, though its deadline has pass
 }
 
 test "a job that she finished before its planned days is done, and becomes an invoice" {
-  logo = Offer { ..promised_a_logo.offers[0], start: march(22), deadline: march(26) }
-  tab = come_back_to(Books { ..promised_a_logo, offers: [logo] }, 14)
-  tab.click("Catch up")
+  logo = Offer { ..pinned_logo, start: march(22), deadline: march(26) }
+  tab = begin_catching_up(books_with(logo), march(15))
   expect tab.value("Hours left: Logo") == "12.00"
   tab.type("Hours left: Logo", "0")
   tab.click("Plan from today")
@@ -264,7 +223,7 @@ test "a job that she finished before its planned days is done, and becomes an in
 
 test "her own cash stands, Cancel changes nothing, and one Undo takes it all back" {
   before = Books { ..promised_a_logo, bills: owed_for_a_zine.bills }
-  tab = come_back_to(before, 14)
+  tab = come_back(open_with(before), march(15))
   for button in ["Cancel", "Plan from today"] {
     expect saved_books(tab) == before
     tab.click("Catch up")
@@ -283,9 +242,8 @@ test "her own cash stands, Cancel changes nothing, and one Undo takes it all bac
 }
 
 test "the hours left follow another tab until she types them, and only count for a pinned job" {
-  asked = come_back_to(promised_a_logo, 1)
-  other = open_example()
-  asked.click("Catch up")
+  asked = begin_catching_up(promised_a_logo, march(2))
+  other = open_page()
   expect asked.value("Hours left: Logo") == "6.00"
   other.click("Edit Logo")
   other.type("Hours of work", "15")
@@ -327,9 +285,7 @@ test "she can disown any money that's supposed to have come, and is then still o
   before = books_left_earlier(each(0..16))
   tab = open_with(before)
   tab.click("Catch up")
-  for row in 1..=tab.count(css(".receipts li")) {
-    tab.click(css(".receipts li:nth-child({row}) [type=checkbox]"))
-  }
+  for row in 0..paid_to_her(tab).size { disown(tab, row) }
 
   tab.click("Plan from today")
   after = saved_books(tab)
@@ -392,10 +348,8 @@ test "a job is done just if she says so, and each sum that she's owed ends up in
     if hours > 0 { unfinished.push(Offer { ..offer, hours }) }
   }
 
-  for row in 1..=tab.count(css(".receipts li")) {
-    if rng.below(2) == 0 {
-      tab.click(css(".receipts li:nth-child({row}) [type=checkbox]"))
-    }
+  for row in 0..paid_to_her(tab).size {
+    if rng.below(2) == 0 { disown(tab, row) }
   }
 
   tab.click("Plan from today")
@@ -406,24 +360,10 @@ test "a job is done just if she says so, and each sum that she's owed ends up in
   expect Set.of(ids).size == ids.size
 }
 
-const book = Offer {
-  ..first_week_offer(103, "Book", 3000, 30),
-  hours: 90,
-  deadline: march(26),
-  is_pinned: true,
-  parts: [part_on(1, 900), part_on(10, 600), part_on(22, 500)],
-}
-
-fn catch_up_on(offer: Offer) -> BrowserTab {
-  tab = come_back_to(Books { first_day: march_1, cash: 1000, offers: [offer] }, 14)
-  tab.click("Catch up")
-  tab
-}
-
 test "a paid part payment joins what's already paid, and an unpaid one stays with its job" {
   set_time_limit(120s)
-  tab = catch_up_on(book)
-  expect tab.texts(css(".receipts p"))
+  tab = begin_catching_up(books_with(pinned_book), march(15))
+  expect paid_to_her(tab)
     == ["Book (part payment 1), $900 on Mar 1", "Book (part payment 2), $600 on Mar 10"]
   expect cash_field(tab) == "2500.00"
   tab.click("Not paid yet: Book (part payment 2), Mar 10")
@@ -434,7 +374,7 @@ test "a paid part payment joins what's already paid, and an unpaid one stays wit
   expect saved_books(tab) == Books {
     first_day: march(15),
     cash: 1900,
-    offers: [Offer { ..book, hours: 30, already_paid: 900, parts }],
+    offers: [Offer { ..pinned_book, hours: 30, already_paid: 900, parts }],
   }
 
   expect cash_steps(tab) == ["Mar 22: $2,400", "Mar 29: $3,000", "Apr 25: $4,000"]
@@ -442,7 +382,7 @@ test "a paid part payment joins what's already paid, and an unpaid one stays wit
 
 test "each unpaid payment of a finished job becomes an invoice of its own" {
   set_time_limit(120s)
-  tab = catch_up_on(book)
+  tab = begin_catching_up(books_with(pinned_book), march(15))
   tab.click("Not paid yet: Book (part payment 2), Mar 10")
   tab.type("Hours left: Book", "0")
   expect cash_field(tab) == "1900.00"
@@ -460,8 +400,8 @@ test "each unpaid payment of a finished job becomes an invoice of its own" {
 
 test "an offer that isn't pinned has brought nothing, and its overdue part payments move to today" {
   set_time_limit(120s)
-  tab = catch_up_on(Offer { ..book, is_pinned: false })
-  expect tab.count(css(".receipts li")) == 0 and cash_field(tab) == "1000.00"
+  tab = begin_catching_up(books_with(Offer { ..pinned_book, is_pinned: false }), march(15))
+  expect paid_to_her(tab).is_empty() and cash_field(tab) == "1000.00"
   tab.click("Plan from today")
   wait_for_advice()
   expect saved_books(tab).offers[0].parts == [part_on(15, 900), part_on(15, 600), part_on(22, 500)]
@@ -474,16 +414,15 @@ test "an offer that isn't pinned has brought nothing, and its overdue part payme
 test "payments that share a day and an amount are marked one at a time" {
   set_time_limit(120s)
   logo = Offer {
-    ..promised_a_logo.offers[0],
+    ..pinned_logo,
     fee: 1000,
     already_paid: 100,
     parts: [part_on(5, 300), part_on(5, 300)],
   }
 
-  tab = come_back_to(Books { first_day: march_1, offers: [logo] }, 14)
-  tab.click("Catch up")
+  tab = begin_catching_up(Books { first_day: march_1, offers: [logo] }, march(15))
   titles = ["Logo (part payment 1)", "Logo (part payment 2)", "Logo"]
-  expect tab.texts(css(".receipts p")) == titles.map(it => "{it}, $300 on Mar 5")
+  expect paid_to_her(tab) == titles.map(it => "{it}, $300 on Mar 5")
   expect cash_field(tab) == "900.00"
   tab.click("Not paid yet: {titles[each(0..3)]}, Mar 5")
   expect cash_field(tab) == "600.00"
@@ -496,16 +435,22 @@ test "payments that share a day and an amount are marked one at a time" {
 }
 
 test "a promise that didn't fit has its part payments listed too, but not one that's due today" {
-  tab = catch_up_on(Offer { ..book, hours: 900, parts: [part_on(14, 900), part_on(15, 600)] })
-  expect tab.texts(css(".receipts p")) == ["Book (part payment 1), $900 on Mar 14"]
+  tab = begin_catching_up(
+    books_with(Offer { ..pinned_book, hours: 900, parts: [part_on(14, 900), part_on(15, 600)] }),
+    march(15),
+  )
+  expect paid_to_her(tab) == ["Book (part payment 1), $900 on Mar 14"]
   tab.click("Plan from today")
   expect saved_books(tab).cash == 1900
   expect tab.is_visible("You may have to give back the $900 that's already paid.")
 }
 
 test "a finished job that was paid in full beforehand leaves nothing to list or to invoice" {
-  tab = catch_up_on(Offer { ..book, hours: 6, already_paid: 3000, parts: [] })
-  expect tab.is_visible("Book is done and paid.") and tab.count(css(".receipts li")) == 0
+  tab = begin_catching_up(
+    books_with(Offer { ..pinned_book, hours: 6, already_paid: 3000, parts: [] }),
+    march(15),
+  )
+  expect tab.is_visible("Book is done and paid.") and paid_to_her(tab).is_empty()
   tab.click("Plan from today")
   expect saved_books(tab) == Books { first_day: march(15), cash: 1000 }
 }
@@ -519,11 +464,9 @@ test "a job for nothing counts as a payment, but a fee that's all been paid does
   expect first_visit.texts(css(".summary dd"))[..2] == ["$600", "all in by Apr 4"]
   expect first_visit.texts(css(".facts p")).filter(it => it.starts_with("Pays"))
     == ["Pays Apr 4, 30 days after the deadline"]
-  first_visit.close()
 
-  tab = come_back_to(before, 7)
-  tab.click("Catch up")
-  expect tab.texts(css(".jobs p"))
+  tab = catch_up_later(first_visit, march(8))
+  expect pinned_jobs(tab)
     == ["Favor is done, and becomes an unpaid invoice.", "Logo is done and paid."]
-  expect tab.texts(css(".receipts p, .to-come p, .bills p")) == ["Favor, $0 on Apr 4"]
+  expect paid_to_her(tab) + still_to_come(tab) + bills_paid(tab) == ["Favor, $0 on Apr 4"]
 }

@@ -1,5 +1,6 @@
-import test_tabs { BrowserTab, wait }
-import ../visits { open_example, saved_books, wait_for_advice }
+import test_tabs { BrowserTab }
+import ../sample_entries { march }
+import ../visits { come_back_to_pins, open_page, saved_books, wait_for_advice }
 
 with test_tabs
 
@@ -33,12 +34,7 @@ fn edit_entry(tab: BrowserTab, name: Str, field: Str) {
 
 // Both show the bills, four weeks after she pinned the Picture book.
 fn open_two_tabs() -> (BrowserTab, BrowserTab) {
-  first_visit = open_example()
-  first_visit.click("Pin Picture book")
-  first_visit.close()
-  wait(24h * 28)
-
-  (first, second) = (open_example(), open_example())
+  (first, second) = (come_back_to_pins(["Picture book"], march(29)), open_page())
   for tab in [first, second] { tab.click("Bills") }
   (first, second)
 }

@@ -1,10 +1,11 @@
-import test_tabs { BrowserTab, css, wait }
+import test_tabs { BrowserTab, css }
+import ../catching_up/steps { begin_catching_up, disown, paid_to_her }
 import ../rules/books { Books }
 import ../rules/entries { Bill, Offer }
 import ../rules/example { example_books }
 import ../rules/sample_books { random_books }
 import ../sample_entries { march, march_1, part_on }
-import ../visits { begin_offer, bill_rows, open_example, open_with, saved_books }
+import ../visits { begin_offer, bill_rows, come_back, open_example, open_with, saved_books }
 
 with test_tabs
 
@@ -43,10 +44,8 @@ test "clearing an old example moves the plan to today, unless that would pass ov
   first_visit = open_example()
   first_visit.click("Bills")
   add_bill(first_visit, "Add money you're owed", "Logo", "{march(due)}")
-  first_visit.close()
-  wait(24h * 14)
 
-  tab = open_example()
+  tab = come_back(first_visit, march(15))
   tab.click("Clear it and start mine")
   expect bill_rows(tab) == ["Logo | Mar {due} | Once | +$200"]
   expect saved_books(tab).first_day == march(first_day)
@@ -79,9 +78,7 @@ test "clearing keeps all that came from her, and nothing that came from the exam
   if each(false, true) {
     // This turns jobs, and single months of invoices, into invoices of their own.
     tab.click("Catch up")
-    for row in 1..=tab.count(css(".receipts li")) {
-      tab.click(css(".receipts li:nth-child({row}) [type=checkbox]"))
-    }
+    for row in 0..paid_to_her(tab).size { disown(tab, row) }
 
     tab.click("Plan from today")
   }
@@ -100,11 +97,8 @@ test "the invoices for a finished job's part payments are hers just if the job w
   parts = [part_on(2, 10), part_on(20, 20), part_on(20, 30)]
   used.offers[0] = Offer { ..used.offers[0], is_pinned: true, parts }
   used.offers.push(Offer { ..used.offers[0], id: 10, name: "Mine" })
-  open_with(used).close()
-  wait(24h * 14)
 
-  tab = open_example()
-  tab.click("Catch up")
+  tab = begin_catching_up(used, march(15))
   for name in ["Magazine cover", "Mine"] {
     tab.click("Not paid yet: {name} (part payment 1), Mar 2")
   }
