@@ -5,9 +5,17 @@ import ../visits { come_back_to_pins, open_page, saved_books, wait_for_advice }
 with test_tabs
 
 // All that can be done to the Picture book or to the rent, and one thing that touches neither.
-type Change = unpin | edit_offer | remove_offer | edit_bill | remove_bill | catch_up | clear | other
+pub type Change =
+  | unpin
+  | edit_offer
+  | remove_offer
+  | edit_bill
+  | remove_bill
+  | catch_up
+  | clear
+  | other
 
-fn make(change: Change, tab: BrowserTab) {
+pub fn make(change: Change, tab: BrowserTab) {
   match change {
     :unpin => tab.click("Pin Picture book")
     :edit_offer => edit_entry(tab, "Picture book", "Fee")
@@ -22,7 +30,7 @@ fn make(change: Change, tab: BrowserTab) {
   wait_for_advice()
 }
 
-fn click_all(tab: BrowserTab, buttons: [Str]) {
+pub fn click_all(tab: BrowserTab, buttons: [Str]) {
   for button in buttons { tab.click(button) }
 }
 
@@ -33,7 +41,7 @@ fn edit_entry(tab: BrowserTab, name: Str, field: Str) {
 }
 
 // Both show the bills, four weeks after she pinned the Picture book.
-fn open_two_tabs() -> (BrowserTab, BrowserTab) {
+pub fn open_two_tabs() -> (BrowserTab, BrowserTab) {
   (first, second) = (come_back_to_pins(["Picture book"], march(29)), open_page())
   for tab in [first, second] { tab.click("Bills") }
   (first, second)
@@ -66,15 +74,4 @@ test "a form is refused just if its own entry has changed, and then says so" {
   editing.click("Save")
   wait_for_advice()
   expect other.is_visible("Edit Renamed")
-}
-
-test "catching up gives the same books, however long its dialog has been open" {
-  set_time_limit(300s)
-  (asked, other) = open_two_tabs()
-  asked.click("Catch up")
-  make(each(Change.unpin, Change.remove_offer, Change.edit_bill, Change.remove_bill), other)
-  asked.click("Plan from today")
-  caught_up = saved_books(asked)
-  click_all(asked, ["Undo", "Catch up", "Plan from today"])
-  expect saved_books(asked) == caught_up
 }

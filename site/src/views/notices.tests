@@ -1,4 +1,4 @@
-import test_tabs { BrowserTab, css }
+import test_tabs { BrowserTab, css, wait }
 import ../catching_up/steps { begin_catching_up, disown, paid_to_her }
 import ../rules/books { Books }
 import ../rules/entries { Bill, Offer }
@@ -107,4 +107,12 @@ test "the invoices for a finished job's part payments are hers just if the job w
   tab.click("Clear it and start mine")
   expect saved_books(tab).bills.map(it => "{it.name} {it.amount}")
     == ["Mine 20.00", "Mine 30.00", "Mine 1040.00", "Mine 10.00"]
+}
+
+test "a page that's left open notices the next day" {
+  set_time_limit(120s)
+  tab = open_example()
+  tab.click("Hide this")
+  wait(24h)
+  expect tab.is_visible("This plan starts on Mar 1, 1 day ago.")
 }

@@ -1,10 +1,10 @@
-// How catching up deals with a bill that she hasn't paid.
+// A bill that's supposed to have been paid, but that she marks as not paid yet.
 import test_tabs { BrowserTab, css }
-import ./catching_up/steps { begin_catching_up, bills_paid, cash_field, catch_up_later }
-import ./rules/books { Books }
-import ./rules/entries { Bill, Offer }
-import ./sample_entries { march, march_1, quick, rent_on }
-import ./visits { bill_rows, cash_steps, flags, saved_books }
+import ../rules/books { Books }
+import ../rules/entries { Bill, Offer }
+import ../sample_entries { march, march_1, quick, rent_on }
+import ../visits { bill_rows, cash_steps, flags, saved_books }
+import ./steps { begin_catching_up, bills_paid, cash_field, catch_up_later }
 
 with test_tabs
 

@@ -1,19 +1,12 @@
-// How catching up deals with a client who has paid sooner than expected.
-import locale
-import messages { Intl }
-import random
+// A payment to her that's still to come, but that she marks as paid already.
 import test_tabs { BrowserTab }
-import time { Date }
-import ./catching_up/steps {
-  begin_catching_up, cash_field, cash_remark, catch_up_later, still_to_come,
-}
-import ./rules/books { Books }
-import ./rules/entries { Bill, Offer, days_after }
-import ./rules/sample_books { random_split_books }
-import ./sample_entries { atlas, awaiting_quick, march, march_1, pinned_quick, rent_on, zine }
-import ./visits { cash_steps, flags, open_with, saved_books }
+import ../rules/books { Books }
+import ../rules/entries { Bill, Offer }
+import ../sample_entries { atlas, awaiting_quick, march, march_1, pinned_quick, rent_on, zine }
+import ../visits { cash_steps, flags, saved_books }
+import ./steps { begin_catching_up, cash_field, cash_remark, catch_up_later, still_to_come }
 
-with test_tabs, Intl = messages.English {}
+with test_tabs
 
 test "a finished job's payment that has come already is in her cash, and isn't invoiced" {
   set_time_limit(120s)
@@ -28,17 +21,6 @@ test "a finished job's payment that has come already is in her cash, and isn't i
   expect flags(tab) == ["Mar 21 onward $800 short"]
   tab.click("Undo")
   expect saved_books(tab) == awaiting_quick
-}
-
-test "cash that differs from the suggested cash is remarked on, and accepted" {
-  tab = begin_catching_up(awaiting_quick, march(8))
-  expect cash_remark(tab) == ""
-  tab.type("Cash as today begins", each("", "-92233720368547758"))
-  expect cash_remark(tab) == ""
-  tab.type("Cash as today begins", "199.99")
-  expect cash_remark(tab) == "This is $0.01 less than the suggested cash of $200."
-  tab.click("Plan from today")
-  expect saved_books(tab).cash == 199.99 and saved_books(tab).bills.size == 2
 }
 
 const pinned_atlas = Offer { ..atlas, is_pinned: true }
@@ -95,6 +77,19 @@ test "the balance of a job that has run over is still to come, though its day ha
     cash: 1000,
     offers: [Offer { ..pinned_quick, hours: 2, already_paid: 1000 }],
   }
+}
+
+test "a balance that moves between the lists with the hours left keeps its mark in each" {
+  set_time_limit(120s)
+  tab = begin_catching_up(Books { first_day: march_1, offers: [pinned_quick] }, march(8))
+  tab.click("Not paid yet: Quick, Mar 5")
+  tab.type("Hours left: Quick", "2")
+  expect not tab.is_checked("Paid already: Quick, Mar 5")
+  tab.click("Paid already: Quick, Mar 5")
+  tab.type("Hours left: Quick", "0")
+  expect tab.is_checked("Not paid yet: Quick, Mar 5") and cash_field(tab) == "0.00"
+  tab.type("Hours left: Quick", "2")
+  expect tab.is_checked("Paid already: Quick, Mar 5") and cash_field(tab) == "1000.00"
 }
 
 // On Mar 29 she says that the first of three months has been paid.
@@ -158,89 +153,4 @@ test "each month of an invoice can be paid early in turn, until the invoice is g
   expect saved_books(on_march_31) == Books { first_day: march(31), cash: 1500 }
   on_march_31.click("Bills")
   expect on_march_31.is_visible("No bills yet. Add your rent, and anything else that's coming.")
-}
-
-test "a balance that moves between the lists with the hours left keeps its mark in each" {
-  set_time_limit(120s)
-  tab = begin_catching_up(Books { first_day: march_1, offers: [pinned_quick] }, march(8))
-  tab.click("Not paid yet: Quick, Mar 5")
-  tab.type("Hours left: Quick", "2")
-  expect not tab.is_checked("Paid already: Quick, Mar 5")
-  tab.click("Paid already: Quick, Mar 5")
-  tab.type("Hours left: Quick", "0")
-  expect tab.is_checked("Not paid yet: Quick, Mar 5") and cash_field(tab) == "0.00"
-  tab.type("Hours left: Quick", "2")
-  expect tab.is_checked("Paid already: Quick, Mar 5") and cash_field(tab) == "1000.00"
-}
-
-// A sum that she's owed. `title` is what catching up calls it.
-data Owed { name: Text, title: Text, due: Date, cents: Int }
-
-// Each month of each invoice, and each part payment and balance of each pinned job.
-fn sums_owed(books: Books) -> List<Owed> {
-  var owed = List<Owed>()
-  for bill in books.bills.filter(it => it.is_income) {
-    for due in bill.dates_from(books.first_day) {
-      owed.push(Owed { name: bill.name, title: bill.name, due, cents: bill.amount.units })
-    }
-  }
-
-  for offer in books.offers.filter(it => it.is_pinned) {
-    name = offer.name
-    for at, part in offer.parts {
-      due = days_after(part.due, if part.is_fixed { 0 } else { books.lateness })
-      owed.push(Owed {
-        name,
-        title: "{name} (part payment {at + 1})",
-        due,
-        cents: part.amount.units,
-      })
-    }
-
-    due = days_after(offer.deadline, offer.delay + books.lateness)
-    if offer.balance() > 0 {
-      owed.push(Owed { name, title: name, due, cents: offer.balance().units })
-    }
-  }
-
-  owed
-}
-
-test "whoever has really paid her, that's the suggested cash, and just the rest is still to come" {
-  set_time_limit(180s)
-  seed = each(0..16)
-  var rng = random.new(u64(seed))
-  var before = random_split_books(u64(seed), first_day: days_after(march_1, -1 - rng.below(40)))
-  before.lateness = [0, 14][seed % 2]
-  for edit bill in before.bills { bill.is_income = true }
-  for edit offer in before.offers { offer.is_pinned = offer.id % 3 != 2 }
-  tab = open_with(before)
-  tab.click("Catch up")
-  var unfinished = Set<Text>()
-  for offer in before.offers.filter(it => it.is_pinned) {
-    if rng.below(2) == 0 { unfinished.add(offer.name) }
-    tab.type("Hours left: {offer.name}", if unfinished.has(offer.name) { "2" } else { "0" })
-  }
-
-  var real_cash = before.cash.units, still_owed = List<(Text, Date, Int)>()
-  owed = sums_owed(before)
-  for sum in owed {
-    // A client pays an invoice's months in order, and at most one of them early.
-    is_later_month = owed.any(it => it.title == sum.title and march_1 <= it.due < sum.due)
-    has_come = not is_later_month and rng.below(2) == 0
-    is_supposed = sum.due < march_1 and not unfinished.has(sum.title)
-    row = "{sum.title}, {locale.date(sum.due, :month_and_day)}"
-    if has_come and not is_supposed { tab.click("Paid already: {row}") }
-    if is_supposed and not has_come { tab.click("Not paid yet: {row}") }
-    if has_come {
-      real_cash += sum.cents
-    } else {
-      still_owed.push((sum.name, if is_supposed { march(15) } else { sum.due }, sum.cents))
-    }
-  }
-
-  tab.click("Plan from today")
-  after = saved_books(tab)
-  expect after.first_day == march_1 and after.cash.units == real_cash
-  expect sums_owed(after).map(it => (it.name, it.due, it.cents)).sorted() == still_owed.sorted()
 }

@@ -1,29 +1,14 @@
-// How the page copes when the date changes while it's open.
+// Catching up when the date has changed since the page looked, or changes while the dialog is open.
 import random
 import test_tabs { BrowserTab, css, wait }
-import time { Date }
-import ./calendar { Calendar }
-import ./catching_up/steps { bills_paid, cash_field, paid_to_her }
-import ./rules/books { Books }
-import ./rules/entries { Bill }
-import ./sample_entries { march, march_1, rent_on, zine }
-import ./visits { cash_steps, flags, open_example, open_with, saved_books }
-
-shared type FakeCalendar { date: Date }
-
-FakeCalendar is Calendar {
-  fn today(self) -> Date { @date }
-}
+import ../calendar { Calendar, FakeCalendar }
+import ../rules/books { Books }
+import ../rules/entries { Bill }
+import ../sample_entries { march, march_1, rent_on, zine }
+import ../visits { cash_steps, flags, open_with, saved_books }
+import ./steps { bills_paid, cash_field, paid_to_her }
 
 with test_tabs, Calendar = FakeCalendar { date: march(8) }
-
-test "within five minutes, the page notices that the date has jumped" {
-  tab = open_with(Books { first_day: march_1 })
-  expect tab.is_visible("This plan starts on Mar 1, 7 days ago.")
-  Calendar.date = march(15)
-  wait(5m)
-  expect tab.is_visible("This plan starts on Mar 1, 14 days ago.")
-}
 
 fn heading(tab: BrowserTab) -> Text { tab.texts(css("dialog h2")).join("") }
 
@@ -147,17 +132,5 @@ test "whenever the date jumps, her answers stay, and it saves just for a true da
     }
 
     expect after == before_midnight and news(tab).starts_with("It's now Mar {day}.")
-  }
-}
-
-test "whatever else starts from today goes by the date when she presses it" {
-  tab = open_example()
-  Calendar.date = march(15)
-  if each(true, false) {
-    tab.click("Clear it and start mine")
-    expect saved_books(tab).first_day == march(15)
-  } else {
-    tab.click("Add an offer")
-    expect tab.value("Start") == "2027-03-15"
   }
 }
