@@ -156,6 +156,8 @@ fn work_left(offer: Offer, followed: Plan, elapsed: Int, said: HoursSaid) -> Int
 
   if said.get(offer.id) is some(hours) { return hours.units }
   daily = followed.time_by_day(offer.id)
+
+  // The claim counts the planned time a day at a time, and this adds up a slice.
   proof fit.time_until_is_a_sum(elapsed, daily)
   offer.hours.units - daily[..elapsed.clamp(0, daily.size)].sum()
 }

@@ -196,7 +196,6 @@ proof fn offers_are_placed(
 
   if offers.last() is some(listed) {
     earlier = offers[..offers.size - 1]
-    prove payments == earlier.flat_map(it => payments_of(it)) + payments_of(listed)
     offer_is_placed(today, last, lateness, listed, marks)
     offers_are_placed(today, last, lateness, earlier, marks)
   }

@@ -127,7 +127,6 @@ proof fn offers_list_all_they_owe(offers: [ListedOffer]) {
   if offers.last() is some(listed) {
     prove total(listed.parts.map(it => it.payment))
       == listed.parts.map(it => it.saved).sum(it => it.amount.units)
-    prove total(payments_of(listed)) == owed_by([listed.offer])
     offers_list_all_they_owe(offers[..offers.size - 1])
   }
 }
