@@ -36,6 +36,12 @@ pub fn Marks.mark(edit self, payment: ListedPayment, today: Date) {
 
 pub fn Marks.unmark(edit self, payment: ListedPayment) { @new_days.swap_remove(key_of(payment)) }
 
+pub fn Marks.plus(self, more: Marks) -> Marks {
+  var both = copy self
+  for key, day in more.new_days { both.new_days[key] = day }
+  both
+}
+
 fn usual_new_day(payment: ListedPayment, today: Date) -> Date? {
   if not payment.is_supposed { return none }
   if payment.is_income() { days_after(today, usual_wait) } else { today }

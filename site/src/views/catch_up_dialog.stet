@@ -17,12 +17,17 @@ pub view CatchUpDialog(today: Date, on.close) {
 
   // By job id. A job that she hasn't answered for goes by the plan.
   var typed_hours = Map<Int, Number?>()
-  var marks = Marks {}
 
+  // A mark redraws each row that shares its var, and there can be over a thousand past payments.
+  var past_marks = Marks {}
+  var coming_marks = Marks {}
+
+  live marks = @past_marks.plus(@coming_marks)
   live said = Map.of_pairs(@typed_hours.filter_map((id, typed) => (id, try read_hours_left(typed))))
   live listing = Listing(state.books, state.plan, today, said: @said)
   live pinned = @listing.pinned_jobs()
   live supposed = @listing.payments.filter(it => it.is_supposed)
+  live to_come = @listing.payments.filter(it => not it.is_supposed)
   live suggested = Number.units(suggested_cash(@listing, @marks))
 
   var typed_cash: Number? = @suggested
@@ -89,20 +94,21 @@ pub view CatchUpDialog(today: Date, on.close) {
         title="Paid to you"
         class="receipts"
         payments={@supposed.filter(it => it.is_income())}
-        marks={edit @marks}
-      />
-      <Payments
-        title="Still to come"
-        class="to-come"
-        payments={@listing.payments.filter(it => not it.is_supposed)}
-        marks={edit @marks}
-      />
+      >
+        view fields(payment) { <MarkFields payment={payment} marks={edit @past_marks}/> }
+      </Payments>
+      <Payments title="Still to come" class="to-come" payments={@to_come}>
+        view fields(payment) {
+          <MarkFields payment={payment} marks={edit @coming_marks}/>
+        }
+      </Payments>
       <Payments
         title="Bills that you paid"
         class="bills"
         payments={@supposed.filter(it => not it.is_income())}
-        marks={edit @marks}
-      />
+      >
+        view fields(payment) { <MarkFields payment={payment} marks={edit @past_marks}/> }
+      </Payments>
       <label>
         "Cash as today begins"
         <input value={edit @typed_cash} on.input={@has_typed = true}/>
@@ -155,7 +161,7 @@ view JobRow(job: ListedOffer, marks: Marks, edit typed_hours: Map<Int, Number?>)
   </li>
 }
 
-view Payments(title: Str, payments: [ListedPayment], edit marks: Marks, ...ul) {
+view Payments(title: Str, payments: [ListedPayment], fields: view(ListedPayment), ...ul) {
   if not payments.is_empty() {
     <section>
       <h3>{title}</h3>
@@ -165,7 +171,7 @@ view Payments(title: Str, payments: [ListedPayment], edit marks: Marks, ...ul) {
             <p>
               "{payment.title()}, {words.money(payment.amount.units)} on {date_text(payment.due)}"
             </p>
-            <MarkFields payment={payment} marks={edit @marks}/>
+            fields(payment)
           </li>
         }
       </ul>
