@@ -25,7 +25,7 @@ pub data ListedPayment {
   due: Date,
   is_supposed: Bool,
   part: Size? = none,
-}
+} where source != :bill or part is none
 
 pub fn ListedPayment.is_income(self) -> Bool { @source != :bill }
 
